@@ -1,0 +1,114 @@
+// Dates and times as names and logs give them: by the owner's own clock, with no time zone.
+import time
+
+const minutes_per_day = 24 * 60
+const noon = 12 * 60
+
+pub type MinuteOfDay = Int where 0 <= it < minutes_per_day
+
+pub data Stamp { day: time.DayNumber, minute: MinuteOfDay? = none }
+
+// The minutes in which something may have happened, counted from 1970. It includes both ends.
+pub data Span { first: Int, last: Int } where first <= last
+
+// A night runs from noon to noon, and has the day number of its evening.
+pub type Night = Int where -719_529 <= it <= 2_932_896
+
+pub fn Stamp.night(self) -> Night {
+  if @minute is some(minute) and minute < noon { @day - 1 } else { @day }
+}
+
+// When a frame with this stamp may have been shot. A date alone may mean the calendar day or the
+// night that began on it, so it covers both.
+pub fn Stamp.shooting_span(self) -> Span {
+  midnight = @day * minutes_per_day
+  if @minute is some(minute) {
+    return Span { first: midnight + minute, last: midnight + minute }
+  }
+
+  Span { first: midnight, last: midnight + minutes_per_day + noon - 1 }
+}
+
+// A date alone agrees with any time on that calendar day or in that night.
+pub fn Stamp.agrees_with(self, other: Stamp) -> Bool {
+  if @minute is not none and other.minute is not none { return self == other }
+  @day == other.day or @night() == other.night()
+}
+
+pub fn night_text(night: Night) -> Text { time.Date.from_day_number(night).text() }
+
+pub Stamp is Shown {
+  fn text(self) -> Text {
+    date = time.Date.from_day_number(@day)
+    minute = @minute else return "{date}"
+    "{date} {(minute / 60).zero_pad(2)}:{(minute % 60).zero_pad(2)}"
+  }
+}
+
+// What `scan` found, and the position after it. `stamp` is none for a date such as 2026-02-30.
+pub data Scanned { stamp: Stamp?, end: Int }
+
+// Reads a date at `at`, and the time that follows it if there is one.
+pub fn scan(text: [u8], at: Int) -> Scanned? {
+  year = try digits(text, at, 4)
+  if not (1900 <= year <= 2199) { return none }
+
+  gap = if is_one_of(text, at + 4, "-_.") { 1 } else { 0 }
+  if gap == 1 and text.get(at + 7) != text.get(at + 4) { return none }
+  month = try digits(text, at + 4 + gap, 2)
+  day = try digits(text, at + 6 + 2 * gap, 2)
+  end = at + 8 + 2 * gap
+  if digits(text, end, 1) is not none { return none }
+
+  // Eight digits that aren't a date are just a number.
+  date = time.Date.of(year, month, day)
+    else return if gap == 1 { Scanned { stamp: none, end } } else { none }
+  if is_one_of(text, end, "-_ Tt") and scan_time(text, end + 1) is some((minute, after)) {
+    return Scanned { stamp: Stamp { day: date.day_number(), minute }, end: after }
+  }
+
+  Scanned { stamp: Stamp { day: date.day_number() }, end }
+}
+
+// Reads 22:15, 22-15-30, 22h15m30s or 221530. Four digits alone are more likely a frame's number.
+fn scan_time(text: [u8], at: Int) -> (MinuteOfDay, Int)? {
+  gap = if is_one_of(text, at + 2, "-_.:h") { 1 } else { 0 }
+  hour = try digits(text, at, 2)
+  minute = try digits(text, at + 2 + gap, 2)
+  if hour > 23 or minute > 59 { return none }
+
+  var end = at + 4 + gap
+  is_lettered = is_one_of(text, at + 2, "h")
+  if is_lettered and is_one_of(text, end, "m") {
+    end += if digits(text, end + 1, 2) is not none and is_one_of(text, end + 3, "s") {
+      4
+    } else {
+      1
+    }
+  } else if gap == 0 {
+    if (try digits(text, end, 2)) > 60 { return none }
+    end += 2
+  } else if text.get(end) == text.get(at + 2) and digits(text, end + 1, 2) is not none {
+    if is_word_end(text, end + 3) { end += 3 }
+  }
+
+  if not is_word_end(text, end) { return none }
+  (try MinuteOfDay.of(hour * 60 + minute), end)
+}
+
+fn digits(text: [u8], at: Int, count: Int) -> Int? {
+  (try text.slice(at, at + count)).parse_digits(10)
+}
+
+pub fn is_one_of(text: [u8], at: Int, choices: [u8]) -> Bool {
+  text.get(at) is some(byte) and choices.has(byte)
+}
+
+// Apostrophes and bytes outside ASCII belong to words, so that "Bode's" has no filter S in it.
+pub fn is_word_byte(byte: u8) -> Bool {
+  byte.is_letter() or byte.is_digit() or byte == '\'' or byte >= 0x80
+}
+
+pub fn is_word_end(text: [u8], at: Int) -> Bool {
+  not (text.get(at) is some(byte) and is_word_byte(byte))
+}
