@@ -1,0 +1,103 @@
+// What a file's name or its folders say about a frame, and when two such readings contradict.
+import ./stamps { Stamp }
+
+pub type Seconds = Decimal(6)
+pub type Degrees = Decimal(2)
+
+pub type Exposure = Seconds where 0 <= it <= 86_400
+pub type Temperature = Degrees where -100 <= it <= 100
+
+pub type Kind = light | dark | flat | bias | flat_dark
+
+pub type Fact =
+  | kind(Kind)
+  | exposure(Exposure)
+  | temperature(Temperature)
+  | filter(Text)
+  | date(Stamp)
+  | target(Text)      // a catalog number, such as M31
+  | title(Text)       // other words, which may be a target's common name
+  | processed         // a stack, a calibrated copy or a reject
+  | impossible(Text)  // such as February 30
+
+pub type Topic =
+  | kind
+  | exposure
+  | temperature
+  | filter
+  | date
+  | target
+  | title
+  | processed
+  | impossible
+
+// A reading may have several facts on one topic, as the folder Ha+OIII does.
+pub type Reading = List<Fact>
+
+pub fn Fact.topic(self) -> Topic {
+  match self {
+    :kind(_) => :kind
+    :exposure(_) => :exposure
+    :temperature(_) => :temperature
+    :filter(_) => :filter
+    :date(_) => :date
+    :target(_) => :target
+    :title(_) => :title
+    :processed => :processed
+    :impossible(_) => :impossible
+  }
+}
+
+pub fn exposure_text(exposure: Exposure) -> Text { "{exposure.text().without_trailing_zeros()}s" }
+
+pub fn degrees_text(degrees: Degrees) -> Text { "{degrees.text().without_trailing_zeros()}C" }
+
+pub Fact is Shown {
+  fn text(self) -> Text {
+    match self {
+      :kind(:flat_dark) => "flat dark"
+      :kind(kind) => kind.name
+      :exposure(exposure) => exposure_text(exposure)
+      :temperature(temperature) => degrees_text(temperature)
+      :date(stamp) => "{stamp}"
+      :filter(text) | :target(text) | :title(text) | :impossible(text) => text
+      :processed => "processed"
+    }
+  }
+}
+
+// A folder is named for the cooler's setting, and a file for what the sensor measured.
+const cooler_drift: Degrees = 1
+
+pub fn Fact.agrees_with(self, other: Fact) -> Bool {
+  if self is :temperature(a) and other is :temperature(b) {
+    return a - b <= cooler_drift and b - a <= cooler_drift
+  }
+
+  if self is :date(a) and other is :date(b) { return a.agrees_with(b) }
+  self == other
+}
+
+pub fn mentions(reading: [Fact], topic: Topic) -> Bool {
+  reading.any(fact => fact.topic() == topic)
+}
+
+// Both readings speak of the topic, and they have nothing on it in common.
+pub fn contradict(a: [Fact], b: [Fact], topic: Topic) -> Bool {
+  mentions(a, topic)
+    and mentions(b, topic)
+    and not a.any(fact => fact.topic() == topic and b.any(other => fact.agrees_with(other)))
+}
+
+// The reading of a folder whose own name says `own`, inside folders that say `outer`. On each topic
+// the nearest folder wins.
+pub fn inherit(outer: [Fact], own: [Fact]) -> Reading {
+  outer.filter(fact => is_inherited(fact.topic(), own)) + own
+}
+
+// In M31/Ha/300s/flats, the filter is the flats' too, but the target and the exposure aren't.
+fn is_inherited(topic: Topic, own: [Fact]) -> Bool {
+  if mentions(own, topic) { return false }
+  if own.has(:kind(:dark)) and topic is :filter | :target | :title { return false }
+  not (own.has(:kind(:flat)) and topic is :exposure | :temperature | :target | :title)
+}

@@ -1,0 +1,28 @@
+test "readings contradict only where both speak" {
+  ha: Reading = [:filter("Ha"), :exposure(300)]
+  expect contradict(ha, [:filter("OIII")], :filter)
+  expect not contradict(ha, [:filter("OIII")], :exposure)
+  expect not contradict(ha, [:filter("OIII"), :filter("Ha")], :filter)
+  expect contradict(ha, [:exposure(300.5)], :exposure)
+}
+
+test "a sensor may drift one degree from its folder's temperature" {
+  folder: Reading = [:temperature(-10)]
+  expect not contradict([:temperature(each(-11, -9.8, -9))], folder, :temperature)
+  expect contradict([:temperature(each(-11.01, -8.99, 10))], folder, :temperature)
+}
+
+test "it doesn't matter which reading comes first" (a: Reading, b: Reading, topic: Topic) {
+  expect contradict(a, b, topic) == contradict(b, a, topic)
+  expect not contradict(a, a, topic)
+}
+
+test "the nearest folder wins" {
+  expect inherit([:target("M31"), :filter("Ha")], [:filter("R")]) == [:target("M31"), :filter("R")]
+}
+
+test "darks and flats inherit only what they share with the lights" {
+  lights: Reading = [:target("M31"), :filter("Ha"), :exposure(300), :temperature(-10)]
+  expect inherit(lights, [:kind(:flat)]) == [:filter("Ha"), :kind(:flat)]
+  expect inherit(lights, [:kind(:dark)]) == [:exposure(300), :temperature(-10), :kind(:dark)]
+}
