@@ -1,0 +1,207 @@
+// Reads the facts in the name of one file or folder. Case and order don't matter.
+import ./facts { Degrees, Exposure, Fact, Reading, Seconds, Temperature }
+import ./stamps { Stamp, is_one_of, is_word_byte, is_word_end }
+import ./vocabulary { Catalog }
+
+const frame_extensions: [Str; 12] = [
+  "fits", "fit", "fts", "xisf", "cr2", "cr3", "nef", "arw", "raf", "orf", "rw2", "dng",
+]
+
+const separators = "-_ ."
+
+// A file's name without its extension, or none if it isn't a camera's frame.
+pub fn frame_stem(name: Str) -> Str? {
+  (stem, last) = name.cut_last('.')
+  extension = (try last).lower_ascii()
+  if extension == "fz" or extension == "gz" { return frame_stem(stem) }
+  if frame_extensions.has(extension) { stem } else { none }
+}
+
+// A time in a folder's name is when the session began, so only the date is kept.
+pub fn read_folder(name: Str, own_filters: [Text]) -> Reading {
+  read_name(name, own_filters).map(fact => {
+    if fact is :date(stamp) { :date(Stamp { day: stamp.day }) } else { fact }
+  })
+}
+
+type Token = fact(Fact) | title_words(Text) | noise
+
+// `own_filters` names the owner's filters that the vocabulary lacks.
+pub fn read_name(name: Str, own_filters: [Text]) -> Reading {
+  text = name.lower_ascii()
+  var reading = Reading(), title = List<Text>(), is_title_over = false, at = 0
+  while at < text.size {
+    if not is_word_byte(text[at]) {
+      at += 1
+      continue
+    }
+
+    (token, end) = scan_token(text, at, own_filters)
+    at = end
+
+    // A title is the first run of free words, unless settings come before it, as in 300s_cloudy.
+    match token {
+      :title_words(words) => if not is_title_over { title.push(words) }
+      :noise => is_title_over = is_title_over or not title.is_empty()
+      :fact(fact) => {
+        is_title_over = is_title_over or not title.is_empty() or fact is not :kind(_) | :date(_)
+        _ = reading.push_unique(fact)
+      }
+    }
+  }
+
+  if not title.is_empty() { reading.push(:title(capitalized(title.join(" ")))) }
+  reading
+}
+
+fn capitalized(words: Str) -> Text {
+  words.words()
+    .map(word => {
+      first = word.first_bytes(1)
+      first.upper_ascii() + word[first.size..]
+    })
+    .join(" ")
+}
+
+fn scan_token(text: Str, at: Int, own_filters: [Text]) -> (Token, Int) {
+  (fact, end) = scan_own_filter(text, at, own_filters)
+    else scan_date(text, at)
+    else scan_quantity(text, at)
+    else scan_catalog_number(text, at)
+    else return scan_words(text, at)
+  (:fact(fact), end)
+}
+
+fn has_word_at(text: [u8], at: Int, word: [u8]) -> Bool {
+  text.slice(at, at + word.size) == word and is_word_end(text, at + word.size)
+}
+
+fn scan_own_filter(text: Str, at: Int, own_filters: [Text]) -> (Fact, Int)? {
+  found = own_filters.filter(name => name.size > 0 and has_word_at(text, at, name.lower_ascii()))
+  longest = try found.max_by(name => name.size)
+  (vocabulary.meaning(longest.lower_ascii()) else :filter(longest), at + longest.size)
+}
+
+fn scan_date(text: Str, at: Int) -> (Fact, Int)? {
+  found = try stamps.scan(text, at)
+  stamp = found.stamp else return (:impossible(text[at..found.end]), found.end)
+  (:date(stamp), found.end)
+}
+
+const digit = ascii_set_where(byte => byte is '0'..='9')
+const letter = ascii_set_where(byte => byte is 'a'..='z')
+
+table Unit | spelling: Str | microseconds: Int {
+  s        | "s"           | 1_000_000
+  sec      | "sec"         | 1_000_000
+  secs     | "secs"        | 1_000_000
+  seconds  | "seconds"     | 1_000_000
+  ms       | "ms"          | 1_000
+  min      | "min"         | 60_000_000
+}
+
+const degree_signs: [Str; 4] = ["c", "°c", "deg", "degc"]
+
+// Reads an exposure such as 300s or 20x2.5min, or a temperature such as -10C.
+fn scan_quantity(text: Str, at: Int) -> (Fact, Int)? {
+  whole_end = text.skip(at, digit)
+  if whole_end == at { return none }
+  if is_one_of(text, whole_end, "x") { return scan_exposure(text, whole_end + 1) }
+  scan_exposure(text, at) else scan_temperature(text, at)
+}
+
+// Reads digits, and any fraction after a point or a comma. Its end is returned even if the number
+// is too large or too fine to hold.
+fn scan_number(text: Str, at: Int) -> (Seconds?, Int)? {
+  var end = text.skip(at, digit)
+  if end == at { return none }
+  if is_one_of(text, end, ".,") and text.skip(end + 1, digit) > end + 1 {
+    end = text.skip(end + 1, digit)
+  }
+
+  (Seconds.read(text[at..end].replace(",", ".")), end)
+}
+
+fn scan_exposure(text: Str, at: Int) -> (Fact, Int)? {
+  (number, number_end) = try scan_number(text, at)
+  start = if is_one_of(text, number_end, "_ ") { number_end + 1 } else { number_end }
+  unit = try Unit.all.first_where(unit => has_word_at(text, start, unit.spelling))
+  if unit is :s and start > number_end { return none }  // In 001_S, the S is a filter.
+
+  end = start + unit.spelling.size
+  if number?.mul_div(unit.microseconds, 1_000_000, :half_even) is some(seconds)
+      and Exposure.of(seconds) is some(exposure) {
+    return (:exposure(exposure), end)
+  }
+
+  (:impossible(text[at..end]), end)
+}
+
+// A number outside the range is passed over, since cameras have names such as QHY 268C.
+fn scan_temperature(text: Str, at: Int) -> (Fact, Int)? {
+  (number, number_end) = try scan_number(text, at)
+  var end = number_end
+  if degree_signs.first_where(sign => has_word_at(text, number_end, sign)) is some(sign) {
+    end += sign.size
+  } else if not is_bare_temperature(text, at, number_end) {
+    return none
+  }
+
+  size = try Degrees.from_decimal(try number, :half_even)
+  (:temperature(try Temperature.of(if is_one_of(text, at - 1, "-") { -size } else { size })), end)
+}
+
+// N.I.N.A. writes the temperature with two decimals and no unit, just before the exposure.
+fn is_bare_temperature(text: Str, at: Int, end: Int) -> Bool {
+  end - at >= 4
+    and is_one_of(text, end - 3, ".,")
+    and is_one_of(text, end, "_")
+    and scan_exposure(text, end + 1) is not none
+}
+
+fn scan_catalog_number(text: Str, at: Int) -> (Fact, Int)? {
+  for catalog in Catalog.all {
+    if not text.bytes[at..].starts_with(catalog.prefix) { continue }
+    after = at + catalog.prefix.size
+    start = if is_one_of(text, after, separators) { after + 1 } else { after }
+    end = text.skip(start, digit)
+    number = text.bytes[start..end].parse_digits(10) else continue
+    if 1 <= number <= catalog.last and is_word_end(text, end) {
+      return (:target("{catalog.shown}{number}"), end)
+    }
+  }
+
+  none
+}
+
+fn word_end(text: [u8], at: Int) -> Int {
+  at + (text[at..].find_where(byte => not is_word_byte(byte)) else text.size - at)
+}
+
+// Reads a phrase of two words if it's a known one, and otherwise one word.
+fn scan_words(text: Str, at: Int) -> (Token, Int) {
+  end = word_end(text, at)
+  word = text[at..end]
+  if is_one_of(text, end, separators) {
+    phrase_end = word_end(text, end + 1)
+    phrase = "{word} {text[end + 1..phrase_end]}"
+    if vocabulary.meaning(phrase) is some(fact) { return (:fact(fact), phrase_end) }
+    if vocabulary.is_misleading_title(phrase) { return (:title_words(phrase), phrase_end) }
+  }
+
+  if vocabulary.meaning(word) is some(fact) { return (:fact(fact), end) }
+  if not word.bytes.any(byte => byte.is_digit()) {
+    is_free = word.size > 1 and not vocabulary.is_filing_word(word)
+    return (if is_free { :title_words(word) } else { :noise }, end)
+  }
+
+  // A known word may run into a number, as in Dark300s. One letter isn't enough: G100 is a gain.
+  letters_end = text.skip(at, letter)
+  letters = text[at..letters_end]
+  if letters.size > 1 and text[letters_end].is_digit() {
+    if vocabulary.meaning(letters) is some(fact) { return (:fact(fact), letters_end) }
+    if vocabulary.is_filing_word(letters) { return (:noise, letters_end) }
+  }
+
+  (:noise, end)
+}

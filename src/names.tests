@@ -1,0 +1,85 @@
+import ./facts { Exposure, Temperature }
+
+fn said(name: Str) -> Text { read_name(name, []).map(fact => "{fact}").join("|") }
+
+test "the names that capture programs write" {
+  expect said("Light_M31_300.0s_Bin1_Ha_gain100_20261003-221530_-10.0C_0001")
+    == "light|M31|300s|Ha|2026-10-03 22:15|-10C"
+  expect said("2026-10-03_22-15-30_OIII_-9.80_300.00s_0001") == "2026-10-03 22:15|OIII|-9.8C|300s"
+  expect said("2026-10-03_22-15-30__5.00_1,50s_0001") == "2026-10-03 22:15|5C|1.5s"
+  expect said("M_42_Light_Red_120_secs_2026-10-03T22-15-30_001")
+    == "M42|light|R|120s|2026-10-03 22:15"
+  expect said("NGC7331_600sec_1x1_L_-20C_frame12") == "NGC 7331|600s|L|-20C"
+  expect said("Flat_850.0ms_Bin1_S_20261004-070102") == "flat|0.85s|SII|2026-10-04 07:01"
+}
+
+test "exposures and temperatures" {
+  expect said(each("300s", "5min", "20x300s", "exp300s", "EXPOSURE-300.00s", "300 sec"))
+    .starts_with("300s")
+  expect said(each("-10C", "-10°C", "temp-10degC", "-10.0c")) == "-10C"
+  expect said(each("10C", "+10C", "_10deg")) == "10C"
+  expect said("Dark300s-10C") == "dark|300s|-10C"
+}
+
+test "filters have one name, however they're spelled" {
+  expect said(each("Ha", "H", "H-alpha", "H_Alpha", "HALPHA", "Ha7nm")) == "Ha"
+  expect said(each("L-eXtreme", "LeXtreme")) == "L-eXtreme"
+  expect said("Light_001_S") == "light|SII"
+  expect said("Ha+O3") == "Ha|OIII"
+  expect read_name("flat_alp-t_1", ["ALP", "ALP-T"]) == [:kind(:flat), :filter("ALP-T")]
+  expect read_name("HA", ["ha"]) == [:filter("Ha")]
+}
+
+test "cameras and gains say nothing" {
+  expect said(each("ASI2600MM", "A7S", "QHY268C", "268C", "G100", "R6", "IMG_0001", "M_300")) == ""
+}
+
+test "a target has a catalog number or a title" {
+  expect said(each("ngc 891", "NGC0891", "ngc_891")) == "NGC 891"
+  expect said("Sh2-155") == "Sh2-155"
+  expect said("2026-10-03 bode's GALAXY night 2") == "2026-10-03|Bode's Galaxy"
+  expect said("Light_Dark Shark_300s_cloudy") == "light|300s|Dark Shark"
+  expect said("Étoile") == "Étoile"
+  expect said(each("session 2", "raw", "October")) == ""
+}
+
+test "a flat's dark is neither a flat nor a dark" {
+  expect said(each("DarkFlat", "dark_flats", "Flat Darks")) == "flat dark"
+}
+
+test "an impossible date or exposure is kept, so that it can be shown" {
+  name = each("2026-02-30", "86401s", "99999999999999999999999s")
+  expect read_name(name, []) == [:impossible(name)]
+}
+
+test "a folder's time is dropped" {
+  expect read_folder("2026-10-03_21-00-00", []) == read_name("2026-10-03", [])
+}
+
+test "only a camera's files are frames" {
+  expect frame_stem(each("a.1.fits", "a.1.FIT", "a.1.fits.fz", "a.1.CR2")) == "a.1"
+  expect frame_stem(each("a.jpg", "fits", "a.fits.txt", "a.gz")) is none
+}
+
+test "what's printed reads back" (exposure: Exposure, temperature: Temperature) {
+  name = "{facts.exposure_text(exposure)}_{facts.degrees_text(temperature)}"
+  expect read_name(name, []) == [:exposure(exposure), :temperature(temperature)]
+}
+
+table Piece | text: Str {
+  date      | "2026-10-03"
+  number    | "12"
+  point     | "."
+  dash      | "-"
+  gap       | "_"
+  times     | "x"
+  unit      | "s"
+  degrees   | "°C"
+  catalog   | "M"
+  word      | "dark"
+  accent    | "é"
+}
+
+test "any name can be read" (pieces: List<Piece>, rest: Text, own_filters: List<Text>) {
+  _ = read_name(pieces.map(piece => piece.text).join("") + rest, own_filters)
+}
