@@ -97,7 +97,8 @@ pub fn inherit(outer: [Fact], own: [Fact]) -> Reading {
 
 // In M31/Ha/300s/flats, the filter is the flats' too, but the target and the exposure aren't.
 fn is_inherited(topic: Topic, own: [Fact]) -> Bool {
-  if mentions(own, topic) { return false }
+  if topic is :processed { return true }
+  if mentions(own, topic) or own.has(:kind(:bias)) or own.has(:kind(:flat_dark)) { return false }
   if own.has(:kind(:dark)) and topic is :filter | :target | :title { return false }
   not (own.has(:kind(:flat)) and topic is :exposure | :temperature | :target | :title)
 }

@@ -25,4 +25,5 @@ test "darks and flats inherit only what they share with the lights" {
   lights: Reading = [:target("M31"), :filter("Ha"), :exposure(300), :temperature(-10)]
   expect inherit(lights, [:kind(:flat)]) == [:filter("Ha"), :kind(:flat)]
   expect inherit(lights, [:kind(:dark)]) == [:exposure(300), :temperature(-10), :kind(:dark)]
+  expect inherit(lights + [:processed], [:kind(:bias)]) == [:processed, :kind(:bias)]
 }

@@ -1,0 +1,23 @@
+// The three kinds of frame that a survey pairs. Each has only what its pairing depends on.
+import ./facts { Exposure, Temperature }
+import ./stamps { Night, Stamp }
+
+// What a file is to the kernel, which is the same by every hard or symbolic link to it.
+pub data FileId { device: Int, inode: Int }
+
+// A color camera may have no filter.
+pub type Filter = Text?
+
+pub data Light {
+  id: FileId,
+  target: Text,
+  filter: Filter,
+  exposure: Exposure,
+  temperature: Temperature,
+  taken: Stamp,
+}
+
+// Libraries of darks often have no dates.
+pub data Dark { id: FileId, exposure: Exposure, temperature: Temperature, night: Night? }
+
+pub data Flat { id: FileId, filter: Filter, taken: Stamp }

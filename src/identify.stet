@@ -1,0 +1,186 @@
+// Decides what one file is, from the names and folders of all the paths that lead to it.
+import ./facts { Fact, Reading, Topic, contradict, mentions }
+import ./frames { Dark, FileId, Flat, Light }
+import ./stamps
+
+// One path to a file.
+pub data Sighting {
+  path: Text,
+  name: Reading,
+  folder: Reading,
+  is_link: Bool = false,  // there's a symbolic link on the way
+  hints: Reading = [],    // what the folders above a linked folder say, which only fills gaps
+}
+
+pub type Source = name | folder
+pub data Statement { path: Text, source: Source, reading: Reading }
+
+// Why a file is set aside.
+pub type Problem =
+  | contradiction(Topic, Statement, Statement)
+  | ambiguous(Topic, Statement)
+  | impossible(Text)
+  | unstated(Topic)
+
+pub type Verdict =
+  | light(Light)
+  | dark(Dark)
+  | flat(Flat)
+  | left_out  // a bias frame, a flat's dark or a processed picture
+  | set_aside(Problem)
+
+// Common names can't be compared, since Andromeda is also M31.
+const compared_topics: [Topic; 6] = [:kind, :target, :exposure, :temperature, :filter, :date]
+
+pub fn identify(id: FileId, sightings: [Sighting]) -> Verdict {
+  // Stacking programs link raw frames into their working folders, and those links say nothing.
+  raw = sightings.filter(sighting => not sighting.is_processed())
+  if raw.all(sighting => sighting.is_link) { return :left_out }
+
+  has_home = raw.any(sighting => sighting.is_home())
+  if find_misfiling(raw, has_home) is some(problem) { return :set_aside(problem) }
+  describe(id, Evidence.of(raw, has_home)) catch problem { :set_aside(problem) }
+}
+
+fn Sighting.is_processed(self) -> Bool { @name.has(:processed) or @folder.has(:processed) }
+
+// The file really lives at this path, and its name and its folder agree there.
+fn Sighting.is_home(self) -> Bool {
+  not @is_link and not compared_topics.any(topic => contradict(@name, @folder, topic))
+}
+
+// A project may borrow a light of another target, or a dark or a flat of another night. Its folder
+// then describes the project, and not the frame.
+fn Sighting.may_borrow(self, topic: Topic) -> Bool {
+  is_calibration = (@name + @folder).any(fact => fact is :kind(kind) and kind is not :light)
+  topic is :target or (topic is :date and is_calibration)
+}
+
+fn Sighting.statement(self, source: Source) -> Statement {
+  Statement { path: @path, source, reading: if source is :name { @name } else { @folder } }
+}
+
+// Finds a path on which the name contradicts the folder, other than by a loan.
+fn find_misfiling(sightings: [Sighting], has_home: Bool) -> Problem? {
+  for sighting in sightings {
+    for topic in compared_topics {
+      if contradict(sighting.name, sighting.folder, topic)
+          and not (has_home and sighting.may_borrow(topic)) {
+        return :contradiction(topic, sighting.statement(:name), sighting.statement(:folder))
+      }
+    }
+  }
+
+  none
+}
+
+// All that's said of a file, best first. `weak` counts only on topics that `firm` leaves open.
+type Evidence { firm: List<Statement>, weak: List<Statement> }
+
+fn Evidence.of(sightings: [Sighting], has_home: Bool) -> Evidence {
+  ordered = sightings.sorted_by(sighting => sighting.is_link)
+  var firm = ordered.map(sighting => sighting.statement(:name)), weak = List<Statement>()
+  for sighting in ordered {
+    var own = Reading(), borrowed = copy sighting.hints
+    for fact in sighting.folder {
+      is_loan = has_home
+        and sighting.may_borrow(fact.topic())
+        and (sighting.is_link or contradict(sighting.name, sighting.folder, fact.topic()))
+      if is_loan { borrowed.push(fact) } else { own.push(fact) }
+    }
+
+    firm.push(Statement { path: sighting.path, source: :folder, reading: own })
+    if not borrowed.is_empty() {
+      weak.push(Statement { path: sighting.path, source: :folder, reading: borrowed })
+    }
+  }
+
+  Evidence { firm, weak }
+}
+
+fn Evidence.statements(self, topic: Topic) -> [Statement] {
+  if @firm.any(statement => mentions(statement.reading, topic)) { @firm } else { @weak }
+}
+
+fn Evidence.first(self, topic: Topic) -> Fact? {
+  statement = try @statements(topic).first_where(statement => mentions(statement.reading, topic))
+  statement.reading.first_where(fact => fact.topic() == topic)
+}
+
+// The one fact on the topic that every statement allows, or none if nothing is said of it.
+fn Evidence.settle(self, topic: Topic) -> Fact? {
+  statements = @statements(topic)
+  best = try statements.first_where(statement => mentions(statement.reading, topic))
+  if statements.first_where(other => contradict(best.reading, other.reading, topic))
+      is some(other) {
+    fail Problem.contradiction(topic, best, other)
+  }
+
+  allowed = best.reading.filter(fact => {
+    fact.topic() == topic and not statements.any(other => contradict([fact], other.reading, topic))
+  })
+
+  chosen = allowed.first_where(fact => fact is :date(stamp) and stamp.minute is not none)
+    else allowed.first()
+    else fail Problem.ambiguous(topic, best)
+  if not allowed.all(fact => fact.agrees_with(chosen)) { fail Problem.ambiguous(topic, best) }
+  chosen
+}
+
+fn describe(id: FileId, evidence: Evidence) -> Verdict {
+  if evidence.first(:impossible) is some(:impossible(text)) { fail Problem.impossible(text) }
+
+  // A light that several targets share goes to the first, so that its hours count once.
+  target = (evidence.first(:target) else evidence.first(:title)).map(fact => "{fact}")
+  kind = match evidence.settle(:kind) {
+    some(:kind(kind)) => kind
+    else => if target is none { fail Problem.unstated(:kind) } else { :light }
+  }
+
+  match kind {
+    :light => :light(Light {
+      id,
+      target: target else "(no target)",
+      filter: evidence.filter(),
+      exposure: evidence.exposure(),
+      temperature: evidence.temperature(),
+      taken: evidence.taken(),
+    })
+    :dark => :dark(Dark {
+      id,
+      exposure: evidence.exposure(),
+      temperature: evidence.temperature(),
+      night: evidence.dark_night(),
+    })
+    :flat => :flat(Flat { id, filter: evidence.filter(), taken: evidence.taken() })
+    :bias | :flat_dark => :left_out
+  }
+}
+
+fn Evidence.filter(self) -> frames.Filter { @settle(:filter).map(fact => "{fact}") }
+
+fn Evidence.exposure(self) -> facts.Exposure {
+  some(:exposure(exposure)) = @settle(:exposure) else fail Problem.unstated(:exposure)
+  exposure
+}
+
+fn Evidence.temperature(self) -> facts.Temperature {
+  some(:temperature(temperature)) = @settle(:temperature) else fail Problem.unstated(:temperature)
+  temperature
+}
+
+fn Evidence.taken(self) -> stamps.Stamp {
+  some(:date(stamp)) = @settle(:date) else fail Problem.unstated(:date)
+  stamp
+}
+
+// A dark with no date in its name may be linked into the folders of several nights. It's still of
+// use, as a dark of unknown age.
+fn Evidence.dark_night(self) -> stamps.Night? {
+  date = @settle(:date) catch problem {
+    if problem is :contradiction(_, first, _) and first.source is :folder { return none }
+    fail problem
+  }
+
+  if date is some(:date(stamp)) { stamp.night() } else { none }
+}

@@ -1,0 +1,100 @@
+import ./names
+
+const id = FileId { device: 1, inode: 1 }
+
+fn at(path: Str) -> Sighting {
+  parts = path.split('/').list()
+  var folder = Reading()
+  for part in parts[..parts.size - 1] {
+    folder = facts.inherit(folder, names.read_folder(part, []))
+  }
+
+  Sighting { path, name: names.read_name(parts[parts.size - 1], []), folder }
+}
+
+fn link(path: Str) -> Sighting { Sighting { ..at(path), is_link: true } }
+
+fn verdict(sightings: [Sighting]) -> Text {
+  match identify(id, sightings) {
+    :light(light) => "light {light.target} {light.filter else "-"} {light.taken}"
+    :dark(dark) => "dark {dark.night.map(night => stamps.night_text(night)) else "undated"}"
+    :flat(flat) => "flat {flat.filter else "-"} {flat.taken}"
+    :left_out => "left out"
+    :set_aside(:contradiction(topic, a, b)) => "{topic.name}: {a.source.name} or {b.source.name}"
+    :set_aside(:ambiguous(topic, _)) => "which {topic.name}"
+    :set_aside(:impossible(text)) => "impossible {text}"
+    :set_aside(:unstated(topic)) => "no {topic.name}"
+  }
+}
+
+test "the name and the folders complete each other" {
+  expect verdict([at("M31/2026-10-03/Ha/-10C/300s_001")]) == "light M31 Ha 2026-10-03"
+  expect verdict([at("Andromeda/2026-10-03/Light_300s_-10C_20261004-021500")])
+    == "light Andromeda - 2026-10-04 02:15"
+  expect verdict([at("M31/Ha/300s/2026-10-03/flats/2s_001")]) == "flat Ha 2026-10-03"
+  expect verdict([at("darks/300s/-10C/001")]) == "dark undated"
+  expect verdict([at("2026-10-03/Ha+OIII/Flat_OIII")]) == "flat OIII 2026-10-03"
+}
+
+test "a name that contradicts its folder is set aside, on every topic" {
+  (folder, topic) = each(
+    ("darks", "kind"),
+    ("M33", "target"),
+    ("60s", "exposure"),
+    ("-20C", "temperature"),
+    ("OIII", "filter"),
+    ("2026-10-04", "date"),
+  )
+
+  expect verdict([at("{folder}/Light_M31_300s_-10C_Ha_20261003")]) == "{topic}: name or folder"
+}
+
+test "a frame that can't be described is set aside" {
+  expect verdict([at("M31/2026-10-03/300s")]) == "no temperature"
+  expect verdict([at("flats/Ha/001")]) == "no date"
+  expect verdict([at("2026-10-03/300s_-10C")]) == "no kind"
+  expect verdict([at("2026-10-03/Flat_Ha_OIII")]) == "which filter"
+  expect verdict([at("2026-03-01/Flat_2026-02-30")]) == "impossible 2026-02-30"
+}
+
+test "bias frames and processed pictures are left out, even by a link" {
+  expect verdict([at(each("M31/300s/bias/Bias_1ms", "calibrated/lights/a", "masterDark"))])
+    == "left out"
+  expect verdict([at("rejected/Flat_20261003"), link("best/Flat_20261003")]) == "left out"
+  expect verdict([at("Flat_20261003"), link("process/light_1")]) == "flat - 2026-10-03"
+}
+
+test "a project may borrow another night's flat" {
+  name = "Flat_Ha_20260901"
+  loan = each(link("M31/2026-10-03/{name}"), at("M31/2026-10-03/{name}"))
+  expect verdict([loan, at("library/{name}")]) == "flat Ha 2026-09-01"
+  expect verdict([link("M31/2026-10-03/flat"), at("2026-09-01/flat")]) == "flat - 2026-09-01"
+}
+
+test "a light that two targets share goes to one" {
+  name = "300s_-10C_20261003"
+  expect verdict([link("M81/{name}"), at("M82/{name}")]) == "light M82 - 2026-10-03"
+  expect verdict([at("M81/{name}"), at("M82/{name}")]) == "light M81 - 2026-10-03"
+  expect verdict([at("M81/M82_{name}"), at("M82/M82_{name}")]) == "light M82 - 2026-10-03"
+}
+
+test "a link doesn't excuse a misfiled frame" {
+  expect verdict([at("2026-10-03/Flat_20260901"), link("best/Flat_20260901")])
+    == "date: name or folder"
+  expect verdict([at("Ha/Flat_Ha_20260901"), link("OIII/Flat_Ha_20260901")])
+    == "filter: name or folder"
+  expect verdict([at("Light_300s_0C_20260901"), at("2026-10-03/Light_300s_0C_20260901")])
+    == "date: name or folder"
+}
+
+test "paths that disagree with each other" {
+  expect verdict([at("Ha/flat_20260901"), at("OIII/flat_20260901")]) == "filter: folder or folder"
+  expect verdict([at("2026-09-01/flat"), at("2026-10-03/flat")]) == "date: folder or folder"
+  expect verdict([at("2026-09-01/dark_1s_0C"), at("2026-10-03/dark_1s_0C")]) == "dark undated"
+}
+
+test "hints fill gaps, and contradict nothing" {
+  through = Sighting { ..link("flats/1"), hints: names.read_folder("Ha 2026-10-03", []) }
+  expect verdict([through, at("raw/1")]) == "flat Ha 2026-10-03"
+  expect verdict([through, at("OIII/2026-09-01/1")]) == "flat OIII 2026-09-01"
+}
