@@ -1,0 +1,164 @@
+// Walks the owner's folders, through symbolic links too, and gathers the paths to each frame.
+import io
+import system
+import ./collection { Sightings }
+import ./facts { Reading }
+import ./frames { FileId }
+import ./identify { Sighting }
+import ./names
+
+pub data Found {
+  files: Map<FileId, Sightings> = Map(),
+  unreadable: List<Text> = [],  // a message for each folder or link
+}
+
+// A folder that the command line names, and its path with every link resolved.
+data Root { given: Text, real: List<Text> }
+
+// A folder by one of its paths, and what that path says of the files in it.
+data Place {
+  path: Text,
+  id: FileId,
+  reading: Reading,
+  hints: Reading = [],
+  is_link: Bool = false,
+  ancestors: List<FileId> = [],
+}
+
+type Walker {
+  own_filters: List<Text>,
+  found: Found = Found {},
+  waiting: Deque<Place> = Deque(),
+  real_folders: Set<FileId> = Set(),
+
+  // Links can give a folder exponentially many paths, but only a few ways to be read.
+  linked_folders: Set<(FileId, Reading, Reading)> = Set(),
+}
+
+// Fails if one of `folders` isn't a folder. Trouble below them goes in the result.
+pub fn walk(folders: [Text], own_filters: [Text]) -> Found {
+  // Outer folders go first, so that one inside another is read with the names above it.
+  roots = folders.map(given => Root { given, real: real_names(given) }).sorted_by(root => root.real)
+  var walker = Walker { own_filters }
+  for root in roots { walker.walk_root(root) }
+  walker.add_outside_homes(roots)
+  walker.found
+}
+
+// The owner's links may lead to any disk. Every path is a given folder followed by listed names.
+fn on_disk(path: Str) -> Path { system.any_path(path) }
+
+fn real_names(path: Str) -> List<Text> {
+  io.real_path(on_disk(path)).split('/').filter(name => name != "").map(name => "{name}")
+}
+
+fn id_of(stat: io.Stat) -> FileId { FileId { device: stat.device, inode: stat.inode } }
+
+// This also covers the ._ files that a Mac leaves beside each frame, and the desktop's trash.
+fn is_hidden(name: Str) -> Bool { name.starts_with(".") }
+
+fn Walker.walk_root(edit self, root: Root) {
+  path = on_disk(root.given)
+  stat = io.stat(path) else fail io.error(path, :missing)
+  if stat.kind is not :folder { fail io.error(path, :not_folder) }
+
+  reading = names.read_folder(root.real.last() else "", @own_filters)
+  @waiting.push_back(Place { path: root.given, id: id_of(stat), reading })
+  while @waiting.pop_front() is some(place) {
+    is_new = if place.is_link {
+      @linked_folders.add((place.id, place.reading, place.hints))
+    } else {
+      @real_folders.add(place.id)
+    }
+
+    if is_new { @visit(place) }
+  }
+}
+
+fn Walker.visit(edit self, place: Place) {
+  entries = io.list(on_disk(place.path)) catch e {
+    @found.unreadable.push(e.unquoted())
+    return
+  }
+
+  for entry in entries {
+    if is_hidden(entry.name) { continue }
+    @visit_entry(place, entry) catch e { @found.unreadable.push(e.unquoted()) }
+  }
+}
+
+fn Walker.visit_entry(edit self, place: Place, entry: io.Entry) {
+  path = "{place.path.trim_suffix("/")}/{entry.name}"
+  is_link = entry.stat.kind is :link
+  stat = (if is_link { io.stat(on_disk(path)) } else { entry.stat }) else {
+    @found.unreadable.push("{path}: the link leads nowhere")
+    return
+  }
+
+  id = id_of(stat)
+  if stat.kind is :file and names.frame_stem(entry.name) is some(stem) {
+    @add_sighting(id, Sighting {
+      path,
+      name: names.read_name(stem, @own_filters),
+      folder: place.reading,
+      is_link: is_link or place.is_link,
+      hints: place.hints,
+    })
+  } else if stat.kind is :folder and not place.ancestors.has(id) {
+    own = names.read_folder(entry.name, @own_filters)
+    inner = Place { ..place, path, id, ancestors: place.ancestors + [place.id] }
+    if not is_link {
+      @waiting.push_back(Place { ..inner, reading: facts.inherit(place.reading, own) })
+    } else if not io.is_within(on_disk(place.path), on_disk(path)) {
+      // M31/Ha/flats may link to the flats of every filter, so what's above a link is only a hint.
+      hints = facts.inherit(place.hints, place.reading)
+      @waiting.push_back(Place { ..inner, reading: own, hints, is_link: true })
+    }
+  }
+}
+
+fn Walker.add_sighting(edit self, id: FileId, take sighting: Sighting) {
+  if edit @found.files.get(id) is some(sightings) {
+    sightings.push(sighting)
+  } else {
+    @found.files[id] = [sighting]
+  }
+}
+
+// A frame that only links lead to is also read where it really lives.
+fn Walker.add_outside_homes(edit self, roots: [Root]) {
+  for id in @found.files.keys() {
+    if not @found.files[id].all(sighting => sighting.is_link) { continue }
+    real = real_names(@found.files[id][0].path) catch e {
+      @found.unreadable.push(e.unquoted())
+      _ = @found.files.swap_remove(id)
+      continue
+    }
+
+    @add_sighting(id, outside_home(real, roots, @own_filters))
+  }
+}
+
+// Folders above the survey, such as /home/r, aren't about the frames. So this reads a path only
+// from where it parts from the surveyed folders.
+fn outside_home(real: [Text], roots: [Root], own_filters: [Text]) -> Sighting {
+  path = "/" + real.join("/")
+  above = roots.map(root => count_above(root, real)).max() else panic("a root led here")
+  folders = real[above..real.size - 1]
+  name = real[real.size - 1]
+  if real[above..].any(part => is_hidden(part)) { return Sighting { path, name: [], folder: [] } }
+
+  var folder = Reading()
+  for part in folders {
+    folder = facts.inherit(folder, names.read_folder(part, own_filters))
+  }
+
+  Sighting { path, name: names.read_name(names.frame_stem(name) else name, own_filters), folder }
+}
+
+// How many of the first names in `real` are folders above the root.
+fn count_above(root: Root, real: [Text]) -> Int {
+  var count = 0
+  while count < root.real.size - 1 and real.get(count) == root.real[count] { count += 1 }
+  count
+}

@@ -1,0 +1,98 @@
+import file_details
+import io
+import system { FakeDisk }
+
+with Fs, Disk, FileInfo, FileControl = FakeDisk.new()
+
+fn folder_for(path: Str) -> Path {
+  io.make_folders(on_disk(path.cut_last('/').0))
+  on_disk(path)
+}
+
+fn touch(path: Str) { io.save(folder_for(path), "") }
+
+fn symlink(at: Str, target: Str) { file_details.make_symlink(on_disk(target), folder_for(at)) }
+
+// A line for each file, with each of its paths and what that path's folders say.
+fn walked(folders: List<Text>) -> List<Text> {
+  walk(folders, []).files
+    .values()
+    .map(
+      sightings => sightings
+        .map(sighting => {
+          "{sighting.path} ({sighting.folder.map(fact => "{fact}").join(" ")})"
+        })
+        .join(" = ")
+    )
+}
+
+test "hard and symbolic links lead to one frame" {
+  touch("astro/Ha/a.fits")
+  touch("astro/Ha/b.fits")
+  file_details.make_hard_link("astro/Ha/a.fits", folder_for("astro/M31/hard.fits"))
+  symlink("astro/M33/soft.fits", "../Ha/a.fits")
+  expect walked(["astro/"]) == [
+    "astro/Ha/a.fits (Ha) = astro/M31/hard.fits (M31) = astro/M33/soft.fits (M33)",
+    "astro/Ha/b.fits (Ha)",
+  ]
+}
+
+test "the folders above a linked folder are hints" {
+  touch("astro/raw/a.fits")
+  symlink("astro/Ha/flats", "../raw")
+  expect walked(["astro"]) == ["astro/raw/a.fits () = astro/Ha/flats/a.fits (flat)"]
+  expect walk(["astro"], []).files.values()[0][1].hints == [:filter("Ha")]
+}
+
+test "a frame outside the survey is read where it lives, but not above the survey" {
+  touch("r/library/darks/300s/a.fits")
+  symlink("r/astro/a.fits", "../library/darks/300s/a.fits")
+  expect walked(["r/astro"])
+    == ["r/astro/a.fits () = /here/r/library/darks/300s/a.fits (dark 300s)"]
+}
+
+test "folders that overlap are read once" {
+  touch("M31/Ha/a.fits")
+  expect walked(["M31/Ha", "M31", "./M31"]) == ["M31/Ha/a.fits (M31 Ha)"]
+}
+
+test "links back up aren't followed" {
+  touch("outside.d/b.fits")
+  touch("astro/raw/a.fits")
+  symlink("astro/raw/loop", each(".", "..", "../..", "/"))
+  expect walked(["astro"]) == ["astro/raw/a.fits ()"]
+}
+
+test "a maze of links ends" {
+  touch("astro/30/a.fits")
+  for level in 0..30 {
+    for name in ["1", "2"] { symlink("astro/{level}/{name}", "../{level + 1}") }
+  }
+
+  symlink("astro/30/1", "../0")
+  found = walk(["astro"], [])
+  expect found.files.size == 1 and found.unreadable.is_empty()
+}
+
+test "hidden files and other kinds of file are passed over" {
+  touch(each("astro/._a.fits", "astro/.Trash/a.fits", "astro/a.jpg", "astro/a.fits/notes"))
+  expect walked(["astro"]).is_empty()
+}
+
+test "what can't be read is reported, and the rest is walked" {
+  touch("astro/locked/a.fits")
+  touch("astro/raw/b.fits")
+  symlink("astro/gone", "/mnt/unplugged")
+  symlink("astro/self", "self")
+  file_details.chmod("astro/locked", 0)
+  found = walk(["astro"], [])
+  expect found.files.size == 1
+  expect found.unreadable.map(line => "{line.cut(':').0}")
+    == ["astro/gone", "astro/self", "astro/locked"]
+}
+
+test "a survey needs folders" {
+  touch("astro/a.fits")
+  expect walk(["nothing"], []) fails io.Error { reason: :missing, .. }
+  expect walk(["astro/a.fits"], []) fails io.Error { reason: :not_folder, .. }
+}
