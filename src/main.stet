@@ -6,24 +6,30 @@ import cli
 import io
 import system
 import ./collection { Collection }
+import ./equipment
 import ./report
 import ./walk
 
 // Pairs each night's pictures with darks and flats, and says which sets still need shooting.
 data Options {
   folders: Folders,
-  filter: List<Text>,  // a filter's name that isn't already known
+  log: List<cli.File>,  // an equipment log, besides each equipment.log in the folders
+  filter: List<Text>,   // a filter's name that isn't already known
 }
 
 type Folders = List<cli.File> where it.size > 0
 
-Options is cli.Cli { folders as "FOLDER", filter as "--filter NAME" }
+Options is cli.Cli {
+  folders as "FOLDER", log as "--log FILE", filter as "--filter NAME"
+}
 
 fn survey(options: Options) -> u8 {
   found = walk.walk(options.folders.map(folder => "{folder.text()}"), options.filter)
+  changes = walk.read_logs(found.logs.values() + options.log.map(log => "{log.text()}"))
   collection = Collection.of(found.files)
   io.with_stdout(add => {
     add(report.summary(collection))
+    add(report.equipment_summary(changes))
     add(report.set_aside(collection.set_aside))
     add(report.unreadable(found.unreadable))
   })
@@ -33,5 +39,12 @@ fn survey(options: Options) -> u8 {
 
 fn main() -> u8 {
   options = cli.read<Options>("darks") catch e { return cli.report(e) }
-  survey(options) catch e { io.report(2, "darks: {system.unquoted_line(e.unquoted())}") }
+  survey(options) catch e {
+    message = match e {
+      io.Error(error) => error.unquoted()
+      equipment.BadLine(line) => "{line}"
+    }
+
+    io.report(2, "darks: {system.unquoted_line(message)}")
+  }
 }

@@ -66,3 +66,29 @@ test "a reader that goes away ends the tool with 141" with scenarios {
     expect process.wait_for_exit(1m) == 141
   })
 }
+
+test "every equipment log is read" with scenarios {
+  with_tool(() => {
+    shoot(1, "flats/2026-10-03")
+    expect run_command("astro").stdout.contains("No change to the equipment is logged.")
+    write_file("astro/rig/Equipment.txt", "2026-10-12 dust\n2026-09-01\n")
+    write_file("more", "2026-09-01\n2026-09-02")
+    expect run_command("astro --log more").stdout
+      .contains("The equipment has 3 changes logged, most recently on 2026-10-12 (dust).")
+  })
+}
+
+test "there's no survey with a log that can't be read" with scenarios {
+  with_tool(() => {
+    write_file("astro/equipment.log", "2026-10-12\nyesterday")
+    expect run_command("astro") == CommandResult {
+      exit_code: 2,
+      stderr: "darks: astro/equipment.log: line 2 should begin like 2026-10-12 or "
+        + "2026-10-12 21:30, on a 24-hour clock\n",
+    }
+
+    write_file("astro/equipment.log", "")
+    expect run_command("astro --log x")
+      == CommandResult { exit_code: 2, stderr: "darks: x: no such file or folder\n" }
+  })
+}

@@ -1,6 +1,7 @@
 // Words the survey for a person to read.
 import printf
 import ./collection { Collection, SetAside }
+import ./equipment { Change }
 import ./facts { Reading }
 import ./identify { Statement }
 
@@ -26,6 +27,16 @@ pub fn summary(collection: Collection) -> Text {
   }
 
   text + "\n"
+}
+
+pub fn equipment_summary(changes: [Change]) -> Text {
+  latest = changes.last() else return "No change to the equipment is logged.\n"
+  count = changes.size.with_noun("change", "changes")
+  "The equipment has {count} logged, most recently on {change_text(latest)}.\n"
+}
+
+fn change_text(change: Change) -> Text {
+  if change.note == "" { "{change.logged}" } else { "{change.logged} ({safe(change.note)})" }
 }
 
 pub fn set_aside(files: [SetAside]) -> Text {

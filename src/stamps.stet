@@ -18,15 +18,18 @@ pub fn Stamp.night(self) -> Night {
   if @minute is some(minute) and minute < noon { @day - 1 } else { @day }
 }
 
+// The stamp's minute, or its whole day if it has no time.
+pub fn Stamp.calendar_span(self) -> Span {
+  midnight = @day * minutes_per_day
+  minute = @minute else return Span { first: midnight, last: midnight + minutes_per_day - 1 }
+  Span { first: midnight + minute, last: midnight + minute }
+}
+
 // When a frame with this stamp may have been shot. A date alone may mean the calendar day or the
 // night that began on it, so it covers both.
 pub fn Stamp.shooting_span(self) -> Span {
-  midnight = @day * minutes_per_day
-  if @minute is some(minute) {
-    return Span { first: midnight + minute, last: midnight + minute }
-  }
-
-  Span { first: midnight, last: midnight + minutes_per_day + noon - 1 }
+  span = @calendar_span()
+  if @minute is none { Span { ..span, last: span.last + noon } } else { span }
 }
 
 // A date alone agrees with any time on that calendar day or in that night.

@@ -2,6 +2,7 @@
 import io
 import system
 import ./collection { Sightings }
+import ./equipment { Change }
 import ./facts { Reading }
 import ./frames { FileId }
 import ./identify { Sighting }
@@ -9,7 +10,8 @@ import ./names
 
 pub data Found {
   files: Map<FileId, Sightings> = Map(),
-  unreadable: List<Text> = [],  // a message for each folder or link
+  logs: Map<FileId, Text> = Map(),  // a path to each equipment log
+  unreadable: List<Text> = [],      // a message for each folder or link
 }
 
 // A folder that the command line names, and its path with every link resolved.
@@ -45,6 +47,16 @@ pub fn walk(folders: [Text], own_filters: [Text]) -> Found {
   walker.found
 }
 
+// The changes in all of the logs, earliest first. A change that's in several logs is listed once.
+pub fn read_logs(paths: [Text]) -> List<Change> {
+  var changes = Set<Change>()
+  for path in paths {
+    changes.extend(equipment.parse_log(path, io.read(on_disk(path)).utf8_lossy()))
+  }
+
+  changes.keys().sorted_by(change => change.logged.calendar_span().first)
+}
+
 // The owner's links may lead to any disk. Every path is a given folder followed by listed names.
 fn on_disk(path: Str) -> Path { system.any_path(path) }
 
@@ -56,6 +68,8 @@ fn id_of(stat: io.Stat) -> FileId { FileId { device: stat.device, inode: stat.in
 
 // This also covers the ._ files that a Mac leaves beside each frame, and the desktop's trash.
 fn is_hidden(name: Str) -> Bool { name.starts_with(".") }
+
+fn is_log(name: Str) -> Bool { name.lower_ascii() is "equipment.log" | "equipment.txt" }
 
 fn Walker.walk_root(edit self, root: Root) {
   path = on_disk(root.given)
@@ -91,6 +105,7 @@ fn Walker.visit_entry(edit self, place: Place, entry: io.Entry) {
   path = "{place.path.trim_suffix("/")}/{entry.name}"
   is_link = entry.stat.kind is :link
   stat = (if is_link { io.stat(on_disk(path)) } else { entry.stat }) else {
+    if is_log(entry.name) { @found.logs[id_of(entry.stat)] = path }  // Reading it will fail.
     @found.unreadable.push("{path}: the link leads nowhere")
     return
   }
@@ -104,6 +119,8 @@ fn Walker.visit_entry(edit self, place: Place, entry: io.Entry) {
       is_link: is_link or place.is_link,
       hints: place.hints,
     })
+  } else if stat.kind is :file and is_log(entry.name) {
+    _ = @found.logs.get_or_insert(id, path)
   } else if stat.kind is :folder and not place.ancestors.has(id) {
     own = names.read_folder(entry.name, @own_filters)
     inner = Place { ..place, path, id, ancestors: place.ancestors + [place.id] }

@@ -36,5 +36,9 @@ rm -r disk
 expect_exit 1 "$PROGRAM" astro
 expect_text out "$night/darks: the link leads nowhere"
 
+ln -s nowhere astro/equipment.log
+expect_exit 2 "$PROGRAM" astro
+expect_text err 'equipment.log: no such file or folder'
+
 expect_exit 2 "$PROGRAM" missing
 expect_text err 'no such file or folder'
