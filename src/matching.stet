@@ -1,0 +1,124 @@
+// Chooses one set of darks and one of flats, within the owner's tolerances. A set is shot in one
+// night.
+import ./equipment { Change, Setup }
+import ./facts { Degrees, Exposure, Temperature }
+import ./frames { Dark, Filter, Flat }
+import ./stamps { Night, Stamp }
+
+pub type Drift = Degrees where 0 <= it <= 200
+pub type Percent = Int where 0 <= it <= 100
+pub type Days = Int where it >= 0
+pub type FrameCount = Int where it >= 1
+
+pub data Tolerances {
+  degrees: Drift = 2,
+  exposure_percent: Percent = 0,
+  dark_days: Days? = none,
+  flat_days: Days? = none,
+  min_darks: FrameCount = 10,
+  min_flats: FrameCount = 10,
+}
+
+// What a light asks of its darks.
+pub data DarkNeed { exposure: Exposure, temperature: Temperature, night: Night }
+
+// What a light has to share with its flats. `setup` is none if a change leaves it in doubt.
+pub data Session { filter: Filter, setup: Setup?, night: Night }
+
+pub fn Session.of(filter: Filter, taken: Stamp, changes: [Change]) -> Session {
+  Session {
+    filter,
+    setup: equipment.setup_during(changes, taken.shooting_span()),
+    night: taken.night(),
+  }
+}
+
+// One night's darks of one exposure. An uncooled camera warms and cools as it shoots them, so each
+// light takes those that are near its own temperature.
+pub data DarkRun { exposure: Exposure, night: Night? }
+
+pub data Library { darks: Map<DarkRun, List<Dark>>, flats: Map<Session, List<Flat>> }
+
+pub fn Library.of(darks: [Dark], flats: [Flat], changes: [Change]) -> Library {
+  Library {
+    darks: darks.group_by(dark => DarkRun { exposure: dark.exposure, night: dark.night }),
+    flats: flats.group_by(flat => Session.of(flat.filter, flat.taken, changes)),
+  }
+}
+
+// A frame with no date can't be shown to be recent.
+fn is_recent(shot: Night?, night: Night, limit: Days?) -> Bool {
+  days = limit else return true
+  shot is some(other) and (other - night).abs() <= days
+}
+
+pub fn Tolerances.allow_run(self, run: DarkRun, need: DarkNeed) -> Bool {
+  (run.exposure.units - need.exposure.units).abs() * 100 <= need.exposure.units * @exposure_percent
+    and is_recent(run.night, need.night, @dark_days)
+}
+
+pub fn Tolerances.allow_temperature(self, dark: Temperature, light: Temperature) -> Bool {
+  (dark.units - light.units).abs() <= @degrees.units
+}
+
+pub fn Tolerances.allow_flats(self, flats: Session, lights: Session) -> Bool {
+  lights.setup is not none
+    and flats.setup == lights.setup
+    and flats.filter == lights.filter
+    and is_recent(flats.night, lights.night, @flat_days)
+}
+
+// Returns no darks if no set suits.
+pub fn Library.choose_darks(self, need: DarkNeed, tolerances: Tolerances) -> List<Dark> {
+  var best = List<Dark>(), best_rank: DarkRank? = none
+  for run, darks in @darks {
+    if not tolerances.allow_run(run, need) { continue }
+    near = darks.filter(dark => tolerances.allow_temperature(dark.temperature, need.temperature))
+    if near.size < tolerances.min_darks { continue }
+
+    rank = DarkRank.of(run, near, need)
+    if best_rank is some(other) and other <= rank { continue }
+    best = near
+    best_rank = rank
+  }
+
+  best
+}
+
+// The lowest is the best. Temperature counts in whole degrees, so that a cooler's jitter doesn't
+// spread one night's lights over several sets.
+data DarkRank { exposure_gap: Int, degrees_gap: Int, is_undated: Bool, days_gap: Int, night: Int }
+
+DarkRank is Ordered
+
+fn DarkRank.of(run: DarkRun, darks: [Dark], need: DarkNeed) -> DarkRank {
+  var widest = 0
+  for dark in darks {
+    widest = max(widest, (dark.temperature.units - need.temperature.units).abs())
+  }
+
+  night = run.night else need.night
+  DarkRank {
+    exposure_gap: (run.exposure.units - need.exposure.units).abs(),
+    degrees_gap: widest / 100,
+    is_undated: run.night is none,
+    days_gap: (night - need.night).abs(),
+    night,
+  }
+}
+
+// Returns the set of the nearest night, or of the earlier of two, and no flats if no set suits.
+pub fn Library.choose_flats(self, lights: Session, tolerances: Tolerances) -> List<Flat> {
+  var best: Session? = none
+  for session, flats in @flats {
+    if flats.size < tolerances.min_flats or not tolerances.allow_flats(session, lights) { continue }
+    if best is some(other) and flat_rank(other, lights) <= flat_rank(session, lights) { continue }
+    best = session
+  }
+
+  if best is some(session) { @flats[session] } else { [] }
+}
+
+fn flat_rank(flats: Session, lights: Session) -> (Int, Int) {
+  ((flats.night - lights.night).abs(), flats.night)
+}
