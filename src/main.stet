@@ -7,14 +7,22 @@ import io
 import system
 import ./collection { Collection }
 import ./equipment
+import ./matching { Library, Tolerances }
+import ./pairing
 import ./report
 import ./walk
 
 // Pairs each night's pictures with darks and flats, and says which sets still need shooting.
 data Options {
   folders: Folders,
+  degrees: matching.Drift = 2,  // how far a dark's temperature may be from a light's
+  exposure_percent: matching.Percent = 0,  // how far a dark's exposure may be from a light's
+  dark_days: matching.Days?,  // how far a dark's night may be from a light's (default: any)
+  flat_days: matching.Days?,  // how far a flat's night may be from a light's (default: any)
+  min_darks: matching.FrameCount = 10,  // the fewest darks that make a set
+  min_flats: matching.FrameCount = 10,  // the fewest flats that make a set
   log: List<cli.File>,  // an equipment log, besides each equipment.log in the folders
-  filter: List<Text>,   // a filter's name that isn't already known
+  filter: List<Text>,  // a filter's name that isn't already known
 }
 
 type Folders = List<cli.File> where it.size > 0
@@ -23,13 +31,29 @@ Options is cli.Cli {
   folders as "FOLDER", log as "--log FILE", filter as "--filter NAME"
 }
 
+fn Options.tolerances(self) -> Tolerances {
+  Tolerances {
+    degrees: @degrees,
+    exposure_percent: @exposure_percent,
+    dark_days: @dark_days,
+    flat_days: @flat_days,
+    min_darks: @min_darks,
+    min_flats: @min_flats,
+  }
+}
+
 fn survey(options: Options) -> u8 {
   found = walk.walk(options.folders.map(folder => "{folder.text()}"), options.filter)
   changes = walk.read_logs(found.logs.values() + options.log.map(log => "{log.text()}"))
   collection = Collection.of(found.files)
+  tolerances = options.tolerances()
+  library = Library.of(collection.darks, collection.flats, changes)
+  pairings = pairing.pair(collection.lights, library, changes, tolerances)
   io.with_stdout(add => {
     add(report.summary(collection))
     add(report.equipment_summary(changes))
+    add(report.tolerances_summary(tolerances))
+    add(report.targets(pairings))
     add(report.set_aside(collection.set_aside))
     add(report.unreadable(found.unreadable))
   })

@@ -92,3 +92,56 @@ test "there's no survey with a log that can't be read" with scenarios {
       == CommandResult { exit_code: 2, stderr: "darks: x: no such file or folder\n" }
   })
 }
+
+// Two targets over three nights. Only M31's Ha has both darks and flats.
+fn shoot_autumn() {
+  shoot(24, "M31/2026-10-03/Light_Ha_300s_-10C")
+  shoot(12, "M31/2026-10-03/Light_OIII_300s_-10C")
+  shoot(10, "M31/2026-10-03/flats/Ha")
+  shoot(6, "M31/2026-10-20/Light_Ha_300s_-10C")
+  shoot(18, "M33/2026-10-21/Light_Ha_600s_-10C")
+  shoot(10, "library/darks/2026-09-01/300s_-11C")
+}
+
+test "usable hours are totaled for each target" with scenarios {
+  with_tool(() => {
+    shoot_autumn()
+    expect section("astro", "TARGETS") == """
+      target  usable    shot  usable by filter
+      M31     2.50 h  3.50 h  Ha 2.50 h, OIII 0.00 h
+      M33     0.00 h  3.00 h  Ha 0.00 h
+      """
+  })
+}
+
+test "each tolerance changes what's usable" with scenarios {
+  (options, line) = each(
+    ("--degrees 0.99", "M31     0.00 h"),
+    ("--exposure-percent 50", "M33     3.00 h"),
+    ("--dark-days 32", "M31     2.00 h"),
+    ("--flat-days 16", "M31     2.00 h"),
+    ("--min-darks 11", "M31     0.00 h"),
+    ("--min-flats 11", "M31     0.00 h"),
+  )
+
+  with_tool(() => {
+    shoot_autumn()
+    expect section("astro {options}", "TARGETS").contains(line)
+  })
+}
+
+test "a tolerance that makes no sense is refused" with scenarios {
+  with_tool(() => {
+    shoot_autumn()
+    option = each("--degrees=-1", "--exposure-percent 101", "--flat-days=-1", "--min-darks 0")
+    expect run_command("astro {option}").exit_code == 2
+  })
+}
+
+test "a logged change keeps flats from the later nights" with scenarios {
+  with_tool(() => {
+    shoot_autumn()
+    write_file("astro/equipment.log", "2026-10-12 cleaned the sensor\n")
+    expect section("astro", "TARGETS").contains("M31     2.00 h  3.50 h")
+  })
+}

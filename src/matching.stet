@@ -11,12 +11,12 @@ pub type Days = Int where it >= 0
 pub type FrameCount = Int where it >= 1
 
 pub data Tolerances {
-  degrees: Drift = 2,
-  exposure_percent: Percent = 0,
-  dark_days: Days? = none,
-  flat_days: Days? = none,
-  min_darks: FrameCount = 10,
-  min_flats: FrameCount = 10,
+  degrees: Drift,
+  exposure_percent: Percent,
+  dark_days: Days?,
+  flat_days: Days?,
+  min_darks: FrameCount,
+  min_flats: FrameCount,
 }
 
 // What a light asks of its darks.

@@ -2,7 +2,16 @@ import time
 import ./frames { FileId }
 
 const id = FileId { device: 0, inode: 0 }
-const pairs = Tolerances { min_darks: 2, min_flats: 2 }
+
+const pairs = Tolerances {
+  degrees: 2,
+  exposure_percent: 0,
+  dark_days: none,
+  flat_days: none,
+  min_darks: 2,
+  min_flats: 2,
+}
+
 const need = DarkNeed { exposure: 300, temperature: -10, night: 100 }
 
 fn darks(exposure: Exposure, temperature: Temperature, night: Night?) -> List<Dark> {

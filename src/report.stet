@@ -1,16 +1,12 @@
 // Words the survey for a person to read.
-import printf
+import unicode
 import ./collection { Collection, SetAside }
 import ./equipment { Change }
 import ./facts { Reading }
 import ./identify { Statement }
-
-// A file's name may hold a line break or a terminal's escape.
-fn safe(text: Str) -> Text { printf.replace_control_chars(text) }
-
-fn section(title: Str, body: Str) -> Text {
-  if body == "" { "" } else { "\n{title}\n{body}" }
-}
+import ./matching { Tolerances }
+import ./pairing { Pairing }
+import ./wording { change_text, filter_text, hours, safe, section }
 
 pub fn summary(collection: Collection) -> Text {
   lights = collection.lights.size.with_noun("light", "lights")
@@ -35,8 +31,43 @@ pub fn equipment_summary(changes: [Change]) -> Text {
   "The equipment has {count} logged, most recently on {change_text(latest)}.\n"
 }
 
-fn change_text(change: Change) -> Text {
-  if change.note == "" { "{change.logged}" } else { "{change.logged} ({safe(change.note)})" }
+pub fn tolerances_summary(tolerances: Tolerances) -> Text {
+  percent = tolerances.exposure_percent
+  exposure = if percent == 0 { "of the same exposure" } else { "within {percent}% of the exposure" }
+  degrees = facts.degrees_text(tolerances.degrees)
+  "A set of darks is {tolerances.min_darks} or more, {exposure}, within {degrees}, "
+    + "{age_text(tolerances.dark_days)}.\n"
+    + "A set of flats is {tolerances.min_flats} or more, of the same filter and equipment, "
+    + "{age_text(tolerances.flat_days)}.\n"
+}
+
+fn age_text(limit: matching.Days?) -> Text {
+  if limit is some(days) { "within {days.with_noun("day", "days")}" } else { "of any date" }
+}
+
+// The target with the most usable hours comes first.
+pub fn targets(pairings: [Pairing]) -> Text {
+  if pairings.is_empty() { return "" }
+  groups = pairings
+    .group_by(each => each.batch.target)
+    .entry_list()
+    .sorted_by(group => { (-pairing.total(group.value).usable, group.key[..]) })
+
+  var rows: List<List<Text>> = [["target", "usable", "shot", "usable by filter"]]
+  for group in groups {
+    total = pairing.total(group.value)
+    rows.push([group.key, hours(total.usable), hours(total.shot), by_filter(group.value)])
+  }
+
+  section("TARGETS", unicode.format_table(rows, [:left, :right, :right]))
+}
+
+fn by_filter(pairings: [Pairing]) -> Text {
+  pairings
+    .group_by(each => filter_text(each.batch.session.filter))
+    .map((filter, group) => "{filter} {hours(pairing.total(group).usable)}")
+    .sorted()
+    .join(", ")
 }
 
 pub fn set_aside(files: [SetAside]) -> Text {
