@@ -8,6 +8,7 @@ import system
 import ./collection { Collection }
 import ./equipment
 import ./matching { Library, Tolerances }
+import ./nights
 import ./pairing
 import ./report
 import ./walk
@@ -54,6 +55,7 @@ fn survey(options: Options) -> u8 {
     add(report.equipment_summary(changes))
     add(report.tolerances_summary(tolerances))
     add(report.targets(pairings))
+    add(nights.report(pairings, found.files, library, tolerances))
     add(report.set_aside(collection.set_aside))
     add(report.unreadable(found.unreadable))
   })

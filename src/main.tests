@@ -145,3 +145,29 @@ test "a logged change keeps flats from the later nights" with scenarios {
     expect section("astro", "TARGETS").contains("M31     2.00 h  3.50 h")
   })
 }
+
+test "each night shows the sets that were chosen, and where they are" with scenarios {
+  with_tool(() => {
+    shoot(5, "M31/2026-10-03/Light_Ha_300s_-10.1C_20261003-230000")
+    shoot(7, "M31/2026-10-03/Light_Ha_300s_-9.8C_20261004-010000")
+    shoot(6, "M31/2026-10-03/flats/Ha")
+    shoot(6, "library/Flat_Ha_20261004-070000")
+    shoot(10, "library/darks/300s_-10C")
+    shoot(3, "M31/2026-09-20/Light_60s_0C")
+    shoot(2, "M31/2026-09-20/Dark_60s_1C")
+    shoot(1, "M31/2026-09-20/Flat")
+    shoot(1, "M33/2026-10-12/Light_Ha_60s_-10C")
+    write_file("astro/equipment.log", "2026-10-12")
+    expect section("astro", "NIGHTS") == """
+      2026-09-20 M31, no filter, 3 x 60s at 0C: 0.05 h, not usable
+        darks: too few, only 2 x 60s at 1C from 2026-09-20, in astro/M31/2026-09-20
+        flats: too few, only 1 from 2026-09-20, in astro/M31/2026-09-20
+      2026-10-03 M31, Ha, 12 x 300s at -10.1C to -9.8C: 1.00 h, usable
+        darks: 10 x 300s at -10C with no date, in astro/library/darks
+        flats: 12 from 2026-10-03, in astro/library and astro/M31/2026-10-03/flats
+      2026-10-12 M33, Ha, 1 x 60s at -10C: 0.02 h, not usable
+        darks: missing
+        flats: none, as the equipment changed around then
+      """
+  })
+}

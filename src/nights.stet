@@ -1,0 +1,97 @@
+// The part of the report that shows each night's lights, and the sets that were chosen for them.
+import ./collection { Sightings }
+import ./facts { Temperature, degrees_text, exposure_text }
+import ./frames { Dark, FileId, Flat }
+import ./matching { Library, Tolerances }
+import ./pairing { Pairing }
+import ./stamps { night_text }
+import ./wording { filter_text, hours, safe, section }
+
+pub fn report(
+  pairings: [Pairing],
+  files: Map<FileId, Sightings>,
+  library: Library,
+  tolerances: Tolerances,
+) -> Text {
+  // Lights that differ only in temperature share an entry, if they were given the same sets.
+  entries = pairings.group_by(each => {
+    sets = (each.darks.map(dark => dark.id), each.flats.map(flat => flat.id))
+    (each.batch.target, each.batch.session, each.batch.exposure, sets)
+  })
+
+  var text = ""
+  for entry in entries.values().sorted_by(entry => order(entry[0])) {
+    text.add(lights_line(entry))
+    text.add("  darks: {darks_text(entry, files, library, tolerances)}\n")
+    text.add("  flats: {flats_text(entry[0], files, library, tolerances)}\n")
+  }
+
+  section("NIGHTS", text)
+}
+
+fn order(first: Pairing) -> (Int, Text, Text, Int) {
+  batch = first.batch
+  (batch.session.night, batch.target, filter_text(batch.session.filter), batch.exposure.units)
+}
+
+fn lights_line(entry: [Pairing]) -> Text {
+  batch = entry[0].batch
+  count = entry.sum(each => each.lights.size)
+  temperatures = range_text(entry.map(each => each.batch.temperature))
+  safe(
+    "{night_text(batch.session.night)} {batch.target}, {filter_text(batch.session.filter)}, "
+      + "{count} x {exposure_text(batch.exposure)} at {temperatures}: "
+      + "{hours(pairing.total(entry).shot)}, {if entry[0].is_usable() { "" } else { "not " }}usable"
+  ) + "\n"
+}
+
+fn range_text(temperatures: [Temperature]) -> Text {
+  (some(low), some(high)) = (temperatures.min(), temperatures.max()) else panic("it has frames")
+  if low == high { degrees_text(low) } else { "{degrees_text(low)} to {degrees_text(high)}" }
+}
+
+fn darks_text(
+  entry: [Pairing],
+  files: Map<FileId, Sightings>,
+  library: Library,
+  tolerances: Tolerances,
+) -> Text {
+  if not entry[0].darks.is_empty() { return dark_set_text(entry[0].darks, files) }
+  few = library.choose_darks(entry[0].batch.dark_need(), Tolerances { ..tolerances, min_darks: 1 })
+  if few.is_empty() { "missing" } else { "too few, only {dark_set_text(few, files)}" }
+}
+
+fn flats_text(
+  first: Pairing,
+  files: Map<FileId, Sightings>,
+  library: Library,
+  tolerances: Tolerances,
+) -> Text {
+  if not first.flats.is_empty() { return flat_set_text(first.flats, files) }
+  if first.batch.session.setup is none { return "none, as the equipment changed around then" }
+  few = library.choose_flats(first.batch.session, Tolerances { ..tolerances, min_flats: 1 })
+  if few.is_empty() { "missing" } else { "too few, only {flat_set_text(few, files)}" }
+}
+
+fn dark_set_text(darks: [Dark], files: Map<FileId, Sightings>) -> Text {
+  date = if darks[0].night is some(night) { "from {night_text(night)}" } else { "with no date" }
+  temperatures = range_text(darks.map(dark => dark.temperature))
+  folders = folders_text(darks.map(dark => dark.id), files)
+  "{darks.size} x {exposure_text(darks[0].exposure)} at {temperatures} {date}, in {folders}"
+}
+
+fn flat_set_text(flats: [Flat], files: Map<FileId, Sightings>) -> Text {
+  folders = folders_text(flats.map(flat => flat.id), files)
+  "{flats.size} from {night_text(flats[0].taken.night())}, in {folders}"
+}
+
+// The folders where these frames really live.
+fn folders_text(ids: [FileId], files: Map<FileId, Sightings>) -> Text {
+  var folders = Set<Text>()
+  for id in ids {
+    home = files[id].first_where(sighting => not sighting.is_link) else panic("a frame has a home")
+    _ = folders.add(home.path.cut_last('/').0)
+  }
+
+  safe(folders.keys().join(" and "))
+}
