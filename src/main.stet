@@ -5,12 +5,15 @@
 import cli
 import io
 import system
+import zone
 import ./collection { Collection }
 import ./equipment
 import ./matching { Library, Tolerances }
+import ./missing { Tonight }
 import ./nights
 import ./pairing
 import ./report
+import ./stamps { Stamp }
 import ./walk
 
 // Pairs each night's pictures with darks and flats, and says which sets still need shooting.
@@ -43,6 +46,11 @@ fn Options.tolerances(self) -> Tolerances {
   }
 }
 
+fn local_now() -> Stamp {
+  now = zone.local(system.time_zone()).to_local(Clock.now())
+  Stamp { day: now.date.day_number(), minute: now.time.hour * 60 + now.time.minute }
+}
+
 fn survey(options: Options) -> u8 {
   found = walk.walk(options.folders.map(folder => "{folder.text()}"), options.filter)
   changes = walk.read_logs(found.logs.values() + options.log.map(log => "{log.text()}"))
@@ -50,11 +58,13 @@ fn survey(options: Options) -> u8 {
   tolerances = options.tolerances()
   library = Library.of(collection.darks, collection.flats, changes)
   pairings = pairing.pair(collection.lights, library, changes, tolerances)
+  tonight = Tonight.of(local_now(), changes, tolerances)
   io.with_stdout(add => {
     add(report.summary(collection))
     add(report.equipment_summary(changes))
     add(report.tolerances_summary(tolerances))
     add(report.targets(pairings))
+    add(report.to_shoot(tonight.rank(pairings)))
     add(nights.report(pairings, found.files, library, tolerances))
     add(report.set_aside(collection.set_aside))
     add(report.unreadable(found.unreadable))
@@ -69,6 +79,7 @@ fn main() -> u8 {
     message = match e {
       io.Error(error) => error.unquoted()
       equipment.BadLine(line) => "{line}"
+      zone.UnknownZone(unknown) => "{unknown}"
     }
 
     io.report(2, "darks: {system.unquoted_line(message)}")

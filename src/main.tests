@@ -171,3 +171,36 @@ test "each night shows the sets that were chosen, and where they are" with scena
       """
   })
 }
+
+test "the missing sets are ranked by the hours that they'd rescue" with scenarios {
+  with_tool(() => {
+    shoot_autumn()
+    shoot(3, "M33/2026-10-22/Light_SII_600s_-10C")
+    expect section("astro", "TO SHOOT") == """
+          set                  rescues  and with another set
+      1.  darks, 600s at -10C   3.00 h  0.50 h more
+      2.  flats, OIII           1.00 h
+      3.  flats, SII            0.00 h  0.50 h more
+      """
+  })
+}
+
+test "one set of darks is asked for where one would do" with scenarios {
+  with_tool(() => {
+    shoot(10, "flats/2026-10-03")
+    shoot(2, "M31/2026-10-03/3600s_-9.8C")
+    shoot(1, "M31/2026-10-03/3600s_-11C")
+    expect section("astro", "TO SHOOT").lines()[1..] == ["1.  darks, 3600s at -10C   3.00 h"]
+    expect section("astro --degrees 0", "TO SHOOT").lines()[1..]
+      == ["1.  darks, 3600s at -9.8C   2.00 h", "2.  darks, 3600s at -11C    1.00 h"]
+  })
+}
+
+test "no set is asked for if it would rescue nothing" with scenarios {
+  with_tool(() => {
+    shoot(1, "M31/2026-10-03/3600s_-10C")
+    expect section(each("astro --flat-days 30", "astro --dark-days 30"), "TO SHOOT") == "Nothing."
+    write_file("astro/equipment.log", "2026-10-12")
+    expect section("astro", "TO SHOOT") == "Nothing."
+  })
+}

@@ -5,6 +5,7 @@ import ./equipment { Change }
 import ./facts { Reading }
 import ./identify { Statement }
 import ./matching { Tolerances }
+import ./missing { Rescue }
 import ./pairing { Pairing }
 import ./wording { change_text, filter_text, hours, safe, section }
 
@@ -68,6 +69,24 @@ fn by_filter(pairings: [Pairing]) -> Text {
     .map((filter, group) => "{filter} {hours(pairing.total(group).usable)}")
     .sorted()
     .join(", ")
+}
+
+pub fn to_shoot(rescues: [Rescue]) -> Text {
+  if rescues.is_empty() { return section("TO SHOOT", "Nothing.\n") }
+  var rows: List<List<Text>> = [["", "set", "rescues", "and with another set"]]
+  for index, rescue in rescues {
+    set = match rescue.set {
+      :darks(exposure, temperature) =>
+        "darks, {facts.exposure_text(exposure)} at {facts.degrees_text(temperature)}"
+      :flats(filter) => "flats, {filter_text(filter)}"
+    }
+
+    var row: List<Text> = ["{index + 1}.", set, hours(rescue.alone)]
+    if rescue.with_another > 0 { row.push("{hours(rescue.with_another)} more") }
+    rows.push(row)
+  }
+
+  section("TO SHOOT", unicode.format_table(rows, [:right, :left, :right]))
 }
 
 pub fn set_aside(files: [SetAside]) -> Text {

@@ -1,0 +1,123 @@
+// Finds the sets that could be shot now, and ranks them by the hours that they'd rescue.
+import ./equipment { Change, Setup }
+import ./facts { Exposure, Temperature }
+import ./frames { Filter }
+import ./matching { DarkRun, Session, Tolerances }
+import ./pairing { Batch, Microseconds, Pairing }
+import ./stamps { Night, Stamp }
+
+pub type NewSet = darks(Exposure, Temperature) | flats(Filter)
+
+pub data Rescue {
+  set: NewSet,
+  alone: Microseconds,         // what this set would make usable by itself
+  with_another: Microseconds,  // what it would add along with a new set of the other kind
+}
+
+// The conditions that a new set would be shot in.
+pub data Tonight { setup: Setup?, night: Night, tolerances: Tolerances }
+
+pub fn Tonight.of(now: Stamp, changes: [Change], tolerances: Tolerances) -> Tonight {
+  Tonight {
+    setup: equipment.setup_during(changes, now.shooting_span()),
+    night: now.night(),
+    tolerances,
+  }
+}
+
+fn Tonight.would_suit(self, set: NewSet, batch: Batch) -> Bool {
+  match set {
+    :darks(exposure, temperature) => @tolerances.allow_run(
+      DarkRun { exposure, night: @night },
+      batch.dark_need(),
+    ) and @tolerances.allow_temperature(temperature, batch.temperature)
+    :flats(filter) =>
+      @tolerances.allow_flats(Session { filter, setup: @setup, night: @night }, batch.session)
+  }
+}
+
+pub fn Tonight.can_have_darks(self, lights: Pairing) -> Bool {
+  batch = lights.batch
+  not lights.darks.is_empty() or @would_suit(:darks(batch.exposure, batch.temperature), batch)
+}
+
+pub fn Tonight.can_have_flats(self, lights: Pairing) -> Bool {
+  not lights.flats.is_empty() or @would_suit(:flats(lights.batch.session.filter), lights.batch)
+}
+
+// The lights aren't usable yet, and all that they lack can still be shot.
+fn Tonight.can_rescue(self, lights: Pairing) -> Bool {
+  not lights.is_usable() and @can_have_darks(lights) and @can_have_flats(lights)
+}
+
+fn Tonight.would_help(self, set: NewSet, lights: Pairing) -> Bool {
+  is_lacking = if set is :darks(_, _) { lights.darks.is_empty() } else { lights.flats.is_empty() }
+  is_lacking and @would_suit(set, lights.batch) and @can_rescue(lights)
+}
+
+fn Tonight.rescue(self, set: NewSet, pairings: [Pairing]) -> Rescue {
+  var alone = 0, with_another = 0
+  for lights in pairings {
+    if not @would_help(set, lights) { continue }
+    if lights.darks.is_empty() and lights.flats.is_empty() {
+      with_another += lights.time()
+    } else {
+      alone += lights.time()
+    }
+  }
+
+  Rescue { set, alone, with_another }
+}
+
+// Ranks the sets, and leaves out each whose lights are all served by those above it.
+pub fn Tonight.rank(self, pairings: [Pairing]) -> List<Rescue> {
+  ranked = @candidates(pairings)
+    .map(set => @rescue(set, pairings))
+    .sorted_by(rescue => (-rescue.alone, -rescue.with_another))
+
+  var served = Set<(Int, Bool)>(), list = List<Rescue>()
+  for rescue in ranked {
+    if @serve(rescue.set, pairings, edit served) { list.push(rescue) }
+  }
+
+  list
+}
+
+// Records which pairings get darks (true) or flats (false) from the set. Returns whether any is
+// new.
+fn Tonight.serve(self, set: NewSet, pairings: [Pairing], edit served: Set<(Int, Bool)>) -> Bool {
+  before = served.size
+  for at, lights in pairings {
+    if @would_help(set, lights) { _ = served.add((at, set is :darks(_, _))) }
+  }
+
+  served.size > before
+}
+
+// The set that each light would ask for. The most wanted comes first, and so wins a tie in `rank`.
+fn Tonight.candidates(self, pairings: [Pairing]) -> List<NewSet> {
+  var wanted = Map<NewSet, Microseconds>()
+  for lights in pairings {
+    if not @can_rescue(lights) { continue }
+    batch = lights.batch
+    if lights.darks.is_empty() {
+      wanted.get_or_insert(
+        :darks(batch.exposure, @cooler_setting(batch.temperature)),
+        0,
+      ) += lights.time()
+    }
+
+    if lights.flats.is_empty() {
+      wanted.get_or_insert(:flats(batch.session.filter), 0) += lights.time()
+    }
+  }
+
+  wanted.keys().sorted_by(set => -wanted[set])
+}
+
+// The nearest whole degree, unless the tolerance is too tight for that.
+fn Tonight.cooler_setting(self, measured: Temperature) -> Temperature {
+  whole = Temperature.of(measured.round(0, :half_even) else panic("it's small"))
+    else panic("the range ends on whole degrees")
+  if @tolerances.allow_temperature(whole, measured) { whole } else { measured }
+}
