@@ -8,6 +8,7 @@ import system
 import zone
 import ./collection { Collection }
 import ./equipment
+import ./losses
 import ./matching { Library, Tolerances }
 import ./missing { Tonight }
 import ./nights
@@ -65,6 +66,7 @@ fn survey(options: Options) -> u8 {
     add(report.tolerances_summary(tolerances))
     add(report.targets(pairings))
     add(report.to_shoot(tonight.rank(pairings)))
+    add(report.beyond_rescue(losses.losses(pairings, changes, tonight)))
     add(nights.report(pairings, found.files, library, tolerances))
     add(report.set_aside(collection.set_aside))
     add(report.unreadable(found.unreadable))

@@ -204,3 +204,20 @@ test "no set is asked for if it would rescue nothing" with scenarios {
     expect section("astro", "TO SHOOT") == "Nothing."
   })
 }
+
+test "hours that no new set can rescue are shown with the reason" with scenarios {
+  with_tool(() => {
+    shoot(4, "M31/2026-10-03/Ha_3600s_-10C")
+    shoot(3, "M31/2026-10-12/Ha_3600s_-10C")
+    shoot(2, "M31/2026-10-20/OIII_3600s_-10C")
+    shoot(1, "M31/2026-10-20/Ha_3600s_-10C")
+    shoot(10, "M31/2026-10-20/flats/Ha")
+    write_file("astro/equipment.log", "2026-10-12 21:30 turned the camera")
+    expect section("astro --flat-days 30 --dark-days 30", "BEYOND RESCUE") == """
+      4.00 h  flats, Ha: the equipment changed on 2026-10-12 21:30 (turned the camera)
+      3.00 h  flats, Ha: the lights may be from either side of 2026-10-12 21:30 (turned the camera)
+      2.00 h  flats, OIII: tonight is beyond --flat-days
+      1.00 h  darks, 3600s: tonight is beyond --dark-days
+      """
+  })
+}

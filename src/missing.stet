@@ -4,7 +4,7 @@ import ./facts { Exposure, Temperature }
 import ./frames { Filter }
 import ./matching { DarkRun, Session, Tolerances }
 import ./pairing { Batch, Microseconds, Pairing }
-import ./stamps { Night, Stamp }
+import ./stamps { Stamp }
 
 pub type NewSet = darks(Exposure, Temperature) | flats(Filter)
 
@@ -15,24 +15,20 @@ pub data Rescue {
 }
 
 // The conditions that a new set would be shot in.
-pub data Tonight { setup: Setup?, night: Night, tolerances: Tolerances }
+pub data Tonight { now: Stamp, setup: Setup?, tolerances: Tolerances }
 
 pub fn Tonight.of(now: Stamp, changes: [Change], tolerances: Tolerances) -> Tonight {
-  Tonight {
-    setup: equipment.setup_during(changes, now.shooting_span()),
-    night: now.night(),
-    tolerances,
-  }
+  Tonight { now, setup: equipment.setup_during(changes, now.shooting_span()), tolerances }
 }
 
 fn Tonight.would_suit(self, set: NewSet, batch: Batch) -> Bool {
   match set {
     :darks(exposure, temperature) => @tolerances.allow_run(
-      DarkRun { exposure, night: @night },
+      DarkRun { exposure, night: @now.night() },
       batch.dark_need(),
     ) and @tolerances.allow_temperature(temperature, batch.temperature)
     :flats(filter) =>
-      @tolerances.allow_flats(Session { filter, setup: @setup, night: @night }, batch.session)
+      @tolerances.allow_flats(Session { filter, setup: @setup, night: @now.night() }, batch.session)
   }
 }
 

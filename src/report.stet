@@ -4,9 +4,10 @@ import ./collection { Collection, SetAside }
 import ./equipment { Change }
 import ./facts { Reading }
 import ./identify { Statement }
+import ./losses { Loss }
 import ./matching { Tolerances }
 import ./missing { Rescue }
-import ./pairing { Pairing }
+import ./pairing { Microseconds, Pairing }
 import ./wording { change_text, filter_text, hours, safe, section }
 
 pub fn summary(collection: Collection) -> Text {
@@ -87,6 +88,27 @@ pub fn to_shoot(rescues: [Rescue]) -> Text {
   }
 
   section("TO SHOOT", unicode.format_table(rows, [:right, :left, :right]))
+}
+
+pub fn beyond_rescue(lost: [(Loss, Microseconds)]) -> Text {
+  rows = lost.map(((loss, time)) => {
+    row: List<Text> = [hours(time), loss_text(loss)]
+    row
+  })
+
+  section("BEYOND RESCUE", unicode.format_table(rows, [:right]))
+}
+
+fn loss_text(loss: Loss) -> Text {
+  match loss {
+    :in_doubt(filter, change) =>
+      "flats, {filter_text(filter)}: the lights may be from either side of {change_text(change)}"
+    :changed_since(filter, change) =>
+      "flats, {filter_text(filter)}: the equipment changed on {change_text(change)}"
+    :too_old_for_flats(filter) => "flats, {filter_text(filter)}: tonight is beyond --flat-days"
+    :too_old_for_darks(exposure) =>
+      "darks, {facts.exposure_text(exposure)}: tonight is beyond --dark-days"
+  }
 }
 
 pub fn set_aside(files: [SetAside]) -> Text {

@@ -11,6 +11,11 @@ pub data Stamp { day: time.DayNumber, minute: MinuteOfDay? = none }
 // The minutes in which something may have happened, counted from 1970. It includes both ends.
 pub data Span { first: Int, last: Int } where first <= last
 
+// Both spans, and the time between them.
+pub fn Span.joined(self, other: Span) -> Span {
+  Span { first: min(@first, other.first), last: max(@last, other.last) }
+}
+
 // A night runs from noon to noon, and has the day number of its evening.
 pub type Night = Int where -719_529 <= it <= 2_932_896
 
