@@ -1,0 +1,181 @@
+// Compares the pairing and the ranking with a slow model, on small crowded collections.
+import ./frames { Dark, FileId, Flat, Light }
+import ./losses
+import ./matching { Library }
+
+type Day = Int where 0 <= it <= 4
+type Step = Int where 0 <= it <= 2
+
+table Hour | minute: stamps.MinuteOfDay? {
+  unknown  | none
+  dawn     | 360
+  evening  | 1320
+}
+
+data When { day: Day, hour: Hour }
+data Shot { kind: Step, when: When, is_filtered: Bool, is_long: Bool, warmth: Step }
+
+data Limits {
+  degrees: Step,
+  is_exposure_loose: Bool,
+  dark_days: Day?,
+  flat_days: Day?,
+  is_pair: Bool,
+}
+
+data Sky {
+  lights: List<Light> = [],
+  darks: List<Dark> = [],
+  flats: List<Flat> = [],
+  changes: List<Change>,
+  tolerances: Tolerances,
+}
+
+const now = Stamp { day: 5, minute: 1200 }
+
+fn When.stamp(self) -> Stamp { Stamp { day: @day, minute: @hour.minute } }
+
+fn Sky.of(shots: [Shot], changes: [When], limits: Limits) -> Sky {
+  fewest = if limits.is_pair { 2 } else { 1 }
+  var sky = Sky {
+    changes: changes.first_items(2).map(when => Change { logged: when.stamp(), note: "" }),
+    tolerances: Tolerances {
+      degrees: facts.Degrees.units(limits.degrees * 50),
+      exposure_percent: if limits.is_exposure_loose { 10 } else { 0 },
+      dark_days: limits.dark_days,
+      flat_days: limits.flat_days,
+      min_darks: fewest,
+      min_flats: fewest,
+    },
+  }
+
+  for inode, shot in shots {
+    id = FileId { device: 0, inode }
+    filter: Filter = if shot.is_filtered { "Ha" } else { none }
+    exposure: Exposure = if shot.is_long { 100 } else { 90 }
+    temperature: Temperature = facts.Degrees.units(shot.warmth * 70)
+    taken = shot.when.stamp()
+    match shot.kind {
+      0 => sky.lights.push(Light { id, target: "M31", filter, exposure, temperature, taken })
+      1 => sky.darks.push(Dark { id, exposure, temperature, night: model_night(taken) })
+      else => sky.flats.push(Flat { id, filter, taken })
+    }
+  }
+
+  sky
+}
+
+fn Sky.pairings(self) -> List<Pairing> {
+  pairing.pair(@lights, Library.of(@darks, @flats, @changes), @changes, @tolerances)
+}
+
+fn model_night(stamp: Stamp) -> Int {
+  (stamp.day * 1440 + (stamp.minute else 720) - 720).floor_div(1440)
+}
+
+// The first and last minute that the stamp may mean, if a date alone covers `hours`.
+fn model_ends(stamp: Stamp, hours: Int) -> List<Int> {
+  [
+    stamp.day * 1440 + (stamp.minute else 0),
+    stamp.day * 1440 + (stamp.minute else (hours * 60 - 1)),
+  ]
+}
+
+fn Sky.flat_suits(self, flat: Flat, light: Light) -> Bool {
+  ends = model_ends(flat.taken, 36) + model_ends(light.taken, 36)
+  flat.filter == light.filter
+    and (model_night(flat.taken) - model_night(light.taken)).abs()
+      <= (@tolerances.flat_days else 99)
+    and @changes.all(change => {
+      made = model_ends(change.logged, 24)
+      ends.all(end => end < made[0]) or ends.all(end => end > made[1])
+    })
+}
+
+fn Sky.dark_suits(self, dark: Dark, light: Light) -> Bool {
+  slack = light.exposure.units * @tolerances.exposure_percent / 100
+  days = ((dark.night else panic("it's dated")) - model_night(light.taken)).abs()
+  (dark.exposure.units - light.exposure.units).abs() <= slack
+    and (dark.temperature.units - light.temperature.units).abs() <= @tolerances.degrees.units
+    and days <= (@tolerances.dark_days else 99)
+}
+
+fn Sky.is_usable(self, light: Light) -> Bool {
+  darks = @darks.filter(dark => @dark_suits(dark, light))
+  flats = @flats.filter(flat => @flat_suits(flat, light))
+  darks.any(a => {
+    darks.count(b => a.night == b.night and a.exposure == b.exposure) >= @tolerances.min_darks
+  })
+    and flats.any(a => {
+      flats.count(b => model_night(a.taken) == model_night(b.taken)) >= @tolerances.min_flats
+    })
+}
+
+fn Sky.usable(self) -> Int {
+  @lights.filter(light => @is_usable(light)).sum(light => light.exposure.units)
+}
+
+fn Sky.after_shooting(self, sets: [NewSet]) -> Sky {
+  var sky = copy self
+  id = FileId { device: 1, inode: 0 }
+  for set in sets {
+    match set {
+      :darks(exposure, temperature) =>
+        sky.darks.grow_by(2, Dark { id, exposure, temperature, night: 5 })
+      :flats(filter) => sky.flats.grow_by(2, Flat { id, filter, taken: now })
+    }
+  }
+
+  sky
+}
+
+test "the usable hours are the model's" (shots: List<Shot>, changes: List<When>, limits: Limits) {
+  sky = Sky.of(shots, changes, limits)
+  pairings = sky.pairings()
+  expect pairing.total(pairings).usable == sky.usable()
+  expect pairing.total(pairings).shot == sky.lights.sum(light => light.exposure.units)
+  for each in pairings {
+    expect each.lights.all(light => each.darks.all(dark => sky.dark_suits(dark, light)))
+    expect each.lights.all(light => each.flats.all(flat => sky.flat_suits(flat, light)))
+  }
+}
+
+test "shooting a set rescues the hours that it promised" (
+  shots: List<Shot>,
+  changes: List<When>,
+  limits: Limits,
+) {
+  sky = Sky.of(shots, changes, limits)
+  rescues = Tonight.of(now, sky.changes, sky.tolerances).rank(sky.pairings())
+  expect rescues.map(rescue => -rescue.alone).is_sorted()
+  for rescue in rescues {
+    expect rescue.alone + rescue.with_another > 0
+    expect sky.after_shooting([rescue.set]).usable() == sky.usable() + rescue.alone
+
+    others =
+      rescues.map(other => other.set).filter(set => (set is :flats(_)) != (rescue.set is :flats(_)))
+    ready = sky.after_shooting(others)
+    expect ready.after_shooting([rescue.set]).usable() - ready.usable()
+      == rescue.alone + rescue.with_another
+  }
+}
+
+test "once the list is shot, all that's left is beyond rescue" (
+  shots: List<Shot>,
+  changes: List<When>,
+  limits: Limits,
+) {
+  sky = Sky.of(shots, changes, limits)
+  tonight = Tonight.of(now, sky.changes, sky.tolerances)
+  done = sky.after_shooting(tonight.rank(sky.pairings()).map(rescue => rescue.set))
+  lost = losses.losses(sky.pairings(), sky.changes, tonight).sum(((_, time)) => time)
+  expect done.usable() + lost == sky.lights.sum(light => light.exposure.units)
+  expect tonight.rank(done.pairings()).is_empty()
+
+  ideal = sky.lights.flat_map(light => {
+    sets: List<NewSet> = [:darks(light.exposure, light.temperature), :flats(light.filter)]
+    sets
+  })
+
+  expect sky.after_shooting(ideal).usable() == done.usable()
+}
