@@ -58,7 +58,7 @@ fn survey(options: Options) -> u8 {
   collection = Collection.of(found.files)
   tolerances = options.tolerances()
   library = Library.of(collection.darks, collection.flats, changes)
-  pairings = pairing.pair(collection.lights, library, changes, tolerances)
+  pairings = pairing.pair(collection.lights, library, tolerances)
   tonight = Tonight.of(local_now(), changes, tolerances)
   io.with_stdout(add => {
     add(report.summary(collection))

@@ -37,12 +37,38 @@ pub fn Session.of(filter: Filter, taken: Stamp, changes: [Change]) -> Session {
 // light takes those that are near its own temperature.
 pub data DarkRun { exposure: Exposure, night: Night? }
 
-pub data Library { darks: Map<DarkRun, List<Dark>>, flats: Map<Session, List<Flat>> }
+fn DarkRun.of(dark: Dark) -> DarkRun { DarkRun { exposure: dark.exposure, night: dark.night } }
+
+pub type Library {
+  pub readonly darks: Map<DarkRun, List<Dark>>,
+  pub readonly flats: Map<Session, List<Flat>>,
+  pub readonly changes: List<Change>,
+}
+  claim every run, darks in @darks {
+    every dark in darks { dark.exposure == run.exposure and dark.night == run.night }
+  }
+  claim every session, flats in @flats {
+    every flat in flats { session == Session.of(flat.filter, flat.taken, @changes) }
+  }
 
 pub fn Library.of(darks: [Dark], flats: [Flat], changes: [Change]) -> Library {
+  claim result.changes == changes
+
+  // Each frame is in its set, and no set has a frame more often than it was given.
+  claim every dark in darks { result.darks.has(DarkRun.of(dark)) }
+  claim every flat in flats {
+    result.flats.has(Session.of(flat.filter, flat.taken, changes))
+  }
+
+  claim every run, set in result.darks { set == darks.filter(dark => DarkRun.of(dark) == run) }
+  claim every session, set in result.flats {
+    set == flats.filter(flat => Session.of(flat.filter, flat.taken, changes) == session)
+  }
+
   Library {
-    darks: darks.group_by(dark => DarkRun { exposure: dark.exposure, night: dark.night }),
+    darks: darks.group_by(dark => DarkRun.of(dark)),
     flats: flats.group_by(flat => Session.of(flat.filter, flat.taken, changes)),
+    changes,
   }
 }
 
@@ -68,10 +94,45 @@ pub fn Tolerances.allow_flats(self, flats: Session, lights: Session) -> Bool {
     and is_recent(flats.night, lights.night, @flat_days)
 }
 
+pub spec fn is_within(gap: Int, limit: Int) -> Bool { -limit <= gap <= limit }
+
+pub spec fn dark_suits(dark: Dark, need: DarkNeed, tolerances: Tolerances) -> Bool {
+  exposure = need.exposure.units
+  is_within(100 * (dark.exposure.units - exposure), exposure * tolerances.exposure_percent)
+    and is_within(dark.temperature.units - need.temperature.units, tolerances.degrees.units)
+    and if tolerances.dark_days is some(days) {
+      dark.night is some(night) and is_within(night - need.night, days)
+    } else {
+      true
+    }
+}
+
 // Returns no darks if no set suits.
 pub fn Library.choose_darks(self, need: DarkNeed, tolerances: Tolerances) -> List<Dark> {
+  claim every dark in result { dark_suits(dark, need, tolerances) }
+  claim result.is_empty() or result.size >= tolerances.min_darks
+  claim if result.is_empty() {
+    every _, darks in @darks {
+      darks.count(dark => dark_suits(dark, need, tolerances)) < tolerances.min_darks
+    }
+  }
+
   var best = List<Dark>(), best_rank: DarkRank? = none
   for run, darks in @darks {
+    invariant best.is_empty() == (best_rank is none)
+    invariant if best.is_empty() {
+      every seen, others in @darks {
+        _rest.has(seen)
+          or others.count(dark => dark_suits(dark, need, tolerances)) < tolerances.min_darks
+      }
+    }
+
+    prove every dark in darks {
+      dark_suits(dark, need, tolerances)
+        == (tolerances.allow_run(run, need)
+          and tolerances.allow_temperature(dark.temperature, need.temperature))
+    }
+
     if not tolerances.allow_run(run, need) { continue }
     near = darks.filter(dark => tolerances.allow_temperature(dark.temperature, need.temperature))
     if near.size < tolerances.min_darks { continue }
@@ -109,6 +170,17 @@ fn DarkRank.of(run: DarkRun, darks: [Dark], need: DarkNeed) -> DarkRank {
 
 // Returns the set of the nearest night, or of the earlier of two, and no flats if no set suits.
 pub fn Library.choose_flats(self, lights: Session, tolerances: Tolerances) -> List<Flat> {
+  claim every flat in result {
+    tolerances.allow_flats(Session.of(flat.filter, flat.taken, @changes), lights)
+  }
+
+  claim result.is_empty() or result.size >= tolerances.min_flats
+  claim if result.is_empty() {
+    every session, flats in @flats {
+      flats.size < tolerances.min_flats or not tolerances.allow_flats(session, lights)
+    }
+  }
+
   var best: Session? = none
   for session, flats in @flats {
     if flats.size < tolerances.min_flats or not tolerances.allow_flats(session, lights) { continue }

@@ -66,7 +66,7 @@ fn Sky.of(shots: [Shot], changes: [When], limits: Limits) -> Sky {
 }
 
 fn Sky.pairings(self) -> List<Pairing> {
-  pairing.pair(@lights, Library.of(@darks, @flats, @changes), @changes, @tolerances)
+  pairing.pair(@lights, Library.of(@darks, @flats, @changes), @tolerances)
 }
 
 fn model_night(stamp: Stamp) -> Int {

@@ -23,24 +23,87 @@ pub fn Batch.dark_need(self) -> DarkNeed {
 // A set that's missing is empty.
 pub data Pairing { batch: Batch, lights: List<Light>, darks: List<Dark>, flats: List<Flat> }
 
-pub fn pair(
-  lights: [Light],
-  library: Library,
-  changes: [Change],
-  tolerances: Tolerances,
-) -> List<Pairing> {
-  var pairings = List<Pairing>()
-  for batch, members in lights.group_by(light => Batch.of(light, changes)) {
-    pairings.push(Pairing {
-      batch,
-      lights: members,
-      darks: library.choose_darks(batch.dark_need(), tolerances),
-      flats: library.choose_flats(batch.session, tolerances),
+spec fn flat_suits(flat: Flat, light: Light, changes: [Change], tolerances: Tolerances) -> Bool {
+  flat.filter == light.filter
+    and (every change in changes {
+      not equipment.may_separate(change, flat.taken.shooting_span(), light.taken.shooting_span())
     })
+    and if tolerances.flat_days is some(days) {
+      matching.is_within(flat.taken.night() - light.taken.night(), days)
+    } else {
+      true
+    }
+}
+
+spec fn need_of(light: Light) -> DarkNeed {
+  DarkNeed { exposure: light.exposure, temperature: light.temperature, night: light.taken.night() }
+}
+
+// Every set suits every light, and is only missing if the library has none that would.
+spec fn is_right(each: Pairing, light: Light, library: Library, tolerances: Tolerances) -> Bool {
+  (every dark in each.darks { matching.dark_suits(dark, need_of(light), tolerances) })
+    and (every flat in each.flats { flat_suits(flat, light, library.changes, tolerances) })
+    and (each.darks.size >= tolerances.min_darks
+      or (each.darks.size == 0 and every _, darks in library.darks {
+        darks.count(dark => matching.dark_suits(dark, need_of(light), tolerances))
+          < tolerances.min_darks
+      }))
+    and (each.flats.size >= tolerances.min_flats
+      or (each.flats.size == 0 and every _, flats in library.flats {
+        flats.size < tolerances.min_flats
+          or every flat in flats { not flat_suits(flat, light, library.changes, tolerances) }
+      }))
+}
+
+pub fn pair(lights: [Light], library: Library, tolerances: Tolerances) -> List<Pairing> {
+  claim every each in result {
+    every light in each.lights { is_right(each, light, library, tolerances) }
+  }
+
+  // No exposure is lost, and none is added twice.
+  claim result.sum(each => exposure_of(each.lights)) == exposure_of(lights)
+
+  batches = lights.group_by(light => Batch.of(light, library.changes))
+  proof sum_by_groups(
+    lights,
+    light => Batch.of(light, library.changes),
+    batches,
+    light => light.exposure.units,
+  )
+  var pairings = List<Pairing>()
+  for at, entry in batches.entry_list() {
+    invariant pairings.sum(each => exposure_of(each.lights))
+      == batches.entry_list()[..at].sum(e => e.value.sum(light => light.exposure.units))
+
+    pairings.push(pair_batch(entry.key, entry.value, library, tolerances))
   }
 
   pairings
 }
+
+fn pair_batch(batch: Batch, lights: [Light], library: Library, tolerances: Tolerances) -> Pairing {
+  proved require every light in lights { Batch.of(light, library.changes) == batch }
+  claim result.lights == lights
+  claim every light in lights { is_right(result, light, library, tolerances) }
+
+  prove every light in lights {
+    every flat: Flat {
+      tolerances.allow_flats(Session.of(flat.filter, flat.taken, library.changes), batch.session)
+        == flat_suits(flat, light, library.changes, tolerances)
+    }
+  } by {
+    equipment.same_setup(library.changes, flat.taken.shooting_span(), light.taken.shooting_span())
+  }
+
+  Pairing {
+    batch,
+    lights,
+    darks: library.choose_darks(batch.dark_need(), tolerances),
+    flats: library.choose_flats(batch.session, tolerances),
+  }
+}
+
+pub spec fn exposure_of(lights: [Light]) -> Int { lights.sum(light => light.exposure.units) }
 
 pub type Microseconds = Int
 
@@ -51,6 +114,11 @@ pub fn Pairing.is_usable(self) -> Bool { not @darks.is_empty() and not @flats.is
 pub data Total { shot: Microseconds = 0, usable: Microseconds = 0 }
 
 pub fn total(pairings: [Pairing]) -> Total {
+  claim result.shot == pairings.sum(each => exposure_of(each.lights))
+  claim result.usable == pairings.sum(each => {
+    if each.darks.size > 0 and each.flats.size > 0 { exposure_of(each.lights) } else { 0 }
+  })
+
   var sum = Total {}
   for pairing in pairings {
     sum.shot += pairing.time()
