@@ -15,8 +15,23 @@ pub data Collection {
 pub type Sightings = List<Sighting> where it.size > 0
 
 pub fn Collection.of(files: Map<FileId, Sightings>) -> Collection {
+  // No file is listed twice, however many paths lead to it.
+  claim every file: FileId { result.count_of(file) <= 1 }
+
+  // Every file is accounted for.
+  claim result.lights.size
+      + result.darks.size
+      + result.flats.size
+      + result.set_aside.size
+      + result.left_out
+    == files.size
+
   var collection = Collection {}
   for id, sightings in files {
+    invariant every file: FileId {
+      collection.count_of(file) <= if _rest.has(file) { 0 } else { 1 }
+    }
+
     match identify.identify(id, sightings) {
       :light(light) => collection.lights.push(light)
       :dark(dark) => collection.darks.push(dark)
@@ -28,4 +43,10 @@ pub fn Collection.of(files: Map<FileId, Sightings>) -> Collection {
   }
 
   collection
+}
+
+spec fn Collection.count_of(self, file: FileId) -> Int {
+  @lights.count(light => light.id == file)
+    + @darks.count(dark => dark.id == file)
+    + @flats.count(flat => flat.id == file)
 }

@@ -33,6 +33,15 @@ pub type Verdict =
 const compared_topics: [Topic; 6] = [:kind, :target, :exposure, :temperature, :filter, :date]
 
 pub fn identify(id: FileId, sightings: [Sighting]) -> Verdict {
+  claim is_about(result, id)
+
+  // A raw frame whose name contradicts its folder is set aside, with both readings of one path.
+  // Only a target or a date can be excused, and only by a real path that has no contradiction.
+  claim if (any sighting in sightings { not sighting.is_processed() and not sighting.is_link })
+      and (any sighting in sightings { is_misfiled(sighting, sightings) }) {
+    result is :set_aside(problem) and shows_both_readings(problem, sightings)
+  }
+
   // Stacking programs link raw frames into their working folders, and those links say nothing.
   raw = sightings.filter(sighting => not sighting.is_processed())
   if raw.all(sighting => sighting.is_link) { return :left_out }
@@ -40,6 +49,29 @@ pub fn identify(id: FileId, sightings: [Sighting]) -> Verdict {
   has_home = raw.any(sighting => sighting.is_home())
   if find_misfiling(raw, has_home) is some(problem) { return :set_aside(problem) }
   describe(id, Evidence.of(raw, has_home)) catch problem { :set_aside(problem) }
+}
+
+pub spec fn is_about(verdict: Verdict, id: FileId) -> Bool {
+  match verdict {
+    :light(light) => light.id == id
+    :dark(dark) => dark.id == id
+    :flat(flat) => flat.id == id
+    :left_out | :set_aside(_) => true
+  }
+}
+
+spec fn is_misfiled(sighting: Sighting, all: [Sighting]) -> Bool {
+  has_home = any other in all { not other.is_processed() and other.is_home() }
+  not sighting.is_processed() and any topic in compared_topics {
+    contradict(sighting.name, sighting.folder, topic)
+      and not (has_home and topic is :target | :date)
+  }
+}
+
+spec fn shows_both_readings(problem: Problem, sightings: [Sighting]) -> Bool {
+  problem is :contradiction(topic, a, b)
+    and contradict(a.reading, b.reading, topic)
+    and any sighting in sightings { a.reading == sighting.name and b.reading == sighting.folder }
 }
 
 fn Sighting.is_processed(self) -> Bool { @name.has(:processed) or @folder.has(:processed) }
@@ -62,6 +94,16 @@ fn Sighting.statement(self, source: Source) -> Statement {
 
 // Finds a path on which the name contradicts the folder, other than by a loan.
 fn find_misfiling(sightings: [Sighting], has_home: Bool) -> Problem? {
+  claim if result is some(problem) { shows_both_readings(problem, sightings) }
+  claim if result is none {
+    every sighting in sightings {
+      every topic in compared_topics {
+        not contradict(sighting.name, sighting.folder, topic)
+          or (has_home and topic is :target | :date)
+      }
+    }
+  }
+
   for sighting in sightings {
     for topic in compared_topics {
       if contradict(sighting.name, sighting.folder, topic)
@@ -128,6 +170,8 @@ fn Evidence.settle(self, topic: Topic) -> Fact? {
 }
 
 fn describe(id: FileId, evidence: Evidence) -> Verdict {
+  claim if succeeds { is_about(result, id) }
+
   if evidence.first(:impossible) is some(:impossible(text)) { fail Problem.impossible(text) }
 
   // A light that several targets share goes to the first, so that its hours count once.

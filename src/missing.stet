@@ -51,7 +51,22 @@ fn Tonight.would_help(self, set: NewSet, lights: Pairing) -> Bool {
   is_lacking and @would_suit(set, lights.batch) and @can_rescue(lights)
 }
 
+// The exposure of the lights that aren't usable now, and would be with `set`.
+spec fn Tonight.gain(self, set: NewSet, pairings: [Pairing]) -> Int {
+  pairings.sum(each => {
+    has_darks = each.darks.size > 0 or (set is :darks(_, _) and @would_suit(set, each.batch))
+    has_flats = each.flats.size > 0 or (set is :flats(_) and @would_suit(set, each.batch))
+    if has_darks and has_flats and not each.is_usable() {
+      pairing.exposure_of(each.lights)
+    } else {
+      0
+    }
+  })
+}
+
 fn Tonight.rescue(self, set: NewSet, pairings: [Pairing]) -> Rescue {
+  claim result.set == set and result.alone == @gain(set, pairings)
+
   var alone = 0, with_another = 0
   for lights in pairings {
     if not @would_help(set, lights) { continue }
@@ -67,6 +82,9 @@ fn Tonight.rescue(self, set: NewSet, pairings: [Pairing]) -> Rescue {
 
 // Ranks the sets, and leaves out each whose lights are all served by those above it.
 pub fn Tonight.rank(self, pairings: [Pairing]) -> List<Rescue> {
+  claim every rescue in result { rescue.alone == @gain(rescue.set, pairings) }
+  claim every i in 1..result.size { result[i - 1].alone >= result[i].alone }
+
   ranked = @candidates(pairings)
     .map(set => @rescue(set, pairings))
     .sorted_by(rescue => (-rescue.alone, -rescue.with_another))
