@@ -91,8 +91,11 @@ pub fn contradict(a: [Fact], b: [Fact], topic: Topic) -> Bool {
 
 // The reading of a folder whose own name says `own`, inside folders that say `outer`. On each topic
 // the nearest folder wins.
-pub fn inherit(outer: [Fact], own: [Fact]) -> Reading {
-  outer.filter(fact => is_inherited(fact.topic(), own)) + own
+pub fn inherit(outer: [Fact], own: [Fact]) -> Reading { inherited(outer, own) + own }
+
+// The part of `outer` that still applies inside such a folder.
+pub fn inherited(outer: [Fact], own: [Fact]) -> Reading {
+  outer.filter(fact => is_inherited(fact.topic(), own))
 }
 
 // In M31/Ha/300s/flats, the filter is the flats' too, but the target and the exposure aren't.

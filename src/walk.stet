@@ -125,10 +125,11 @@ fn Walker.visit_entry(edit self, place: Place, entry: io.Entry) {
     own = names.read_folder(entry.name, @own_filters)
     inner = Place { ..place, path, id, ancestors: place.ancestors + [place.id] }
     if not is_link {
-      @waiting.push_back(Place { ..inner, reading: facts.inherit(place.reading, own) })
+      hints = facts.inherited(place.hints, own)
+      @waiting.push_back(Place { ..inner, reading: facts.inherit(place.reading, own), hints })
     } else if not io.is_within(on_disk(place.path), on_disk(path)) {
       // M31/Ha/flats may link to the flats of every filter, so what's above a link is only a hint.
-      hints = facts.inherit(place.hints, place.reading)
+      hints = facts.inherited(place.hints + place.reading, own)
       @waiting.push_back(Place { ..inner, reading: own, hints, is_link: true })
     }
   }

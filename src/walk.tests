@@ -44,6 +44,12 @@ test "the folders above a linked folder are hints" {
   expect walk(["astro"], []).files.values()[0][1].hints == [:filter("Ha")]
 }
 
+test "a nearer folder replaces a hint, so a library isn't read again for each night" {
+  touch("astro/library/2026-09-01/a.fits")
+  for night in ["2026-10-03", "2026-10-04"] { symlink("astro/{night}/flats", "../library") }
+  expect walk(["astro"], []).files.values()[0].map(sighting => sighting.hints.size) == [0, 0]
+}
+
 test "a frame outside the survey is read where it lives, but not above the survey" {
   touch("r/library/darks/300s/a.fits")
   symlink("r/astro/a.fits", "../library/darks/300s/a.fits")
