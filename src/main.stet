@@ -61,7 +61,7 @@ fn survey(options: Options) -> u8 {
   pairings = pairing.pair(collection.lights, library, tolerances)
   tonight = Tonight.of(local_now(), changes, tolerances)
   io.with_stdout(add => {
-    add(report.summary(collection))
+    add(report.summary(collection, found.unreadable.is_empty()))
     add(report.equipment_summary(changes))
     add(report.tolerances_summary(tolerances))
     add(report.targets(pairings))

@@ -34,6 +34,7 @@ expect_text out 'Found 2 lights, 1 dark and 0 flats.'
 
 rm -r disk
 expect_exit 1 "$PROGRAM" astro
+expect_text out 'This survey is incomplete'
 expect_text out "$night/darks: the link leads nowhere"
 
 ln -s nowhere astro/equipment.log
