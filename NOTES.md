@@ -14,9 +14,49 @@
 ## Rules that must always hold
 1. A frame adds its exposure only once, however many paths lead to it.
 2. My flats are never matched across a logged change to the equipment.
-3. A file whose name contradicts its folder is never used, and I'm shown both readings.
+3. A file whose name contradicts its folder is never used, and I'm shown both readings. The only
+   exception is a loan, as above.
 4. Every set that's chosen is within my tolerances, and I'm never told that one is missing when I
    have one that suits.
 5. An hour is called usable only if it has both darks and flats.
 6. If I shoot a missing set, I gain the hours that it promised, and the best one is listed first.
 7. The survey changes nothing in my folders, and tells me what it couldn't read.
+
+## Other rules
+Reading
+- A night runs from noon to noon, and is named for its evening. A name's time after midnight agrees
+  with a folder of that night or of that calendar day.
+- A frame with a date and no time may be from that day's midnight until the next day's noon. If a
+  change falls in there, it's in doubt, and isn't paired as a flat or with one.
+- On each topic the nearest folder wins. A folder of darks doesn't inherit a filter or a target, and
+  one of flats doesn't inherit an exposure, a temperature or a target.
+- A surveyed folder's own name is read, but not the names above it.
+- A name's temperature may be up to 1C from its folder's. A hyphen just before one is a minus sign.
+- A folder may offer several values, as Ha+OIII does, and the name picks one. A frame that's left
+  with several, or with an impossible date or an exposure over 24 hours, is set aside.
+- A light needs an exposure, a temperature and a date, a dark the first two, and a flat a date.
+  Without them it's set aside. A frame of no stated kind is a light if it has a target.
+- A catalog number beats a common name as the target. Common names contradict nothing, and
+  Andromeda is totaled apart from M31.
+- Names that begin with a dot, and files that aren't frames, are passed over in silence.
+
+Links
+- Links are followed to any disk, except to a folder that holds the link or is already on its path.
+- A frame outside the survey is also read at its real path, from where that parts from the survey's.
+- The folders above a linked folder only fill gaps, and contradict nothing. So do the target of a
+  folder that borrows a frame by a symbolic link, and its date if the frame is a dark or a flat.
+- If two paths to a frame disagree, it's set aside with both readings. But a light that's shared by
+  targets counts for the first, real paths before links, and a dark in several nights' folders with
+  no date in its name counts as undated.
+- A frame is left out if all its real paths are marked as processed or rejected.
+
+Pairing
+- A set of darks has one exposure and one night, and holds that night's darks that are near enough
+  to the light's temperature. Undated darks count as one night, and fail any `--dark-days`.
+- Darks are chosen by the nearest exposure, then temperature in whole degrees, then night. Flats are
+  chosen by the nearest night. The earlier night wins a tie.
+- Frames with no filter are paired only with each other.
+- Every change applies to all flats, and to no darks.
+- A set is asked for only if shooting it now, by the local clock, would be within the tolerances. It
+  isn't listed if sets above it serve all its lights. Two listed sets of darks may serve some of
+  the same lights, so their hours don't add up.
