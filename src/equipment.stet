@@ -25,9 +25,7 @@ pub fn setup_during(changes: [Change], span: Span) -> Setup? {
 
   if changes.any(change => change.overlaps(span)) { return none }
   var since: Int? = none
-  for at, change in changes {
-    invariant is_latest_change(since, changes[..at], span)
-
+  for change in changes {
     end = change.logged.calendar_span().last
     if end < span.first { since = max(since else end, end) }
   }

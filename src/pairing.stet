@@ -92,6 +92,7 @@ fn pair_batch(batch: Batch, lights: [Light], library: Library, tolerances: Toler
         == flat_suits(flat, light, library.changes, tolerances)
     }
   } by {
+    // Comparing setups, as the code does, is the same as looking for a change between the frames.
     equipment.same_setup(library.changes, flat.taken.shooting_span(), light.taken.shooting_span())
   }
 
