@@ -48,6 +48,8 @@ Links
 - If two paths to a frame disagree, it's set aside with both readings. But a light that's shared by
   targets counts for the first, real paths before links, and a dark in several nights' folders with
   no date in its name counts as undated.
+- A log is read through links too, and there's no survey if such a link can't be followed. A log
+  that's a pipe or a device, or in a folder that can't be read, only makes the survey incomplete.
 - A frame is left out if all its real paths are marked as processed or rejected.
 
 Pairing

@@ -1,4 +1,5 @@
 // These tests run the real main on a simulated machine.
+import file_details
 import server/scenarios { CommandResult, run_command, start_command, write_file }
 
 fn with_tool(scene: fn()) { scenarios.run(main, autostart: false, scene) }
@@ -7,6 +8,8 @@ fn with_tool(scene: fn()) { scenarios.run(main, autostart: false, scene) }
 fn shoot(count: Int, prefix: Str) {
   for number in 1..=count { write_file("astro/{prefix}_{number.zero_pad(4)}.fits", "") }
 }
+
+fn symlink(at: Path, target: Path) { file_details.make_symlink(target, at) }
 
 // The lines under a heading of the report.
 fn section(arguments: Str, title: Str) -> Text {
@@ -143,6 +146,39 @@ test "a logged change keeps flats from the later nights" with scenarios {
     shoot_autumn()
     write_file("astro/equipment.log", "2026-10-12 cleaned the sensor\n")
     expect section("astro", "TARGETS").contains("M31     2.00 h  3.50 h")
+  })
+}
+
+test "a log that's reached by a link keeps them away too" with scenarios {
+  with_tool(() => {
+    shoot_autumn()
+    write_file("rig/equipment.log", "2026-10-12 cleaned the sensor\n")
+    write_file("diary", "2026-10-12 cleaned the sensor\n")
+    match each(0..4) {
+      0 => symlink("astro/equipment.log", "../rig/equipment.log")
+      1 => symlink("astro/M33/Equipment.txt", "../../diary")
+      2 => symlink("astro/M33/rig", "../../rig")
+      else => file_details.make_hard_link("diary", "astro/equipment.log")
+    }
+
+    expect section("astro", "TARGETS").contains("M31     2.00 h  3.50 h")
+  })
+}
+
+test "there's no survey if a link to a log can't be followed" with scenarios {
+  with_tool(() => {
+    shoot_autumn()
+    write_file("locked/diary", "2026-10-12")
+    file_details.chmod("locked", 0)
+    (target, reason) = each(
+      ("nowhere", "no such file or folder"),
+      ("equipment.log", "the path or the operation is invalid"),
+      ("../locked/diary", "access is denied"),
+    )
+
+    symlink("astro/equipment.log", system.any_path(target))
+    expect run_command("astro")
+      == CommandResult { exit_code: 2, stderr: "darks: astro/equipment.log: {reason}\n" }
   })
 }
 

@@ -104,9 +104,8 @@ fn Walker.visit(edit self, place: Place) {
 fn Walker.visit_entry(edit self, place: Place, entry: io.Entry) {
   path = "{place.path.trim_suffix("/")}/{entry.name}"
   is_link = entry.stat.kind is :link
-  stat = (if is_link { io.stat(on_disk(path)) } else { entry.stat }) else {
+  stat = (if is_link { @follow(path) } else { entry.stat }) else {
     if is_log(entry.name) { @found.logs[id_of(entry.stat)] = path }  // Reading it will fail.
-    @found.unreadable.push("{path}: the link leads nowhere")
     return
   }
 
@@ -121,6 +120,8 @@ fn Walker.visit_entry(edit self, place: Place, entry: io.Entry) {
     })
   } else if stat.kind is :file and is_log(entry.name) {
     _ = @found.logs.get_or_insert(id, path)
+  } else if stat.kind is not :folder and is_log(entry.name) {
+    @found.unreadable.push("{path}: not an ordinary file")  // Reading a pipe might never end.
   } else if stat.kind is :folder and not place.ancestors.has(id) {
     own = names.read_folder(entry.name, @own_filters)
     inner = Place { ..place, path, id, ancestors: place.ancestors + [place.id] }
@@ -133,6 +134,17 @@ fn Walker.visit_entry(edit self, place: Place, entry: io.Entry) {
       @waiting.push_back(Place { ..inner, reading: own, hints, is_link: true })
     }
   }
+}
+
+// What a symbolic link leads to. If that can't be found, this records why.
+fn Walker.follow(edit self, link: Str) -> io.Stat? {
+  stat = io.stat(on_disk(link)) catch e {
+    @found.unreadable.push(e.unquoted())
+    return none
+  }
+
+  if stat is none { @found.unreadable.push("{link}: the link leads nowhere") }
+  stat
 }
 
 fn Walker.add_sighting(edit self, id: FileId, take sighting: Sighting) {

@@ -37,6 +37,10 @@ expect_exit 1 "$PROGRAM" astro
 expect_text out 'This survey is incomplete'
 expect_text out "$night/darks: the link leads nowhere"
 
+mkfifo astro/equipment.txt
+expect_exit 1 "$PROGRAM" astro
+expect_text out 'astro/equipment.txt: not an ordinary file'
+
 ln -s nowhere astro/equipment.log
 expect_exit 2 "$PROGRAM" astro
 expect_text err 'equipment.log: no such file or folder'
