@@ -80,15 +80,15 @@ fn parse_change(line: Str) -> Change? {
   }
 
   moment = try time.TimeOfDay.parse(words[1])
-  if words.get(2) is some(word)
-      and word.lower_ascii().trim_chars(punctuation) is "pm" | "p.m" | "am" | "a.m" {
-    return none
-  }
-
-  Change {
-    logged: Stamp { day, minute: moment.hour * 60 + moment.minute },
-    note: words[2..].join(" "),
-  }
+  note = words[2..].join(" ")
+  if begins_with_am_or_pm(note) { return none }
+  Change { logged: Stamp { day, minute: moment.hour * 60 + moment.minute }, note }
 }
 
-const punctuation = ascii_set(".,:;")
+const punctuation = ascii_set_where(byte => not stamps.is_word_byte(byte))
+
+fn begins_with_am_or_pm(note: Str) -> Bool {
+  lower = note.lower_ascii()
+  words = lower.split_in(punctuation).filter(word => word != "")
+  words is ["am" | "pm", ..] | ["a" | "p", "m", ..]
+}

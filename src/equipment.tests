@@ -20,6 +20,18 @@ test "a line that might be misread fails the log" {
   expect logged("2026-01-01\r\n{line}") fails BadLine { number: 2, .. }
 }
 
+test "a time on a 12-hour clock is refused, however it's punctuated" {
+  note = each("am", "P.M.", "(pm) dust", "pm-cleaned", "p. m. dust", "[a.m.]")
+  expect logged("2026-10-12 09:30 {note}") fails BadLine { number: 1, .. }
+  expect logged("2026-10-12 09:30 {each("AM5 mount", "amp glow", "a mirror")}").size == 1
+}
+
+test "every change that's written is read back" (written: List<Stamp>) {
+  changes = written.map(logged => Change { logged, note: "new #2 spacer" })
+  text = changes.map(change => "{change.logged} {change.note}").join(each("\n", "\n\n # why\n\t"))
+  expect parse_log("log", text) == changes
+}
+
 test "a change with a time splits a night" {
   log = "2026-10-12 23:00"
   expect setup(log, "2026-10-12 22:59") == setup(log, "2026-01-01")
