@@ -66,6 +66,11 @@ fn real_names(path: Str) -> List<Text> {
 
 fn id_of(stat: io.Stat) -> FileId { FileId { device: stat.device, inode: stat.inode } }
 
+// Each disk numbers its own inodes, so an inode alone doesn't identify a file.
+pub proof fn ids_tell_files_apart(a: io.Stat, b: io.Stat) {
+  claim (id_of(a) == id_of(b)) == (a.device == b.device and a.inode == b.inode)
+}
+
 // This also covers the ._ files that a Mac leaves beside each frame, and the desktop's trash.
 fn is_hidden(name: Str) -> Bool { name.starts_with(".") }
 

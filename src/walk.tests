@@ -37,6 +37,47 @@ test "hard and symbolic links lead to one frame" {
   ]
 }
 
+// Gives every file the same inode, which is right as long as each disk holds just one.
+type OneInode {}
+
+OneInode is Fs {
+  forward begin, read, write, list, stat_path, prefetch, mkdir, mkdir_above, rename, remove
+
+  fn list_with_stat(self, at: system.At) -> Fs.list_with_stat {
+    var answer = Fs.list_with_stat(at)
+    if edit answer is :ok(entries) {
+      for edit entry in entries {
+        if entry.stat.kind is :file { entry.stat.inode = 1_000_000 }
+      }
+    }
+
+    answer
+  }
+}
+
+OneInode is FileInfo {
+  forward stat_of, id_of, open_parent, read_folder, read_names, read_link_in, disk_space
+  forward get_attribute, read_attributes, check_access, has_writer_in, real_path_of, take_cause
+  forward forget_causes, are_new_files_private
+
+  fn stat(self, at: system.At, follow: Bool) -> FileInfo.stat {
+    var answer = FileInfo.stat(at, follow)
+    if edit answer is :ok(file) and file.kind is :file { file.inode = 1_000_000 }
+    answer
+  }
+}
+
+test "frames on two disks are two frames, even with the same inode" {
+  touch("astro/a.fits")
+  touch("astro/usb/a.fits")
+  Fs.mount("astro/usb")
+  symlink("astro/b.fits", "usb/a.fits")
+  with Fs, FileInfo = OneInode {} {
+    expect walked(["astro"]) == ["astro/a.fits ()", "astro/b.fits () = astro/usb/a.fits (Usb)"]
+    expect walk(["astro"], []).files.keys().map(id => id.inode) == [1_000_000, 1_000_000]
+  }
+}
+
 test "the folders above a linked folder are hints" {
   touch("astro/raw/a.fits")
   symlink("astro/Ha/flats", "../raw")
