@@ -35,6 +35,8 @@ pub type Topic =
 pub type Reading = List<Fact>
 
 pub fn Fact.topic(self) -> Topic {
+  claim every topic: Topic { (result == topic) == is_on(self, topic) }
+
   match self {
     :kind(_) => :kind
     :exposure(_) => :exposure
@@ -70,6 +72,8 @@ pub Fact is Shown {
 const cooler_drift: Degrees = 1
 
 pub fn Fact.agrees_with(self, other: Fact) -> Bool {
+  claim result == may_both_hold(self, other)
+
   if self is :temperature(a) and other is :temperature(b) {
     return a - b <= cooler_drift and b - a <= cooler_drift
   }
@@ -79,11 +83,14 @@ pub fn Fact.agrees_with(self, other: Fact) -> Bool {
 }
 
 pub fn mentions(reading: [Fact], topic: Topic) -> Bool {
+  claim result == speaks_of(reading, topic)
+
   reading.any(fact => fact.topic() == topic)
 }
 
-// Both readings speak of the topic, and they have nothing on it in common.
 pub fn contradict(a: [Fact], b: [Fact], topic: Topic) -> Bool {
+  claim result == are_at_odds(a, b, topic)
+
   mentions(a, topic)
     and mentions(b, topic)
     and not a.any(fact => fact.topic() == topic and b.any(other => fact.agrees_with(other)))
@@ -104,4 +111,40 @@ fn is_inherited(topic: Topic, own: [Fact]) -> Bool {
   if mentions(own, topic) or own.has(:kind(:bias)) or own.has(:kind(:flat_dark)) { return false }
   if own.has(:kind(:dark)) and topic is :filter | :target | :title { return false }
   not (own.has(:kind(:flat)) and topic is :exposure | :temperature | :target | :title)
+}
+
+// The terms that claims use. They call none of the code above, so a slip there can't change them.
+
+pub spec fn is_on(fact: Fact, topic: Topic) -> Bool {
+  match topic {
+    :kind => fact is :kind(_)
+    :exposure => fact is :exposure(_)
+    :temperature => fact is :temperature(_)
+    :filter => fact is :filter(_)
+    :date => fact is :date(_)
+    :target => fact is :target(_)
+    :title => fact is :title(_)
+    :processed => fact is :processed
+    :impossible => fact is :impossible(_)
+  }
+}
+
+pub spec fn speaks_of(reading: [Fact], topic: Topic) -> Bool {
+  any fact in reading { is_on(fact, topic) }
+}
+
+// Temperatures are in hundredths of a degree.
+pub spec fn may_both_hold(a: Fact, b: Fact) -> Bool {
+  match (a, b) {
+    (:temperature(x), :temperature(y)) => -100 <= x.units - y.units <= 100
+    (:date(x), :date(y)) => stamps.may_be_same_time(x, y)
+    else => a == b
+  }
+}
+
+// Both readings speak of the topic, and they have nothing on it in common.
+pub spec fn are_at_odds(a: [Fact], b: [Fact], topic: Topic) -> Bool {
+  speaks_of(a, topic) and speaks_of(b, topic) and every x in a {
+    every y in b { not (is_on(x, topic) and may_both_hold(x, y)) }
+  }
 }

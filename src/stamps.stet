@@ -16,15 +16,33 @@ pub fn Span.joined(self, other: Span) -> Span {
   Span { first: min(@first, other.first), last: max(@last, other.last) }
 }
 
+// The minute at which that hour of the day begins.
+spec fn hour_of(day: Int, hour: Int) -> Int { (day * 24 + hour) * 60 }
+
+// The span is just the stamp's minute, or else that many hours from the midnight of its date.
+spec fn Stamp.is_spanned_by(self, span: Span, hours: Int) -> Bool {
+  match @minute {
+    some(minute) => span.first == hour_of(@day, 0) + minute and span.last == span.first
+    none => span.first == hour_of(@day, 0) and span.last + 1 == hour_of(@day, hours)
+  }
+}
+
 // A night runs from noon to noon, and has the day number of its evening.
 pub type Night = Int where -719_529 <= it <= 2_932_896
 
 pub fn Stamp.night(self) -> Night {
+  claim match @minute {
+    some(minute) => hour_of(result, 12) <= hour_of(@day, 0) + minute < hour_of(result + 1, 12)
+    none => result == @day
+  }
+
   if @minute is some(minute) and minute < noon { @day - 1 } else { @day }
 }
 
 // The stamp's minute, or its whole day if it has no time.
 pub fn Stamp.calendar_span(self) -> Span {
+  claim @is_spanned_by(result, 24)
+
   midnight = @day * minutes_per_day
   minute = @minute else return Span { first: midnight, last: midnight + minutes_per_day - 1 }
   Span { first: midnight + minute, last: midnight + minute }
@@ -33,12 +51,24 @@ pub fn Stamp.calendar_span(self) -> Span {
 // When a frame with this stamp may have been shot. A date alone may mean the calendar day or the
 // night that began on it, so it covers both.
 pub fn Stamp.shooting_span(self) -> Span {
+  claim @is_spanned_by(result, 36)
+
   span = @calendar_span()
   if @minute is none { Span { ..span, last: span.last + noon } } else { span }
 }
 
 // A date alone agrees with any time on that calendar day or in that night.
+pub spec fn may_be_same_time(a: Stamp, b: Stamp) -> Bool {
+  match (a.minute, b.minute) {
+    (some(minute), none) => a.day == b.day or (a.day == b.day + 1 and minute < 12 * 60)
+    (none, some(minute)) => b.day == a.day or (b.day == a.day + 1 and minute < 12 * 60)
+    else => a == b
+  }
+}
+
 pub fn Stamp.agrees_with(self, other: Stamp) -> Bool {
+  claim result == may_be_same_time(self, other)
+
   if @minute is not none and other.minute is not none { return self == other }
   @day == other.day or @night() == other.night()
 }
