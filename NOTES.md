@@ -45,6 +45,8 @@ Links
 - A frame outside the survey is also read at its real path, from where that parts from the survey's.
 - The folders above a linked folder only fill gaps, and contradict nothing. So do the target of a
   folder that borrows a frame by a symbolic link, and its date if the frame is a dark or a flat.
+- A frame can be lent to another night only if a name or a folder on one of its paths rules out a
+  light, which lights+darks doesn't. A bias frame or a flat dark that's lent is just left out.
 - If two paths to a frame disagree, it's set aside with both readings. But a light that's shared by
   targets counts for the first, real paths before links, and a dark in several nights' folders with
   no date in its name counts as undated.

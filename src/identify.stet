@@ -1,5 +1,6 @@
 // Decides what one file is, from the names and folders of all the paths that lead to it.
 import ./facts { Fact, Reading, Topic, contradict, mentions }
+import ./filing
 import ./frames { Dark, FileId, Flat, Light }
 import ./stamps
 
@@ -36,19 +37,20 @@ pub fn identify(id: FileId, sightings: [Sighting]) -> Verdict {
   claim is_about(result, id)
 
   // A raw frame whose name contradicts its folder is set aside, with both readings of one path.
-  // Only a target or a date can be excused, and only by a real path that has no contradiction.
-  claim if (any sighting in sightings { not sighting.is_processed() and not sighting.is_link })
-      and (any sighting in sightings { is_misfiled(sighting, sightings) }) {
-    result is :set_aside(problem) and shows_both_readings(problem, sightings)
+  // Only a loan is excused.
+  claim every topic: Topic {
+    if filing.is_raw_file(sightings) and filing.is_misfiled(sightings, topic) {
+      result is :set_aside(problem) and filing.shows_both_readings(problem, sightings)
+    }
   }
 
   // Stacking programs link raw frames into their working folders, and those links say nothing.
   raw = sightings.filter(sighting => not sighting.is_processed())
   if raw.all(sighting => sighting.is_link) { return :left_out }
 
-  has_home = raw.any(sighting => sighting.is_home())
-  if find_misfiling(raw, has_home) is some(problem) { return :set_aside(problem) }
-  describe(id, Evidence.of(raw, has_home)) catch problem { :set_aside(problem) }
+  loans = Loans.of(raw)
+  if find_misfiling(raw, loans) is some(problem) { return :set_aside(problem) }
+  describe(id, Evidence.of(raw, loans)) catch problem { :set_aside(problem) }
 }
 
 pub spec fn is_about(verdict: Verdict, id: FileId) -> Bool {
@@ -60,32 +62,37 @@ pub spec fn is_about(verdict: Verdict, id: FileId) -> Bool {
   }
 }
 
-spec fn is_misfiled(sighting: Sighting, all: [Sighting]) -> Bool {
-  has_home = any other in all { not other.is_processed() and other.is_home() }
-  not sighting.is_processed() and any topic in compared_topics {
-    contradict(sighting.name, sighting.folder, topic)
-      and not (has_home and topic is :target | :date)
-  }
-}
-
-spec fn shows_both_readings(problem: Problem, sightings: [Sighting]) -> Bool {
-  problem is :contradiction(topic, a, b)
-    and contradict(a.reading, b.reading, topic)
-    and any sighting in sightings { a.reading == sighting.name and b.reading == sighting.folder }
-}
-
 fn Sighting.is_processed(self) -> Bool { @name.has(:processed) or @folder.has(:processed) }
 
 // The file really lives at this path, and its name and its folder agree there.
 fn Sighting.is_home(self) -> Bool {
+  claim result == filing.is_home(self)
+
   not @is_link and not compared_topics.any(topic => contradict(@name, @folder, topic))
+}
+
+// What decides whether a project may borrow the file. It's the same on every path, since a
+// borrower's folder needn't say what kind of frame it holds.
+data Loans { has_home: Bool, is_calibration: Bool }
+
+fn Loans.of(sightings: [Sighting]) -> Loans {
+  Loans {
+    has_home: sightings.any(sighting => sighting.is_home()),
+    is_calibration: sightings.any(sighting => {
+      names_calibration(sighting.name) or names_calibration(sighting.folder)
+    }),
+  }
+}
+
+// The folder lights+darks doesn't.
+fn names_calibration(reading: [Fact]) -> Bool {
+  mentions(reading, :kind) and not reading.has(:kind(:light))
 }
 
 // A project may borrow a light of another target, or a dark or a flat of another night. Its folder
 // then describes the project, and not the frame.
-fn Sighting.may_borrow(self, topic: Topic) -> Bool {
-  is_calibration = (@name + @folder).any(fact => fact is :kind(kind) and kind is not :light)
-  topic is :target or (topic is :date and is_calibration)
+fn Loans.may_borrow(self, topic: Topic) -> Bool {
+  @has_home and (topic is :target or (topic is :date and @is_calibration))
 }
 
 fn Sighting.statement(self, source: Source) -> Statement {
@@ -93,21 +100,17 @@ fn Sighting.statement(self, source: Source) -> Statement {
 }
 
 // Finds a path on which the name contradicts the folder, other than by a loan.
-fn find_misfiling(sightings: [Sighting], has_home: Bool) -> Problem? {
-  claim if result is some(problem) { shows_both_readings(problem, sightings) }
-  claim if result is none {
-    every sighting in sightings {
-      every topic in compared_topics {
-        not contradict(sighting.name, sighting.folder, topic)
-          or (has_home and topic is :target | :date)
-      }
+fn find_misfiling(sightings: [Sighting], loans: Loans) -> Problem? {
+  claim if result is some(problem) { filing.shows_both_readings(problem, sightings) }
+  claim (result is none) == every sighting in sightings {
+    every topic: Topic {
+      loans.may_borrow(topic) or not filing.name_contradicts_folder(sighting, topic)
     }
   }
 
   for sighting in sightings {
     for topic in compared_topics {
-      if contradict(sighting.name, sighting.folder, topic)
-          and not (has_home and sighting.may_borrow(topic)) {
+      if contradict(sighting.name, sighting.folder, topic) and not loans.may_borrow(topic) {
         return :contradiction(topic, sighting.statement(:name), sighting.statement(:folder))
       }
     }
@@ -119,14 +122,13 @@ fn find_misfiling(sightings: [Sighting], has_home: Bool) -> Problem? {
 // All that's said of a file, best first. `weak` counts only on topics that `firm` leaves open.
 type Evidence { firm: List<Statement>, weak: List<Statement> }
 
-fn Evidence.of(sightings: [Sighting], has_home: Bool) -> Evidence {
+fn Evidence.of(sightings: [Sighting], loans: Loans) -> Evidence {
   ordered = sightings.sorted_by(sighting => sighting.is_link)
   var firm = ordered.map(sighting => sighting.statement(:name)), weak = List<Statement>()
   for sighting in ordered {
     var own = Reading(), borrowed = copy sighting.hints
     for fact in sighting.folder {
-      is_loan = has_home
-        and sighting.may_borrow(fact.topic())
+      is_loan = loans.may_borrow(fact.topic())
         and (sighting.is_link or contradict(sighting.name, sighting.folder, fact.topic()))
       if is_loan { borrowed.push(fact) } else { own.push(fact) }
     }

@@ -87,6 +87,25 @@ test "a link doesn't excuse a misfiled frame" {
     == "date: name or folder"
 }
 
+test "a light isn't lent to another night, by any kind of link" {
+  name = "Light_300s_0C_20260901"
+  path = "{each("2026-10-03", "2026-10-03/lights", "2026-10-03/lights+darks")}/{name}"
+  expect verdict([at("2026-09-01/{name}"), each(link(path), at(path))]) == "date: name or folder"
+}
+
+test "nor is a light whose date is only in its folders" {
+  name = each("Light_300s_0C", "M31_300s_0C")
+  expect verdict([at("2026-09-01/{name}"), link("2026-10-03/{name}")]) == "date: folder or folder"
+}
+
+test "a dark or a flat is lent even if only its home says what it is" {
+  name = "Ha_1s_0C_20260901"
+  loan = each(link("2026-10-03/{name}"), at("2026-10-03/{name}"))
+  expect verdict([loan, at("flats/{name}")]) == "flat Ha 2026-09-01"
+  expect verdict([loan, at("darks/{name}")]) == "dark 2026-09-01"
+  expect verdict([loan, at("bias/{name}")]) == "left out"
+}
+
 test "paths that disagree with each other" {
   expect verdict([at("Ha/flat_20260901"), at("OIII/flat_20260901")]) == "filter: folder or folder"
   expect verdict([at("2026-09-01/flat"), at("2026-10-03/flat")]) == "date: folder or folder"
