@@ -154,6 +154,7 @@ fn Evidence.first(self, topic: Topic) -> Fact? {
 // The one fact on the topic that every statement allows, or none if nothing is said of it.
 fn Evidence.settle(self, topic: Topic) -> Fact? {
   statements = @statements(topic)
+  if topic is :date | :exposure { refuse_impossible(statements) }  // It may be what fills the gap.
   best = try statements.first_where(statement => mentions(statement.reading, topic))
   if statements.first_where(other => contradict(best.reading, other.reading, topic))
       is some(other) {
@@ -171,10 +172,18 @@ fn Evidence.settle(self, topic: Topic) -> Fact? {
   chosen
 }
 
+fn refuse_impossible(statements: [Statement]) {
+  for statement in statements {
+    for fact in statement.reading {
+      if fact is :impossible(text) { fail Problem.impossible(text) }
+    }
+  }
+}
+
 fn describe(id: FileId, evidence: Evidence) -> Verdict {
   claim if succeeds { is_about(result, id) }
 
-  if evidence.first(:impossible) is some(:impossible(text)) { fail Problem.impossible(text) }
+  refuse_impossible(evidence.firm)
 
   // A light that several targets share goes to the first, so that its hours count once.
   target = (evidence.first(:target) else evidence.first(:title)).map(fact => "{fact}")
@@ -225,6 +234,7 @@ fn Evidence.taken(self) -> stamps.Stamp {
 fn Evidence.dark_night(self) -> stamps.Night? {
   date = @settle(:date) catch problem {
     if problem is :contradiction(_, first, _) and first.source is :folder { return none }
+    if problem is :impossible(_) { return none }  // Only a hint's gets this far.
     fail problem
   }
 

@@ -117,3 +117,11 @@ test "hints fill gaps, and contradict nothing" {
   expect verdict([through, at("raw/1")]) == "flat Ha 2026-10-03"
   expect verdict([through, at("OIII/2026-09-01/1")]) == "flat OIII 2026-09-01"
 }
+
+test "a mistyped date above a link costs only the frames that would take their date from it" {
+  through = Sighting { ..link("1"), hints: names.read_folder("2026-09-01 2026-09-31", []) }
+  expect verdict([through, at("flats/2026-08-01/1")]) == "flat - 2026-08-01"
+  expect verdict([through, at("darks/1s_0C/1")]) == "dark undated"
+  expect verdict([through, at("flats/1")]) == "impossible 2026-09-31"
+  expect verdict([at("darks/1s_0C/2026-09-31/1")]) == "impossible 2026-09-31"
+}
