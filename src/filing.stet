@@ -1,7 +1,7 @@
 // The rules for what a file is, in the terms that identify's claims use. They call none of its
 // code, so a slip there can't change them.
-import ./facts { Fact, Topic, are_at_odds, speaks_of }
-import ./identify { Problem, Sighting }
+import ./facts { Fact, Topic, are_at_odds, is_on, may_both_hold, speaks_of }
+import ./identify { Problem, Sighting, Verdict }
 
 pub spec fn is_raw(path: Sighting) -> Bool {
   not path.name.has(:processed) and not path.folder.has(:processed)
@@ -45,5 +45,93 @@ pub spec fn shows_both_readings(problem: Problem, paths: [Sighting]) -> Bool {
     name_contradicts_folder(path, topic)
       and (a.path == path.path and a.source is :name and a.reading == path.name)
       and (b.path == path.path and b.source is :folder and b.reading == path.folder)
+  }
+}
+
+// The verdict is a frame, whose pairing depends on this topic.
+pub spec fn depends_on(verdict: Verdict, topic: Topic) -> Bool {
+  match verdict {
+    :light(_) => topic is :kind | :exposure | :temperature | :filter | :date
+    :dark(_) => topic is :kind | :exposure | :temperature | :date
+    :flat(_) => topic is :kind | :filter | :date
+    :left_out | :set_aside(_) => false
+  }
+}
+
+// The verdict is a frame that has exactly this value.
+pub spec fn has_value(verdict: Verdict, fact: Fact) -> Bool {
+  match (verdict, fact) {
+    (:light(_), :kind(:light)) | (:dark(_), :kind(:dark)) | (:flat(_), :kind(:flat)) => true
+    (:light(light), :exposure(exposure)) => light.exposure == exposure
+    (:light(light), :temperature(temperature)) => light.temperature == temperature
+    (:light(light), :filter(filter)) => light.filter == filter
+    (:light(light), :date(stamp)) => light.taken == stamp
+    (:dark(dark), :exposure(exposure)) => dark.exposure == exposure
+    (:dark(dark), :temperature(temperature)) => dark.temperature == temperature
+    (:dark(dark), :date(stamp)) => dark.night == stamp.night()
+    (:flat(flat), :filter(filter)) => flat.filter == filter
+    (:flat(flat), :date(stamp)) => flat.taken == stamp
+    else => false
+  }
+}
+
+// What a frame is taken for if nothing says: a light, with no filter, or a dark with no date.
+pub spec fn has_default(verdict: Verdict, topic: Topic) -> Bool {
+  match (verdict, topic) {
+    (:light(_), :kind) => true
+    (:light(light), :filter) => light.filter is none
+    (:flat(flat), :filter) => flat.filter is none
+    (:dark(dark), :date) => dark.night is none
+    else => false
+  }
+}
+
+// On this topic, the path's folder describes a project that borrows the file.
+pub spec fn is_loan(path: Sighting, paths: [Sighting], topic: Topic) -> Bool {
+  may_be_lent(paths, topic) and (path.is_link or name_contradicts_folder(path, topic))
+}
+
+pub spec fn allows(reading: [Fact], fact: Fact, topic: Topic) -> Bool {
+  not speaks_of(reading, topic) or any other in reading { may_both_hold(fact, other) }
+}
+
+pub spec fn is_named(paths: [Sighting], topic: Topic) -> Bool {
+  any path in paths { is_raw(path) and speaks_of(path.name, topic) }
+}
+
+pub spec fn is_unmentioned(paths: [Sighting], topic: Topic) -> Bool {
+  not is_named(paths, topic) and not any path in paths {
+    is_raw(path) and (speaks_of(path.folder, topic) or speaks_of(path.hints, topic))
+  }
+}
+
+// The fact is in one of the file's names. If they leave the topic open, it's in one of its folders.
+pub spec fn is_given(paths: [Sighting], fact: Fact, topic: Topic) -> Bool {
+  is_on(fact, topic)
+    and if is_named(paths, topic) {
+      any path in paths { is_raw(path) and path.name.has(fact) }
+    } else {
+      any path in paths {
+        is_raw(path) and (path.folder.has(fact) or path.hints.has(fact))
+      }
+    }
+}
+
+// No name says otherwise, and nor does any folder but a borrower's.
+pub spec fn is_undisputed(paths: [Sighting], fact: Fact, topic: Topic) -> Bool {
+  every path in paths {
+    if is_raw(path) {
+      allows(path.name, fact, topic)
+        and (allows(path.folder, fact, topic) or is_loan(path, paths, topic))
+    }
+  }
+}
+
+// A dark whose folders disagree on its date may be left undated.
+pub spec fn is_read_rightly(verdict: Verdict, paths: [Sighting], topic: Topic) -> Bool {
+  if is_unmentioned(paths, topic) { return has_default(verdict, topic) }
+  if topic is :date and has_default(verdict, topic) { return not is_named(paths, topic) }
+  any fact: Fact {
+    has_value(verdict, fact) and is_given(paths, fact, topic) and is_undisputed(paths, fact, topic)
   }
 }

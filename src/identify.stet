@@ -1,4 +1,6 @@
 // Decides what one file is, from the names and folders of all the paths that lead to it.
+part proofs/identify
+
 import ./facts { Fact, Reading, Topic, contradict, mentions }
 import ./filing
 import ./frames { Dark, FileId, Flat, Light }
@@ -44,13 +46,41 @@ pub fn identify(id: FileId, sightings: [Sighting]) -> Verdict {
     }
   }
 
+  // A frame has the values that its name gives, or else its folders, and no path says otherwise.
+  claim every topic: Topic {
+    if filing.depends_on(result, topic) { filing.is_read_rightly(result, sightings, topic) }
+  }
+
+  // Whatever counts as a loan, no light is used that's filed under another night.
+  claim if result is :light(_) {
+    every path in sightings {
+      not (filing.is_raw(path) and filing.name_contradicts_folder(path, :date))
+    }
+  }
+
   // Stacking programs link raw frames into their working folders, and those links say nothing.
   raw = sightings.filter(sighting => not sighting.is_processed())
   if raw.all(sighting => sighting.is_link) { return :left_out }
 
   loans = Loans.of(raw)
+  prove every topic: Topic {
+    loans.may_borrow(topic) == filing.may_be_lent(sightings, topic)
+  }
+
   if find_misfiling(raw, loans) is some(problem) { return :set_aside(problem) }
-  describe(id, Evidence.of(raw, loans)) catch problem { :set_aside(problem) }
+  prove every topic: Topic { not filing.is_misfiled(sightings, topic) }
+
+  evidence = Evidence.of(raw, loans)
+  prove evidence.is_gathered(sightings, raw, loans)
+  verdict = describe(id, evidence) catch problem { :set_aside(problem) }
+  prove every topic: Topic {
+    if filing.depends_on(verdict, topic) { filing.is_read_rightly(verdict, sightings, topic) }
+  } by {
+    explained_is_right(evidence, sightings, raw, loans, verdict, topic)
+  }
+
+  proof light_is_not_lent(verdict, sightings)
+  verdict
 }
 
 pub spec fn is_about(verdict: Verdict, id: FileId) -> Bool {
@@ -119,27 +149,36 @@ fn find_misfiling(sightings: [Sighting], loans: Loans) -> Problem? {
   none
 }
 
+fn Sighting.is_loan(self, topic: Topic, loans: Loans) -> Bool {
+  loans.may_borrow(topic) and (@is_link or contradict(@name, @folder, topic))
+}
+
+// What the folder says of the frame itself.
+fn Sighting.own(self, loans: Loans) -> Statement {
+  reading = @folder.filter(fact => not @is_loan(fact.topic(), loans))
+  Statement { path: @path, source: :folder, reading }
+}
+
+// What it says of a project that borrows the frame.
+fn Sighting.borrowed(self, loans: Loans) -> Statement {
+  reading = @hints + @folder.filter(fact => @is_loan(fact.topic(), loans))
+  Statement { path: @path, source: :folder, reading }
+}
+
 // All that's said of a file, best first. `weak` counts only on topics that `firm` leaves open.
 type Evidence { firm: List<Statement>, weak: List<Statement> }
-
-fn Evidence.of(sightings: [Sighting], loans: Loans) -> Evidence {
-  ordered = sightings.sorted_by(sighting => sighting.is_link)
-  var firm = ordered.map(sighting => sighting.statement(:name)), weak = List<Statement>()
-  for sighting in ordered {
-    var own = Reading(), borrowed = copy sighting.hints
-    for fact in sighting.folder {
-      is_loan = loans.may_borrow(fact.topic())
-        and (sighting.is_link or contradict(sighting.name, sighting.folder, fact.topic()))
-      if is_loan { borrowed.push(fact) } else { own.push(fact) }
-    }
-
-    firm.push(Statement { path: sighting.path, source: :folder, reading: own })
-    if not borrowed.is_empty() {
-      weak.push(Statement { path: sighting.path, source: :folder, reading: borrowed })
-    }
+  claim every i in 0..@firm.size {
+    every j in 0..i { @firm[j].source is :name or @firm[i].source is :folder }
   }
 
-  Evidence { firm, weak }
+fn Evidence.of(sightings: [Sighting], loans: Loans) -> Evidence {
+  claim result.is_from(sightings, loans)
+
+  ordered = sightings.sorted_by(sighting => sighting.is_link)
+  Evidence {
+    firm: ordered.map(each => each.statement(:name)) + ordered.map(each => each.own(loans)),
+    weak: ordered.map(each => each.borrowed(loans)),
+  }
 }
 
 fn Evidence.statements(self, topic: Topic) -> [Statement] {
@@ -153,6 +192,10 @@ fn Evidence.first(self, topic: Topic) -> Fact? {
 
 // The one fact on the topic that every statement allows, or none if nothing is said of it.
 fn Evidence.settle(self, topic: Topic) -> Fact? {
+  claim if succeeds {
+    if result is some(fact) { @supports(fact, topic) } else { @is_silent(topic) }
+  }
+
   statements = @statements(topic)
   if topic is :date | :exposure { refuse_impossible(statements) }  // It may be what fills the gap.
   best = try statements.first_where(statement => mentions(statement.reading, topic))
@@ -182,6 +225,9 @@ fn refuse_impossible(statements: [Statement]) {
 
 fn describe(id: FileId, evidence: Evidence) -> Verdict {
   claim if succeeds { is_about(result, id) }
+  claim every topic: Topic {
+    if succeeds and filing.depends_on(result, topic) { evidence.explains(result, topic) }
+  }
 
   refuse_impossible(evidence.firm)
 
@@ -212,7 +258,9 @@ fn describe(id: FileId, evidence: Evidence) -> Verdict {
   }
 }
 
-fn Evidence.filter(self) -> frames.Filter { @settle(:filter).map(fact => "{fact}") }
+fn Evidence.filter(self) -> frames.Filter {
+  if @settle(:filter) is some(:filter(name)) { name } else { none }
+}
 
 fn Evidence.exposure(self) -> facts.Exposure {
   some(:exposure(exposure)) = @settle(:exposure) else fail Problem.unstated(:exposure)

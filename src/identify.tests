@@ -36,6 +36,13 @@ test "the name and the folders complete each other" {
   expect verdict([at("2026-10-03/Ha+OIII/Flat_OIII")]) == "flat OIII 2026-10-03"
 }
 
+test "the name's own values are kept, where its folder's are only near them" {
+  path = at("M31/2026-10-03/60s+300s/-10C/Ha_300s_-9.2C_20261004-021500")
+  expect identify(id, [path]) is :light(light)
+    and "{light.exposure.units} {light.temperature} {light.taken}"
+      == "300000000 -9.20 2026-10-04 02:15"
+}
+
 test "a name that contradicts its folder is set aside, on every topic" {
   (folder, topic) = each(
     ("darks", "kind"),

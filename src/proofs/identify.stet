@@ -1,0 +1,148 @@
+// Ties the evidence that identify gathers to the rules in filing.stet, which speak of paths.
+part of identify
+
+spec fn Sighting.firm_facts(self, source: Source, loans: Loans) -> [Fact] {
+  if source is :name { @name } else { @folder.filter(fact => not @is_loan(fact.topic(), loans)) }
+}
+
+spec fn Sighting.weak_facts(self, loans: Loans) -> [Fact] {
+  @hints + @folder.filter(fact => @is_loan(fact.topic(), loans))
+}
+
+spec fn Evidence.has_all_of(self, path: Sighting, loans: Loans) -> Bool {
+  (any said in @firm { said.source is :name and said.reading == path.name })
+    and (any said in @firm { said.reading == path.firm_facts(:folder, loans) })
+    and (any said in @weak { said.reading == path.weak_facts(loans) })
+}
+
+spec fn Evidence.is_from(self, paths: [Sighting], loans: Loans) -> Bool {
+  (every path in paths { @has_all_of(path, loans) })
+    and (every said in @firm {
+      any path in paths { said.reading == path.firm_facts(said.source, loans) }
+    })
+    and (every said in @weak {
+      any path in paths { said.reading == path.weak_facts(loans) }
+    })
+}
+
+spec fn Evidence.is_named(self, topic: Topic) -> Bool {
+  any said in @firm {
+    said.source is :name and facts.speaks_of(said.reading, topic)
+  }
+}
+
+spec fn Evidence.is_silent(self, topic: Topic) -> Bool {
+  (every said in @firm { not facts.speaks_of(said.reading, topic) })
+    and every said in @weak { not facts.speaks_of(said.reading, topic) }
+}
+
+spec fn Evidence.gives(self, fact: Fact, topic: Topic) -> Bool {
+  facts.is_on(fact, topic)
+    and if @is_named(topic) {
+      any said in @firm { said.source is :name and said.reading.has(fact) }
+    } else {
+      (any said in @firm { said.reading.has(fact) }) or any said in @weak { said.reading.has(fact) }
+    }
+}
+
+spec fn Evidence.supports(self, fact: Fact, topic: Topic) -> Bool {
+  @gives(fact, topic) and every said in @firm { filing.allows(said.reading, fact, topic) }
+}
+
+spec fn Evidence.explains(self, verdict: Verdict, topic: Topic) -> Bool {
+  if @is_silent(topic) { return filing.has_default(verdict, topic) }
+  if topic is :date and filing.has_default(verdict, topic) { return not @is_named(topic) }
+  any fact: Fact { filing.has_value(verdict, fact) and @supports(fact, topic) }
+}
+
+// The values that `identify` works out from a file's paths.
+spec fn Evidence.is_gathered(self, paths: [Sighting], raw: [Sighting], loans: Loans) -> Bool {
+  (every path in paths { not filing.is_raw(path) or raw.has(path) })
+    and (every path in raw { filing.is_raw(path) and paths.has(path) })
+    and (every topic: Topic { loans.may_borrow(topic) == filing.may_be_lent(paths, topic) })
+    and @is_from(raw, loans)
+}
+
+proof fn folder_is_split(path: Sighting, loans: Loans, topic: Topic) {
+  claim facts.speaks_of(path.firm_facts(:folder, loans), topic)
+    == (facts.speaks_of(path.folder, topic) and not path.is_loan(topic, loans))
+  claim facts.speaks_of(path.weak_facts(loans), topic)
+    == (facts.speaks_of(path.hints, topic)
+      or (facts.speaks_of(path.folder, topic) and path.is_loan(topic, loans)))
+}
+
+proof fn same_topics(
+  evidence: Evidence,
+  paths: [Sighting],
+  raw: [Sighting],
+  loans: Loans,
+  topic: Topic,
+) {
+  require evidence.is_gathered(paths, raw, loans)
+  claim evidence.is_named(topic) == filing.is_named(paths, topic)
+  claim evidence.is_silent(topic) == filing.is_unmentioned(paths, topic)
+
+  prove every path in raw {
+    (facts.speaks_of(path.firm_facts(:folder, loans), topic)
+        or facts.speaks_of(path.weak_facts(loans), topic))
+      == (facts.speaks_of(path.folder, topic) or facts.speaks_of(path.hints, topic))
+  } by {
+    folder_is_split(path, loans, topic)
+  }
+}
+
+proof fn same_support(
+  evidence: Evidence,
+  paths: [Sighting],
+  raw: [Sighting],
+  loans: Loans,
+  fact: Fact,
+  topic: Topic,
+) {
+  require evidence.is_gathered(paths, raw, loans), evidence.supports(fact, topic)
+  claim filing.is_given(paths, fact, topic)
+  claim filing.is_undisputed(paths, fact, topic)
+
+  same_topics(evidence, paths, raw, loans, topic)
+  prove every path in raw {
+    if path.firm_facts(:folder, loans).has(fact) or path.weak_facts(loans).has(fact) {
+      path.folder.has(fact) or path.hints.has(fact)
+    }
+  }
+
+  prove every path in raw { filing.allows(path.name, fact, topic) }
+  prove every path in raw {
+    filing.allows(path.folder, fact, topic) or filing.is_loan(path, paths, topic)
+  } by {
+    folder_is_split(path, loans, topic)
+    prove filing.allows(path.firm_facts(:folder, loans), fact, topic)
+    prove path.is_loan(topic, loans) == filing.is_loan(path, paths, topic)
+  }
+}
+
+proof fn explained_is_right(
+  evidence: Evidence,
+  paths: [Sighting],
+  raw: [Sighting],
+  loans: Loans,
+  verdict: Verdict,
+  topic: Topic,
+) {
+  require evidence.is_gathered(paths, raw, loans), evidence.explains(verdict, topic)
+  claim filing.is_read_rightly(verdict, paths, topic)
+
+  same_topics(evidence, paths, raw, loans, topic)
+  prove every fact: Fact {
+    if evidence.supports(fact, topic) {
+      filing.is_given(paths, fact, topic) and filing.is_undisputed(paths, fact, topic)
+    }
+  } by {
+    same_support(evidence, paths, raw, loans, fact, topic)
+  }
+}
+
+proof fn light_is_not_lent(verdict: Verdict, paths: [Sighting]) {
+  claim if verdict is :light(_) and filing.is_read_rightly(verdict, paths, :kind) {
+    not filing.may_be_lent(paths, :date)
+  }
+}
