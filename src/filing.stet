@@ -1,6 +1,6 @@
 // The rules for what a file is, in the terms that identify's claims use. They call none of its
 // code, so a slip there can't change them.
-import ./facts { Fact, Topic, are_at_odds, is_on, may_both_hold, speaks_of }
+import ./facts { Fact, Kind, Topic, are_at_odds, is_on, may_both_hold, speaks_of }
 import ./identify { Problem, Sighting, Verdict }
 
 pub spec fn is_raw(path: Sighting) -> Bool {
@@ -134,4 +134,51 @@ pub spec fn is_read_rightly(verdict: Verdict, paths: [Sighting], topic: Topic) -
   any fact: Fact {
     has_value(verdict, fact) and is_given(paths, fact, topic) and is_undisputed(paths, fact, topic)
   }
+}
+
+// One of the file's names says so, or a folder that isn't a borrower's.
+pub spec fn is_stated(paths: [Sighting], fact: Fact, topic: Topic) -> Bool {
+  is_on(fact, topic) and any path in paths {
+    is_raw(path)
+      and (path.name.has(fact) or (path.folder.has(fact) and not is_loan(path, paths, topic)))
+  }
+}
+
+pub spec fn is_known(paths: [Sighting], topic: Topic) -> Bool {
+  any fact: Fact { is_stated(paths, fact, topic) }
+}
+
+pub spec fn is_clear(paths: [Sighting], topic: Topic) -> Bool {
+  is_known(paths, topic) and every a: Fact {
+    every b: Fact {
+      may_both_hold(a, b) or not (is_stated(paths, a, topic) and is_stated(paths, b, topic))
+    }
+  }
+}
+
+pub spec fn is_needed(kind: Kind, topic: Topic) -> Bool {
+  match kind {
+    :light => topic is :exposure | :temperature | :date
+    :dark => topic is :exposure | :temperature
+    :flat => topic is :date
+    :bias | :flat_dark => false
+  }
+}
+
+// The paths state all that a frame of this kind needs, and nothing that's at odds or impossible.
+pub spec fn is_sound(paths: [Sighting], kind: Kind) -> Bool {
+  is_implied = kind is :light and is_unmentioned(paths, :kind) and is_known(paths, :target)
+  is_raw_file(paths)
+    and (is_stated(paths, :kind(kind), :kind) or is_implied)
+    and not is_known(paths, :impossible)
+    and (every topic: Topic { not is_misfiled(paths, topic) })
+    and (every topic: Topic {
+      topic is not :kind | :exposure | :temperature | :filter | :date
+        or is_clear(paths, topic)
+        or (is_unmentioned(paths, topic) and not is_needed(kind, topic))
+    })
+}
+
+pub spec fn is_taken_for(verdict: Verdict, kind: Kind) -> Bool {
+  if kind is :bias | :flat_dark { verdict is :left_out } else { has_value(verdict, :kind(kind)) }
 }

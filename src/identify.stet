@@ -51,6 +51,11 @@ pub fn identify(id: FileId, sightings: [Sighting]) -> Verdict {
     if filing.depends_on(result, topic) { filing.is_read_rightly(result, sightings, topic) }
   }
 
+  // A sound frame is kept.
+  claim every kind: facts.Kind {
+    if filing.is_sound(sightings, kind) { filing.is_taken_for(result, kind) }
+  }
+
   // Whatever counts as a loan, no light is used that's filed under another night.
   claim if result is :light(_) {
     every path in sightings {
@@ -77,6 +82,12 @@ pub fn identify(id: FileId, sightings: [Sighting]) -> Verdict {
     if filing.depends_on(verdict, topic) { filing.is_read_rightly(verdict, sightings, topic) }
   } by {
     explained_is_right(evidence, sightings, raw, loans, verdict, topic)
+  }
+
+  prove every kind: facts.Kind {
+    if filing.is_sound(sightings, kind) { evidence.is_sound(kind) }
+  } by {
+    same_soundness(evidence, sightings, raw, loans, kind)
   }
 
   proof light_is_not_lent(verdict, sightings)
@@ -193,7 +204,16 @@ fn Evidence.first(self, topic: Topic) -> Fact? {
 // The one fact on the topic that every statement allows, or none if nothing is said of it.
 fn Evidence.settle(self, topic: Topic) -> Fact? {
   claim if succeeds {
-    if result is some(fact) { @supports(fact, topic) } else { @is_silent(topic) }
+    if result is some(fact) {
+      @supports(fact, topic) and not @is_silent(topic)
+    } else {
+      @is_silent(topic)
+    }
+  }
+
+  claim if @is_clear(topic) and not @is_known(:impossible) { succeeds }
+  claim if @is_silent(topic) {
+    succeeds or (topic is :date | :exposure and fails :impossible(_))
   }
 
   statements = @statements(topic)
@@ -204,9 +224,12 @@ fn Evidence.settle(self, topic: Topic) -> Fact? {
     fail Problem.contradiction(topic, best, other)
   }
 
-  allowed = best.reading.filter(fact => {
-    fact.topic() == topic and not statements.any(other => contradict([fact], other.reading, topic))
-  })
+  allowed = best.reading.filter(fact => fact.topic() == topic and all_allow(statements, fact))
+  prove every fact in best.reading {
+    if @is_clear(topic) and facts.is_on(fact, topic) { all_allow(statements, fact) }
+  } by {
+    clear_is_allowed(self, fact, topic)
+  }
 
   chosen = allowed.first_where(fact => fact is :date(stamp) and stamp.minute is not none)
     else allowed.first()
@@ -215,7 +238,16 @@ fn Evidence.settle(self, topic: Topic) -> Fact? {
   chosen
 }
 
+fn all_allow(statements: [Statement], fact: Fact) -> Bool {
+  claim result == every said in statements { filing.allows(said.reading, fact, fact.topic()) }
+
+  not statements.any(other => contradict([fact], other.reading, fact.topic()))
+}
+
 fn refuse_impossible(statements: [Statement]) {
+  claim succeeds == every said in statements { not facts.speaks_of(said.reading, :impossible) }
+  claim succeeds or fails :impossible(_)
+
   for statement in statements {
     for fact in statement.reading {
       if fact is :impossible(text) { fail Problem.impossible(text) }
@@ -227,6 +259,10 @@ fn describe(id: FileId, evidence: Evidence) -> Verdict {
   claim if succeeds { is_about(result, id) }
   claim every topic: Topic {
     if succeeds and filing.depends_on(result, topic) { evidence.explains(result, topic) }
+  }
+
+  claim every kind: facts.Kind {
+    if evidence.is_sound(kind) { succeeds and filing.is_taken_for(result, kind) }
   }
 
   refuse_impossible(evidence.firm)
@@ -280,6 +316,14 @@ fn Evidence.taken(self) -> stamps.Stamp {
 // A dark with no date in its name may be linked into the folders of several nights. It's still of
 // use, as a dark of unknown age.
 fn Evidence.dark_night(self) -> stamps.Night? {
+  proved require not @is_known(:impossible)
+  claim if @is_clear(:date) or @is_silent(:date) { succeeds }
+  claim if succeeds and result is none { not @is_named(:date) }
+  claim if succeeds and result is some(night) {
+    not @is_silent(:date)
+      and any stamp: stamps.Stamp { stamp.night() == night and @supports(:date(stamp), :date) }
+  }
+
   date = @settle(:date) catch problem {
     if problem is :contradiction(_, first, _) and first.source is :folder { return none }
     if problem is :impossible(_) { return none }  // Only a hint's gets this far.

@@ -33,6 +33,7 @@ test "the name and the folders complete each other" {
     == "light Andromeda - 2026-10-04 02:15"
   expect verdict([at("M31/Ha/300s/2026-10-03/flats/2s_001")]) == "flat Ha 2026-10-03"
   expect verdict([at("darks/300s/-10C/001")]) == "dark undated"
+  expect verdict([at("lights/2026-10-03/300s_-10C")]) == "light (no target) - 2026-10-03"
   expect verdict([at("2026-10-03/Ha+OIII/Flat_OIII")]) == "flat OIII 2026-10-03"
 }
 
@@ -58,7 +59,10 @@ test "a name that contradicts its folder is set aside, on every topic" {
 
 test "a frame that can't be described is set aside" {
   expect verdict([at("M31/2026-10-03/300s")]) == "no temperature"
+  expect verdict([at("darks/-10C")]) == "no exposure"
   expect verdict([at("flats/Ha/001")]) == "no date"
+  expect verdict([at("2026-09-01 to 2026-10-03/Dark_1s_0C")]) == "which date"
+  expect verdict([at("R+G/Flat_20261003"), at("R/1"), at("G/1")]) == "which filter"
   expect verdict([at("2026-10-03/300s_-10C")]) == "no kind"
   expect verdict([at("2026-10-03/Flat_Ha_OIII")]) == "which filter"
   expect verdict([at("2026-03-01/Flat_2026-02-30")]) == "impossible 2026-02-30"

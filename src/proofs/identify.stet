@@ -55,6 +55,44 @@ spec fn Evidence.explains(self, verdict: Verdict, topic: Topic) -> Bool {
   any fact: Fact { filing.has_value(verdict, fact) and @supports(fact, topic) }
 }
 
+spec fn Evidence.states(self, fact: Fact, topic: Topic) -> Bool {
+  facts.is_on(fact, topic) and any said in @firm { said.reading.has(fact) }
+}
+
+spec fn Evidence.is_known(self, topic: Topic) -> Bool {
+  any said in @firm { facts.speaks_of(said.reading, topic) }
+}
+
+spec fn Evidence.is_clear(self, topic: Topic) -> Bool {
+  @is_known(topic) and every a: Fact {
+    every b: Fact {
+      facts.may_both_hold(a, b) or not (@states(a, topic) and @states(b, topic))
+    }
+  }
+}
+
+spec fn Evidence.is_sound(self, kind: facts.Kind) -> Bool {
+  is_implied = kind is :light and @is_silent(:kind) and @is_known(:target)
+  (@states(:kind(kind), :kind) or is_implied)
+    and not @is_known(:impossible)
+    and (every topic: Topic {
+      topic is not :kind | :exposure | :temperature | :filter | :date
+        or @is_clear(topic)
+        or (@is_silent(topic) and not filing.is_needed(kind, topic))
+    })
+}
+
+proof fn clear_is_allowed(evidence: Evidence, fact: Fact, topic: Topic) {
+  require evidence.is_clear(topic), evidence.states(fact, topic)
+  claim every said in evidence.firm { filing.allows(said.reading, fact, topic) }
+
+  prove every said in evidence.firm {
+    every other in said.reading {
+      if facts.is_on(other, topic) { evidence.states(other, topic) }
+    }
+  }
+}
+
 // The values that `identify` works out from a file's paths.
 spec fn Evidence.is_gathered(self, paths: [Sighting], raw: [Sighting], loans: Loans) -> Bool {
   (every path in paths { not filing.is_raw(path) or raw.has(path) })
@@ -144,5 +182,63 @@ proof fn explained_is_right(
 proof fn light_is_not_lent(verdict: Verdict, paths: [Sighting]) {
   claim if verdict is :light(_) and filing.is_read_rightly(verdict, paths, :kind) {
     not filing.may_be_lent(paths, :date)
+  }
+}
+
+proof fn same_statement(
+  evidence: Evidence,
+  paths: [Sighting],
+  raw: [Sighting],
+  loans: Loans,
+  fact: Fact,
+  topic: Topic,
+) {
+  require evidence.is_gathered(paths, raw, loans)
+  claim evidence.states(fact, topic) == filing.is_stated(paths, fact, topic)
+
+  prove every path in raw {
+    if facts.is_on(fact, topic) {
+      path.firm_facts(:folder, loans).has(fact)
+        == (path.folder.has(fact) and not filing.is_loan(path, paths, topic))
+    }
+  }
+}
+
+proof fn same_clarity(
+  evidence: Evidence,
+  paths: [Sighting],
+  raw: [Sighting],
+  loans: Loans,
+  topic: Topic,
+) {
+  require evidence.is_gathered(paths, raw, loans)
+  claim evidence.is_known(topic) == filing.is_known(paths, topic)
+  claim evidence.is_clear(topic) == filing.is_clear(paths, topic)
+
+  prove every fact: Fact {
+    evidence.states(fact, topic) == filing.is_stated(paths, fact, topic)
+  } by {
+    same_statement(evidence, paths, raw, loans, fact, topic)
+  }
+}
+
+proof fn same_soundness(
+  evidence: Evidence,
+  paths: [Sighting],
+  raw: [Sighting],
+  loans: Loans,
+  kind: facts.Kind,
+) {
+  require evidence.is_gathered(paths, raw, loans), filing.is_sound(paths, kind)
+  claim evidence.is_sound(kind)
+
+  same_statement(evidence, paths, raw, loans, :kind(kind), :kind)
+  prove every topic: Topic {
+    evidence.is_known(topic) == filing.is_known(paths, topic)
+      and evidence.is_clear(topic) == filing.is_clear(paths, topic)
+      and evidence.is_silent(topic) == filing.is_unmentioned(paths, topic)
+  } by {
+    same_clarity(evidence, paths, raw, loans, topic)
+    same_topics(evidence, paths, raw, loans, topic)
   }
 }
