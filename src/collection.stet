@@ -1,6 +1,6 @@
 // The frames of a collection, with one entry for each file however many paths lead to it.
 import ./frames { Dark, FileId, Flat, Light }
-import ./identify { Problem, Sighting }
+import ./identify { Problem, Sighting, Verdict }
 
 pub data SetAside { path: Text, problem: Problem }
 
@@ -26,10 +26,19 @@ pub fn Collection.of(files: Map<FileId, Sightings>) -> Collection {
       + result.left_out
     == files.size
 
+  // Each is listed as what it was found to be, and one that's set aside is never used.
+  claim every id, sightings in files {
+    result.lists(id, sightings[0].path, identify.identify(id, sightings))
+  }
+
   var collection = Collection {}
   for id, sightings in files {
     invariant every file: FileId {
       collection.count_of(file) <= if _rest.has(file) { 0 } else { 1 }
+    }
+
+    invariant every file, paths in files {
+      _rest.has(file) or collection.lists(file, paths[0].path, identify.identify(file, paths))
     }
 
     match identify.identify(id, sightings) {
@@ -49,4 +58,15 @@ spec fn Collection.count_of(self, file: FileId) -> Int {
   @lights.count(light => light.id == file)
     + @darks.count(dark => dark.id == file)
     + @flats.count(flat => flat.id == file)
+}
+
+spec fn Collection.lists(self, file: FileId, path: Str, verdict: Verdict) -> Bool {
+  match verdict {
+    :light(light) => @lights.has(light)
+    :dark(dark) => @darks.has(dark)
+    :flat(flat) => @flats.has(flat)
+    :left_out => @count_of(file) == 0
+    :set_aside(problem) => @count_of(file) == 0
+      and any each in @set_aside { each.path == path and each.problem == problem }
+  }
 }

@@ -56,6 +56,11 @@ pub fn identify(id: FileId, sightings: [Sighting]) -> Verdict {
     if filing.is_sound(sightings, kind) { filing.is_taken_for(result, kind) }
   }
 
+  // A light counts for a catalog number that its name gives, or else its folders.
+  claim if result is :light(light) and not filing.is_unmentioned(sightings, :target) {
+    filing.is_given(sightings, :target(light.target), :target)
+  }
+
   // Whatever counts as a loan, no light is used that's filed under another night.
   claim if result is :light(_) {
     every path in sightings {
@@ -76,20 +81,8 @@ pub fn identify(id: FileId, sightings: [Sighting]) -> Verdict {
   prove every topic: Topic { not filing.is_misfiled(sightings, topic) }
 
   evidence = Evidence.of(raw, loans)
-  prove evidence.is_gathered(sightings, raw, loans)
   verdict = describe(id, evidence) catch problem { :set_aside(problem) }
-  prove every topic: Topic {
-    if filing.depends_on(verdict, topic) { filing.is_read_rightly(verdict, sightings, topic) }
-  } by {
-    explained_is_right(evidence, sightings, raw, loans, verdict, topic)
-  }
-
-  prove every kind: facts.Kind {
-    if filing.is_sound(sightings, kind) { evidence.is_sound(kind) }
-  } by {
-    same_soundness(evidence, sightings, raw, loans, kind)
-  }
-
+  proof evidence_is_faithful(evidence, sightings, raw, loans, verdict)
   proof light_is_not_lent(verdict, sightings)
   verdict
 }
@@ -197,6 +190,9 @@ fn Evidence.statements(self, topic: Topic) -> [Statement] {
 }
 
 fn Evidence.first(self, topic: Topic) -> Fact? {
+  claim (result is none) == @is_silent(topic)
+  claim if result is some(fact) { @gives(fact, topic) }
+
   statement = try @statements(topic).first_where(statement => mentions(statement.reading, topic))
   statement.reading.first_where(fact => fact.topic() == topic)
 }
@@ -265,10 +261,13 @@ fn describe(id: FileId, evidence: Evidence) -> Verdict {
     if evidence.is_sound(kind) { succeeds and filing.is_taken_for(result, kind) }
   }
 
+  claim if succeeds and result is :light(light) and not evidence.is_silent(:target) {
+    evidence.gives(:target(light.target), :target)
+  }
+
   refuse_impossible(evidence.firm)
 
-  // A light that several targets share goes to the first, so that its hours count once.
-  target = (evidence.first(:target) else evidence.first(:title)).map(fact => "{fact}")
+  target = evidence.target()
   kind = match evidence.settle(:kind) {
     some(:kind(kind)) => kind
     else => if target is none { fail Problem.unstated(:kind) } else { :light }
@@ -291,6 +290,17 @@ fn describe(id: FileId, evidence: Evidence) -> Verdict {
     })
     :flat => :flat(Flat { id, filter: evidence.filter(), taken: evidence.taken() })
     :bias | :flat_dark => :left_out
+  }
+}
+
+// A light that several targets share goes to the first, so that its hours count once.
+fn Evidence.target(self) -> Text? {
+  claim @is_silent(:target) or (result is some(name) and @gives(:target(name), :target))
+
+  if (@first(:target) else @first(:title)) is some(:target(name) | :title(name)) {
+    name
+  } else {
+    none
   }
 }
 

@@ -129,6 +129,25 @@ proof fn same_topics(
   }
 }
 
+proof fn same_source(
+  evidence: Evidence,
+  paths: [Sighting],
+  raw: [Sighting],
+  loans: Loans,
+  fact: Fact,
+  topic: Topic,
+) {
+  require evidence.is_gathered(paths, raw, loans), evidence.gives(fact, topic)
+  claim filing.is_given(paths, fact, topic)
+
+  same_topics(evidence, paths, raw, loans, topic)
+  prove every path in raw {
+    if path.firm_facts(:folder, loans).has(fact) or path.weak_facts(loans).has(fact) {
+      path.folder.has(fact) or path.hints.has(fact)
+    }
+  }
+}
+
 proof fn same_support(
   evidence: Evidence,
   paths: [Sighting],
@@ -138,16 +157,9 @@ proof fn same_support(
   topic: Topic,
 ) {
   require evidence.is_gathered(paths, raw, loans), evidence.supports(fact, topic)
-  claim filing.is_given(paths, fact, topic)
-  claim filing.is_undisputed(paths, fact, topic)
+  claim filing.is_given(paths, fact, topic) and filing.is_undisputed(paths, fact, topic)
 
-  same_topics(evidence, paths, raw, loans, topic)
-  prove every path in raw {
-    if path.firm_facts(:folder, loans).has(fact) or path.weak_facts(loans).has(fact) {
-      path.folder.has(fact) or path.hints.has(fact)
-    }
-  }
-
+  same_source(evidence, paths, raw, loans, fact, topic)
   prove every path in raw { filing.allows(path.name, fact, topic) }
   prove every path in raw {
     filing.allows(path.folder, fact, topic) or filing.is_loan(path, paths, topic)
@@ -241,4 +253,36 @@ proof fn same_soundness(
     same_clarity(evidence, paths, raw, loans, topic)
     same_topics(evidence, paths, raw, loans, topic)
   }
+}
+
+proof fn evidence_is_faithful(
+  evidence: Evidence,
+  paths: [Sighting],
+  raw: [Sighting],
+  loans: Loans,
+  verdict: Verdict,
+) {
+  require evidence.is_gathered(paths, raw, loans)
+
+  claim every topic: Topic {
+    if evidence.explains(verdict, topic) { filing.is_read_rightly(verdict, paths, topic) }
+  } by {
+    explained_is_right(evidence, paths, raw, loans, verdict, topic)
+  }
+
+  claim every kind: facts.Kind {
+    if filing.is_sound(paths, kind) { evidence.is_sound(kind) }
+  } by {
+    same_soundness(evidence, paths, raw, loans, kind)
+  }
+
+  claim every fact: Fact {
+    if evidence.gives(fact, :target) { filing.is_given(paths, fact, :target) }
+  } by {
+    same_source(evidence, paths, raw, loans, fact, :target)
+  }
+
+  claim evidence.is_silent(:target) == filing.is_unmentioned(paths, :target)
+
+  same_topics(evidence, paths, raw, loans, :target)
 }
