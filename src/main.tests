@@ -221,6 +221,21 @@ test "the missing sets are ranked by the hours that they'd rescue" with scenario
   })
 }
 
+test "with no darks or flats yet, the set that serves the most hours comes first" with scenarios {
+  with_tool(() => {
+    shoot(1, "M31/2026-10-03/Ha_3600s_-10C")
+    shoot(2, "M31/2026-10-03/OIII_3600s_-10C")
+    shoot(8, "M33/2026-10-03/OIII_1800s_-10C")
+    expect section("astro", "TO SHOOT") == """
+          set                   rescues  and with another set
+      1.  flats, OIII            0.00 h  6.00 h more
+      2.  darks, 1800s at -10C   0.00 h  4.00 h more
+      3.  darks, 3600s at -10C   0.00 h  3.00 h more
+      4.  flats, Ha              0.00 h  1.00 h more
+      """
+  })
+}
+
 test "one set of darks is asked for where one would do" with scenarios {
   with_tool(() => {
     shoot(10, "flats/2026-10-03")

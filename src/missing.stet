@@ -64,8 +64,43 @@ spec fn Tonight.gain(self, set: NewSet, pairings: [Pairing]) -> Int {
   })
 }
 
+// The exposure of the lights that lack both kinds, would get one from `set`, and can get the other.
+spec fn Tonight.joint_gain(self, set: NewSet, pairings: [Pairing]) -> Int {
+  pairings.sum(each => {
+    if each.darks.size == 0
+        and each.flats.size == 0
+        and @would_suit(set, each.batch)
+        and @is_in_reach(each) {
+      pairing.exposure_of(each.lights)
+    } else {
+      0
+    }
+  })
+}
+
+// What the lights lack could be made up tonight, by sets with their own settings.
+spec fn Tonight.is_in_reach(self, each: Pairing) -> Bool {
+  batch = each.batch
+  (each.darks.size > 0 or @would_suit(:darks(batch.exposure, batch.temperature), batch))
+    and (each.flats.size > 0 or @would_suit(:flats(batch.session.filter), batch))
+}
+
+// If the lights can be rescued, these sets have all that they lack.
+spec fn Tonight.are_enough(self, sets: [NewSet], each: Pairing) -> Bool {
+  not @is_in_reach(each)
+    or ((each.darks.size > 0 or @offers(sets, each.batch, is_darks: true))
+      and (each.flats.size > 0 or @offers(sets, each.batch, is_darks: false)))
+}
+
+spec fn Tonight.offers(self, sets: [NewSet], batch: Batch, is_darks: Bool) -> Bool {
+  any set in sets {
+    (set is :darks(_, _)) == is_darks and @would_suit(set, batch)
+  }
+}
+
 fn Tonight.rescue(self, set: NewSet, pairings: [Pairing]) -> Rescue {
   claim result.set == set and result.alone == @gain(set, pairings)
+  claim result.with_another == @joint_gain(set, pairings)
 
   var alone = 0, with_another = 0
   for lights in pairings {
@@ -83,14 +118,40 @@ fn Tonight.rescue(self, set: NewSet, pairings: [Pairing]) -> Rescue {
 // Ranks the sets, and leaves out each whose lights are all served by those above it.
 pub fn Tonight.rank(self, pairings: [Pairing]) -> List<Rescue> {
   claim every rescue in result { rescue.alone == @gain(rescue.set, pairings) }
+  claim every rescue in result { rescue.with_another == @joint_gain(rescue.set, pairings) }
   claim every i in 1..result.size { result[i - 1].alone >= result[i].alone }
 
-  ranked = @candidates(pairings)
+  // An owner with no darks or flats yet has only ties.
+  claim every i in 1..result.size {
+    result[i - 1].alone > result[i].alone or result[i - 1].with_another >= result[i].with_another
+  }
+
+  // Every light that can be rescued finds all that it lacks on the list.
+  claim every each in pairings { @are_enough(result.map(rescue => rescue.set), each) }
+
+  sets = @candidates(pairings)
+  ranked = sets
     .map(set => @rescue(set, pairings))
     .sorted_by(rescue => (-rescue.alone, -rescue.with_another))
+  prove every set in sets {
+    any rescue in ranked { rescue.set == set }
+  }
 
   var served = Set<(Int, Bool)>(), list = List<Rescue>()
-  for rescue in ranked {
+  for done, rescue in ranked {
+    invariant every at, each in pairings {
+      every is_darks: Bool {
+        not served.has((at, is_darks))
+          or @offers(list.map(listed => listed.set), each.batch, is_darks)
+      }
+    }
+
+    invariant every seen in ranked[..done] {
+      every at, each in pairings {
+        not @would_help(seen.set, each) or served.has((at, seen.set is :darks(_, _)))
+      }
+    }
+
     if @serve(rescue.set, pairings, edit served) { list.push(rescue) }
   }
 
@@ -100,8 +161,26 @@ pub fn Tonight.rank(self, pairings: [Pairing]) -> List<Rescue> {
 // Records which pairings get darks (true) or flats (false) from the set. Returns whether any is
 // new.
 fn Tonight.serve(self, set: NewSet, pairings: [Pairing], edit served: Set<(Int, Bool)>) -> Bool {
+  claim every at, each in pairings {
+    every is_darks: Bool {
+      served.has((at, is_darks))
+        == ((old served).has((at, is_darks))
+          or (is_darks == (set is :darks(_, _)) and @would_help(set, each)))
+    }
+  }
+
+  claim result or served == old served
+
   before = served.size
   for at, lights in pairings {
+    invariant every i, each in pairings {
+      every is_darks: Bool {
+        served.has((i, is_darks))
+          == ((old served).has((i, is_darks))
+            or (i < at and is_darks == (set is :darks(_, _)) and @would_help(set, each)))
+      }
+    }
+
     if @would_help(set, lights) { _ = served.add((at, set is :darks(_, _))) }
   }
 
@@ -110,8 +189,12 @@ fn Tonight.serve(self, set: NewSet, pairings: [Pairing], edit served: Set<(Int, 
 
 // The set that each light would ask for. The most wanted comes first, and so wins a tie in `rank`.
 fn Tonight.candidates(self, pairings: [Pairing]) -> List<NewSet> {
+  claim every each in pairings { @are_enough(result, each) }
+
   var wanted = Map<NewSet, Microseconds>()
-  for lights in pairings {
+  for at, lights in pairings {
+    invariant every each in pairings[..at] { @are_enough(wanted.keys(), each) }
+
     if not @can_rescue(lights) { continue }
     batch = lights.batch
     if lights.darks.is_empty() {
@@ -131,6 +214,8 @@ fn Tonight.candidates(self, pairings: [Pairing]) -> List<NewSet> {
 
 // The nearest whole degree, unless the tolerance is too tight for that.
 fn Tonight.cooler_setting(self, measured: Temperature) -> Temperature {
+  claim @tolerances.allow_temperature(result, measured)
+
   whole = Temperature.of(measured.round(0, :half_even) else panic("it's small"))
     else panic("the range ends on whole degrees")
   if @tolerances.allow_temperature(whole, measured) { whole } else { measured }

@@ -147,7 +147,7 @@ test "shooting a set rescues the hours that it promised" (
 ) {
   sky = Sky.of(shots, changes, limits)
   rescues = Tonight.of(now, sky.changes, sky.tolerances).rank(sky.pairings())
-  expect rescues.map(rescue => -rescue.alone).is_sorted()
+  expect rescues.map(rescue => (-rescue.alone, -rescue.with_another)).is_sorted()
   for rescue in rescues {
     expect rescue.alone + rescue.with_another > 0
     expect sky.after_shooting([rescue.set]).usable() == sky.usable() + rescue.alone
@@ -157,6 +157,26 @@ test "shooting a set rescues the hours that it promised" (
     ready = sky.after_shooting(others)
     expect ready.after_shooting([rescue.set]).usable() - ready.usable()
       == rescue.alone + rescue.with_another
+  }
+}
+
+test "no set at a light's own settings beats the first on the list" (
+  shots: List<Shot>,
+  changes: List<When>,
+  limits: Limits,
+) {
+  sky = Sky.of(shots, changes, limits)
+  best = Tonight.of(now, sky.changes, sky.tolerances).rank(sky.pairings()).first()?.alone else 0
+  for light in sky.lights {
+    measured = light.temperature.units
+    setting = if limits.degrees == 0 { measured } else { (measured + 50) / 100 * 100 }
+    sets: List<NewSet> = [
+      :darks(light.exposure, facts.Degrees.units(setting)),
+      :flats(light.filter),
+    ]
+    for set in sets {
+      expect sky.after_shooting([set]).usable() <= sky.usable() + best
+    }
   }
 }
 
