@@ -107,8 +107,20 @@ pub spec fn dark_suits(dark: Dark, need: DarkNeed, tolerances: Tolerances) -> Bo
     }
 }
 
+// They're all from one run, and none is repeated to make up the number.
+pub spec fn Library.has_darks(self, set: [Dark]) -> Bool {
+  set.size == 0 or any _, run in @darks {
+    every dark in set { set.count_of(dark) <= run.count_of(dark) }
+  }
+}
+
+pub spec fn Library.has_flats(self, set: [Flat]) -> Bool {
+  set.size == 0 or any _, flats in @flats { set == flats }
+}
+
 // Returns no darks if no set suits.
 pub fn Library.choose_darks(self, need: DarkNeed, tolerances: Tolerances) -> List<Dark> {
+  claim @has_darks(result)
   claim every dark in result { dark_suits(dark, need, tolerances) }
   claim result.is_empty() or result.size >= tolerances.min_darks
   claim if result.is_empty() {
@@ -119,6 +131,7 @@ pub fn Library.choose_darks(self, need: DarkNeed, tolerances: Tolerances) -> Lis
 
   var best = List<Dark>(), best_rank: DarkRank? = none
   for run, darks in @darks {
+    invariant @has_darks(best)
     invariant best.is_empty() == (best_rank is none)
     invariant if best.is_empty() {
       every seen, others in @darks {
@@ -170,6 +183,7 @@ fn DarkRank.of(run: DarkRun, darks: [Dark], need: DarkNeed) -> DarkRank {
 
 // Returns the set of the nearest night, or of the earlier of two, and no flats if no set suits.
 pub fn Library.choose_flats(self, lights: Session, tolerances: Tolerances) -> List<Flat> {
+  claim @has_flats(result)
   claim every flat in result {
     tolerances.allow_flats(Session.of(flat.filter, flat.taken, @changes), lights)
   }

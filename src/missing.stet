@@ -1,7 +1,7 @@
 // Finds the sets that could be shot now, and ranks them by the hours that they'd rescue.
 import ./equipment { Change, Setup }
 import ./facts { Exposure, Temperature }
-import ./frames { Filter }
+import ./frames { Dark, Filter, Flat, Light }
 import ./matching { DarkRun, Session, Tolerances }
 import ./pairing { Batch, Microseconds, Pairing }
 import ./stamps { Stamp }
@@ -30,6 +30,31 @@ fn Tonight.would_suit(self, set: NewSet, batch: Batch) -> Bool {
     :flats(filter) =>
       @tolerances.allow_flats(Session { filter, setup: @setup, night: @now.night() }, batch.session)
   }
+}
+
+// A new set is promised to a light just when frames shot now would meet the pairing's own rules.
+pub proof fn promised_sets_suit(
+  now: Stamp,
+  changes: [Change],
+  tolerances: Tolerances,
+  light: Light,
+) {
+  claim every dark: Dark {
+    if dark.night == now.night() {
+      Tonight.of(now, changes, tolerances)
+          .would_suit(:darks(dark.exposure, dark.temperature), Batch.of(light, changes))
+        == matching.dark_suits(dark, pairing.need_of(light), tolerances)
+    }
+  }
+
+  claim every flat: Flat {
+    if flat.taken == now {
+      Tonight.of(now, changes, tolerances).would_suit(:flats(flat.filter), Batch.of(light, changes))
+        == pairing.flat_suits(flat, light, changes, tolerances)
+    }
+  }
+
+  equipment.same_setup(changes, now.shooting_span(), light.taken.shooting_span())
 }
 
 pub fn Tonight.can_have_darks(self, lights: Pairing) -> Bool {

@@ -23,7 +23,12 @@ pub fn Batch.dark_need(self) -> DarkNeed {
 // A set that's missing is empty.
 pub data Pairing { batch: Batch, lights: List<Light>, darks: List<Dark>, flats: List<Flat> }
 
-spec fn flat_suits(flat: Flat, light: Light, changes: [Change], tolerances: Tolerances) -> Bool {
+pub spec fn flat_suits(
+  flat: Flat,
+  light: Light,
+  changes: [Change],
+  tolerances: Tolerances,
+) -> Bool {
   flat.filter == light.filter
     and (every change in changes {
       not equipment.may_separate(change, flat.taken.shooting_span(), light.taken.shooting_span())
@@ -35,7 +40,7 @@ spec fn flat_suits(flat: Flat, light: Light, changes: [Change], tolerances: Tole
     }
 }
 
-spec fn need_of(light: Light) -> DarkNeed {
+pub spec fn need_of(light: Light) -> DarkNeed {
   DarkNeed { exposure: light.exposure, temperature: light.temperature, night: light.taken.night() }
 }
 
@@ -58,6 +63,18 @@ spec fn is_right(each: Pairing, light: Light, library: Library, tolerances: Tole
 pub fn pair(lights: [Light], library: Library, tolerances: Tolerances) -> List<Pairing> {
   claim every each in result {
     every light in each.lights { is_right(each, light, library, tolerances) }
+  }
+
+  // A light's hours are filed under its own target and filter.
+  claim every each in result {
+    every light in each.lights {
+      each.batch.target == light.target and each.batch.session.filter == light.filter
+    }
+  }
+
+  // Every set is one that the owner has.
+  claim every each in result {
+    library.has_darks(each.darks) and library.has_flats(each.flats)
   }
 
   // No exposure is lost, and none is added twice.
@@ -83,7 +100,8 @@ pub fn pair(lights: [Light], library: Library, tolerances: Tolerances) -> List<P
 
 fn pair_batch(batch: Batch, lights: [Light], library: Library, tolerances: Tolerances) -> Pairing {
   proved require every light in lights { Batch.of(light, library.changes) == batch }
-  claim result.lights == lights
+  claim result.batch == batch and result.lights == lights
+  claim library.has_darks(result.darks) and library.has_flats(result.flats)
   claim every light in lights { is_right(result, light, library, tolerances) }
 
   prove every light in lights {
