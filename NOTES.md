@@ -42,7 +42,8 @@ Reading
 
 Links
 - Links are followed to any disk, except to a folder that holds the link or is already on its path.
-- A frame outside the survey is also read at its real path, from where that parts from the survey's.
+- A frame is also read at each real path outside the survey that a link leads to, from where that
+  parts from the survey's. A real path with a hidden name in it says nothing.
 - The folders above a linked folder only fill gaps, and contradict nothing. So do the target of a
   folder that borrows a frame by a symbolic link, and its date if the frame is a dark or a flat.
 - A frame can be lent to another night only if a name or a folder on one of its paths rules out a

@@ -1,4 +1,5 @@
 // Walks the owner's folders, through symbolic links too, and gathers the paths to each frame.
+import file_details
 import io
 import system
 import ./collection { Sightings }
@@ -160,18 +161,40 @@ fn Walker.add_sighting(edit self, id: FileId, take sighting: Sighting) {
   }
 }
 
-// A frame that only links lead to is also read where it really lives.
+// A frame that a link leads to is also read where it really lives, if the walk didn't get there.
 fn Walker.add_outside_homes(edit self, roots: [Root]) {
   for id in @found.files.keys() {
-    if not @found.files[id].all(sighting => sighting.is_link) { continue }
-    real = real_names(@found.files[id][0].path) catch e {
+    homes = unseen_homes(@found.files[id]) catch e {
       @found.unreadable.push(e.unquoted())
       _ = @found.files.swap_remove(id)
       continue
     }
 
-    @add_sighting(id, outside_home(real, roots, @own_filters))
+    for real in homes { @add_sighting(id, outside_home(real, roots, @own_filters)) }
   }
+}
+
+// The real paths that a file's links lead to, other than those that it was seen at. Resolving a
+// link is slow, so this stops once all of the file's hard links are known.
+fn unseen_homes(sightings: [Sighting]) -> List<List<Text>> {
+  link = sightings.first_where(sighting => sighting.is_link) else return []
+  seen = sightings.count(sighting => not sighting.is_link)
+  most = if sightings.size == 1 { 1 } else { count_hard_links(link.path) }
+  if seen >= most { return [] }
+
+  var homes = sightings.filter(each => not each.is_link).map(each => real_names(each.path))
+  for sighting in sightings {
+    if sighting.is_link and homes.size < most { _ = homes.push_unique(real_names(sighting.path)) }
+  }
+
+  homes.split_off(seen)
+}
+
+// Some network disks report no links at all.
+fn count_hard_links(path: Str) -> Int {
+  file =
+    file_details.metadata(on_disk(path), follow: true) else fail io.error(on_disk(path), :missing)
+  max(file.links, 1)
 }
 
 // Folders above the survey, such as /home/r, aren't about the frames. So this reads a path only

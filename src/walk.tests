@@ -98,6 +98,30 @@ test "a frame outside the survey is read where it lives, but not above the surve
     == ["r/astro/a.fits () = /here/r/library/darks/300s/a.fits (dark 300s)"]
 }
 
+test "it's read there even if it has a hard link in the survey" {
+  touch("OIII/a.fits")
+  symlink("astro/a.fits", "../OIII/a.fits")
+  file_details.make_hard_link("OIII/a.fits", "astro/b.fits")
+  symlink("astro/c.fits", "b.fits")
+  expect walked(["astro"])
+    == ["astro/a.fits () = astro/b.fits () = astro/c.fits () = /here/OIII/a.fits (OIII)"]
+}
+
+test "it's read once at each real path that a link leads to" {
+  touch("Ha/a.fits")
+  file_details.make_hard_link("Ha/a.fits", folder_for("OIII/a.fits"))
+  for number, home in ["Ha", "Ha", "OIII"] { symlink("astro/{number}.fits", "../{home}/a.fits") }
+  expect walked(["astro"])[0]
+    .ends_with("astro/2.fits () = /here/Ha/a.fits (Ha) = /here/OIII/a.fits (OIII)")
+}
+
+test "a hidden store that links lead into says nothing" {
+  touch("astro/.git/annex/B/60s.fits")
+  symlink("astro/Ha/a.fits", "../.git/annex/B/60s.fits")
+  expect walk(["astro"], []).files.values()[0][1]
+    == Sighting { path: "/here/astro/.git/annex/B/60s.fits", name: [], folder: [] }
+}
+
 test "folders that overlap are read once" {
   touch("M31/Ha/a.fits")
   expect walked(["M31/Ha", "M31", "./M31"]) == ["M31/Ha/a.fits (M31 Ha)"]
