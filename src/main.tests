@@ -44,6 +44,18 @@ test "a file that's set aside is shown with both readings, or with what it lacks
   })
 }
 
+test "a reading that comes from another path says which" with scenarios {
+  with_tool(() => {
+    shoot(1, "Ha/Flat_20261003")
+    symlink("astro/OIII", "Ha")
+    expect section("astro", "SET ASIDE") == """
+      astro/Ha/Flat_20261003_0001.fits: two readings of the filter
+        its folder says  Ha
+        its folder says  OIII (as astro/OIII/Flat_20261003_0001.fits)
+      """
+  })
+}
+
 test "the owner can name a filter" with scenarios {
   with_tool(() => {
     shoot(1, "2026-10-03/Ha/Flat_NBZ")
@@ -58,6 +70,18 @@ test "there's no survey without a folder" with scenarios {
       == CommandResult { exit_code: 2, stderr: "darks: x: no such file or folder\n" }
     expect run_command("").exit_code == 2
     expect run_command("--help").stdout.contains("usage")
+  })
+}
+
+test "a survey that missed a folder says so, and exits with 1" with scenarios {
+  with_tool(() => {
+    shoot(1, "flats/2026-10-03")
+    symlink("astro/usb", "unplugged")
+    result = run_command("astro")
+    expect result.exit_code == 1
+    expect result.stdout.lines()[1]
+      == "This survey is incomplete: see COULD NOT BE READ, at the end."
+    expect result.stdout.ends_with("\nCOULD NOT BE READ\nastro/usb: the link leads nowhere\n")
   })
 }
 

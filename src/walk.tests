@@ -162,6 +162,30 @@ test "what can't be read is reported, and the rest is walked" {
     == ["astro/gone", "astro/self", "astro/locked"]
 }
 
+test "whichever call to the disk fails, the walk says so or misses nothing" {
+  touch("astro/raw/a.fits")
+  touch("library/Ha/b.fits")
+  touch("rig/diary")
+  symlink("astro/a.fits", "raw/a.fits")
+  symlink("astro/flats", "../library")
+  symlink("astro/equipment.log", "../rig/diary")
+
+  // The disk counts down to its failure, which tells how many calls a walk makes.
+  Fs.failing_calls = [1000]
+  whole = walk(["astro"], [])
+  calls = 1000 - Fs.failing_calls[0]
+  expect whole.files.size == 2 and whole.logs.size == 1 and calls > 8
+
+  Fs.failing_calls = [each(0..calls)]
+  found = walk(["astro"], []) catch e {
+    expect e.unquoted().starts_with("astro: ")
+    return
+  }
+
+  expect found == whole or found.unreadable.size == 1
+  expect found.files.all((_, sightings) => sightings.any(sighting => not sighting.is_link))
+}
+
 test "a survey needs folders" {
   touch("astro/a.fits")
   expect walk(["nothing"], []) fails io.Error { reason: :missing, .. }

@@ -29,7 +29,9 @@ ln -s "$PWD/disk/darks" $night/darks
 ln -s / astro/everything
 mkfifo $night/Light_Ha_300s_-10C_3.fits
 
+ls -lRAi --full-time astro disk > before
 expect_exit 0 "$PROGRAM" astro astro/mosaic
+ls -lRAi --full-time astro disk | diff before -
 expect_text out 'Found 2 lights, 1 dark and 0 flats.'
 
 rm -r disk
@@ -47,3 +49,12 @@ expect_text err 'equipment.log: no such file or folder'
 
 expect_exit 2 "$PROGRAM" missing
 expect_text err 'no such file or folder'
+
+# This minute in Greenwich has passed on a clock to the east, and is still to come in the west.
+mkdir clock
+touch clock/Light_300s_-10C_2020-01-01.fits
+date -u '+%Y-%m-%d %H:%M' > clock/equipment.log
+expect_exit 0 env TZ=EAST-9 "$PROGRAM" clock
+expect_text out 'the equipment changed on'
+expect_exit 0 env TZ=WEST+9 "$PROGRAM" clock
+expect_text out '2.  flats, no filter'
