@@ -44,6 +44,11 @@ test "the name's own values are kept, where its folder's are only near them" {
       == "300000000 -9.20 2026-10-04 02:15"
 }
 
+test "a catalog number beats a common name, and a time beats a bare date" {
+  expect verdict([at("M31/Andromeda_2026-10-03_300s_-10C_20261004-021500")])
+    == "light M31 - 2026-10-04 02:15"
+}
+
 test "a name that contradicts its folder is set aside, on every topic" {
   (folder, topic) = each(
     ("darks", "kind"),

@@ -102,6 +102,11 @@ test "every equipment log is read" with scenarios {
     write_file("more", "2026-09-01\n2026-09-02")
     expect run_command("astro --log more").stdout
       .contains("The equipment has 3 changes logged, most recently on 2026-10-12 (dust).")
+
+    write_file("astro/equipment.log", "2026-09-03")
+    write_file("astro/flats/equipment.log", "2026-09-04")
+    write_file("last", "2026-09-05")
+    expect run_command("astro --log more --log last").stdout.contains("has 6 changes logged")
   })
 }
 
@@ -138,6 +143,24 @@ test "usable hours are totaled for each target" with scenarios {
       M31     2.50 h  3.50 h  Ha 2.50 h, OIII 0.00 h
       M33     0.00 h  3.00 h  Ha 0.00 h
       """
+  })
+}
+
+test "the target with the most usable hours comes first" with scenarios {
+  with_tool(() => {
+    shoot_autumn()
+    expect section("astro --exposure-percent 50", "TARGETS").lines()[1].starts_with("M33")
+  })
+}
+
+test "each option sets its own tolerance" with scenarios {
+  with_tool(() => {
+    shoot(1, "flats/2026-10-03")
+    darks = "--min-darks 1 --exposure-percent 2 --degrees 3 --dark-days 4"
+    expect run_command("astro {darks} --min-flats 5 --flat-days 6").stdout.lines()[2..4] == [
+      "A set of darks is 1 or more, within 2% of the exposure, within 3C, within 4 days.",
+      "A set of flats is 5 or more, of the same filter and equipment, within 6 days.",
+    ]
   })
 }
 
@@ -232,6 +255,25 @@ test "each night shows the sets that were chosen, and where they are" with scena
   })
 }
 
+test "a night's lights share an entry only if they share a target and sets" with scenarios {
+  with_tool(() => {
+    for light in ["M31_60s_-10C", "M31_60s_0C", "M33_60s_0C"] { shoot(1, "2026-10-03/{light}") }
+    shoot(1, "library/Dark_60s_-10C")
+    symlink("astro/1.fits", "library/Dark_60s_-10C_0001.fits")
+    expect section("astro --min-darks 1", "NIGHTS") == """
+      2026-10-03 M31, no filter, 1 x 60s at -10C: 0.02 h, not usable
+        darks: 1 x 60s at -10C with no date, in astro/library
+        flats: missing
+      2026-10-03 M31, no filter, 1 x 60s at 0C: 0.02 h, not usable
+        darks: missing
+        flats: missing
+      2026-10-03 M33, no filter, 1 x 60s at 0C: 0.02 h, not usable
+        darks: missing
+        flats: missing
+      """
+  })
+}
+
 test "the missing sets are ranked by the hours that they'd rescue" with scenarios {
   with_tool(() => {
     shoot_autumn()
@@ -276,6 +318,17 @@ test "no set is asked for if it would rescue nothing" with scenarios {
     shoot(1, "M31/2026-10-03/3600s_-10C")
     expect section(each("astro --flat-days 30", "astro --dark-days 30"), "TO SHOOT") == "Nothing."
     write_file("astro/equipment.log", "2026-10-12")
+    expect section("astro", "TO SHOOT") == "Nothing."
+  })
+}
+
+// The simulated clock says 2027-03-01 09:00.
+test "flats are asked for until the minute of a planned change" with scenarios {
+  with_tool(() => {
+    shoot(1, "M31/2026-10-03/3600s_-10C")
+    write_file("astro/equipment.log", "2027-03-01 09:30")
+    expect section("astro", "TO SHOOT").contains("flats, no filter")
+    write_file("astro/equipment.log", "2027-03-01 08:30")
     expect section("astro", "TO SHOOT") == "Nothing."
   })
 }

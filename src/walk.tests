@@ -85,6 +85,20 @@ test "the folders above a linked folder are hints" {
   expect walk(["astro"], []).files.values()[0][1].hints == [:filter("Ha")]
 }
 
+test "a folder is read again by each link that says something new of it" {
+  touch("astro/raw/a.fits")
+  for at in ["Ha/1", "Ha/2", "Ha/flats", "OIII/1"] { symlink("astro/{at}", "../raw") }
+  expect walk(["astro"], []).files.values()[0].map(sighting => sighting.path)
+    == ["astro/raw/a.fits", "astro/Ha/1/a.fits", "astro/Ha/flats/a.fits", "astro/OIII/1/a.fits"]
+}
+
+test "hints pass through a second link" {
+  touch("raw/a.fits")
+  symlink("library/flats", "../raw")
+  symlink("astro/Ha/1", "../../library")
+  expect walk(["astro"], []).files.values()[0][0].hints == [:filter("Ha")]
+}
+
 test "a nearer folder replaces a hint, so a library isn't read again for each night" {
   touch("astro/library/2026-09-01/a.fits")
   for night in ["2026-10-03", "2026-10-04"] { symlink("astro/{night}/flats", "../library") }
@@ -96,6 +110,8 @@ test "a frame outside the survey is read where it lives, but not above the surve
   symlink("r/astro/a.fits", "../library/darks/300s/a.fits")
   expect walked(["r/astro"])
     == ["r/astro/a.fits () = /here/r/library/darks/300s/a.fits (dark 300s)"]
+  touch("other/notes")
+  expect walked(["other", "r/astro"]) == walked(["r/astro"])
 }
 
 test "it's read there even if it has a hard link in the survey" {
@@ -132,6 +148,20 @@ test "links back up aren't followed" {
   touch("astro/raw/a.fits")
   symlink("astro/raw/loop", each(".", "..", "../..", "/"))
   expect walked(["astro"]) == ["astro/raw/a.fits ()"]
+}
+
+test "nor is a link to a folder that's already on its path" {
+  touch("astro/1/a.fits")
+  symlink("astro/1/2", "../2")
+  symlink("astro/2/Ha", "../1")
+  expect walked(["astro/1"]) == ["astro/1/a.fits ()"]
+}
+
+test "the owner's filters are read in every folder and name" {
+  touch("archive/NBZ/NBZ.fits")
+  for at in ["astro/NBZ", "more/NBZ"] { symlink("{at}/NBZ.fits", "../../archive/NBZ/NBZ.fits") }
+  sightings = walk(["astro", "more/NBZ"], ["NBZ"]).files.values()[0]
+  expect sightings.count(each => each.name + each.folder == [:filter("NBZ"), :filter("NBZ")]) == 3
 }
 
 test "a maze of links ends" {
