@@ -110,8 +110,14 @@ test "a frame outside the survey is read where it lives, but not above the surve
   symlink("r/astro/a.fits", "../library/darks/300s/a.fits")
   expect walked(["r/astro"])
     == ["r/astro/a.fits () = /here/r/library/darks/300s/a.fits (dark 300s)"]
+}
+
+test "a folder above any of the surveyed ones isn't taken for a filter" {
+  touch("r/flats/a.fits")
   touch("other/notes")
-  expect walked(["other", "r/astro"]) == walked(["r/astro"])
+  symlink("r/astro/a.fits", "../flats/a.fits")
+  expect walked([each("r/astro", "other"), "r/astro"])
+    == ["r/astro/a.fits () = /here/r/flats/a.fits (flat)"]
 }
 
 test "it's read there even if it has a hard link in the survey" {
