@@ -54,6 +54,7 @@ pub proof fn promised_sets_suit(
     }
   }
 
+  // Sharing tonight's setup is the same as having no change between the light and now.
   equipment.same_setup(changes, now.shooting_span(), light.taken.shooting_span())
 }
 

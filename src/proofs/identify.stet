@@ -85,12 +85,6 @@ spec fn Evidence.is_sound(self, kind: facts.Kind) -> Bool {
 proof fn clear_is_allowed(evidence: Evidence, fact: Fact, topic: Topic) {
   require evidence.is_clear(topic), evidence.states(fact, topic)
   claim every said in evidence.firm { filing.allows(said.reading, fact, topic) }
-
-  prove every said in evidence.firm {
-    every other in said.reading {
-      if facts.is_on(other, topic) { evidence.states(other, topic) }
-    }
-  }
 }
 
 // The values that `identify` works out from a file's paths.
@@ -99,14 +93,6 @@ spec fn Evidence.is_gathered(self, paths: [Sighting], raw: [Sighting], loans: Lo
     and (every path in raw { filing.is_raw(path) and paths.has(path) })
     and (every topic: Topic { loans.may_borrow(topic) == filing.may_be_lent(paths, topic) })
     and @is_from(raw, loans)
-}
-
-proof fn folder_is_split(path: Sighting, loans: Loans, topic: Topic) {
-  claim facts.speaks_of(path.firm_facts(:folder, loans), topic)
-    == (facts.speaks_of(path.folder, topic) and not path.is_loan(topic, loans))
-  claim facts.speaks_of(path.weak_facts(loans), topic)
-    == (facts.speaks_of(path.hints, topic)
-      or (facts.speaks_of(path.folder, topic) and path.is_loan(topic, loans)))
 }
 
 proof fn same_topics(
@@ -124,8 +110,6 @@ proof fn same_topics(
     (facts.speaks_of(path.firm_facts(:folder, loans), topic)
         or facts.speaks_of(path.weak_facts(loans), topic))
       == (facts.speaks_of(path.folder, topic) or facts.speaks_of(path.hints, topic))
-  } by {
-    folder_is_split(path, loans, topic)
   }
 }
 
@@ -141,11 +125,6 @@ proof fn same_source(
   claim filing.is_given(paths, fact, topic)
 
   same_topics(evidence, paths, raw, loans, topic)
-  prove every path in raw {
-    if path.firm_facts(:folder, loans).has(fact) or path.weak_facts(loans).has(fact) {
-      path.folder.has(fact) or path.hints.has(fact)
-    }
-  }
 }
 
 proof fn same_support(
@@ -164,9 +143,7 @@ proof fn same_support(
   prove every path in raw {
     filing.allows(path.folder, fact, topic) or filing.is_loan(path, paths, topic)
   } by {
-    folder_is_split(path, loans, topic)
     prove filing.allows(path.firm_facts(:folder, loans), fact, topic)
-    prove path.is_loan(topic, loans) == filing.is_loan(path, paths, topic)
   }
 }
 
@@ -278,8 +255,6 @@ proof fn evidence_is_faithful(
 
   claim every fact: Fact {
     if evidence.gives(fact, :target) { filing.is_given(paths, fact, :target) }
-  } by {
-    same_source(evidence, paths, raw, loans, fact, :target)
   }
 
   claim evidence.is_silent(:target) == filing.is_unmentioned(paths, :target)
