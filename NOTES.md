@@ -10,6 +10,9 @@
 - **Should gain, binning or the camera count?** The spec names only exposure, temperature, filter
   and date, so the others are ignored. Survey each camera's folders by themselves.
 - **Is a copy the same frame?** The spec speaks of links, so a copy counts as another frame.
+- **Should darks be suggested between two nights' temperatures?** One set at -10C would serve lights
+  at -8C and at -12C. For now only a light's own temperature is offered, to the nearest degree if
+  the tolerance allows, so "the best one" in rule 6 is the best of those.
 
 ## Rules that must always hold
 1. A frame adds its exposure only once, however many paths lead to it.
@@ -46,6 +49,8 @@ Links
   parts from the survey's. A real path with a hidden name in it says nothing.
 - The folders above a linked folder only fill gaps, and contradict nothing. So do the target of a
   folder that borrows a frame by a symbolic link, and its date if the frame is a dark or a flat.
+- An impossible date or exposure above a linked folder sets aside only a frame that needs its date
+  or its exposure from there. A dark that lacks just a date is left undated.
 - A frame can be lent to another night only if a name or a folder on one of its paths rules out a
   light, which lights+darks doesn't. A bias frame or a flat dark that's lent is just left out.
 - If two paths to a frame disagree, it's set aside with both readings. But a light that's shared by
@@ -54,6 +59,8 @@ Links
 - A log is read through links too, and there's no survey if such a link can't be followed. A log
   that's a pipe or a device, or in a folder that can't be read, only makes the survey incomplete.
 - A frame is left out if all its real paths are marked as processed or rejected.
+- One more path can bring a frame into use, by stating what it lacked or by giving it a home. It
+  still counts once.
 
 Pairing
 - A set of darks has one exposure and one night, and holds that night's darks that are near enough
@@ -62,6 +69,7 @@ Pairing
   chosen by the nearest night. The earlier night wins a tie.
 - Frames with no filter are paired only with each other.
 - Every change applies to all flats, and to no darks.
+- Sets that rescue the same hours are listed by their hours "with another set", most first.
 - A set is asked for only if shooting it now, by the local clock, would be within the tolerances. It
   isn't listed if sets above it serve all its lights. Two listed sets of darks may serve some of
   the same lights, so their hours don't add up.
