@@ -141,3 +141,10 @@ test "a mistyped date above a link costs only the frames that would take their d
   expect verdict([through, at("flats/1")]) == "impossible 2026-09-31"
   expect verdict([at("darks/1s_0C/2026-09-31/1")]) == "impossible 2026-09-31"
 }
+
+test "a light that shares its folder with darks is still in the folders above" {
+  folder = "M31/Ha/2026-10-03/lights+darks"
+  expect verdict([at("{folder}/Light_OIII_300s_-10C")]) == "filter: name or folder"
+  expect verdict([at("{folder}/Light_300s_-10C")]) == "light M31 Ha 2026-10-03"
+  expect verdict([at("Ha/2026-10-03/flats and bias/Flat_1")]) == "flat Ha 2026-10-03"
+}
