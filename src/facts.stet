@@ -98,7 +98,23 @@ pub fn contradict(a: [Fact], b: [Fact], topic: Topic) -> Bool {
 
 // The reading of a folder whose own name says `own`, inside folders that say `outer`. On each topic
 // the nearest folder wins.
-pub fn inherit(outer: [Fact], own: [Fact]) -> Reading { inherited(outer, own) + own }
+pub fn inherit(outer: [Fact], own: [Fact]) -> Reading {
+  claim every fact in own { result.has(fact) }
+  claim every fact in result { own.has(fact) or outer.has(fact) }
+
+  // No frame that may be in the folder loses a fact that it's paired or totaled by.
+  claim every fact in outer {
+    every kind: Kind {
+      every topic: Topic {
+        if may_hold(own, kind) and is_on(fact, topic) and matters_to(kind, topic) {
+          result.has(fact) or speaks_of(own, topic)
+        }
+      }
+    }
+  }
+
+  inherited(outer, own) + own
+}
 
 // The part of `outer` that still applies inside such a folder.
 pub fn inherited(outer: [Fact], own: [Fact]) -> Reading {
@@ -131,6 +147,19 @@ pub spec fn is_on(fact: Fact, topic: Topic) -> Bool {
 
 pub spec fn speaks_of(reading: [Fact], topic: Topic) -> Bool {
   any fact in reading { is_on(fact, topic) }
+}
+
+pub spec fn may_hold(folder: [Fact], kind: Kind) -> Bool {
+  folder.has(:kind(kind)) or not speaks_of(folder, :kind)
+}
+
+pub spec fn matters_to(kind: Kind, topic: Topic) -> Bool {
+  match kind {
+    :light => true
+    :dark => topic is :exposure | :temperature | :date | :processed
+    :flat => topic is :filter | :date | :processed
+    :bias | :flat_dark => false
+  }
 }
 
 // Temperatures are in hundredths of a degree.
