@@ -32,7 +32,8 @@ Reading
 - A frame with a date and no time may be from that day's midnight until the next day's noon. If a
   change falls in there, it's in doubt, and isn't paired as a flat or with one.
 - On each topic the nearest folder wins. A folder of darks doesn't inherit a filter or a target, and
-  one of flats doesn't inherit an exposure, a temperature or a target.
+  one of flats doesn't inherit an exposure, a temperature or a target. One of several kinds, such as
+  lights+darks, inherits whatever any of them would.
 - A surveyed folder's own name is read, but not the names above it.
 - A name's temperature may be up to 1C from its folder's. A hyphen just before one is a minus sign.
 - A folder may offer several values, as Ha+OIII does, and the name picks one. A frame that's left

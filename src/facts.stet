@@ -121,12 +121,15 @@ pub fn inherited(outer: [Fact], own: [Fact]) -> Reading {
   outer.filter(fact => is_inherited(fact.topic(), own))
 }
 
-// In M31/Ha/300s/flats, the filter is the flats' too, but the target and the exposure aren't.
+// In M31/Ha/300s/flats, the filter is the flats' too, but the target and the exposure aren't. A
+// folder of several kinds inherits whatever any of them would.
 fn is_inherited(topic: Topic, own: [Fact]) -> Bool {
   if topic is :processed { return true }
-  if mentions(own, topic) or own.has(:kind(:bias)) or own.has(:kind(:flat_dark)) { return false }
-  if own.has(:kind(:dark)) and topic is :filter | :target | :title { return false }
-  not (own.has(:kind(:flat)) and topic is :exposure | :temperature | :target | :title)
+  if mentions(own, topic) { return false }
+  not mentions(own, :kind)
+    or own.has(:kind(:light))
+    or (own.has(:kind(:dark)) and topic is not :filter | :target | :title)
+    or (own.has(:kind(:flat)) and topic is not :exposure | :temperature | :target | :title)
 }
 
 // The terms that claims use. They call none of the code above, so a slip there can't change them.
