@@ -350,6 +350,19 @@ test "hours that no new set can rescue are shown with the reason" with scenarios
   })
 }
 
+test "a light named for 9:30 PM is from after that afternoon's change" with scenarios {
+  with_tool(() => {
+    shoot(1, "M31/Light_3600s_-10C_2026-10-03_09-30-00_PM")
+    shoot(10, "flats/2026-10-01")
+    write_file("astro/equipment.log", "2026-10-03 15:00")
+    expect section("astro", "NIGHTS") == """
+      2026-10-03 M31, no filter, 1 x 3600s at -10C: 1.00 h, not usable
+        darks: missing
+        flats: missing
+      """
+  })
+}
+
 // What follows draws a tree of folders and links, and compares its survey with what was shot.
 
 type FrameKind = light | dark | flat
