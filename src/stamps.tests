@@ -45,3 +45,15 @@ test "a date covers just the times that agree with it" (minute: MinuteOfDay) {
   span = date.shooting_span()
   expect (span.first <= moment.shooting_span().first <= span.last) == moment.agrees_with(date)
 }
+
+test "every time reads back, on either clock" (minute: MinuteOfDay, is_twelve_hour: Bool) {
+  hour = if is_twelve_hour { (minute / 60 + 11) % 12 + 1 } else { minute / 60 }
+  (gap, seconds) = each(("-", "-30"), (":", ""), ("", "30"), ("h", "m30s"))
+  var clock = "{hour.zero_pad(2)}{gap}{(minute % 60).zero_pad(2)}{seconds}"
+  if is_twelve_hour {
+    half = if minute < 12 * 60 { "a" } else { "p" }
+    clock += each("{half}m", "_{half}m", " {half}.m")
+  }
+
+  expect scanned("2026-10-03_{clock}_am5") == "{Stamp { ..stamp("2026-10-03"), minute }}|_am5"
+}
