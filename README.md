@@ -84,7 +84,7 @@ supply what it leaves out.
 | the exposure | `300s`, `2.5min`, `850ms`, `120_secs` |
 | the temperature | `-10C`, `-9.8°C`, or N.I.N.A.'s `_-10.00_300.00s` |
 | the filter | `L`, `Red`, `Ha`, `H-alpha`, `OIII`, `S2`, `L-eXtreme` |
-| the date | `2026-10-03`, `20261003-221530`, `2026-10-03T22-15-30` |
+| the date | `2026-10-03`, `20261003-221530`, `2026-10-03T22-15-30`, `2026-10-03_10-15_PM` |
 
 A filter that isn't in [src/vocabulary.stet](src/vocabulary.stet) reads as "no filter", so name it
 with `--filter NAME`. Bias frames, flat darks, and whatever is marked `master`, `process`,

@@ -108,7 +108,8 @@ pub fn scan(text: [u8], at: Int) -> Scanned? {
   Scanned { stamp: Stamp { day: date.day_number() }, end }
 }
 
-// Reads 22:15, 22-15-30, 22h15m30s or 221530. Four digits alone are more likely a frame's number.
+// Reads 22:15, 22-15-30, 22h15m30s, 221530 or 10-15_pm. Four digits alone are more likely a frame's
+// number.
 fn scan_time(text: [u8], at: Int) -> (MinuteOfDay, Int)? {
   gap = if is_one_of(text, at + 2, "-_.:h") { 1 } else { 0 }
   hour = try digits(text, at, 2)
@@ -127,11 +128,24 @@ fn scan_time(text: [u8], at: Int) -> (MinuteOfDay, Int)? {
     if (try digits(text, end, 2)) > 60 { return none }
     end += 2
   } else if text.get(end) == text.get(at + 2) and digits(text, end + 1, 2) is not none {
-    if is_word_end(text, end + 3) { end += 3 }
+    if is_word_end(text, end + 3) or scan_half_day(text, end + 3) is not none { end += 3 }
   }
 
-  if not is_word_end(text, end) { return none }
+  if hour <= 12 and scan_half_day(text, end) is some((start, after)) {
+    return (try MinuteOfDay.of(start + hour % 12 * 60 + minute), after)
+  }
+
+  if not is_word_end(text, end) and scan_half_day(text, end) is none { return none }
   (try MinuteOfDay.of(hour * 60 + minute), end)
+}
+
+// Reads am, _pm or p.m, in lower case, and returns the minute at which that half of the day begins.
+fn scan_half_day(text: [u8], at: Int) -> (MinuteOfDay, Int)? {
+  first = if is_one_of(text, at, "-_ .") { at + 1 } else { at }
+  last = if is_one_of(text, first + 1, ".") { first + 2 } else { first + 1 }
+  if not (is_one_of(text, first, "ap") and is_one_of(text, last, "m")) { return none }
+  if not is_word_end(text, last + 1) { return none }
+  (if is_one_of(text, first, "p") { noon } else { 0 }, last + 1)
 }
 
 fn digits(text: [u8], at: Int, count: Int) -> Int? {
