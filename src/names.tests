@@ -83,3 +83,13 @@ table Piece | text: Str {
 test "any name can be read" (pieces: List<Piece>, rest: Text, own_filters: List<Text>) {
   _ = read_name(pieces.map(piece => piece.text).join("") + rest, own_filters)
 }
+
+test "a time doesn't take its last digits from an exposure or a temperature" {
+  expect said("2026-10-03_01_30.00s") == "2026-10-03|30s"
+  expect said("2026-10-03_01_20.5C") == "2026-10-03|20.5C"
+  expect said("2026-10-03_22-15-10.5C") == "2026-10-03 22:15|-10.5C"
+  expect said("2026-10-03_22_15_30_secs") == "2026-10-03 22:15|30s"
+
+  // A point may also just divide the parts of a name.
+  expect said("2026-10-03_{each("22.15.30.", "221530.", "22.15_")}300s") == "2026-10-03 22:15|300s"
+}
