@@ -1,4 +1,5 @@
-import ./facts { Exposure, Temperature }
+import random
+import ./facts { Degrees, Exposure, Temperature }
 
 fn said(name: Str) -> Text { read_name(name, []).map(fact => "{fact}").join("|") }
 
@@ -92,4 +93,28 @@ test "a time doesn't take its last digits from an exposure or a temperature" {
 
   // A point may also just divide the parts of a name.
   expect said("2026-10-03_{each("22.15.30.", "221530.", "22.15_")}300s") == "2026-10-03 22:15|300s"
+}
+
+type Hundredths = Int where 0 <= it <= 7000
+type FrameNumber = Int where 0 <= it <= 30
+
+test "a name says what its parts say, in any order" (
+  seconds: Hundredths,
+  degrees: Hundredths,
+  number: FrameNumber,
+  is_cold: Bool,
+  seed: u64,
+) {
+  var parts: List<Text> = [
+    "2026-10-03{each("", "_22_15", "_22-15-30", "-221530")}",
+    "{Degrees.units(seconds)}{each("s", "_secs")}",
+    "{if is_cold { "-" } else { "" }}{Degrees.units(degrees)}C",
+    number.zero_pad(2),
+  ]
+
+  var rng = random.new(seed)
+  for _ in 0..10 {
+    rng.shuffle(edit parts)
+    expect read_name(parts.join("_"), []) == parts.flat_map(part => read_name(part, []))
+  }
 }
