@@ -36,6 +36,8 @@ Reading
   lights+darks, inherits whatever any of them would.
 - A surveyed folder's own name is read, but not the names above it.
 - A name's temperature may be up to 1C from its folder's. A hyphen just before one is a minus sign.
+- A number with a unit is never part of a time, so 22-15-30.5s is 30.5s at 22:15. One with no unit
+  just after a date is, so 2026-10-03_10.00 is ten o'clock and not 10C.
 - A folder may offer several values, as Ha+OIII does, and the name picks one. A frame that's left
   with several, or with an impossible date or an exposure over 24 hours, is set aside.
 - A light needs an exposure, a temperature and a date, a dark the first two, and a flat a date.

@@ -83,9 +83,26 @@ fn scan_own_filter(text: Str, at: Int, own_filters: [Text]) -> (Fact, Int)? {
 }
 
 fn scan_date(text: Str, at: Int) -> (Fact, Int)? {
-  found = try stamps.scan(text, at)
+  var found = try stamps.scan(text, at)
+
+  // In 2026-10-03_01_20.5C, the 20 is a temperature's, and so 01_20 isn't a time.
+  for field in at + "20261003_".size..found.end {
+    if is_quantity_field(text, field) {
+      found = try stamps.scan(text.bytes[..field], at)
+      break
+    }
+  }
+
   stamp = found.stamp else return (:impossible(text[at..found.end]), found.end)
   (:date(stamp), found.end)
+}
+
+// Two digits that might be a time's begin a number that has a unit.
+fn is_quantity_field(text: Str, at: Int) -> Bool {
+  is_one_of(text, at - 1, "-_ ")
+    and text.skip(at, digit) == at + 2
+    and scan_quantity(text, at) is some((_, end))
+    and not text[end - 1].is_digit()
 }
 
 const digit = ascii_set_where(byte => byte is '0'..='9')
