@@ -148,3 +148,8 @@ test "a light that shares its folder with darks is still in the folders above" {
   expect verdict([at("{folder}/Light_300s_-10C")]) == "light M31 Ha 2026-10-03"
   expect verdict([at("Ha/2026-10-03/flats and bias/Flat_1")]) == "flat Ha 2026-10-03"
 }
+
+test "DarkFrames and MasterDarks in a target's folder aren't its lights" {
+  expect verdict([at("M31/2026-10-03/DarkFrames/300s_-10C")]) == "dark 2026-10-03"
+  expect verdict([at("M31/2026-10-03/MasterDarks/300s_-10C")]) == "left out"
+}
