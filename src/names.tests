@@ -118,3 +118,17 @@ test "a name says what its parts say, in any order" (
     expect read_name(parts.join("_"), []) == parts.flat_map(part => read_name(part, []))
   }
 }
+
+test "a kind of frame is known with or without a gap between its words" {
+  kind = each("Light", "Dark", "Flat", "Bias", "DarkFlat", "FlatDark", "FlatField", "SkyFlat")
+  plural = if kind == "Bias" { "Biases" } else { "{kind}s" }
+  expect read_name(kind, []) is [:kind(_)]
+  for gap in ["", "_"] {
+    for name in [plural, "{kind}{gap}Frame", "{kind}{gap}Frames", "{kind}{gap}Library"] {
+      expect said(name) == said(kind)
+      for master in ["Master{gap}{name}", "{name}{gap}Master"] {
+        expect read_name(master, []).has(:processed)
+      }
+    }
+  }
+}
