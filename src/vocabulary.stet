@@ -5,7 +5,7 @@ import ./facts { Fact }
 const spellings: List<(Fact, Text)> = [
   (:kind(:light), "light,lights"),
   (:kind(:dark), "dark,darks"),
-  (:kind(:flat), "flat,flats,flatfield"),
+  (:kind(:flat), "flat,flats,flatfield,flatfields,skyflat,skyflats"),
   (:kind(:bias), "bias,biases,offsets"),
   (:kind(:flat_dark), "darkflat,darkflats,dark flat,dark flats"),
   (:kind(:flat_dark), "flatdark,flatdarks,flat dark,flat darks"),
@@ -25,7 +25,7 @@ const spellings: List<(Fact, Text)> = [
   (:filter("L-eNhance"), "lenhance,l enhance"),
   (:filter("L-eXtreme"), "lextreme,l extreme"),
   (:filter("L-Ultimate"), "lultimate,l ultimate"),
-  (:processed, "master,masters,masterlight,masterdark,masterflat,masterbias,stack,stacked"),
+  (:processed, "master,masters,stack,stacked"),
   (:processed, "process,processed,pp,calibrated,registered,debayered,integration"),
   (:processed, "bad,reject,rejects,rejected,trash"),
 ]
@@ -35,7 +35,17 @@ const meanings: Map<Text, Fact> = index_spellings()
 fn index_spellings() -> Map<Text, Fact> {
   var index = Map<Text, Fact>()
   for (fact, words) in spellings {
-    for word in words.split(',') { index[word] = fact }
+    for word in words.split(',') {
+      index[word] = fact
+      if fact is not :kind(_) { continue }
+
+      // A kind is often run together with another word, as in DarkFrames or MasterDark.
+      for ending in ["", "frame", "frames", "library"] {
+        index["{word}{ending}"] = fact
+        index["master{word}{ending}"] = :processed
+        index["{word}{ending}master"] = :processed
+      }
+    }
   }
 
   index
