@@ -363,6 +363,14 @@ test "a light named for 9:30 PM is from after that afternoon's change" with scen
   })
 }
 
+test "a stacking folder's link to a night says nothing of its frames" with scenarios {
+  with_tool(() => {
+    shoot(1, "M31/2026-10-03/Flat")
+    symlink(place("astro/process/lights"), "../M31/2026-10-03")
+    expect run_command("astro").stdout.lines()[0] == "Found 0 lights, 0 darks and 1 flat."
+  })
+}
+
 // What follows draws a tree of folders and links, and compares its survey with what was shot.
 
 type FrameKind = light | dark | flat
