@@ -3,8 +3,11 @@
 import ./facts { Fact, Kind, Topic, are_at_odds, is_on, may_both_hold, speaks_of }
 import ./identify { Problem, Sighting, Verdict }
 
+// Nothing on the path is marked as processed or rejected, above a link or below it.
 pub spec fn is_raw(path: Sighting) -> Bool {
-  not path.name.has(:processed) and not path.folder.has(:processed)
+  not path.name.has(:processed)
+    and not path.folder.has(:processed)
+    and not path.hints.has(:processed)
 }
 
 // The file really lives at a path that isn't marked as processed or rejected.
