@@ -96,7 +96,9 @@ pub spec fn is_about(verdict: Verdict, id: FileId) -> Bool {
   }
 }
 
-fn Sighting.is_processed(self) -> Bool { @name.has(:processed) or @folder.has(:processed) }
+fn Sighting.is_processed(self) -> Bool {
+  @name.has(:processed) or @folder.has(:processed) or @hints.has(:processed)
+}
 
 // The file really lives at this path, and its name and its folder agree there.
 fn Sighting.is_home(self) -> Bool {
