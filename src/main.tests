@@ -371,6 +371,18 @@ test "a stacking folder's link to a night says nothing of its frames" with scena
   })
 }
 
+test "naming one more folder doesn't carry a borrowed flat across a change" with scenarios {
+  with_tool(() => {
+    shoot(10, "M31/2026-10-03/flats/Ha")
+    shoot(1, "M31/2026-10-03/bias/1ms")
+    shoot(1, "M31/2026-10-20/Light_Ha_3600s_-10C")
+    symlink("astro/M31/2026-10-20/flats", "../2026-10-03/flats")
+    write_file("diary", "2026-10-12")
+    other = each("", "astro/M31/2026-10-03/flats", "astro/M31/2026-10-03/bias")
+    expect section("--log diary astro/M31/2026-10-20 {other}", "NIGHTS").ends_with("flats: missing")
+  })
+}
+
 // What follows draws a tree of folders and links, and compares its survey with what was shot.
 
 type FrameKind = light | dark | flat
