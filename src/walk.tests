@@ -227,3 +227,35 @@ test "a survey needs folders" {
   expect walk(["nothing"], []) fails io.Error { reason: :missing, .. }
   expect walk(["astro/a.fits"], []) fails io.Error { reason: :not_folder, .. }
 }
+
+// What each file is taken for. Where it lives, and why it's set aside, are left out.
+fn verdicts(folders: [Text]) -> List<Text> {
+  walk(folders, []).files
+    .map((id, sightings) => match identify.identify(id, sightings) {
+      :light(light) => "light {light.target} {light.filter else "-"} {light.taken}"
+      :dark(dark) => "dark {dark.night.map(night => "{night}") else "undated"}"
+      :flat(flat) => "flat {flat.filter else "-"} {flat.taken}"
+      :left_out => "left out"
+      :set_aside(_) => "set aside"
+    })
+    .sorted()
+}
+
+table Named  | folder: Str {
+  everything | "r/astro"
+  lender     | "r/astro/2026-10-03"
+  rig        | "r/astro/2026-10-03/1"
+  home       | "r/astro/2026-10-03/1/flats"
+  below_home | "r/astro/2026-10-03/1/flats/old"
+  beside     | "r/astro/2026-10-03/2"
+  far        | "other"
+}
+
+test "a borrowed flat keeps its own date, whichever other folders are named" (others: List<Named>) {
+  for named in Named.all { touch("{named.folder}/notes") }
+  touch("r/astro/2026-10-03/1/flats/1.fits")
+  (link, target) = each(("1.fits", "1/flats/1.fits"), ("flats", "1/flats"), ("old", ""))
+  symlink("r/astro/2026-10-20/{link}", "../2026-10-03/{target}")
+  expect verdicts(others.map(named => "{named.folder}") + ["r/astro/2026-10-20"])
+    == ["flat - 2026-10-03"]
+}
