@@ -8,6 +8,7 @@ import ./facts { Reading }
 import ./frames { FileId }
 import ./identify { Sighting }
 import ./names
+import ./scope { RealPath, Scope }
 
 pub data Found {
   files: Map<FileId, Sightings> = Map(),
@@ -16,7 +17,7 @@ pub data Found {
 }
 
 // A folder that the command line names, and its path with every link resolved.
-data Root { given: Text, real: List<Text> }
+data Root { given: Text, real: RealPath }
 
 // A folder by one of its paths, and what that path says of the files in it.
 data Place {
@@ -29,6 +30,7 @@ data Place {
 }
 
 type Walker {
+  scope: Scope,
   own_filters: List<Text>,
   found: Found = Found {},
   waiting: Deque<Place> = Deque(),
@@ -42,9 +44,9 @@ type Walker {
 pub fn walk(folders: [Text], own_filters: [Text]) -> Found {
   // Outer folders go first, so that one inside another is read with the names above it.
   roots = folders.map(given => Root { given, real: real_names(given) }).sorted_by(root => root.real)
-  var walker = Walker { own_filters }
+  var walker = Walker { scope: Scope.of(roots.map(root => root.real)), own_filters }
   for root in roots { walker.walk_root(root) }
-  walker.add_outside_homes(roots)
+  walker.add_outside_homes()
   walker.found
 }
 
@@ -61,7 +63,7 @@ pub fn read_logs(paths: [Text]) -> List<Change> {
 // The owner's links may lead to any disk. Every path is a given folder followed by listed names.
 fn on_disk(path: Str) -> Path { system.any_path(path) }
 
-fn real_names(path: Str) -> List<Text> {
+fn real_names(path: Str) -> RealPath {
   io.real_path(on_disk(path)).split('/').filter(name => name != "").map(name => "{name}")
 }
 
@@ -82,7 +84,7 @@ fn Walker.walk_root(edit self, root: Root) {
   stat = io.stat(path) else fail io.error(path, :missing)
   if stat.kind is not :folder { fail io.error(path, :not_folder) }
 
-  reading = names.read_folder(root.real.last() else "", @own_filters)
+  reading = @scope.read_folders(root.real, @own_filters)
   @waiting.push_back(Place { path: root.given, id: id_of(stat), reading })
   while @waiting.pop_front() is some(place) {
     is_new = if place.is_link {
@@ -162,7 +164,7 @@ fn Walker.add_sighting(edit self, id: FileId, take sighting: Sighting) {
 }
 
 // A frame that a link leads to is also read where it really lives, if the walk didn't get there.
-fn Walker.add_outside_homes(edit self, roots: [Root]) {
+fn Walker.add_outside_homes(edit self) {
   for id in @found.files.keys() {
     homes = unseen_homes(@found.files[id]) catch e {
       @found.unreadable.push(e.unquoted())
@@ -170,13 +172,13 @@ fn Walker.add_outside_homes(edit self, roots: [Root]) {
       continue
     }
 
-    for real in homes { @add_sighting(id, outside_home(real, roots, @own_filters)) }
+    for real in homes { @add_sighting(id, @outside_home(real)) }
   }
 }
 
 // The real paths that a file's links lead to, other than those that it was seen at. Resolving a
 // link is slow, so this stops once all of the file's hard links are known.
-fn unseen_homes(sightings: [Sighting]) -> List<List<Text>> {
+fn unseen_homes(sightings: [Sighting]) -> List<RealPath> {
   link = sightings.first_where(sighting => sighting.is_link) else return []
   seen = sightings.count(sighting => not sighting.is_link)
   most = if sightings.size == 1 { 1 } else { count_hard_links(link.path) }
@@ -197,26 +199,16 @@ fn count_hard_links(path: Str) -> Int {
   max(file.links, 1)
 }
 
-// Folders above the survey, such as /home/r, aren't about the frames. So this reads a path only
-// from where it parts from the surveyed folders.
-fn outside_home(real: [Text], roots: [Root], own_filters: [Text]) -> Sighting {
+fn Walker.outside_home(self, real: [Text]) -> Sighting {
   path = "/" + real.join("/")
-  above = roots.map(root => count_above(root, real)).max() else panic("a root led here")
-  folders = real[above..real.size - 1]
-  name = real[real.size - 1]
-  if real[above..].any(part => is_hidden(part)) { return Sighting { path, name: [], folder: [] } }
-
-  var folder = Reading()
-  for part in folders {
-    folder = facts.inherit(folder, names.read_folder(part, own_filters))
+  if @scope.own_names(real).any(part => is_hidden(part)) {
+    return Sighting { path, name: [], folder: [] }
   }
 
-  Sighting { path, name: names.read_name(names.frame_stem(name) else name, own_filters), folder }
-}
-
-// How many of the first names in `real` are folders above the root.
-fn count_above(root: Root, real: [Text]) -> Int {
-  var count = 0
-  while count < root.real.size - 1 and real.get(count) == root.real[count] { count += 1 }
-  count
+  name = real[real.size - 1]
+  Sighting {
+    path,
+    name: names.read_name(names.frame_stem(name) else name, @own_filters),
+    folder: @scope.read_folders(real[..real.size - 1], @own_filters),
+  }
 }

@@ -253,8 +253,8 @@ table Named  | folder: Str {
 
 test "a borrowed flat keeps its own date, whichever other folders are named" (others: List<Named>) {
   for named in Named.all { touch("{named.folder}/notes") }
-  touch("r/astro/2026-10-03/1/flats/1.fits")
-  (link, target) = each(("1.fits", "1/flats/1.fits"), ("flats", "1/flats"), ("old", ""))
+  touch("r/astro/2026-10-03/1/flats/Flat_1.fits")
+  (link, target) = each(("1.fits", "1/flats/Flat_1.fits"), ("flats", "1/flats"), ("old", ""))
   symlink("r/astro/2026-10-20/{link}", "../2026-10-03/{target}")
   expect verdicts(others.map(named => "{named.folder}") + ["r/astro/2026-10-20"])
     == ["flat - 2026-10-03"]
