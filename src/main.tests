@@ -383,6 +383,18 @@ test "naming one more folder doesn't carry a borrowed flat across a change" with
   })
 }
 
+test "a surveyed folder's name is read even if it's a link" with scenarios {
+  with_tool(() => {
+    write_file("raw/Flat_OIII_20261003.fits", "")
+    symlink(place("astro/Ha"), "../raw")
+    expect section(each("astro", "astro/Ha"), "SET ASIDE") == """
+      astro/Ha/Flat_OIII_20261003.fits: two readings of the filter
+        its name says    flat, OIII, 2026-10-03
+        its folder says  Ha
+      """
+  })
+}
+
 // What follows draws a tree of folders and links, and compares its survey with what was shot.
 
 type FrameKind = light | dark | flat
