@@ -259,3 +259,33 @@ test "a borrowed flat keeps its own date, whichever other folders are named" (ot
   expect verdicts(others.map(named => "{named.folder}") + ["r/astro/2026-10-20"])
     == ["flat - 2026-10-03"]
 }
+
+table Label | text: Str {
+  plain     | "raw"
+  hydrogen  | "Ha"
+  oxygen    | "OIII"
+  target    | "M31"
+  neighbor  | "M33"
+  early     | "2026-10-03"
+  late      | "2026-10-20"
+  flats     | "flats"
+  rejected  | "rejected"
+}
+
+table Frame | stem: Str {
+  light     | "Light_M31_Ha_1s_0C_20261003"
+  flat      | "Flat_20261003"
+  undated   | "Flat"
+  dark      | "Dark_1s_0C"
+  bare      | "1s_0C"
+}
+
+test "a link is read the same whether it's given or found" (
+  link: Label,
+  real: Label,
+  frame: Frame,
+) {
+  touch("archive/{real.text}/{frame.stem}.fits")
+  symlink("astro/{link.text}", "../archive/{real.text}")
+  expect verdicts(["astro/{link.text}{each("", "/", "/.")}"]) == verdicts(["astro"])
+}
