@@ -34,8 +34,8 @@ Reading
 - On each topic the nearest folder wins. A folder of darks doesn't inherit a filter or a target, and
   one of flats doesn't inherit an exposure, a temperature or a target. One of several kinds, such as
   lights+darks, inherits whatever any of them would.
-- A surveyed folder's own name is read, but not the names above it. If several are given, dates are
-  also read from where their paths part.
+- A surveyed folder's own name is read, and its link's if it's given by one, but not the names above
+  it. If several are given, dates are also read from where their paths part.
 - A name's temperature may be up to 1C from its folder's. A hyphen just before one is a minus sign.
 - A number with a unit is never part of a time, so 22-15-30.5s is 30.5s at 22:15. One with no unit
   just after a date is, so 2026-10-03_10.00 is ten o'clock and not 10C.

@@ -67,6 +67,8 @@ fn real_names(path: Str) -> RealPath {
   io.real_path(on_disk(path)).split('/').filter(name => name != "").map(name => "{name}")
 }
 
+fn spelled(real: [Text]) -> Text { "/" + real.join("/") }
+
 fn id_of(stat: io.Stat) -> FileId { FileId { device: stat.device, inode: stat.inode } }
 
 // Each disk numbers its own inodes, so an inode alone doesn't identify a file.
@@ -84,8 +86,22 @@ fn Walker.walk_root(edit self, root: Root) {
   stat = io.stat(path) else fail io.error(path, :missing)
   if stat.kind is not :folder { fail io.error(path, :not_folder) }
 
-  reading = @scope.read_folders(root.real, @own_filters)
-  @waiting.push_back(Place { path: root.given, id: id_of(stat), reading })
+  real = Place {
+    path: root.given,
+    id: id_of(stat),
+    reading: @scope.read_folders(root.real, @own_filters),
+  }
+
+  name = root.given.split('/').filter(part => part is not "" | ".").last() else ""
+  own = names.read_folder(name, @own_filters)
+  if own.all(fact => real.reading.has(fact)) {
+    @waiting.push_back(real)
+  } else {
+    // It was given by a link, whose name says something new.
+    @waiting.push_back(Place { ..real, reading: own, is_link: true })
+    @waiting.push_back(Place { ..real, path: spelled(root.real) })
+  }
+
   while @waiting.pop_front() is some(place) {
     is_new = if place.is_link {
       @linked_folders.add((place.id, place.reading, place.hints))
@@ -200,7 +216,7 @@ fn count_hard_links(path: Str) -> Int {
 }
 
 fn Walker.outside_home(self, real: [Text]) -> Sighting {
-  path = "/" + real.join("/")
+  path = spelled(real)
   if @scope.own_names(real).any(part => is_hidden(part)) {
     return Sighting { path, name: [], folder: [] }
   }
