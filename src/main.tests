@@ -395,6 +395,21 @@ test "a surveyed folder's name is read even if it's a link" with scenarios {
   })
 }
 
+test "frames that git-annex keeps are filed where their links are" with scenarios {
+  with_tool(() => {
+    for key, path in ["M33/M31_60s_0C_20261003", "rejected/Dark_60s_0C", "2026-10-03/flats/1"] {
+      write_file("astro/.git/annex/{key}.fits", "")
+      symlink(place("astro/{path}.fits"), place("astro/.git/annex/{key}.fits"))
+    }
+
+    symlink(place("astro/2026-10-20/flats"), "../2026-10-03/flats")
+    expect run_command("astro").stdout.lines()[0]
+      == "Found 0 lights, 0 darks and 1 flat. Set aside 1 file. "
+        + "Left out 1 file (bias, flat dark, processed or rejected)."
+    expect section("astro", "SET ASIDE").contains("two readings of the target")
+  })
+}
+
 // What follows draws a tree of folders and links, and compares its survey with what was shot.
 
 type FrameKind = light | dark | flat
