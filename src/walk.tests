@@ -289,3 +289,51 @@ test "a link is read the same whether it's given or found" (
   symlink("astro/{link.text}", "../archive/{real.text}")
   expect verdicts(["astro/{link.text}{each("", "/", "/.")}"]) == verdicts(["astro"])
 }
+
+data Filing { outer: Label, inner: Label }
+type Filings = List<Filing> where it.size <= 2
+
+fn Filing.folder(self) -> Text { "{@outer.text}/{@inner.text}" }
+
+type Keeping = plainly | in_store | in_archive | in_hidden_archive
+
+// Keeps one frame in each of `homes`, lends it to each of `borrowers`, and surveys the lot.
+fn Keeping.surveyed(self, frame: Frame, homes: [Filing], borrowers: [Filing]) -> List<Text> {
+  astro = "/here/{Int(self)}/astro"
+  top: Text = match self {
+    :plainly | :in_store => astro
+    :in_archive => "/here/{Int(self)}/archive"
+    :in_hidden_archive => "/here/{Int(self)}/.archive"
+  }
+
+  if top != astro { symlink("{astro}/old", top) }
+  kept = "{top}/.store/B/60s.fits"
+  touch(kept)
+  for number, home in homes {
+    path = "{top}/{number}/{home.folder()}/{frame.stem}.fits"
+    if self is :in_store {
+      symlink(path, "../../../.store/B/60s.fits")
+    } else {
+      file_details.make_hard_link(on_disk(kept), folder_for(path))
+    }
+  }
+
+  // The first borrower links to the file, and the second to its folder.
+  for number, borrower in borrowers {
+    rest = if number == 0 { "/{frame.stem}.fits" } else { "" }
+    symlink("{astro}/{borrower.folder()}/{number}{rest}", "{top}/0/{homes[0].folder()}{rest}")
+  }
+
+  verdicts([astro])
+}
+
+test "hiding where a frame is kept doesn't change what it is" (
+  frame: Frame,
+  home: Filing,
+  more_homes: Filings,
+  borrowers: Filings,
+) {
+  (shown, hidden) = each((Keeping.plainly, Keeping.in_store), (:in_archive, :in_hidden_archive))
+  homes = [home] + more_homes
+  expect hidden.surveyed(frame, homes, borrowers) == shown.surveyed(frame, homes, borrowers)
+}
