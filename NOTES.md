@@ -50,7 +50,8 @@ Reading
 Links
 - Links are followed to any disk, except to a folder that holds the link or is already on its path.
 - A frame is also read at each real path outside the survey that a link leads to, from where that
-  parts from the survey's. A real path with a hidden name in it says nothing.
+  parts from the survey's. One that's only kept in a hidden store under another name, as by
+  git-annex, lives at each link that leads straight to it.
 - The folders above a linked folder only fill gaps, and contradict nothing. So do the target of a
   folder that borrows a frame by a symbolic link, and its date if the frame is a dark or a flat.
 - An impossible date or exposure above a linked folder sets aside only a frame that needs its date

@@ -182,7 +182,7 @@ fn Walker.add_sighting(edit self, id: FileId, take sighting: Sighting) {
 // A frame that a link leads to is also read where it really lives, if the walk didn't get there.
 fn Walker.add_outside_homes(edit self) {
   for id in @found.files.keys() {
-    homes = unseen_homes(@found.files[id]) catch e {
+    homes = @unseen_homes(@found.files[id]) catch e {
       @found.unreadable.push(e.unquoted())
       _ = @found.files.swap_remove(id)
       continue
@@ -194,18 +194,49 @@ fn Walker.add_outside_homes(edit self) {
 
 // The real paths that a file's links lead to, other than those that it was seen at. Resolving a
 // link is slow, so this stops once all of the file's hard links are known.
-fn unseen_homes(sightings: [Sighting]) -> List<RealPath> {
+fn Walker.unseen_homes(self, sightings: [Sighting]) -> List<RealPath> {
   link = sightings.first_where(sighting => sighting.is_link) else return []
   seen = sightings.count(sighting => not sighting.is_link)
   most = if sightings.size == 1 { 1 } else { count_hard_links(link.path) }
   if seen >= most { return [] }
 
   var homes = sightings.filter(each => not each.is_link).map(each => real_names(each.path))
+  var store_links = Set<RealPath>()
   for sighting in sightings {
-    if sighting.is_link and homes.size < most { _ = homes.push_unique(real_names(sighting.path)) }
+    if not sighting.is_link or homes.size >= most { continue }
+    real = real_names(sighting.path)
+    match @link_into_store(sighting.path, real) {
+      some(at) => _ = store_links.add(at)
+      none => _ = homes.push_unique(real)
+    }
   }
 
-  homes.split_off(seen)
+  if homes.is_empty() { store_links.keys() } else { homes.split_off(seen) }
+}
+
+// A store such as git-annex's hides a frame under another name, and leaves a link where the owner
+// filed it. Returns that link, if `path` leads to `real` by one.
+fn Walker.link_into_store(self, path: Str, real: [Text]) -> RealPath? {
+  if not @scope.own_names(real).any(name => is_hidden(name)) { return none }
+  link = try last_link(path)
+  if link.last() == real.last() { none } else { link }
+}
+
+const max_links_in_a_row = 40  // This is Linux's limit.
+
+// Where the last in a chain of links to a file is, or none if `start` names the file itself.
+fn last_link(start: Str) -> RealPath? {
+  var path: Text = start, last: RealPath? = none
+  for _ in 0..max_links_in_a_row {
+    if file_details.metadata(on_disk(path), follow: false)?.kind is not some(:link) { break }
+    (parent, some(name)) = path.cut_last('/') else panic("it's in a folder")
+    folder = real_names("{parent}/")
+    last = folder + [name]
+    target = system.decode_file_name(file_details.link_target(on_disk(path)))
+    path = if target.starts_with("/") { target } else { "{spelled(folder)}/{target}" }
+  }
+
+  last
 }
 
 // Some network disks report no links at all.
@@ -216,14 +247,9 @@ fn count_hard_links(path: Str) -> Int {
 }
 
 fn Walker.outside_home(self, real: [Text]) -> Sighting {
-  path = spelled(real)
-  if @scope.own_names(real).any(part => is_hidden(part)) {
-    return Sighting { path, name: [], folder: [] }
-  }
-
   name = real[real.size - 1]
   Sighting {
-    path,
+    path: spelled(real),
     name: names.read_name(names.frame_stem(name) else name, @own_filters),
     folder: @scope.read_folders(real[..real.size - 1], @own_filters),
   }

@@ -140,8 +140,8 @@ test "it's read once at each real path that a link leads to" {
 test "a hidden store that links lead into says nothing" {
   touch("astro/.git/annex/B/60s.fits")
   symlink("astro/Ha/a.fits", "../.git/annex/B/60s.fits")
-  expect walk(["astro"], []).files.values()[0][1]
-    == Sighting { path: "/here/astro/.git/annex/B/60s.fits", name: [], folder: [] }
+  expect walk(["astro"], []).files.values()[0][1..]
+    == [Sighting { path: "/here/astro/Ha/a.fits", name: [], folder: [:filter("Ha")] }]
 }
 
 test "folders that overlap are read once" {
