@@ -410,6 +410,14 @@ test "frames that git-annex keeps are filed where their links are" with scenario
   })
 }
 
+test "a survey of one target heeds the collection's log" with scenarios {
+  with_tool(() => {
+    shoot_autumn()
+    write_file("astro/equipment.log", "2026-10-12 cleaned the sensor\n")
+    expect section("astro/M31 astro/library", "TARGETS").contains("M31     2.00 h  3.50 h")
+  })
+}
+
 // What follows draws a tree of folders and links, and compares its survey with what was shot.
 
 type FrameKind = light | dark | flat
