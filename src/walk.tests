@@ -337,3 +337,18 @@ test "hiding where a frame is kept doesn't change what it is" (
   homes = [home] + more_homes
   expect hidden.surveyed(frame, homes, borrowers) == shown.surveyed(frame, homes, borrowers)
 }
+
+test "a log is found in every folder that holds a frame or a link to it, however deep" {
+  touch("disk/2026/M31/raw/a.fits")
+  touch("usb/library/flats/b.fits")
+  symlink("home/astro/M31", "/here/disk/2026/M31")
+  symlink("disk/2026/M31/raw/b.fits", "/here/usb/library/flats/b.fits")
+  holders = each("home/astro", "disk/2026/M31/raw", "usb/library/flats").split('/').list()
+  folder = (["/here"] + holders[..each(0..=holders.size)]).join("/")
+  io.save(on_disk("{folder}/{each("equipment.log", "Equipment.TXT")}"), "2026-10-12")
+  io.save(folder_for("usb/other/equipment.log"), "2026-10-13")
+
+  found = walk([each("home/astro/M31", "/here/home/astro/M31/raw/")], [])
+  expect found.unreadable.is_empty()
+  expect read_logs(found.logs.values()).map(change => "{change.logged}") == ["2026-10-12"]
+}
