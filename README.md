@@ -68,9 +68,10 @@ survey, as when a log has a bad line.
 
 ## The equipment log
 
-Every `equipment.log` or `equipment.txt` in the folders is read, and `--log FILE` adds another. Each
-line has a date, an optional 24-hour time and a note, or begins with `#`. Use the same clock as your
-files' names. Give a time if you can, since a change with none puts its whole day in doubt.
+Every `equipment.log` or `equipment.txt` is read that's in the folders, in a folder above them, or
+in or above the folder of a frame that's linked in. `--log FILE` adds another. Each line has a date,
+an optional 24-hour time and a note, or begins with `#`. Use the same clock as your files' names.
+Give a time if you can, since a change with none puts its whole day in doubt.
 
 ## Names
 

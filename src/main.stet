@@ -26,7 +26,7 @@ data Options {
   flat_days: matching.Days?,  // how far a flat's night may be from a light's (default: any)
   min_darks: matching.FrameCount = 10,  // the fewest darks that make a set
   min_flats: matching.FrameCount = 10,  // the fewest flats that make a set
-  log: List<cli.File>,  // an equipment log, besides each equipment.log in the folders
+  log: List<cli.File>,  // an equipment log, besides each equipment.log in or above the folders
   filter: List<Text>,  // a filter's name that isn't already known
 }
 

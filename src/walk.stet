@@ -12,8 +12,8 @@ import ./scope { RealPath, Scope }
 
 pub data Found {
   files: Map<FileId, Sightings> = Map(),
-  logs: Map<FileId, Text> = Map(),  // a path to each equipment log
-  unreadable: List<Text> = [],      // a message for each folder or link
+  logs: Map<FileId?, Text> = Map(),  // a path to each equipment log, or to a broken link to one
+  unreadable: List<Text> = [],       // a message for each folder or link
 }
 
 // A folder that the command line names, and its path with every link resolved.
@@ -35,6 +35,7 @@ type Walker {
   found: Found = Found {},
   waiting: Deque<Place> = Deque(),
   real_folders: Set<FileId> = Set(),
+  searched_for_logs: Set<RealPath> = Set(),
 
   // Links can give a folder exponentially many paths, but only a few ways to be read.
   linked_folders: Set<(FileId, Reading, Reading)> = Set(),
@@ -79,13 +80,20 @@ pub proof fn ids_tell_files_apart(a: io.Stat, b: io.Stat) {
 // This also covers the ._ files that a Mac leaves beside each frame, and the desktop's trash.
 fn is_hidden(name: Str) -> Bool { name.starts_with(".") }
 
-fn is_log(name: Str) -> Bool { name.lower_ascii() is "equipment.log" | "equipment.txt" }
+const log_names: List<Text> = ["equipment.log", "equipment.txt"]
+
+fn is_log(name: Str) -> Bool { log_names.any(log => log.equals_no_case_ascii(name)) }
+
+fn is_symlink(path: Str) -> Bool {
+  file_details.metadata(on_disk(path), follow: false)?.kind is some(:link)
+}
 
 fn Walker.walk_root(edit self, root: Root) {
   path = on_disk(root.given)
   stat = io.stat(path) else fail io.error(path, :missing)
   if stat.kind is not :folder { fail io.error(path, :not_folder) }
 
+  @add_logs_above(root)
   real = Place {
     path: root.given,
     id: id_of(stat),
@@ -128,11 +136,10 @@ fn Walker.visit(edit self, place: Place) {
 fn Walker.visit_entry(edit self, place: Place, entry: io.Entry) {
   path = "{place.path.trim_suffix("/")}/{entry.name}"
   is_link = entry.stat.kind is :link
-  stat = (if is_link { @follow(path) } else { entry.stat }) else {
-    if is_log(entry.name) { @found.logs[id_of(entry.stat)] = path }  // Reading it will fail.
-    return
-  }
+  reached = if is_link { @follow(path) } else { entry.stat }
+  if is_log(entry.name) { @add_log(path, reached) }
 
+  stat = reached else return
   id = id_of(stat)
   if stat.kind is :file and names.frame_stem(entry.name) is some(stem) {
     @add_sighting(id, Sighting {
@@ -142,10 +149,6 @@ fn Walker.visit_entry(edit self, place: Place, entry: io.Entry) {
       is_link: is_link or place.is_link,
       hints: place.hints,
     })
-  } else if stat.kind is :file and is_log(entry.name) {
-    _ = @found.logs.get_or_insert(id, path)
-  } else if stat.kind is not :folder and is_log(entry.name) {
-    @found.unreadable.push("{path}: not an ordinary file")  // Reading a pipe might never end.
   } else if stat.kind is :folder and not place.ancestors.has(id) {
     own = names.read_folder(entry.name, @own_filters)
     inner = Place { ..place, path, id, ancestors: place.ancestors + [place.id] }
@@ -171,6 +174,52 @@ fn Walker.follow(edit self, link: Str) -> io.Stat? {
   stat
 }
 
+// `stat` is none for a link that can't be followed. That's kept, so that reading it stops the
+// survey.
+fn Walker.add_log(edit self, path: Str, stat: io.Stat?) {
+  match stat?.kind {
+    none | some(:file) => _ = @found.logs.get_or_insert(stat.map(id_of), path)
+    some(:folder) => {}
+    // Reading a pipe might never end.
+    else => @found.unreadable.push("{path}: not an ordinary file")
+  }
+}
+
+// A collection's log also holds for a survey of one part of it.
+fn Walker.add_logs_above(edit self, root: Root) {
+  @add_logs_over(root.real)
+  var folder: Text = if root.given.starts_with("/") { "/" } else { "" }
+  for name in root.given.split('/').filter(name => name != "") {
+    if is_symlink(folder + name) { @add_logs_over(real_names("{folder}.") + [name]) }
+    folder += "{name}/"
+  }
+}
+
+// Looks in each folder that holds `real`, however far up.
+fn Walker.add_logs_over(edit self, real: [Text]) {
+  for depth in reverse 0..real.size {
+    if not @searched_for_logs.add(real[..depth]) { return }
+    logs = logs_in(real[..depth]) catch e {
+      @found.unreadable.push(e.unquoted())
+      continue
+    }
+
+    for path in logs { @add_log(path, @follow(path)) }
+  }
+}
+
+fn logs_in(folder: [Text]) -> List<Text> {
+  // The owner may be allowed to pass through a folder such as /home, but not to list it.
+  listed = io.list_names(on_disk(spelled(folder))) catch io.Error { reason: :denied, .. } {
+    log_names
+  }
+
+  listed
+    .filter(name => is_log(name))
+    .map(name => spelled(folder + [name]))
+    .filter(path => io.exists(on_disk(path)))
+}
+
 fn Walker.add_sighting(edit self, id: FileId, take sighting: Sighting) {
   if edit @found.files.get(id) is some(sightings) {
     sightings.push(sighting)
@@ -188,7 +237,10 @@ fn Walker.add_outside_homes(edit self) {
       continue
     }
 
-    for real in homes { @add_sighting(id, @outside_home(real)) }
+    for real in homes {
+      @add_sighting(id, @outside_home(real))
+      @add_logs_over(real)
+    }
   }
 }
 
@@ -228,7 +280,7 @@ const max_links_in_a_row = 40  // This is Linux's limit.
 fn last_link(start: Str) -> RealPath? {
   var path: Text = start, last: RealPath? = none
   for _ in 0..max_links_in_a_row {
-    if file_details.metadata(on_disk(path), follow: false)?.kind is not some(:link) { break }
+    if not is_symlink(path) { break }
     (parent, some(name)) = path.cut_last('/') else panic("it's in a folder")
     folder = real_names("{parent}/")
     last = folder + [name]

@@ -352,3 +352,12 @@ test "a log is found in every folder that holds a frame or a link to it, however
   expect found.unreadable.is_empty()
   expect read_logs(found.logs.values()).map(change => "{change.logged}") == ["2026-10-12"]
 }
+
+test "a folder above that can't be listed is no trouble, and its log is still found" {
+  touch("home/r/astro/a.fits")
+  touch("home/equipment.log")
+  file_details.chmod("home", 0o111)
+  expect io.list_names("home") fails io.Error { reason: :denied, .. }
+  found = walk(["home/r/astro"], [])
+  expect found.unreadable.is_empty() and found.logs.values() == ["/here/home/equipment.log"]
+}
