@@ -418,6 +418,17 @@ test "a survey of one target heeds the collection's log" with scenarios {
   })
 }
 
+test "lending undated darks neither splits their set nor makes them recent" with scenarios {
+  with_tool(() => {
+    shoot(1, "M31/2026-10-03/Light_60s_0C")
+    shoot(10, "library/Dark_60s_0C")
+    symlink("astro/M31/2026-10-03/dark.fits", "../../library/Dark_60s_0C_0001.fits")
+    expect section("astro", "NIGHTS").contains("darks: 10 x 60s at 0C with no date")
+    symlink("astro/M31/2026-10-03/darks", "../../library")
+    expect section("astro --dark-days 1", "NIGHTS").contains("darks: missing")
+  })
+}
+
 // What follows draws a tree of folders and links, and compares its survey with what was shot.
 
 type FrameKind = light | dark | flat
