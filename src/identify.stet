@@ -61,6 +61,9 @@ pub fn identify(id: FileId, sightings: [Sighting]) -> Verdict {
     filing.is_given(sightings, :target(light.target), :target)
   }
 
+  // A night that only borrows a dark never makes it look recent, or takes it out of its set.
+  claim if result is :dark(dark) and dark.night is not none { filing.is_known(sightings, :date) }
+
   // Whatever counts as a loan, no light is used that's filed under another night.
   claim if result is :light(_) {
     every path in sightings {
