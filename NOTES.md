@@ -55,7 +55,8 @@ Links
 - The folders above a linked folder only fill gaps, and contradict nothing. So do the target of a
   folder that borrows a frame by a symbolic link, and its date if the frame is a dark or a flat.
 - An impossible date or exposure above a linked folder sets aside only a frame that needs its date
-  or its exposure from there. A dark that lacks just a date is left undated.
+  or its exposure from there.
+- A dark never takes its date from a borrower, or from above a linked folder. It's left undated.
 - A frame can be lent to another night only if a name or a folder on one of its paths rules out a
   light, which lights+darks doesn't. A bias frame or a flat dark that's lent is just left out.
 - If two paths to a frame disagree, it's set aside with both readings. But a light that's shared by

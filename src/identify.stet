@@ -86,6 +86,7 @@ pub fn identify(id: FileId, sightings: [Sighting]) -> Verdict {
   evidence = Evidence.of(raw, loans)
   verdict = describe(id, evidence) catch problem { :set_aside(problem) }
   proof evidence_is_faithful(evidence, sightings, raw, loans, verdict)
+  proof same_clarity(evidence, sightings, raw, loans, :date)
   proof light_is_not_lent(verdict, sightings)
   verdict
 }
@@ -270,6 +271,10 @@ fn describe(id: FileId, evidence: Evidence) -> Verdict {
     evidence.gives(:target(light.target), :target)
   }
 
+  claim if succeeds and result is :dark(dark) and dark.night is not none {
+    evidence.is_known(:date)
+  }
+
   refuse_impossible(evidence.firm)
 
   target = evidence.target()
@@ -328,20 +333,20 @@ fn Evidence.taken(self) -> stamps.Stamp {
   stamp
 }
 
-// A dark with no date in its name may be linked into the folders of several nights. It's still of
-// use, as a dark of unknown age.
+// A dark with no date in its name may be in the folders of several nights, or only lent to one.
+// It's still of use, as a dark of unknown age.
 fn Evidence.dark_night(self) -> stamps.Night? {
   proved require not @is_known(:impossible)
   claim if @is_clear(:date) or @is_silent(:date) { succeeds }
   claim if succeeds and result is none { not @is_named(:date) }
   claim if succeeds and result is some(night) {
-    not @is_silent(:date)
+    @is_known(:date)
       and any stamp: stamps.Stamp { stamp.night() == night and @supports(:date(stamp), :date) }
   }
 
+  if not @firm.any(statement => mentions(statement.reading, :date)) { return none }
   date = @settle(:date) catch problem {
     if problem is :contradiction(_, first, _) and first.source is :folder { return none }
-    if problem is :impossible(_) { return none }  // Only a hint's gets this far.
     fail problem
   }
 
