@@ -72,6 +72,11 @@ pub fn pair(lights: [Light], library: Library, tolerances: Tolerances) -> List<P
     }
   }
 
+  // The sets to shoot are worked out from each batch, so it has to have its own lights' settings.
+  claim every each in result {
+    each.lights == lights.filter(light => Batch.of(light, library.changes) == each.batch)
+  }
+
   // Every set is one that the owner has.
   claim every each in result {
     library.has_darks(each.darks) and library.has_flats(each.flats)
