@@ -429,6 +429,17 @@ test "lending undated darks neither splits their set nor makes them recent" with
   })
 }
 
+test "the best darks may be those of a light that's itself beyond rescue" with scenarios {
+  with_tool(() => {
+    shoot(1, "M31/2026-10-03/3600s_-10C")
+    for light in ["3600s_-8C", "3600s_-12C", "5400s_0C"] { shoot(1, "M31/2026-10-20/{light}") }
+    shoot(10, "flats/2026-10-20")
+    write_file("astro/equipment.log", "2026-10-12")
+    expect section("astro", "TO SHOOT").lines()[1..]
+      == ["1.  darks, 3600s at -10C   2.00 h", "2.  darks, 5400s at 0C     1.50 h"]
+  })
+}
+
 // What follows draws a tree of folders and links, and compares its survey with what was shot.
 
 type FrameKind = light | dark | flat
