@@ -124,6 +124,11 @@ spec fn Tonight.offers(self, sets: [NewSet], batch: Batch, is_darks: Bool) -> Bo
   }
 }
 
+spec fn Tonight.is_own(self, set: NewSet, batch: Batch) -> Bool {
+  set == :flats(batch.session.filter)
+    or set == :darks(batch.exposure, @cooler_setting(batch.temperature))
+}
+
 fn Tonight.rescue(self, set: NewSet, pairings: [Pairing]) -> Rescue {
   claim result.set == set and result.alone == @gain(set, pairings)
   claim result.with_another == @joint_gain(set, pairings)
@@ -154,6 +159,13 @@ pub fn Tonight.rank(self, pairings: [Pairing]) -> List<Rescue> {
 
   // Every light that can be rescued finds all that it lacks on the list.
   claim every each in pairings { @are_enough(result.map(rescue => rescue.set), each) }
+
+  // No set at any light's own settings would rescue more than the first.
+  claim every each in pairings {
+    every set: NewSet {
+      if @is_own(set, each.batch) { @gain(set, pairings) <= (result.first()?.alone else 0) }
+    }
+  }
 
   sets = @candidates(pairings)
   ranked = sets
