@@ -132,6 +132,8 @@ spec fn Tonight.is_own(self, set: NewSet, batch: Batch) -> Bool {
 fn Tonight.rescue(self, set: NewSet, pairings: [Pairing]) -> Rescue {
   claim result.set == set and result.alone == @gain(set, pairings)
   claim result.with_another == @joint_gain(set, pairings)
+  claim result.alone >= 0
+  claim result.alone == 0 or any each in pairings { @would_help(set, each) }
 
   var alone = 0, with_another = 0
   for lights in pairings {
@@ -175,6 +177,12 @@ pub fn Tonight.rank(self, pairings: [Pairing]) -> List<Rescue> {
     any rescue in ranked { rescue.set == set }
   }
 
+  prove every rescue in ranked { rescue.alone <= ranked[0].alone }
+  prove every rescue in ranked {
+    rescue.alone >= 0
+      and (rescue.alone == 0 or any each in pairings { @would_help(rescue.set, each) })
+  }
+
   var served = Set<(Int, Bool)>(), list = List<Rescue>()
   for done, rescue in ranked {
     invariant every at, each in pairings {
@@ -190,7 +198,17 @@ pub fn Tonight.rank(self, pairings: [Pairing]) -> List<Rescue> {
       }
     }
 
+    invariant if list.is_empty() { served.is_empty() }
+    invariant done == 0 or ranked[0].alone <= (list.first()?.alone else 0)
+
     if @serve(rescue.set, pairings, edit served) { list.push(rescue) }
+  }
+
+  prove every each in pairings {
+    every set in sets {
+      not @would_help(set, each)
+        or @offers(list.map(listed => listed.set), each.batch, set is :darks(_, _))
+    }
   }
 
   list
@@ -228,23 +246,24 @@ fn Tonight.serve(self, set: NewSet, pairings: [Pairing], edit served: Set<(Int, 
 // The set that each light would ask for. The most wanted comes first, and so wins a tie in `rank`.
 fn Tonight.candidates(self, pairings: [Pairing]) -> List<NewSet> {
   claim every each in pairings { @are_enough(result, each) }
+  claim every each in pairings {
+    every set: NewSet { not @is_own(set, each.batch) or result.has(set) }
+  }
 
   var wanted = Map<NewSet, Microseconds>()
   for at, lights in pairings {
     invariant every each in pairings[..at] { @are_enough(wanted.keys(), each) }
+    invariant every each in pairings[..at] {
+      every set: NewSet { not @is_own(set, each.batch) or wanted.has(set) }
+    }
 
-    if not @can_rescue(lights) { continue }
+    // A set that this light has no use for may still be the best one for others.
+    time = if @can_rescue(lights) { lights.time() } else { 0 }
     batch = lights.batch
-    if lights.darks.is_empty() {
-      wanted.get_or_insert(
-        :darks(batch.exposure, @cooler_setting(batch.temperature)),
-        0,
-      ) += lights.time()
-    }
-
-    if lights.flats.is_empty() {
-      wanted.get_or_insert(:flats(batch.session.filter), 0) += lights.time()
-    }
+    darks: NewSet = :darks(batch.exposure, @cooler_setting(batch.temperature))
+    flats: NewSet = :flats(batch.session.filter)
+    wanted.get_or_insert(darks, 0) += if lights.darks.is_empty() { time } else { 0 }
+    wanted.get_or_insert(flats, 0) += if lights.flats.is_empty() { time } else { 0 }
   }
 
   wanted.keys().sorted_by(set => -wanted[set])

@@ -165,6 +165,37 @@ test "no set at a light's own settings beats the first on the list" (
   changes: List<When>,
   limits: Limits,
 ) {
+  expect_first_is_best(shots, changes, limits)
+}
+
+test "nor does one whose own light can't be rescued, as a long search once found" {
+  light = Shot {
+    kind: 0,
+    when: When { day: 0, hour: :unknown },
+    is_filtered: false,
+    is_long: false,
+    warmth: 0,
+  }
+
+  shots = [
+    Shot { ..light, when: When { day: 1, hour: :dawn }, is_long: true, warmth: 2 },
+    light,
+    Shot { ..light, when: When { day: 0, hour: :evening }, is_filtered: true, warmth: 1 },
+    Shot { ..light, kind: 2 },
+  ]
+
+  limits = Limits {
+    degrees: 2,
+    is_exposure_loose: true,
+    dark_days: none,
+    flat_days: 0,
+    is_pair: false,
+  }
+
+  expect_first_is_best(shots, [], limits)
+}
+
+fn expect_first_is_best(shots: [Shot], changes: [When], limits: Limits) {
   sky = Sky.of(shots, changes, limits)
   best = Tonight.of(now, sky.changes, sky.tolerances).rank(sky.pairings()).first()?.alone else 0
   for light in sky.lights {
