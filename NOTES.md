@@ -1,18 +1,34 @@
 # Notes
 
 ## Open questions
+- **May a flat or a light with no date of its own take one from a night that links to it?** For now
+  it does, and a filter likewise, so that a heap of frames can be filed by links alone. But an old
+  undated flat that's linked into a later night is then matched across any change in between. The
+  alternative is to set such frames aside.
+- **Should a folder that can't be read stop the survey?** It may hold a log. For now the survey says
+  that it's incomplete, but still calls hours usable that such a log would rule out.
 - **Is a link into another night's folder a contradiction?** Projects borrow darks and flats from
   other nights, and lights from other targets. Taken literally, the spec would set all of those
   aside. For now such a loan is allowed, if the frame also really lives in a folder that doesn't
   contradict its name.
 - **When did a change happen, if the log gives only its date?** For now it may have been at any time
   that day, so no frame of that day is paired as a flat or with one. A time in the log settles it.
+  Only a line's first date and time count, so a change that took days needs a line for each end.
 - **Should gain, binning or the camera count?** The spec names only exposure, temperature, filter
   and date, so the others are ignored. Survey each camera's folders by themselves.
 - **Is a copy the same frame?** The spec speaks of links, so a copy counts as another frame.
 - **Should darks be suggested between two nights' temperatures?** One set at -10C would serve lights
   at -8C and at -12C. For now only a light's own temperature is offered, to the nearest degree if
   the tolerance allows, so "the best one" in rule 6 is the best of those.
+- **Should a set's hours leave out those of the sets above it?** For now each is ranked by itself,
+  so an uncooled camera is offered darks at 10C, 11C and 12C for nearly the same lights.
+- **Should noon divide a set?** For now twelve darks shot from 11:00 to 13:00 are two sets of six,
+  and too few. The alternative is to end a set only at a long pause.
+- **How should a target outside the known catalogs be named?** For now it's the nearest free words,
+  without numbers. So Maffei 1 and Maffei 2 are totaled together, Sextans B has the filter B, and
+  nights linked from a disk named Seagate count for Seagate. A `--target NAME` would settle those.
+- **Is a frame of no known kind a light?** For now it is if it has a target, so a dark that's just
+  named D_300s in M31's folder adds to its hours. The alternative is to require the word "light".
 
 ## Rules that must always hold
 1. A frame adds its exposure only once, however many paths lead to it.
@@ -64,7 +80,8 @@ Links
   no date in its name counts as undated.
 - A log is read through links too, and there's no survey if such a link can't be followed. A log
   that's a pipe or a device, or in a folder that can't be read, only makes the survey incomplete.
-- A frame is left out if all its real paths are marked as processed or rejected.
+- A frame is left out if all its real paths are marked as processed or rejected. A link from inside
+  such a folder says nothing of the frames that it leads to.
 - One more path can bring a frame into use, by stating what it lacked or by giving it a home. It
   still counts once.
 

@@ -94,35 +94,41 @@ with `--filter NAME`. Bias frames, flat darks, and whatever is marked `master`, 
 ## What's proved, and what's tested
 
 The proofs start from the paths that were found, with their names, folders and logs as they were
-read, and end before the report is worded. Between those points, these are proved:
+read, and end before the report is worded. Each step between is proved by itself, and that the
+command passes one's answer to the next is only tested. These are proved:
 - Two paths are one file just when they have the same disk and inode. A file becomes at most one
   frame, and pairing neither loses nor adds exposure. Gathering each file's paths is only tested.
 - A raw frame whose name contradicts its folder is set aside with both readings, and isn't used.
   Only a loan is excused: to another target, or to another night if it's no light, and only if the
   frame also lives in a folder that doesn't contradict it. What counts as a contradiction is proved
-  too. What a folder inherits from those above it is only tested.
+  too, and so is that a folder inherits all that its frames are paired by, unless its own name
+  speaks of that. What it doesn't inherit, and where a linked frame lives, are only tested.
 - A frame is paired by the kind, exposure, temperature, filter and date that its name gives, or else
   its folders. None of its names says otherwise, nor any folder but a borrower's or one above a
-  link. A light counts for a catalog number from its name, or else its folders. Only tested: which
-  of several targets gets a shared light, common names, and that a dark takes its folder's date
-  rather than none.
+  link. A dark never has just a borrower's date. A light counts for a catalog number from its name,
+  or else its folders. Only tested: which of several targets gets a shared light, common names, and
+  that a dark takes its folder's date rather than none.
 - A raw frame is kept if its names and its own folders state all that it needs, agree, and say
   nothing impossible. That one is kept when a folder offers several values, or when a borrower's
   folder or one above a link fills a gap, is only tested.
 - Flats have their lights' filter, and no logged change lies between any flat and any light that
   it's paired with. That includes the night and the span of time that a date stands for.
 - Every chosen set is made of your own frames, has enough of them, and is within your tolerances. A
-  set is missing only if none of yours has enough frames that suit. Time is usable only with both
-  darks and flats.
+  set is missing only if no one night has enough frames that suit (of one exposure, for darks). Time
+  is usable only with both darks and flats.
 - Each set to shoot promises just the hours of the lights that it would suit, by the pairing's own
   rules. The sets are in order of the hours that each would rescue by itself, and then of those
-  "with another set". Every light that can be rescued finds all that it lacks on the list.
+  "with another set". Every light that can be rescued finds all that it lacks on the list. No set at
+  any light's own settings rescues more than the first. Those have the temperature rounded to a
+  whole degree if the tolerance allows, and that rounding is only tested.
 
 Tested against slow models:
 - The whole tool runs on drawn trees of folders, hard links and symbolic links. Its counts and hours
   have to match what was shot, and one more path to a fully labeled frame never adds to the hours.
-- On drawn collections, shooting a set gains what it promised, no set at a light's own settings
-  beats the first, and what's left after the whole list is what's called beyond rescue.
+- On drawn layouts, a borrowed flat keeps its date whichever other folders are named, and a frame is
+  read the same in a hidden store, or by a link on the command line.
+- On drawn collections, shooting a set gains what it promised, and what's left after the whole list
+  is what's called beyond rescue.
 
 Only tested, mostly by examples: reading options, names and logs, finding the logs, reporting what
 couldn't be read (with each call to the disk failing in turn), which of several suitable sets is

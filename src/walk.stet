@@ -61,7 +61,8 @@ pub fn read_logs(paths: [Text]) -> List<Change> {
   changes.keys().sorted_by(change => change.logged.calendar_span().first)
 }
 
-// The owner's links may lead to any disk. Every path is a given folder followed by listed names.
+// The owner's links may lead to any disk. Every path comes from a given folder, a listing or a
+// link.
 fn on_disk(path: Str) -> Path { system.any_path(path) }
 
 fn real_names(path: Str) -> RealPath {
