@@ -5,21 +5,6 @@
   it does, and a filter likewise, so that a heap of frames can be filed by links alone. But an old
   undated flat that's linked into a later night is then matched across any change in between. The
   alternative is to set such frames aside.
-- **Should a folder that can't be read stop the survey?** It may hold a log. For now the survey says
-  that it's incomplete, but still calls hours usable that such a log would rule out.
-- **Is a link into another night's folder a contradiction?** Projects borrow darks and flats from
-  other nights, and lights from other targets. Taken literally, the spec would set all of those
-  aside. For now such a loan is allowed, if the frame also really lives in a folder that doesn't
-  contradict its name.
-- **When did a change happen, if the log gives only its date?** For now it may have been at any time
-  that day, so no frame of that day is paired as a flat or with one. A time in the log settles it.
-  Only a line's first date and time count, so a change that took days needs a line for each end.
-- **Should gain, binning or the camera count?** The spec names only exposure, temperature, filter
-  and date, so the others are ignored. Survey each camera's folders by themselves.
-- **Is a copy the same frame?** The spec speaks of links, so a copy counts as another frame.
-- **Should darks be suggested between two nights' temperatures?** One set at -10C would serve lights
-  at -8C and at -12C. For now only a light's own temperature is offered, to the nearest degree if
-  the tolerance allows, so "the best one" in rule 6 is the best of those.
 - **Should a set's hours leave out those of the sets above it?** For now each is ranked by itself,
   so an uncooled camera is offered darks at 10C, 11C and 12C for nearly the same lights.
 - **Should noon divide a set?** For now twelve darks shot from 11:00 to 13:00 are two sets of six,
@@ -27,14 +12,12 @@
 - **How should a target outside the known catalogs be named?** For now it's the nearest free words,
   without numbers. So Maffei 1 and Maffei 2 are totaled together, Sextans B has the filter B, and
   nights linked from a disk named Seagate count for Seagate. A `--target NAME` would settle those.
-- **Is a frame of no known kind a light?** For now it is if it has a target, so a dark that's just
-  named D_300s in M31's folder adds to its hours. The alternative is to require the word "light".
 
 ## Rules that must always hold
 1. A frame adds its exposure only once, however many paths lead to it.
 2. My flats are never matched across a logged change to the equipment.
 3. A file whose name contradicts its folder is never used, and I'm shown both readings. The only
-   exception is a loan, as above.
+   exception is a loan, as below.
 4. Every set that's chosen is within my tolerances, and I'm never told that one is missing when I
    have one that suits.
 5. An hour is called usable only if it has both darks and flats.
@@ -47,6 +30,9 @@ Reading
   with a folder of that night or of that calendar day.
 - A frame with a date and no time may be from that day's midnight until the next day's noon. If a
   change falls in there, it's in doubt, and isn't paired as a flat or with one.
+- A change that's logged with no time may have been at any time that day, so it puts the day in
+  doubt. Only a line's first date and time count, so a change that took days needs a line for each
+  end.
 - On each topic the nearest folder wins. A folder of darks doesn't inherit a filter or a target, and
   one of flats doesn't inherit an exposure, a temperature or a target. One of several kinds, such as
   lights+darks, inherits whatever any of them would.
@@ -62,8 +48,13 @@ Reading
 - A catalog number beats a common name as the target. Common names contradict nothing, and
   Andromeda is totaled apart from M31.
 - Names that begin with a dot, and files that aren't frames, are passed over in silence.
+- A folder that can't be read only makes the survey incomplete, though it may hold a log. A bad log
+  stops the survey, even if it's above the folders.
 
 Links
+- A project may borrow a dark or a flat of another night, or a light of another target, if the frame
+  also really lives in a folder that doesn't contradict its name.
+- A copy is another frame.
 - Links are followed to any disk, except to a folder that holds the link or is already on its path.
 - A frame is also read at each real path outside the survey that a link leads to, from where that
   parts from the survey's. One that's only kept in a hidden store under another name, as by
@@ -79,7 +70,7 @@ Links
   targets counts for the first, real paths before links, and a dark in several nights' folders with
   no date in its name counts as undated.
 - A log is read through links too, and there's no survey if such a link can't be followed. A log
-  that's a pipe or a device, or in a folder that can't be read, only makes the survey incomplete.
+  that's a pipe or a device only makes the survey incomplete.
 - A frame is left out if all its real paths are marked as processed or rejected. A link from inside
   such a folder says nothing of the frames that it leads to.
 - One more path can bring a frame into use, by stating what it lacked or by giving it a home. It
@@ -92,6 +83,9 @@ Pairing
   chosen by the nearest night. The earlier night wins a tie.
 - Frames with no filter are paired only with each other.
 - Every change applies to all flats, and to no darks.
+- Gain, binning and the camera are ignored for now, so survey each camera's folders by themselves.
+- Darks are suggested only at a light's own temperature, to the nearest degree if the tolerance
+  allows. "The best" in rule 6 is the best of those.
 - Sets that rescue the same hours are listed by their hours "with another set", most first.
 - A set is asked for only if shooting it now, by the local clock, would be within the tolerances. It
   isn't listed if sets above it serve all its lights. Two listed sets of darks may serve some of
