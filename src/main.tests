@@ -440,6 +440,24 @@ test "the best darks may be those of a light that's itself beyond rescue" with s
   })
 }
 
+test "undated flats don't cross a change by being lent to a later night" with scenarios {
+  with_tool(() => {
+    shoot(12, "M31/2026-10-20/Light_Ha_300s_-10C")
+    shoot(10, "darks/300s_-10C/")
+    shoot(10, "library/flats/Ha")
+    write_file("astro/equipment.log", "2026-10-12 15:00 cleaned")
+    for name in each(io.list_names("astro/library/flats").map(file => "/{file}"), [""]) {
+      symlink(place("astro/M31/2026-10-20/flats{name}"), place("astro/library/flats{name}"))
+    }
+
+    expect run_command("astro").stdout.lines()[0]
+      == "Found 12 lights, 10 darks and 0 flats. Set aside 10 files."
+    expect section("astro", "SET ASIDE").count(": no date in its name or its folders") == 10
+    expect section("astro", "TARGETS").lines()[1..] == ["M31     0.00 h  1.00 h  Ha 0.00 h"]
+    expect section("astro", "TO SHOOT").lines()[1..] == ["1.  flats, Ha   1.00 h"]
+  })
+}
+
 // What follows draws a tree of folders and links, and compares its survey with what was shot.
 
 type FrameKind = light | dark | flat
