@@ -151,6 +151,18 @@ pub spec fn is_known(paths: [Sighting], topic: Topic) -> Bool {
   any fact: Fact { is_stated(paths, fact, topic) }
 }
 
+// The file really lives at this path, and its name or its folder there gives a date.
+pub spec fn has_own_date(path: Sighting) -> Bool {
+  is_raw(path)
+    and not path.is_link
+    and (speaks_of(path.name, :date) or speaks_of(path.folder, :date))
+}
+
+// The reading that a path takes its date from.
+pub spec fn dating(path: Sighting) -> [Fact] {
+  if speaks_of(path.name, :date) { path.name } else { path.folder }
+}
+
 pub spec fn is_clear(paths: [Sighting], topic: Topic) -> Bool {
   is_known(paths, topic) and every a: Fact {
     every b: Fact {

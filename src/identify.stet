@@ -64,6 +64,18 @@ pub fn identify(id: FileId, sightings: [Sighting]) -> Verdict {
   // A night that only borrows a dark never makes it look recent, or takes it out of its set.
   claim if result is :dark(dark) and dark.night is not none { filing.is_known(sightings, :date) }
 
+  // Whatever counts as a loan, no flat is used on a date that only symbolic links give it, and no
+  // dark is dated by just their folders.
+  claim if result is :flat(flat) {
+    any path in sightings {
+      filing.has_own_date(path) and filing.allows(filing.dating(path), :date(flat.taken), :date)
+    }
+  }
+
+  claim if result is :dark(dark) and dark.night is not none {
+    filing.is_named(sightings, :date) or any path in sightings { filing.has_own_date(path) }
+  }
+
   // Whatever counts as a loan, no light is used that's filed under another night.
   claim if result is :light(_) {
     every path in sightings {
