@@ -1,10 +1,8 @@
 # Notes
 
 ## Open questions
-- **May a flat or a light with no date of its own take one from a night that links to it?** For now
-  it does, and a filter likewise, so that a heap of frames can be filed by links alone. But an old
-  undated flat that's linked into a later night is then matched across any change in between. The
-  alternative is to set such frames aside.
+- **Should a date in a symbolic link's own name date a flat?** For now it doesn't, since a borrower
+  may have named the link for its own night. It does date a dark, which no change applies to.
 - **Should a set's hours leave out those of the sets above it?** For now each is ranked by itself,
   so an uncooled camera is offered darks at 10C, 11C and 12C for nearly the same lights.
 - **Should noon divide a set?** For now twelve darks shot from 11:00 to 13:00 are two sets of six,
@@ -15,7 +13,8 @@
 
 ## Rules that must always hold
 1. A frame adds its exposure only once, however many paths lead to it.
-2. My flats are never matched across a logged change to the equipment.
+2. My flats are never matched across a logged change to the equipment. No flat is used on a date
+   that only a borrower gave it.
 3. A file whose name contradicts its folder is never used, and I'm shown both readings. The only
    exception is a loan, as below.
 4. Every set that's chosen is within my tolerances, and I'm never told that one is missing when I
@@ -59,11 +58,12 @@ Links
 - A frame is also read at each real path outside the survey that a link leads to, from where that
   parts from the survey's. One that's only kept in a hidden store under another name, as by
   git-annex, lives at each link that leads straight to it.
-- The folders above a linked folder only fill gaps, and contradict nothing. So do the target of a
-  folder that borrows a frame by a symbolic link, and its date if the frame is a dark or a flat.
+- The folders above a linked folder only fill gaps, and contradict nothing. So does the target of a
+  folder that borrows a frame by a symbolic link.
 - An impossible date or exposure above a linked folder sets aside only a frame that needs its date
   or its exposure from there.
-- A dark never takes its date from a borrower, or from above a linked folder. It's left undated.
+- A dark or a flat never takes its date from a borrower, or from above a linked folder. The dark is
+  left undated, and the flat is set aside. A light may take its date from either.
 - A frame can be lent to another night only if a name or a folder on one of its paths rules out a
   light, which lights+darks doesn't. A bias frame or a flat dark that's lent is just left out.
 - If two paths to a frame disagree, it's set aside with both readings. But a light that's shared by

@@ -91,6 +91,10 @@ A filter that isn't in [src/vocabulary.stet](src/vocabulary.stet) reads as "no f
 with `--filter NAME`. Bias frames, flat darks, and whatever is marked `master`, `process`,
 `calibrated`, `rejected` or the like are left out. [NOTES.md](NOTES.md) has the finer rules.
 
+A flat needs a date where it really lives. A symbolic link from a night's folder doesn't give it one,
+so an undated flat is set aside. A hard link still dates a flat, since it can't be told from the
+original, so don't hard link undated flats into a later night.
+
 ## What's proved, and what's tested
 
 The proofs start from the paths that were found, with their names, folders and logs as they were

@@ -186,6 +186,7 @@ pub spec fn is_sound(paths: [Sighting], kind: Kind) -> Bool {
   is_raw_file(paths)
     and (is_stated(paths, :kind(kind), :kind) or is_implied)
     and not is_known(paths, :impossible)
+    and (kind is not :flat or any path in paths { has_own_date(path) })
     and (every topic: Topic { not is_misfiled(paths, topic) })
     and (every topic: Topic {
       topic is not :kind | :exposure | :temperature | :filter | :date

@@ -96,9 +96,14 @@ pub fn identify(id: FileId, sightings: [Sighting]) -> Verdict {
   prove every topic: Topic { not filing.is_misfiled(sightings, topic) }
 
   evidence = Evidence.of(raw, loans)
-  verdict = describe(id, evidence) catch problem { :set_aside(problem) }
+  has_own_date = raw.any(sighting => sighting.has_own_date())
+  prove has_own_date == any path in sightings { filing.has_own_date(path) }
+
+  verdict = describe(id, evidence, has_own_date) catch problem { :set_aside(problem) }
   proof evidence_is_faithful(evidence, sightings, raw, loans, verdict)
   proof same_clarity(evidence, sightings, raw, loans, :date)
+  proof same_topics(evidence, sightings, raw, loans, :date)
+  proof flat_keeps_own_date(verdict, sightings)
   proof light_is_not_lent(verdict, sightings)
   verdict
 }
@@ -121,6 +126,11 @@ fn Sighting.is_home(self) -> Bool {
   claim result == filing.is_home(self)
 
   not @is_link and not compared_topics.any(topic => contradict(@name, @folder, topic))
+}
+
+// A symbolic link tells when a dark or a flat was used, and not when it was shot.
+fn Sighting.has_own_date(self) -> Bool {
+  not @is_link and (mentions(@name, :date) or mentions(@folder, :date))
 }
 
 // What decides whether a project may borrow the file. It's the same on every path, since a
@@ -269,14 +279,16 @@ fn refuse_impossible(statements: [Statement]) {
   }
 }
 
-fn describe(id: FileId, evidence: Evidence) -> Verdict {
+fn describe(id: FileId, evidence: Evidence, has_own_date: Bool) -> Verdict {
   claim if succeeds { is_about(result, id) }
   claim every topic: Topic {
     if succeeds and filing.depends_on(result, topic) { evidence.explains(result, topic) }
   }
 
   claim every kind: facts.Kind {
-    if evidence.is_sound(kind) { succeeds and filing.is_taken_for(result, kind) }
+    if evidence.is_sound(kind) and (kind is not :flat or has_own_date) {
+      succeeds and filing.is_taken_for(result, kind)
+    }
   }
 
   claim if succeeds and result is :light(light) and not evidence.is_silent(:target) {
@@ -284,8 +296,10 @@ fn describe(id: FileId, evidence: Evidence) -> Verdict {
   }
 
   claim if succeeds and result is :dark(dark) and dark.night is not none {
-    evidence.is_known(:date)
+    evidence.is_known(:date) and (has_own_date or evidence.is_named(:date))
   }
+
+  claim if succeeds and result is :flat(_) { has_own_date }
 
   refuse_impossible(evidence.firm)
 
@@ -308,8 +322,9 @@ fn describe(id: FileId, evidence: Evidence) -> Verdict {
       id,
       exposure: evidence.exposure(),
       temperature: evidence.temperature(),
-      night: evidence.dark_night(),
+      night: evidence.dark_night(has_own_date),
     })
+    :flat if not has_own_date => fail Problem.unstated(:date)
     :flat => :flat(Flat { id, filter: evidence.filter(), taken: evidence.taken() })
     :bias | :flat_dark => :left_out
   }
@@ -347,16 +362,21 @@ fn Evidence.taken(self) -> stamps.Stamp {
 
 // A dark with no date in its name may be in the folders of several nights, or only lent to one.
 // It's still of use, as a dark of unknown age.
-fn Evidence.dark_night(self) -> stamps.Night? {
+fn Evidence.dark_night(self, has_own_date: Bool) -> stamps.Night? {
   proved require not @is_known(:impossible)
   claim if @is_clear(:date) or @is_silent(:date) { succeeds }
   claim if succeeds and result is none { not @is_named(:date) }
   claim if succeeds and result is some(night) {
     @is_known(:date)
+      and (has_own_date or @is_named(:date))
       and any stamp: stamps.Stamp { stamp.night() == night and @supports(:date(stamp), :date) }
   }
 
-  if not @firm.any(statement => mentions(statement.reading, :date)) { return none }
+  is_dated = @firm.any(said => {
+    mentions(said.reading, :date) and (has_own_date or said.source is :name)
+  })
+
+  if not is_dated { return none }
   date = @settle(:date) catch problem {
     if problem is :contradiction(_, first, _) and first.source is :folder { return none }
     fail problem

@@ -130,7 +130,8 @@ test "paths that disagree with each other" {
 
 test "hints fill gaps, and contradict nothing" {
   through = Sighting { ..link("flats/1"), hints: names.read_folder("Ha 2026-10-03", []) }
-  expect verdict([through, at("raw/1")]) == "flat Ha 2026-10-03"
+  expect verdict([through, at("2026-09-01/1")]) == "flat Ha 2026-09-01"
+  expect verdict([through, at("raw/1")]) == "no date"
   expect verdict([through, at("OIII/2026-09-01/1")]) == "flat OIII 2026-09-01"
 }
 
@@ -138,7 +139,8 @@ test "a mistyped date above a link costs only the frames that would take their d
   through = Sighting { ..link("1"), hints: names.read_folder("2026-09-01 2026-09-31", []) }
   expect verdict([through, at("flats/2026-08-01/1")]) == "flat - 2026-08-01"
   expect verdict([through, at("darks/1s_0C/1")]) == "dark undated"
-  expect verdict([through, at("flats/1")]) == "impossible 2026-09-31"
+  expect verdict([through, at("flats/1")]) == "no date"
+  expect verdict([through, at("lights/1s_0C/1")]) == "impossible 2026-09-31"
   expect verdict([at("darks/1s_0C/2026-09-31/1")]) == "impossible 2026-09-31"
 }
 
@@ -152,4 +154,19 @@ test "a light that shares its folder with darks is still in the folders above" {
 test "DarkFrames and MasterDarks in a target's folder aren't its lights" {
   expect verdict([at("M31/2026-10-03/DarkFrames/300s_-10C")]) == "dark 2026-10-03"
   expect verdict([at("M31/2026-10-03/MasterDarks/300s_-10C")]) == "left out"
+}
+
+test "a symbolic link dates a light but no flat, and a hard link dates both" {
+  home = at("library/Flat")
+  expect verdict([home, link(each("2026-10-20/1", "Flat_20261020"))]) == "no date"
+  expect verdict([home, link("2026-10-20/1"), link("2026-10-21/1")]) == "no date"
+  expect verdict([home, at("2026-10-20/1")]) == "flat - 2026-10-20"
+  expect verdict([at("M31_1s_0C"), each(link("2026-10-20/1"), at("2026-10-20/1"))])
+    == "light M31 - 2026-10-20"
+}
+
+test "a borrower gives no date even if the kind is only said above its link" {
+  (kind, expected) = each(("flats", "no date"), ("darks", "dark undated"))
+  through = Sighting { ..link("2026-10-20/1"), hints: at("{kind}/1").folder }
+  expect verdict([through, at("raw/1s_0C")]) == expected
 }

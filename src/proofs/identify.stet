@@ -174,6 +174,14 @@ proof fn light_is_not_lent(verdict: Verdict, paths: [Sighting]) {
   }
 }
 
+proof fn flat_keeps_own_date(verdict: Verdict, paths: [Sighting]) {
+  claim if verdict is :flat(flat) and filing.is_read_rightly(verdict, paths, :date) {
+    every path in paths {
+      not filing.has_own_date(path) or filing.allows(filing.dating(path), :date(flat.taken), :date)
+    }
+  }
+}
+
 proof fn same_statement(
   evidence: Evidence,
   paths: [Sighting],
