@@ -458,6 +458,35 @@ test "undated flats don't cross a change by being lent to a later night" with sc
   })
 }
 
+test "an uncooled camera's hours are each promised by one set of darks" with scenarios {
+  with_tool(() => {
+    for (count, degrees) in [(1, 8), (3, 10), (3, 12), (3, 14), (2, 16)] {
+      shoot(count, "M31/2026-10-20/Light_360s_{degrees}C")
+    }
+
+    expect section("astro", "TO SHOOT") == """
+          set                 rescues  and with another set
+      1.  flats, no filter     0.00 h  1.20 h more
+      2.  darks, 360s at 12C   0.00 h  0.90 h more
+      3.  darks, 360s at 16C   0.00 h  0.20 h more
+      4.  darks, 360s at 8C    0.00 h  0.10 h more
+      """
+
+    shoot(10, "M31/2026-10-20/flats/")
+    expect section("astro", "TO SHOOT") == """
+          set                 rescues  and with another set
+      1.  darks, 360s at 12C   0.90 h
+      2.  darks, 360s at 16C   0.20 h
+      3.  darks, 360s at 8C    0.10 h
+      """
+    expect section("astro", "NIGHTS") == """
+      2026-10-20 M31, no filter, 12 x 360s at 8C to 16C: 1.20 h, not usable
+        darks: missing
+        flats: 10 from 2026-10-20, in astro/M31/2026-10-20/flats
+      """
+  })
+}
+
 // What follows draws a tree of folders and links, and compares its survey with what was shot.
 
 type FrameKind = light | dark | flat
