@@ -140,24 +140,72 @@ test "the usable hours are the model's" (shots: List<Shot>, changes: List<When>,
   }
 }
 
-test "shooting a set rescues the hours that it promised" (
+fn NewSet.is_like(self, other: NewSet) -> Bool { (self is :flats(_)) == (other is :flats(_)) }
+
+fn Sky.own_sets(self, light: Light) -> List<NewSet> {
+  measured = light.temperature.units
+  setting = if @tolerances.degrees == 0 { measured } else { (measured + 50) / 100 * 100 }
+  [:darks(light.exposure, facts.Degrees.units(setting)), :flats(light.filter)]
+}
+
+fn Sky.rescued_by(self, set: NewSet) -> List<Light> {
+  after = @after_shooting([set])
+  @lights.filter(light => after.is_usable(light) and not @is_usable(light))
+}
+
+// What the set gains once those of its kind in `list[..place]` are shot: by itself, with the list's
+// sets of the other kind, and for lights whose own setting it is.
+fn Sky.worth(self, set: NewSet, list: [NewSet], place: Int) -> (Int, Int, Int) {
+  sky = @after_shooting(list[..place].filter(other => other.is_like(set)))
+  alone = sky.rescued_by(set).sum(light => light.exposure.units)
+  all = sky.after_shooting(list.filter(other => not other.is_like(set))).rescued_by(set)
+  own = all.filter(light => @own_sets(light).has(set))
+  (alone, all.sum(light => light.exposure.units) - alone, own.sum(light => light.exposure.units))
+}
+
+fn expect_list_is_right(sky: Sky) {
+  rescues = Tonight.of(now, sky.changes, sky.tolerances).rank(sky.pairings())
+  list = rescues.map(rescue => rescue.set)
+  expect rescues.map(rescue => (-rescue.alone, -rescue.with_another)).is_sorted()
+  for place, rescue in rescues {
+    worth = sky.worth(rescue.set, list, place)
+    expect rescue.alone + rescue.with_another > 0
+    expect (rescue.alone, rescue.with_another) == (worth.0, worth.1)
+    for other in Set.of(sky.lights.flat_map(light => sky.own_sets(light))) {
+      expect sky.worth(other, list, place) <= worth
+    }
+  }
+
+  // Hours that need both kinds are shown once under each.
+  promised = rescues.sum(rescue => rescue.alone) + rescues.sum(rescue => rescue.with_another) / 2
+  expect sky.after_shooting(list).usable() == sky.usable() + promised
+}
+
+test "each set is the best one left, and gains what it promised after those above it" (
   shots: List<Shot>,
   changes: List<When>,
   limits: Limits,
 ) {
-  sky = Sky.of(shots, changes, limits)
-  rescues = Tonight.of(now, sky.changes, sky.tolerances).rank(sky.pairings())
-  expect rescues.map(rescue => (-rescue.alone, -rescue.with_another)).is_sorted()
-  for rescue in rescues {
-    expect rescue.alone + rescue.with_another > 0
-    expect sky.after_shooting([rescue.set]).usable() == sky.usable() + rescue.alone
+  expect_list_is_right(Sky.of(shots, changes, limits))
+}
 
-    others =
-      rescues.map(other => other.set).filter(set => (set is :flats(_)) != (rescue.set is :flats(_)))
-    ready = sky.after_shooting(others)
-    expect ready.after_shooting([rescue.set]).usable() - ready.usable()
-      == rescue.alone + rescue.with_another
+type Warmth = Int where 0 <= it <= 8
+data Uncooled { warmth: Warmth, has_flats: Bool, is_long: Bool }
+type UncooledNight = List<Uncooled> where it.size <= 10
+
+test "so it is for an uncooled camera, whose sets overlap" (lights: UncooledNight, limits: Limits) {
+  when = When { day: 4, hour: :evening }
+  flat = Shot { kind: 2, when, is_filtered: true, is_long: false, warmth: 0 }
+  shots = lights.map(light => {
+    Shot { ..flat, kind: 0, is_filtered: light.has_flats, is_long: light.is_long }
+  })
+
+  var sky = Sky.of(shots + [flat, flat], [], limits)
+  for at, light in lights {
+    sky.lights[at].temperature = facts.Degrees.units(light.warmth * 60)
   }
+
+  expect_list_is_right(sky)
 }
 
 test "no set at a light's own settings beats the first on the list" (
@@ -199,13 +247,7 @@ fn expect_first_is_best(shots: [Shot], changes: [When], limits: Limits) {
   sky = Sky.of(shots, changes, limits)
   best = Tonight.of(now, sky.changes, sky.tolerances).rank(sky.pairings()).first()?.alone else 0
   for light in sky.lights {
-    measured = light.temperature.units
-    setting = if limits.degrees == 0 { measured } else { (measured + 50) / 100 * 100 }
-    sets: List<NewSet> = [
-      :darks(light.exposure, facts.Degrees.units(setting)),
-      :flats(light.filter),
-    ]
-    for set in sets {
+    for set in sky.own_sets(light) {
       expect sky.after_shooting([set]).usable() <= sky.usable() + best
     }
   }
