@@ -3,8 +3,6 @@
 ## Open questions
 - **Should a date in a symbolic link's own name date a flat?** For now it doesn't, since a borrower
   may have named the link for its own night. It does date a dark, which no change applies to.
-- **Should a set's hours leave out those of the sets above it?** For now each is ranked by itself,
-  so an uncooled camera is offered darks at 10C, 11C and 12C for nearly the same lights.
 - **Should noon divide a set?** For now twelve darks shot from 11:00 to 13:00 are two sets of six,
   and too few. The alternative is to end a set only at a long pause.
 - **How should a target outside the known catalogs be named?** For now it's the nearest free words,
@@ -20,7 +18,8 @@
 4. Every set that's chosen is within my tolerances, and I'm never told that one is missing when I
    have one that suits.
 5. An hour is called usable only if it has both darks and flats.
-6. If I shoot a missing set, I gain the hours that it promised, and the best one is listed first.
+6. No hour is promised by two sets of one kind, and shooting the list from the top gains all that it
+   promised. Each set is the best one for the hours that those above it leave.
 7. The survey changes nothing in my folders, and tells me what it couldn't read.
 
 ## Other rules
@@ -86,7 +85,7 @@ Pairing
 - Gain, binning and the camera are ignored for now, so survey each camera's folders by themselves.
 - Darks are suggested only at a light's own temperature, to the nearest degree if the tolerance
   allows. "The best" in rule 6 is the best of those.
-- Sets that rescue the same hours are listed by their hours "with another set", most first.
+- Sets that rescue the same hours are listed by their hours "with another set", most first. If those
+  tie too, the set that's the lights' own setting for more of its hours comes first.
 - A set is asked for only if shooting it now, by the local clock, would be within the tolerances. It
-  isn't listed if sets above it serve all its lights. Two listed sets of darks may serve some of
-  the same lights, so their hours don't add up.
+  isn't listed if sets above it serve all its lights.

@@ -50,9 +50,10 @@ astro/M31/2026-10-20/OIII/Light_Ha_1.fits: two readings of the filter
   its folder says  M31, 2026-10-20, OIII
 ```
 
-"Rescues" is what you gain by shooting just that set. Lights that lack both kinds are counted under
-"with another set". Hours that no new set can save, as when the equipment has changed since, are
-listed under BEYOND RESCUE.
+"Rescues" is what you gain by shooting that set. Lights that lack both kinds are counted under "with
+another set". Both columns leave out the lights that a set of the same kind above it serves, so shoot
+from the top. Hours that no new set can save, as when the equipment has changed since, are listed
+under BEYOND RESCUE.
 
 The exit code is 0 for a whole survey, 1 if a folder or a link couldn't be read, and 2 if there's no
 survey, as when a log has a bad line.
@@ -121,18 +122,20 @@ command passes one's answer to the next is only tested. These are proved:
   set is missing only if no one night has enough frames that suit (of one exposure, for darks). Time
   is usable only with both darks and flats.
 - Each set to shoot promises just the hours of the lights that it would suit, by the pairing's own
-  rules. The sets are in order of the hours that each would rescue by itself, and then of those
-  "with another set". Every light that can be rescued finds all that it lacks on the list. No set at
-  any light's own settings rescues more than the first. Those have the temperature rounded to a
-  whole degree if the tolerance allows, and that rounding is only tested.
+  rules, and that no set of its kind above it suits. Together, the sets of one kind promise each hour
+  that lacks that kind and can be rescued, exactly once, and every such light finds all that it lacks
+  on the list. No set at any light's own settings would do better in any place on the list: by the
+  hours that it rescues, then by those "with another set", and then by those shot at its setting.
+  Own settings have the temperature rounded to a whole degree if the tolerance allows, and that
+  rounding is only tested.
 
 Tested against slow models:
 - The whole tool runs on drawn trees of folders, hard links and symbolic links. Its counts and hours
   have to match what was shot, and one more path to a fully labeled frame never adds to the hours.
 - On drawn layouts, a borrowed flat keeps its date whichever other folders are named, and a frame is
   read the same in a hidden store, or by a link on the command line.
-- On drawn collections, shooting a set gains what it promised, and what's left after the whole list
-  is what's called beyond rescue.
+- On drawn collections, shooting the list from the top gains what each set promised, and what's left
+  after the whole list is what's called beyond rescue.
 
 Only tested, mostly by examples: reading options, names and logs, finding the logs, reporting what
 couldn't be read (with each call to the disk failing in turn), which of several suitable sets is

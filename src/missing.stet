@@ -1,4 +1,6 @@
 // Finds the sets that could be shot now, and ranks them by the hours that they'd rescue.
+part proofs/missing
+
 import ./equipment { Change, Setup }
 import ./facts { Exposure, Temperature }
 import ./frames { Dark, Filter, Flat, Light }
@@ -8,10 +10,22 @@ import ./stamps { Stamp }
 
 pub type NewSet = darks(Exposure, Temperature) | flats(Filter)
 
+fn NewSet.is_darks(self) -> Bool { self is :darks(_, _) }
+
+// What a set is worth. It counts only lights that no set of its kind above it on the list serves.
 pub data Rescue {
   set: NewSet,
-  alone: Microseconds,         // what this set would make usable by itself
-  with_another: Microseconds,  // what it would add along with a new set of the other kind
+  alone: Microseconds,           // what this set would make usable by itself
+  with_another: Microseconds,    // what it would add along with a new set of the other kind
+  at_own_setting: Microseconds,  // how much of those two was shot at just this setting
+  batches: Int,                  // how many it serves, since lights of 0s add no time
+}
+
+fn Rescue.subtract(edit self, taken: Rescue) {
+  @alone -= taken.alone
+  @with_another -= taken.with_another
+  @at_own_setting -= taken.at_own_setting
+  @batches -= taken.batches
 }
 
 // The conditions that a new set would be shot in.
@@ -21,12 +35,10 @@ pub fn Tonight.of(now: Stamp, changes: [Change], tolerances: Tolerances) -> Toni
   Tonight { now, setup: equipment.setup_during(changes, now.shooting_span()), tolerances }
 }
 
-fn Tonight.would_suit(self, set: NewSet, batch: Batch) -> Bool {
+inline fn Tonight.would_suit(self, set: NewSet, batch: Batch) -> Bool {
   match set {
-    :darks(exposure, temperature) => @tolerances.allow_run(
-      DarkRun { exposure, night: @now.night() },
-      batch.dark_need(),
-    ) and @tolerances.allow_temperature(temperature, batch.temperature)
+    :darks(exposure, temperature) => @tolerances.allow_temperature(temperature, batch.temperature)
+      and @tolerances.allow_run(DarkRun { exposure, night: @now.night() }, batch.dark_need())
     :flats(filter) =>
       @tolerances.allow_flats(Session { filter, setup: @setup, night: @now.night() }, batch.session)
   }
@@ -72,36 +84,109 @@ fn Tonight.can_rescue(self, lights: Pairing) -> Bool {
   not lights.is_usable() and @can_have_darks(lights) and @can_have_flats(lights)
 }
 
-fn Tonight.would_help(self, set: NewSet, lights: Pairing) -> Bool {
+// This runs for every set and every batch.
+inline fn Tonight.would_help(self, set: NewSet, lights: Pairing) -> Bool {
   is_lacking = if set is :darks(_, _) { lights.darks.is_empty() } else { lights.flats.is_empty() }
   is_lacking and @would_suit(set, lights.batch) and @can_rescue(lights)
 }
 
-// The exposure of the lights that aren't usable now, and would be with `set`.
-spec fn Tonight.gain(self, set: NewSet, pairings: [Pairing]) -> Int {
-  pairings.sum(each => {
-    has_darks = each.darks.size > 0 or (set is :darks(_, _) and @would_suit(set, each.batch))
-    has_flats = each.flats.size > 0 or (set is :flats(_) and @would_suit(set, each.batch))
-    if has_darks and has_flats and not each.is_usable() {
-      pairing.exposure_of(each.lights)
+// The exposure of these lights, if they aren't usable now and would be with `set`.
+spec fn Tonight.gain(self, set: NewSet, each: Pairing) -> Int {
+  has_darks = each.darks.size > 0 or (set is :darks(_, _) and @would_suit(set, each.batch))
+  has_flats = each.flats.size > 0 or (set is :flats(_) and @would_suit(set, each.batch))
+  if has_darks and has_flats and not each.is_usable() {
+    pairing.exposure_of(each.lights)
+  } else {
+    0
+  }
+}
+
+// Their exposure, if they lack both kinds, would get one from `set`, and can get the other.
+spec fn Tonight.joint_gain(self, set: NewSet, each: Pairing) -> Int {
+  if each.darks.size == 0
+      and each.flats.size == 0
+      and @would_suit(set, each.batch)
+      and @is_in_reach(each) {
+    pairing.exposure_of(each.lights)
+  } else {
+    0
+  }
+}
+
+type Measure = alone | with_another | at_own_setting | batches
+
+spec fn Tonight.share(self, measure: Measure, set: NewSet, each: Pairing) -> Int {
+  match measure {
+    :alone => @gain(set, each)
+    :with_another => @joint_gain(set, each)
+    :at_own_setting => if @is_own(set, each.batch) {
+      @gain(set, each) + @joint_gain(set, each)
     } else {
       0
     }
+    :batches => if @would_help(set, each) { 1 } else { 0 }
+  }
+}
+
+spec fn Tonight.is_served(self, list: [Rescue], batch: Batch, is_darks: Bool) -> Bool {
+  any rescue in list {
+    (rescue.set is :darks(_, _)) == is_darks and @would_suit(rescue.set, batch)
+  }
+}
+
+// Adds up the lights that no set of this one's kind in `above` serves.
+spec fn Tonight.tally(
+  self,
+  measure: Measure,
+  set: NewSet,
+  above: [Rescue],
+  pairings: [Pairing],
+) -> Int {
+  pairings.sum(each => {
+    if @is_served(above, each.batch, set is :darks(_, _)) { 0 } else { @share(measure, set, each) }
   })
 }
 
-// The exposure of the lights that lack both kinds, would get one from `set`, and can get the other.
-spec fn Tonight.joint_gain(self, set: NewSet, pairings: [Pairing]) -> Int {
-  pairings.sum(each => {
-    if each.darks.size == 0
-        and each.flats.size == 0
-        and @would_suit(set, each.batch)
-        and @is_in_reach(each) {
-      pairing.exposure_of(each.lights)
-    } else {
-      0
+spec fn Tonight.is_exact(self, rescue: Rescue, above: [Rescue], pairings: [Pairing]) -> Bool {
+  rescue.alone == @tally(:alone, rescue.set, above, pairings)
+    and rescue.with_another == @tally(:with_another, rescue.set, above, pairings)
+    and rescue.at_own_setting == @tally(:at_own_setting, rescue.set, above, pairings)
+    and rescue.batches == @tally(:batches, rescue.set, above, pairings)
+}
+
+spec fn Tonight.beats(
+  self,
+  set: NewSet,
+  rescue: Rescue,
+  above: [Rescue],
+  pairings: [Pairing],
+) -> Bool {
+  alone = @tally(:alone, set, above, pairings)
+  with_another = @tally(:with_another, set, above, pairings)
+  if alone != rescue.alone { return alone > rescue.alone }
+  if with_another != rescue.with_another { return with_another > rescue.with_another }
+  @tally(:at_own_setting, set, above, pairings) > rescue.at_own_setting
+}
+
+spec fn Tonight.is_best(self, rescue: Rescue, above: [Rescue], pairings: [Pairing]) -> Bool {
+  every each in pairings {
+    every set: NewSet {
+      not (@is_own(set, each.batch) and @beats(set, rescue, above, pairings))
     }
+  }
+}
+
+// The time in both columns of the list's sets of one kind.
+spec fn promised(list: [Rescue], is_darks: Bool) -> Int {
+  list.sum(rescue => {
+    if (rescue.set is :darks(_, _)) == is_darks { rescue.alone + rescue.with_another } else { 0 }
   })
+}
+
+// The exposure of these lights, if they lack that kind and can be rescued.
+spec fn Tonight.at_stake(self, each: Pairing, is_darks: Bool) -> Int {
+  is_lacking = if is_darks { each.darks.size == 0 } else { each.flats.size == 0 }
+  if is_lacking and @is_in_reach(each) { pairing.exposure_of(each.lights) } else { 0 }
 }
 
 // What the lights lack could be made up tonight, by sets with their own settings.
@@ -130,28 +215,37 @@ spec fn Tonight.is_own(self, set: NewSet, batch: Batch) -> Bool {
 }
 
 fn Tonight.rescue(self, set: NewSet, pairings: [Pairing]) -> Rescue {
-  claim result.set == set and result.alone == @gain(set, pairings)
-  claim result.with_another == @joint_gain(set, pairings)
-  claim result.alone >= 0
-  claim result.alone == 0 or any each in pairings { @would_help(set, each) }
+  claim result.set == set and @is_exact(result, [], pairings)
 
-  var alone = 0, with_another = 0
+  var alone = 0, with_another = 0, at_own_setting = 0, batches = 0
   for lights in pairings {
     if not @would_help(set, lights) { continue }
+    time = lights.time()
     if lights.darks.is_empty() and lights.flats.is_empty() {
-      with_another += lights.time()
+      with_another += time
     } else {
-      alone += lights.time()
+      alone += time
+    }
+
+    if not set.is_darks() or set == @own_darks(lights.batch) { at_own_setting += time }
+    batches += 1
+  }
+
+  Rescue { set, alone, with_another, at_own_setting, batches }
+}
+
+// Builds the list from the top. Each set is the best for the lights that those above it leave.
+pub fn Tonight.rank(self, pairings: [Pairing]) -> List<Rescue> {
+  claim every i in 0..result.size { @is_exact(result[i], result[..i], pairings) }
+
+  // No set at any light's own settings would do better in that place, or gain anything at the end.
+  claim every i in 0..result.size { @is_best(result[i], result[..i], pairings) }
+  claim every each in pairings {
+    every set: NewSet {
+      not @is_own(set, each.batch) or @tally(:alone, set, result, pairings) == 0
     }
   }
 
-  Rescue { set, alone, with_another }
-}
-
-// Ranks the sets, and leaves out each whose lights are all served by those above it.
-pub fn Tonight.rank(self, pairings: [Pairing]) -> List<Rescue> {
-  claim every rescue in result { rescue.alone == @gain(rescue.set, pairings) }
-  claim every rescue in result { rescue.with_another == @joint_gain(rescue.set, pairings) }
   claim every i in 1..result.size { result[i - 1].alone >= result[i].alone }
 
   // An owner with no darks or flats yet has only ties.
@@ -162,85 +256,88 @@ pub fn Tonight.rank(self, pairings: [Pairing]) -> List<Rescue> {
   // Every light that can be rescued finds all that it lacks on the list.
   claim every each in pairings { @are_enough(result.map(rescue => rescue.set), each) }
 
-  // No set at any light's own settings would rescue more than the first.
-  claim every each in pairings {
-    every set: NewSet {
-      if @is_own(set, each.batch) { @gain(set, pairings) <= (result.first()?.alone else 0) }
-    }
+  // The sets of one kind promise every hour that's waiting for that kind, and none twice.
+  claim every is_darks: Bool {
+    promised(result, is_darks) == pairings.sum(each => @at_stake(each, is_darks))
   }
 
   sets = @candidates(pairings)
-  ranked = sets
-    .map(set => @rescue(set, pairings))
-    .sorted_by(rescue => (-rescue.alone, -rescue.with_another))
-  prove every set in sets {
-    any rescue in ranked { rescue.set == set }
+  var offers = sets.map(set => @rescue(set, pairings))
+  var list = List<Rescue>(), served = Set<(Batch, Bool)>()
+  loop {
+    invariant @are_current(offers, sets, list, pairings)
+    invariant @is_record(served, list, pairings)
+    invariant @is_ranked(list, pairings)
+    invariant every i in 1..list.size { is_in_order(list[i - 1], list[i]) }
+    invariant list.is_empty() or every offer in offers { is_in_order(list[list.size - 1], offer) }
+
+    best = best_offer(offers) else break
+    proof best_comes_next(self, best, offers, sets, list, pairings)
+    spec earlier = offers
+    spec recorded = served
+
+    taken = @serve(best.set, pairings, edit served)
+    @deduct(taken, best.set.is_darks(), edit offers)
+    proof record_is_kept(self, best, recorded, served, list, pairings)
+    proof offers_stay_current(self, best, earlier, offers, sets, recorded, taken, list, pairings)
+    list.push(best)
   }
 
-  prove every rescue in ranked { rescue.alone <= ranked[0].alone }
-  prove every rescue in ranked {
-    rescue.alone >= 0
-      and (rescue.alone == 0 or any each in pairings { @would_help(rescue.set, each) })
-  }
-
-  var served = Set<(Int, Bool)>(), list = List<Rescue>()
-  for done, rescue in ranked {
-    invariant every at, each in pairings {
-      every is_darks: Bool {
-        not served.has((at, is_darks))
-          or @offers(list.map(listed => listed.set), each.batch, is_darks)
-      }
-    }
-
-    invariant every seen in ranked[..done] {
-      every at, each in pairings {
-        not @would_help(seen.set, each) or served.has((at, seen.set is :darks(_, _)))
-      }
-    }
-
-    invariant if list.is_empty() { served.is_empty() }
-    invariant done == 0 or ranked[0].alone <= (list.first()?.alone else 0)
-
-    if @serve(rescue.set, pairings, edit served) { list.push(rescue) }
-  }
-
-  prove every each in pairings {
-    every set in sets {
-      not @would_help(set, each)
-        or @offers(list.map(listed => listed.set), each.batch, set is :darks(_, _))
-    }
-  }
-
+  proof nothing_is_left(self, offers, sets, list, pairings)
   list
 }
 
-// Records which pairings get darks (true) or flats (false) from the set. Returns whether any is
-// new.
-fn Tonight.serve(self, set: NewSet, pairings: [Pairing], edit served: Set<(Int, Bool)>) -> Bool {
-  claim every at, each in pairings {
-    every is_darks: Bool {
-      served.has((at, is_darks))
-        == ((old served).has((at, is_darks))
-          or (is_darks == (set is :darks(_, _)) and @would_help(set, each)))
-    }
+// The first of the best offers, or none if no offer serves a light.
+fn best_offer(offers: [Rescue]) -> Rescue? {
+  claim if result is some(best) {
+    offers.has(best)
+      and best.batches > 0
+      and every offer in offers { offer.batches <= 0 or not is_better(offer, best) }
+  } else {
+    every offer in offers { offer.batches <= 0 }
   }
 
-  claim result or served == old served
+  best = try offers.max_by(offer => {
+    (offer.batches > 0, offer.alone, offer.with_another, offer.at_own_setting)
+  })
 
-  before = served.size
-  for at, lights in pairings {
-    invariant every i, each in pairings {
-      every is_darks: Bool {
-        served.has((i, is_darks))
-          == ((old served).has((i, is_darks))
-            or (i < at and is_darks == (set is :darks(_, _)) and @would_help(set, each)))
-      }
+  if best.batches > 0 { best } else { none }
+}
+
+// Records which batches get darks (true) or flats (false) from the set, and returns the new ones.
+fn Tonight.serve(
+  self,
+  set: NewSet,
+  pairings: [Pairing],
+  edit served: Set<(Batch, Bool)>,
+) -> List<Pairing> {
+  claim result == @newly_served(set, pairings, old served)
+  claim @is_updated(old served, served, set, pairings)
+
+  taken = pairings.filter(lights => {
+    @would_help(set, lights) and not served.has((lights.batch, set.is_darks()))
+  })
+
+  for at, lights in taken {
+    invariant every key: (Batch, Bool) {
+      served.has(key)
+        == ((old served).has(key)
+          or any each in taken[..at] { key == (each.batch, set.is_darks()) })
     }
 
-    if @would_help(set, lights) { _ = served.add((at, set is :darks(_, _))) }
+    _ = served.add((lights.batch, set.is_darks()))
   }
 
-  served.size > before
+  taken
+}
+
+// Subtracting the lights that a set has taken is much quicker than adding up the rest again.
+fn Tonight.deduct(self, taken: [Pairing], is_darks: Bool, edit offers: List<Rescue>) {
+  claim @are_deducted(old offers, offers, taken, is_darks)
+
+  for edit offer in offers {
+    if offer.set.is_darks() == is_darks { offer.subtract(@rescue(offer.set, taken)) }
+  }
 }
 
 // The set that each light would ask for. The most wanted comes first, and so wins a tie in `rank`.
@@ -260,13 +357,17 @@ fn Tonight.candidates(self, pairings: [Pairing]) -> List<NewSet> {
     // A set that this light has no use for may still be the best one for others.
     time = if @can_rescue(lights) { lights.time() } else { 0 }
     batch = lights.batch
-    darks: NewSet = :darks(batch.exposure, @cooler_setting(batch.temperature))
+    darks = @own_darks(batch)
     flats: NewSet = :flats(batch.session.filter)
     wanted.get_or_insert(darks, 0) += if lights.darks.is_empty() { time } else { 0 }
     wanted.get_or_insert(flats, 0) += if lights.flats.is_empty() { time } else { 0 }
   }
 
   wanted.keys().sorted_by(set => -wanted[set])
+}
+
+fn Tonight.own_darks(self, batch: Batch) -> NewSet {
+  :darks(batch.exposure, @cooler_setting(batch.temperature))
 }
 
 // The nearest whole degree, unless the tolerance is too tight for that.
