@@ -487,6 +487,28 @@ test "an uncooled camera's hours are each promised by one set of darks" with sce
   })
 }
 
+test "darks shot across noon make one set, if each is recent enough" with scenarios {
+  with_tool(() => {
+    shoot(6, "M31/2026-10-03/Light_Ha_300s_-10C")
+    shoot(10, "M31/2026-10-03/flats/Ha")
+    for step in 0..12 {
+      shoot(1, "darks/Dark_300s_-10C_20261001-{11 + step / 6}{step % 6}000")
+    }
+
+    expect section("astro", "TO SHOOT") == "Nothing."
+    expect section(each("astro", "astro --dark-days 3"), "NIGHTS") == """
+      2026-10-03 M31, Ha, 6 x 300s at -10C: 0.50 h, usable
+        darks: 12 x 300s at -10C from 2026-10-01, in astro/darks
+        flats: 10 from 2026-10-03, in astro/M31/2026-10-03/flats
+      """
+
+    expect section("astro --dark-days 2", "NIGHTS").lines()[1]
+      == "  darks: too few, only 6 x 300s at -10C from 2026-10-01, in astro/darks"
+    expect section("astro --dark-days 2", "BEYOND RESCUE")
+      == "0.50 h  darks, 300s: tonight is beyond --dark-days"
+  })
+}
+
 // What follows draws a tree of folders and links, and compares its survey with what was shot.
 
 type FrameKind = light | dark | flat
