@@ -71,7 +71,7 @@ pub spec fn has_value(verdict: Verdict, fact: Fact) -> Bool {
     (:light(light), :date(stamp)) => light.taken == stamp
     (:dark(dark), :exposure(exposure)) => dark.exposure == exposure
     (:dark(dark), :temperature(temperature)) => dark.temperature == temperature
-    (:dark(dark), :date(stamp)) => dark.night == stamp.night()
+    (:dark(dark), :date(stamp)) => dark.taken == stamp
     (:flat(flat), :filter(filter)) => flat.filter == filter
     (:flat(flat), :date(stamp)) => flat.taken == stamp
     else => false
@@ -84,7 +84,7 @@ pub spec fn has_default(verdict: Verdict, topic: Topic) -> Bool {
     (:light(_), :kind) => true
     (:light(light), :filter) => light.filter is none
     (:flat(flat), :filter) => flat.filter is none
-    (:dark(dark), :date) => dark.night is none
+    (:dark(dark), :date) => dark.taken is none
     else => false
   }
 }

@@ -18,6 +18,8 @@ pub data Light {
 }
 
 // Libraries of darks often have no dates.
-pub data Dark { id: FileId, exposure: Exposure, temperature: Temperature, night: Night? }
+pub data Dark { id: FileId, exposure: Exposure, temperature: Temperature, taken: Stamp? }
+
+pub fn Dark.night(self) -> Night? { (try @taken).night() }
 
 pub data Flat { id: FileId, filter: Filter, taken: Stamp }

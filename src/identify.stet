@@ -62,7 +62,7 @@ pub fn identify(id: FileId, sightings: [Sighting]) -> Verdict {
   }
 
   // A night that only borrows a dark never makes it look recent, or takes it out of its set.
-  claim if result is :dark(dark) and dark.night is not none { filing.is_known(sightings, :date) }
+  claim if result is :dark(dark) and dark.taken is not none { filing.is_known(sightings, :date) }
 
   // Whatever counts as a loan, no flat is used on a date that only symbolic links give it, and no
   // dark is dated by just their folders.
@@ -72,7 +72,7 @@ pub fn identify(id: FileId, sightings: [Sighting]) -> Verdict {
     }
   }
 
-  claim if result is :dark(dark) and dark.night is not none {
+  claim if result is :dark(dark) and dark.taken is not none {
     filing.is_named(sightings, :date) or any path in sightings { filing.has_own_date(path) }
   }
 
@@ -295,7 +295,7 @@ fn describe(id: FileId, evidence: Evidence, has_own_date: Bool) -> Verdict {
     evidence.gives(:target(light.target), :target)
   }
 
-  claim if succeeds and result is :dark(dark) and dark.night is not none {
+  claim if succeeds and result is :dark(dark) and dark.taken is not none {
     evidence.is_known(:date) and (has_own_date or evidence.is_named(:date))
   }
 
@@ -322,7 +322,7 @@ fn describe(id: FileId, evidence: Evidence, has_own_date: Bool) -> Verdict {
       id,
       exposure: evidence.exposure(),
       temperature: evidence.temperature(),
-      night: evidence.dark_night(has_own_date),
+      taken: evidence.dark_taken(has_own_date),
     })
     :flat if not has_own_date => fail Problem.unstated(:date)
     :flat => :flat(Flat { id, filter: evidence.filter(), taken: evidence.taken() })
@@ -362,14 +362,12 @@ fn Evidence.taken(self) -> stamps.Stamp {
 
 // A dark with no date in its name may be in the folders of several nights, or only lent to one.
 // It's still of use, as a dark of unknown age.
-fn Evidence.dark_night(self, has_own_date: Bool) -> stamps.Night? {
+fn Evidence.dark_taken(self, has_own_date: Bool) -> stamps.Stamp? {
   proved require not @is_known(:impossible)
   claim if @is_clear(:date) or @is_silent(:date) { succeeds }
   claim if succeeds and result is none { not @is_named(:date) }
-  claim if succeeds and result is some(night) {
-    @is_known(:date)
-      and (has_own_date or @is_named(:date))
-      and any stamp: stamps.Stamp { stamp.night() == night and @supports(:date(stamp), :date) }
+  claim if succeeds and result is some(stamp) {
+    @is_known(:date) and (has_own_date or @is_named(:date)) and @supports(:date(stamp), :date)
   }
 
   is_dated = @firm.any(said => {
@@ -382,5 +380,5 @@ fn Evidence.dark_night(self, has_own_date: Bool) -> stamps.Night? {
     fail problem
   }
 
-  if date is some(:date(stamp)) { stamp.night() } else { none }
+  if date is some(:date(stamp)) { stamp } else { none }
 }

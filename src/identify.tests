@@ -17,7 +17,7 @@ fn link(path: Str) -> Sighting { Sighting { ..at(path), is_link: true } }
 fn verdict(sightings: [Sighting]) -> Text {
   match identify(id, sightings) {
     :light(light) => "light {light.target} {light.filter else "-"} {light.taken}"
-    :dark(dark) => "dark {dark.night.map(night => stamps.night_text(night)) else "undated"}"
+    :dark(dark) => "dark {dark.night().map(night => stamps.night_text(night)) else "undated"}"
     :flat(flat) => "flat {flat.filter else "-"} {flat.taken}"
     :left_out => "left out"
     :set_aside(:contradiction(topic, a, b)) => "{topic.name}: {a.source.name} or {b.source.name}"

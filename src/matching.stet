@@ -37,7 +37,7 @@ pub fn Session.of(filter: Filter, taken: Stamp, changes: [Change]) -> Session {
 // light takes those that are near its own temperature.
 pub data DarkRun { exposure: Exposure, night: Night? }
 
-fn DarkRun.of(dark: Dark) -> DarkRun { DarkRun { exposure: dark.exposure, night: dark.night } }
+fn DarkRun.of(dark: Dark) -> DarkRun { DarkRun { exposure: dark.exposure, night: dark.night() } }
 
 pub type Library {
   pub readonly darks: Map<DarkRun, List<Dark>>,
@@ -45,7 +45,7 @@ pub type Library {
   pub readonly changes: List<Change>,
 }
   claim every run, darks in @darks {
-    every dark in darks { dark.exposure == run.exposure and dark.night == run.night }
+    every dark in darks { dark.exposure == run.exposure and dark.night() == run.night }
   }
   claim every session, flats in @flats {
     every flat in flats { session == Session.of(flat.filter, flat.taken, @changes) }
@@ -101,7 +101,7 @@ pub spec fn dark_suits(dark: Dark, need: DarkNeed, tolerances: Tolerances) -> Bo
   is_within(100 * (dark.exposure.units - exposure), exposure * tolerances.exposure_percent)
     and is_within(dark.temperature.units - need.temperature.units, tolerances.degrees.units)
     and if tolerances.dark_days is some(days) {
-      dark.night is some(night) and is_within(night - need.night, days)
+      dark.night() is some(night) and is_within(night - need.night, days)
     } else {
       true
     }

@@ -14,8 +14,8 @@ const pairs = Tolerances {
 
 const need = DarkNeed { exposure: 300, temperature: -10, night: 100 }
 
-fn darks(exposure: Exposure, temperature: Temperature, night: Night?) -> List<Dark> {
-  List.filled(2, Dark { id, exposure, temperature, night })
+fn darks(exposure: Exposure, temperature: Temperature, night: time.DayNumber?) -> List<Dark> {
+  List.filled(2, Dark { id, exposure, temperature, taken: night.map(day => Stamp { day }) })
 }
 
 fn chosen_darks(all: [Dark], tolerances: Tolerances = pairs) -> List<Dark> {

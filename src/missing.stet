@@ -52,7 +52,7 @@ pub proof fn promised_sets_suit(
   light: Light,
 ) {
   claim every dark: Dark {
-    if dark.night == now.night() {
+    if dark.night() == now.night() {
       Tonight.of(now, changes, tolerances)
           .would_suit(:darks(dark.exposure, dark.temperature), Batch.of(light, changes))
         == matching.dark_suits(dark, pairing.need_of(light), tolerances)

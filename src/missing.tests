@@ -57,7 +57,7 @@ fn Sky.of(shots: [Shot], changes: [When], limits: Limits) -> Sky {
     taken = shot.when.stamp()
     match shot.kind {
       0 => sky.lights.push(Light { id, target: "M31", filter, exposure, temperature, taken })
-      1 => sky.darks.push(Dark { id, exposure, temperature, night: model_night(taken) })
+      1 => sky.darks.push(Dark { id, exposure, temperature, taken })
       else => sky.flats.push(Flat { id, filter, taken })
     }
   }
@@ -92,9 +92,11 @@ fn Sky.flat_suits(self, flat: Flat, light: Light) -> Bool {
     })
 }
 
+fn stamp_of(dark: Dark) -> Stamp { dark.taken else panic("it's dated") }
+
 fn Sky.dark_suits(self, dark: Dark, light: Light) -> Bool {
   slack = light.exposure.units * @tolerances.exposure_percent / 100
-  days = ((dark.night else panic("it's dated")) - model_night(light.taken)).abs()
+  days = (model_night(stamp_of(dark)) - model_night(light.taken)).abs()
   (dark.exposure.units - light.exposure.units).abs() <= slack
     and (dark.temperature.units - light.temperature.units).abs() <= @tolerances.degrees.units
     and days <= (@tolerances.dark_days else 99)
@@ -104,7 +106,9 @@ fn Sky.is_usable(self, light: Light) -> Bool {
   darks = @darks.filter(dark => @dark_suits(dark, light))
   flats = @flats.filter(flat => @flat_suits(flat, light))
   darks.any(a => {
-    darks.count(b => a.night == b.night and a.exposure == b.exposure) >= @tolerances.min_darks
+    darks.count(
+      b => model_night(stamp_of(a)) == model_night(stamp_of(b)) and a.exposure == b.exposure
+    ) >= @tolerances.min_darks
   })
     and flats.any(a => {
       flats.count(b => model_night(a.taken) == model_night(b.taken)) >= @tolerances.min_flats
@@ -121,7 +125,7 @@ fn Sky.after_shooting(self, sets: [NewSet]) -> Sky {
   for set in sets {
     match set {
       :darks(exposure, temperature) =>
-        sky.darks.grow_by(2, Dark { id, exposure, temperature, night: 5 })
+        sky.darks.grow_by(2, Dark { id, exposure, temperature, taken: now })
       :flats(filter) => sky.flats.grow_by(2, Flat { id, filter, taken: now })
     }
   }

@@ -233,7 +233,7 @@ fn verdicts(folders: [Text]) -> List<Text> {
   walk(folders, []).files
     .map((id, sightings) => match identify.identify(id, sightings) {
       :light(light) => "light {light.target} {light.filter else "-"} {light.taken}"
-      :dark(dark) => "dark {dark.night.map(night => "{night}") else "undated"}"
+      :dark(dark) => "dark {dark.night().map(night => "{night}") else "undated"}"
       :flat(flat) => "flat {flat.filter else "-"} {flat.taken}"
       :left_out => "left out"
       :set_aside(_) => "set aside"
