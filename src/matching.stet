@@ -159,6 +159,28 @@ pub fn Library.choose_darks(self, need: DarkNeed, tolerances: Tolerances) -> Lis
   best
 }
 
+spec fn is_timed_on(dark: Dark, day: Night) -> Bool {
+  dark.taken is some(stamp) and stamp.minute is not none and stamp.day == day
+}
+
+// Darks are never called missing if one night or one day has enough of one exposure that suit.
+pub proof fn no_darks_are_overlooked(
+  darks: [Dark],
+  flats: [Flat],
+  changes: [Change],
+  need: DarkNeed,
+  tolerances: Tolerances,
+  exposure: Exposure,
+  date: Night,
+) {
+  claim if Library.of(darks, flats, changes).choose_darks(need, tolerances).is_empty() {
+    suitable =
+      darks.filter(dark => dark.exposure == exposure and dark_suits(dark, need, tolerances))
+    suitable.count(dark => dark.night() == date) < tolerances.min_darks
+      and suitable.count(dark => is_timed_on(dark, date)) < tolerances.min_darks
+  }
+}
+
 // The lowest is the best. Temperature counts in whole degrees, so that a cooler's jitter doesn't
 // spread one night's lights over several sets.
 data DarkRank { exposure_gap: Int, degrees_gap: Int, is_undated: Bool, days_gap: Int, night: Int }

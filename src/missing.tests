@@ -106,9 +106,10 @@ fn Sky.is_usable(self, light: Light) -> Bool {
   darks = @darks.filter(dark => @dark_suits(dark, light))
   flats = @flats.filter(flat => @flat_suits(flat, light))
   darks.any(a => {
-    darks.count(
-      b => model_night(stamp_of(a)) == model_night(stamp_of(b)) and a.exposure == b.exposure
-    ) >= @tolerances.min_darks
+    times = darks.filter(b => a.exposure == b.exposure).map(b => stamp_of(b))
+    that_night = times.count(time => model_night(time) == model_night(stamp_of(a)))
+    that_day = times.count(time => time.minute is not none and time.day == stamp_of(a).day)
+    max(that_night, that_day) >= @tolerances.min_darks
   })
     and flats.any(a => {
       flats.count(b => model_night(a.taken) == model_night(b.taken)) >= @tolerances.min_flats
@@ -134,7 +135,19 @@ fn Sky.after_shooting(self, sets: [NewSet]) -> Sky {
 }
 
 test "the usable hours are the model's" (shots: List<Shot>, changes: List<When>, limits: Limits) {
-  sky = Sky.of(shots, changes, limits)
+  expect_usable_as_in_model(Sky.of(shots, changes, limits))
+}
+
+type FewTimes = List<When> where it.size <= 4
+
+test "so they are with a few darks around noon" (when: When, darks: FewTimes, limits: Limits) {
+  light = Shot { kind: 0, when, is_filtered: false, is_long: false, warmth: 0 }
+  flat = Shot { ..light, kind: 2 }
+  shots = darks.map(time => Shot { ..light, kind: 1, when: time }) + [light, flat, flat]
+  expect_usable_as_in_model(Sky.of(shots, [], Limits { ..limits, is_pair: true }))
+}
+
+fn expect_usable_as_in_model(sky: Sky) {
   pairings = sky.pairings()
   expect pairing.total(pairings).usable == sky.usable()
   expect pairing.total(pairings).shot == sky.lights.sum(light => light.exposure.units)
