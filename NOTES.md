@@ -3,8 +3,6 @@
 ## Open questions
 - **Should a date in a symbolic link's own name date a flat?** For now it doesn't, since a borrower
   may have named the link for its own night. It does date a dark, which no change applies to.
-- **Should noon divide a set?** For now twelve darks shot from 11:00 to 13:00 are two sets of six,
-  and too few. The alternative is to end a set only at a long pause.
 - **How should a target outside the known catalogs be named?** For now it's the nearest free words,
   without numbers. So Maffei 1 and Maffei 2 are totaled together, Sextans B has the filter B, and
   nights linked from a disk named Seagate count for Seagate. A `--target NAME` would settle those.
@@ -16,7 +14,7 @@
 3. A file whose name contradicts its folder is never used, and I'm shown both readings. The only
    exception is a loan, as below.
 4. Every set that's chosen is within my tolerances, and I'm never told that one is missing when I
-   have one that suits.
+   have one that suits. Darks are never missing when one night or one day has enough that suit.
 5. An hour is called usable only if it has both darks and flats.
 6. No hour is promised by two sets of one kind, and shooting the list from the top gains all that it
    promised. Each set is the best one for the hours that those above it leave.
@@ -78,6 +76,9 @@ Links
 Pairing
 - A set of darks has one exposure and one night, and holds that night's darks that are near enough
   to the light's temperature. Undated darks count as one night, and fail any `--dark-days`.
+- If no night's set suits a light, darks of one exposure whose names give times on one calendar day
+  may make its set. Each has to pass `--dark-days` by its own night. The set is shown as from that
+  day, and is compared with other days' as if that were its night. "Too few" shows one night's darks.
 - Darks are chosen by the nearest exposure, then temperature in whole degrees, then night. Flats are
   chosen by the nearest night. The earlier night wins a tie.
 - Frames with no filter are paired only with each other.

@@ -67,6 +67,9 @@ survey, as when a log has a bad line.
 | `--dark-days N`, `--flat-days N` | how many nights a set may be from the lights | any |
 | `--min-darks N`, `--min-flats N` | the fewest frames of one night that make a set | 10 |
 
+A night runs from noon to noon. If no night has enough darks, those whose names give times on one
+calendar day may make a set.
+
 ## The equipment log
 
 Every `equipment.log` or `equipment.txt` is read that's in the folders, in a folder above them, or
@@ -119,8 +122,9 @@ command passes one's answer to the next is only tested. These are proved:
 - Flats have their lights' filter, and no logged change lies between any flat and any light that
   it's paired with. That includes the night and the span of time that a date stands for.
 - Every chosen set is made of your own frames, has enough of them, and is within your tolerances. A
-  set is missing only if no one night has enough frames that suit (of one exposure, for darks). Time
-  is usable only with both darks and flats.
+  set is missing only if no one night has enough frames that suit. For darks, that's of one exposure,
+  and no one day has enough either. A day's set is only taken if no night's suits. Time is usable
+  only with both darks and flats.
 - Each set to shoot promises just the hours of the lights that it would suit, by the pairing's own
   rules, and that no set of its kind above it suits. Together, the sets of one kind promise each hour
   that lacks that kind and can be rescued, exactly once, and every such light finds all that it lacks

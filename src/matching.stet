@@ -1,5 +1,7 @@
 // Chooses one set of darks and one of flats, within the owner's tolerances. A set is shot in one
-// night.
+// night, or failing that for darks, on one calendar day.
+part proofs/matching
+
 import ./equipment { Change, Setup }
 import ./facts { Degrees, Exposure, Temperature }
 import ./frames { Dark, Filter, Flat }
@@ -39,13 +41,28 @@ pub data DarkRun { exposure: Exposure, night: Night? }
 
 fn DarkRun.of(dark: Dark) -> DarkRun { DarkRun { exposure: dark.exposure, night: dark.night() } }
 
+// A calendar day's run is ranked as if that day were its night.
+fn DarkRun.of_day(dark: Dark) -> DarkRun {
+  DarkRun { exposure: dark.exposure, night: dark.taken?.day }
+}
+
+fn is_timed(dark: Dark) -> Bool { dark.taken is some(stamp) and stamp.minute is not none }
+
+pub type DarkRuns = Map<DarkRun, List<Dark>>
+
 pub type Library {
-  pub readonly darks: Map<DarkRun, List<Dark>>,
+  pub readonly darks: DarkRuns,
+  pub readonly darks_by_day: DarkRuns,  // just those with a time
   pub readonly flats: Map<Session, List<Flat>>,
   pub readonly changes: List<Change>,
 }
   claim every run, darks in @darks {
     every dark in darks { dark.exposure == run.exposure and dark.night() == run.night }
+  }
+  claim every run, darks in @darks_by_day {
+    every dark in darks {
+      dark.exposure == run.exposure and run.night is some(day) and is_timed_on(dark, day)
+    }
   }
   claim every session, flats in @flats {
     every flat in flats { session == Session.of(flat.filter, flat.taken, @changes) }
@@ -56,17 +73,26 @@ pub fn Library.of(darks: [Dark], flats: [Flat], changes: [Change]) -> Library {
 
   // Each frame is in its set, and no set has a frame more often than it was given.
   claim every dark in darks { result.darks.has(DarkRun.of(dark)) }
+  claim every dark in darks {
+    not is_timed(dark) or result.darks_by_day.has(DarkRun.of_day(dark))
+  }
+
   claim every flat in flats {
     result.flats.has(Session.of(flat.filter, flat.taken, changes))
   }
 
   claim every run, set in result.darks { set == darks.filter(dark => DarkRun.of(dark) == run) }
+  claim every run, set in result.darks_by_day {
+    set == darks.filter(is_timed).filter(dark => DarkRun.of_day(dark) == run)
+  }
+
   claim every session, set in result.flats {
     set == flats.filter(flat => Session.of(flat.filter, flat.taken, changes) == session)
   }
 
   Library {
     darks: darks.group_by(dark => DarkRun.of(dark)),
+    darks_by_day: darks.filter(is_timed).group_by(dark => DarkRun.of_day(dark)),
     flats: flats.group_by(flat => Session.of(flat.filter, flat.taken, changes)),
     changes,
   }
@@ -108,10 +134,24 @@ pub spec fn dark_suits(dark: Dark, need: DarkNeed, tolerances: Tolerances) -> Bo
 }
 
 // They're all from one run, and none is repeated to make up the number.
-pub spec fn Library.has_darks(self, set: [Dark]) -> Bool {
-  set.size == 0 or any _, run in @darks {
+spec fn is_from_one(runs: DarkRuns, set: [Dark]) -> Bool {
+  set.size == 0 or any _, run in runs {
     every dark in set { set.count_of(dark) <= run.count_of(dark) }
   }
+}
+
+pub spec fn Library.has_darks(self, set: [Dark]) -> Bool {
+  is_from_one(@darks, set) or is_from_one(@darks_by_day, set)
+}
+
+spec fn are_all_short(runs: DarkRuns, need: DarkNeed, tolerances: Tolerances) -> Bool {
+  every _, darks in runs {
+    darks.count(dark => dark_suits(dark, need, tolerances)) < tolerances.min_darks
+  }
+}
+
+pub spec fn Library.lacks_darks(self, need: DarkNeed, tolerances: Tolerances) -> Bool {
+  are_all_short(@darks, need, tolerances) and are_all_short(@darks_by_day, need, tolerances)
 }
 
 pub spec fn Library.has_flats(self, set: [Flat]) -> Bool {
@@ -123,31 +163,60 @@ pub fn Library.choose_darks(self, need: DarkNeed, tolerances: Tolerances) -> Lis
   claim @has_darks(result)
   claim every dark in result { dark_suits(dark, need, tolerances) }
   claim result.is_empty() or result.size >= tolerances.min_darks
-  claim if result.is_empty() {
-    every _, darks in @darks {
-      darks.count(dark => dark_suits(dark, need, tolerances)) < tolerances.min_darks
-    }
+  claim if result.is_empty() { @lacks_darks(need, tolerances) }
+
+  // A day's set is only taken if no night's suits.
+  claim is_from_one(@darks, result) or are_all_short(@darks, need, tolerances)
+
+  of_night = best_darks(@darks, need, tolerances)
+  if of_night.is_empty() { best_darks(@darks_by_day, need, tolerances) } else { of_night }
+}
+
+// A day's run may also hold darks of the night before.
+spec fn may_hold(run: DarkRun, dark: Dark) -> Bool {
+  dark.exposure == run.exposure
+    and (dark.night() == run.night or (run.night is some(day) and is_timed_on(dark, day)))
+}
+
+// Rules out most runs without a look at their darks.
+fn Tolerances.may_allow_part(self, run: DarkRun, need: DarkNeed) -> Bool {
+  claim result or every dark: Dark { not (may_hold(run, dark) and dark_suits(dark, need, self)) }
+
+  @allow_run(run, need)
+    or (run.night is some(day)
+      and day > need.night
+      and @allow_run(DarkRun { ..run, night: day - 1 }, need))
+}
+
+fn Tolerances.allow_dark(self, dark: Dark, need: DarkNeed) -> Bool {
+  claim result == dark_suits(dark, need, self)
+
+  @allow_temperature(dark.temperature, need.temperature) and @allow_run(DarkRun.of(dark), need)
+}
+
+fn best_darks(runs: DarkRuns, need: DarkNeed, tolerances: Tolerances) -> List<Dark> {
+  proved require every run, darks in runs {
+    every dark in darks { may_hold(run, dark) }
   }
 
+  claim is_from_one(runs, result)
+  claim every dark in result { dark_suits(dark, need, tolerances) }
+  claim result.is_empty() or result.size >= tolerances.min_darks
+  claim if result.is_empty() { are_all_short(runs, need, tolerances) }
+
   var best = List<Dark>(), best_rank: DarkRank? = none
-  for run, darks in @darks {
-    invariant @has_darks(best)
+  for run, darks in runs {
+    invariant is_from_one(runs, best)
     invariant best.is_empty() == (best_rank is none)
     invariant if best.is_empty() {
-      every seen, others in @darks {
+      every seen, others in runs {
         _rest.has(seen)
           or others.count(dark => dark_suits(dark, need, tolerances)) < tolerances.min_darks
       }
     }
 
-    prove every dark in darks {
-      dark_suits(dark, need, tolerances)
-        == (tolerances.allow_run(run, need)
-          and tolerances.allow_temperature(dark.temperature, need.temperature))
-    }
-
-    if not tolerances.allow_run(run, need) { continue }
-    near = darks.filter(dark => tolerances.allow_temperature(dark.temperature, need.temperature))
+    if not tolerances.may_allow_part(run, need) { continue }
+    near = darks.filter(dark => tolerances.allow_dark(dark, need))
     if near.size < tolerances.min_darks { continue }
 
     rank = DarkRank.of(run, near, need)
@@ -161,24 +230,6 @@ pub fn Library.choose_darks(self, need: DarkNeed, tolerances: Tolerances) -> Lis
 
 spec fn is_timed_on(dark: Dark, day: Night) -> Bool {
   dark.taken is some(stamp) and stamp.minute is not none and stamp.day == day
-}
-
-// Darks are never called missing if one night or one day has enough of one exposure that suit.
-pub proof fn no_darks_are_overlooked(
-  darks: [Dark],
-  flats: [Flat],
-  changes: [Change],
-  need: DarkNeed,
-  tolerances: Tolerances,
-  exposure: Exposure,
-  date: Night,
-) {
-  claim if Library.of(darks, flats, changes).choose_darks(need, tolerances).is_empty() {
-    suitable =
-      darks.filter(dark => dark.exposure == exposure and dark_suits(dark, need, tolerances))
-    suitable.count(dark => dark.night() == date) < tolerances.min_darks
-      and suitable.count(dark => is_timed_on(dark, date)) < tolerances.min_darks
-  }
 }
 
 // The lowest is the best. Temperature counts in whole degrees, so that a cooler's jitter doesn't

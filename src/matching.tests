@@ -67,6 +67,33 @@ test "darks are chosen by exposure, then temperature, then date" {
   expect chosen_darks(each(better + worse, worse + better), loose) == better
 }
 
+fn around_noon(exposure: Exposure, temperature: Temperature, day: time.DayNumber) -> List<Dark> {
+  [
+    Dark { id, exposure, temperature, taken: Stamp { day, minute: 11 * 60 + 59 } },
+    Dark { id, exposure, temperature, taken: Stamp { day, minute: 12 * 60 } },
+  ]
+}
+
+test "any night's set beats a day's, and days are compared as if they were nights" {
+  (better, worse) = each(
+    (darks(301, -12, none), around_noon(300, -10, 100)),
+    (around_noon(300, -12, 1), around_noon(301, -10, 100)),
+    (around_noon(300, -10, 1), around_noon(300, -11, 100)),
+    (around_noon(300, -10, 102), around_noon(300, -10, 97)),
+    (around_noon(300, -10, 98), around_noon(300, -10, 102)),
+  )
+
+  loose = Tolerances { ..pairs, exposure_percent: 10 }
+  expect chosen_darks(each(better + worse, worse + better), loose) == better
+}
+
+test "each dark in a day's set has a time, and is recent by its own night" {
+  strict = Tolerances { ..pairs, dark_days: 2 }
+  expect chosen_darks(around_noon(300, -10, each(99, 102)), strict).size == 2
+  expect chosen_darks(around_noon(300, -10, each(98, 103)), strict).is_empty()
+  expect chosen_darks([around_noon(300, -10, 100)[0], darks(300, -10, 100)[0]]).is_empty()
+}
+
 test "flats are those of the nearest night with the same filter" {
   all = flats("Ha", 103) + flats("Ha", 97) + flats("Ha", 90) + flats("R", 100) + flats(none, 100)
   expect chosen_flats(all + flats("Ha", 100)[..1]) == flats("Ha", 97)

@@ -74,7 +74,9 @@ fn flats_text(
 }
 
 fn dark_set_text(darks: [Dark], files: Map<FileId, Sightings>) -> Text {
-  date = if darks[0].night() is some(night) { "from {night_text(night)}" } else { "with no date" }
+  // A day's set has darks from both sides of noon, so its later night is named for that day.
+  latest = darks.filter_map(dark => dark.night()).max()
+  date = if latest is some(night) { "from {night_text(night)}" } else { "with no date" }
   temperatures = range_text(darks.map(dark => dark.temperature))
   folders = folders_text(darks.map(dark => dark.id), files)
   "{darks.size} x {exposure_text(darks[0].exposure)} at {temperatures} {date}, in {folders}"

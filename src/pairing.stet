@@ -49,10 +49,7 @@ spec fn is_right(each: Pairing, light: Light, library: Library, tolerances: Tole
   (every dark in each.darks { matching.dark_suits(dark, need_of(light), tolerances) })
     and (every flat in each.flats { flat_suits(flat, light, library.changes, tolerances) })
     and (each.darks.size >= tolerances.min_darks
-      or (each.darks.size == 0 and every _, darks in library.darks {
-        darks.count(dark => matching.dark_suits(dark, need_of(light), tolerances))
-          < tolerances.min_darks
-      }))
+      or (each.darks.size == 0 and library.lacks_darks(need_of(light), tolerances)))
     and (each.flats.size >= tolerances.min_flats
       or (each.flats.size == 0 and every _, flats in library.flats {
         flats.size < tolerances.min_flats
