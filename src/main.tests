@@ -509,6 +509,22 @@ test "darks shot across noon make one set, if each is recent enough" with scenar
   })
 }
 
+test "naming deep folders doesn't hide their filters" with scenarios {
+  with_tool(() => {
+    shoot(6, "M31/Ha/2026-10-20/Light_300s_-10C")
+    shoot(10, "M31/Ha/2026-10-20/darks/300s_-10C")
+    shoot(10, "flats/OIII/2026-10-20/Flat")
+    shoot(1, "M31/Ha/2026-10-21/Light_300s_-10C")
+    folders = "astro/M31/Ha/2026-10-20 astro/flats/OIII/2026-10-20"
+    expect section(folders, "NIGHTS") == """
+      2026-10-20 M31, Ha, 6 x 300s at -10C: 0.50 h, not usable
+        darks: 10 x 300s at -10C from 2026-10-20, in astro/M31/Ha/2026-10-20/darks
+        flats: missing
+      """
+    expect section(folders, "TO SHOOT").lines()[1..] == ["1.  flats, Ha   0.50 h"]
+  })
+}
+
 // What follows draws a tree of folders and links, and compares its survey with what was shot.
 
 type FrameKind = light | dark | flat
