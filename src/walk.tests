@@ -295,6 +295,41 @@ type Filings = List<Filing> where it.size <= 2
 
 fn Filing.folder(self) -> Text { "{@outer.text}/{@inner.text}" }
 
+data Step { label: Label, link_to: Filing? }
+type Steps = List<Step> where 1 <= it.size <= 4
+
+test "a frame is read the same however much of its path is given" (
+  steps: Steps,
+  frame: Frame,
+  home: Filing?,
+) {
+  var folders: List<Text> = ["astro"]
+  for number, step in steps {
+    folder = "{folders[number]}/{step.label.text}"
+    if step.link_to is some(real) {
+      touch("{number}/{real.folder()}/notes")
+      symlink(folder, "/here/{number}/{real.folder()}")
+    }
+
+    folders.push(folder)
+  }
+
+  path = "{folders[steps.size]}/{frame.stem}.fits"
+  if home is some(real) {
+    touch("library/{real.folder()}/{frame.stem}.fits")
+    symlink(path, "/here/library/{real.folder()}/{frame.stem}.fits")
+  } else {
+    touch(path)
+  }
+
+  whole = verdicts(["astro"])
+  for folder in folders {
+    for given in [folder, "./{folder}//.", "astro/../{folder}"] {
+      expect verdicts([given]) == whole
+    }
+  }
+}
+
 type Keeping = plainly | in_store | in_archive | in_hidden_archive
 
 // Keeps one frame in each of `homes`, lends it to each of `borrowers`, and surveys the lot.
