@@ -32,8 +32,9 @@ Reading
 - On each topic the nearest folder wins. A folder of darks doesn't inherit a filter or a target, and
   one of flats doesn't inherit an exposure, a temperature or a target. One of several kinds, such as
   lights+darks, inherits whatever any of them would.
-- A surveyed folder's own name is read, and its link's if it's given by one, but not the names above
-  it. If several are given, dates are also read from where their paths part.
+- Every name in a relative path, after any last `..`, is read as if the survey had come down through
+  it, links included. A surveyed folder's own name is always read, and its link's if it's given by
+  one. If several are given, dates are also read from where their paths part.
 - A name's temperature may be up to 1C from its folder's. A hyphen just before one is a minus sign.
 - A number with a unit is never part of a time, so 22-15-30.5s is 30.5s at 22:15. One with no unit
   just after a date is, so 2026-10-03_10.00 is ten o'clock and not 10C.
@@ -53,8 +54,8 @@ Links
 - A copy is another frame.
 - Links are followed to any disk, except to a folder that holds the link or is already on its path.
 - A frame is also read at each real path outside the survey that a link leads to, from where that
-  parts from the survey's. One that's only kept in a hidden store under another name, as by
-  git-annex, lives at each link that leads straight to it.
+  parts from the survey's, or from the first name in a relative path. One that's only kept in a
+  hidden store under another name, as by git-annex, lives at each link that leads straight to it.
 - The folders above a linked folder only fill gaps, and contradict nothing. So does the target of a
   folder that borrows a frame by a symbolic link.
 - An impossible date or exposure above a linked folder sets aside only a frame that needs its date

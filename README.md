@@ -82,6 +82,11 @@ Give a time if you can, since a change with none puts its whole day in doubt.
 Frames are FITS, XISF or camera raw files. Case and order don't matter in a name, and the folders
 supply what it leaves out.
 
+Every name that you write in a relative path is read, after any last `..`, so
+`darks astro/M31/Ha/2026-10-20` knows the target and the filter. In an absolute path only the last
+name is read, so that `/home/r` isn't a filter. `darks /data/M31/Ha/2026-10-20` therefore misses the
+Ha, and may pair those lights with the wrong flats. Give a relative path, or a folder higher up.
+
 | To say | Write, for example |
 |-|-|
 | the kind | `Light`, `darks`, `Flat` |

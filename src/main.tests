@@ -619,9 +619,7 @@ fn Tree.add_path(edit self, new: NewPath, number: Int) {
     :hard_link => file_details.make_hard_link(place(file.home), place(path))
     :symlink => symlink(place(path), place(known))
     :folder_link => symlink(place("{new.project.folder}/{number}"), place(folder))
-    // The names above a given folder aren't read, so the archive is only given whole.
-    :argument =>
-      @arguments = "{if parts[0] == "astro" { folder[..] } else { parts[0] }} {@arguments}"
+    :argument => @arguments = "{folder} {@arguments}"
   }
 
   if new.route is :hard_link | :symlink {

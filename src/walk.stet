@@ -8,7 +8,7 @@ import ./facts { Reading }
 import ./frames { FileId }
 import ./identify { Sighting }
 import ./names
-import ./scope { RealPath, Scope }
+import ./scope { Descent, RealPath, Scope }
 
 pub data Found {
   files: Map<FileId, Sightings> = Map(),
@@ -17,7 +17,38 @@ pub data Found {
 }
 
 // A folder that the command line names, and its path with every link resolved.
-data Root { given: Text, real: RealPath }
+data Root { given: Text, real: RealPath, id: FileId }
+
+fn Root.of(given: Str) -> Root {
+  real = real_names(given)
+  path = on_disk(given)
+  stat = io.stat(path) else fail io.error(path, :missing)
+  if stat.kind is not :folder { fail io.error(path, :not_folder) }
+  Root { given, real, id: id_of(stat) }
+}
+
+fn Root.is_absolute(self) -> Bool { @given.starts_with("/") }
+
+// A name in a given path, and that path as far as the name.
+data Written { name: Text, path: Text }
+
+// The names to read are those after any last "..", and of an absolute path, just the last.
+fn Root.written(self) -> List<Written> {
+  parts = @given.split('/').list()
+  var written = List<Written>()
+  for at, name in parts {
+    if name is "" | "." { continue }
+    if name == ".." or @is_absolute() { written.clear() }
+    if name != ".." { written.push(Written { name, path: parts[..=at].join("/") }) }
+  }
+
+  written
+}
+
+fn Root.descent(self) -> Descent {
+  start = if @written().first() is some(first) { real_names(first.path) } else { @real }
+  Descent { start, folder: @real }
+}
 
 // A folder by one of its paths, and what that path says of the files in it.
 data Place {
@@ -29,9 +60,23 @@ data Place {
   ancestors: List<FileId> = [],
 }
 
+// Reads the name of the next folder down.
+fn Place.read_down(edit self, own: Reading, is_link: Bool) {
+  if is_link {
+    // M31/Ha/flats may link to the flats of every filter, so what's above a link is only a hint.
+    @hints = facts.inherited(@hints + @reading, own)
+    @reading = own
+    @is_link = true
+  } else {
+    @hints = facts.inherited(@hints, own)
+    @reading = facts.inherit(@reading, own)
+  }
+}
+
 type Walker {
   scope: Scope,
   own_filters: List<Text>,
+  root_readings: Map<FileId, Reading>,
   found: Found = Found {},
   waiting: Deque<Place> = Deque(),
   real_folders: Set<FileId> = Set(),
@@ -44,8 +89,10 @@ type Walker {
 // Fails if one of `folders` isn't a folder. Trouble below them goes in the result.
 pub fn walk(folders: [Text], own_filters: [Text]) -> Found {
   // Outer folders go first, so that one inside another is read with the names above it.
-  roots = folders.map(given => Root { given, real: real_names(given) }).sorted_by(root => root.real)
-  var walker = Walker { scope: Scope.of(roots.map(root => root.real)), own_filters }
+  roots = folders.map(given => Root.of(given)).sorted_by(root => root.real)
+  scope = Scope.of(roots.map(root => root.descent()))
+  root_readings = Map.of(roots, root => (root.id, scope.read_folders(root.real, own_filters)))
+  var walker = Walker { scope, own_filters, root_readings }
   for root in roots { walker.walk_root(root) }
   walker.add_outside_homes()
   walker.found
@@ -90,25 +137,22 @@ fn is_symlink(path: Str) -> Bool {
 }
 
 fn Walker.walk_root(edit self, root: Root) {
-  path = on_disk(root.given)
-  stat = io.stat(path) else fail io.error(path, :missing)
-  if stat.kind is not :folder { fail io.error(path, :not_folder) }
-
   @add_logs_above(root)
-  real = Place {
-    path: root.given,
-    id: id_of(stat),
-    reading: @scope.read_folders(root.real, @own_filters),
+  real = Place { path: root.given, id: root.id, reading: @root_readings[root.id] }
+  var given = Place { ..real, reading: [] }
+  for step in root.written() {
+    given.read_down(names.read_folder(step.name, @own_filters), is_symlink(step.path))
   }
 
-  name = root.given.split('/').filter(part => part is not "" | ".").last() else ""
-  own = names.read_folder(name, @own_filters)
-  if own.all(fact => real.reading.has(fact)) {
-    @waiting.push_back(real)
-  } else {
-    // It was given by a link, whose name says something new.
-    @waiting.push_back(Place { ..real, reading: own, is_link: true })
+  // A folder that's given through a link is read both ways, unless its real path says it all. One
+  // that's marked as processed says nothing of the links inside it.
+  says_more = (given.hints + given.reading).any(fact => not real.reading.has(fact))
+    or (real.reading.has(:processed) and not root.is_absolute())
+  if given.is_link and says_more {
+    @waiting.push_back(given)
     @waiting.push_back(Place { ..real, path: spelled(root.real) })
+  } else {
+    @waiting.push_back(real)
   }
 
   while @waiting.pop_front() is some(place) {
@@ -151,16 +195,13 @@ fn Walker.visit_entry(edit self, place: Place, entry: io.Entry) {
       hints: place.hints,
     })
   } else if stat.kind is :folder and not place.ancestors.has(id) {
-    own = names.read_folder(entry.name, @own_filters)
-    inner = Place { ..place, path, id, ancestors: place.ancestors + [place.id] }
-    if not is_link {
-      hints = facts.inherited(place.hints, own)
-      @waiting.push_back(Place { ..inner, reading: facts.inherit(place.reading, own), hints })
-    } else if not io.is_within(on_disk(place.path), on_disk(path)) {
-      // M31/Ha/flats may link to the flats of every filter, so what's above a link is only a hint.
-      hints = facts.inherited(place.hints + place.reading, own)
-      @waiting.push_back(Place { ..inner, reading: own, hints, is_link: true })
-    }
+    if is_link and io.is_within(on_disk(place.path), on_disk(path)) { return }
+    var inner = Place { ..place, path, id, ancestors: place.ancestors + [place.id] }
+    inner.read_down(names.read_folder(entry.name, @own_filters), is_link)
+
+    // A folder that's given too may have been given by a path with more names.
+    if not inner.is_link and @root_readings.get(id) is some(reading) { inner.reading = reading }
+    @waiting.push_back(inner)
   }
 }
 
@@ -189,7 +230,7 @@ fn Walker.add_log(edit self, path: Str, stat: io.Stat?) {
 // A collection's log also holds for a survey of one part of it.
 fn Walker.add_logs_above(edit self, root: Root) {
   @add_logs_over(root.real)
-  var folder: Text = if root.given.starts_with("/") { "/" } else { "" }
+  var folder: Text = if root.is_absolute() { "/" } else { "" }
   for name in root.given.split('/').filter(name => name != "") {
     if is_symlink(folder + name) { @add_logs_over(real_names("{folder}.") + [name]) }
     folder += "{name}/"

@@ -108,16 +108,16 @@ test "a nearer folder replaces a hint, so a library isn't read again for each ni
 test "a frame outside the survey is read where it lives, but not above the survey" {
   touch("r/library/darks/300s/a.fits")
   symlink("r/astro/a.fits", "../library/darks/300s/a.fits")
-  expect walked(["r/astro"])
-    == ["r/astro/a.fits () = /here/r/library/darks/300s/a.fits (dark 300s)"]
+  expect walked(["/here/r/astro"])
+    == ["/here/r/astro/a.fits () = /here/r/library/darks/300s/a.fits (dark 300s)"]
 }
 
 test "a folder above any of the surveyed ones isn't taken for a filter" {
   touch("r/flats/a.fits")
   touch("other/notes")
   symlink("r/astro/a.fits", "../flats/a.fits")
-  expect walked([each("r/astro", "other"), "r/astro"])
-    == ["r/astro/a.fits () = /here/r/flats/a.fits (flat)"]
+  expect walked([each("/here/r/astro", "other"), "/here/r/astro"])
+    == ["/here/r/astro/a.fits () = /here/r/flats/a.fits (flat)"]
 }
 
 test "it's read there even if it has a hard link in the survey" {
@@ -165,8 +165,8 @@ test "nor is a link to a folder that's already on its path" {
 
 test "the owner's filters are read in every folder and name" {
   touch("archive/NBZ/NBZ.fits")
-  for at in ["astro/NBZ", "more/NBZ"] { symlink("{at}/NBZ.fits", "../../archive/NBZ/NBZ.fits") }
-  sightings = walk(["astro", "more/NBZ"], ["NBZ"]).files.values()[0]
+  for at in ["astro/NBZ", "old/NBZ"] { symlink("{at}/NBZ.fits", "../../archive/NBZ/NBZ.fits") }
+  sightings = walk(["astro", "old/NBZ"], ["NBZ"]).files.values()[0]
   expect sightings.count(each => each.name + each.folder == [:filter("NBZ"), :filter("NBZ")]) == 3
 }
 
@@ -256,8 +256,42 @@ test "a borrowed flat keeps its own date, whichever other folders are named" (ot
   touch("r/astro/2026-10-03/1/flats/Flat_1.fits")
   (link, target) = each(("1.fits", "1/flats/Flat_1.fits"), ("flats", "1/flats"), ("old", ""))
   symlink("r/astro/2026-10-20/{link}", "../2026-10-03/{target}")
-  expect verdicts(others.map(named => "{named.folder}") + ["r/astro/2026-10-20"])
-    == ["flat - 2026-10-03"]
+  (top, filter) = each(("/here/", "-"), ("", "R"))
+  expect verdicts(others.map(named => "{top}{named.folder}") + ["{top}r/astro/2026-10-20"])
+    == ["flat {filter} 2026-10-03"]
+}
+
+test "names are read after the last .. of a relative path, and only at the end of an absolute one" {
+  touch("M31/Ha/0C/a.fits")
+  touch("M31/OIII/notes")
+  (given, said) = each(
+    ("M31/Ha/0C", "M31 Ha 0C"),
+    ("M31/OIII/../Ha/0C", "Ha 0C"),
+    ("M31/../M31/Ha/0C/../0C", "0C"),
+    ("M31/Ha/0C/..", "Ha 0C"),
+    ("/here/M31/Ha/0C", "0C"),
+  )
+
+  expect walked([given, each(given, "M31/OIII")]) is [line] and line.ends_with("a.fits ({said})")
+}
+
+test "a folder's written names are read even if it's inside another that's given" {
+  touch("M31/Ha/0C/1s/a.fits")
+  expect walked(["/here/M31/Ha/0C", "M31/Ha/0C/1s"]) == ["/here/M31/Ha/0C/1s/a.fits (M31 Ha 0C 1s)"]
+  expect walked(["M31/Ha/0C", "/here/M31/Ha/0C/1s"]) == ["M31/Ha/0C/1s/a.fits (M31 Ha 0C 1s)"]
+}
+
+test "a date that's written above a link doesn't date a flat" {
+  touch("astro/library/flats/1.fits")
+  symlink("astro/2026-10-20/old", "../library")
+  expect verdicts(["astro/2026-10-20/old{each("", "/flats")}"]) == ["set aside"]
+}
+
+test "a written link is read even if it leads into a rejected folder, as a long search once found" {
+  touch("library/2026-10-20/1.fits")
+  symlink("flats/rejected/1.fits", "/here/library/2026-10-20/1.fits")
+  symlink("astro/flats", "../flats/rejected")
+  expect verdicts([each("astro", "astro/flats")]) == ["flat - 2026-10-20"]
 }
 
 table Label | text: Str {
@@ -307,8 +341,9 @@ test "a frame is read the same however much of its path is given" (
   for number, step in steps {
     folder = "{folders[number]}/{step.label.text}"
     if step.link_to is some(real) {
-      touch("{number}/{real.folder()}/notes")
-      symlink(folder, "/here/{number}/{real.folder()}")
+      // This sorts after astro, so that a light with two targets goes to the same one each time.
+      touch("old{number}/{real.folder()}/notes")
+      symlink(folder, "/here/old{number}/{real.folder()}")
     }
 
     folders.push(folder)
@@ -322,8 +357,13 @@ test "a frame is read the same however much of its path is given" (
     touch(path)
   }
 
-  whole = verdicts(["astro"])
+  if home is none {
+    expect verdicts([folders[steps.size]]) == verdicts(["astro"])
+  }
+
   for folder in folders {
+    // The links in a given folder are also read where that folder really is.
+    whole = verdicts(["astro", real_names(folder)[1..].join("/")])
     for given in [folder, "./{folder}//.", "astro/../{folder}"] {
       expect verdicts([given]) == whole
     }
