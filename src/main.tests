@@ -525,6 +525,23 @@ test "naming deep folders doesn't hide their filters" with scenarios {
   })
 }
 
+test "too few darks are only shown for the lights that they suit" with scenarios {
+  with_tool(() => {
+    shoot(6, "M31/2026-10-20/Light_Ha_300s_-10C")
+    shoot(3, "M31/2026-10-20/Light_Ha_300s_0C")
+    shoot(4, "darks/300s_-10C/")
+    shoot(10, "M31/2026-10-20/flats/Ha")
+    expect section("astro", "NIGHTS") == """
+      2026-10-20 M31, Ha, 6 x 300s at -10C: 0.50 h, not usable
+        darks: too few, only 4 x 300s at -10C with no date, in astro/darks/300s_-10C
+        flats: 10 from 2026-10-20, in astro/M31/2026-10-20/flats
+      2026-10-20 M31, Ha, 3 x 300s at 0C: 0.25 h, not usable
+        darks: missing
+        flats: 10 from 2026-10-20, in astro/M31/2026-10-20/flats
+      """
+  })
+}
+
 // What follows draws a tree of folders and links, and compares its survey with what was shot.
 
 type FrameKind = light | dark | flat
