@@ -542,6 +542,34 @@ test "too few darks are only shown for the lights that they suit" with scenarios
   })
 }
 
+type Warmth = Int where 0 <= it <= 8
+type Warmths = List<Warmth> where 1 <= it.size <= 5
+
+// The line about darks that each light is shown with.
+fn dark_lines(folders: Str) -> List<Text> {
+  var lines = List<Text>()
+  nights = section("{folders} --min-darks 3", "NIGHTS")
+  for entry in nights.lines().chunks(3) {
+    count = entry[0].words().filter_map(word => word.to_int())[0]
+    lines.grow_by(count, entry[1])
+  }
+
+  lines
+}
+
+test "a light's line about darks doesn't depend on the other lights" (
+  lights: Warmths,
+  darks: Warmths,
+) with scenarios {
+  with_tool(() => {
+    for number, degrees in lights { shoot(1, "{number}/M31_20261020_1s_{degrees}C") }
+    for number, degrees in darks { shoot(1, "darks/1s_{degrees}C_{number}") }
+    var alone = List<Text>()
+    for number in 0..lights.size { alone += dark_lines("astro/darks astro/{number}") }
+    expect dark_lines("astro").sorted() == alone.sorted()
+  })
+}
+
 // What follows draws a tree of folders and links, and compares its survey with what was shot.
 
 type FrameKind = light | dark | flat
