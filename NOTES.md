@@ -91,3 +91,5 @@ Pairing
   tie too, the set that's the lights' own setting for more of its hours comes first.
 - A set is asked for only if shooting it now, by the local clock, would be within the tolerances. It
   isn't listed if sets above it serve all its lights.
+- Lights that differ only in temperature share an entry under NIGHTS, unless their sets or their
+  lines about darks would differ.

@@ -567,6 +567,7 @@ test "a light's line about darks doesn't depend on the other lights" (
     var alone = List<Text>()
     for number in 0..lights.size { alone += dark_lines("astro/darks astro/{number}") }
     expect dark_lines("astro").sorted() == alone.sorted()
+    expect section("astro --min-darks 3", "NIGHTS").count("  darks:") == Set.of(alone).size
   })
 }
 

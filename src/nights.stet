@@ -13,16 +13,23 @@ pub fn report(
   library: Library,
   tolerances: Tolerances,
 ) -> Text {
-  // Lights that differ only in temperature share an entry, if they were given the same sets.
+  // Lights that differ only in temperature share an entry, if they were given the same sets, and
+  // would be told the same of any darks that they lack.
   entries = pairings.group_by(each => {
     sets = (each.darks.map(dark => dark.id), each.flats.map(flat => flat.id))
-    (each.batch.target, each.batch.session, each.batch.exposure, sets)
+    lack: Text? = if each.darks.is_empty() {
+      darks_text(each, files, library, tolerances)
+    } else {
+      none
+    }
+
+    (each.batch.target, each.batch.session, each.batch.exposure, sets, lack)
   })
 
   var text = ""
   for entry in entries.values().sorted_by(entry => order(entry[0])) {
     text.add(lights_line(entry))
-    text.add("  darks: {darks_text(entry, files, library, tolerances)}\n")
+    text.add("  darks: {darks_text(entry[0], files, library, tolerances)}\n")
     text.add("  flats: {flats_text(entry[0], files, library, tolerances)}\n")
   }
 
@@ -51,13 +58,13 @@ fn range_text(temperatures: [Temperature]) -> Text {
 }
 
 fn darks_text(
-  entry: [Pairing],
+  lights: Pairing,
   files: Map<FileId, Sightings>,
   library: Library,
   tolerances: Tolerances,
 ) -> Text {
-  if not entry[0].darks.is_empty() { return dark_set_text(entry[0].darks, files) }
-  few = library.choose_darks(entry[0].batch.dark_need(), Tolerances { ..tolerances, min_darks: 1 })
+  if not lights.darks.is_empty() { return dark_set_text(lights.darks, files) }
+  few = library.choose_darks(lights.batch.dark_need(), Tolerances { ..tolerances, min_darks: 1 })
   if few.is_empty() { "missing" } else { "too few, only {dark_set_text(few, files)}" }
 }
 
