@@ -571,6 +571,30 @@ test "a light's line about darks doesn't depend on the other lights" (
   })
 }
 
+test "the owner can name targets" with scenarios {
+  with_tool(() => {
+    shoot(3, "Maffei 1/2026-10-20/Light_L_360s_-10C")
+    shoot(2, "2026-10-20/Light_maffei_2_L_360s_-10C")
+    shoot(1, "Sextans-B/2026-10-20/Light_L_360s_-10C")
+    shoot(1, "Maffei 1/2026-10-20/Light_Maffei_2_L_360s_-10C")
+    shoot(10, "darks/360s_-10C/")
+    shoot(10, "2026-10-20/flats/L")
+    arguments = "astro --target 'Maffei 1' --target 'Maffei 2' --target 'Sextans B'"
+    expect section(arguments, "TARGETS") == """
+      target     usable    shot  usable by filter
+      Maffei 1   0.30 h  0.30 h  L 0.30 h
+      Maffei 2   0.20 h  0.20 h  L 0.20 h
+      Sextans B  0.10 h  0.10 h  L 0.10 h
+      """
+    expect section(arguments, "SET ASIDE") == """
+      astro/Maffei 1/2026-10-20/Light_Maffei_2_L_360s_-10C_0001.fits: two readings of the target
+        its name says    light, Maffei 2, L, 360s, -10C
+        its folder says  Maffei 1, 2026-10-20
+      """
+    expect run_command("astro --target '' --target L --target M31") == run_command("astro")
+  })
+}
+
 // What follows draws a tree of folders and links, and compares its survey with what was shot.
 
 type FrameKind = light | dark | flat
