@@ -595,6 +595,42 @@ test "the owner can name targets" with scenarios {
   })
 }
 
+table Neighbor | text: Str {
+  nothing      | "raw"
+  filter       | "H"
+  catalog      | "M"
+  number       | "12"
+  hour         | "20261020_22"
+}
+
+// Each of these has a word that means something else, alone or with one of those neighbors.
+table OddTarget | text: Str {
+  alpha         | "Alpha Centauri"
+  tucanae       | "47 Tuc"
+  quasar        | "3C 273"
+  sextans       | "Sextans B"
+  tower         | "Dark Tower"
+  group         | "M81 Group"
+  minor         | "Min 2-9"
+}
+
+test "a named target is read as a catalog number would be in its place" (
+  target: OddTarget,
+  before: Neighbor,
+  after: Neighbor,
+) with scenarios {
+  with_tool(() => {
+    spelled = target.text.upper_ascii().replace(" ", each(" ", "-", "_", "."))
+    for number, name in [spelled[..], "NGC891"] {
+      shoot(1, "{number}/{before.text}_{name}_{after.text}/20261020/1s_0C")
+      shoot(1, "{number}/20261020/1s_0C_{before.text}_{name}_{after.text}")
+    }
+
+    expect section("astro/0 --target '{target.text}'", "NIGHTS")
+      == section("astro/1", "NIGHTS").replace("NGC 891", target.text)
+  })
+}
+
 // What follows draws a tree of folders and links, and compares its survey with what was shot.
 
 type FrameKind = light | dark | flat
