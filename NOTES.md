@@ -3,9 +3,6 @@
 ## Open questions
 - **Should a date in a symbolic link's own name date a flat?** For now it doesn't, since a borrower
   may have named the link for its own night. It does date a dark, which no change applies to.
-- **How should a target outside the known catalogs be named?** For now it's the nearest free words,
-  without numbers. So Maffei 1 and Maffei 2 are totaled together, Sextans B has the filter B, and
-  nights linked from a disk named Seagate count for Seagate. A `--target NAME` would settle those.
 
 ## Rules that must always hold
 1. A frame adds its exposure only once, however many paths lead to it.
@@ -44,6 +41,8 @@ Reading
   Without them it's set aside. A frame of no stated kind is a light if it has a target.
 - A catalog number beats a common name as the target. Common names contradict nothing, and
   Andromeda is totaled apart from M31.
+- A `--target` is matched before its words are read as anything else. Of two that overlap in a name,
+  the longer wins, and then the earlier. A word that says nothing, such as "raw", may be a target.
 - Names that begin with a dot, and files that aren't frames, are passed over in silence.
 - A folder that can't be read only makes the survey incomplete, though it may hold a log. A bad log
   stops the survey, even if it's above the folders.

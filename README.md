@@ -100,6 +100,14 @@ A filter that isn't in [src/vocabulary.stet](src/vocabulary.stet) reads as "no f
 with `--filter NAME`. Bias frames, flat darks, and whatever is marked `master`, `process`,
 `calibrated`, `rejected` or the like are left out. [NOTES.md](NOTES.md) has the finer rules.
 
+A target outside the catalogs in that file is known by its free words alone. You need `--target NAME`
+if its name has a number, a lone letter or a word that means something else. Without it, Maffei 1 and
+Maffei 2 are totaled together, and Sextans B has the filter B. Repeat the option for each, as in
+`--target 'Maffei 1' --target 'Sextans B'`. NAME is matched as whole words, in any case, the longest
+first, and a space, hyphen, underscore or dot in it matches any one of those. It then counts as a
+catalog number, and is shown as you first wrote it. One that's empty or already means something,
+such as Ha or M31, changes nothing.
+
 A flat needs a date where it really lives. A symbolic link from a night's folder doesn't give it one,
 so an undated flat is set aside. A hard link still dates a flat, since it can't be told from the
 original, so don't hard link undated flats into a later night.

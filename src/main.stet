@@ -11,6 +11,7 @@ import ./equipment
 import ./losses
 import ./matching { Library, Tolerances }
 import ./missing { Tonight }
+import ./names { OwnWords }
 import ./nights
 import ./pairing
 import ./report
@@ -28,12 +29,13 @@ data Options {
   min_flats: matching.FrameCount = 10,  // the fewest flats that make a set
   log: List<cli.File>,  // an equipment log, besides each equipment.log in or above the folders
   filter: List<Text>,  // a filter's name that isn't already known
+  target: List<Text>,  // a target's name, to be read like a catalog number
 }
 
 type Folders = List<cli.File> where it.size > 0
 
 Options is cli.Cli {
-  folders as "FOLDER", log as "--log FILE", filter as "--filter NAME"
+  folders as "FOLDER", log as "--log FILE", filter as "--filter NAME", target as "--target NAME"
 }
 
 fn Options.tolerances(self) -> Tolerances {
@@ -53,7 +55,8 @@ fn local_now() -> Stamp {
 }
 
 fn survey(options: Options) -> u8 {
-  found = walk.walk(options.folders.map(folder => "{folder.text()}"), options.filter)
+  own_words = OwnWords(options.filter, options.target)
+  found = walk.walk(options.folders.map(folder => "{folder.text()}"), own_words)
   changes = walk.read_logs(found.logs.values() + options.log.map(log => "{log.text()}"))
   collection = Collection.of(found.files)
   tolerances = options.tolerances()

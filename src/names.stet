@@ -1,13 +1,28 @@
 // Reads the facts in the name of one file or folder. Case and order don't matter.
 import ./facts { Degrees, Exposure, Fact, Reading, Seconds, Temperature }
 import ./stamps { Stamp, is_one_of, is_word_byte, is_word_end }
-import ./vocabulary { Catalog }
+import ./targets
+import ./vocabulary { Catalog, separators }
 
 const frame_extensions: [Str; 12] = [
   "fits", "fit", "fts", "xisf", "cr2", "cr3", "nef", "arw", "raf", "orf", "rw2", "dng",
 ]
 
-const separators = "-_ ."
+// The owner's filters and targets that the vocabulary lacks.
+pub type OwnWords { filters: List<Text>, targets: List<Text> }
+
+pub fn OwnWords.new(filters: [Text] = [], target_names: [Text] = []) -> OwnWords {
+  known = OwnWords { filters, targets: [] }
+  OwnWords { filters, targets: target_names.filter(name => is_new_name(name, known)) }
+}
+
+// The name has words, and as a whole they don't already mean something, as Ha and M 31 do.
+fn is_new_name(name: Str, known: OwnWords) -> Bool {
+  text = name.lower_ascii()
+  start = text.bytes.find_where(is_word_byte) else return false
+  (token, end) = scan_token(text, start, known)
+  token is not :fact(_) or text.bytes[end..].any(is_word_byte)
+}
 
 // A file's name without its extension, or none if it isn't a camera's frame.
 pub fn frame_stem(name: Str) -> Str? {
@@ -18,17 +33,17 @@ pub fn frame_stem(name: Str) -> Str? {
 }
 
 // A time in a folder's name is when the session began, so only the date is kept.
-pub fn read_folder(name: Str, own_filters: [Text]) -> Reading {
-  read_name(name, own_filters).map(fact => {
+pub fn read_folder(name: Str, own_words: OwnWords) -> Reading {
+  read_name(name, own_words).map(fact => {
     if fact is :date(stamp) { :date(Stamp { day: stamp.day }) } else { fact }
   })
 }
 
 type Token = fact(Fact) | title_words(Text) | noise
 
-// `own_filters` names the owner's filters that the vocabulary lacks.
-pub fn read_name(name: Str, own_filters: [Text]) -> Reading {
+pub fn read_name(name: Str, own_words: OwnWords) -> Reading {
   text = name.lower_ascii()
+  mentions = targets.find_all(text, own_words.targets)
   var reading = Reading(), title = List<Text>(), is_title_over = false, at = 0
   while at < text.size {
     if not is_word_byte(text[at]) {
@@ -36,7 +51,13 @@ pub fn read_name(name: Str, own_filters: [Text]) -> Reading {
       continue
     }
 
-    (token, end) = scan_token(text, at, own_filters)
+    // No token may run into a target's name, as H_Alpha would in H_Alpha_Centauri.
+    (token, end) = match mentions.first_where(mention => mention.end > at) {
+      some(next) if next.start <= at => (Token.fact(:target(next.name)), next.end)
+      some(next) => scan_token(text[..next.start], at, own_words)
+      none => scan_token(text, at, own_words)
+    }
+
     at = end
 
     // A title is the first run of free words, unless settings come before it, as in 300s_cloudy.
@@ -63,8 +84,8 @@ fn capitalized(words: Str) -> Text {
     .join(" ")
 }
 
-fn scan_token(text: Str, at: Int, own_filters: [Text]) -> (Token, Int) {
-  (fact, end) = scan_own_filter(text, at, own_filters)
+fn scan_token(text: Str, at: Int, own_words: OwnWords) -> (Token, Int) {
+  (fact, end) = scan_own_filter(text, at, own_words)
     else scan_date(text, at)
     else scan_quantity(text, at)
     else scan_catalog_number(text, at)
@@ -76,8 +97,9 @@ fn has_word_at(text: [u8], at: Int, word: [u8]) -> Bool {
   text.slice(at, at + word.size) == word and is_word_end(text, at + word.size)
 }
 
-fn scan_own_filter(text: Str, at: Int, own_filters: [Text]) -> (Fact, Int)? {
-  found = own_filters.filter(name => name.size > 0 and has_word_at(text, at, name.lower_ascii()))
+fn scan_own_filter(text: Str, at: Int, own_words: OwnWords) -> (Fact, Int)? {
+  found =
+    own_words.filters.filter(name => name.size > 0 and has_word_at(text, at, name.lower_ascii()))
   longest = try found.max_by(name => name.size)
   (vocabulary.meaning(longest.lower_ascii()) else :filter(longest), at + longest.size)
 }

@@ -1,7 +1,7 @@
 import random
 import ./facts { Degrees, Exposure, Temperature }
 
-fn said(name: Str) -> Text { read_name(name, []).map(fact => "{fact}").join("|") }
+fn said(name: Str) -> Text { read_name(name, OwnWords()).map(fact => "{fact}").join("|") }
 
 test "the names that capture programs write" {
   expect said("Light_M31_300.0s_Bin1_Ha_gain100_20261003-221530_-10.0C_0001")
@@ -27,8 +27,8 @@ test "filters have one name, however they're spelled" {
   expect said(each("L-eXtreme", "LeXtreme")) == "L-eXtreme"
   expect said("Light_001_S") == "light|SII"
   expect said("Ha+O3") == "Ha|OIII"
-  expect read_name("flat_alp-t_1", ["ALP", "ALP-T"]) == [:kind(:flat), :filter("ALP-T")]
-  expect read_name("HA", ["ha"]) == [:filter("Ha")]
+  expect read_name("flat_alp-t_1", OwnWords(["ALP", "ALP-T"])) == [:kind(:flat), :filter("ALP-T")]
+  expect read_name("HA", OwnWords(["ha"])) == [:filter("Ha")]
 }
 
 test "cameras and gains say nothing" {
@@ -50,11 +50,11 @@ test "a flat's dark is neither a flat nor a dark" {
 
 test "an impossible date or exposure is kept, so that it can be shown" {
   name = each("2026-02-30", "86401s", "99999999999999999999999s")
-  expect read_name(name, []) == [:impossible(name)]
+  expect read_name(name, OwnWords()) == [:impossible(name)]
 }
 
 test "a folder's time is dropped" {
-  expect read_folder("2026-10-03_21-00-00", []) == read_name("2026-10-03", [])
+  expect read_folder("2026-10-03_21-00-00", OwnWords()) == read_name("2026-10-03", OwnWords())
 }
 
 test "only a camera's files are frames" {
@@ -64,7 +64,7 @@ test "only a camera's files are frames" {
 
 test "what's printed reads back" (exposure: Exposure, temperature: Temperature) {
   name = "{facts.exposure_text(exposure)}_{facts.degrees_text(temperature)}"
-  expect read_name(name, []) == [:exposure(exposure), :temperature(temperature)]
+  expect read_name(name, OwnWords()) == [:exposure(exposure), :temperature(temperature)]
 }
 
 table Piece | text: Str {
@@ -81,9 +81,17 @@ table Piece | text: Str {
   accent    | "é"
 }
 
-test "any name can be read" (pieces: List<Piece>, rest: Text, own_filters: List<Text>) {
-  _ = read_name(pieces.map(piece => piece.text).join("") + rest, own_filters)
+test "any name can be read" (
+  pieces: List<Piece>,
+  rest: Text,
+  own_filters: List<Text>,
+  own_targets: List<List<Piece>>,
+) {
+  own_words = OwnWords(own_filters, own_targets.map(target => spell(target)) + [rest])
+  _ = read_name(spell(pieces) + rest, each(OwnWords(own_filters), own_words))
 }
+
+fn spell(pieces: [Piece]) -> Text { pieces.map(piece => piece.text).join("") }
 
 test "a time doesn't take its last digits from an exposure or a temperature" {
   expect said("2026-10-03_01_30.00s") == "2026-10-03|30s"
@@ -115,20 +123,47 @@ test "a name says what its parts say, in any order" (
   var rng = random.new(seed)
   for _ in 0..10 {
     rng.shuffle(edit parts)
-    expect read_name(parts.join("_"), []) == parts.flat_map(part => read_name(part, []))
+    expect read_name(parts.join("_"), OwnWords())
+      == parts.flat_map(part => read_name(part, OwnWords()))
   }
 }
 
 test "a kind of frame is known with or without a gap between its words" {
   kind = each("Light", "Dark", "Flat", "Bias", "DarkFlat", "FlatDark", "FlatField", "SkyFlat")
   plural = if kind == "Bias" { "Biases" } else { "{kind}s" }
-  expect read_name(kind, []) is [:kind(_)]
+  expect read_name(kind, OwnWords()) is [:kind(_)]
   for gap in ["", "_"] {
     for name in [plural, "{kind}{gap}Frame", "{kind}{gap}Frames", "{kind}{gap}Library"] {
       expect said(name) == said(kind)
       for master in ["Master{gap}{name}", "{name}{gap}Master"] {
-        expect read_name(master, []).has(:processed)
+        expect read_name(master, OwnWords()).has(:processed)
       }
     }
   }
+}
+
+fn said_with(own_targets: List<Text>, name: Str) -> Text {
+  read_name(name, OwnWords([], own_targets)).map(fact => "{fact}").join("|")
+}
+
+test "a named target is matched as whole words in any case, and shown as first written" {
+  expect said_with(["maffei-1", "Maffei 1"], each("MAFFEI_1", "Maffei.1", "(Maffei 1)"))
+    == "maffei-1"
+  expect said_with(["Maffei 1"], each("Maffei 12", "Maffei 1a", "Maffei__1")) == "Maffei"
+  expect said_with(["Maffei 1"], "XMaffei 1") == "Xmaffei"
+  expect said_with(["Œil 2"], "œIL_2_Ha") == "Œil 2|Ha"
+  expect said_with(["Maffei 1", "Maffei 2"], "Maffei 2+Maffei 1-10C") == "Maffei 2|Maffei 1|-10C"
+  expect read_name("andromeda", OwnWords([], ["Andromeda"])) == [:target("Andromeda")]
+}
+
+test "the longest target is matched first, wherever it begins" {
+  expect said_with(["Leo", "Leo A"], "Leo_A_Ha") == "Leo A|Ha"
+  expect said_with(["R Leo", "Leo Triplet"], "R_Leo_Triplet") == "R|Leo Triplet"
+}
+
+test "a target that's empty or already means something changes nothing" {
+  target =
+    each("", " ", "ha", "H-alpha", "m31", "M 31", "Light", "300s", "-10C", "2026-10-03", "nbz")
+  name = "Light_M31_M_31_Ha_H_alpha_NBZ_300s_-10C___2026-10-03"
+  expect read_name(name, OwnWords(["NBZ"], [target])) == read_name(name, OwnWords(["NBZ"]))
 }

@@ -1,6 +1,6 @@
 // Which names on a real path are about the frames. Those above the survey, such as /home/r, aren't.
 import ./facts { Reading }
-import ./names
+import ./names { OwnWords }
 
 // The names on a path from the top of the file system, with no link among its folders.
 pub type RealPath = List<Text>
@@ -37,12 +37,12 @@ pub fn Scope.own_names(self, real: [Text]) -> List<Text> {
 }
 
 // What the path to a folder says of the files in it.
-pub fn Scope.read_folders(self, real: [Text], own_filters: [Text]) -> Reading {
+pub fn Scope.read_folders(self, real: [Text], own_words: OwnWords) -> Reading {
   above = count_above(@tops, real)
   first_read = min(above.any_top, @count_above_start(real))
   var reading = Reading()
   for at in min(above.every_top, first_read)..real.size {
-    var own = names.read_folder(real[at], own_filters)
+    var own = names.read_folder(real[at], own_words)
 
     // A flat in one surveyed folder needs its own date to be lent to a night in another.
     if at < first_read { own.retain(fact => fact is :date(_) | :impossible(_)) }

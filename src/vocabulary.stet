@@ -2,6 +2,8 @@
 // separator.
 import ./facts { Fact }
 
+pub const separators = "-_ ."
+
 const spellings: List<(Fact, Text)> = [
   (:kind(:light), "light,lights"),
   (:kind(:dark), "dark,darks"),

@@ -7,7 +7,7 @@ import ./equipment { Change }
 import ./facts { Reading }
 import ./frames { FileId }
 import ./identify { Sighting }
-import ./names
+import ./names { OwnWords }
 import ./scope { Descent, RealPath, Scope }
 
 pub data Found {
@@ -75,7 +75,7 @@ fn Place.read_down(edit self, own: Reading, is_link: Bool) {
 
 type Walker {
   scope: Scope,
-  own_filters: List<Text>,
+  own_words: OwnWords,
   root_readings: Map<FileId, Reading>,
   found: Found = Found {},
   waiting: Deque<Place> = Deque(),
@@ -87,12 +87,12 @@ type Walker {
 }
 
 // Fails if one of `folders` isn't a folder. Trouble below them goes in the result.
-pub fn walk(folders: [Text], own_filters: [Text]) -> Found {
+pub fn walk(folders: [Text], own_words: OwnWords) -> Found {
   // Outer folders go first, so that one inside another is read with the names above it.
   roots = folders.map(given => Root.of(given)).sorted_by(root => root.real)
   scope = Scope.of(roots.map(root => root.descent()))
-  root_readings = Map.of(roots, root => (root.id, scope.read_folders(root.real, own_filters)))
-  var walker = Walker { scope, own_filters, root_readings }
+  root_readings = Map.of(roots, root => (root.id, scope.read_folders(root.real, own_words)))
+  var walker = Walker { scope, own_words, root_readings }
   for root in roots { walker.walk_root(root) }
   walker.add_outside_homes()
   walker.found
@@ -141,7 +141,7 @@ fn Walker.walk_root(edit self, root: Root) {
   real = Place { path: root.given, id: root.id, reading: @root_readings[root.id] }
   var given = Place { ..real, reading: [] }
   for step in root.written() {
-    given.read_down(names.read_folder(step.name, @own_filters), is_symlink(step.path))
+    given.read_down(names.read_folder(step.name, @own_words), is_symlink(step.path))
   }
 
   // A folder that's given through a link is read both ways, unless its real path says it all. One
@@ -189,7 +189,7 @@ fn Walker.visit_entry(edit self, place: Place, entry: io.Entry) {
   if stat.kind is :file and names.frame_stem(entry.name) is some(stem) {
     @add_sighting(id, Sighting {
       path,
-      name: names.read_name(stem, @own_filters),
+      name: names.read_name(stem, @own_words),
       folder: place.reading,
       is_link: is_link or place.is_link,
       hints: place.hints,
@@ -197,7 +197,7 @@ fn Walker.visit_entry(edit self, place: Place, entry: io.Entry) {
   } else if stat.kind is :folder and not place.ancestors.has(id) {
     if is_link and io.is_within(on_disk(place.path), on_disk(path)) { return }
     var inner = Place { ..place, path, id, ancestors: place.ancestors + [place.id] }
-    inner.read_down(names.read_folder(entry.name, @own_filters), is_link)
+    inner.read_down(names.read_folder(entry.name, @own_words), is_link)
 
     // A folder that's given too may have been given by a path with more names.
     if not inner.is_link and @root_readings.get(id) is some(reading) { inner.reading = reading }
@@ -344,7 +344,7 @@ fn Walker.outside_home(self, real: [Text]) -> Sighting {
   name = real[real.size - 1]
   Sighting {
     path: spelled(real),
-    name: names.read_name(names.frame_stem(name) else name, @own_filters),
-    folder: @scope.read_folders(real[..real.size - 1], @own_filters),
+    name: names.read_name(names.frame_stem(name) else name, @own_words),
+    folder: @scope.read_folders(real[..real.size - 1], @own_words),
   }
 }

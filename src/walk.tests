@@ -15,7 +15,7 @@ fn symlink(at: Str, target: Str) { file_details.make_symlink(on_disk(target), fo
 
 // A line for each file, with each of its paths and what that path's folders say.
 fn walked(folders: List<Text>) -> List<Text> {
-  walk(folders, []).files
+  walk(folders, OwnWords()).files
     .values()
     .map(
       sightings => sightings
@@ -74,7 +74,7 @@ test "frames on two disks are two frames, even with the same inode" {
   symlink("astro/b.fits", "usb/a.fits")
   with Fs, FileInfo = OneInode {} {
     expect walked(["astro"]) == ["astro/a.fits ()", "astro/b.fits () = astro/usb/a.fits (Usb)"]
-    expect walk(["astro"], []).files.keys().map(id => id.inode) == [1_000_000, 1_000_000]
+    expect walk(["astro"], OwnWords()).files.keys().map(id => id.inode) == [1_000_000, 1_000_000]
   }
 }
 
@@ -82,13 +82,13 @@ test "the folders above a linked folder are hints" {
   touch("astro/raw/a.fits")
   symlink("astro/Ha/flats", "../raw")
   expect walked(["astro"]) == ["astro/raw/a.fits () = astro/Ha/flats/a.fits (flat)"]
-  expect walk(["astro"], []).files.values()[0][1].hints == [:filter("Ha")]
+  expect walk(["astro"], OwnWords()).files.values()[0][1].hints == [:filter("Ha")]
 }
 
 test "a folder is read again by each link that says something new of it" {
   touch("astro/raw/a.fits")
   for at in ["Ha/1", "Ha/2", "Ha/flats", "OIII/1"] { symlink("astro/{at}", "../raw") }
-  expect walk(["astro"], []).files.values()[0].map(sighting => sighting.path)
+  expect walk(["astro"], OwnWords()).files.values()[0].map(sighting => sighting.path)
     == ["astro/raw/a.fits", "astro/Ha/1/a.fits", "astro/Ha/flats/a.fits", "astro/OIII/1/a.fits"]
 }
 
@@ -96,13 +96,14 @@ test "hints pass through a second link" {
   touch("raw/a.fits")
   symlink("library/flats", "../raw")
   symlink("astro/Ha/1", "../../library")
-  expect walk(["astro"], []).files.values()[0][0].hints == [:filter("Ha")]
+  expect walk(["astro"], OwnWords()).files.values()[0][0].hints == [:filter("Ha")]
 }
 
 test "a nearer folder replaces a hint, so a library isn't read again for each night" {
   touch("astro/library/2026-09-01/a.fits")
   for night in ["2026-10-03", "2026-10-04"] { symlink("astro/{night}/flats", "../library") }
-  expect walk(["astro"], []).files.values()[0].map(sighting => sighting.hints.size) == [0, 0]
+  expect walk(["astro"], OwnWords()).files.values()[0].map(sighting => sighting.hints.size)
+    == [0, 0]
 }
 
 test "a frame outside the survey is read where it lives, but not above the survey" {
@@ -140,7 +141,7 @@ test "it's read once at each real path that a link leads to" {
 test "a hidden store that links lead into says nothing" {
   touch("astro/.git/annex/B/60s.fits")
   symlink("astro/Ha/a.fits", "../.git/annex/B/60s.fits")
-  expect walk(["astro"], []).files.values()[0][1..]
+  expect walk(["astro"], OwnWords()).files.values()[0][1..]
     == [Sighting { path: "/here/astro/Ha/a.fits", name: [], folder: [:filter("Ha")] }]
 }
 
@@ -166,7 +167,7 @@ test "nor is a link to a folder that's already on its path" {
 test "the owner's filters are read in every folder and name" {
   touch("archive/NBZ/NBZ.fits")
   for at in ["astro/NBZ", "old/NBZ"] { symlink("{at}/NBZ.fits", "../../archive/NBZ/NBZ.fits") }
-  sightings = walk(["astro", "old/NBZ"], ["NBZ"]).files.values()[0]
+  sightings = walk(["astro", "old/NBZ"], OwnWords(["NBZ"])).files.values()[0]
   expect sightings.count(each => each.name + each.folder == [:filter("NBZ"), :filter("NBZ")]) == 3
 }
 
@@ -177,7 +178,7 @@ test "a maze of links ends" {
   }
 
   symlink("astro/30/1", "../0")
-  found = walk(["astro"], [])
+  found = walk(["astro"], OwnWords())
   expect found.files.size == 1 and found.unreadable.is_empty()
 }
 
@@ -192,7 +193,7 @@ test "what can't be read is reported, and the rest is walked" {
   symlink("astro/gone", "/mnt/unplugged")
   symlink("astro/self", "self")
   file_details.chmod("astro/locked", 0)
-  found = walk(["astro"], [])
+  found = walk(["astro"], OwnWords())
   expect found.files.size == 1
   expect found.unreadable.map(line => "{line.cut(':').0}")
     == ["astro/gone", "astro/self", "astro/locked"]
@@ -208,12 +209,12 @@ test "whichever call to the disk fails, the walk says so or misses nothing" {
 
   // The disk counts down to its failure, which tells how many calls a walk makes.
   Fs.failing_calls = [1000]
-  whole = walk(["astro"], [])
+  whole = walk(["astro"], OwnWords())
   calls = 1000 - Fs.failing_calls[0]
   expect whole.files.size == 2 and whole.logs.size == 1 and calls > 8
 
   Fs.failing_calls = [each(0..calls)]
-  found = walk(["astro"], []) catch e {
+  found = walk(["astro"], OwnWords()) catch e {
     expect e.unquoted().starts_with("astro: ")
     return
   }
@@ -224,13 +225,13 @@ test "whichever call to the disk fails, the walk says so or misses nothing" {
 
 test "a survey needs folders" {
   touch("astro/a.fits")
-  expect walk(["nothing"], []) fails io.Error { reason: :missing, .. }
-  expect walk(["astro/a.fits"], []) fails io.Error { reason: :not_folder, .. }
+  expect walk(["nothing"], OwnWords()) fails io.Error { reason: :missing, .. }
+  expect walk(["astro/a.fits"], OwnWords()) fails io.Error { reason: :not_folder, .. }
 }
 
 // What each file is taken for. Where it lives, and why it's set aside, are left out.
 fn verdicts(folders: [Text]) -> List<Text> {
-  walk(folders, []).files
+  walk(folders, OwnWords()).files
     .map((id, sightings) => match identify.identify(id, sightings) {
       :light(light) => "light {light.target} {light.filter else "-"} {light.taken}"
       :dark(dark) => "dark {dark.night().map(night => "{night}") else "undated"}"
@@ -423,7 +424,7 @@ test "a log is found in every folder that holds a frame or a link to it, however
   io.save(on_disk("{folder}/{each("equipment.log", "Equipment.TXT")}"), "2026-10-12")
   io.save(folder_for("usb/other/equipment.log"), "2026-10-13")
 
-  found = walk([each("home/astro/M31", "/here/home/astro/M31/raw/")], [])
+  found = walk([each("home/astro/M31", "/here/home/astro/M31/raw/")], OwnWords())
   expect found.unreadable.is_empty()
   expect read_logs(found.logs.values()).map(change => "{change.logged}") == ["2026-10-12"]
 }
@@ -433,6 +434,6 @@ test "a folder above that can't be listed is no trouble, and its log is still fo
   touch("home/equipment.log")
   file_details.chmod("home", 0o111)
   expect io.list_names("home") fails io.Error { reason: :denied, .. }
-  found = walk(["home/r/astro"], [])
+  found = walk(["home/r/astro"], OwnWords())
   expect found.unreadable.is_empty() and found.logs.values() == ["/here/home/equipment.log"]
 }
