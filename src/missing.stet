@@ -265,10 +265,12 @@ pub fn Tonight.rank(self, pairings: [Pairing]) -> List<Rescue> {
   var offers = sets.map(set => @rescue(set, pairings))
   var list = List<Rescue>(), served = Set<(Batch, Bool)>()
   loop {
+    // Each offer holds what its set would be worth next on the list.
     invariant @are_current(offers, sets, list, pairings)
+
+    // `served` has just the batches that the list so far suits.
     invariant @is_record(served, list, pairings)
     invariant @is_ranked(list, pairings)
-    invariant every i in 1..list.size { is_in_order(list[i - 1], list[i]) }
     invariant list.is_empty() or every offer in offers { is_in_order(list[list.size - 1], offer) }
 
     best = best_offer(offers) else break

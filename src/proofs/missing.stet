@@ -139,8 +139,6 @@ proof fn best_comes_next(
   claim tonight.is_ranked(list + [best], pairings)
   claim every offer in offers { is_in_order(best, offer) }
 
-  prove tonight.is_exact(best, list, pairings)
-
   tally_bounds(tonight, best.set, list, pairings)
   prove every i in 0..sets.size {
     not is_better(offers[i], best) and not tonight.beats(sets[i], best, list, pairings)
@@ -148,7 +146,6 @@ proof fn best_comes_next(
     tally_bounds(tonight, sets[i], list, pairings)
   }
 
-  prove tonight.is_best(best, list, pairings)
   one_more_is_ranked(tonight, best, list, pairings)
 }
 
@@ -157,10 +154,8 @@ proof fn one_more_is_ranked(tonight: Tonight, best: Rescue, list: [Rescue], pair
   require tonight.is_exact(best, list, pairings), tonight.is_best(best, list, pairings)
   claim tonight.is_ranked(list + [best], pairings)
 
-  served_time_grows(tonight, best, list, pairings, true)
-  served_time_grows(tonight, best, list, pairings, false)
-  prove every i in 0..list.size { identical((list + [best])[..i], list[..i]) }
-  prove identical((list + [best])[..list.size], list)
+  served_time_grows(tonight, best, list, pairings, true)   // for darks
+  served_time_grows(tonight, best, list, pairings, false)  // for flats
 }
 
 proof fn served_by_one_more(
@@ -193,7 +188,6 @@ proof fn served_time_grows(
 
   if pairings.last() is some(last) {
     served_time_grows(tonight, best, list, pairings[..pairings.size - 1], is_darks)
-    served_by_one_more(tonight, best, list, last.batch, is_darks)
   }
 }
 
@@ -285,7 +279,6 @@ proof fn nothing_is_left(
         or tonight.is_served(list, each.batch, sets[i].is_darks())
     }
   } by {
-    prove offers[i].batches <= 0
     tally_bounds(tonight, sets[i], list, pairings)
   }
 
