@@ -215,7 +215,7 @@ fn best_darks(runs: DarkRuns, need: DarkNeed, tolerances: Tolerances) -> List<Da
       }
     }
 
-    if not tolerances.may_allow_part(run, need) { continue }
+    if darks.size < tolerances.min_darks or not tolerances.may_allow_part(run, need) { continue }
     near = darks.filter(dark => tolerances.allow_dark(dark, need))
     if near.size < tolerances.min_darks { continue }
 
