@@ -78,7 +78,8 @@ Pairing
   to the light's temperature. Undated darks count as one night, and fail any `--dark-days`.
 - If no night's set suits a light, darks of one exposure whose names give times on one calendar day
   may make its set. Each has to pass `--dark-days` by its own night. The set is shown as from that
-  day, and is compared with other days' as if that were its night. "Too few" shows one night's darks.
+  day, and is compared with other days' as if that were its night. "Too few" shows one night's
+  darks.
 - Darks are chosen by the nearest exposure, then temperature in whole degrees, then night. Flats are
   chosen by the nearest night. The earlier night wins a tie.
 - Frames with no filter are paired only with each other.

@@ -51,9 +51,9 @@ astro/M31/2026-10-20/OIII/Light_Ha_1.fits: two readings of the filter
 ```
 
 "Rescues" is what you gain by shooting that set. Lights that lack both kinds are counted under "with
-another set". Both columns leave out the lights that a set of the same kind above it serves, so shoot
-from the top. Hours that no new set can save, as when the equipment has changed since, are listed
-under BEYOND RESCUE.
+another set". Both columns leave out the lights that a set of the same kind above it serves, so
+shoot from the top. Hours that no new set can save, as when the equipment has changed since, are
+listed under BEYOND RESCUE.
 
 The exit code is 0 for a whole survey, 1 if a folder or a link couldn't be read, and 2 if there's no
 survey, as when a log has a bad line.
@@ -100,17 +100,17 @@ A filter that isn't in [src/vocabulary.stet](src/vocabulary.stet) reads as "no f
 with `--filter NAME`. Bias frames, flat darks, and whatever is marked `master`, `process`,
 `calibrated`, `rejected` or the like are left out. [NOTES.md](NOTES.md) has the finer rules.
 
-A target outside the catalogs in that file is known by its free words alone. You need `--target NAME`
-if its name has a number, a lone letter or a word that means something else. Without it, Maffei 1 and
-Maffei 2 are totaled together, and Sextans B has the filter B. Repeat the option for each, as in
-`--target 'Maffei 1' --target 'Sextans B'`. NAME is matched as whole words, in any case, the longest
-first, and a space, hyphen, underscore or dot in it matches any one of those. It then counts as a
-catalog number, and is shown as you first wrote it. One that's empty or already means something,
-such as Ha or M31, changes nothing.
+A target outside the catalogs in that file is known by its free words alone. You need `--target
+NAME` if its name has a number, a lone letter or a word that means something else. Without it,
+Maffei 1 and Maffei 2 are totaled together, and Sextans B has the filter B. Repeat the option for
+each, as in `--target 'Maffei 1' --target 'Sextans B'`. NAME is matched as whole words, in any case,
+the longest first, and a space, hyphen, underscore or dot in it matches any one of those. It then
+counts as a catalog number, and is shown as you first wrote it. One that's empty or already means
+something, such as Ha or M31, changes nothing.
 
-A flat needs a date where it really lives. A symbolic link from a night's folder doesn't give it one,
-so an undated flat is set aside. A hard link still dates a flat, since it can't be told from the
-original, so don't hard link undated flats into a later night.
+A flat needs a date where it really lives. A symbolic link from a night's folder doesn't give it
+one, so an undated flat is set aside. A hard link still dates a flat, since it can't be told from
+the original, so don't hard link undated flats into a later night.
 
 ## What's proved, and what's tested
 
@@ -126,31 +126,35 @@ command passes one's answer to the next is only tested. These are proved:
   speaks of that. What it doesn't inherit, and where a linked frame lives, are only tested.
 - A frame is paired by the kind, exposure, temperature, filter and date that its name gives, or else
   its folders. None of its names says otherwise, nor any folder but a borrower's or one above a
-  link. A dark never has just a borrower's date. A light counts for a catalog number from its name,
-  or else its folders. Only tested: which of several targets gets a shared light, common names, and
-  that a dark takes its folder's date rather than none.
+  link. A flat's date agrees with one that's given where it really lives, so a symbolic link alone
+  never dates it. A dark never has just the date of a borrower's folder. A light counts for a
+  catalog number from its name, or else its folders. Only tested: which of several targets gets a
+  shared light, common names, and that a dark takes its folder's date rather than none.
 - A raw frame is kept if its names and its own folders state all that it needs, agree, and say
-  nothing impossible. That one is kept when a folder offers several values, or when a borrower's
-  folder or one above a link fills a gap, is only tested.
+  nothing impossible, so long as a flat has a date where it really lives. That one is kept when a
+  folder offers several values, or when a borrower's folder or one above a link fills a gap, is only
+  tested.
 - Flats have their lights' filter, and no logged change lies between any flat and any light that
   it's paired with. That includes the night and the span of time that a date stands for.
 - Every chosen set is made of your own frames, has enough of them, and is within your tolerances. A
-  set is missing only if no one night has enough frames that suit. For darks, that's of one exposure,
-  and no one day has enough either. A day's set is only taken if no night's suits. Time is usable
-  only with both darks and flats.
+  set is missing only if no one night has enough frames that suit. For darks, that's of one
+  exposure, and no one day has enough either. A day's set is only taken if no night's suits. Time is
+  usable only with both darks and flats.
 - Each set to shoot promises just the hours of the lights that it would suit, by the pairing's own
-  rules, and that no set of its kind above it suits. Together, the sets of one kind promise each hour
-  that lacks that kind and can be rescued, exactly once, and every such light finds all that it lacks
-  on the list. No set at any light's own settings would do better in any place on the list: by the
-  hours that it rescues, then by those "with another set", and then by those shot at its setting.
-  Own settings have the temperature rounded to a whole degree if the tolerance allows, and that
-  rounding is only tested.
+  rules, and that no set of its kind above it suits. Together, the sets of one kind promise each
+  hour that lacks that kind and can be rescued, exactly once, and every such light finds all that it
+  lacks on the list. No set at any light's own settings would do better in any place on the list: by
+  the hours that it rescues, then by those "with another set", and then by those shot at its
+  setting. Own settings have the temperature rounded to a whole degree if the tolerance allows, and
+  that rounding is only tested.
 
 Tested against slow models:
 - The whole tool runs on drawn trees of folders, hard links and symbolic links. Its counts and hours
   have to match what was shot, and one more path to a fully labeled frame never adds to the hours.
 - On drawn layouts, a borrowed flat keeps its date whichever other folders are named, and a frame is
-  read the same in a hidden store, or by a link on the command line.
+  read the same in a hidden store, by a link on the command line, or however much of its relative
+  path is given. A `--target` is read as a catalog number would be, and a light's line about darks
+  is the one that it would get by itself.
 - On drawn collections, shooting the list from the top gains what each set promised, and what's left
   after the whole list is what's called beyond rescue.
 

@@ -20,6 +20,10 @@ pub data Light {
 // Libraries of darks often have no dates.
 pub data Dark { id: FileId, exposure: Exposure, temperature: Temperature, taken: Stamp? }
 
-pub fn Dark.night(self) -> Night? { (try @taken).night() }
+pub fn Dark.night(self) -> Night? {
+  claim if @taken is some(stamp) { result == stamp.night() } else { result is none }
+
+  (try @taken).night()
+}
 
 pub data Flat { id: FileId, filter: Filter, taken: Stamp }
