@@ -82,11 +82,6 @@ Give a time if you can, since a change with none puts its whole day in doubt.
 Frames are FITS, XISF or camera raw files. Case and order don't matter in a name, and the folders
 supply what it leaves out.
 
-Every name that you write in a relative path is read, after any last `..`, so
-`darks astro/M31/Ha/2026-10-20` knows the target and the filter. In an absolute path only the last
-name is read, so that `/home/r` isn't a filter. `darks /data/M31/Ha/2026-10-20` therefore misses the
-Ha, and may pair those lights with the wrong flats. Give a relative path, or a folder higher up.
-
 | To say | Write, for example |
 |-|-|
 | the kind | `Light`, `darks`, `Flat` |
@@ -100,13 +95,18 @@ A filter that isn't in [src/vocabulary.stet](src/vocabulary.stet) reads as "no f
 with `--filter NAME`. Bias frames, flat darks, and whatever is marked `master`, `process`,
 `calibrated`, `rejected` or the like are left out. [NOTES.md](NOTES.md) has the finer rules.
 
-A target outside the catalogs in that file is known by its free words alone. You need `--target
-NAME` if its name has a number, a lone letter or a word that means something else. Without it,
-Maffei 1 and Maffei 2 are totaled together, and Sextans B has the filter B. Repeat the option for
-each, as in `--target 'Maffei 1' --target 'Sextans B'`. NAME is matched as whole words, in any case,
-the longest first, and a space, hyphen, underscore or dot in it matches any one of those. It then
-counts as a catalog number, and is shown as you first wrote it. One that's empty or already means
-something, such as Ha or M31, changes nothing.
+You need `--target NAME` for a target outside the vocabulary's catalogs whose name has a number, a
+lone letter or a word that means something else. Without it, Maffei 1 and Maffei 2 are totaled
+together, and Sextans B has the filter B. Repeat the option for each, as in `--target 'Maffei 1'
+--target 'Sextans B'`. NAME is matched as whole words, in any case, the longest first, and a space,
+hyphen, underscore or dot in it matches any one of those. It then counts as a catalog number, and is
+shown as you first wrote it. One that's empty or already means something, such as Ha or M31, changes
+nothing.
+
+Every name that you write in a relative path is read, after any last `..`, so
+`darks astro/M31/Ha/2026-10-20` knows the target and the filter. In an absolute path only the last
+name is read, so that `/home/r` isn't a filter. `darks /data/M31/Ha/2026-10-20` therefore misses the
+Ha, and may pair those lights with the wrong flats. Give a relative path, or a folder higher up.
 
 A flat needs a date where it really lives. A symbolic link from a night's folder doesn't give it
 one, so an undated flat is set aside. A hard link still dates a flat, since it can't be told from
