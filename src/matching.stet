@@ -215,6 +215,12 @@ fn best_darks(runs: DarkRuns, need: DarkNeed, tolerances: Tolerances) -> List<Da
       }
     }
 
+    // These two steps keep the proof quick.
+    prove darks.count(dark => dark_suits(dark, need, tolerances))
+      == darks.count(dark => tolerances.allow_dark(dark, need))
+    prove tolerances.may_allow_part(run, need)
+      or darks.count(dark => dark_suits(dark, need, tolerances)) == 0
+
     if darks.size < tolerances.min_darks or not tolerances.may_allow_part(run, need) { continue }
     near = darks.filter(dark => tolerances.allow_dark(dark, need))
     if near.size < tolerances.min_darks { continue }
