@@ -1,8 +1,12 @@
 # Notes
 
 ## Open questions
-- **Should a date in a symbolic link's own name date a flat?** For now it doesn't, since a borrower
-  may have named the link for its own night. It does date a dark, which no change applies to.
+- **What's the binning of a file whose name has two bare ones, as `M31_3x3_1x1` does?** For now the
+  name gives none, since either may be the mosaic. A folder may still give one.
+- **Should a project's settings reach the darks and flats that it borrows?** For now they fill gaps,
+  as an exposure does. So darks of no stated gain that are linked in as `gain100/darks` count as
+  gain 100, and aren't shown as unchecked. If they're also linked in as `gain0/darks`, they're set
+  aside with both readings.
 
 ## Rules that must always hold
 1. A frame adds its exposure only once, however many paths lead to it.
@@ -11,11 +15,17 @@
 3. A file whose name contradicts its folder is never used, and I'm shown both readings. The only
    exception is a loan, as below.
 4. Every set that's chosen is within my tolerances, and I'm never told that one is missing when I
-   have one that suits. Darks are never missing when one night or one day has enough that suit.
+   have one that suits. Darks are never missing when one night or one day has enough that suit and
+   are alike in exposure and settings.
 5. An hour is called usable only if it has both darks and flats.
-6. No hour is promised by two sets of one kind, and shooting the list from the top gains all that it
-   promised. Each set is the best one for the hours that those above it leave.
+6. No hour is promised by two sets of one kind, and shooting the list from the top gains at least
+   what it promised. Each set is the best one for the hours that those above it leave.
 7. The survey changes nothing in my folders, and tells me what it couldn't read.
+8. No light is paired with a frame that states a different value of a setting that matters, and no
+   set mixes values. Camera, gain, offset and binning matter for darks, and camera and binning for
+   flats.
+9. A survey that reads none of those four settings gives the report that it would without their
+   rules.
 
 ## Other rules
 Reading
@@ -27,8 +37,8 @@ Reading
   doubt. Only a line's first date and time count, so a change that took days needs a line for each
   end.
 - On each topic the nearest folder wins. A folder of darks doesn't inherit a filter or a target, and
-  one of flats doesn't inherit an exposure, a temperature or a target. One of several kinds, such as
-  lights+darks, inherits whatever any of them would.
+  one of flats doesn't inherit an exposure, a temperature, a gain, an offset or a target. One of
+  several kinds, such as lights+darks, inherits whatever any of them would.
 - Every name in a relative path, after any last `..`, is read as if the survey had come down through
   it, links included. A surveyed folder's own name is always read, and its link's if it's given by
   one. If several are given, dates are also read from where their paths part.
@@ -41,8 +51,13 @@ Reading
   Without them it's set aside. A frame of no stated kind is a light if it has a target.
 - A catalog number beats a common name as the target. Common names contradict nothing, and
   Andromeda is totaled apart from M31.
-- A `--target` is matched before its words are read as anything else. Of two that overlap in a name,
-  the longer wins, and then the earlier. A word that says nothing, such as "raw", may be a target.
+- A `--target` or a `--camera` is matched before its words are read as anything else. Of two that
+  overlap in a name, the longer wins, and then the earlier. A word that says nothing, such as "raw",
+  may be either, and so may a bare 2x2.
+- A setting's number ends its word, so gain100offset50 states nothing. Its six digits include any
+  leading zeros. Bin1x2 states nothing. A bare 2x2 may follow a known word, as in Red2x2.
+- Settings are supplied and contradicted as an exposure is, but no frame needs one. So a flat is set
+  aside if its name's gain contradicts its folder's, but not for being left with several gains.
 - Names that begin with a dot, and files that aren't frames, are passed over in silence.
 - A folder that can't be read only makes the survey incomplete, though it may hold a log. A bad log
   stops the survey, even if it's above the folders.
@@ -61,6 +76,8 @@ Links
   or its exposure from there.
 - A dark or a flat never takes its date from a borrower, or from above a linked folder. The dark is
   left undated, and the flat is set aside. A light may take its date from either.
+- A date in a symbolic link's own name doesn't date a flat, since a borrower may have named the link
+  for its own night. It does date a dark.
 - A frame can be lent to another night only if a name or a folder on one of its paths rules out a
   light, which lights+darks doesn't. A bias frame or a flat dark that's lent is just left out.
 - If two paths to a frame disagree, it's set aside with both readings. But a light that's shared by
@@ -80,16 +97,19 @@ Pairing
   may make its set. Each has to pass `--dark-days` by its own night. The set is shown as from that
   day, and is compared with other days' as if that were its night. "Too few" shows one night's
   darks.
-- Darks are chosen by the nearest exposure, then temperature in whole degrees, then night. Flats are
-  chosen by the nearest night. The earlier night wins a tie.
+- The set that states the most of a light's settings is chosen, for "too few" too. Then darks go by
+  the nearest exposure, temperature in whole degrees and night, and flats by the nearest night. The
+  earlier night wins a tie, and then the settings' text, by its bytes with the brackets, none first.
 - Frames with no filter are paired only with each other.
-- Every change applies to all flats, and to no darks.
-- Gain, binning and the camera are ignored for now, so survey each camera's folders by themselves.
+- Every change applies to every camera's flats, and to no darks.
 - Darks are suggested only at a light's own temperature, to the nearest degree if the tolerance
-  allows. "The best" in rule 6 is the best of those.
+  allows, and with that same light's exposure and settings. "The best" in rule 6 is the best of
+  those.
 - Sets that rescue the same hours are listed by their hours "with another set", most first. If those
-  tie too, the set that's the lights' own setting for more of its hours comes first.
+  tie too, the set that's the lights' own for more of its hours comes first. Darks at gain 100
+  aren't the own set of lights of no stated gain.
 - A set is asked for only if shooting it now, by the local clock, would be within the tolerances. It
-  isn't listed if sets above it serve all its lights.
+  isn't listed if sets above it are promised to all its lights.
 - Lights that differ only in temperature share an entry under NIGHTS, unless their sets or their
-  lines about darks would differ.
+  lines about darks would differ. Entries go by night, target, filter, exposure and then the
+  settings' text.
