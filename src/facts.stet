@@ -7,6 +7,11 @@ pub type Degrees = Decimal(2)
 pub type Exposure = Seconds where 0 <= it <= 86_400
 pub type Temperature = Degrees where -100 <= it <= 100
 
+pub type Level = Int where 0 <= it <= 999_999
+
+// ISO 100 isn't gain 100.
+pub type Gain = plain(Level) | iso(Level)
+
 pub type Kind = light | dark | flat | bias | flat_dark
 
 pub type Fact =
@@ -15,6 +20,9 @@ pub type Fact =
   | temperature(Temperature)
   | filter(Text)
   | date(Stamp)
+  | gain(Gain)
+  | offset(Level)
+  | binning(Level)
   | target(Text)      // a catalog number, such as M31
   | title(Text)       // other words, which may be a target's common name
   | processed         // a stack, a calibrated copy or a reject
@@ -26,6 +34,9 @@ pub type Topic =
   | temperature
   | filter
   | date
+  | gain
+  | offset
+  | binning
   | target
   | title
   | processed
@@ -43,6 +54,9 @@ pub fn Fact.topic(self) -> Topic {
     :temperature(_) => :temperature
     :filter(_) => :filter
     :date(_) => :date
+    :gain(_) => :gain
+    :offset(_) => :offset
+    :binning(_) => :binning
     :target(_) => :target
     :title(_) => :title
     :processed => :processed
@@ -62,6 +76,10 @@ pub Fact is Shown {
       :exposure(exposure) => exposure_text(exposure)
       :temperature(temperature) => degrees_text(temperature)
       :date(stamp) => "{stamp}"
+      :gain(:plain(level)) => "gain {level}"
+      :gain(:iso(level)) => "ISO {level}"
+      :offset(level) => "offset {level}"
+      :binning(level) => "bin {level}"
       :filter(text) | :target(text) | :title(text) | :impossible(text) => text
       :processed => "processed"
     }
@@ -129,7 +147,8 @@ fn is_inherited(topic: Topic, own: [Fact]) -> Bool {
   not mentions(own, :kind)
     or own.has(:kind(:light))
     or (own.has(:kind(:dark)) and topic is not :filter | :target | :title)
-    or (own.has(:kind(:flat)) and topic is not :exposure | :temperature | :target | :title)
+    or (own.has(:kind(:flat))
+      and topic is not :exposure | :temperature | :gain | :offset | :target | :title)
 }
 
 // The terms that claims use. They call none of the code above, so a slip there can't change them.
@@ -141,6 +160,9 @@ pub spec fn is_on(fact: Fact, topic: Topic) -> Bool {
     :temperature => fact is :temperature(_)
     :filter => fact is :filter(_)
     :date => fact is :date(_)
+    :gain => fact is :gain(_)
+    :offset => fact is :offset(_)
+    :binning => fact is :binning(_)
     :target => fact is :target(_)
     :title => fact is :title(_)
     :processed => fact is :processed
@@ -159,8 +181,8 @@ pub spec fn may_hold(folder: [Fact], kind: Kind) -> Bool {
 pub spec fn matters_to(kind: Kind, topic: Topic) -> Bool {
   match kind {
     :light => true
-    :dark => topic is :exposure | :temperature | :date | :processed
-    :flat => topic is :filter | :date | :processed
+    :dark => topic is :exposure | :temperature | :date | :gain | :offset | :binning | :processed
+    :flat => topic is :filter | :date | :binning | :processed
     :bias | :flat_dark => false
   }
 }

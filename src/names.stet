@@ -1,5 +1,5 @@
 // Reads the facts in the name of one file or folder. Case and order don't matter.
-import ./facts { Degrees, Exposure, Fact, Reading, Seconds, Temperature }
+import ./facts { Degrees, Exposure, Fact, Level, Reading, Seconds, Temperature }
 import ./stamps { Stamp, is_one_of, is_word_byte, is_word_end }
 import ./targets
 import ./vocabulary { Catalog, separators }
@@ -34,17 +34,30 @@ pub fn frame_stem(name: Str) -> Str? {
 
 // A time in a folder's name is when the session began, so only the date is kept.
 pub fn read_folder(name: Str, own_words: OwnWords) -> Reading {
-  read_name(name, own_words).map(fact => {
+  reading_of(scan_tokens(name, own_words)).map(fact => {
     if fact is :date(stamp) { :date(Stamp { day: stamp.day }) } else { fact }
   })
 }
 
-type Token = fact(Fact) | title_words(Text) | noise
-
+// A bare 2x2 may describe a mosaic, so it's a binning only in a file's name that gives no other.
 pub fn read_name(name: Str, own_words: OwnWords) -> Reading {
+  var tokens = scan_tokens(name, own_words)
+  if tokens.find_where(token => token is :square(_)) is some(at)
+      and tokens[at] is :square(side)
+      and not tokens.any(token => token is :fact(:binning(_)))
+      and not tokens.any(token => token is :square(other) and other != side) {
+    tokens[at] = :fact(:binning(side))
+  }
+
+  reading_of(tokens)
+}
+
+type Token = fact(Fact) | title_words(Text) | square(Level) | noise
+
+fn scan_tokens(name: Str, own_words: OwnWords) -> List<Token> {
   text = name.lower_ascii()
   mentions = targets.find_all(text, own_words.targets)
-  var reading = Reading(), title = List<Text>(), is_title_over = false, at = 0
+  var tokens = List<Token>(), at = 0
   while at < text.size {
     if not is_word_byte(text[at]) {
       at += 1
@@ -58,14 +71,22 @@ pub fn read_name(name: Str, own_words: OwnWords) -> Reading {
       none => scan_token(text, at, own_words)
     }
 
+    tokens.push(token)
     at = end
+  }
 
-    // A title is the first run of free words, unless settings come before it, as in 300s_cloudy.
+  tokens
+}
+
+fn reading_of(tokens: [Token]) -> Reading {
+  var reading = Reading(), title = List<Text>(), is_title_over = false
+  for token in tokens {
+    // A title is the first run of free words.
     match token {
       :title_words(words) => if not is_title_over { title.push(words) }
-      :noise => is_title_over = is_title_over or not title.is_empty()
+      :square(_) | :noise => is_title_over = is_title_over or not title.is_empty()
       :fact(fact) => {
-        is_title_over = is_title_over or not title.is_empty() or fact is not :kind(_) | :date(_)
+        is_title_over = is_title_over or not title.is_empty() or not may_precede_title(fact)
         _ = reading.push_unique(fact)
       }
     }
@@ -73,6 +94,11 @@ pub fn read_name(name: Str, own_words: OwnWords) -> Reading {
 
   if not title.is_empty() { reading.push(:title(capitalized(title.join(" ")))) }
   reading
+}
+
+// Words after any other fact are a remark, as in 300s_cloudy.
+fn may_precede_title(fact: Fact) -> Bool {
+  fact.topic() is :kind | :date | :gain | :offset | :binning
 }
 
 fn capitalized(words: Str) -> Text {
@@ -89,6 +115,7 @@ fn scan_token(text: Str, at: Int, own_words: OwnWords) -> (Token, Int) {
     else scan_date(text, at)
     else scan_quantity(text, at)
     else scan_catalog_number(text, at)
+    else scan_setting(text, at)
     else return scan_words(text, at)
   (:fact(fact), end)
 }
@@ -213,9 +240,47 @@ fn scan_catalog_number(text: Str, at: Int) -> (Fact, Int)? {
   none
 }
 
+type SettingWord = gain | iso | offset | bin
+
+// Reads a setting such as gain100, ISO_800 or Bin2x2.
+fn scan_setting(text: Str, at: Int) -> (Fact, Int)? {
+  after = text.skip(at, letter)
+  word = try SettingWord.from_name(text[at..after])
+  start = if is_one_of(text, after, separators) { after + 1 } else { after }
+  (level, level_end) = try scan_level(text, start)
+
+  // In high_gain_300s, the number is an exposure's.
+  if (scan_date(text, start) else scan_quantity(text, start)) is not none { return none }
+
+  var end = level_end
+  if word is :bin and is_one_of(text, end, "x") {
+    (height, height_end) = try scan_level(text, end + 1)
+    if height != level { return none }
+    end = height_end
+  }
+
+  if not is_word_end(text, end) { return none }
+  match word {
+    :gain => (:gain(:plain(level)), end)
+    :iso => (:gain(:iso(level)), end)
+    :offset => (:offset(level), end)
+    :bin => (:binning(level), end)
+  }
+}
+
+const max_level_digits = 6
+
+fn scan_level(text: Str, at: Int) -> (Level, Int)? {
+  end = text.skip(at, digit)
+  if end - at > max_level_digits { return none }
+  (try Level.of(try text.bytes[at..end].parse_digits(10)), end)
+}
+
 fn word_end(text: [u8], at: Int) -> Int {
   at + (text[at..].find_where(byte => not is_word_byte(byte)) else text.size - at)
 }
+
+const squares: [Str; 4] = ["1x1", "2x2", "3x3", "4x4"]
 
 // Reads a phrase of two words if it's a known one, and otherwise one word.
 fn scan_words(text: Str, at: Int) -> (Token, Int) {
@@ -229,12 +294,13 @@ fn scan_words(text: Str, at: Int) -> (Token, Int) {
   }
 
   if vocabulary.meaning(word) is some(fact) { return (:fact(fact), end) }
+  if squares.find(word) is some(index) { return (:square(index + 1), end) }
   if not word.bytes.any(byte => byte.is_digit()) {
     is_free = word.size > 1 and not vocabulary.is_filing_word(word)
     return (if is_free { :title_words(word) } else { :noise }, end)
   }
 
-  // A known word may run into a number, as in Dark300s. One letter isn't enough: G100 is a gain.
+  // A known word may run into a number, as in Dark300s. One letter isn't enough: G100 isn't green.
   letters_end = text.skip(at, letter)
   letters = text[at..letters_end]
   if letters.size > 1 and text[letters_end].is_digit() {

@@ -5,13 +5,13 @@ fn said(name: Str) -> Text { read_name(name, OwnWords()).map(fact => "{fact}").j
 
 test "the names that capture programs write" {
   expect said("Light_M31_300.0s_Bin1_Ha_gain100_20261003-221530_-10.0C_0001")
-    == "light|M31|300s|Ha|2026-10-03 22:15|-10C"
+    == "light|M31|300s|bin 1|Ha|gain 100|2026-10-03 22:15|-10C"
   expect said("2026-10-03_22-15-30_OIII_-9.80_300.00s_0001") == "2026-10-03 22:15|OIII|-9.8C|300s"
   expect said("2026-10-03_22-15-30__5.00_1,50s_0001") == "2026-10-03 22:15|5C|1.5s"
   expect said("M_42_Light_Red_120_secs_2026-10-03T22-15-30_001")
     == "M42|light|R|120s|2026-10-03 22:15"
-  expect said("NGC7331_600sec_1x1_L_-20C_frame12") == "NGC 7331|600s|L|-20C"
-  expect said("Flat_850.0ms_Bin1_S_20261004-070102") == "flat|0.85s|SII|2026-10-04 07:01"
+  expect said("NGC7331_600sec_1x1_L_-20C_frame12") == "NGC 7331|600s|bin 1|L|-20C"
+  expect said("Flat_850.0ms_Bin1_S_20261004-070102") == "flat|0.85s|bin 1|SII|2026-10-04 07:01"
 }
 
 test "exposures and temperatures" {
@@ -31,7 +31,7 @@ test "filters have one name, however they're spelled" {
   expect read_name("HA", OwnWords(["ha"])) == [:filter("Ha")]
 }
 
-test "cameras and gains say nothing" {
+test "a model's number says nothing, and nor does G100" {
   expect said(each("ASI2600MM", "A7S", "QHY268C", "268C", "G100", "R6", "IMG_0001", "M_300")) == ""
 }
 
@@ -78,6 +78,8 @@ table Piece | text: Str {
   degrees   | "°C"
   catalog   | "M"
   word      | "dark"
+  setting   | "bin"
+  side      | "2"
   accent    | "é"
 }
 
@@ -166,4 +168,49 @@ test "a target that's empty or already means something changes nothing" {
     each("", " ", "ha", "H-alpha", "m31", "M 31", "Light", "300s", "-10C", "2026-10-03", "nbz")
   name = "Light_M31_M_31_Ha_H_alpha_NBZ_300s_-10C___2026-10-03"
   expect read_name(name, OwnWords(["NBZ"], [target])) == read_name(name, OwnWords(["NBZ"]))
+}
+
+test "a setting is a word and a number" {
+  gap = each("", " ", "-", "_", ".")
+  expect said("GAIN{gap}0100_iso{gap}800_Offset{gap}0_Bin{gap}2")
+    == "gain 100|ISO 800|offset 0|bin 2"
+  expect said("Bin{gap}{each("6x6", "06X6", "000006")}") == "bin 6"
+  expect said("ISO{gap}999999-10C") == "ISO 999999|-10C"
+}
+
+test "nothing else states a setting" {
+  for name in [
+    "gain", "gain__100", "gain=100", "gain1000000", "gain0000100", "gain100a", "again100", "800iso",
+    "gain100offset50", "Bin1x2", "Bin2x", "Bin2x2x2", "offset5x5",
+  ] {
+    expect said(name) == ""
+  }
+}
+
+test "a number that begins a date, an exposure or a temperature stays that" {
+  rest = each("", " ", "-", "_", ".")
+    + each("2026-10-03", "2026-02-30", "300s", "2.5min", "120_secs", "2x2s", "9.8C", "10.00_300s")
+  expect said(each("gain", "iso", "offset", "bin") + rest) == said(rest)
+}
+
+test "a bare 2x2 is a binning only in a file's name that gives no other" {
+  side = each(1..=4)
+  expect said("M31_{side}X{side}_Ha_{side}x{side}") == "M31|bin {side}|Ha"
+  expect said(each("3x3_Bin2", "Bin2x2_3x3", "2x2_Bin2")) == "bin 2"
+  expect said(each("0x0", "5x5", "2x3", "2x22", "3x3_1x1")) == ""
+  expect said("Red2x2") == "R|bin 2"
+  expect said("2x2_min") == "120s"
+  expect read_folder("M31 3x3", OwnWords()) == [:target("M31")]
+  expect read_folder("Bin3x3", OwnWords()) == [:binning(3)]
+}
+
+test "a common name is read after a setting, and ends at one" {
+  setting = each("gain100", "ISO_800", "offset 50", "Bin2", "2x2")
+  expect said(each("{setting}_Heart_Nebula", "Heart_Nebula_{setting}_cloudy"))
+    == "{said(setting)}|Heart Nebula"
+}
+
+test "a printed setting reads back" (gain: facts.Gain, offset: Level, binning: Level) {
+  reading: Reading = [:gain(gain), :offset(offset), :binning(binning)]
+  expect read_name(reading.map(fact => "{fact}").join(", "), OwnWords()) == reading
 }
