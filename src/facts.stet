@@ -20,6 +20,7 @@ pub type Fact =
   | temperature(Temperature)
   | filter(Text)
   | date(Stamp)
+  | camera(Text)
   | gain(Gain)
   | offset(Level)
   | binning(Level)
@@ -34,6 +35,7 @@ pub type Topic =
   | temperature
   | filter
   | date
+  | camera
   | gain
   | offset
   | binning
@@ -54,6 +56,7 @@ pub fn Fact.topic(self) -> Topic {
     :temperature(_) => :temperature
     :filter(_) => :filter
     :date(_) => :date
+    :camera(_) => :camera
     :gain(_) => :gain
     :offset(_) => :offset
     :binning(_) => :binning
@@ -80,7 +83,7 @@ pub Fact is Shown {
       :gain(:iso(level)) => "ISO {level}"
       :offset(level) => "offset {level}"
       :binning(level) => "bin {level}"
-      :filter(text) | :target(text) | :title(text) | :impossible(text) => text
+      :filter(text) | :camera(text) | :target(text) | :title(text) | :impossible(text) => text
       :processed => "processed"
     }
   }
@@ -160,6 +163,7 @@ pub spec fn is_on(fact: Fact, topic: Topic) -> Bool {
     :temperature => fact is :temperature(_)
     :filter => fact is :filter(_)
     :date => fact is :date(_)
+    :camera => fact is :camera(_)
     :gain => fact is :gain(_)
     :offset => fact is :offset(_)
     :binning => fact is :binning(_)
@@ -181,8 +185,9 @@ pub spec fn may_hold(folder: [Fact], kind: Kind) -> Bool {
 pub spec fn matters_to(kind: Kind, topic: Topic) -> Bool {
   match kind {
     :light => true
-    :dark => topic is :exposure | :temperature | :date | :gain | :offset | :binning | :processed
-    :flat => topic is :filter | :date | :binning | :processed
+    :dark =>
+      topic is :exposure | :temperature | :date | :camera | :gain | :offset | :binning | :processed
+    :flat => topic is :filter | :date | :camera | :binning | :processed
     :bias | :flat_dark => false
   }
 }

@@ -27,3 +27,11 @@ test "darks and flats inherit only what they share with the lights" {
   expect inherit(lights, [:kind(:dark)]) == [:exposure(300), :temperature(-10), :kind(:dark)]
   expect inherit(lights + [:processed], [:kind(:bias)]) == [:processed, :kind(:bias)]
 }
+
+test "darks inherit all four settings, and flats only the camera and the binning" {
+  all: Reading = [:camera("6D"), :gain(:iso(800)), :offset(50), :binning(1)]
+  expect inherited(all, [:kind(each(:light, :dark))]) == all
+  expect inherited(all, [:kind(:dark), :kind(:flat)]) == all
+  expect inherited(all, [:kind(:flat)]) == [:camera("6D"), :binning(1)]
+  expect inherited(all, [:gain(:plain(0))]) == [:camera("6D"), :offset(50), :binning(1)]
+}

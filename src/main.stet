@@ -30,12 +30,17 @@ data Options {
   log: List<cli.File>,  // an equipment log, besides each equipment.log in or above the folders
   filter: List<Text>,  // a filter's name that isn't already known
   target: List<Text>,  // a target's name, to be read like a catalog number
+  camera: List<Text>,  // a camera's name, to keep its frames apart from another's
 }
 
 type Folders = List<cli.File> where it.size > 0
 
 Options is cli.Cli {
-  folders as "FOLDER", log as "--log FILE", filter as "--filter NAME", target as "--target NAME"
+  folders as "FOLDER",
+  log as "--log FILE",
+  filter as "--filter NAME",
+  target as "--target NAME",
+  camera as "--camera NAME"
 }
 
 fn Options.tolerances(self) -> Tolerances {
@@ -55,7 +60,7 @@ fn local_now() -> Stamp {
 }
 
 fn survey(options: Options) -> u8 {
-  own_words = OwnWords(options.filter, options.target)
+  own_words = OwnWords(options.filter, options.target, options.camera)
   found = walk.walk(options.folders.map(folder => "{folder.text()}"), own_words)
   changes = walk.read_logs(found.logs.values() + options.log.map(log => "{log.text()}"))
   collection = Collection.of(found.files)

@@ -1,19 +1,22 @@
 // Reads the facts in the name of one file or folder. Case and order don't matter.
 import ./facts { Degrees, Exposure, Fact, Level, Reading, Seconds, Temperature }
+import ./own_names { OwnName }
 import ./stamps { Stamp, is_one_of, is_word_byte, is_word_end }
-import ./targets
 import ./vocabulary { Catalog, separators }
 
 const frame_extensions: [Str; 12] = [
   "fits", "fit", "fts", "xisf", "cr2", "cr3", "nef", "arw", "raf", "orf", "rw2", "dng",
 ]
 
-// The owner's filters and targets that the vocabulary lacks.
-pub type OwnWords { filters: List<Text>, targets: List<Text> }
+// The owner's filters, targets and cameras that the vocabulary lacks.
+pub type OwnWords { filters: List<Text>, names: List<OwnName> }
 
-pub fn OwnWords.new(filters: [Text] = [], target_names: [Text] = []) -> OwnWords {
-  known = OwnWords { filters, targets: [] }
-  OwnWords { filters, targets: target_names.filter(name => is_new_name(name, known)) }
+pub fn OwnWords.new(filters: [Text] = [], targets: [Text] = [], cameras: [Text] = []) -> OwnWords {
+  // Targets come first, so that a name that's given as both is a target.
+  names = targets.map(text => OwnName { text, meaning: :target(text) })
+    + cameras.map(text => OwnName { text, meaning: :camera(text) })
+  known = OwnWords { filters, names: [] }
+  OwnWords { filters, names: names.filter(name => is_new_name(name.text, known)) }
 }
 
 // The name has words, and as a whole they don't already mean something, as Ha and M 31 do.
@@ -56,7 +59,7 @@ type Token = fact(Fact) | title_words(Text) | square(Level) | noise
 
 fn scan_tokens(name: Str, own_words: OwnWords) -> List<Token> {
   text = name.lower_ascii()
-  mentions = targets.find_all(text, own_words.targets)
+  mentions = own_names.find_all(text, own_words.names)
   var tokens = List<Token>(), at = 0
   while at < text.size {
     if not is_word_byte(text[at]) {
@@ -66,7 +69,7 @@ fn scan_tokens(name: Str, own_words: OwnWords) -> List<Token> {
 
     // No token may run into a target's name, as H_Alpha would in H_Alpha_Centauri.
     (token, end) = match mentions.first_where(mention => mention.end > at) {
-      some(next) if next.start <= at => (Token.fact(:target(next.name)), next.end)
+      some(next) if next.start <= at => (Token.fact(next.name.meaning), next.end)
       some(next) => scan_token(text[..next.start], at, own_words)
       none => scan_token(text, at, own_words)
     }
@@ -98,7 +101,7 @@ fn reading_of(tokens: [Token]) -> Reading {
 
 // Words after any other fact are a remark, as in 300s_cloudy.
 fn may_precede_title(fact: Fact) -> Bool {
-  fact.topic() is :kind | :date | :gain | :offset | :binning
+  fact.topic() is :kind | :date | :camera | :gain | :offset | :binning
 }
 
 fn capitalized(words: Str) -> Text {

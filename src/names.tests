@@ -214,3 +214,25 @@ test "a printed setting reads back" (gain: facts.Gain, offset: Level, binning: L
   reading: Reading = [:gain(gain), :offset(offset), :binning(binning)]
   expect read_name(reading.map(fact => "{fact}").join(", "), OwnWords()) == reading
 }
+
+fn read_with(own_targets: List<Text>, cameras: List<Text>, name: Str) -> Reading {
+  read_name(name, OwnWords([], own_targets, cameras))
+}
+
+test "a camera is matched and shown as a target is, but isn't one" {
+  expect read_with([], ["Canon", "Canon R", "canon-r"], "CANON_R_Andromeda")
+    == [:camera("Canon R"), :title("Andromeda")]
+  expect read_with([], ["Poseidon"], "poseidon") == [:camera("Poseidon")]
+  expect read_with([], ["2600MM"], "ASI2600MM").is_empty()
+}
+
+test "a name that's given as both is a target, and otherwise the longer wins" {
+  expect read_with(["Ares 1"], [each("Ares 1", "ARES-1")], "ares_1") == [:target("Ares 1")]
+  expect read_with(["Ares"], ["Ares M"], "Ares_M_Ares") == [:camera("Ares M"), :target("Ares")]
+}
+
+test "a camera that's empty or already means something changes nothing" {
+  name = "Light_M31_Ha_300s_ISO_800"
+  expect read_with([], [each("", "-", "ha", "M31", "300s", "ISO 800")], name)
+    == read_with([], [], name)
+}

@@ -1,23 +1,27 @@
-// Finds the targets that the owner has named, in the name of one file or folder.
+// Finds the targets and cameras that the owner has named, in the name of one file or folder.
 import unicode
+import ./facts { Fact }
 import ./stamps { is_word_end }
 import ./vocabulary { separators }
 
-// `name` is as the owner wrote it, and `start` and `end` are where it is in the text.
-pub data Mention { name: Text, start: Int, end: Int }
+// `text` is as the owner wrote it.
+pub data OwnName { text: Text, meaning: Fact }
+
+// `start` and `end` are where the name is in the text.
+pub data Mention { name: OwnName, start: Int, end: Int }
 
 // Returns the mentions in order. Of two that overlap, the longer is kept, then the earlier in the
 // text, and then the first in `names`.
-pub fn find_all(text: Str, names: [Text]) -> List<Mention> {
+pub fn find_all(text: Str, names: [OwnName]) -> List<Mention> {
   var found = List<Mention>()
   for name in names {
     for start in 0..text.size {
-      if match_at(text, start, name) is some(end) { found.push(Mention { name, start, end }) }
+      if match_at(text, start, name.text) is some(end) { found.push(Mention { name, start, end }) }
     }
   }
 
   var kept = List<Mention>()
-  for mention in found.sorted_by(each => (-each.name.char_count(), each.start)) {
+  for mention in found.sorted_by(each => (-each.name.text.char_count(), each.start)) {
     if kept.all(other => other.end <= mention.start or mention.end <= other.start) {
       kept.push(mention)
     }
