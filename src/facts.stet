@@ -174,6 +174,8 @@ pub spec fn is_on(fact: Fact, topic: Topic) -> Bool {
   }
 }
 
+pub spec fn is_setting(topic: Topic) -> Bool { topic is :camera | :gain | :offset | :binning }
+
 pub spec fn speaks_of(reading: [Fact], topic: Topic) -> Bool {
   any fact in reading { is_on(fact, topic) }
 }

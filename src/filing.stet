@@ -1,6 +1,7 @@
 // The rules for what a file is, in the terms that identify's claims use. They call none of its
 // code, so a slip there can't change them.
-import ./facts { Fact, Kind, Topic, are_at_odds, is_on, may_both_hold, speaks_of }
+import ./capture { Settings }
+import ./facts { Fact, Kind, Topic, are_at_odds, is_on, is_setting, may_both_hold, speaks_of }
 import ./identify { Problem, Sighting, Verdict }
 
 // Nothing on the path is marked as processed or rejected, above a link or below it.
@@ -16,7 +17,7 @@ pub spec fn is_raw_file(paths: [Sighting]) -> Bool {
 }
 
 pub spec fn name_contradicts_folder(path: Sighting, topic: Topic) -> Bool {
-  topic is :kind | :target | :exposure | :temperature | :filter | :date
+  (topic is :kind | :target | :exposure | :temperature | :filter | :date or is_setting(topic))
     and are_at_odds(path.name, path.folder, topic)
 }
 
@@ -54,9 +55,9 @@ pub spec fn shows_both_readings(problem: Problem, paths: [Sighting]) -> Bool {
 // The verdict is a frame, whose pairing depends on this topic.
 pub spec fn depends_on(verdict: Verdict, topic: Topic) -> Bool {
   match verdict {
-    :light(_) => topic is :kind | :exposure | :temperature | :filter | :date
-    :dark(_) => topic is :kind | :exposure | :temperature | :date
-    :flat(_) => topic is :kind | :filter | :date
+    :light(_) => topic is :kind | :exposure | :temperature | :filter | :date or is_setting(topic)
+    :dark(_) => topic is :kind | :exposure | :temperature | :date or is_setting(topic)
+    :flat(_) => topic is :kind | :filter | :date | :camera | :binning
     :left_out | :set_aside(_) => false
   }
 }
@@ -74,17 +75,31 @@ pub spec fn has_value(verdict: Verdict, fact: Fact) -> Bool {
     (:dark(dark), :date(stamp)) => dark.taken == stamp
     (:flat(flat), :filter(filter)) => flat.filter == filter
     (:flat(flat), :date(stamp)) => flat.taken == stamp
-    else => false
+    else => settings_of(verdict).states(fact)
   }
 }
 
-// What a frame is taken for if nothing says: a light, with no filter, or a dark with no date.
+pub spec fn settings_of(verdict: Verdict) -> Settings {
+  match verdict {
+    :light(light) => light.settings
+    :dark(dark) => dark.settings
+    :flat(flat) => flat.settings
+    :left_out | :set_aside(_) => Settings {}
+  }
+}
+
+// What a frame is taken for if nothing says: a light, with no filter or settings, or a dark with no
+// date.
 pub spec fn has_default(verdict: Verdict, topic: Topic) -> Bool {
   match (verdict, topic) {
     (:light(_), :kind) => true
     (:light(light), :filter) => light.filter is none
     (:flat(flat), :filter) => flat.filter is none
     (:dark(dark), :date) => dark.taken is none
+    (_, :camera) => settings_of(verdict).camera is none
+    (_, :gain) => settings_of(verdict).gain is none
+    (_, :offset) => settings_of(verdict).offset is none
+    (_, :binning) => settings_of(verdict).binning is none
     else => false
   }
 }
@@ -189,7 +204,7 @@ pub spec fn is_sound(paths: [Sighting], kind: Kind) -> Bool {
     and (kind is not :flat or any path in paths { has_own_date(path) })
     and (every topic: Topic { not is_misfiled(paths, topic) })
     and (every topic: Topic {
-      topic is not :kind | :exposure | :temperature | :filter | :date
+      not (topic is :kind | :exposure | :temperature | :filter | :date or is_setting(topic))
         or is_clear(paths, topic)
         or (is_unmentioned(paths, topic) and not is_needed(kind, topic))
     })

@@ -1,4 +1,5 @@
 // The three kinds of frame that a survey pairs. Each has only what its pairing depends on.
+import ./capture { Settings }
 import ./facts { Exposure, Temperature }
 import ./stamps { Night, Stamp }
 
@@ -15,10 +16,17 @@ pub data Light {
   exposure: Exposure,
   temperature: Temperature,
   taken: Stamp,
+  settings: Settings = Settings {},
 }
 
 // Libraries of darks often have no dates.
-pub data Dark { id: FileId, exposure: Exposure, temperature: Temperature, taken: Stamp? }
+pub data Dark {
+  id: FileId,
+  exposure: Exposure,
+  temperature: Temperature,
+  taken: Stamp?,
+  settings: Settings = Settings {},
+}
 
 pub fn Dark.night(self) -> Night? {
   claim if @taken is some(stamp) { result == stamp.night() } else { result is none }
@@ -26,4 +34,4 @@ pub fn Dark.night(self) -> Night? {
   (try @taken).night()
 }
 
-pub data Flat { id: FileId, filter: Filter, taken: Stamp }
+pub data Flat { id: FileId, filter: Filter, taken: Stamp, settings: Settings = Settings {} }

@@ -1,6 +1,7 @@
 // Decides what one file is, from the names and folders of all the paths that lead to it.
 part proofs/identify
 
+import ./capture { Settings }
 import ./facts { Fact, Reading, Topic, contradict, mentions }
 import ./filing
 import ./frames { Dark, FileId, Flat, Light }
@@ -33,7 +34,18 @@ pub type Verdict =
   | set_aside(Problem)
 
 // Common names can't be compared, since Andromeda is also M31.
-const compared_topics: [Topic; 6] = [:kind, :target, :exposure, :temperature, :filter, :date]
+const compared_topics: [Topic; 10] = [
+  :kind,
+  :target,
+  :exposure,
+  :temperature,
+  :filter,
+  :date,
+  :camera,
+  :gain,
+  :offset,
+  :binning,
+]
 
 pub fn identify(id: FileId, sightings: [Sighting]) -> Verdict {
   claim is_about(result, id)
@@ -317,15 +329,22 @@ fn describe(id: FileId, evidence: Evidence, has_own_date: Bool) -> Verdict {
       exposure: evidence.exposure(),
       temperature: evidence.temperature(),
       taken: evidence.taken(),
+      settings: evidence.settings(),
     })
     :dark => :dark(Dark {
       id,
       exposure: evidence.exposure(),
       temperature: evidence.temperature(),
       taken: evidence.dark_taken(has_own_date),
+      settings: evidence.settings(),
     })
     :flat if not has_own_date => fail Problem.unstated(:date)
-    :flat => :flat(Flat { id, filter: evidence.filter(), taken: evidence.taken() })
+    :flat => :flat(Flat {
+      id,
+      filter: evidence.filter(),
+      taken: evidence.taken(),
+      settings: evidence.flat_settings(),
+    })
     :bias | :flat_dark => :left_out
   }
 }
@@ -358,6 +377,28 @@ fn Evidence.temperature(self) -> facts.Temperature {
 fn Evidence.taken(self) -> stamps.Stamp {
   some(:date(stamp)) = @settle(:date) else fail Problem.unstated(:date)
   stamp
+}
+
+fn Evidence.settings(self) -> Settings {
+  Settings { camera: @camera(), gain: @gain(), offset: @offset(), binning: @binning() }
+}
+
+fn Evidence.flat_settings(self) -> Settings { Settings { camera: @camera(), binning: @binning() } }
+
+fn Evidence.camera(self) -> Text? {
+  if @settle(:camera) is some(:camera(name)) { name } else { none }
+}
+
+fn Evidence.gain(self) -> facts.Gain? {
+  if @settle(:gain) is some(:gain(gain)) { gain } else { none }
+}
+
+fn Evidence.offset(self) -> facts.Level? {
+  if @settle(:offset) is some(:offset(level)) { level } else { none }
+}
+
+fn Evidence.binning(self) -> facts.Level? {
+  if @settle(:binning) is some(:binning(level)) { level } else { none }
 }
 
 // A dark with no date in its name may be in the folders of several nights, or only lent to one.

@@ -170,3 +170,47 @@ test "a borrower gives no date even if the kind is only said above its link" {
   through = Sighting { ..link("2026-10-20/1"), hints: at("{kind}/1").folder }
   expect verdict([through, at("raw/1s_0C")]) == expected
 }
+
+fn settings_at(sightings: [Sighting]) -> Settings? {
+  match identify(id, sightings) {
+    :light(light) => light.settings
+    :dark(dark) => dark.settings
+    :flat(flat) => flat.settings
+    :left_out | :set_aside(_) => none
+  }
+}
+
+test "names, folders and links supply a frame's settings" {
+  name = "{each("Light", "Dark")}_1s_0C_20261003"
+  expect settings_at([at(name)]) == Settings {}
+  expect settings_at([at("gain0+gain100/bin2/{name}_gain100"), link("offset5/1")])
+    == Settings { gain: :plain(100), offset: 5, binning: 2 }
+}
+
+test "a frame is set aside if a setting is contradicted, or left with several values" {
+  (a, b, topic) = each(
+    ("gain0", "gain100", "gain"),
+    ("ISO100", "gain100", "gain"),
+    ("offset1", "offset2", "offset"),
+    ("Bin1", "Bin2", "binning"),
+  )
+
+  name = "{each("Light", "Dark")}_1s_0C_20261003"
+  expect verdict([at("{a}/{name}_{b}")]) == "{topic}: name or folder"
+  expect verdict([at("{name}_{b}"), link("{a}/{name}_{b}")]) == "{topic}: name or folder"
+  expect verdict([at("{a}/{name}"), link("{b}/{name}")]) == "{topic}: folder or folder"
+  expect verdict([at("{a}+{b}/{name}")]) == "which {topic}"
+}
+
+test "a flat's gain may be contradicted, as its exposure may, but it needn't be clear" {
+  expect verdict([at("gain0/Flat_20261003_gain100")]) == "gain: name or folder"
+  expect settings_at([at("gain0+gain100/Flat_20261003_offset5_Bin2")]) == Settings { binning: 2 }
+}
+
+test "a setting above a linked folder only fills a gap" {
+  through = Sighting { ..link("darks/1"), hints: [:offset(5)] }
+  other = Sighting { ..through, hints: [:offset(6)] }
+  expect settings_at([through, at("1s_0C")]) == Settings { offset: 5 }
+  expect settings_at([through, other, at("offset7/1s_0C")]) == Settings { offset: 7 }
+  expect verdict([through, other, at("1s_0C")]) == "offset: folder or folder"
+}

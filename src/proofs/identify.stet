@@ -76,7 +76,7 @@ spec fn Evidence.is_sound(self, kind: facts.Kind) -> Bool {
   (@states(:kind(kind), :kind) or is_implied)
     and not @is_known(:impossible)
     and (every topic: Topic {
-      topic is not :kind | :exposure | :temperature | :filter | :date
+      not (topic is :kind | :exposure | :temperature | :filter | :date or facts.is_setting(topic))
         or @is_clear(topic)
         or (@is_silent(topic) and not filing.is_needed(kind, topic))
     })
