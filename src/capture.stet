@@ -9,6 +9,38 @@ pub data Settings {
   binning: Level? = none,
 }
 
+pub fn Settings.for_flats(self) -> Settings { Settings { camera: @camera, binning: @binning } }
+
+// A setting that only one of them states is no obstacle.
+pub fn Settings.agree_with(self, other: Settings) -> Bool {
+  not (differ(@camera, other.camera)
+    or differ(@gain, other.gain)
+    or differ(@offset, other.offset)
+    or differ(@binning, other.binning))
+}
+
+fn differ<T: Equal>(a: T?, b: T?) -> Bool { a is not none and b is not none and a != b }
+
+// How many of a light's settings these leave out.
+pub fn Settings.count_unstated(self, light: Settings) -> Int {
+  [
+    @camera is none and light.camera is not none,
+    @gain is none and light.gain is not none,
+    @offset is none and light.offset is not none,
+    @binning is none and light.binning is not none,
+  ].count(is_unstated => is_unstated)
+}
+
+// Such as " (2600MM, gain 100)", or empty if none is stated. Ties are broken by this text too.
+pub fn Settings.suffix(self) -> Text {
+  var stated = List<Fact>()
+  if @camera is some(name) { stated.push(:camera(name)) }
+  if @gain is some(gain) { stated.push(:gain(gain)) }
+  if @offset is some(level) { stated.push(:offset(level)) }
+  if @binning is some(level) { stated.push(:binning(level)) }
+  if stated.is_empty() { "" } else { " ({stated.map(fact => "{fact}").join(", ")})" }
+}
+
 // The terms that claims use. They call none of the code, so a slip there can't change them.
 
 pub spec fn Settings.states(self, fact: Fact) -> Bool {
@@ -19,4 +51,16 @@ pub spec fn Settings.states(self, fact: Fact) -> Bool {
     :binning(level) => @binning == level
     else => false
   }
+}
+
+// Both state a setting that matters for flats, and they differ on it.
+pub spec fn clash_for_flats(a: Settings, b: Settings) -> Bool {
+  (a.camera is some(name) and b.camera is some(other_name) and name != other_name)
+    or (a.binning is some(level) and b.binning is some(other_level) and level != other_level)
+}
+
+pub spec fn clash_for_darks(a: Settings, b: Settings) -> Bool {
+  clash_for_flats(a, b)
+    or (a.gain is some(gain) and b.gain is some(other_gain) and gain != other_gain)
+    or (a.offset is some(level) and b.offset is some(other_level) and level != other_level)
 }

@@ -2,6 +2,7 @@
 // night, or failing that for darks, on one calendar day.
 part proofs/matching
 
+import ./capture { Settings }
 import ./equipment { Change, Setup }
 import ./facts { Degrees, Exposure, Temperature }
 import ./frames { Dark, Filter, Flat }
@@ -22,31 +23,42 @@ pub data Tolerances {
 }
 
 // What a light asks of its darks.
-pub data DarkNeed { exposure: Exposure, temperature: Temperature, night: Night }
+pub data DarkNeed { exposure: Exposure, temperature: Temperature, night: Night, settings: Settings }
 
 // What a light has to share with its flats. `setup` is none if a change leaves it in doubt.
-pub data Session { filter: Filter, setup: Setup?, night: Night }
+pub data Session { filter: Filter, setup: Setup?, night: Night, settings: Settings }
 
-pub fn Session.of(filter: Filter, taken: Stamp, changes: [Change]) -> Session {
+pub fn Session.of(filter: Filter, taken: Stamp, settings: Settings, changes: [Change]) -> Session {
   Session {
     filter,
     setup: equipment.setup_during(changes, taken.shooting_span()),
     night: taken.night(),
+    settings: settings.for_flats(),
   }
 }
 
-// One night's darks of one exposure. An uncooled camera warms and cools as it shoots them, so each
-// light takes those that are near its own temperature.
-pub data DarkRun { exposure: Exposure, night: Night? }
+pub fn Session.of_flat(flat: Flat, changes: [Change]) -> Session {
+  Session.of(flat.filter, flat.taken, flat.settings, changes)
+}
 
-fn DarkRun.of(dark: Dark) -> DarkRun { DarkRun { exposure: dark.exposure, night: dark.night() } }
+// One night's darks that are alike in exposure and settings. An uncooled camera warms and cools as
+// it shoots them, so each light takes those that are near its own temperature.
+pub data DarkRun { exposure: Exposure, night: Night?, settings: Settings }
+
+fn DarkRun.of(dark: Dark) -> DarkRun {
+  DarkRun { exposure: dark.exposure, night: dark.night(), settings: dark.settings }
+}
 
 // A calendar day's run is ranked as if that day were its night.
 fn DarkRun.of_day(dark: Dark) -> DarkRun {
-  DarkRun { exposure: dark.exposure, night: dark.taken?.day }
+  DarkRun { exposure: dark.exposure, night: dark.taken?.day, settings: dark.settings }
 }
 
 fn is_timed(dark: Dark) -> Bool { dark.taken is some(stamp) and stamp.minute is not none }
+
+spec fn is_like(dark: Dark, run: DarkRun) -> Bool {
+  dark.exposure == run.exposure and dark.settings == run.settings
+}
 
 pub type DarkRuns = Map<DarkRun, List<Dark>>
 
@@ -57,15 +69,15 @@ pub type Library {
   pub readonly changes: List<Change>,
 }
   claim every run, darks in @darks {
-    every dark in darks { dark.exposure == run.exposure and dark.night() == run.night }
+    every dark in darks { is_like(dark, run) and dark.night() == run.night }
   }
   claim every run, darks in @darks_by_day {
     every dark in darks {
-      dark.exposure == run.exposure and run.night is some(day) and is_timed_on(dark, day)
+      is_like(dark, run) and run.night is some(day) and is_timed_on(dark, day)
     }
   }
   claim every session, flats in @flats {
-    every flat in flats { session == Session.of(flat.filter, flat.taken, @changes) }
+    every flat in flats { session == Session.of_flat(flat, @changes) }
   }
 
 pub fn Library.of(darks: [Dark], flats: [Flat], changes: [Change]) -> Library {
@@ -77,9 +89,7 @@ pub fn Library.of(darks: [Dark], flats: [Flat], changes: [Change]) -> Library {
     not is_timed(dark) or result.darks_by_day.has(DarkRun.of_day(dark))
   }
 
-  claim every flat in flats {
-    result.flats.has(Session.of(flat.filter, flat.taken, changes))
-  }
+  claim every flat in flats { result.flats.has(Session.of_flat(flat, changes)) }
 
   claim every run, set in result.darks { set == darks.filter(dark => DarkRun.of(dark) == run) }
   claim every run, set in result.darks_by_day {
@@ -87,13 +97,13 @@ pub fn Library.of(darks: [Dark], flats: [Flat], changes: [Change]) -> Library {
   }
 
   claim every session, set in result.flats {
-    set == flats.filter(flat => Session.of(flat.filter, flat.taken, changes) == session)
+    set == flats.filter(flat => Session.of_flat(flat, changes) == session)
   }
 
   Library {
     darks: darks.group_by(dark => DarkRun.of(dark)),
     darks_by_day: darks.filter(is_timed).group_by(dark => DarkRun.of_day(dark)),
-    flats: flats.group_by(flat => Session.of(flat.filter, flat.taken, changes)),
+    flats: flats.group_by(flat => Session.of_flat(flat, changes)),
     changes,
   }
 }
@@ -107,6 +117,7 @@ fn is_recent(shot: Night?, night: Night, limit: Days?) -> Bool {
 pub fn Tolerances.allow_run(self, run: DarkRun, need: DarkNeed) -> Bool {
   (run.exposure.units - need.exposure.units).abs() * 100 <= need.exposure.units * @exposure_percent
     and is_recent(run.night, need.night, @dark_days)
+    and run.settings.agree_with(need.settings)
 }
 
 pub fn Tolerances.allow_temperature(self, dark: Temperature, light: Temperature) -> Bool {
@@ -118,6 +129,7 @@ pub fn Tolerances.allow_flats(self, flats: Session, lights: Session) -> Bool {
     and flats.setup == lights.setup
     and flats.filter == lights.filter
     and is_recent(flats.night, lights.night, @flat_days)
+    and flats.settings.agree_with(lights.settings)
 }
 
 pub spec fn is_within(gap: Int, limit: Int) -> Bool { -limit <= gap <= limit }
@@ -126,6 +138,7 @@ pub spec fn dark_suits(dark: Dark, need: DarkNeed, tolerances: Tolerances) -> Bo
   exposure = need.exposure.units
   is_within(100 * (dark.exposure.units - exposure), exposure * tolerances.exposure_percent)
     and is_within(dark.temperature.units - need.temperature.units, tolerances.degrees.units)
+    and not capture.clash_for_darks(dark.settings, need.settings)
     and if tolerances.dark_days is some(days) {
       dark.night() is some(night) and is_within(night - need.night, days)
     } else {
@@ -174,7 +187,7 @@ pub fn Library.choose_darks(self, need: DarkNeed, tolerances: Tolerances) -> Lis
 
 // A day's run may also hold darks of the night before.
 spec fn may_hold(run: DarkRun, dark: Dark) -> Bool {
-  dark.exposure == run.exposure
+  is_like(dark, run)
     and (dark.night() == run.night or (run.night is some(day) and is_timed_on(dark, day)))
 }
 
@@ -240,7 +253,15 @@ spec fn is_timed_on(dark: Dark, day: Night) -> Bool {
 
 // The lowest is the best. Temperature counts in whole degrees, so that a cooler's jitter doesn't
 // spread one night's lights over several sets.
-data DarkRank { exposure_gap: Int, degrees_gap: Int, is_undated: Bool, days_gap: Int, night: Int }
+data DarkRank {
+  settings_gap: Int,
+  exposure_gap: Int,
+  degrees_gap: Int,
+  is_undated: Bool,
+  days_gap: Int,
+  night: Int,
+  settings_text: Text,
+}
 
 DarkRank is Ordered
 
@@ -252,11 +273,13 @@ fn DarkRank.of(run: DarkRun, darks: [Dark], need: DarkNeed) -> DarkRank {
 
   night = run.night else need.night
   DarkRank {
+    settings_gap: run.settings.count_unstated(need.settings),
     exposure_gap: (run.exposure.units - need.exposure.units).abs(),
     degrees_gap: widest / 100,
     is_undated: run.night is none,
     days_gap: (night - need.night).abs(),
     night,
+    settings_text: run.settings.suffix(),
   }
 }
 
@@ -264,7 +287,7 @@ fn DarkRank.of(run: DarkRun, darks: [Dark], need: DarkNeed) -> DarkRank {
 pub fn Library.choose_flats(self, lights: Session, tolerances: Tolerances) -> List<Flat> {
   claim @has_flats(result)
   claim every flat in result {
-    tolerances.allow_flats(Session.of(flat.filter, flat.taken, @changes), lights)
+    tolerances.allow_flats(Session.of_flat(flat, @changes), lights)
   }
 
   claim result.is_empty() or result.size >= tolerances.min_flats
@@ -277,13 +300,20 @@ pub fn Library.choose_flats(self, lights: Session, tolerances: Tolerances) -> Li
   var best: Session? = none
   for session, flats in @flats {
     if flats.size < tolerances.min_flats or not tolerances.allow_flats(session, lights) { continue }
-    if best is some(other) and flat_rank(other, lights) <= flat_rank(session, lights) { continue }
+    if best is some(other) and not is_preferred(session, other, lights) { continue }
     best = session
   }
 
   if best is some(session) { @flats[session] } else { [] }
 }
 
-fn flat_rank(flats: Session, lights: Session) -> (Int, Int) {
-  ((flats.night - lights.night).abs(), flats.night)
+// This runs for every batch and every set that suits it, so it only builds the texts for a tie.
+fn is_preferred(flats: Session, other: Session, lights: Session) -> Bool {
+  rank = flat_rank(flats, lights)
+  other_rank = flat_rank(other, lights)
+  rank < other_rank or (rank == other_rank and flats.settings.suffix() < other.settings.suffix())
+}
+
+fn flat_rank(flats: Session, lights: Session) -> (Int, Int, Int) {
+  (flats.settings.count_unstated(lights.settings), (flats.night - lights.night).abs(), flats.night)
 }

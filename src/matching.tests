@@ -12,7 +12,7 @@ const pairs = Tolerances {
   min_flats: 2,
 }
 
-const need = DarkNeed { exposure: 300, temperature: -10, night: 100 }
+const need = DarkNeed { exposure: 300, temperature: -10, night: 100, settings: Settings {} }
 
 fn darks(exposure: Exposure, temperature: Temperature, night: time.DayNumber?) -> List<Dark> {
   List.filled(2, Dark { id, exposure, temperature, taken: night.map(day => Stamp { day }) })
@@ -29,7 +29,8 @@ fn flats(filter: Filter, day: time.DayNumber) -> List<Flat> {
 }
 
 fn chosen_flats(all: [Flat], changes: [Change] = [], tolerances: Tolerances = pairs) -> List<Flat> {
-  Library.of([], all, changes).choose_flats(Session.of("Ha", evening(100), changes), tolerances)
+  lights = Session.of("Ha", evening(100), Settings {}, changes)
+  Library.of([], all, changes).choose_flats(lights, tolerances)
 }
 
 test "each tolerance for darks includes its limit" {
@@ -112,3 +113,85 @@ test "two frames that are both in doubt aren't matched" {
 }
 
 fn change_on(day: time.DayNumber) -> Change { Change { logged: Stamp { day }, note: "" } }
+
+const all_four = Settings { camera: "A", gain: :plain(100), offset: 50, binning: 1 }
+
+fn darks_with(settings: Settings, set: [Dark]) -> List<Dark> {
+  set.map(dark => Dark { ..dark, settings })
+}
+
+fn flats_with(settings: Settings, day: time.DayNumber) -> List<Flat> {
+  flats("Ha", day).map(flat => Flat { ..flat, settings })
+}
+
+fn darks_for(settings: Settings, all: [Dark]) -> List<Dark> {
+  loose = Tolerances { ..pairs, exposure_percent: 10 }
+  Library.of(all, [], []).choose_darks(DarkNeed { ..need, settings }, loose)
+}
+
+fn flats_for(settings: Settings, all: [Flat]) -> List<Flat> {
+  Library.of([], all, []).choose_flats(Session.of("Ha", evening(100), settings, []), pairs)
+}
+
+test "all four settings matter for darks, and only the camera and the binning for flats" {
+  (other, flat_count) = each(
+    (Settings { camera: "B" }, 0),
+    (Settings { gain: :plain(0) }, 2),
+    (Settings { gain: :iso(100) }, 2),
+    (Settings { offset: 0 }, 2),
+    (Settings { binning: 2 }, 0),
+  )
+
+  expect darks_for(all_four, darks_with(other, darks(300, -10, 100))).is_empty()
+  expect flats_for(all_four, flats_with(other, 100)).size == flat_count
+
+  // Nor can such a frame make up a set with one that differs, or says nothing.
+  first = each(all_four, Settings {})
+  set = each(darks(300, -10, 100), around_noon(300, -10, 100))
+  expect darks_for(Settings {}, darks_with(other, set)).size == 2
+  expect darks_for(Settings {}, darks_with(first, set[..1]) + darks_with(other, set[1..]))
+    .is_empty()
+  expect flats_for(Settings {}, flats_with(first, 100)[..1] + flats_with(other, 100)[..1]).size
+    == if first == all_four { 0 } else { flat_count }
+}
+
+test "the set that states the most of the light's settings is chosen, but a night's comes first" {
+  two = Settings { camera: "A", binning: 1 }
+  one = each(
+    Settings { camera: "A" },
+    Settings { gain: :plain(100) },
+    Settings { offset: 50 },
+    Settings { binning: 1 },
+  )
+  (better, worse) = each(
+    (darks_with(two, darks(301, -12, none)), darks_with(one, darks(300, -10, 100))),
+    (darks_with(one, darks(301, -12, none)), darks(300, -10, 100)),
+    (darks_with(one, around_noon(301, -12, 1)), around_noon(300, -10, 100)),
+    (darks(301, -12, none), darks_with(all_four, around_noon(300, -10, 100))),
+  )
+
+  expect darks_for(all_four, each(better + worse, worse + better)) == better
+  expect flats_for(all_four, flats_with(one, 100) + flats_with(two, 1)) == flats_with(two, 1)
+}
+
+test "sets that otherwise tie go by their settings' text" {
+  (first, second) = each(
+    (Settings {}, Settings { binning: 1 }),
+    (Settings { binning: 10 }, Settings { binning: 2 }),
+    (Settings { camera: "Z" }, Settings { binning: 1 }),
+    (Settings { camera: "A 2" }, Settings { camera: "A" }),
+  )
+
+  both = each([first, second], [second, first])
+  expect darks_for(
+    Settings {},
+    both.flat_map(settings => darks_with(settings, darks(300, -10, 99))),
+  ) == darks_with(first, darks(300, -10, 99))
+  expect flats_for(Settings {}, both.flat_map(settings => flats_with(settings, 99)))
+    == flats_with(first, 99)
+
+  earlier = darks_with(second, darks(300, -10, 99))
+  expect darks_for(Settings {}, darks_with(first, darks(300, -10, 101)) + earlier) == earlier
+  expect flats_for(Settings {}, flats_with(first, 101) + flats_with(second, 99))
+    == flats_with(second, 99)
+}

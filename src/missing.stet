@@ -1,6 +1,7 @@
 // Finds the sets that could be shot now, and ranks them by the hours that they'd rescue.
 part proofs/missing
 
+import ./capture { Settings }
 import ./equipment { Change, Setup }
 import ./facts { Exposure, Temperature }
 import ./frames { Dark, Filter, Flat, Light }
@@ -38,9 +39,14 @@ pub fn Tonight.of(now: Stamp, changes: [Change], tolerances: Tolerances) -> Toni
 inline fn Tonight.would_suit(self, set: NewSet, batch: Batch) -> Bool {
   match set {
     :darks(exposure, temperature) => @tolerances.allow_temperature(temperature, batch.temperature)
-      and @tolerances.allow_run(DarkRun { exposure, night: @now.night() }, batch.dark_need())
-    :flats(filter) =>
-      @tolerances.allow_flats(Session { filter, setup: @setup, night: @now.night() }, batch.session)
+      and @tolerances.allow_run(
+        DarkRun { exposure, night: @now.night(), settings: Settings {} },
+        batch.dark_need(),
+      )
+    :flats(filter) => @tolerances.allow_flats(
+      Session { filter, setup: @setup, night: @now.night(), settings: Settings {} },
+      batch.session,
+    )
   }
 }
 

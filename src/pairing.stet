@@ -1,23 +1,36 @@
 // Pairs every light with its darks and flats, and totals the hours.
+import ./capture { Settings }
 import ./equipment { Change }
 import ./facts { Exposure, Temperature }
 import ./frames { Dark, Flat, Light }
 import ./matching { DarkNeed, Library, Session, Tolerances }
 
 // What the lights in one pairing have in common.
-pub data Batch { target: Text, session: Session, exposure: Exposure, temperature: Temperature }
+pub data Batch {
+  target: Text,
+  session: Session,
+  exposure: Exposure,
+  temperature: Temperature,
+  settings: Settings,
+}
 
 pub fn Batch.of(light: Light, changes: [Change]) -> Batch {
   Batch {
     target: light.target,
-    session: Session.of(light.filter, light.taken, changes),
+    session: Session.of(light.filter, light.taken, light.settings, changes),
     exposure: light.exposure,
     temperature: light.temperature,
+    settings: light.settings,
   }
 }
 
 pub fn Batch.dark_need(self) -> DarkNeed {
-  DarkNeed { exposure: @exposure, temperature: @temperature, night: @session.night }
+  DarkNeed {
+    exposure: @exposure,
+    temperature: @temperature,
+    night: @session.night,
+    settings: @settings,
+  }
 }
 
 // A set that's missing is empty.
@@ -30,6 +43,7 @@ pub spec fn flat_suits(
   tolerances: Tolerances,
 ) -> Bool {
   flat.filter == light.filter
+    and not capture.clash_for_flats(flat.settings, light.settings)
     and (every change in changes {
       not equipment.may_separate(change, flat.taken.shooting_span(), light.taken.shooting_span())
     })
@@ -41,7 +55,12 @@ pub spec fn flat_suits(
 }
 
 pub spec fn need_of(light: Light) -> DarkNeed {
-  DarkNeed { exposure: light.exposure, temperature: light.temperature, night: light.taken.night() }
+  DarkNeed {
+    exposure: light.exposure,
+    temperature: light.temperature,
+    night: light.taken.night(),
+    settings: light.settings,
+  }
 }
 
 // Every set suits every light, and is only missing if the library has none that would.
@@ -108,7 +127,7 @@ fn pair_batch(batch: Batch, lights: [Light], library: Library, tolerances: Toler
 
   prove every light in lights {
     every flat: Flat {
-      tolerances.allow_flats(Session.of(flat.filter, flat.taken, library.changes), batch.session)
+      tolerances.allow_flats(Session.of_flat(flat, library.changes), batch.session)
         == flat_suits(flat, light, library.changes, tolerances)
     }
   } by {

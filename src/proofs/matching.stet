@@ -1,7 +1,7 @@
 // Ties the runs that a library chooses from to the darks that it was given.
 part of matching
 
-// Darks are never called missing if one night or one day has enough of one exposure that suit.
+// Darks are never called missing if one night or one day has enough that suit and are alike.
 pub proof fn no_darks_are_overlooked(
   darks: [Dark],
   flats: [Flat],
@@ -9,17 +9,21 @@ pub proof fn no_darks_are_overlooked(
   need: DarkNeed,
   tolerances: Tolerances,
   exposure: Exposure,
+  settings: Settings,
   date: Night,
 ) {
   claim if Library.of(darks, flats, changes).choose_darks(need, tolerances).is_empty() {
-    suitable =
-      darks.filter(dark => dark.exposure == exposure and dark_suits(dark, need, tolerances))
+    suitable = darks.filter(
+      dark => dark.exposure == exposure
+        and dark.settings == settings
+        and dark_suits(dark, need, tolerances)
+    )
     suitable.count(dark => dark.night() == date) < tolerances.min_darks
       and suitable.count(dark => is_timed_on(dark, date)) < tolerances.min_darks
   }
 
-  runs_hold_all(darks, need, tolerances, exposure, date)
-  spec run = DarkRun { exposure, night: date }
+  runs_hold_all(darks, need, tolerances, exposure, settings, date)
+  spec run = DarkRun { exposure, night: date, settings }
   prove (Library.of(darks, flats, changes).darks.get(run) else [])
     == darks.filter(dark => DarkRun.of(dark) == run)
   prove (Library.of(darks, flats, changes).darks_by_day.get(run) else [])
@@ -31,11 +35,15 @@ proof fn runs_hold_all(
   need: DarkNeed,
   tolerances: Tolerances,
   exposure: Exposure,
+  settings: Settings,
   date: Night,
 ) {
-  spec run = DarkRun { exposure, night: date }
-  spec suitable =
-    darks.filter(dark => dark.exposure == exposure and dark_suits(dark, need, tolerances))
+  spec run = DarkRun { exposure, night: date, settings }
+  spec suitable = darks.filter(
+    dark => dark.exposure == exposure
+      and dark.settings == settings
+      and dark_suits(dark, need, tolerances)
+  )
   claim suitable.count(dark => dark.night() == date)
     == darks
       .filter(dark => DarkRun.of(dark) == run)
@@ -47,6 +55,6 @@ proof fn runs_hold_all(
       .count(dark => dark_suits(dark, need, tolerances))
 
   if darks.size > 0 {
-    runs_hold_all(darks[..darks.size - 1], need, tolerances, exposure, date)
+    runs_hold_all(darks[..darks.size - 1], need, tolerances, exposure, settings, date)
   }
 }
