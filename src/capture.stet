@@ -1,5 +1,5 @@
 // The camera, gain, offset and binning that a frame was captured with.
-import ./facts { Fact, Gain, Level }
+import ./facts { Fact, Gain, Level, Topic }
 
 // No frame has to state any of them.
 pub data Settings {
@@ -29,6 +29,16 @@ pub fn Settings.count_unstated(self, light: Settings) -> Int {
     @offset is none and light.offset is not none,
     @binning is none and light.binning is not none,
   ].count(is_unstated => is_unstated)
+}
+
+// The settings that just one of them states.
+pub fn Settings.unchecked(self, other: Settings) -> List<Topic> {
+  var topics = List<Topic>()
+  if (@camera is none) != (other.camera is none) { topics.push(:camera) }
+  if (@gain is none) != (other.gain is none) { topics.push(:gain) }
+  if (@offset is none) != (other.offset is none) { topics.push(:offset) }
+  if (@binning is none) != (other.binning is none) { topics.push(:binning) }
+  topics
 }
 
 // Such as " (2600MM, gain 100)", or empty if none is stated. Ties are broken by this text too.

@@ -11,11 +11,15 @@ fn shoot(count: Int, prefix: Str) {
 
 fn symlink(at: Path, target: Path) { file_details.make_symlink(target, at) }
 
-// The lines under a heading of the report.
-fn section(arguments: Str, title: Str) -> Text {
+fn whole_report(arguments: Str) -> Text {
   result = run_command(arguments)
   expect result.exit_code == 0 and result.stderr == ""
-  (_, some(rest)) = result.stdout.cut_text("\n{title}\n") else return ""
+  result.stdout
+}
+
+// The lines under a heading of the report.
+fn section(arguments: Str, title: Str) -> Text {
+  (_, some(rest)) = whole_report(arguments).cut_text("\n{title}\n") else return ""
   rest.cut_text("\n\n").0.trim_end()
 }
 
@@ -628,6 +632,101 @@ test "a named target is read as a catalog number would be in its place" (
 
     expect section("astro/0 --target '{target.text}'", "NIGHTS")
       == section("astro/1", "NIGHTS").replace("NGC 891", target.text)
+  })
+}
+
+test "each night shows its settings, and those that couldn't be checked" with scenarios {
+  with_tool(() => {
+    shoot(3, "M31/2026-10-03/Gain_100 offset50/Light_Ha_360s_-10C")
+    shoot(2, "M31/2026-10-03/Light_Ha_360s_-10C_GAIN0200_bin-1")
+    shoot(2, "M31/2026-10-03/flats/Ha")
+    shoot(2, "darks/old/360s_-10C")
+    shoot(2, "gain100/darks/360s_-11C")
+    shoot(2, "gain100/darks/offset10/360s_-10C")
+    expect whole_report("astro --min-darks 2 --min-flats 2") == """
+      Found 5 lights, 6 darks and 2 flats.
+      No change to the equipment is logged.
+      A set of darks is 2 or more, of the same exposure, within 2C, of any date.
+      A set of flats is 2 or more, of the same filter and equipment, of any date.
+
+      TARGETS
+      target  usable    shot  usable by filter
+      M31     0.50 h  0.50 h  Ha 0.50 h
+
+      TO SHOOT
+      Nothing.
+
+      NIGHTS
+      2026-10-03 M31, Ha, 3 x 360s at -10C (gain 100, offset 50): 0.30 h, usable
+        darks: 2 x 360s at -11C (gain 100) with no date, in astro/gain100/darks; unchecked: offset
+        flats: 2 from 2026-10-03, in astro/M31/2026-10-03/flats
+      2026-10-03 M31, Ha, 2 x 360s at -10C (gain 200, bin 1): 0.20 h, usable
+        darks: 2 x 360s at -10C with no date, in astro/darks/old; unchecked: gain, binning
+        flats: 2 from 2026-10-03, in astro/M31/2026-10-03/flats; unchecked: binning
+
+      """
+  })
+}
+
+test "a file whose setting is in doubt is set aside with its readings" with scenarios {
+  with_tool(() => {
+    for path in [
+      "M31/2026-10-03/gain100/Light_Ha_360s_-10C_gain0_03",
+      "darks/gain0+gain100/360s_-10C_03",
+      "darks/2600MM/360s_-10C_533mc_01",
+      "darks/bin1/360s_-10C_2x2_01",
+    ] {
+      write_file("astro/{path}.fits", "")
+    }
+
+    shoot(2, "M31/2026-10-03/gain100/Light_Ha_360s_-10C")
+    shoot(2, "M31/2026-10-03/gain100/flats/Ha_gain0")
+    shoot(2, "darks/gain0+gain100/360s_-10C_gain100")
+    expect whole_report("astro --camera 2600MM --camera 533MC --min-darks 2 --min-flats 2") == """
+      Found 2 lights, 2 darks and 2 flats. Set aside 4 files.
+      No change to the equipment is logged.
+      A set of darks is 2 or more, of the same exposure, within 2C, of any date.
+      A set of flats is 2 or more, of the same filter and equipment, of any date.
+
+      TARGETS
+      target  usable    shot  usable by filter
+      M31     0.20 h  0.20 h  Ha 0.20 h
+
+      TO SHOOT
+      Nothing.
+
+      NIGHTS
+      2026-10-03 M31, Ha, 2 x 360s at -10C (gain 100): 0.20 h, usable
+        darks: 2 x 360s at -10C (gain 100) with no date, in astro/darks/gain0+gain100
+        flats: 2 from 2026-10-03, in astro/M31/2026-10-03/gain100/flats
+
+      SET ASIDE
+      astro/M31/2026-10-03/gain100/Light_Ha_360s_-10C_gain0_03.fits: two readings of the gain
+        its name says    light, Ha, 360s, -10C, gain 0
+        its folder says  M31, 2026-10-03, gain 100
+      astro/darks/2600MM/360s_-10C_533mc_01.fits: two readings of the camera
+        its name says    360s, -10C, 533MC
+        its folder says  dark, 2600MM
+      astro/darks/bin1/360s_-10C_2x2_01.fits: two readings of the binning
+        its name says    360s, -10C, bin 2
+        its folder says  dark, bin 1
+      astro/darks/gain0+gain100/360s_-10C_03.fits: more than one gain
+        its folder says  dark, gain 0, gain 100
+
+      """
+  })
+}
+
+test "too few shows what's unchecked, and a camera's name can't break a line" with scenarios {
+  with_tool(() => {
+    shoot(1, "2026-10-03/M31_3600s_0C")
+    for kind in ["Dark", "Flat"] { shoot(1, "2026-10-03/{kind}_3600s_0C_2x2_offset5_iso8_a\nb") }
+    expect section("astro --camera 'a\nb'", "NIGHTS").lines()[1..] == [
+      "  darks: too few, only 1 x 3600s at 0C (a\u{fffd}b, ISO 8, offset 5, bin 2) "
+        + "from 2026-10-03, in astro/2026-10-03; unchecked: camera, gain, offset, binning",
+      "  flats: too few, only 1 (a\u{fffd}b, bin 2) "
+        + "from 2026-10-03, in astro/2026-10-03; unchecked: camera, binning",
+    ]
   })
 }
 

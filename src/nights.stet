@@ -1,4 +1,5 @@
 // The part of the report that shows each night's lights, and the sets that were chosen for them.
+import ./capture { Settings }
 import ./collection { Sightings }
 import ./facts { Temperature, degrees_text, exposure_text }
 import ./frames { Dark, FileId, Flat }
@@ -23,7 +24,7 @@ pub fn report(
       none
     }
 
-    (each.batch.target, each.batch.session, each.batch.exposure, sets, lack)
+    (each.batch.target, each.batch.session, each.batch.exposure, each.batch.settings, sets, lack)
   })
 
   var text = ""
@@ -36,9 +37,10 @@ pub fn report(
   section("NIGHTS", text)
 }
 
-fn order(first: Pairing) -> (Int, Text, Text, Int) {
+fn order(first: Pairing) -> (Int, Text, Text, Int, Text) {
   batch = first.batch
-  (batch.session.night, batch.target, filter_text(batch.session.filter), batch.exposure.units)
+  filter = filter_text(batch.session.filter)
+  (batch.session.night, batch.target, filter, batch.exposure.units, batch.settings.suffix())
 }
 
 fn lights_line(entry: [Pairing]) -> Text {
@@ -47,7 +49,7 @@ fn lights_line(entry: [Pairing]) -> Text {
   temperatures = range_text(entry.map(each => each.batch.temperature))
   safe(
     "{night_text(batch.session.night)} {batch.target}, {filter_text(batch.session.filter)}, "
-      + "{count} x {exposure_text(batch.exposure)} at {temperatures}: "
+      + "{count} x {exposure_text(batch.exposure)} at {temperatures}{batch.settings.suffix()}: "
       + "{hours(pairing.total(entry).shot)}, {if entry[0].is_usable() { "" } else { "not " }}usable"
   ) + "\n"
 }
@@ -63,9 +65,14 @@ fn darks_text(
   library: Library,
   tolerances: Tolerances,
 ) -> Text {
-  if not lights.darks.is_empty() { return dark_set_text(lights.darks, files) }
-  few = library.choose_darks(lights.batch.dark_need(), Tolerances { ..tolerances, min_darks: 1 })
-  if few.is_empty() { "missing" } else { "too few, only {dark_set_text(few, files)}" }
+  need = lights.batch.dark_need()
+  if not lights.darks.is_empty() { return dark_set_text(lights.darks, need.settings, files) }
+  few = library.choose_darks(need, Tolerances { ..tolerances, min_darks: 1 })
+  if few.is_empty() {
+    "missing"
+  } else {
+    "too few, only {dark_set_text(few, need.settings, files)}"
+  }
 }
 
 fn flats_text(
@@ -74,24 +81,38 @@ fn flats_text(
   library: Library,
   tolerances: Tolerances,
 ) -> Text {
-  if not first.flats.is_empty() { return flat_set_text(first.flats, files) }
-  if first.batch.session.setup is none { return "none, as the equipment changed around then" }
-  few = library.choose_flats(first.batch.session, Tolerances { ..tolerances, min_flats: 1 })
-  if few.is_empty() { "missing" } else { "too few, only {flat_set_text(few, files)}" }
+  session = first.batch.session
+  if not first.flats.is_empty() { return flat_set_text(first.flats, session.settings, files) }
+  if session.setup is none { return "none, as the equipment changed around then" }
+  few = library.choose_flats(session, Tolerances { ..tolerances, min_flats: 1 })
+  if few.is_empty() {
+    "missing"
+  } else {
+    "too few, only {flat_set_text(few, session.settings, files)}"
+  }
 }
 
-fn dark_set_text(darks: [Dark], files: Map<FileId, Sightings>) -> Text {
+fn dark_set_text(darks: [Dark], wanted: Settings, files: Map<FileId, Sightings>) -> Text {
   // A day's set has darks from both sides of noon, so its later night is named for that day.
   latest = darks.filter_map(dark => dark.night()).max()
   date = if latest is some(night) { "from {night_text(night)}" } else { "with no date" }
   temperatures = range_text(darks.map(dark => dark.temperature))
   folders = folders_text(darks.map(dark => dark.id), files)
-  "{darks.size} x {exposure_text(darks[0].exposure)} at {temperatures} {date}, in {folders}"
+  settings = darks[0].settings
+  "{darks.size} x {exposure_text(darks[0].exposure)} at {temperatures}{safe(settings.suffix())} "
+    + "{date}, in {folders}{unchecked_text(settings, wanted)}"
 }
 
-fn flat_set_text(flats: [Flat], files: Map<FileId, Sightings>) -> Text {
+fn flat_set_text(flats: [Flat], wanted: Settings, files: Map<FileId, Sightings>) -> Text {
   folders = folders_text(flats.map(flat => flat.id), files)
-  "{flats.size} from {night_text(flats[0].taken.night())}, in {folders}"
+  settings = flats[0].settings
+  "{flats.size}{safe(settings.suffix())} from {night_text(flats[0].taken.night())}, "
+    + "in {folders}{unchecked_text(settings, wanted)}"
+}
+
+fn unchecked_text(set: Settings, wanted: Settings) -> Text {
+  names = set.unchecked(wanted).map(topic => topic.name)
+  if names.is_empty() { "" } else { "; unchecked: {names.join(", ")}" }
 }
 
 // The folders where these frames really live.
