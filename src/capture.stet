@@ -31,6 +31,11 @@ pub fn Settings.count_unstated(self, light: Settings) -> Int {
   ].count(is_unstated => is_unstated)
 }
 
+// These state each of the light's settings too.
+pub fn Settings.cover(self, light: Settings) -> Bool {
+  @agree_with(light) and @count_unstated(light) == 0
+}
+
 // The settings that just one of them states.
 pub fn Settings.unchecked(self, other: Settings) -> List<Topic> {
   var topics = List<Topic>()
@@ -73,4 +78,16 @@ pub spec fn clash_for_darks(a: Settings, b: Settings) -> Bool {
   clash_for_flats(a, b)
     or (a.gain is some(gain) and b.gain is some(other_gain) and gain != other_gain)
     or (a.offset is some(level) and b.offset is some(other_level) and level != other_level)
+}
+
+// The set states each of the light's settings that matters for flats.
+pub spec fn covers_for_flats(set: Settings, light: Settings) -> Bool {
+  (light.camera is none or set.camera == light.camera)
+    and (light.binning is none or set.binning == light.binning)
+}
+
+pub spec fn covers_for_darks(set: Settings, light: Settings) -> Bool {
+  covers_for_flats(set, light)
+    and (light.gain is none or set.gain == light.gain)
+    and (light.offset is none or set.offset == light.offset)
 }

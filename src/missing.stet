@@ -9,9 +9,9 @@ import ./matching { DarkRun, Session, Tolerances }
 import ./pairing { Batch, Microseconds, Pairing }
 import ./stamps { Stamp }
 
-pub type NewSet = darks(Exposure, Temperature) | flats(Filter)
+pub type NewSet = darks(Exposure, Temperature, Settings) | flats(Filter, Settings)
 
-fn NewSet.is_darks(self) -> Bool { self is :darks(_, _) }
+fn NewSet.is_darks(self) -> Bool { self is :darks(_, _, _) }
 
 // What a set is worth. It counts only lights that no set of its kind above it on the list serves.
 pub data Rescue {
@@ -36,21 +36,25 @@ pub fn Tonight.of(now: Stamp, changes: [Change], tolerances: Tolerances) -> Toni
   Tonight { now, setup: equipment.setup_during(changes, now.shooting_span()), tolerances }
 }
 
+// A set that leaves out one of the lights' settings might be shot with the wrong one, so it isn't
+// promised to them.
 inline fn Tonight.would_suit(self, set: NewSet, batch: Batch) -> Bool {
+  night = @now.night()
   match set {
-    :darks(exposure, temperature) => @tolerances.allow_temperature(temperature, batch.temperature)
-      and @tolerances.allow_run(
-        DarkRun { exposure, night: @now.night(), settings: Settings {} },
-        batch.dark_need(),
-      )
-    :flats(filter) => @tolerances.allow_flats(
-      Session { filter, setup: @setup, night: @now.night(), settings: Settings {} },
-      batch.session,
+    :darks(exposure, temperature, settings) => @tolerances.allow_temperature(
+      temperature, batch.temperature,
     )
+      and @tolerances.allow_run(DarkRun { exposure, night, settings }, batch.dark_need())
+      and settings.cover(batch.settings)
+    :flats(filter, settings) => @tolerances.allow_flats(
+      Session { filter, setup: @setup, night, settings },
+      batch.session,
+    ) and settings.cover(batch.session.settings)
   }
 }
 
-// A new set is promised to a light just when frames shot now would meet the pairing's own rules.
+// A new set is promised to a light just when frames shot now would meet the pairing's own rules,
+// and would state each of the light's settings that matters.
 pub proof fn promised_sets_suit(
   now: Stamp,
   changes: [Change],
@@ -59,16 +63,21 @@ pub proof fn promised_sets_suit(
 ) {
   claim every dark: Dark {
     if dark.night() == now.night() {
-      Tonight.of(now, changes, tolerances)
-          .would_suit(:darks(dark.exposure, dark.temperature), Batch.of(light, changes))
-        == matching.dark_suits(dark, pairing.need_of(light), tolerances)
+      Tonight.of(now, changes, tolerances).would_suit(
+        :darks(dark.exposure, dark.temperature, dark.settings),
+        Batch.of(light, changes),
+      )
+        == (matching.dark_suits(dark, pairing.need_of(light), tolerances)
+          and capture.covers_for_darks(dark.settings, light.settings))
     }
   }
 
   claim every flat: Flat {
     if flat.taken == now {
-      Tonight.of(now, changes, tolerances).would_suit(:flats(flat.filter), Batch.of(light, changes))
-        == pairing.flat_suits(flat, light, changes, tolerances)
+      Tonight.of(now, changes, tolerances)
+          .would_suit(:flats(flat.filter, flat.settings), Batch.of(light, changes))
+        == (pairing.flat_suits(flat, light, changes, tolerances)
+          and capture.covers_for_flats(flat.settings, light.settings))
     }
   }
 
@@ -78,11 +87,12 @@ pub proof fn promised_sets_suit(
 
 pub fn Tonight.can_have_darks(self, lights: Pairing) -> Bool {
   batch = lights.batch
-  not lights.darks.is_empty() or @would_suit(:darks(batch.exposure, batch.temperature), batch)
+  not lights.darks.is_empty()
+    or @would_suit(:darks(batch.exposure, batch.temperature, batch.settings), batch)
 }
 
 pub fn Tonight.can_have_flats(self, lights: Pairing) -> Bool {
-  not lights.flats.is_empty() or @would_suit(:flats(lights.batch.session.filter), lights.batch)
+  not lights.flats.is_empty() or @would_suit(own_flats(lights.batch), lights.batch)
 }
 
 // The lights aren't usable yet, and all that they lack can still be shot.
@@ -92,14 +102,19 @@ fn Tonight.can_rescue(self, lights: Pairing) -> Bool {
 
 // This runs for every set and every batch.
 inline fn Tonight.would_help(self, set: NewSet, lights: Pairing) -> Bool {
-  is_lacking = if set is :darks(_, _) { lights.darks.is_empty() } else { lights.flats.is_empty() }
+  is_lacking = if set is :darks(_, _, _) {
+    lights.darks.is_empty()
+  } else {
+    lights.flats.is_empty()
+  }
+
   is_lacking and @would_suit(set, lights.batch) and @can_rescue(lights)
 }
 
 // The exposure of these lights, if they aren't usable now and would be with `set`.
 spec fn Tonight.gain(self, set: NewSet, each: Pairing) -> Int {
-  has_darks = each.darks.size > 0 or (set is :darks(_, _) and @would_suit(set, each.batch))
-  has_flats = each.flats.size > 0 or (set is :flats(_) and @would_suit(set, each.batch))
+  has_darks = each.darks.size > 0 or (set is :darks(_, _, _) and @would_suit(set, each.batch))
+  has_flats = each.flats.size > 0 or (set is :flats(_, _) and @would_suit(set, each.batch))
   if has_darks and has_flats and not each.is_usable() {
     pairing.exposure_of(each.lights)
   } else {
@@ -136,7 +151,7 @@ spec fn Tonight.share(self, measure: Measure, set: NewSet, each: Pairing) -> Int
 
 spec fn Tonight.is_served(self, list: [Rescue], batch: Batch, is_darks: Bool) -> Bool {
   any rescue in list {
-    (rescue.set is :darks(_, _)) == is_darks and @would_suit(rescue.set, batch)
+    (rescue.set is :darks(_, _, _)) == is_darks and @would_suit(rescue.set, batch)
   }
 }
 
@@ -149,7 +164,11 @@ spec fn Tonight.tally(
   pairings: [Pairing],
 ) -> Int {
   pairings.sum(each => {
-    if @is_served(above, each.batch, set is :darks(_, _)) { 0 } else { @share(measure, set, each) }
+    if @is_served(above, each.batch, set is :darks(_, _, _)) {
+      0
+    } else {
+      @share(measure, set, each)
+    }
   })
 }
 
@@ -185,7 +204,7 @@ spec fn Tonight.is_best(self, rescue: Rescue, above: [Rescue], pairings: [Pairin
 // The time in both columns of the list's sets of one kind.
 spec fn promised(list: [Rescue], is_darks: Bool) -> Int {
   list.sum(rescue => {
-    if (rescue.set is :darks(_, _)) == is_darks { rescue.alone + rescue.with_another } else { 0 }
+    if (rescue.set is :darks(_, _, _)) == is_darks { rescue.alone + rescue.with_another } else { 0 }
   })
 }
 
@@ -198,8 +217,10 @@ spec fn Tonight.at_stake(self, each: Pairing, is_darks: Bool) -> Int {
 // What the lights lack could be made up tonight, by sets with their own settings.
 spec fn Tonight.is_in_reach(self, each: Pairing) -> Bool {
   batch = each.batch
-  (each.darks.size > 0 or @would_suit(:darks(batch.exposure, batch.temperature), batch))
-    and (each.flats.size > 0 or @would_suit(:flats(batch.session.filter), batch))
+  (each.darks.size > 0
+      or @would_suit(:darks(batch.exposure, batch.temperature, batch.settings), batch))
+    and (each.flats.size > 0
+      or @would_suit(:flats(batch.session.filter, batch.session.settings), batch))
 }
 
 // If the lights can be rescued, these sets have all that they lack.
@@ -211,13 +232,13 @@ spec fn Tonight.are_enough(self, sets: [NewSet], each: Pairing) -> Bool {
 
 spec fn Tonight.offers(self, sets: [NewSet], batch: Batch, is_darks: Bool) -> Bool {
   any set in sets {
-    (set is :darks(_, _)) == is_darks and @would_suit(set, batch)
+    (set is :darks(_, _, _)) == is_darks and @would_suit(set, batch)
   }
 }
 
 spec fn Tonight.is_own(self, set: NewSet, batch: Batch) -> Bool {
-  set == :flats(batch.session.filter)
-    or set == :darks(batch.exposure, @cooler_setting(batch.temperature))
+  set == :flats(batch.session.filter, batch.session.settings)
+    or set == :darks(batch.exposure, @cooler_setting(batch.temperature), batch.settings)
 }
 
 fn Tonight.rescue(self, set: NewSet, pairings: [Pairing]) -> Rescue {
@@ -233,7 +254,8 @@ fn Tonight.rescue(self, set: NewSet, pairings: [Pairing]) -> Rescue {
       alone += time
     }
 
-    if not set.is_darks() or set == @own_darks(lights.batch) { at_own_setting += time }
+    own = if set.is_darks() { @own_darks(lights.batch) } else { own_flats(lights.batch) }
+    if set == own { at_own_setting += time }
     batches += 1
   }
 
@@ -366,7 +388,7 @@ fn Tonight.candidates(self, pairings: [Pairing]) -> List<NewSet> {
     time = if @can_rescue(lights) { lights.time() } else { 0 }
     batch = lights.batch
     darks = @own_darks(batch)
-    flats: NewSet = :flats(batch.session.filter)
+    flats = own_flats(batch)
     wanted.get_or_insert(darks, 0) += if lights.darks.is_empty() { time } else { 0 }
     wanted.get_or_insert(flats, 0) += if lights.flats.is_empty() { time } else { 0 }
   }
@@ -375,8 +397,10 @@ fn Tonight.candidates(self, pairings: [Pairing]) -> List<NewSet> {
 }
 
 fn Tonight.own_darks(self, batch: Batch) -> NewSet {
-  :darks(batch.exposure, @cooler_setting(batch.temperature))
+  :darks(batch.exposure, @cooler_setting(batch.temperature), batch.settings)
 }
+
+fn own_flats(batch: Batch) -> NewSet { :flats(batch.session.filter, batch.session.settings) }
 
 // The nearest whole degree, unless the tolerance is too tight for that.
 fn Tonight.cooler_setting(self, measured: Temperature) -> Temperature {

@@ -125,9 +125,9 @@ fn Sky.after_shooting(self, sets: [NewSet]) -> Sky {
   id = FileId { device: 1, inode: 0 }
   for set in sets {
     match set {
-      :darks(exposure, temperature) =>
-        sky.darks.grow_by(2, Dark { id, exposure, temperature, taken: now })
-      :flats(filter) => sky.flats.grow_by(2, Flat { id, filter, taken: now })
+      :darks(exposure, temperature, settings) =>
+        sky.darks.grow_by(2, Dark { id, exposure, temperature, taken: now, settings })
+      :flats(filter, settings) => sky.flats.grow_by(2, Flat { id, filter, taken: now, settings })
     }
   }
 
@@ -157,12 +157,16 @@ fn expect_usable_as_in_model(sky: Sky) {
   }
 }
 
-fn NewSet.is_like(self, other: NewSet) -> Bool { (self is :flats(_)) == (other is :flats(_)) }
+fn NewSet.is_like(self, other: NewSet) -> Bool { (self is :flats(_, _)) == (other is :flats(_, _)) }
+
+fn model_flats(light: Light) -> NewSet {
+  :flats(light.filter, Settings { ..light.settings, gain: none, offset: none })
+}
 
 fn Sky.own_sets(self, light: Light) -> List<NewSet> {
   measured = light.temperature.units
   setting = if @tolerances.degrees == 0 { measured } else { (measured + 50) / 100 * 100 }
-  [:darks(light.exposure, facts.Degrees.units(setting)), :flats(light.filter)]
+  [:darks(light.exposure, facts.Degrees.units(setting), light.settings), model_flats(light)]
 }
 
 fn Sky.rescued_by(self, set: NewSet) -> List<Light> {
@@ -283,7 +287,10 @@ test "once the list is shot, all that's left is beyond rescue" (
   expect tonight.rank(done.pairings()).is_empty()
 
   ideal = sky.lights.flat_map(light => {
-    sets: List<NewSet> = [:darks(light.exposure, light.temperature), :flats(light.filter)]
+    sets: List<NewSet> = [
+      :darks(light.exposure, light.temperature, light.settings),
+      model_flats(light),
+    ]
     sets
   })
 

@@ -81,9 +81,10 @@ pub fn to_shoot(rescues: [Rescue]) -> Text {
   var rows: List<List<Text>> = [["", "set", "rescues", "and with another set"]]
   for index, rescue in rescues {
     set = match rescue.set {
-      :darks(exposure, temperature) =>
+      :darks(exposure, temperature, settings) =>
         "darks, {facts.exposure_text(exposure)} at {facts.degrees_text(temperature)}"
-      :flats(filter) => "flats, {filter_text(filter)}"
+          + settings.suffix()
+      :flats(filter, settings) => "flats, {filter_text(filter)}{settings.suffix()}"
     }
 
     var row: List<Text> = ["{index + 1}.", set, hours(rescue.alone)]
