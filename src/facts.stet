@@ -7,7 +7,7 @@ pub type Degrees = Decimal(2)
 pub type Exposure = Seconds where 0 <= it <= 86_400
 pub type Temperature = Degrees where -100 <= it <= 100
 
-pub type Level = Int where 0 <= it <= 999_999
+pub type Level = u32 where it <= 999_999
 
 // ISO 100 isn't gain 100.
 pub type Gain = plain(Level) | iso(Level)

@@ -235,6 +235,9 @@ fn best_darks(runs: DarkRuns, need: DarkNeed, tolerances: Tolerances) -> List<Da
       or darks.count(dark => dark_suits(dark, need, tolerances)) == 0
 
     if darks.size < tolerances.min_darks or not tolerances.may_allow_part(run, need) { continue }
+
+    // A run's darks can only make its rank worse, so most runs needn't be looked through.
+    if best_rank is some(other) and other <= DarkRank.of(run, [], need) { continue }
     near = darks.filter(dark => tolerances.allow_dark(dark, need))
     if near.size < tolerances.min_darks { continue }
 
@@ -283,7 +286,8 @@ fn DarkRank.of(run: DarkRun, darks: [Dark], need: DarkNeed) -> DarkRank {
   }
 }
 
-// Returns the set of the nearest night, or of the earlier of two, and no flats if no set suits.
+// Of the sets that state the most of the lights' settings, returns that of the nearest night, or of
+// the earlier of two. Returns no flats if no set suits.
 pub fn Library.choose_flats(self, lights: Session, tolerances: Tolerances) -> List<Flat> {
   claim @has_flats(result)
   claim every flat in result {
@@ -297,23 +301,23 @@ pub fn Library.choose_flats(self, lights: Session, tolerances: Tolerances) -> Li
     }
   }
 
-  var best: Session? = none
+  var best: Session? = none, best_rank = (0, 0, 0)
   for session, flats in @flats {
+    nights_apart = (session.night - lights.night).abs()
+
+    // Many sets would lose even if they stated every setting.
+    if best is not none and best_rank < (0, nights_apart, session.night) { continue }
     if flats.size < tolerances.min_flats or not tolerances.allow_flats(session, lights) { continue }
-    if best is some(other) and not is_preferred(session, other, lights) { continue }
+
+    rank = (session.settings.count_unstated(lights.settings), nights_apart, session.night)
+    if best is some(other) {
+      if best_rank < rank { continue }
+      if best_rank == rank and other.settings.suffix() <= session.settings.suffix() { continue }
+    }
+
     best = session
+    best_rank = rank
   }
 
   if best is some(session) { @flats[session] } else { [] }
-}
-
-// This runs for every batch and every set that suits it, so it only builds the texts for a tie.
-fn is_preferred(flats: Session, other: Session, lights: Session) -> Bool {
-  rank = flat_rank(flats, lights)
-  other_rank = flat_rank(other, lights)
-  rank < other_rank or (rank == other_rank and flats.settings.suffix() < other.settings.suffix())
-}
-
-fn flat_rank(flats: Session, lights: Session) -> (Int, Int, Int) {
-  (flats.settings.count_unstated(lights.settings), (flats.night - lights.night).abs(), flats.night)
 }

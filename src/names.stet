@@ -297,7 +297,7 @@ fn scan_words(text: Str, at: Int) -> (Token, Int) {
   }
 
   if vocabulary.meaning(word) is some(fact) { return (:fact(fact), end) }
-  if squares.find(word) is some(index) { return (:square(index + 1), end) }
+  if squares.find(word) is some(index) { return (:square(u32(index + 1)), end) }
   if not word.bytes.any(byte => byte.is_digit()) {
     is_free = word.size > 1 and not vocabulary.is_filing_word(word)
     return (if is_free { :title_words(word) } else { :noise }, end)

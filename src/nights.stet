@@ -28,7 +28,8 @@ pub fn report(
   })
 
   var text = ""
-  for entry in entries.values().sorted_by(entry => order(entry[0])) {
+  for key in entries.keys().sorted_by(key => order(entries[key][0])) {
+    entry = entries[key]
     text.add(lights_line(entry))
     text.add("  darks: {darks_text(entry[0], files, library, tolerances)}\n")
     text.add("  flats: {flats_text(entry[0], files, library, tolerances)}\n")

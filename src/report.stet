@@ -54,15 +54,13 @@ fn age_text(limit: matching.Days?) -> Text {
 // The target with the most usable hours comes first.
 pub fn targets(pairings: [Pairing]) -> Text {
   if pairings.is_empty() { return "" }
-  groups = pairings
-    .group_by(each => each.batch.target)
-    .entry_list()
-    .sorted_by(group => { (-pairing.total(group.value).usable, group.key[..]) })
+  groups = pairings.group_by(each => each.batch.target)
+  names = groups.keys().sorted_by(name => (-pairing.total(groups[name]).usable, name[..]))
 
   var rows: List<List<Text>> = [["target", "usable", "shot", "usable by filter"]]
-  for group in groups {
-    total = pairing.total(group.value)
-    rows.push([group.key, hours(total.usable), hours(total.shot), by_filter(group.value)])
+  for name in names {
+    total = pairing.total(groups[name])
+    rows.push([name, hours(total.usable), hours(total.shot), by_filter(groups[name])])
   }
 
   section("TARGETS", unicode.format_table(rows, [:left, :right, :right]))
