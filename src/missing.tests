@@ -81,9 +81,29 @@ fn model_ends(stamp: Stamp, hours: Int) -> List<Int> {
   ]
 }
 
+// The settings that matter for a kind, each as a text that's empty if it isn't stated.
+fn flat_values(settings: Settings) -> List<Text> {
+  [settings.camera else "", settings.binning.map(level => "{level}") else ""]
+}
+
+fn dark_values(settings: Settings) -> List<Text> {
+  gain = settings.gain.map(each => "{each}") else ""
+  flat_values(settings) + [gain, settings.offset.map(level => "{level}") else ""]
+}
+
+fn model_agrees(a: [Text], b: [Text]) -> Bool {
+  List.filled_by(a.size, at => a[at] == "" or b[at] == "" or a[at] == b[at]).all(is_so => is_so)
+}
+
+// How many of the light's values the set states too.
+fn model_shared(set: [Text], light: [Text]) -> Int {
+  List.filled_by(set.size, at => light[at] != "" and set[at] == light[at]).count(is_so => is_so)
+}
+
 fn Sky.flat_suits(self, flat: Flat, light: Light) -> Bool {
   ends = model_ends(flat.taken, 36) + model_ends(light.taken, 36)
   flat.filter == light.filter
+    and model_agrees(flat_values(flat.settings), flat_values(light.settings))
     and (model_night(flat.taken) - model_night(light.taken)).abs()
       <= (@tolerances.flat_days else 99)
     and @changes.all(change => {
@@ -100,19 +120,22 @@ fn Sky.dark_suits(self, dark: Dark, light: Light) -> Bool {
   (dark.exposure.units - light.exposure.units).abs() <= slack
     and (dark.temperature.units - light.temperature.units).abs() <= @tolerances.degrees.units
     and days <= (@tolerances.dark_days else 99)
+    and model_agrees(dark_values(dark.settings), dark_values(light.settings))
 }
 
 fn Sky.is_usable(self, light: Light) -> Bool {
   darks = @darks.filter(dark => @dark_suits(dark, light))
   flats = @flats.filter(flat => @flat_suits(flat, light))
   darks.any(a => {
-    times = darks.filter(b => a.exposure == b.exposure).map(b => stamp_of(b))
+    times =
+      darks.filter(b => a.exposure == b.exposure and a.settings == b.settings).map(b => stamp_of(b))
     that_night = times.count(time => model_night(time) == model_night(stamp_of(a)))
     that_day = times.count(time => time.minute is not none and time.day == stamp_of(a).day)
     max(that_night, that_day) >= @tolerances.min_darks
   })
     and flats.any(a => {
-      flats.count(b => model_night(a.taken) == model_night(b.taken)) >= @tolerances.min_flats
+      alike = flats.filter(b => flat_values(a.settings) == flat_values(b.settings))
+      alike.count(b => model_night(a.taken) == model_night(b.taken)) >= @tolerances.min_flats
     })
 }
 
@@ -154,6 +177,8 @@ fn expect_usable_as_in_model(sky: Sky) {
   for each in pairings {
     expect each.lights.all(light => each.darks.all(dark => sky.dark_suits(dark, light)))
     expect each.lights.all(light => each.flats.all(flat => sky.flat_suits(flat, light)))
+    expect Set.of(each.darks.map(dark => dark_values(dark.settings))).size <= 1
+    expect Set.of(each.flats.map(flat => flat_values(flat.settings))).size <= 1
   }
 }
 
@@ -279,7 +304,10 @@ test "once the list is shot, all that's left is beyond rescue" (
   changes: List<When>,
   limits: Limits,
 ) {
-  sky = Sky.of(shots, changes, limits)
+  expect_rest_is_lost(Sky.of(shots, changes, limits))
+}
+
+fn expect_rest_is_lost(sky: Sky) {
   tonight = Tonight.of(now, sky.changes, sky.tolerances)
   done = sky.after_shooting(tonight.rank(sky.pairings()).map(rescue => rescue.set))
   lost = losses.losses(sky.pairings(), sky.changes, tonight).sum(((_, time)) => time)
@@ -295,4 +323,116 @@ test "once the list is shot, all that's left is beyond rescue" (
   })
 
   expect sky.after_shooting(ideal).usable() == done.usable()
+}
+
+// What follows gives the frames settings. A collection has only a few rigs, so that sets form.
+
+data Rig { camera: Bool?, gain: Step?, offset: Bool?, binning: Bool? }
+type Rigs = List<Rig> where 1 <= it.size <= 3
+data Rigged { shots: List<(Shot, Step)>, rigs: Rigs, changes: List<When>, limits: Limits }
+
+fn Rig.settings(self) -> Settings {
+  gains: [facts.Gain; 3] = [:plain(0), :plain(100), :iso(100)]
+  var settings = Settings { gain: @gain.map(at => gains[at]) }
+  if @camera is some(is_first) {
+    settings.camera = if is_first { "A" } else { "B" }
+  }
+
+  if @offset is some(is_first) {
+    settings.offset = if is_first { 0 } else { 50 }
+  }
+
+  if @binning is some(is_first) {
+    settings.binning = if is_first { 1 } else { 2 }
+  }
+
+  settings
+}
+
+fn Rigged.sky(self) -> Sky {
+  var sky = Sky.of(@shots.map(((shot, _)) => shot), @changes, @limits)
+  settings = @shots.map(((_, pick)) => @rigs[pick % @rigs.size].settings())
+  for edit light in sky.lights { light.settings = settings[light.id.inode] }
+  for edit dark in sky.darks { dark.settings = settings[dark.id.inode] }
+  for edit flat in sky.flats { flat.settings = settings[flat.id.inode] }
+
+  // With no changes or limits on age, far more turns on the settings.
+  if each(false, true) {
+    sky.changes = []
+    sky.tolerances = Tolerances { ..sky.tolerances, dark_days: none, flat_days: none }
+  }
+
+  sky
+}
+
+test "with settings, the hours that are usable or lost are the model's" (rigged: Rigged) {
+  sky = rigged.sky()
+  expect_usable_as_in_model(sky)
+  expect_rest_is_lost(sky)
+}
+
+test "no set states more of a light's settings than the chosen one" (rigged: Rigged) {
+  sky = Rigged { ..rigged, limits: Limits { ..rigged.limits, is_pair: false } }.sky()
+  for each in sky.pairings() {
+    light = each.lights[0]
+    for dark in sky.darks.filter(other => sky.dark_suits(other, light)) {
+      expect model_shared(dark_values(dark.settings), dark_values(light.settings))
+        <= model_shared(dark_values(each.darks[0].settings), dark_values(light.settings))
+    }
+
+    for flat in sky.flats.filter(other => sky.flat_suits(other, light)) {
+      expect model_shared(flat_values(flat.settings), flat_values(light.settings))
+        <= model_shared(flat_values(each.flats[0].settings), flat_values(light.settings))
+    }
+  }
+}
+
+fn Sky.is_promised(self, set: NewSet, light: Light) -> Bool {
+  shot = Sky { changes: @changes, tolerances: @tolerances }.after_shooting([set])
+  (stated, wanted) = match set {
+    :darks(_, _, settings) => (dark_values(settings), dark_values(light.settings))
+    :flats(_, settings) => (flat_values(settings), flat_values(light.settings))
+  }
+
+  suits = shot.darks.any(dark => @dark_suits(dark, light))
+    or shot.flats.any(flat => @flat_suits(flat, light))
+  suits and model_shared(stated, wanted) == wanted.count(value => value != "")
+}
+
+// Like `worth`, but a set may now rescue more lights than it's promised to.
+fn Sky.promise(self, set: NewSet, above: [NewSet]) -> (Int, Int, Int) {
+  var alone = 0, with_another = 0, own = 0
+  for light in @lights {
+    if not @is_promised(set, light) { continue }
+    if above.any(other => other.is_like(set) and @is_promised(other, light)) { continue }
+    helped = @after_shooting(@own_sets(light).filter(other => not other.is_like(set)))
+    if helped.is_usable(light) or not helped.after_shooting([set]).is_usable(light) { continue }
+
+    time = light.exposure.units
+    if @after_shooting([set]).is_usable(light) { alone += time } else { with_another += time }
+    if @own_sets(light).has(set) { own += time }
+  }
+
+  (alone, with_another, own)
+}
+
+test "with settings, each set is the best one left, and the list gains at least what it promised" (
+  rigged: Rigged,
+) {
+  sky = rigged.sky()
+  rescues = Tonight.of(now, sky.changes, sky.tolerances).rank(sky.pairings())
+  list = rescues.map(rescue => rescue.set)
+  own_sets = Set.of(sky.lights.flat_map(light => sky.own_sets(light)))
+  var promised = sky.usable()
+  for place, rescue in rescues {
+    promise = sky.promise(rescue.set, list[..place])
+    expect own_sets.has(rescue.set) and rescue.alone + rescue.with_another > 0
+    expect (rescue.alone, rescue.with_another) == (promise.0, promise.1)
+    expect own_sets.all(other => sky.promise(other, list[..place]) <= promise)
+
+    promised += rescue.alone
+    expect sky.after_shooting(list[..=place]).usable() >= promised
+  }
+
+  expect sky.after_shooting(list).usable() == promised + rescues.sum(each => each.with_another) / 2
 }
