@@ -13,6 +13,8 @@ pub fn Settings.for_flats(self) -> Settings { Settings { camera: @camera, binnin
 
 // A setting that only one of them states is no obstacle.
 pub fn Settings.agree_with(self, other: Settings) -> Bool {
+  claim result == not clash_for_darks(self, other)
+
   not (differ(@camera, other.camera)
     or differ(@gain, other.gain)
     or differ(@offset, other.offset)
@@ -33,6 +35,8 @@ pub fn Settings.count_unstated(self, light: Settings) -> Int {
 
 // These state each of the light's settings too.
 pub fn Settings.cover(self, light: Settings) -> Bool {
+  claim result == covers_for_darks(self, light)
+
   @agree_with(light) and @count_unstated(light) == 0
 }
 

@@ -146,6 +146,21 @@ pub spec fn dark_suits(dark: Dark, need: DarkNeed, tolerances: Tolerances) -> Bo
     }
 }
 
+// On each setting that matters, all state the same value, or none states one.
+pub spec fn are_darks_alike(set: [Dark]) -> Bool {
+  every a in set {
+    every b in set { a.settings == b.settings }
+  }
+}
+
+pub spec fn are_flats_alike(set: [Flat]) -> Bool {
+  every a in set {
+    every b in set {
+      a.settings.camera == b.settings.camera and a.settings.binning == b.settings.binning
+    }
+  }
+}
+
 // They're all from one run, and none is repeated to make up the number.
 spec fn is_from_one(runs: DarkRuns, set: [Dark]) -> Bool {
   set.size == 0 or any _, run in runs {
@@ -175,6 +190,7 @@ pub spec fn Library.has_flats(self, set: [Flat]) -> Bool {
 pub fn Library.choose_darks(self, need: DarkNeed, tolerances: Tolerances) -> List<Dark> {
   claim @has_darks(result)
   claim every dark in result { dark_suits(dark, need, tolerances) }
+  claim are_darks_alike(result)
   claim result.is_empty() or result.size >= tolerances.min_darks
   claim if result.is_empty() { @lacks_darks(need, tolerances) }
 
@@ -214,6 +230,7 @@ fn best_darks(runs: DarkRuns, need: DarkNeed, tolerances: Tolerances) -> List<Da
 
   claim is_from_one(runs, result)
   claim every dark in result { dark_suits(dark, need, tolerances) }
+  claim are_darks_alike(result)
   claim result.is_empty() or result.size >= tolerances.min_darks
   claim if result.is_empty() { are_all_short(runs, need, tolerances) }
 
@@ -290,6 +307,7 @@ fn DarkRank.of(run: DarkRun, darks: [Dark], need: DarkNeed) -> DarkRank {
 // the earlier of two. Returns no flats if no set suits.
 pub fn Library.choose_flats(self, lights: Session, tolerances: Tolerances) -> List<Flat> {
   claim @has_flats(result)
+  claim are_flats_alike(result)
   claim every flat in result {
     tolerances.allow_flats(Session.of_flat(flat, @changes), lights)
   }

@@ -41,15 +41,15 @@ pub fn Tonight.of(now: Stamp, changes: [Change], tolerances: Tolerances) -> Toni
 inline fn Tonight.would_suit(self, set: NewSet, batch: Batch) -> Bool {
   night = @now.night()
   match set {
-    :darks(exposure, temperature, settings) => @tolerances.allow_temperature(
-      temperature, batch.temperature,
-    )
-      and @tolerances.allow_run(DarkRun { exposure, night, settings }, batch.dark_need())
-      and settings.cover(batch.settings)
-    :flats(filter, settings) => @tolerances.allow_flats(
-      Session { filter, setup: @setup, night, settings },
-      batch.session,
-    ) and settings.cover(batch.session.settings)
+    :darks(exposure, temperature, settings) => {
+      @tolerances.allow_temperature(temperature, batch.temperature)
+        and @tolerances.allow_run(DarkRun { exposure, night, settings }, batch.dark_need())
+        and settings.cover(batch.settings)
+    }
+    :flats(filter, settings) => {
+      @tolerances.allow_flats(Session { filter, setup: @setup, night, settings }, batch.session)
+        and settings.cover(batch.session.settings)
+    }
   }
 }
 
@@ -102,12 +102,7 @@ fn Tonight.can_rescue(self, lights: Pairing) -> Bool {
 
 // This runs for every set and every batch.
 inline fn Tonight.would_help(self, set: NewSet, lights: Pairing) -> Bool {
-  is_lacking = if set is :darks(_, _, _) {
-    lights.darks.is_empty()
-  } else {
-    lights.flats.is_empty()
-  }
-
+  is_lacking = if set.is_darks() { lights.darks.is_empty() } else { lights.flats.is_empty() }
   is_lacking and @would_suit(set, lights.batch) and @can_rescue(lights)
 }
 

@@ -1,7 +1,7 @@
 // Pairs every light with its darks and flats, and totals the hours.
 import ./capture { Settings }
 import ./equipment { Change }
-import ./facts { Exposure, Temperature }
+import ./facts { Exposure, Fact, Temperature, Topic }
 import ./frames { Dark, Flat, Light }
 import ./matching { DarkNeed, Library, Session, Tolerances }
 
@@ -63,6 +63,26 @@ pub spec fn need_of(light: Light) -> DarkNeed {
   }
 }
 
+// Whatever the tolerances, a frame never suits a light if the two state different values of a
+// setting that matters.
+pub proof fn no_setting_is_contradicted(
+  light: Light,
+  dark: Dark,
+  flat: Flat,
+  changes: [Change],
+  tolerances: Tolerances,
+  topic: Topic,
+  stated: Fact,
+  other: Fact,
+) {
+  require light.settings.states(stated), facts.is_on(stated, topic)
+  require facts.is_on(other, topic), other != stated
+  claim if dark.settings.states(other) { not matching.dark_suits(dark, need_of(light), tolerances) }
+  claim if flat.settings.states(other) and topic is :camera | :binning {
+    not flat_suits(flat, light, changes, tolerances)
+  }
+}
+
 // Every set suits every light, and is only missing if the library has none that would.
 spec fn is_right(each: Pairing, light: Light, library: Library, tolerances: Tolerances) -> Bool {
   (every dark in each.darks { matching.dark_suits(dark, need_of(light), tolerances) })
@@ -79,6 +99,11 @@ spec fn is_right(each: Pairing, light: Light, library: Library, tolerances: Tole
 pub fn pair(lights: [Light], library: Library, tolerances: Tolerances) -> List<Pairing> {
   claim every each in result {
     every light in each.lights { is_right(each, light, library, tolerances) }
+  }
+
+  // No set mixes settings, even for a light that states none.
+  claim every each in result {
+    matching.are_darks_alike(each.darks) and matching.are_flats_alike(each.flats)
   }
 
   // A light's hours are filed under its own target and filter.
@@ -123,6 +148,7 @@ fn pair_batch(batch: Batch, lights: [Light], library: Library, tolerances: Toler
   proved require every light in lights { Batch.of(light, library.changes) == batch }
   claim result.batch == batch and result.lights == lights
   claim library.has_darks(result.darks) and library.has_flats(result.flats)
+  claim matching.are_darks_alike(result.darks) and matching.are_flats_alike(result.flats)
   claim every light in lights { is_right(result, light, library, tolerances) }
 
   prove every light in lights {
