@@ -90,6 +90,10 @@ supply what it leaves out.
 | the temperature | `-10C`, `-9.8°C`, or N.I.N.A.'s `_-10.00_300.00s` |
 | the filter | `L`, `Red`, `Ha`, `H-alpha`, `OIII`, `S2`, `L-eXtreme` |
 | the date | `2026-10-03`, `20261003-221530`, `2026-10-03T22-15-30`, `2026-10-03_10-15_PM` |
+| the camera | a name that you give to `--camera` |
+| the gain | `gain100`, `Gain_0100`, `ISO 800` |
+| the offset | `offset50` |
+| the binning | `Bin2`, `Bin2x2`, or in a file's name, `2x2` |
 
 A filter that isn't in [src/vocabulary.stet](src/vocabulary.stet) reads as "no filter", so name it
 with `--filter NAME`. Bias frames, flat darks, and whatever is marked `master`, `process`,
@@ -112,6 +116,27 @@ A flat needs a date where it really lives. A symbolic link from a night's folder
 one, so an undated flat is set aside. A hard link still dates a flat, since it can't be told from
 the original, so don't hard link undated flats into a later night.
 
+## Camera, gain, offset and binning
+
+`gain`, `ISO`, `offset` and `Bin` take a number of up to six digits, which may follow one space,
+hyphen, underscore or dot. A number that begins a date, an exposure or a temperature stays that. An
+ISO is a gain, but ISO 100 isn't gain 100. A bare `1x1` to `4x4` may describe a mosaic, so it's a
+binning only in a file's name that gives no other. Name each camera, as in `--camera 2600MM --camera
+'Canon 6D'`. It's matched and shown as a `--target` is, so 2600MM doesn't match `ASI2600MM`. A name
+that's given to both options is a target. **Nothing else, such as `G100`, states a setting.**
+
+Names, folders and links supply and contradict these settings as they do an exposure, but no frame
+needs one. All four matter for darks, and only the camera and the binning for flats. Of those:
+- A frame doesn't suit a light if both state a setting and they differ. If just one states it, the
+  hours are usable, and the set's line ends as in `; unchecked: gain, offset`.
+- A set's frames all state the same value, or none states one. The set that states the most of the
+  light's settings is preferred, though a night's darks come before a day's.
+- A set to shoot has some light's own settings, and is promised only to lights whose every setting
+  it states too. So darks at gain 100 also serve lights of no stated gain, but darks of no stated
+  gain aren't promised to lights at gain 100.
+
+Every logged change applies to every camera.
+
 ## What's proved, and what's tested
 
 The proofs start from the paths that were found, with their names, folders and logs as they were
@@ -124,29 +149,31 @@ command passes one's answer to the next is only tested. These are proved:
   frame also lives in a folder that doesn't contradict it. What counts as a contradiction is proved
   too, and so is that a folder inherits all that its frames are paired by, unless its own name
   speaks of that. What it doesn't inherit, and where a linked frame lives, are only tested.
-- A frame is paired by the kind, exposure, temperature, filter and date that its name gives, or else
-  its folders. None of its names says otherwise, nor any folder but a borrower's or one above a
-  link. A flat's date agrees with one that's given where it really lives, so a symbolic link alone
-  never dates it. A dark never has just the date of a borrower's folder. A light counts for a
-  catalog number from its name, or else its folders. Only tested: which of several targets gets a
-  shared light, common names, and that a dark takes its folder's date rather than none.
+- A frame is paired by the kind, exposure, temperature, filter, date and settings that its name
+  gives, or else its folders. None of its names says otherwise, nor any folder but a borrower's or
+  one above a link. A flat's date agrees with one that's given where it really lives, so a symbolic
+  link alone never dates it. A dark never has just the date of a borrower's folder. A light counts
+  for a catalog number from its name, or else its folders. Only tested: which of several targets
+  gets a shared light, common names, and that a dark takes its folder's date rather than none.
 - A raw frame is kept if its names and its own folders state all that it needs, agree, and say
   nothing impossible, so long as a flat has a date where it really lives. That one is kept when a
   folder offers several values, or when a borrower's folder or one above a link fills a gap, is only
   tested.
 - Flats have their lights' filter, and no logged change lies between any flat and any light that
   it's paired with. That includes the night and the span of time that a date stands for.
+- No light is paired with a frame that states a different value of a setting that matters, and each
+  set's frames are alike in all of those.
 - Every chosen set is made of your own frames, has enough of them, and is within your tolerances. A
-  set is missing only if no one night has enough frames that suit. For darks, that's of one
-  exposure, and no one day has enough either. A day's set is only taken if no night's suits. Time is
-  usable only with both darks and flats.
+  set is missing only if no one night has enough frames that suit and are alike. For darks, that's
+  of one exposure, and no one day has enough either. A day's set is only taken if no night's suits.
+  Time is usable only with both darks and flats.
 - Each set to shoot promises just the hours of the lights that it would suit, by the pairing's own
-  rules, and that no set of its kind above it suits. Together, the sets of one kind promise each
-  hour that lacks that kind and can be rescued, exactly once, and every such light finds all that it
-  lacks on the list. No set at any light's own settings would do better in any place on the list: by
-  the hours that it rescues, then by those "with another set", and then by those shot at its
-  setting. Own settings have the temperature rounded to a whole degree if the tolerance allows, and
-  that rounding is only tested.
+  rules, and whose settings it states too, other than those promised by a set of its kind above it.
+  Together, the sets of one kind promise each hour that lacks that kind and can be rescued, exactly
+  once, and every such light finds all that it lacks on the list. No set at any light's own settings
+  would do better in any place on the list: by the hours that it rescues, then by those "with
+  another set", and then by those shot at its setting. Own settings have the temperature rounded to
+  a whole degree if the tolerance allows, and that rounding is only tested.
 
 Tested against slow models:
 - The whole tool runs on drawn trees of folders, hard links and symbolic links. Its counts and hours
@@ -156,9 +183,11 @@ Tested against slow models:
   path is given. A `--target` is read as a catalog number would be, and a light's line about darks
   is the one that it would get by itself.
 - On drawn collections, shooting the list from the top gains what each set promised, and what's left
-  after the whole list is what's called beyond rescue.
+  after the whole list is what's called beyond rescue. With drawn settings it gains at least that,
+  each set to shoot is some light's own, and where one frame makes a set, no set that suits states
+  more of a light's settings than the chosen one.
 
 Only tested, mostly by examples: reading options, names and logs, finding the logs, reporting what
 couldn't be read (with each call to the disk failing in turn), which of several suitable sets is
 preferred, grouping by target, and the report's text. The program's limits let it write no file, and
-arithmetic is checked as it runs. A survey of 600,000 frames took about 10 seconds and 1.4 GB.
+arithmetic is checked as it runs. A survey of 600,000 frames took about 11 seconds and 1.8 GB.
