@@ -1,12 +1,13 @@
 # Notes
 
 ## Open questions
-- **What's the binning of a file whose name has two bare ones, as `M31_3x3_1x1` does?** For now the
-  name gives none, since either may be the mosaic. A folder may still give one.
-- **Should a project's settings reach the darks and flats that it borrows?** For now they fill gaps,
-  as an exposure does. So darks of no stated gain that are linked in as `gain100/darks` count as
-  gain 100, and aren't shown as unchecked. If they're also linked in as `gain0/darks`, they're set
-  aside with both readings.
+- **Should a link of another name bring back a whole skipped folder?** For now it does, since its
+  frames are then linked into a folder that isn't skipped. So if `old` links to `backup`,
+  `--skip backup` counts that folder as skipped, but its frames are surveyed until `old` is skipped
+  too.
+- **Should an equipment log in a skipped folder still count?** For now it's passed over with
+  everything else there, so a change that's logged nowhere else needs `--log`. It's still read if
+  it's above a FOLDER, or in or above the folder of a frame that a symbolic link brings in.
 
 ## Rules that must always hold
 1. A frame adds its exposure only once, however many paths lead to it.
@@ -26,6 +27,8 @@
    flats.
 9. A survey that reads none of those four settings gives the report that it would without their
    rules.
+10. A frame that's reached only through skipped folders adds no hours and joins no set.
+11. Without `--skip`, or when it matches nothing, the report is what it would be without its rules.
 
 ## Other rules
 Reading
@@ -55,7 +58,8 @@ Reading
   overlap in a name, the longer wins, and then the earlier. A word that says nothing, such as "raw",
   may be either, and so may a bare 2x2.
 - A setting's number ends its word, so gain100offset50 states nothing. Its six digits include any
-  leading zeros. Bin1x2 states nothing. A bare 2x2 may follow a known word, as in Red2x2.
+  leading zeros. Bin1x2 states nothing. A bare 2x2 may follow a known word, as in Red2x2. Two
+  different bare binnings in a name, as in M31_3x3_1x1, give none, though a folder may give one.
 - Settings are supplied and contradicted as an exposure is, but no frame needs one. So a flat is set
   aside if its name's gain contradicts its folder's, but not for being left with several gains.
 - Names that begin with a dot, and files that aren't frames, are passed over in silence.
@@ -72,6 +76,9 @@ Links
   hidden store under another name, as by git-annex, lives at each link that leads straight to it.
 - The folders above a linked folder only fill gaps, and contradict nothing. So does the target of a
   folder that borrows a frame by a symbolic link.
+- A project's settings fill the gaps in frames that it borrows. So darks of no stated gain that are
+  linked in as gain100/darks count as gain 100, and are set aside if they're also linked in as
+  gain0/darks.
 - An impossible date or exposure above a linked folder sets aside only a frame that needs its date
   or its exposure from there.
 - A dark or a flat never takes its date from a borrower, or from above a linked folder. The dark is
@@ -89,6 +96,16 @@ Links
   such a folder says nothing of the frames that it leads to.
 - One more path can bring a frame into use, by stating what it lacked or by giving it a home. It
   still counts once.
+
+Skipping
+- A FOLDER that I give is never counted as skipped, even if it's inside another that I give. A
+  folder between the two may be skipped and counted.
+- Skipping a symbolic link closes only that path, and counts the folder that it leads to. A link
+  that can't be followed is still reported, whatever its name.
+- A frame that a symbolic link brings in from a skipped folder is also read where it really lives,
+  as one outside the survey is. One that's hard linked is read only at the paths that aren't
+  skipped.
+- A folder whose name begins with a dot is never counted as skipped.
 
 Pairing
 - A set of darks has one exposure and one night, and holds that night's darks that are near enough
