@@ -14,6 +14,7 @@ pub data Found {
   files: Map<FileId, Sightings> = Map(),
   logs: Map<FileId?, Text> = Map(),  // a path to each equipment log, or to a broken link to one
   unreadable: List<Text> = [],       // a message for each folder or link
+  skipped: Set<FileId> = Set(),      // the folders that were passed over for their names
 }
 
 // A folder that the command line names, and its path with every link resolved.
@@ -76,6 +77,7 @@ fn Place.read_down(edit self, own: Reading, is_link: Bool) {
 type Walker {
   scope: Scope,
   own_words: OwnWords,
+  names_to_skip: List<Text>,
   root_readings: Map<FileId, Reading>,
   found: Found = Found {},
   waiting: Deque<Place> = Deque(),
@@ -87,12 +89,12 @@ type Walker {
 }
 
 // Fails if one of `folders` isn't a folder. Trouble below them goes in the result.
-pub fn walk(folders: [Text], own_words: OwnWords) -> Found {
+pub fn walk(folders: [Text], own_words: OwnWords, names_to_skip: [Text] = []) -> Found {
   // Outer folders go first, so that one inside another is read with the names above it.
   roots = folders.map(given => Root.of(given)).sorted_by(root => root.real)
   scope = Scope.of(roots.map(root => root.descent()))
   root_readings = Map.of(roots, root => (root.id, scope.read_folders(root.real, own_words)))
-  var walker = Walker { scope, own_words, root_readings }
+  var walker = Walker { scope, own_words, names_to_skip, root_readings }
   for root in roots { walker.walk_root(root) }
   walker.add_outside_homes()
   walker.found
@@ -194,6 +196,8 @@ fn Walker.visit_entry(edit self, place: Place, entry: io.Entry) {
       is_link: is_link or place.is_link,
       hints: place.hints,
     })
+  } else if stat.kind is :folder and @skips(entry) {
+    if not @is_given(id) { @found.skipped.add(id) }
   } else if stat.kind is :folder and not place.ancestors.has(id) {
     if is_link and io.is_within(on_disk(place.path), on_disk(path)) { return }
     var inner = Place { ..place, path, id, ancestors: place.ancestors + [place.id] }
@@ -204,6 +208,14 @@ fn Walker.visit_entry(edit self, place: Place, entry: io.Entry) {
     @waiting.push_back(inner)
   }
 }
+
+// `entry` is a folder or a link to one. A link has its own id, so it's skipped wherever it leads.
+fn Walker.skips(self, entry: io.Entry) -> Bool {
+  @names_to_skip.any(name => name.equals_no_case_ascii(entry.name))
+    and not @is_given(id_of(entry.stat))
+}
+
+fn Walker.is_given(self, folder: FileId) -> Bool { @root_readings.has(folder) }
 
 // What a symbolic link leads to. If that can't be found, this records why.
 fn Walker.follow(edit self, link: Str) -> io.Stat? {

@@ -14,8 +14,8 @@ fn touch(path: Str) { io.save(folder_for(path), "") }
 fn symlink(at: Str, target: Str) { file_details.make_symlink(on_disk(target), folder_for(at)) }
 
 // A line for each file, with each of its paths and what that path's folders say.
-fn walked(folders: List<Text>) -> List<Text> {
-  walk(folders, OwnWords()).files
+fn walked(folders: List<Text>, skip: [Text] = []) -> List<Text> {
+  walk(folders, OwnWords(), skip).files
     .values()
     .map(
       sightings => sightings
@@ -230,8 +230,8 @@ test "a survey needs folders" {
 }
 
 // What each file is taken for. Where it lives, and why it's set aside, are left out.
-fn verdicts(folders: [Text]) -> List<Text> {
-  walk(folders, OwnWords()).files
+fn verdicts(folders: [Text], skip: [Text] = []) -> List<Text> {
+  walk(folders, OwnWords(), skip).files
     .map((id, sightings) => match identify.identify(id, sightings) {
       :light(light) => "light {light.target} {light.filter else "-"} {light.taken}"
       :dark(dark) => "dark {dark.night().map(night => "{night}") else "undated"}"
@@ -436,4 +436,92 @@ test "a folder above that can't be listed is no trouble, and its log is still fo
   expect io.list_names("home") fails io.Error { reason: :denied, .. }
   found = walk(["home/r/astro"], OwnWords())
   expect found.unreadable.is_empty() and found.logs.values() == ["/here/home/equipment.log"]
+}
+
+fn count_skipped(folders: [Text], skip: [Text]) -> Int {
+  walk(folders, OwnWords(), skip).skipped.size
+}
+
+test "a folder is skipped by its whole name, ignoring only the case of A to Z" {
+  touch("astro/raw/Météo 2/a.fits")
+  (name, skipped) = each(
+    ("Météo 2", 1),
+    ("méTéO 2", 1),
+    ("MÉTÉO 2", 0),
+    ("Météo", 0),
+    ("Météo_2", 0),
+    ("Météo*", 0),
+    ("a.fits", 0),
+  )
+
+  found = walk(["astro"], OwnWords(), ["other", name])
+  expect found.skipped.size == skipped and found.files.size == 1 - skipped
+}
+
+test "a link to a folder is skipped by its own name, and a link to a file never is" {
+  touch("astro/Ha/a.fits")
+  symlink("astro/OIII", "Ha")
+  symlink("astro/b.fits", "Ha/a.fits")
+  expect walked(["astro", each("astro", "astro/Ha")], ["OIII", "b.fits"])
+    == ["astro/b.fits () = astro/Ha/a.fits (Ha)"]
+  expect count_skipped(["astro"], ["OIII", "b.fits"]) == 1
+}
+
+test "a skipped folder counts once, and those inside it or hidden don't count" {
+  touch("astro/raw/backup/cloudy/a.fits")
+  touch("astro/.trash/a.fits")
+  symlink("astro/Ha", "raw")
+  symlink("astro/cloudy", "raw/backup")
+  found = walk(["astro", "astro/raw"], OwnWords(), ["backup", "BACKUP", "cloudy", ".trash"])
+  expect found.skipped.size == 1 and found.files.is_empty()
+}
+
+test "a given folder isn't skipped, even if it's inside another" {
+  touch("astro/old/a.fits")
+  folders: List<Text> = [each("astro", "astro/old"), each("astro/old/", "/here/astro/old")]
+  expect walk(folders, OwnWords(), ["astro", "old"]) == walk(folders, OwnWords())
+}
+
+test "nor is one that's given by a link" {
+  touch("raw/a.fits")
+  symlink("astro/old", "../raw")
+  found = walk(["astro", "astro/old"], OwnWords(), ["old", "raw"])
+  expect found.files.size == 1 and found.skipped.is_empty()
+}
+
+test "a given folder inside a skipped one brings back only itself" {
+  for folder in ["old", "old/Ha", "old/Ha/old"] { touch("astro/{folder}/a.fits") }
+  expect walked(["astro", "astro/old/Ha"], ["old"]) == ["astro/old/Ha/a.fits (Ha)"]
+  expect count_skipped(["astro", "astro/old/Ha"], ["old"]) == 2
+}
+
+test "a frame that a symbolic link brings in from a skipped folder is read as before" (
+  frame: Frame,
+  home: Filing,
+  borrower: Filing,
+) {
+  folder = "/here/astro/{home.outer.text}/cloudy/{home.inner.text}"
+  touch("{folder}/{frame.stem}.fits")
+  rest = each("", "/{frame.stem}.fits")
+  symlink("astro/{borrower.folder()}/1{rest}", "{folder}{rest}")
+  expect verdicts(["astro"], ["cloudy"]) == verdicts(["astro"])
+}
+
+test "nothing in a skipped folder is trouble, but a broken link of its name still is" {
+  symlink("astro/1/backup/equipment.log", "nowhere")
+  touch("astro/2/backup/a.fits")
+  file_details.chmod("astro/2/backup", 0)
+  symlink("astro/3/backup", "/mnt/unplugged")
+  found = walk(["astro"], OwnWords(), ["backup"])
+  expect found.logs.is_empty() and found.unreadable == ["astro/3/backup: the link leads nowhere"]
+}
+
+test "a skipped folder's log is read only for a frame or a folder that's brought in from below it" {
+  touch("astro/backup/equipment.log")
+  touch("astro/backup/flats/a.fits")
+  expect walk(["astro"], OwnWords(), ["backup"]).logs.is_empty()
+  expect walk(["astro", "astro/backup/flats"], OwnWords(), ["backup"]).logs.size == 1
+
+  symlink("astro/a.fits", "backup/flats/a.fits")
+  expect walk(["astro"], OwnWords(), ["backup"]).logs.size == 1
 }
