@@ -31,16 +31,19 @@ data Options {
   filter: List<Text>,  // a filter's name that isn't already known
   target: List<Text>,  // a target's name, to be read like a catalog number
   camera: List<Text>,  // a camera's name, to keep its frames apart from another's
+  skip: List<FolderName>,  // pass over each folder with this whole name, at any depth
 }
 
 type Folders = List<cli.File> where it.size > 0
+type FolderName = Text where it != "" and not it.has('/'), "can't be empty or have a slash"
 
 Options is cli.Cli {
   folders as "FOLDER",
   log as "--log FILE",
   filter as "--filter NAME",
   target as "--target NAME",
-  camera as "--camera NAME"
+  camera as "--camera NAME",
+  skip as "--skip NAME"
 }
 
 fn Options.tolerances(self) -> Tolerances {
@@ -61,7 +64,7 @@ fn local_now() -> Stamp {
 
 fn survey(options: Options) -> u8 {
   own_words = OwnWords(options.filter, options.target, options.camera)
-  found = walk.walk(options.folders.map(folder => "{folder.text()}"), own_words)
+  found = walk.walk(options.folders.map(folder => "{folder.text()}"), own_words, options.skip)
   changes = walk.read_logs(found.logs.values() + options.log.map(log => "{log.text()}"))
   collection = Collection.of(found.files)
   tolerances = options.tolerances()
@@ -69,7 +72,7 @@ fn survey(options: Options) -> u8 {
   pairings = pairing.pair(collection.lights, library, tolerances)
   tonight = Tonight.of(local_now(), changes, tolerances)
   io.with_stdout(add => {
-    add(report.summary(collection, found.unreadable.is_empty()))
+    add(report.summary(collection, found.skipped.size, found.unreadable.is_empty()))
     add(report.equipment_summary(changes))
     add(report.tolerances_summary(tolerances))
     add(report.targets(pairings))

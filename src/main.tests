@@ -902,6 +902,164 @@ test "a camera's folder isn't taken for a target" with scenarios {
   })
 }
 
+// An hour on M31 with its flats, under `top`, and its darks in a folder below that.
+fn shoot_an_hour(top: Str, darks: Str = "darks") {
+  for number in 1..=12 {
+    name = "{number.zero_pad(2)}.fits"
+    write_file("{top}/M31/2026-10-03/Light_Ha_300s_-10C_{name}", "")
+    if number <= 2 {
+      write_file("{top}/M31/2026-10-03/flats/Ha_{name}", "")
+      write_file("{top}/{darks}/300s_-10C/{name}", "")
+    }
+  }
+}
+
+fn shoot_lights(folder: Str, endings: [Str]) {
+  for ending in endings { write_file("{folder}/Light_Ha_300s_-10C_{ending}.fits", "") }
+}
+
+fn report_of_an_hour(top: Str, first_line_end: Str) -> Text {
+  """
+    Found 12 lights, 2 darks and 2 flats.{first_line_end}
+    No change to the equipment is logged.
+    A set of darks is 2 or more, of the same exposure, within 2C, of any date.
+    A set of flats is 2 or more, of the same filter and equipment, of any date.
+
+    TARGETS
+    target  usable    shot  usable by filter
+    M31     1.00 h  1.00 h  Ha 1.00 h
+
+    TO SHOOT
+    Nothing.
+
+    NIGHTS
+    2026-10-03 M31, Ha, 12 x 300s at -10C: 1.00 h, usable
+      darks: 2 x 300s at -10C with no date, in {top}/darks/300s_-10C
+      flats: 2 from 2026-10-03, in {top}/M31/2026-10-03/flats
+
+    """
+}
+
+test "a skipped backup adds no hours" with scenarios {
+  with_tool(() => {
+    shoot_an_hour("astro")
+    shoot_an_hour("astro/backup")
+    expect whole_report("astro --skip backup --min-darks 2 --min-flats 2")
+      == report_of_an_hour("astro", " Skipped 1 folder.")
+  })
+}
+
+test "each folder with the whole name is skipped, in any case" with scenarios {
+  with_tool(() => {
+    shoot_an_hour("astro")
+    shoot_lights("astro/M31/2026-10-03/cloudy", ["13", "14", "15"])
+    shoot_lights("astro/M31/2026-10-04", ["01", "02", "03", "06_cloudy"])
+    shoot_lights("astro/M31/2026-10-04/less cloudy", ["04", "05"])
+    shoot_lights("astro/M31/2026-10-04/CLOUDY", ["07", "08", "09"])
+    expect whole_report("astro --skip cloudy --min-darks 2 --min-flats 2") == """
+      Found 18 lights, 2 darks and 2 flats. Skipped 2 folders.
+      No change to the equipment is logged.
+      A set of darks is 2 or more, of the same exposure, within 2C, of any date.
+      A set of flats is 2 or more, of the same filter and equipment, of any date.
+
+      TARGETS
+      target  usable    shot  usable by filter
+      M31     1.50 h  1.50 h  Ha 1.50 h
+
+      TO SHOOT
+      Nothing.
+
+      NIGHTS
+      2026-10-03 M31, Ha, 12 x 300s at -10C: 1.00 h, usable
+        darks: 2 x 300s at -10C with no date, in astro/darks/300s_-10C
+        flats: 2 from 2026-10-03, in astro/M31/2026-10-03/flats
+      2026-10-04 M31, Ha, 6 x 300s at -10C: 0.50 h, usable
+        darks: 2 x 300s at -10C with no date, in astro/darks/300s_-10C
+        flats: 2 from 2026-10-03, in astro/M31/2026-10-03/flats
+
+      """
+  })
+}
+
+test "skipped darks make no set" with scenarios {
+  with_tool(() => {
+    shoot_an_hour("astro", darks: "darks/leaky cap")
+    expect whole_report("astro --skip 'Leaky Cap' --min-darks 2 --min-flats 2") == """
+      Found 12 lights, 0 darks and 2 flats. Skipped 1 folder.
+      No change to the equipment is logged.
+      A set of darks is 2 or more, of the same exposure, within 2C, of any date.
+      A set of flats is 2 or more, of the same filter and equipment, of any date.
+
+      TARGETS
+      target  usable    shot  usable by filter
+      M31     0.00 h  1.00 h  Ha 0.00 h
+
+      TO SHOOT
+          set                  rescues  and with another set
+      1.  darks, 300s at -10C   1.00 h
+
+      NIGHTS
+      2026-10-03 M31, Ha, 12 x 300s at -10C: 1.00 h, not usable
+        darks: missing
+        flats: 2 from 2026-10-03, in astro/M31/2026-10-03/flats
+
+      """
+  })
+}
+
+test "nothing inside a skipped folder is set aside, left out or counted" with scenarios {
+  with_tool(() => {
+    shoot_an_hour("astro")
+    shoot_lights("astro/backup/M31/2026-10-03/cloudy", ["13", "14"])
+    write_file("astro/bias/01.fits", "")
+    write_file("astro/backup/bias/01.fits", "")
+    write_file("astro/M31/2026-10-03/focus/Light_Ha_3s_01.fits", "")
+    skips = "--skip backup --skip cloudy --skip focus --skip BACKUP"
+    counts = " Left out 1 file (bias, flat dark, processed or rejected). Skipped 2 folders."
+    expect whole_report("astro {skips} --min-darks 2 --min-flats 2")
+      == report_of_an_hour("astro", counts)
+  })
+}
+
+test "a given folder is surveyed, though one of its name below it is skipped" with scenarios {
+  with_tool(() => {
+    shoot_an_hour("backup")
+    shoot_lights("backup/M31/backup/2026-10-03", ["01", "02", "03"])
+    expect whole_report("backup --skip backup --min-darks 2 --min-flats 2")
+      == report_of_an_hour("backup", " Skipped 1 folder.")
+  })
+}
+
+test "a name to skip that matches no folder changes nothing" with scenarios {
+  with_tool(() => {
+    shoot_an_hour("astro")
+    expect whole_report("astro --skip dark --skip 'M3*' --skip 01.fits --min-darks 2 --min-flats 2")
+      == report_of_an_hour("astro", "")
+  })
+}
+
+test "there's no survey if a name to skip is empty or has a slash" with scenarios {
+  with_tool(() => {
+    shoot_lights("astro/backup/M31/2026-10-03", ["01"])
+    for name in ["astro/backup", "''", "backup/", "backup --skip /"] {
+      result = run_command("astro --skip {name}")
+      expect result.exit_code == 2 and result.stdout == "" and result.stderr.contains("--skip")
+    }
+
+    expect run_command("--help").stdout.contains("--skip NAME")
+  })
+}
+
+test "an incomplete survey still counts skipped folders on its first line" with scenarios {
+  with_tool(() => {
+    shoot_lights("astro/backup", ["01"])
+    symlink("astro/usb", "unplugged")
+    result = run_command("astro --skip backup")
+    expect result.exit_code == 1
+    expect result.stdout.lines()[0] == "Found 0 lights, 0 darks and 0 flats. Skipped 1 folder."
+  })
+}
+
 // What follows draws a tree of folders and links, and compares its survey with what was shot.
 
 type FrameKind = light | dark | flat

@@ -10,7 +10,7 @@ import ./missing { Rescue }
 import ./pairing { Microseconds, Pairing }
 import ./wording { change_text, filter_text, hours, safe, section }
 
-pub fn summary(collection: Collection, is_complete: Bool) -> Text {
+pub fn summary(collection: Collection, skipped: Int, is_complete: Bool) -> Text {
   lights = collection.lights.size.with_noun("light", "lights")
   darks = collection.darks.size.with_noun("dark", "darks")
   flats = collection.flats.size.with_noun("flat", "flats")
@@ -22,6 +22,10 @@ pub fn summary(collection: Collection, is_complete: Bool) -> Text {
   if collection.left_out > 0 {
     files = collection.left_out.with_noun("file", "files")
     text.add(" Left out {files} (bias, flat dark, processed or rejected).")
+  }
+
+  if skipped > 0 {
+    text.add(" Skipped {skipped.with_noun("folder", "folders")}.")
   }
 
   if not is_complete {
