@@ -525,3 +525,97 @@ test "a skipped folder's log is read only for a frame or a folder that's brought
   symlink("astro/a.fits", "backup/flats/a.fits")
   expect walk(["astro"], OwnWords(), ["backup"]).logs.size == 1
 }
+
+// What follows draws a tree of folders and links, and works out what skipping "backup" leaves.
+
+table Naming | text: Str  | is_skipped: Bool {
+  plain      | "raw"      | false
+  lower      | "backup"   | true
+  longer     | "backup 2" | false
+  upper      | "BACKUP"   | true
+  filter     | "Ha"       | false
+}
+
+type Addition = subfolder | folder_link | hard_link | frame_link | argument
+type Pick = Int where 0 <= it < 60
+
+// `inside` and `to` each pick one of the folders so far.
+data Growth { addition: Addition, naming: Naming, inside: Pick, to: Pick }
+type Growths = List<Growth> where it.size <= 16
+
+// A subfolder or a link to a folder.
+data Way { inside: Text, to: Text, is_skipped: Bool }
+
+// Each folder is the home of one frame. `loans` has the borrower and the home of each link to one.
+data Tree {
+  folders: List<Text> = ["/here/astro"],
+  given: List<Text> = ["/here/astro"],
+  ways: List<Way> = [],
+  loans: List<(Text, Text)> = [],
+}
+
+fn Tree.grow(edit self, growth: Growth) {
+  inside = @folders[growth.inside % @folders.size]
+  to = @folders[growth.to % @folders.size]
+  path = "{inside}/{growth.naming.text}"
+  loan = "{inside}/{@loans.size}.fits"
+  is_skipped = growth.naming.is_skipped
+  match growth.addition {
+    :subfolder | :folder_link if io.exists(on_disk(path)) => {}
+    :subfolder => {
+      touch("{path}/own.fits")
+      @ways.push(Way { inside, to: path, is_skipped })
+      @folders.push(path)
+    }
+    :folder_link => {
+      symlink(path, to)
+      @ways.push(Way { inside, to, is_skipped })
+    }
+    :hard_link => file_details.make_hard_link(on_disk("{to}/own.fits"), on_disk(loan))
+    :frame_link => symlink(loan, "{to}/own.fits")
+    :argument => @given.push(to)
+  }
+
+  if growth.addition is :hard_link | :frame_link { @loans.push((inside, to)) }
+}
+
+fn Tree.surveyed_folders(self) -> Set<Text> {
+  var reached = Set.of(@given)
+  for _ in @folders {
+    for way in @ways {
+      leads_up = "{way.inside}/".starts_with("{way.to}/")
+      if reached.has(way.inside) and not way.is_skipped and not leads_up { reached.add(way.to) }
+    }
+  }
+
+  reached
+}
+
+fn ids_of(paths: [Text]) -> Set<FileId> {
+  Set.of(paths.map(path => id_of(io.stat(on_disk(path)) else panic("it was made"))))
+}
+
+test "a frame is found just if some path to it isn't skipped" (growths: Growths) {
+  touch("astro/own.fits")
+  var tree = Tree {}
+
+  // A few folders to begin with, so that most links have somewhere to lead.
+  for number, naming in Naming.all {
+    tree.grow(Growth { addition: :subfolder, naming, inside: number / 2, to: 0 })
+  }
+
+  for growth in growths { tree.grow(growth) }
+  surveyed = tree.surveyed_folders()
+  homes = surveyed.keys() + tree.loans.filter(loan => surveyed.has(loan.0)).map(loan => loan.1)
+  skipped = tree.ways.filter(way => {
+    way.is_skipped and surveyed.has(way.inside) and not tree.given.has(way.to)
+  })
+
+  found = walk(tree.given, OwnWords(), ["backup"])
+  expect Set.of(found.files.keys()) == ids_of(homes.map(home => "{home}/own.fits"))
+  expect found.files.all((_, sightings) => sightings.any(sighting => not sighting.is_link))
+  expect found.skipped == ids_of(skipped.map(way => way.to))
+  expect found.unreadable.is_empty()
+  expect walk(tree.given, OwnWords(), ["back", "own.fits", "0.fits"])
+    == walk(tree.given, OwnWords())
+}

@@ -38,3 +38,8 @@ PYTHON
 while read -r line; do
   grep -q -- "$line" out || { echo "expected '$line' in: $(head -40 out)"; exit 1; }
 done < expected
+
+# Every night's link to the library counts as the same folder.
+"$PROGRAM" astro --skip darks --skip library --skip mosaics > out
+line="$(head -1 expected), 0 darks and .* flats. Skipped 2 folders.$"
+grep -q -- "$line" out || { echo "expected '$line' in: $(head -1 out)"; exit 1; }
