@@ -181,6 +181,29 @@ fn Walker.visit(edit self, place: Place) {
 }
 
 fn Walker.visit_entry(edit self, place: Place, entry: io.Entry) {
+  spec is_named = any name in (old @names_to_skip) { name.equals_no_case_ascii(entry.name) }
+
+  // The walk never goes on through a name to skip, unless that's a folder that was given.
+  claim if is_named and not @root_readings.has(id_of(entry.stat)) {
+    identical(@waiting, old @waiting)
+  }
+
+  // No other name is counted as skipped, and nor is a file.
+  claim if not is_named or entry.stat.kind is :file {
+    identical(@found.skipped, old @found.skipped)
+  }
+
+  // No frame is lost, whatever its name, and no subfolder of another name.
+  claim if entry.stat.kind is :file and names.frame_stem(entry.name) is not none {
+    @found.files.has(id_of(entry.stat))
+  }
+
+  claim if entry.stat.kind is :folder
+      and not is_named
+      and not place.ancestors.has(id_of(entry.stat)) {
+    @waiting.size == old @waiting.size + 1 and @waiting[@waiting.size - 1].id == id_of(entry.stat)
+  }
+
   path = "{place.path.trim_suffix("/")}/{entry.name}"
   is_link = entry.stat.kind is :link
   reached = if is_link { @follow(path) } else { entry.stat }
