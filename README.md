@@ -70,6 +70,24 @@ survey, as when a log has a bad line.
 A night runs from noon to noon. If no night has enough darks, those whose names give times on one
 calendar day may make a set.
 
+## Skipping folders
+
+`darks astro --skip backup --skip cloudy` passes over each folder with one of those names, at any
+depth, with everything in it. Its frames aren't found, paired, set aside or counted as left out.
+- `--skip NAME` matches a whole name, ignoring the case of A to Z, with no wildcards. It matches a
+  folder or a symbolic link to one, but never a file. A NAME that's empty or has a slash gives no
+  survey.
+- A frame that's also linked into a folder that isn't skipped is still surveyed, even by a link of
+  another name to the skipped folder itself. With only a hard link, it loses what the skipped
+  folders say of it, such as its date.
+- A FOLDER that you give is surveyed even if NAME is in its path. Folders below it can still be
+  skipped.
+- If any were skipped, the report's first line ends as in `Skipped 2 folders.` A folder counts once,
+  however many paths lead to it, and those inside a skipped folder aren't counted.
+
+**An equipment log in a skipped folder is passed over too,** unless it's above a FOLDER that you
+give, or in or above the folder of a frame that a symbolic link brings in.
+
 ## The equipment log
 
 Every `equipment.log` or `equipment.txt` is read that's in the folders, in a folder above them, or
@@ -139,9 +157,13 @@ Every logged change applies to every camera.
 
 ## What's proved, and what's tested
 
-The proofs start from the paths that were found, with their names, folders and logs as they were
-read, and end before the report is worded. Each step between is proved by itself, and that the
-command passes one's answer to the next is only tested. These are proved:
+Apart from skipping, the proofs start from the paths that were found, with their names, folders and
+logs as they were read, and end before the report is worded. Each step between is proved by itself,
+and that the command passes one's answer to the next is only tested. These are proved:
+- As each entry of a folder is looked at, one with a name to skip is never queued to be surveyed,
+  unless it's a FOLDER that you gave. No file is skipped, nor any subfolder of another name. Only
+  tested: that links to frames and links of other names are still followed, the count of skipped
+  folders, and what the whole walk finds.
 - Two paths are one file just when they have the same disk and inode. A file becomes at most one
   frame, and pairing neither loses nor adds exposure. Gathering each file's paths is only tested.
 - A raw frame whose name contradicts its folder is set aside with both readings, and isn't used.
@@ -178,6 +200,8 @@ command passes one's answer to the next is only tested. These are proved:
 Tested against slow models:
 - The whole tool runs on drawn trees of folders, hard links and symbolic links. Its counts and hours
   have to match what was shot, and one more path to a fully labeled frame never adds to the hours.
+- On drawn trees with `--skip`, a frame is found just if some path to it isn't skipped, each skipped
+  folder counts once, and names that match no folder change nothing that's found.
 - On drawn layouts, a borrowed flat keeps its date whichever other folders are named, and a frame is
   read the same in a hidden store, by a link on the command line, or however much of its relative
   path is given. A `--target` is read as a catalog number would be, and a light's line about darks
