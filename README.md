@@ -161,9 +161,9 @@ Apart from skipping, the proofs start from the paths that were found, with their
 logs as they were read, and end before the report is worded. Each step between is proved by itself,
 and that the command passes one's answer to the next is only tested. These are proved:
 - As each entry of a folder is looked at, one with a name to skip is never queued to be surveyed,
-  unless it's a FOLDER that you gave. No file is skipped, nor any subfolder of another name. Only
-  tested: that links to frames and links of other names are still followed, the count of skipped
-  folders, and what the whole walk finds.
+  unless it's a FOLDER that you gave. No frame is skipped for its own name, and no subfolder of
+  another name is. Only tested: that links to frames and links of other names are still followed,
+  the count of skipped folders, and what the whole walk finds.
 - Two paths are one file just when they have the same disk and inode. A file becomes at most one
   frame, and pairing neither loses nor adds exposure. Gathering each file's paths is only tested.
 - A raw frame whose name contradicts its folder is set aside with both readings, and isn't used.
