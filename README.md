@@ -157,45 +157,53 @@ Every logged change applies to every camera.
 
 ## What's proved, and what's tested
 
-Apart from skipping, the proofs start from the paths that were found, with their names, folders and
-logs as they were read, and end before the report is worded. Each step between is proved by itself,
-and that the command passes one's answer to the next is only tested. These are proved:
-- As each entry of a folder is looked at, one with a name to skip is never queued to be surveyed,
-  unless it's a FOLDER that you gave. No frame is skipped for its own name, and no subfolder of
-  another name is. Only tested: that links to frames and links of other names are still followed,
-  the count of skipped folders, and what the whole walk finds.
-- Two paths are one file just when they have the same disk and inode. A file becomes at most one
-  frame, and pairing neither loses nor adds exposure. Gathering each file's paths is only tested.
-- A raw frame whose name contradicts its folder is set aside with both readings, and isn't used.
-  Only a loan is excused: to another target, or to another night if it's no light, and only if the
-  frame also lives in a folder that doesn't contradict it. What counts as a contradiction is proved
-  too, and so is that a folder inherits all that its frames are paired by, unless its own name
-  speaks of that. What it doesn't inherit, and where a linked frame lives, are only tested.
-- A frame is paired by the kind, exposure, temperature, filter, date and settings that its name
-  gives, or else its folders. None of its names says otherwise, nor any folder but a borrower's or
-  one above a link. A flat's date agrees with one that's given where it really lives, so a symbolic
-  link alone never dates it. A dark never has just the date of a borrower's folder. A light counts
-  for a catalog number from its name, or else its folders. Only tested: which of several targets
-  gets a shared light, common names, and that a dark takes its folder's date rather than none.
-- A raw frame is kept if its names and its own folders state all that it needs, agree, and say
-  nothing impossible, so long as a flat has a date where it really lives. That one is kept when a
-  folder offers several values, or when a borrower's folder or one above a link fills a gap, is only
-  tested.
-- Flats have their lights' filter, and no logged change lies between any flat and any light that
-  it's paired with. That includes the night and the span of time that a date stands for.
-- No light is paired with a frame that states a different value of a setting that matters, and each
-  set's frames are alike in all of those.
-- Every chosen set is made of your own frames, has enough of them, and is within your tolerances. A
-  set is missing only if no one night has enough frames that suit and are alike. For darks, that's
-  of one exposure, and no one day has enough either. A day's set is only taken if no night's suits.
-  Time is usable only with both darks and flats.
-- Each set to shoot promises just the hours of the lights that it would suit, by the pairing's own
-  rules, and whose settings it states too, other than those promised by a set of its kind above it.
+**Reading names and logs, finding a frame's paths, and telling where it really lives are only
+tested.** The proofs take those as given, so a misread date or a missed log can still put flats
+across a change. [REVIEWS.md](REVIEWS.md) has such cases. Each later step is proved by itself, and
+that the command passes one's answer to the next, and prints it, is only tested.
+
+These are proved. A "frame" here is one that isn't marked as processed or rejected.
+- **Skipping.** The survey never enters a folder through a name to skip, unless it's a FOLDER that
+  you gave. No frame is skipped for its own name, and no subfolder of another name is. This is
+  proved for one entry of a folder at a time. Only tested: that skipped frames add no hours, that
+  other links are still followed, and the count of skipped folders.
+- **Counting once.** Two paths are one file just when they have the same disk and inode. A file
+  becomes at most one frame, and pairing neither loses nor adds exposure.
+- **Contradictions.** A frame whose name contradicts its folder is set aside with both readings, and
+  isn't used. The exception is a frame that also lives in a folder that doesn't contradict it.
+  Another target may borrow that frame, and so may another night if it's no light.
+- **Folders.** A folder inherits all that its frames are paired by from those above it, except where
+  its own name gives a value. What it doesn't inherit is only tested.
+- **A frame's values.** A frame is paired by the kind, exposure, temperature, filter, date and
+  settings that its name or a link's name gives, or else its folders. None of its names says
+  otherwise, nor any folder but a borrower's or one above a link. That a dark takes its folder's
+  date, rather than none, is only tested.
+- **Borrowed dates.** A flat is used only if it has a date where it really lives, and the date that
+  it's used on agrees with that one. That a symbolic link never dates a flat is proved only that
+  far: a link's name can still add a time, and so put the flat on one side of a change. A dark is
+  never dated just by a folder that borrows it by a symbolic link.
+- **Targets.** A light counts for a catalog number from its name, or else its folders. Only tested:
+  common names, and which of several targets gets a shared light.
+- **Keeping good frames.** A light, dark or flat is kept if its names and its own folders state all
+  that it needs, agree, and say nothing impossible. Only tested: that it's kept when a folder offers
+  several values, or when a borrower's folder or one above a link fills a gap.
+- **Flats.** Flats have their lights' filter, and no logged change lies between any flat and any
+  light that it's paired with. For a date with no time, that holds at every time it could mean.
+- **Settings.** No light is paired with a frame that states a different value of a setting that
+  matters, and each set's frames are alike in all of those.
+- **Chosen sets.** Every chosen set is made of your own frames, has enough of them, and is within
+  your tolerances. Time is usable only with both darks and flats.
+- **Missing sets.** A set is missing only if no one night has enough frames that suit and are alike
+  in their settings, and for darks, in exposure. Darks aren't missing if one calendar day has enough
+  either, but a day's set is only taken if no night's suits.
+- **Promised hours.** A set to shoot promises just the hours of the lights that lack it, that it
+  would suit and whose settings it states, less those promised by a set of its kind above it.
   Together, the sets of one kind promise each hour that lacks that kind and can be rescued, exactly
-  once, and every such light finds all that it lacks on the list. No set at any light's own settings
-  would do better in any place on the list: by the hours that it rescues, then by those "with
-  another set", and then by those shot at its setting. Own settings have the temperature rounded to
-  a whole degree if the tolerance allows, and that rounding is only tested.
+  once.
+- **The list's order.** At each place on the list, no set made to one of your lights' own values
+  would do better. Better means more hours rescued, then more "with another set", and then more shot
+  at just those values. The temperature is rounded to a whole degree if the tolerance allows, and
+  that rounding is only tested.
 
 Tested against slow models:
 - The whole tool runs on drawn trees of folders, hard links and symbolic links. Its counts and hours
