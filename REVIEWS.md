@@ -119,3 +119,158 @@ warning.
   `D_300s_-10C_01.fits` and a calibrated copy `…_01_c.xisf` both add hours as lights.
 - **Is a minute too long for the hardest survey?** 200,000 uncooled lights, of 40 pairs of exposure
   and ISO, take 7 s, but 65 s with `--degrees 0.3`.
+
+## 2027-01-08, at 259bb32
+The code is the same as above, so I looked where that review didn't: locked folders and logs, links
+to other disks, `--filter`, the wording of log lines, text outside ASCII or UTF-8, time zones and the
+hour of the survey, overlong paths, a full disk, 3,000 FOLDERs, and a library that every night links
+to. On 2,000 random libraries, the sets chosen matched my own model of NOTES.md. 100,000 random names
+caused no panic. Locked folders were reported rightly, but for the last question below.
+
+### Bugs, worst first
+All exit with 0. Each starts from an empty folder with this, in bash.
+
+```sh
+f() { for p; do mkdir -p "$(dirname "$p")"; touch "$p"; done; }
+f astro/darks/300s_-10C/{01..10}.fits
+night=astro/M31/2026-10-03
+```
+
+**8. The log above a linked folder is missed from inside it, or through a second link.**
+
+```sh
+f disk/M31/{2026-10-20/Light_Ha_300s_-10C,2026-10-03/flats/Ha,darks/300s_-10C}_{01..12}.fits
+echo '2026-10-12 15:00 cleaned' > astro/equipment.log
+ln -s ../disk/M31 astro/M31; ln -s astro/M31 current
+darks current; (cd astro/M31 && darks .)
+```
+- Right: 0.00 h usable, as `darks astro/M31` gives. Both lead to that folder, and the log is above
+  it (README.md, and rule 2 in NOTES.md).
+- Seen: `No change to the equipment is logged`, and 1.00 h usable, with flats across the cleaning.
+
+**9. A log's PM is ignored before an em dash or a no-break space.**
+
+```sh
+f astro/flats/Ha_2026-10-12_18-{01..10}.fits astro/M31/Light_Ha_300s_-10C_2026-10-12_23-{01..12}.fits
+echo '2026-10-12 09:30 PM—cleaned' > astro/equipment.log
+darks astro
+```
+- Right: a bad line and exit 2, as for `09:30 PM cleaned`, or else 0.00 h usable, as for `21:30`.
+- Seen: a change at 09:30 in the morning, and 1.00 h usable, with flats across the cleaning.
+
+**10. A label of two words is read as another if a number follows it directly.**
+
+```sh
+f $night/{Light_300s_-10C_L-eXtreme{01..12},flats/L_Flat_Dark{01..10}}.fits
+darks astro
+```
+- Right: L-eXtreme lights with no flats, and the flat darks set aside with both readings (rule 3),
+  as when `_` comes before each number. One word may run into a number: `Hbeta01` is read rightly.
+- Seen: the lights are L, the flat darks are their flats, and 1.00 h is usable with nothing to
+  shoot. `H-beta01` lights get Ha flats in the same way.
+
+**11. `--filter` renames a known filter that begins with the same word.**
+
+```sh
+f $night/{Light_UV-IR_300s_-10C_{01..12},flats/UV_{01..10}}.fits
+darks astro --filter UV
+```
+- Right: 0.00 h usable, and UV-IR flats to shoot, as without the option. UV is another filter, which
+  README.md says to name this way.
+- Seen: `UV 1.00 h`, and nothing to shoot. `--filter L` gives L flats to L-eXtreme lights.
+
+**12. The path to another disk names targets and filters.**
+
+```sh
+f mnt/disk2/2026-10-0{3,4}/Light_Ha_300s_-10C_{01..12}.fits
+f mnt/g/astro/M31/2026-10-05/Light_Ha_300s_-10C_{01..12}.fits
+mkdir astro/{Andromeda,Rosette}
+ln -sr mnt/disk2/2026-10-03 astro/Andromeda; ln -sr mnt/disk2/2026-10-04 astro/Rosette
+ln -sr mnt/g/astro/M31 astro
+darks astro
+```
+- Right: Andromeda, Rosette and M31, with 1.00 h shot each. NOTES.md does read such a path from
+  where it parts from the survey's, but `/mnt/g` is no more a filter than README.md's `/home/r`.
+- Seen: one target, `Mnt`, with 2.00 h. All of M31 is set aside, since its folder "says" G.
+
+**13. Hard linking part of a set of darks breaks the set.**
+
+```sh
+f astro/darks/2026-10-01/120s_-10C/{01..15}.fits $night/{Light_Ha_120s_-10C,flats/Ha}_{01..30}.fits
+mkdir -p astro/M33/2026-10-05/darks
+ln astro/darks/2026-10-01/120s_-10C/0[1-8].fits astro/M33/2026-10-05/darks
+darks astro
+```
+- Right: 1.00 h usable, as without the links. One night has 15 darks that suit (rule 4). NOTES.md's
+  finer rule, that such darks count as undated, overlooks this case.
+- Seen: 0.00 h usable, `too few, only 7`, and darks to shoot.
+
+**14. A dot between fields joins a setting to the exposure.**
+
+```sh
+f $night/Light.Ha.ISO800.300s.-10C.{01..12}.fits
+darks astro
+```
+- Right: 1.00 h shot, at 300s and ISO 800. A dot separates words elsewhere in a name.
+- Seen: 2.67 h shot, no ISO, and `darks, 800.3s` to shoot. `Bin1.300s` is 1.3s. Short exposures are
+  inflated too: `_.5s` is 5s, and the shutter speed `1-250s` is 250s.
+
+**15. Lights from after midnight are set aside if their time is in some common forms.**
+
+```sh
+f $night/Light_300s_-10C_{2026-10-04_1-15-30_AM,20261004-01h15m30s345ms,20261004-011530123}.fits
+darks astro
+```
+- Right: three lights of that night, as for `01-15-30_AM`. In NOTES.md, "a name's time after
+  midnight agrees with a folder of that night".
+- Seen: the times are dropped, and all three are set aside for two readings of the date.
+
+**16. Before noon, lights with today's date and no time are called beyond rescue.**
+
+```sh
+export TZ=UTC$(( $(date -u +%-H) - 7 ))  # It's now past seven in the morning.
+f astro/M31/$(date +%F)/Light_Ha_300s_-10C_{01..12}.fits
+darks astro --flat-days 0
+```
+- Right: Ha flats to shoot, as the same survey says after noon. Flats put in that folder at once do
+  make the hour usable, and BEYOND RESCUE is for "hours that no new set can save" (README.md).
+- Seen: nothing to shoot, and 1.00 h beyond rescue, since `tonight is beyond --flat-days`.
+
+**17. Linking one folder of flats into every night takes over a minute and many gigabytes.** Make
+600 nights such as `astro/M31/2022-01-01`, each with 30 lights, and 75 flats a night in the one
+folder `astro/library/flats`, named like `Ha_2022-01-01_0001.fits`. Link that into each night as
+`flats`.
+- Right: about the cost without the links, which is 0.2 s and 59 MB. The report is the same.
+- Seen, in a release build: 72 s and 8.2 GB. Doubling the nights about quadruples both.
+
+**18. Targets are split or merged by characters outside ASCII.**
+
+```sh
+f astro/{Éléphant,éléphant}/2026-10-03/Light_Ha_300s_-10C_{01..12}.fits
+f astro/{Rosette,Veil}/"2026-10-03 – Ha"/Light_300s_-10C_{01..12}.fits
+darks astro
+```
+- Right: Éléphant with 2.00 h, since case doesn't matter (README.md), and Rosette and Veil.
+- Seen: `Éléphant` and `éléphant` with 1.00 h each, and a target `–` with 2.00 h.
+
+### For the owner to decide
+Each of these was seen.
+- **Should a date or a temperature that can't be read be flagged?** It silently takes the folder's.
+  Lights named `…_20261020220100` in `2026-10-03`, or kept in `M31_2026-10-03/night2_10-20-2026`, get
+  flats from before a cleaning on the 12th. `Dark_300s_−20C`, with a true minus sign, is used as
+  -10C in a folder of that name. `minus_10C` is read as +10C.
+- **Should a folder pick one of a name's two kinds?** `flats/Ha_Dark_for_flats_01.fits` is used as a
+  flat. So is `darks/flats/Ha_2s_01.fits`, where the nearest folder wins.
+- **Should a borrower give flats its filter?** Once a color camera's flats are linked in as
+  `M33/Ha/flats`, they serve the Ha lights, and their own night loses them.
+- **Should flats that are shot across noon make a set, as darks may?** Sixteen from 11:52 to 12:07
+  are `too few, only 8`.
+- **Should a change that's logged as `17:00 - 22:00` cover those hours?** Flats from 18:00 serve
+  lights from 23:00. Without the spaces, the line is refused.
+- **Should the report say where files were left out?** All the raw lights under `To Process`,
+  `Not Processed` or `Bad Ischl` are, and only a count shows it.
+- **Should `--camera M50` work?** `M31/Canon M50` and `M33/Canon M50` are totaled as M50 with it.
+- **Is 4.4 GB too much for 40,000 lights?** That's with 20 temperatures in each of four filters a
+  night, and one set of 500 darks.
+- **Should a folder above the survey that can't be listed be mentioned?** An `equipment.log` there
+  is read, but an `Equipment.log` is missed in silence, and flats are matched across its change.
