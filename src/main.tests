@@ -1060,6 +1060,65 @@ test "an incomplete survey still counts skipped folders on its first line" with 
   })
 }
 
+// The whole report of a survey that needs only two frames for a set.
+fn report_with_pairs(arguments: Str) -> Text {
+  whole_report("{arguments} --min-darks 2 --min-flats 2")
+}
+
+test "pictures from a dark sky park aren't darks" with scenarios {
+  with_tool(() => {
+    shoot(6, "Dark Sky Park/M33/2026-10-03/M33_Ha_300s_-10C")
+    shoot(12, "M31/2026-10-20/M31_Ha_300s_-10C")
+    shoot(2, "M31/2026-10-20/flats/Ha")
+    expect report_with_pairs("astro") == """
+      Found 18 lights, 0 darks and 2 flats.
+      No change to the equipment is logged.
+      A set of darks is 2 or more, of the same exposure, within 2C, of any date.
+      A set of flats is 2 or more, of the same filter and equipment, of any date.
+
+      TARGETS
+      target  usable    shot  usable by filter
+      M31     0.00 h  1.00 h  Ha 0.00 h
+      M33     0.00 h  0.50 h  Ha 0.00 h
+
+      TO SHOOT
+          set                  rescues  and with another set
+      1.  darks, 300s at -10C   1.50 h
+
+      NIGHTS
+      2026-10-03 M33, Ha, 6 x 300s at -10C: 0.50 h, not usable
+        darks: missing
+        flats: 2 from 2026-10-20, in astro/M31/2026-10-20/flats
+      2026-10-20 M31, Ha, 12 x 300s at -10C: 1.00 h, not usable
+        darks: missing
+        flats: 2 from 2026-10-20, in astro/M31/2026-10-20/flats
+
+      """
+  })
+}
+
+test "lights under Dark Skies don't contradict it" with scenarios {
+  with_tool(() => {
+    shoot(2, "darks/300s_-10C/")
+    shoot(12, "Dark Skies/M31/2026-10-03/Light_Ha_300s_-10C")
+    shoot(2, "Dark Skies/M31/2026-10-03/flats/Ha")
+    expect report_with_pairs("astro")
+      == report_of_an_hour("astro", "").replace("astro/M31", "astro/Dark Skies/M31")
+  })
+}
+
+test "a dark site may be in a light's name, and may hold darks" with scenarios {
+  with_tool(() => {
+    shoot(2, "flats/2026-10-03/Ha")
+    shoot(2, "dark_site/darks/300s_-10C/")
+    shoot(12, "M31/2026-10-03/DARK-SITE_Ha_300s_-10C")
+    expect report_with_pairs("astro")
+      == report_of_an_hour("astro", "")
+        .replace("astro/darks", "astro/dark_site/darks")
+        .replace("M31/2026-10-03/flats", "flats/2026-10-03")
+  })
+}
+
 // What follows draws a tree of folders and links, and compares its survey with what was shot.
 
 type FrameKind = light | dark | flat
