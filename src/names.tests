@@ -48,6 +48,37 @@ test "a flat's dark is neither a flat nor a dark" {
   expect said(each("DarkFlat", "dark_flats", "Flat Darks")) == "flat dark"
 }
 
+table Neighbor | text: Str {
+  flat         | "Flat"
+  dark         | "Dark"
+  light        | "Light"
+  master       | "Master"
+  word         | "Park"
+  filter       | "Ha"
+  exposure     | "300s"
+  date         | "2026-10-03"
+}
+
+test "a dark sky or a dark site is read as any other place would be" (
+  before: Neighbor?,
+  after: Neighbor?,
+  has_number: Bool,
+) {
+  noun = each("Sky", "Skies", "Site", "Sites")
+  gap = each(" ", "_", "-", ".", " - ", "__", " – ")
+  start = before.map(word => "{word.text}_") else ""
+  end = (if has_number { "01" } else { "" }) + (after.map(word => "_{word.text}") else "")
+  expected = said("{start}North {noun} {end}").replace("North", "Dark")
+  name = "{start}Dark{gap}{noun}{end}"
+  expect said(name) == expected and said(name.upper_ascii()) == expected
+}
+
+test "dark before any other word is still a kind" {
+  name = "Dark {each("Hollow", "Skyline", "Sité", "300s Site")}"
+  expect read_name(name, OwnWords()).has(:kind(:dark))
+  expect read_name("Dark Hollow", OwnWords([], ["Dark Hollow"])) == [:target("Dark Hollow")]
+}
+
 test "an impossible date or exposure is kept, so that it can be shown" {
   name = each("2026-02-30", "86401s", "99999999999999999999999s")
   expect read_name(name, OwnWords()) == [:impossible(name)]
