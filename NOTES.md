@@ -54,6 +54,8 @@ Reading
   Without them it's set aside. A frame of no stated kind is a light if it has a target.
 - A catalog number beats a common name as the target. Common names contradict nothing, and
   Andromeda is totaled apart from M31.
+- Any spaces or punctuation may come between "dark" and "sky" or "site", and a number may follow, as
+  in Dark - Site2. Flat_Dark_Site is a flat.
 - A `--target` or a `--camera` is matched before its words are read as anything else. Of two that
   overlap in a name, the longer wins, and then the earlier. A word that says nothing, such as "raw",
   may be either, and so may a bare 2x2.

@@ -125,6 +125,10 @@ hyphen, underscore or dot in it matches any one of those. It then counts as a ca
 shown as you first wrote it. One that's empty or already means something, such as Ha or M31, changes
 nothing.
 
+"Dark" followed by "sky", "skies", "site" or "sites" states no kind, and is read as a common name, as
+Dark Shark is. **Other place names, such as Dark Hollow, still state a kind** unless you give them
+to `--target`.
+
 Every name that you write in a relative path is read, after any last `..`, so
 `darks astro/M31/Ha/2026-10-20` knows the target and the filter. In an absolute path only the last
 name is read, so that `/home/r` isn't a filter. `darks /data/M31/Ha/2026-10-20` therefore misses the

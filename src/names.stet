@@ -287,9 +287,12 @@ const squares: [Str; 4] = ["1x1", "2x2", "3x3", "4x4"]
 
 // Reads a phrase of two words if it's a known one, and otherwise one word.
 fn scan_words(text: Str, at: Int) -> (Token, Int) {
+  if scan_dark_place(text, at) is some((place, after)) { return (:title_words(place), after) }
   end = word_end(text, at)
   word = text[at..end]
-  if is_one_of(text, end, separators) {
+
+  // Flat_Dark_Site is a flat, and not a flat's dark.
+  if is_one_of(text, end, separators) and scan_dark_place(text, end + 1) is none {
     phrase_end = word_end(text, end + 1)
     phrase = "{word} {text[end + 1..phrase_end]}"
     if vocabulary.meaning(phrase) is some(fact) { return (:fact(fact), phrase_end) }
@@ -312,4 +315,16 @@ fn scan_words(text: Str, at: Int) -> (Token, Int) {
   }
 
   (:noise, end)
+}
+
+// Reads a place such as Dark Sky, which may run into a number.
+fn scan_dark_place(text: Str, at: Int) -> (Text, Int)? {
+  if not has_word_at(text, at, "dark") { return none }
+  start = stamps.skip_gap(text, at + "dark".size)
+  end = text.skip(start, letter)
+  if not vocabulary.is_dark_place(text[start..end]) or stamps.is_letter_at(text, end) {
+    return none
+  }
+
+  ("dark {text[start..end]}", end)
 }

@@ -1,5 +1,6 @@
 // Dates and times as names and logs give them: by the owner's own clock, with no time zone.
 import time
+import unicode
 
 const minutes_per_day = 24 * 60
 const noon = 12 * 60
@@ -163,4 +164,17 @@ pub fn is_word_byte(byte: u8) -> Bool {
 
 pub fn is_word_end(text: [u8], at: Int) -> Bool {
   not (text.get(at) is some(byte) and is_word_byte(byte))
+}
+
+pub fn is_letter_at(text: [u8], at: Int) -> Bool {
+  text.decode_char(at) is some((found, _)) and unicode.is_letter(found)
+}
+
+// Spaces and punctuation, including those outside ASCII, such as a dash or a no-break space.
+pub fn is_gap(found: Char) -> Bool { not (unicode.is_letter(found) or unicode.is_digit(found)) }
+
+pub fn skip_gap(text: [u8], at: Int) -> Int {
+  var end = at
+  while text.decode_char(end) is some((found, size)) and is_gap(found) { end += size }
+  end
 }

@@ -63,6 +63,11 @@ const misleading_titles: [Str; 8] = [
 // The Dark Shark is a nebula, and not a dark frame.
 pub fn is_misleading_title(phrase: Str) -> Bool { misleading_titles.has(phrase) }
 
+const dark_places: [Str; 4] = ["sky", "skies", "site", "sites"]
+
+// After "dark", the word says where a picture was taken.
+pub fn is_dark_place(word: Str) -> Bool { dark_places.has(word) }
+
 const filing_words: Set<Text> = Set.of(
   """
     astro astrophotography pictures photos images image img dsc dscf data raw raws fits sub subs
