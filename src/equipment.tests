@@ -26,6 +26,10 @@ test "a time on a 12-hour clock is refused, however it's punctuated" {
   expect logged("2026-10-12 09:30 {each("AM5 mount", "amp glow", "a mirror")}").size == 1
 }
 
+test "a dash or a no-break space doesn't hide a PM" {
+  expect logged("2026-10-12 09:30 {each("PM—cleaned", "PM\u{a0}cleaned")}") fails BadLine { .. }
+}
+
 test "every change that's written is read back" (written: List<Stamp>) {
   changes = written.map(logged => Change { logged, note: "new #2 spacer" })
   text = changes.map(change => "{change.logged} {change.note}").join(each("\n", "\n\n # why\n\t"))

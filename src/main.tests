@@ -1119,6 +1119,75 @@ test "a dark site may be in a light's name, and may hold darks" with scenarios {
   })
 }
 
+// The report of an hour on M31 that has darks, but no flats from after the cleaning.
+fn report_after_cleaning(found: Str, night: Str) -> Text {
+  """
+    Found {found}
+    The equipment has 1 change logged, most recently on 2026-10-12 15:00 (cleaned).
+    A set of darks is 2 or more, of the same exposure, within 2C, of any date.
+    A set of flats is 2 or more, of the same filter and equipment, of any date.
+
+    TARGETS
+    target  usable    shot  usable by filter
+    M31     0.00 h  1.00 h  Ha 0.00 h
+
+    TO SHOOT
+        set        rescues  and with another set
+    1.  flats, Ha   1.00 h
+
+    NIGHTS
+    {night} M31, Ha, 12 x 300s at -10C: 1.00 h, not usable
+      darks: 2 x 300s at -10C with no date, in astro/darks/300s_-10C
+      flats: missing
+
+    """
+}
+
+// Logs a cleaning in `folder`, and shoots the darks that suit the lights around it.
+fn log_cleaning(folder: Str = "astro") {
+  write_file("{folder}/equipment.log", "2026-10-12 15:00 cleaned\n")
+  shoot(2, "darks/300s_-10C/")
+}
+
+test "PM counts after a fraction of a second" with scenarios {
+  with_tool(() => {
+    log_cleaning()
+    shoot(2, "flats/2026-10-03/Ha")
+    shoot(12, "M31/Light_Ha_300s_-10C_2026-10-12_09-30-15.123_PM")
+    expect report_with_pairs("astro")
+      == report_after_cleaning("12 lights, 2 darks and 2 flats.", "2026-10-12")
+  })
+}
+
+test "PM counts in brackets, and AM after a fraction" with scenarios {
+  with_tool(() => {
+    log_cleaning()
+    shoot(2, "flats/2026-10-03/Ha")
+    shoot(2, "flats/Ha_2026-10-12_06-10 (PM)")
+    shoot(6, "M31/Light_Ha_300s_-10C_2026-10-12_09-30 (PM)")
+    shoot(6, "M31/Light_Ha_300s_-10C_2026-10-13_12-30-15.123_AM")
+    expect report_with_pairs("astro") == """
+      Found 12 lights, 2 darks and 4 flats.
+      The equipment has 1 change logged, most recently on 2026-10-12 15:00 (cleaned).
+      A set of darks is 2 or more, of the same exposure, within 2C, of any date.
+      A set of flats is 2 or more, of the same filter and equipment, of any date.
+
+      TARGETS
+      target  usable    shot  usable by filter
+      M31     1.00 h  1.00 h  Ha 1.00 h
+
+      TO SHOOT
+      Nothing.
+
+      NIGHTS
+      2026-10-12 M31, Ha, 12 x 300s at -10C: 1.00 h, usable
+        darks: 2 x 300s at -10C with no date, in astro/darks/300s_-10C
+        flats: 2 from 2026-10-12, in astro/flats
+
+      """
+  })
+}
+
 // What follows draws a tree of folders and links, and compares its survey with what was shot.
 
 type FrameKind = light | dark | flat
