@@ -1,3 +1,5 @@
+import ./marks { Marks }
+
 fn logged(text: Str) -> List<Text> {
   parse_log("log", text).map(change => "{change.logged}|{change.note}")
 }
@@ -28,6 +30,15 @@ test "a time on a 12-hour clock is refused, however it's punctuated" {
 
 test "a dash or a no-break space doesn't hide a PM" {
   expect logged("2026-10-12 09:30 {each("PM—cleaned", "PM\u{a0}cleaned")}") fails BadLine { .. }
+}
+
+test "no time is read if a PM follows it, whatever punctuation is around that" (
+  before: Marks,
+  after: Marks,
+) {
+  clock = each("09:30", "09:30 ", "09:30:15.123 ")
+  line = "2026-10-12 {clock}{marks.spell(before)}PM{marks.spell(after)} cleaned"
+  expect logged(line) fails BadLine { .. }
 }
 
 test "every change that's written is read back" (written: List<Stamp>) {

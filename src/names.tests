@@ -1,5 +1,6 @@
 import random
 import ./facts { Degrees, Exposure, Temperature }
+import ./marks { Marks }
 
 fn said(name: Str) -> Text { read_name(name, OwnWords()).map(fact => "{fact}").join("|") }
 
@@ -134,6 +135,42 @@ test "a time doesn't take its last digits from an exposure or a temperature" {
 
   // A point may also just divide the parts of a name.
   expect said("2026-10-03_{each("22.15.30.", "221530.", "22.15_")}300s") == "2026-10-03 22:15|300s"
+}
+
+table Style | gap: Str | ending: Str {
+  minutes   | "-"      | ""
+  seconds   | ":"      | ":15"
+  fraction  | "-"      | "-15.123"
+  comma     | "."      | ".15,5"
+  fields    | "_"      | "_15_123456"
+  mixed     | "-"      | ".15"
+  compact   | ""       | "15.12"
+  lettered  | "h"      | "m15s"
+  fine      | "h"      | "m15.123s"
+}
+
+test "AM and PM count, however the time is written and whatever punctuation is around them" (
+  minute: stamps.MinuteOfDay,
+  style: Style,
+  before: Marks,
+  after: Marks,
+) {
+  hour = (minute / 60 + 11) % 12 + 1
+  time = "{hour.zero_pad(2)}{style.gap}{(minute % 60).zero_pad(2)}{style.ending}"
+  half = (if minute < 12 * 60 { "A" } else { "P" }) + each("M", ".m.", ". m.")
+  name = "2026-10-12_{time}{marks.spell(before)}{half}{marks.spell(after)}_Ha"
+  expect said(name) == "2026-10-12 {(minute / 60).zero_pad(2)}:{(minute % 60).zero_pad(2)}|Ha"
+}
+
+test "a frame's number may run into a PM, but an AM5 is a mount" {
+  expect said("2026-10-12_09-30_PM01") == "2026-10-12 21:30"
+  expect said("2026-10-12_12-30_AM5") == "2026-10-12 12:30"
+}
+
+test "no other word is an AM or a PM, and looking for one loses no fact" {
+  expect said("2026-10-12_12-30 ({each("Amas", "Amélie", "AM5")})").starts_with("2026-10-12 12:30")
+  expect said("2026-10-12_09-30_P.M31") == "2026-10-12 09:30|M31"
+  expect said("2026-10-12_{each("09-30", "09h30m")}_30s_PM") == "2026-10-12 09:30|30s"
 }
 
 type Hundredths = Int where 0 <= it <= 7000
