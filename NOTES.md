@@ -29,6 +29,8 @@
    rules.
 10. A frame that's reached only through skipped folders adds no hours and joins no set.
 11. Without `--skip`, or when it matches nothing, the report is what it would be without its rules.
+12. A time followed by PM, with only spaces or punctuation between, is never read as the morning. In
+    a log, it makes a bad line.
 
 ## Other rules
 Reading
@@ -48,6 +50,7 @@ Reading
 - A name's temperature may be up to 1C from its folder's. A hyphen just before one is a minus sign.
 - A number with a unit is never part of a time, so 22-15-30.5s is 30.5s at 22:15. One with no unit
   just after a date is, so 2026-10-03_10.00 is ten o'clock and not 10C.
+- A frame's number may run into a PM, as in 09-30_PM01, but not into an AM, since AM5 is a mount.
 - A folder may offer several values, as Ha+OIII does, and the name picks one. A frame that's left
   with several, or with an impossible date or an exposure over 24 hours, is set aside.
 - A light needs an exposure, a temperature and a date, a dark the first two, and a flat a date.

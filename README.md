@@ -113,6 +113,9 @@ supply what it leaves out.
 | the offset | `offset50` |
 | the binning | `Bin2`, `Bin2x2`, or in a file's name, `2x2` |
 
+AM and PM count after any spaces or punctuation, and after a fraction of a second, as in `09-30 (PM)`
+or `09-30-15.123_PM`.
+
 A filter that isn't in [src/vocabulary.stet](src/vocabulary.stet) reads as "no filter", so name it
 with `--filter NAME`. Bias frames, flat darks, and whatever is marked `master`, `process`,
 `calibrated`, `rejected` or the like are left out. [NOTES.md](NOTES.md) has the finer rules.

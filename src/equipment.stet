@@ -85,10 +85,11 @@ fn parse_change(line: Str) -> Change? {
   Change { logged: Stamp { day, minute: moment.hour * 60 + moment.minute }, note }
 }
 
-const punctuation = ascii_set_where(byte => not stamps.is_word_byte(byte))
-
 fn begins_with_am_or_pm(note: Str) -> Bool {
-  lower = note.lower_ascii()
-  words = lower.split_in(punctuation).filter(word => word != "")
-  words is ["am" | "pm", ..] | ["a" | "p", "m", ..]
+  var spaced = ""
+  for found in note.lower_ascii().chars {
+    spaced.push_char(if stamps.is_gap(found) { ' ' } else { found })
+  }
+
+  spaced.words().list() is ["am" | "pm", ..] | ["a" | "p", "m", ..]
 }

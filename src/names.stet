@@ -1,7 +1,7 @@
 // Reads the facts in the name of one file or folder. Case and order don't matter.
 import ./facts { Degrees, Exposure, Fact, Level, Reading, Seconds, Temperature }
 import ./own_names { OwnName }
-import ./stamps { Stamp, is_one_of, is_word_byte, is_word_end }
+import ./stamps { Stamp, digit, is_one_of, is_word_byte, is_word_end }
 import ./vocabulary { Catalog, separators }
 
 const frame_extensions: [Str; 12] = [
@@ -157,7 +157,6 @@ fn is_quantity_field(text: Str, at: Int) -> Bool {
     and not text[end - 1].is_digit()
 }
 
-const digit = ascii_set_where(byte => byte is '0'..='9')
 const letter = ascii_set_where(byte => byte is 'a'..='z')
 
 table Unit | spelling: Str | microseconds: Int {

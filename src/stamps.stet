@@ -132,7 +132,7 @@ fn scan_time(text: [u8], at: Int) -> (MinuteOfDay, Int)? {
     if is_word_end(text, end + 3) or scan_half_day(text, end + 3) is not none { end += 3 }
   }
 
-  if hour <= 12 and scan_half_day(text, end) is some((start, after)) {
+  if hour <= 12 and scan_half_day(text, skip_seconds(text, end)) is some((start, after)) {
     return (try MinuteOfDay.of(start + hour % 12 * 60 + minute), after)
   }
 
@@ -140,14 +140,39 @@ fn scan_time(text: [u8], at: Int) -> (MinuteOfDay, Int)? {
   (try MinuteOfDay.of(hour * 60 + minute), end)
 }
 
-// Reads am, _pm or p.m, in lower case, and returns the minute at which that half of the day begins.
-fn scan_half_day(text: [u8], at: Int) -> (MinuteOfDay, Int)? {
-  first = if is_one_of(text, at, "-_ .") { at + 1 } else { at }
-  last = if is_one_of(text, first + 1, ".") { first + 2 } else { first + 1 }
-  if not (is_one_of(text, first, "ap") and is_one_of(text, last, "m")) { return none }
-  if not is_word_end(text, last + 1) { return none }
-  (if is_one_of(text, first, "p") { noon } else { 0 }, last + 1)
+// Passes over any seconds that are left, and their fraction, as in -15.123 or after 09h30m, 15.1s.
+fn skip_seconds(text: [u8], at: Int) -> Int {
+  if is_one_of(text, at - 1, "m") and digits(text, at, 2) is not none {
+    end = skip_field(text, at + 2)
+    return if is_one_of(text, end, "s") { end + 1 } else { end }
+  }
+
+  skip_field(text, skip_field(text, at))
 }
+
+fn skip_field(text: [u8], at: Int) -> Int {
+  is_field = is_one_of(text, at, "-_.,:") and digits(text, at + 1, 1) is not none
+  if is_field { text.skip(at + 1, digit) } else { at }
+}
+
+// Reads am, _pm or (p. m.), in lower case, and returns the minute at which that half of the day
+// begins.
+fn scan_half_day(text: [u8], at: Int) -> (MinuteOfDay, Int)? {
+  first = skip_gap(text, at)
+  last = if is_one_of(text, first + 1, ".") { skip_gap(text, first + 1) } else { first + 1 }
+  if not (is_one_of(text, first, "ap") and is_one_of(text, last, "m")) { return none }
+
+  // A frame's number may run into a PM, but AM5 is a mount.
+  is_numbered = digits(text, last + 1, 1) is not none
+  if is_letter_at(text, last + 1) or (is_numbered and text[first..=last] != "pm") { return none }
+
+  // A closing mark outside ASCII would be taken for a word, so it goes with the time.
+  gap_end = skip_gap(text, last + 1)
+  end = if text[last + 1..gap_end].any(is_word_byte) { gap_end } else { last + 1 }
+  (if is_one_of(text, first, "p") { noon } else { 0 }, end)
+}
+
+pub const digit = ascii_set_where(byte => byte is '0'..='9')
 
 fn digits(text: [u8], at: Int, count: Int) -> Int? {
   (try text.slice(at, at + count)).parse_digits(10)
