@@ -1188,6 +1188,25 @@ test "PM counts in brackets, and AM after a fraction" with scenarios {
   })
 }
 
+// Links each file in one folder into another, under a name that begins with `prefix`.
+fn lend_renamed(home: Str, prefix: Str) {
+  for number, name in io.list_names(system.any_path("astro/{home}")) {
+    symlink(place("astro/{prefix}_{number}.fits"), place("astro/{home}/{name}"))
+  }
+}
+
+test "a time in a link's name doesn't put a flat after the cleaning" with scenarios {
+  with_tool(() => {
+    log_cleaning()
+    shoot(12, "M31/2026-10-12/Light_Ha_300s_-10C_2026-10-12_22-01")
+    shoot(12, "library/2026-10-12/flats/Ha")
+    expected = report_after_cleaning("12 lights, 2 darks and 12 flats.", "2026-10-12")
+    expect report_with_pairs("astro") == expected
+    lend_renamed("library/2026-10-12/flats", "M31/2026-10-12/flats/2026-10-12_22-00_Ha")
+    expect report_with_pairs("astro") == expected
+  })
+}
+
 // What follows draws a tree of folders and links, and compares its survey with what was shot.
 
 type FrameKind = light | dark | flat
