@@ -76,11 +76,11 @@ pub fn identify(id: FileId, sightings: [Sighting]) -> Verdict {
   // A night that only borrows a dark never makes it look recent, or takes it out of its set.
   claim if result is :dark(dark) and dark.taken is not none { filing.is_known(sightings, :date) }
 
-  // Whatever counts as a loan, no flat is used on a date that only symbolic links give it, and no
-  // dark is dated by just their folders.
+  // Whatever counts as a loan, a flat has just the date and time that it's given where it really
+  // lives, and no dark is dated by just the folders of symbolic links.
   claim if result is :flat(flat) {
     any path in sightings {
-      filing.has_own_date(path) and filing.allows(filing.dating(path), :date(flat.taken), :date)
+      filing.has_own_date(path) and filing.dating(path).has(:date(flat.taken))
     }
   }
 

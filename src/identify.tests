@@ -171,6 +171,30 @@ test "a borrower gives no date even if the kind is only said above its link" {
   expect verdict([through, at("raw/1s_0C")]) == expected
 }
 
+table Dating | text: Str {
+  undated    | "raw"
+  day        | "2026-10-12"
+  next_day   | "2026-10-13"
+  evening    | "2026-10-12_22-00"
+  late       | "2026-10-13_02-00"
+  either     | "2026-10-03+2026-10-12"
+}
+
+data Dated { folder: Dating, name: Dating }
+type Datings = List<Dated> where it.size <= 2
+
+fn Dated.path(self) -> Text { "{@folder.text}/Flat_{@name.text}" }
+
+test "symbolic links may set a flat aside, but never date it" (
+  home: Dated,
+  more_homes: Datings,
+  links: Datings,
+) {
+  homes = ([home] + more_homes).map(dated => at(dated.path()))
+  lent = verdict(links.map(dated => link(dated.path())) + homes)
+  expect lent == verdict(homes) or lent.starts_with("date: ") or lent == "which date"
+}
+
 fn settings_at(sightings: [Sighting]) -> Settings? {
   match identify(id, sightings) {
     :light(light) => light.settings
