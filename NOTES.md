@@ -88,8 +88,9 @@ Links
   or its exposure from there.
 - A dark or a flat never takes its date from a borrower, or from above a linked folder. The dark is
   left undated, and the flat is set aside. A light may take its date from either.
-- A date in a symbolic link's own name doesn't date a flat, since a borrower may have named the link
-  for its own night. It does date a dark.
+- A date or a time in a symbolic link's own name doesn't date a flat, since a borrower may have named
+  the link for its own night. One that contradicts the flat's own sets it aside. It does date a dark
+  or a light.
 - A frame can be lent to another night only if a name or a folder on one of its paths rules out a
   light, which lights+darks doesn't. A bias frame or a flat dark that's lent is just left out.
 - If two paths to a frame disagree, it's set aside with both readings. But a light that's shared by

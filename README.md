@@ -182,13 +182,13 @@ These are proved. A "frame" here is one that isn't marked as processed or reject
 - **Folders.** A folder inherits all that its frames are paired by from those above it, except where
   its own name gives a value. What it doesn't inherit is only tested.
 - **A frame's values.** A frame is paired by the kind, exposure, temperature, filter, date and
-  settings that its name or a link's name gives, or else its folders. None of its names says
+  settings that its name or a link's name gives, or else its folders, but for a flat's date, as below. None of its names says
   otherwise, nor any folder but a borrower's or one above a link. That a dark takes its folder's
   date, rather than none, is only tested.
-- **Borrowed dates.** A flat is used only if it has a date where it really lives, and the date that
-  it's used on agrees with that one. That a symbolic link never dates a flat is proved only that
-  far: a link's name can still add a time, and so put the flat on one side of a change. A dark is
-  never dated just by a folder that borrows it by a symbolic link.
+- **Borrowed dates.** A flat is used only on a date that its name or its folders give where it really
+  lives, and has a time only if it's given that time there. That a symbolic link can't pick one of
+  several such dates is only tested. A dark is never dated just by a folder that borrows it by a
+  symbolic link.
 - **Targets.** A light counts for a catalog number from its name, or else its folders. Only tested:
   common names, and which of several targets gets a shared light.
 - **Keeping good frames.** A light, dark or flat is kept if its names and its own folders state all

@@ -3,6 +3,7 @@
 import ./capture { Settings }
 import ./facts { Fact, Kind, Topic, are_at_odds, is_on, is_setting, may_both_hold, speaks_of }
 import ./identify { Problem, Sighting, Verdict }
+import ./stamps { Stamp }
 
 // Nothing on the path is marked as processed or rejected, above a link or below it.
 pub spec fn is_raw(path: Sighting) -> Bool {
@@ -149,6 +150,10 @@ pub spec fn is_undisputed(paths: [Sighting], fact: Fact, topic: Topic) -> Bool {
 pub spec fn is_read_rightly(verdict: Verdict, paths: [Sighting], topic: Topic) -> Bool {
   if is_unmentioned(paths, topic) { return has_default(verdict, topic) }
   if topic is :date and has_default(verdict, topic) { return not is_named(paths, topic) }
+  if topic is :date and verdict is :flat(flat) {
+    return is_own_date(paths, flat.taken) and is_undisputed(paths, :date(flat.taken), :date)
+  }
+
   any fact: Fact {
     has_value(verdict, fact) and is_given(paths, fact, topic) and is_undisputed(paths, fact, topic)
   }
@@ -176,6 +181,16 @@ pub spec fn has_own_date(path: Sighting) -> Bool {
 // The reading that a path takes its date from.
 pub spec fn dating(path: Sighting) -> [Fact] {
   if speaks_of(path.name, :date) { path.name } else { path.folder }
+}
+
+// The stamp is in a name where the file really lives. If those give no date, it's in a folder
+// there.
+pub spec fn is_own_date(paths: [Sighting], stamp: Stamp) -> Bool {
+  if (any path in paths { has_own_date(path) and speaks_of(path.name, :date) }) {
+    any path in paths { has_own_date(path) and path.name.has(:date(stamp)) }
+  } else {
+    any path in paths { has_own_date(path) and path.folder.has(:date(stamp)) }
+  }
 }
 
 pub spec fn is_clear(paths: [Sighting], topic: Topic) -> Bool {

@@ -108,14 +108,12 @@ pub fn identify(id: FileId, sightings: [Sighting]) -> Verdict {
   prove every topic: Topic { not filing.is_misfiled(sightings, topic) }
 
   evidence = Evidence.of(raw, loans)
-  has_own_date = raw.any(sighting => sighting.has_own_date())
-  prove has_own_date == any path in sightings { filing.has_own_date(path) }
+  prove has_own_date(raw) == any path in sightings { filing.has_own_date(path) }
 
-  verdict = describe(id, evidence, has_own_date) catch problem { :set_aside(problem) }
+  verdict = describe(id, evidence, raw, loans) catch problem { :set_aside(problem) }
   proof evidence_is_faithful(evidence, sightings, raw, loans, verdict)
   proof same_clarity(evidence, sightings, raw, loans, :date)
   proof same_topics(evidence, sightings, raw, loans, :date)
-  proof flat_keeps_own_date(verdict, sightings)
   proof light_is_not_lent(verdict, sightings)
   verdict
 }
@@ -143,6 +141,10 @@ fn Sighting.is_home(self) -> Bool {
 // A symbolic link tells when a dark or a flat was used, and not when it was shot.
 fn Sighting.has_own_date(self) -> Bool {
   not @is_link and (mentions(@name, :date) or mentions(@folder, :date))
+}
+
+fn has_own_date(sightings: [Sighting]) -> Bool {
+  sightings.any(sighting => sighting.has_own_date())
 }
 
 // What decides whether a project may borrow the file. It's the same on every path, since a
@@ -247,6 +249,7 @@ fn Evidence.settle(self, topic: Topic) -> Fact? {
     }
   }
 
+  claim if succeeds and @is_known(topic) and result is some(fact) { @states(fact, topic) }
   claim if @is_clear(topic) and not @is_known(:impossible) { succeeds }
   claim if @is_silent(topic) {
     succeeds or (topic is :date | :exposure and fails :impossible(_))
@@ -291,14 +294,15 @@ fn refuse_impossible(statements: [Statement]) {
   }
 }
 
-fn describe(id: FileId, evidence: Evidence, has_own_date: Bool) -> Verdict {
+fn describe(id: FileId, evidence: Evidence, raw: [Sighting], loans: Loans) -> Verdict {
+  proved require evidence.is_from(raw, loans), every path in raw { filing.is_raw(path) }
   claim if succeeds { is_about(result, id) }
   claim every topic: Topic {
     if succeeds and filing.depends_on(result, topic) { evidence.explains(result, topic) }
   }
 
   claim every kind: facts.Kind {
-    if evidence.is_sound(kind) and (kind is not :flat or has_own_date) {
+    if evidence.is_sound(kind) and (kind is not :flat or has_own_date(raw)) {
       succeeds and filing.is_taken_for(result, kind)
     }
   }
@@ -308,10 +312,10 @@ fn describe(id: FileId, evidence: Evidence, has_own_date: Bool) -> Verdict {
   }
 
   claim if succeeds and result is :dark(dark) and dark.taken is not none {
-    evidence.is_known(:date) and (has_own_date or evidence.is_named(:date))
+    evidence.is_known(:date) and (has_own_date(raw) or evidence.is_named(:date))
   }
 
-  claim if succeeds and result is :flat(_) { has_own_date }
+  claim if succeeds and result is :flat(flat) { filing.is_own_date(raw, flat.taken) }
 
   refuse_impossible(evidence.firm)
 
@@ -335,14 +339,14 @@ fn describe(id: FileId, evidence: Evidence, has_own_date: Bool) -> Verdict {
       id,
       exposure: evidence.exposure(),
       temperature: evidence.temperature(),
-      taken: evidence.dark_taken(has_own_date),
+      taken: evidence.dark_taken(has_own_date(raw)),
       settings: evidence.settings(),
     })
-    :flat if not has_own_date => fail Problem.unstated(:date)
+    :flat if not has_own_date(raw) => fail Problem.unstated(:date)
     :flat => :flat(Flat {
       id,
       filter: evidence.filter(),
-      taken: evidence.taken(),
+      taken: evidence.flat_taken(raw, loans),
       settings: evidence.flat_settings(),
     })
     :bias | :flat_dark => :left_out
@@ -375,8 +379,37 @@ fn Evidence.temperature(self) -> facts.Temperature {
 }
 
 fn Evidence.taken(self) -> stamps.Stamp {
+  claim if succeeds { @supports(:date(result), :date) and not @is_silent(:date) }
+  claim if succeeds and @is_known(:date) { @states(:date(result), :date) }
+  claim if @is_clear(:date) and not @is_known(:impossible) { succeeds }
+
   some(:date(stamp)) = @settle(:date) else fail Problem.unstated(:date)
   stamp
+}
+
+// A link may be named for the night that borrows a flat, so it can only dispute the flat's date.
+fn Evidence.flat_taken(self, raw: [Sighting], loans: Loans) -> stamps.Stamp {
+  proved require @is_from(raw, loans), every path in raw { filing.is_raw(path) }
+  proved require any path in raw { filing.has_own_date(path) }
+  claim @is_known(:date)
+  claim if succeeds {
+    filing.is_own_date(raw, result) and @allows(:date(result), :date)
+  }
+
+  claim if @is_clear(:date) and not @is_known(:impossible) { succeeds }
+
+  dated = raw.filter(sighting => sighting.has_own_date())
+  homes = Evidence.of(dated, loans)
+  proof homes_give_a_date(homes, raw, dated, loans)
+  proof homes_say_no_more(self, homes, raw, dated, loans)
+  stamp = homes.taken()
+  proof given_by_homes(homes, raw, dated, loans, stamp)
+  other =
+    @firm.first_where(said => contradict([:date(stamp)], said.reading, :date)) else return stamp
+  own = homes.firm.first_where(said => said.reading.has(:date(stamp)))
+    else panic("it gave the date")
+  (a, b) = if other.source is :name and own.source is :folder { (other, own) } else { (own, other) }
+  fail Problem.contradiction(:date, a, b)
 }
 
 fn Evidence.settings(self) -> Settings {
@@ -403,16 +436,16 @@ fn Evidence.binning(self) -> facts.Level? {
 
 // A dark with no date in its name may be in the folders of several nights, or only lent to one.
 // It's still of use, as a dark of unknown age.
-fn Evidence.dark_taken(self, has_own_date: Bool) -> stamps.Stamp? {
+fn Evidence.dark_taken(self, is_dated_at_home: Bool) -> stamps.Stamp? {
   proved require not @is_known(:impossible)
   claim if @is_clear(:date) or @is_silent(:date) { succeeds }
   claim if succeeds and result is none { not @is_named(:date) }
   claim if succeeds and result is some(stamp) {
-    @is_known(:date) and (has_own_date or @is_named(:date)) and @supports(:date(stamp), :date)
+    @is_known(:date) and (is_dated_at_home or @is_named(:date)) and @supports(:date(stamp), :date)
   }
 
   is_dated = @firm.any(said => {
-    mentions(said.reading, :date) and (has_own_date or said.source is :name)
+    mentions(said.reading, :date) and (is_dated_at_home or said.source is :name)
   })
 
   if not is_dated { return none }

@@ -171,6 +171,13 @@ test "a borrower gives no date even if the kind is only said above its link" {
   expect verdict([through, at("raw/1s_0C")]) == expected
 }
 
+test "a link's name may dispute a flat's date, but adds no time and picks no date" {
+  home = at("2026-10-12/Flat")
+  expect verdict([home, link("2026-10-12_22-00"), link("2026-10-13_02-00")]) == "flat - 2026-10-12"
+  expect verdict([home, link("2026-10-20")]) == "date: name or folder"
+  expect verdict([at("2026-10-03+2026-10-12/Flat"), link("2026-10-12")]) == "which date"
+}
+
 table Dating | text: Str {
   undated    | "raw"
   day        | "2026-10-12"

@@ -45,13 +45,18 @@ spec fn Evidence.gives(self, fact: Fact, topic: Topic) -> Bool {
     }
 }
 
+spec fn Evidence.allows(self, fact: Fact, topic: Topic) -> Bool {
+  every said in @firm { filing.allows(said.reading, fact, topic) }
+}
+
 spec fn Evidence.supports(self, fact: Fact, topic: Topic) -> Bool {
-  @gives(fact, topic) and every said in @firm { filing.allows(said.reading, fact, topic) }
+  @gives(fact, topic) and @allows(fact, topic)
 }
 
 spec fn Evidence.explains(self, verdict: Verdict, topic: Topic) -> Bool {
   if @is_silent(topic) { return filing.has_default(verdict, topic) }
   if topic is :date and filing.has_default(verdict, topic) { return not @is_named(topic) }
+  if topic is :date and verdict is :flat(flat) { return @allows(:date(flat.taken), :date) }
   any fact: Fact { filing.has_value(verdict, fact) and @supports(fact, topic) }
 }
 
@@ -127,7 +132,7 @@ proof fn same_source(
   same_topics(evidence, paths, raw, loans, topic)
 }
 
-proof fn same_support(
+proof fn same_consent(
   evidence: Evidence,
   paths: [Sighting],
   raw: [Sighting],
@@ -135,10 +140,10 @@ proof fn same_support(
   fact: Fact,
   topic: Topic,
 ) {
-  require evidence.is_gathered(paths, raw, loans), evidence.supports(fact, topic)
-  claim filing.is_given(paths, fact, topic) and filing.is_undisputed(paths, fact, topic)
+  require evidence.is_gathered(paths, raw, loans), evidence.allows(fact, topic)
+  require facts.is_on(fact, topic)
+  claim filing.is_undisputed(paths, fact, topic)
 
-  same_source(evidence, paths, raw, loans, fact, topic)
   prove every path in raw { filing.allows(path.name, fact, topic) }
   prove every path in raw {
     filing.allows(path.folder, fact, topic) or filing.is_loan(path, paths, topic)
@@ -156,6 +161,7 @@ proof fn explained_is_right(
   topic: Topic,
 ) {
   require evidence.is_gathered(paths, raw, loans), evidence.explains(verdict, topic)
+  require if verdict is :flat(flat) { filing.is_own_date(paths, flat.taken) }
   claim filing.is_read_rightly(verdict, paths, topic)
 
   same_topics(evidence, paths, raw, loans, topic)
@@ -164,7 +170,12 @@ proof fn explained_is_right(
       filing.is_given(paths, fact, topic) and filing.is_undisputed(paths, fact, topic)
     }
   } by {
-    same_support(evidence, paths, raw, loans, fact, topic)
+    same_source(evidence, paths, raw, loans, fact, topic)
+    same_consent(evidence, paths, raw, loans, fact, topic)
+  }
+
+  if topic is :date and verdict is :flat(flat) and not evidence.is_silent(topic) {
+    same_consent(evidence, paths, raw, loans, :date(flat.taken), :date)
   }
 }
 
@@ -174,12 +185,56 @@ proof fn light_is_not_lent(verdict: Verdict, paths: [Sighting]) {
   }
 }
 
-proof fn flat_keeps_own_date(verdict: Verdict, paths: [Sighting]) {
-  claim if verdict is :flat(flat) and filing.is_read_rightly(verdict, paths, :date) {
-    every path in paths {
-      not filing.has_own_date(path) or filing.allows(filing.dating(path), :date(flat.taken), :date)
-    }
+// The evidence of just the real paths that give a date.
+spec fn Evidence.is_from_homes(self, raw: [Sighting], dated: [Sighting], loans: Loans) -> Bool {
+  (every path in raw { not filing.has_own_date(path) or dated.has(path) })
+    and (every path in dated { filing.has_own_date(path) and raw.has(path) })
+    and (any path in raw { filing.has_own_date(path) })
+    and @is_from(dated, loans)
+}
+
+proof fn homes_give_a_date(homes: Evidence, raw: [Sighting], dated: [Sighting], loans: Loans) {
+  require homes.is_from_homes(raw, dated, loans)
+  claim homes.is_known(:date)
+
+  prove every path in dated {
+    facts.speaks_of(path.name, :date) or facts.speaks_of(path.firm_facts(:folder, loans), :date)
   }
+}
+
+proof fn homes_say_no_more(
+  evidence: Evidence,
+  homes: Evidence,
+  raw: [Sighting],
+  dated: [Sighting],
+  loans: Loans,
+) {
+  require evidence.is_from(raw, loans), homes.is_from_homes(raw, dated, loans)
+  claim every topic: Topic {
+    if homes.is_known(topic) { evidence.is_known(topic) }
+  }
+
+  claim every fact: Fact {
+    if homes.states(fact, :date) { evidence.states(fact, :date) }
+  }
+
+  prove every said in homes.firm {
+    any other in evidence.firm { other.reading == said.reading }
+  }
+}
+
+proof fn given_by_homes(
+  homes: Evidence,
+  raw: [Sighting],
+  dated: [Sighting],
+  loans: Loans,
+  stamp: stamps.Stamp,
+) {
+  require homes.is_from_homes(raw, dated, loans), homes.gives(:date(stamp), :date)
+  require homes.states(:date(stamp), :date)
+  claim filing.is_own_date(raw, stamp)
+
+  prove homes.is_named(:date) == any path in dated { facts.speaks_of(path.name, :date) }
 }
 
 proof fn same_statement(
@@ -248,6 +303,7 @@ proof fn evidence_is_faithful(
   verdict: Verdict,
 ) {
   require evidence.is_gathered(paths, raw, loans)
+  require if verdict is :flat(flat) { filing.is_own_date(paths, flat.taken) }
 
   claim every topic: Topic {
     if evidence.explains(verdict, topic) { filing.is_read_rightly(verdict, paths, topic) }
