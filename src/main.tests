@@ -1207,6 +1207,17 @@ test "a time in a link's name doesn't put a flat after the cleaning" with scenar
   })
 }
 
+test "a renamed link doesn't redate a flat that's in a dot folder" with scenarios {
+  with_tool(() => {
+    log_cleaning()
+    shoot(12, "M31/2026-10-20/Light_Ha_300s_-10C")
+    shoot(12, ".archive/2026-10-03/flats/Flat_Ha_2026-10-03")
+    lend_renamed(".archive/2026-10-03/flats", "M31/2026-10-20/flats/Ha")
+    expect report_with_pairs("astro")
+      == report_after_cleaning("12 lights, 2 darks and 12 flats.", "2026-10-20")
+  })
+}
+
 // What follows draws a tree of folders and links, and compares its survey with what was shot.
 
 type FrameKind = light | dark | flat
