@@ -414,6 +414,53 @@ test "hiding where a frame is kept doesn't change what it is" (
   expect hidden.surveyed(frame, homes, borrowers) == shown.surveyed(frame, homes, borrowers)
 }
 
+// A ~ is where a dot may hide the flat.
+table Archive | path: Str {
+  by_name     | "astro/~archive/Flat_2026-10-03.fits"
+  by_time     | "astro/~archive/Flat_2026-10-04_02-00.fits"
+  by_folder   | "astro/~archive/2026-10-03/flats/Ha.fits"
+  dot_folder  | "astro/flats/~2026-10-03/1.fits"
+  from_above  | "astro/2026-10-03/~flats/1.fits"
+  dot_file    | "astro/~Flat_2026-10-03.fits"
+  outside     | "disk/~archive/2026-10-03/Flat.fits"
+  mistyped    | "astro/~archive/2026-09-31/Flat.fits"
+}
+
+table Alias | stem: Str {
+  number    | "2"
+  flat      | "Flat_Ha"
+  night     | "2026-10-20"
+  evening   | "2026-10-03_22-00"
+}
+
+data Borrowing { folder: Filing, alias: Alias }
+type Borrowings = List<Borrowing> where it.size <= 2
+
+test "a dated flat is the same flat in a dot folder, whatever its links are called" (
+  archive: Archive,
+  first: Borrowing,
+  more: Borrowings,
+) {
+  for top, dot in ["", "."] {
+    home = "/here/{top}/{archive.path.replace("~", dot)}"
+    touch(home)
+    for number, link in [first] + more {
+      symlink("{top}/astro/{link.folder.folder()}/{number}/{link.alias.stem}.fits", home)
+    }
+  }
+
+  shown = verdicts(["/here/0/astro"])
+  expect verdicts(["/here/1/astro"]) == shown
+  expect shown[0].contains("2026-10-0") or shown[0] is "set aside" | "left out"
+}
+
+test "a store's date says nothing of a light or a dark" {
+  touch("astro/.store/2026-10-03/1.fits")
+  (stem, expected) = each(("M31_1s_0C", "light M31 - 2026-10-20"), ("Dark_1s_0C", "dark 20746"))
+  symlink("astro/2026-10-20/{stem}.fits", "../.store/2026-10-03/1.fits")
+  expect verdicts(["astro"]) == [expected]
+}
+
 test "a log is found in every folder that holds a frame or a link to it, however deep" {
   touch("disk/2026/M31/raw/a.fits")
   touch("usb/library/flats/b.fits")
