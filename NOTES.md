@@ -12,7 +12,7 @@
 ## Rules that must always hold
 1. A frame adds its exposure only once, however many paths lead to it.
 2. My flats are never matched across a logged change to the equipment. No flat is used on a date
-   that only a borrower gave it.
+   or at a time that only a borrower gave it.
 3. A file whose name contradicts its folder is never used, and I'm shown both readings. The only
    exception is a loan, as below.
 4. Every set that's chosen is within my tolerances, and I'm never told that one is missing when I
@@ -79,6 +79,8 @@ Links
 - A frame is also read at each real path outside the survey that a link leads to, from where that
   parts from the survey's, or from the first name in a relative path. One that's only kept in a
   hidden store under another name, as by git-annex, lives at each link that leads straight to it.
+  But a flat whose real name or folders give a date, even an impossible one, is read at that real
+  path like any other, also when the date is in a folder above the store.
 - The folders above a linked folder only fill gaps, and contradict nothing. So does the target of a
   folder that borrows a frame by a symbolic link.
 - A project's settings fill the gaps in frames that it borrows. So darks of no stated gain that are

@@ -141,6 +141,11 @@ A flat needs a date where it really lives. A symbolic link from a night's folder
 one, so an undated flat is set aside. A hard link still dates a flat, since it can't be told from
 the original, so don't hard link undated flats into a later night.
 
+If a flat's real name or folders give a date, even in a dot folder, no symbolic link changes it or
+adds a time. **A hidden store that gives no date is the limit.** As git-annex needs, a file that's
+kept there under another name is dated by the links that lead straight to it, so don't link one
+from there into a later night.
+
 ## Camera, gain, offset and binning
 
 `gain`, `ISO`, `offset` and `Bin` take a number of up to six digits, which may follow one space,

@@ -118,6 +118,14 @@ pub fn identify(id: FileId, sightings: [Sighting]) -> Verdict {
   verdict
 }
 
+// Whether the paths take the file for a flat, even if it's then set aside for something else.
+pub fn is_flat(sightings: [Sighting]) -> Bool {
+  raw = sightings.filter(sighting => not sighting.is_processed())
+  if raw.all(sighting => sighting.is_link) { return false }
+  kind = Evidence.of(raw, Loans.of(raw)).settle(:kind) catch _ { return false }
+  kind is some(:kind(:flat))
+}
+
 pub spec fn is_about(verdict: Verdict, id: FileId) -> Bool {
   match verdict {
     :light(light) => light.id == id

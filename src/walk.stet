@@ -308,7 +308,7 @@ fn Walker.add_sighting(edit self, id: FileId, take sighting: Sighting) {
 // A frame that a link leads to is also read where it really lives, if the walk didn't get there.
 fn Walker.add_outside_homes(edit self) {
   for id in @found.files.keys() {
-    homes = @unseen_homes(@found.files[id]) catch e {
+    homes = @outside_homes(@found.files[id]) catch e {
       @found.unreadable.push(e.unquoted())
       _ = @found.files.swap_remove(id)
       continue
@@ -321,9 +321,23 @@ fn Walker.add_outside_homes(edit self) {
   }
 }
 
+// A frame in a hidden store lives at its links, unless it's a flat that the store dates.
+fn Walker.outside_homes(self, sightings: [Sighting]) -> List<RealPath> {
+  as_flat = @unseen_homes(sightings, is_flat: true)
+  if not as_flat.any(real => @is_hidden_away(real)) { return as_flat }
+  as_other = @unseen_homes(sightings, is_flat: false)
+
+  // Either its link or its real path may be the one that says what it is.
+  is_flat = [as_flat, as_other].any(homes => {
+    identify.is_flat(sightings + homes.map(real => @outside_home(real)))
+  })
+
+  if is_flat { as_flat } else { as_other }
+}
+
 // The real paths that a file's links lead to, other than those that it was seen at. Resolving a
 // link is slow, so this stops once all of the file's hard links are known.
-fn Walker.unseen_homes(self, sightings: [Sighting]) -> List<RealPath> {
+fn Walker.unseen_homes(self, sightings: [Sighting], is_flat: Bool) -> List<RealPath> {
   link = sightings.first_where(sighting => sighting.is_link) else return []
   seen = sightings.count(sighting => not sighting.is_link)
   most = if sightings.size == 1 { 1 } else { count_hard_links(link.path) }
@@ -335,8 +349,8 @@ fn Walker.unseen_homes(self, sightings: [Sighting]) -> List<RealPath> {
     if not sighting.is_link or homes.size >= most { continue }
     real = real_names(sighting.path)
     match @link_into_store(sighting.path, real) {
-      some(at) => _ = store_links.add(at)
-      none => _ = homes.push_unique(real)
+      some(at) if not (is_flat and is_dated(@outside_home(real))) => _ = store_links.add(at)
+      else => _ = homes.push_unique(real)
     }
   }
 
@@ -346,9 +360,18 @@ fn Walker.unseen_homes(self, sightings: [Sighting]) -> List<RealPath> {
 // A store such as git-annex's hides a frame under another name, and leaves a link where the owner
 // filed it. Returns that link, if `path` leads to `real` by one.
 fn Walker.link_into_store(self, path: Str, real: [Text]) -> RealPath? {
-  if not @scope.own_names(real).any(name => is_hidden(name)) { return none }
+  if not @is_hidden_away(real) { return none }
   link = try last_link(path)
   if link.last() == real.last() { none } else { link }
+}
+
+fn Walker.is_hidden_away(self, real: [Text]) -> Bool {
+  @scope.own_names(real).any(name => is_hidden(name))
+}
+
+// A mistyped date counts too, or a link would get to replace it.
+fn is_dated(home: Sighting) -> Bool {
+  (home.name + home.folder).any(fact => fact is :date(_) | :impossible(_))
 }
 
 const max_links_in_a_row = 40  // This is Linux's limit.
