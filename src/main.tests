@@ -1218,6 +1218,45 @@ test "a renamed link doesn't redate a flat that's in a dot folder" with scenario
   })
 }
 
+// An hour in `folder` whose flats are from before the cleaning, with its own darks.
+fn shoot_across_cleaning(folder: Str) {
+  for number in 1..=12 {
+    for name in ["darks/300s_-10C", "2026-10-20/Light_M31_Ha_300s_-10C", "2026-10-03/flats/Ha"] {
+      write_file("{folder}/{name}_{number}.fits", "")
+    }
+  }
+}
+
+fn expect_cleaning_heeded(arguments: Str) {
+  expect whole_report(arguments).lines()[..2] == [
+    "Found 12 lights, 12 darks and 12 flats.",
+    "The equipment has 1 change logged, most recently on 2026-10-12 15:00 (cleaned).",
+  ]
+  expect section(arguments, "TARGETS").lines()[1..] == ["M31     0.00 h  1.00 h  Ha 0.00 h"]
+  expect section(arguments, "TO SHOOT").lines()[1..] == ["1.  flats, Ha   1.00 h"]
+}
+
+test "the log above a linked folder is read through a second link" with scenarios {
+  with_tool(() => {
+    shoot_across_cleaning("disk/M31")
+    write_file("astro/equipment.log", "2026-10-12 15:00 cleaned")
+    symlink("astro/M31", "../disk/M31")
+    symlink("current", "astro/M31")
+    symlink(place("projects/M31"), "../astro/M31")
+    expect_cleaning_heeded(each("astro/M31", "current", "projects"))
+  })
+}
+
+// The simulated tool always runs in /here.
+test "and from inside that folder" with scenarios {
+  with_tool(() => {
+    shoot_across_cleaning("M31")
+    write_file("/tmp/astro/equipment.log", "2026-10-12 15:00 cleaned")
+    symlink("/tmp/astro/M31", "/here")
+    expect_cleaning_heeded("PWD=/tmp/astro/M31 {each(".", "M31", "./M31/")}")
+  })
+}
+
 // What follows draws a tree of folders and links, and compares its survey with what was shot.
 
 type FrameKind = light | dark | flat

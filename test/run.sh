@@ -60,6 +60,15 @@ expect_text err 'equipment.log: no such file or folder'
 expect_exit 2 "$PROGRAM" missing
 expect_text err 'no such file or folder'
 
+# The shell knows which link led to the current folder, and so which log is above it.
+mkdir -p rig usb/M31
+echo '2026-10-12 15:00 cleaned' > rig/equipment.log
+ln -s ../usb/M31 rig/M31
+expect_exit 0 sh -c 'cd rig/M31 && "$PROGRAM" .'
+expect_text out '1 change logged'
+expect_exit 0 sh -c 'cd usb/M31 && "$PROGRAM" .'
+expect_text out 'No change'
+
 # This minute in Greenwich has passed on a clock to the east, and is still to come in the west.
 mkdir clock
 touch clock/Light_300s_-10C_2020-01-01.fits
