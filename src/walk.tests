@@ -476,6 +476,50 @@ test "a log is found in every folder that holds a frame or a link to it, however
   expect read_logs(found.logs.values()).map(change => "{change.logged}") == ["2026-10-12"]
 }
 
+// A link to the first names of the path so far, which gives the frame a new path.
+data Hop { names: Pick, is_relative: Bool }
+type Hops = List<Hop> where it.size <= 4
+
+test "the logs are just those in and above the frame's folder and each link's on the way" (
+  hops: Hops,
+) {
+  touch("0/in/1.fits")
+  var way: List<Text> = ["here", "0", "in", "1.fits"]
+  for at, hop in hops {
+    cut = 2 + hop.names % (way.size - 1)
+    name: Text = if cut == way.size { "1.fits" } else { "link" }
+    target = "{if hop.is_relative { "../../.." } else { "" }}/{way[..cut].join("/")}"
+    symlink("{at + 1}/in/{name}", target)
+    way = ["here", "{at + 1}", "in", name] + way[cut..]
+  }
+
+  var expected = List<Text>()
+  for at in 0..=hops.size {
+    for folder in ["{at}", "{at}/in"] { expected.push("/here/{folder}/equipment.log") }
+    touch("{at}/beside/equipment.log")
+  }
+
+  for log in expected { touch(log) }
+
+  // The first link to the folder may keep the walk from going down the second.
+  folder = spelled(way[..way.size - 1])
+  links: List<Text> = each([], [spelled(way)], [folder], ["/here/0/in", folder])
+  for number, target in links { symlink("astro/{number}.fits", target) }
+  touch("astro/notes")
+
+  found = walk(if links.is_empty() { [folder] } else { ["astro"] }, OwnWords())
+  expect found.files.size == 1 and found.unreadable.is_empty()
+  expect ids_of(found.logs.values()) == ids_of(expected)
+}
+
+test "links that lead to no frame bring in no log" {
+  touch("software/equipment.txt")
+  touch("software/2/notes")
+  symlink("software/current", "2")
+  symlink("astro/software", "../software/current")
+  expect walk(["astro"], OwnWords()).logs.is_empty()
+}
+
 test "a folder above that can't be listed is no trouble, and its log is still found" {
   touch("home/r/astro/a.fits")
   touch("home/equipment.log")
