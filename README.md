@@ -91,9 +91,16 @@ give, or in or above the folder of a frame that a symbolic link brings in.
 ## The equipment log
 
 Every `equipment.log` or `equipment.txt` is read that's in the folders, in a folder above them, or
-in or above the folder of a frame that's linked in. `--log FILE` adds another. Each line has a date,
-an optional 24-hour time and a note, or begins with `#`. Use the same clock as your files' names.
-Give a time if you can, since a change with none puts its whole day in doubt.
+in or above the folder of a frame that's linked in. So is each in or above the folder of a symbolic
+link on the way to a FOLDER or a frame. For a relative FOLDER with no `..`, the way begins with the
+path in `PWD`, if that leads to the current folder. That finds only logs, and labels no frame.
+
+`--log FILE` adds another. **A log above a link that you don't go through needs `--log`.** If
+`astro/M31` links to `/disk/M31`, then `cd astro/M31; darks .` reads the log in `astro`, but
+`darks /disk/M31` can't know of it.
+
+Each line has a date, an optional 24-hour time and a note, or begins with `#`. Use the same clock as
+your files' names. Give a time if you can, since a change with none puts its whole day in doubt.
 
 ## Names
 

@@ -64,7 +64,8 @@ fn local_now() -> Stamp {
 
 fn survey(options: Options) -> u8 {
   own_words = OwnWords(options.filter, options.target, options.camera)
-  found = walk.walk(options.folders.map(folder => "{folder.text()}"), own_words, options.skip)
+  folders = options.folders.map(folder => "{folder.text()}")
+  found = walk.walk(folders, own_words, options.skip, Env.get("PWD").map(path => "{path}"))
   changes = walk.read_logs(found.logs.values() + options.log.map(log => "{log.text()}"))
   collection = Collection.of(found.files)
   tolerances = options.tolerances()

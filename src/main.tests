@@ -1257,6 +1257,30 @@ test "and from inside that folder" with scenarios {
   })
 }
 
+test "PWD counts only if it leads here, for a relative path with no .. in it" with scenarios {
+  with_tool(() => {
+    shoot_across_cleaning("M31")
+    write_file("/tmp/astro/equipment.log", "2026-10-12 15:00 cleaned")
+    symlink("/tmp/astro/M31", "/here")
+    symlink("/tmp/astro/M33", "/here/M31")
+    symlink("/tmp/astro/loop", "loop")
+    stale =
+      each("", "/tmp/astro", "/tmp/astro/M33", "/tmp/astro/loop", "/tmp/astro/equipment.log/x")
+    expect run_command("PWD={stale} M31") == run_command("M31")
+    for folder in ["/here/M31", "../here/M31", "M31/darks/.."] {
+      expect run_command("PWD=/tmp/astro/M31 {folder}") == run_command(folder)
+    }
+  })
+}
+
+test "the names in PWD label no frame" with scenarios {
+  with_tool(() => {
+    shoot_across_cleaning("M31")
+    symlink("/tmp/OIII_2026-01-01_rejected", "/here")
+    expect run_command("PWD=/tmp/OIII_2026-01-01_rejected .") == run_command(".")
+  })
+}
+
 // What follows draws a tree of folders and links, and compares its survey with what was shot.
 
 type FrameKind = light | dark | flat

@@ -9,6 +9,7 @@ import ./frames { FileId }
 import ./identify { Sighting }
 import ./names { OwnWords }
 import ./scope { Descent, RealPath, Scope }
+import ./ways { Ways }
 
 pub data Found {
   files: Map<FileId, Sightings> = Map(),
@@ -29,6 +30,23 @@ fn Root.of(given: Str) -> Root {
 }
 
 fn Root.is_absolute(self) -> Bool { @given.starts_with("/") }
+
+// The path that the owner took to this folder. The shell keeps its links in `pwd`, but the kernel
+// doesn't go back through them for a "..".
+fn Root.way(self, pwd: Text?) -> Text {
+  if @is_absolute() or @given.split('/').has("..") { return @given }
+  if pwd is some(path) and leads_here(path) { "{path}/{@given}" } else { @given }
+}
+
+// PWD may be left over from another folder, even one that's gone or locked.
+fn leads_here(path: Str) -> Bool {
+  io.is_same_file(on_disk(path), ".") catch io.Error {
+    reason: :missing | :not_folder | :denied | :invalid,
+    ..,
+  } {
+    false
+  }
+}
 
 // A name in a given path, and that path as far as the name.
 data Written { name: Text, path: Text }
@@ -82,20 +100,35 @@ type Walker {
   found: Found = Found {},
   waiting: Deque<Place> = Deque(),
   real_folders: Set<FileId> = Set(),
+  listed: Set<FileId> = Set(),  // the folders that have been visited, by any path
+  ways: Ways = Ways(),
+  here: RealPath? = none,  // the current folder, once a relative path needs it
   searched_for_logs: Set<RealPath> = Set(),
 
   // Links can give a folder exponentially many paths, but only a few ways to be read.
   linked_folders: Set<(FileId, Reading, Reading)> = Set(),
 }
 
-// Fails if one of `folders` isn't a folder. Trouble below them goes in the result.
-pub fn walk(folders: [Text], own_words: OwnWords, names_to_skip: [Text] = []) -> Found {
+// Fails if one of `folders` isn't a folder. Trouble below them goes in the result. `pwd` is the
+// shell's path to the current folder, which only helps to find logs.
+pub fn walk(
+  folders: [Text],
+  own_words: OwnWords,
+  names_to_skip: [Text] = [],
+  pwd: Text? = none,
+) -> Found {
   // Outer folders go first, so that one inside another is read with the names above it.
   roots = folders.map(given => Root.of(given)).sorted_by(root => root.real)
   scope = Scope.of(roots.map(root => root.descent()))
   root_readings = Map.of(roots, root => (root.id, scope.read_folders(root.real, own_words)))
   var walker = Walker { scope, own_words, names_to_skip, root_readings }
-  for root in roots { walker.walk_root(root) }
+  for root in roots {
+    // A collection's log also holds for a survey of one part of it.
+    walker.add_logs_on_way(root.way(pwd))
+    walker.walk_root(root)
+  }
+
+  for path in walker.ways.to_frames() { walker.add_logs_on_way(path) }
   walker.add_outside_homes()
   walker.found
 }
@@ -138,8 +171,11 @@ fn is_symlink(path: Str) -> Bool {
   file_details.metadata(on_disk(path), follow: false)?.kind is some(:link)
 }
 
+fn link_target(link: Str) -> Text {
+  system.decode_file_name(file_details.link_target(on_disk(link)))
+}
+
 fn Walker.walk_root(edit self, root: Root) {
-  @add_logs_above(root)
   real = Place { path: root.given, id: root.id, reading: @root_readings[root.id] }
   var given = Place { ..real, reading: [] }
   for step in root.written() {
@@ -178,6 +214,8 @@ fn Walker.visit(edit self, place: Place) {
     if is_hidden(entry.name) { continue }
     @visit_entry(place, entry) catch e { @found.unreadable.push(e.unquoted()) }
   }
+
+  _ = @listed.add(place.id)
 }
 
 fn Walker.visit_entry(edit self, place: Place, entry: io.Entry) {
@@ -211,7 +249,9 @@ fn Walker.visit_entry(edit self, place: Place, entry: io.Entry) {
 
   stat = reached else return
   id = id_of(stat)
+  is_first_visit = not @listed.has(place.id)
   if stat.kind is :file and names.frame_stem(entry.name) is some(stem) {
+    if is_first_visit { @ways.add_frame(place.id, path, is_link, place.is_link) }
     @add_sighting(id, Sighting {
       path,
       name: names.read_name(stem, @own_words),
@@ -221,8 +261,13 @@ fn Walker.visit_entry(edit self, place: Place, entry: io.Entry) {
     })
   } else if stat.kind is :folder and @skips(entry) {
     if not @is_given(id) { @found.skipped.add(id) }
-  } else if stat.kind is :folder and not place.ancestors.has(id) {
+  } else if stat.kind is :folder {
     if is_link and io.is_within(on_disk(place.path), on_disk(path)) { return }
+    if is_first_visit {
+      @ways.add_folder(place.id, id, if is_link { path } else { none })
+    }
+
+    if place.ancestors.has(id) { return }
     var inner = Place { ..place, path, id, ancestors: place.ancestors + [place.id] }
     inner.read_down(names.read_folder(entry.name, @own_words), is_link)
 
@@ -262,21 +307,39 @@ fn Walker.add_log(edit self, path: Str, stat: io.Stat?) {
   }
 }
 
-// A collection's log also holds for a survey of one part of it.
-fn Walker.add_logs_above(edit self, root: Root) {
-  @add_logs_over(root.real)
-  var folder: Text = if root.is_absolute() { "/" } else { "" }
-  for name in root.given.split('/').filter(name => name != "") {
-    if is_symlink(folder + name) { @add_logs_over(real_names("{folder}.") + [name]) }
-    folder += "{name}/"
+// Looks above where `path` leads, and in and above the folder of each symbolic link on the way.
+fn Walker.add_logs_on_way(edit self, path: Str) {
+  {
+    if @here is none and not path.starts_with("/") { @here = real_names(".") }
+    @add_logs_over(@trace(@here else [], path, max_links_in_a_row))
+  } catch e {
+    @found.unreadable.push(e.unquoted())
   }
+}
+
+// Follows `path` from `start` as the kernel does, and looks for logs at each link.
+fn Walker.trace(edit self, start: [Text], path: Str, links_left: Int) -> RealPath {
+  var real: RealPath = if path.starts_with("/") { [] } else { start }
+  for name in path.split('/') {
+    if name == ".." { _ = real.pop() }
+    if name is "" | "." | ".." { continue }
+    real.push(name)
+
+    // Only real folders are searched, so those needn't be looked up again.
+    if @searched_for_logs.has(real) or not is_symlink(spelled(real)) { continue }
+    if links_left == 0 { fail io.error(on_disk(spelled(real)), :invalid) }
+    @add_logs_over(real)
+    real = @trace(real[..real.size - 1], link_target(spelled(real)), links_left - 1)
+  }
+
+  real
 }
 
 // Looks in each folder that holds `real`, however far up.
 fn Walker.add_logs_over(edit self, real: [Text]) {
   for depth in reverse 0..real.size {
     if not @searched_for_logs.add(real[..depth]) { return }
-    logs = logs_in(real[..depth]) catch e {
+    logs = @unseen_logs(real[..depth]) catch e {
       @found.unreadable.push(e.unquoted())
       continue
     }
@@ -285,7 +348,9 @@ fn Walker.add_logs_over(edit self, real: [Text]) {
   }
 }
 
-fn logs_in(folder: [Text]) -> List<Text> {
+fn Walker.unseen_logs(self, folder: [Text]) -> List<Text> {
+  if io.stat(on_disk(spelled(folder))) is some(stat) and @listed.has(id_of(stat)) { return [] }
+
   // The owner may be allowed to pass through a folder such as /home, but not to list it.
   listed = io.list_names(on_disk(spelled(folder))) catch io.Error { reason: :denied, .. } {
     log_names
@@ -314,10 +379,7 @@ fn Walker.add_outside_homes(edit self) {
       continue
     }
 
-    for real in homes {
-      @add_sighting(id, @outside_home(real))
-      @add_logs_over(real)
-    }
+    for real in homes { @add_sighting(id, @outside_home(real)) }
   }
 }
 
@@ -384,7 +446,7 @@ fn last_link(start: Str) -> RealPath? {
     (parent, some(name)) = path.cut_last('/') else panic("it's in a folder")
     folder = real_names("{parent}/")
     last = folder + [name]
-    target = system.decode_file_name(file_details.link_target(on_disk(path)))
+    target = link_target(path)
     path = if target.starts_with("/") { target } else { "{spelled(folder)}/{target}" }
   }
 
