@@ -1281,6 +1281,52 @@ test "the names in PWD label no frame" with scenarios {
   })
 }
 
+test "a log in a skipped folder still keeps flats from crossing the cleaning" with scenarios {
+  with_tool(() => {
+    log_cleaning("astro/old")
+    shoot(12, "M31/2026-10-20/Light_Ha_300s_-10C")
+    shoot(2, "flats/2026-10-03/Ha")
+    expect report_with_pairs("astro --skip old")
+      == report_after_cleaning("12 lights, 2 darks and 2 flats. Skipped 1 folder.", "2026-10-20")
+  })
+}
+
+test "a log counts at any depth in a skipped folder, though its frames don't" with scenarios {
+  with_tool(() => {
+    shoot(2, "darks/300s_-10C/")
+    shoot(12, "M31/2026-10-20/Light_Ha_300s_-10C")
+    shoot(2, "flats/2026-10-03/Ha")
+    shoot(2, "old/2026-10-20/flats/Ha")
+    shoot(2, "old/M31/2026-10-21/Light_Ha_300s_-10C")
+    reducer = "2026-09-01 12:00 new reducer\n"
+    write_file("astro/equipment.log", reducer)
+    write_file("astro/old/2026/old/equipment.txt", "{reducer}2026-10-12 15:00 cleaned\n")
+    expect report_with_pairs("astro --skip old")
+      == report_after_cleaning("12 lights, 2 darks and 2 flats. Skipped 1 folder.", "2026-10-20")
+        .replace("1 change", "2 changes")
+  })
+}
+
+test "there's no survey with a bad log in a skipped folder" with scenarios {
+  with_tool(() => {
+    shoot(2, "flats/2026-10-03/Ha")
+    write_file("astro/old/equipment.log", "cleaned last Monday\n")
+    result = run_command("astro --skip old")
+    expect result.exit_code == 2 and result == run_command("astro")
+  })
+}
+
+test "a skipped folder that can't be read makes the survey incomplete" with scenarios {
+  with_tool(() => {
+    shoot(1, "old/2026/Flat")
+    locked = "astro/old{each("", "/2026")}"
+    file_details.chmod(system.any_path(locked), 0)
+    result = run_command("astro --skip old")
+    expect result.exit_code == 1
+    expect result.stdout.ends_with("\nCOULD NOT BE READ\n{locked}: access is denied\n")
+  })
+}
+
 // What follows draws a tree of folders and links, and compares its survey with what was shot.
 
 type FrameKind = light | dark | flat
