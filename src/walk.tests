@@ -686,7 +686,7 @@ fn ids_of(paths: [Text]) -> Set<FileId> {
   Set.of(paths.map(path => id_of(io.stat(on_disk(path)) else panic("it was made"))))
 }
 
-test "a frame is found just if some path to it isn't skipped" (growths: Growths) {
+fn Tree.of(growths: [Growth]) -> Tree {
   touch("astro/own.fits")
   var tree = Tree {}
 
@@ -696,6 +696,11 @@ test "a frame is found just if some path to it isn't skipped" (growths: Growths)
   }
 
   for growth in growths { tree.grow(growth) }
+  tree
+}
+
+test "a frame is found just if some path to it isn't skipped" (growths: Growths) {
+  tree = Tree.of(growths)
   surveyed = tree.surveyed_folders()
   homes = surveyed.keys() + tree.loans.filter(loan => surveyed.has(loan.0)).map(loan => loan.1)
   skipped = tree.ways.filter(way => {
@@ -709,4 +714,14 @@ test "a frame is found just if some path to it isn't skipped" (growths: Growths)
   expect found.unreadable.is_empty()
   expect walk(tree.given, OwnWords(), ["back", "own.fits", "0.fits"])
     == walk(tree.given, OwnWords())
+}
+
+test "skipping changes nothing about which logs are read" (growths: Growths, top: Pick) {
+  tree = Tree.of(growths)
+  for folder in tree.folders { touch("{folder}/equipment.log") }
+
+  // From a folder further down, links also lead out of the survey.
+  given = [tree.folders[top % tree.folders.size]] + tree.given[1..]
+  expect Set.of(walk(given, OwnWords(), each(["backup"], ["raw"])).logs.keys())
+    == Set.of(walk(given, OwnWords()).logs.keys())
 }
