@@ -1,18 +1,13 @@
 # Notes
 
 ## Open questions
-- **Should a link of another name bring back a whole skipped folder?** For now it does, since its
-  frames are then linked into a folder that isn't skipped. So if `old` links to `backup`,
-  `--skip backup` counts that folder as skipped, but its frames are surveyed until `old` is skipped
-  too.
-- **Should an equipment log in a skipped folder still count?** For now it's passed over with
-  everything else there, so a change that's logged nowhere else needs `--log`. It's still read if
-  it's above a FOLDER, or in or above the folder of a frame that a symbolic link brings in.
+None.
 
 ## Rules that must always hold
 1. A frame adds its exposure only once, however many paths lead to it.
-2. My flats are never matched across a logged change to the equipment. No flat is used on a date
-   or at a time that only a borrower gave it.
+2. My flats are never matched across a logged change to the equipment, whatever I skip or name a
+   symbolic link. No flat is used on a date or at a time that only a borrower gave it. README.md gives
+   the limits.
 3. A file whose name contradicts its folder is never used, and I'm shown both readings. The only
    exception is a loan, as below.
 4. Every set that's chosen is within my tolerances, and I'm never told that one is missing when I
@@ -109,7 +104,10 @@ Skipping
 - A FOLDER that I give is never counted as skipped, even if it's inside another that I give. A
   folder between the two may be skipped and counted.
 - Skipping a symbolic link closes only that path, and counts the folder that it leads to. A link
-  that can't be followed is still reported, whatever its name.
+  that can't be followed is still reported, whatever its name. So is one inside a skipped folder,
+  since it might have led to a log, unless it has a frame's name and leads nowhere.
+- A link of another name brings back a skipped folder's frames, though that folder is still counted
+  as skipped.
 - A frame that a symbolic link brings in from a skipped folder is also read where it really lives,
   as one outside the survey is. One that's hard linked is read only at the paths that aren't
   skipped.

@@ -72,8 +72,8 @@ calendar day may make a set.
 
 ## Skipping folders
 
-`darks astro --skip backup --skip cloudy` passes over each folder with one of those names, at any
-depth, with everything in it. Its frames aren't found, paired, set aside or counted as left out.
+`darks astro --skip backup --skip cloudy` passes over the frames in each folder with one of those
+names, at any depth. They aren't found, paired, set aside or counted as left out.
 - `--skip NAME` matches a whole name, ignoring the case of A to Z, with no wildcards. It matches a
   folder or a symbolic link to one, but never a file. A NAME that's empty or has a slash gives no
   survey.
@@ -85,8 +85,8 @@ depth, with everything in it. Its frames aren't found, paired, set aside or coun
 - If any were skipped, the report's first line ends as in `Skipped 2 folders.` A folder counts once,
   however many paths lead to it, and those inside a skipped folder aren't counted.
 
-**An equipment log in a skipped folder is passed over too,** unless it's above a FOLDER that you
-give, or in or above the folder of a frame that a symbolic link brings in.
+Skipped folders are still searched for equipment logs, which count as they do without `--skip`. So a
+folder there that can't be read makes the survey incomplete.
 
 ## The equipment log
 

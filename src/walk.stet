@@ -76,6 +76,7 @@ data Place {
   reading: Reading,
   hints: Reading = [],
   is_link: Bool = false,
+  is_skipped: Bool = false,  // it's in a skipped folder, or is one
   ancestors: List<FileId> = [],
 }
 
@@ -99,6 +100,7 @@ type Walker {
   root_readings: Map<FileId, Reading>,
   found: Found = Found {},
   waiting: Deque<Place> = Deque(),
+  waiting_skipped: Deque<Place> = Deque(),
   real_folders: Set<FileId> = Set(),
   listed: Set<FileId> = Set(),  // the folders that have been visited, by any path
   ways: Ways = Ways(),
@@ -128,6 +130,7 @@ pub fn walk(
     walker.walk_root(root)
   }
 
+  walker.walk_skipped()
   for path in walker.ways.to_frames() { walker.add_logs_on_way(path) }
   walker.add_outside_homes()
   walker.found
@@ -204,6 +207,14 @@ fn Walker.walk_root(edit self, root: Root) {
   }
 }
 
+// Skipped folders may hold logs. They come last, as a path that isn't skipped may lead there too.
+fn Walker.walk_skipped(edit self) {
+  while @waiting_skipped.pop_front() is some(place) {
+    is_new = if place.is_link { not @listed.has(place.id) } else { @real_folders.add(place.id) }
+    if is_new { @visit(place) }
+  }
+}
+
 fn Walker.visit(edit self, place: Place) {
   entries = io.list(on_disk(place.path)) catch e {
     @found.unreadable.push(e.unquoted())
@@ -221,59 +232,80 @@ fn Walker.visit(edit self, place: Place) {
 fn Walker.visit_entry(edit self, place: Place, entry: io.Entry) {
   spec is_named = any name in (old @names_to_skip) { name.equals_no_case_ascii(entry.name) }
 
-  // The walk never goes on through a name to skip, unless that's a folder that was given.
+  // The survey never goes on through a name to skip, unless that's a folder that was given.
   claim if is_named and not @root_readings.has(id_of(entry.stat)) {
     identical(@waiting, old @waiting)
   }
 
-  // No other name is counted as skipped, and nor is a file.
-  claim if not is_named or entry.stat.kind is :file {
+  // What's skipped stays so, and no frame is found there.
+  claim if place.is_skipped {
+    identical(@waiting, old @waiting) and identical(@found.files, old @found.files)
+  }
+
+  claim identical(@waiting_skipped, old @waiting_skipped)
+    or (@waiting_skipped.size == old @waiting_skipped.size + 1
+      and @waiting_skipped[@waiting_skipped.size - 1].is_skipped)
+
+  // No other name is counted as skipped, and nor is a file, or what's inside a skipped folder.
+  claim if not is_named or entry.stat.kind is :file or place.is_skipped {
     identical(@found.skipped, old @found.skipped)
   }
 
-  // No frame is lost, whatever its name, and no subfolder of another name.
-  claim if entry.stat.kind is :file and names.frame_stem(entry.name) is not none {
+  // Elsewhere no frame is lost, whatever its name, and no subfolder of another name.
+  claim if entry.stat.kind is :file
+      and names.frame_stem(entry.name) is not none
+      and not place.is_skipped {
     @found.files.has(id_of(entry.stat))
   }
 
-  claim if entry.stat.kind is :folder
-      and not is_named
-      and not place.ancestors.has(id_of(entry.stat)) {
+  spec is_subfolder = entry.stat.kind is :folder and not place.ancestors.has(id_of(entry.stat))
+  claim if is_subfolder and not is_named and not place.is_skipped {
     @waiting.size == old @waiting.size + 1 and @waiting[@waiting.size - 1].id == id_of(entry.stat)
+  }
+
+  // Skipped or not, each log is found, and each subfolder is searched for more.
+  claim if entry.stat.kind is :file and is_log(entry.name) { @found.logs.has(id_of(entry.stat)) }
+  claim if is_subfolder {
+    @waiting.size + @waiting_skipped.size == old @waiting.size + old @waiting_skipped.size + 1
   }
 
   path = "{place.path.trim_suffix("/")}/{entry.name}"
   is_link = entry.stat.kind is :link
-  reached = if is_link { @follow(path) } else { entry.stat }
+  stem = names.frame_stem(entry.name)
+
+  // A skipped frame isn't missed, but any other broken link might have led to a log.
+  is_needed = not place.is_skipped or stem is none
+  reached = if is_link { @follow(path, is_needed) } else { entry.stat }
   if is_log(entry.name) { @add_log(path, reached) }
 
   stat = reached else return
   id = id_of(stat)
   is_first_visit = not @listed.has(place.id)
-  if stat.kind is :file and names.frame_stem(entry.name) is some(stem) {
+  if stat.kind is :file and stem is some(name) {
     if is_first_visit { @ways.add_frame(place.id, path, is_link, place.is_link) }
+    if place.is_skipped { return }
     @add_sighting(id, Sighting {
       path,
-      name: names.read_name(stem, @own_words),
+      name: names.read_name(name, @own_words),
       folder: place.reading,
       is_link: is_link or place.is_link,
       hints: place.hints,
     })
-  } else if stat.kind is :folder and @skips(entry) {
-    if not @is_given(id) { @found.skipped.add(id) }
   } else if stat.kind is :folder {
+    is_skipped = place.is_skipped or @skips(entry)
+    if is_skipped and not place.is_skipped and not @is_given(id) { @found.skipped.add(id) }
     if is_link and io.is_within(on_disk(place.path), on_disk(path)) { return }
     if is_first_visit {
       @ways.add_folder(place.id, id, if is_link { path } else { none })
     }
 
     if place.ancestors.has(id) { return }
-    var inner = Place { ..place, path, id, ancestors: place.ancestors + [place.id] }
+    var inner = Place { ..place, path, id, is_skipped, ancestors: place.ancestors + [place.id] }
     inner.read_down(names.read_folder(entry.name, @own_words), is_link)
 
     // A folder that's given too may have been given by a path with more names.
     if not inner.is_link and @root_readings.get(id) is some(reading) { inner.reading = reading }
-    @waiting.push_back(inner)
+    if is_skipped { @waiting_skipped.push_back(inner) } else { @waiting.push_back(inner) }
   }
 }
 
@@ -285,14 +317,15 @@ fn Walker.skips(self, entry: io.Entry) -> Bool {
 
 fn Walker.is_given(self, folder: FileId) -> Bool { @root_readings.has(folder) }
 
-// What a symbolic link leads to. If that can't be found, this records why.
-fn Walker.follow(edit self, link: Str) -> io.Stat? {
+// What a symbolic link leads to. If that can't be found, this records why, unless it's just gone
+// and isn't needed.
+fn Walker.follow(edit self, link: Str, is_needed: Bool = true) -> io.Stat? {
   stat = io.stat(on_disk(link)) catch e {
     @found.unreadable.push(e.unquoted())
     return none
   }
 
-  if stat is none { @found.unreadable.push("{link}: the link leads nowhere") }
+  if stat is none and is_needed { @found.unreadable.push("{link}: the link leads nowhere") }
   stat
 }
 

@@ -207,14 +207,18 @@ test "whichever call to the disk fails, the walk says so or misses nothing" {
   symlink("astro/flats", "../library")
   symlink("astro/equipment.log", "../rig/diary")
 
+  skip: List<Text> = each([], ["raw", "flats"])
+
   // The disk counts down to its failure, which tells how many calls a walk makes.
   Fs.failing_calls = [1000]
-  whole = walk(["astro"], OwnWords())
+  whole = walk(["astro"], OwnWords(), skip)
   calls = 1000 - Fs.failing_calls[0]
-  expect whole.files.size == 2 and whole.logs.size == 1 and calls > 8
+  expect whole.files.size == (if skip.is_empty() { 2 } else { 1 })
+    and whole.logs.size == 1
+    and calls > 8
 
   Fs.failing_calls = [each(0..calls)]
-  found = walk(["astro"], OwnWords()) catch e {
+  found = walk(["astro"], OwnWords(), skip) catch e {
     expect e.unquoted().starts_with("astro: ")
     return
   }
@@ -598,19 +602,27 @@ test "a frame that a symbolic link brings in from a skipped folder is read as be
   expect verdicts(["astro"], ["cloudy"]) == verdicts(["astro"])
 }
 
-test "nothing in a skipped folder is trouble, but a broken link of its name still is" {
+test "whatever may hide a log in a skipped folder is trouble, but a lost frame there isn't" {
   symlink("astro/1/backup/equipment.log", "nowhere")
+  symlink("astro/1/backup/lost.fits", "nowhere")
+  symlink("astro/1/backup/usb", "/mnt/unplugged")
   touch("astro/2/backup/a.fits")
   file_details.chmod("astro/2/backup", 0)
   symlink("astro/3/backup", "/mnt/unplugged")
   found = walk(["astro"], OwnWords(), ["backup"])
-  expect found.logs.is_empty() and found.unreadable == ["astro/3/backup: the link leads nowhere"]
+  expect found.logs.values() == ["astro/1/backup/equipment.log"]
+  expect found.unreadable == [
+    "astro/3/backup: the link leads nowhere",
+    "astro/1/backup/equipment.log: the link leads nowhere",
+    "astro/1/backup/usb: the link leads nowhere",
+    "astro/2/backup: access is denied",
+  ]
 }
 
-test "a skipped folder's log is read only for a frame or a folder that's brought in from below it" {
+test "a skipped folder's log is read, whatever is brought in from below it" {
   touch("astro/backup/equipment.log")
   touch("astro/backup/flats/a.fits")
-  expect walk(["astro"], OwnWords(), ["backup"]).logs.is_empty()
+  expect walk(["astro"], OwnWords(), ["backup"]).logs.size == 1
   expect walk(["astro", "astro/backup/flats"], OwnWords(), ["backup"]).logs.size == 1
 
   symlink("astro/a.fits", "backup/flats/a.fits")
