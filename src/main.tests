@@ -1327,6 +1327,25 @@ test "a skipped folder that can't be read makes the survey incomplete" with scen
   })
 }
 
+test "skipping a flat's first night doesn't leave it with its borrower's date" with scenarios {
+  with_tool(() => {
+    log_cleaning()
+    shoot(12, "M31/2026-10-20/Light_Ha_300s_-10C")
+    old_flats = each("old/2026-10-03/flats", "old/2026-10-03/Ha/flats")
+    shoot(12, "{old_flats}/Ha")
+    for name in io.list_names(place("astro/{old_flats}")) {
+      loan = place("astro/M31/2026-10-20/flats/{name}")
+      file_details.make_hard_link(place("astro/{old_flats}/{name}"), loan)
+    }
+
+    found = "12 lights, 2 darks and 0 flats. Set aside 12 files. Skipped 1 folder."
+    set_aside = section("astro", "SET ASIDE")
+    expect set_aside.count("two readings of the date") == 12
+    expect report_with_pairs("astro --skip old")
+      == "{report_after_cleaning(found, "2026-10-20")}\nSET ASIDE\n{set_aside}\n"
+  })
+}
+
 // What follows draws a tree of folders and links, and compares its survey with what was shot.
 
 type FrameKind = light | dark | flat
