@@ -629,6 +629,66 @@ test "a skipped folder's log is read, whatever is brought in from below it" {
   expect walk(["astro"], OwnWords(), ["backup"]).logs.size == 1
 }
 
+table Dating | text: Str {
+  undated    | "raw"
+  early      | "2026-10-03"
+  late       | "2026-10-20"
+  timed      | "2026-10-03_22-00"
+}
+
+// By `far_link`, the path is a symbolic link to a hard link outside the survey.
+type Route = hard_link | symlink | far_link | store_link
+data FlatPath { route: Route, is_skipped: Bool, folder: Dating, name: Dating }
+type FlatPaths = List<FlatPath> where it.size <= 3
+
+test "a surveyed flat has the same date, whichever of its other paths are skipped" (
+  first: FlatPath,
+  others: FlatPaths,
+  store: Dating,
+) {
+  top = each("astro", ".astro")
+  stored = "/here/{top}/.store/{store.text}/1.fits"
+  touch(stored)
+
+  // A symbolic link leads to the latest real path.
+  var real = copy stored
+  for number, new in [FlatPath { ..first, is_skipped: each(false, true) }] + others {
+    rest = "{number}/{new.folder.text}/Flat_{new.name.text}.fits"
+    path = "/here/{top}/{if new.is_skipped { "old" } else { "new" }}/{rest}"
+    if new.route is :hard_link | :far_link {
+      real = if new.route is :hard_link { path } else { "/here/disk/{rest}" }
+      file_details.make_hard_link(on_disk(stored), folder_for(real))
+    }
+
+    if new.route is not :hard_link {
+      symlink(path, if new.route is :store_link { stored } else { real })
+    }
+  }
+
+  is_surveyed = io.exists(on_disk("{top}/new"))
+  expect verdicts([top], ["old"]) == if is_surveyed { verdicts([top]) } else { [] }
+}
+
+test "a skipped hard link gives a flat nothing but a date, and gives other frames nothing" {
+  (surveyed, skipped, expected) = each(
+    ("Flat", "2026-10-03/OIII/Bin2/1", "flat - 2026-10-03"),
+    ("Flat_Ha_20261003", "OIII/darks/1", "flat Ha 2026-10-03"),
+    ("2026-10-20/Flat", "rejected/2026-10-03/1", "flat - 2026-10-20"),
+    ("2026-10-20/Flat", "2026-09-31/1", "set aside"),
+    ("M33/Flat_M31_20261003", "M33/Flat_M31_20261003", "set aside"),
+    ("process/Flat", "2026-10-03/Flat", "left out"),
+    ("2026-10-20/M31_1s_0C", "2026-10-03/1", "light M31 - 2026-10-20"),
+    ("Dark_1s_0C", "2026-10-03/1", "dark undated"),
+  )
+
+  touch("astro/{surveyed}.fits")
+  file_details.make_hard_link(
+    on_disk("astro/{surveyed}.fits"),
+    folder_for("astro/old/{skipped}.fits"),
+  )
+  expect verdicts(["astro"], ["old"]) == [expected]
+}
+
 // What follows draws a tree of folders and links, and works out what skipping "backup" leaves.
 
 table Naming | text: Str  | is_skipped: Bool {
