@@ -1,7 +1,11 @@
 # Notes
 
 ## Open questions
-None.
+- **Should a symbolic link's name add a time to a light?** For now it does, as it gives a light
+  whatever else it lacks. So a light from the day of a change is taken to be on the side that its
+  link is named for, and gets that side's flats. Only a flat's own date is kept from its links.
+- **Does a flat have a time if one hard link's name gives it, and another's gives only the date?**
+  For now the first that the survey comes to decides, unless the flat has a skipped path.
 
 ## Rules that must always hold
 1. A frame adds its exposure only once, however many paths lead to it.
@@ -110,7 +114,9 @@ Skipping
   as skipped.
 - A frame that a symbolic link brings in from a skipped folder is also read where it really lives,
   as one outside the survey is. One that's hard linked is read only at the paths that aren't
-  skipped.
+  skipped. If those say that it's a flat, the skipped ones give its date too, and nothing else. One
+  that's marked as processed or rejected gives no date, skipped or not.
+- A flat with a skipped path has no time if one of its real names gives a date with none.
 - A folder whose name begins with a dot is never counted as skipped.
 
 Pairing

@@ -79,7 +79,7 @@ names, at any depth. They aren't found, paired, set aside or counted as left out
   survey.
 - A frame that's also linked into a folder that isn't skipped is still surveyed, even by a link of
   another name to the skipped folder itself. With only a hard link, it loses what the skipped
-  folders say of it, such as its date.
+  folders say of it, except that a flat is dated by all its paths, skipped or not.
 - A FOLDER that you give is surveyed even if NAME is in its path. Folders below it can still be
   skipped.
 - If any were skipped, the report's first line ends as in `Skipped 2 folders.` A folder counts once,

@@ -9,6 +9,7 @@ import ./frames { FileId }
 import ./identify { Sighting }
 import ./names { OwnWords }
 import ./scope { Descent, RealPath, Scope }
+import ./skipped_flats
 import ./ways { Ways }
 
 pub data Found {
@@ -101,6 +102,7 @@ type Walker {
   found: Found = Found {},
   waiting: Deque<Place> = Deque(),
   waiting_skipped: Deque<Place> = Deque(),
+  skipped_paths: Map<FileId, List<Sighting>> = Map(),  // to the frames that are surveyed anyway
   real_folders: Set<FileId> = Set(),
   listed: Set<FileId> = Set(),  // the folders that have been visited, by any path
   ways: Ways = Ways(),
@@ -132,7 +134,7 @@ pub fn walk(
 
   walker.walk_skipped()
   for path in walker.ways.to_frames() { walker.add_logs_on_way(path) }
-  walker.add_outside_homes()
+  walker.add_other_paths()
   walker.found
 }
 
@@ -207,7 +209,8 @@ fn Walker.walk_root(edit self, root: Root) {
   }
 }
 
-// Skipped folders may hold logs. They come last, as a path that isn't skipped may lead there too.
+// Skipped folders may hold logs, and paths that date a flat. They come last, as a path that isn't
+// skipped may lead there too.
 fn Walker.walk_skipped(edit self) {
   while @waiting_skipped.pop_front() is some(place) {
     is_new = if place.is_link { not @listed.has(place.id) } else { @real_folders.add(place.id) }
@@ -283,14 +286,20 @@ fn Walker.visit_entry(edit self, place: Place, entry: io.Entry) {
   is_first_visit = not @listed.has(place.id)
   if stat.kind is :file and stem is some(name) {
     if is_first_visit { @ways.add_frame(place.id, path, is_link, place.is_link) }
-    if place.is_skipped { return }
-    @add_sighting(id, Sighting {
+    if place.is_skipped and not @found.files.has(id) { return }
+    sighting = Sighting {
       path,
       name: names.read_name(name, @own_words),
       folder: place.reading,
       is_link: is_link or place.is_link,
       hints: place.hints,
-    })
+    }
+
+    if place.is_skipped {
+      @skipped_paths.get_or_insert(id, []).push(sighting)
+    } else {
+      @add_sighting(id, sighting)
+    }
   } else if stat.kind is :folder {
     is_skipped = place.is_skipped or @skips(entry)
     if is_skipped and not place.is_skipped and not @is_given(id) { @found.skipped.add(id) }
@@ -403,17 +412,36 @@ fn Walker.add_sighting(edit self, id: FileId, take sighting: Sighting) {
   }
 }
 
-// A frame that a link leads to is also read where it really lives, if the walk didn't get there.
-fn Walker.add_outside_homes(edit self) {
+fn Walker.add_other_paths(edit self) {
   for id in @found.files.keys() {
-    homes = @outside_homes(@found.files[id]) catch e {
+    @add_other_paths_to(id) catch e {
       @found.unreadable.push(e.unquoted())
       _ = @found.files.swap_remove(id)
-      continue
     }
-
-    for real in homes { @add_sighting(id, @outside_home(real)) }
   }
+}
+
+// A frame that a link leads to is also read where it really lives, if the survey didn't get there.
+// A flat is also dated by its skipped paths.
+fn Walker.add_other_paths_to(edit self, id: FileId) {
+  homes = @outside_homes(@found.files[id]).map(real => @outside_home(real))
+  if @skipped_paths.has(id) and identify.is_flat(@found.files[id] + homes) {
+    @found.files[id] = @skipped_flat_paths(id, homes)
+  } else {
+    for home in take homes { @add_sighting(id, home) }
+  }
+}
+
+fn Walker.skipped_flat_paths(self, id: FileId, take homes: List<Sighting>) -> List<Sighting> {
+  walked = @found.files[id] + @skipped_paths[id]
+  all_homes = @unseen_homes(walked, is_flat: true).map(real => @outside_home(real))
+
+  // A link into a store stops being a home if the flat turns out to have a real one.
+  for edit home in homes {
+    home.is_link = not all_homes.has(home) and is_symlink(home.path)
+  }
+
+  skipped_flats.paths(id, @found.files[id] + homes, walked + all_homes)
 }
 
 // A frame in a hidden store lives at its links, unless it's a flat that the store dates.
