@@ -102,7 +102,7 @@ type Walker {
   found: Found = Found {},
   waiting: Deque<Place> = Deque(),
   waiting_skipped: Deque<Place> = Deque(),
-  skipped_paths: Map<FileId, List<Sighting>> = Map(),  // to the frames that are surveyed anyway
+  skipped_paths: Map<FileId, List<Sighting>> = Map(),  // to what may be surveyed flats
   real_folders: Set<FileId> = Set(),
   listed: Set<FileId> = Set(),  // the folders that have been visited, by any path
   ways: Ways = Ways(),
@@ -286,7 +286,7 @@ fn Walker.visit_entry(edit self, place: Place, entry: io.Entry) {
   is_first_visit = not @listed.has(place.id)
   if stat.kind is :file and stem is some(name) {
     if is_first_visit { @ways.add_frame(place.id, path, is_link, place.is_link) }
-    if place.is_skipped and not @found.files.has(id) { return }
+    if place.is_skipped and not @may_be_surveyed_flat(id) { return }
     sighting = Sighting {
       path,
       name: names.read_name(name, @own_words),
@@ -316,6 +316,13 @@ fn Walker.visit_entry(edit self, place: Place, entry: io.Entry) {
     if not inner.is_link and @root_readings.get(id) is some(reading) { inner.reading = reading }
     if is_skipped { @waiting_skipped.push_back(inner) } else { @waiting.push_back(inner) }
   }
+}
+
+// This spares reading every name in a backup. A link may lead to a path that says "flat".
+fn Walker.may_be_surveyed_flat(self, id: FileId) -> Bool {
+  @found.files.get(id) is some(sightings) and sightings.any(each => {
+    each.is_link or each.name.has(:kind(:flat)) or each.folder.has(:kind(:flat))
+  })
 }
 
 // `entry` is a folder or a link to one. A link has its own id, so it's skipped wherever it leads.
@@ -391,17 +398,16 @@ fn Walker.add_logs_over(edit self, real: [Text]) {
 }
 
 fn Walker.unseen_logs(self, folder: [Text]) -> List<Text> {
-  if io.stat(on_disk(spelled(folder))) is some(stat) and @listed.has(id_of(stat)) { return [] }
+  path = on_disk(spelled(folder))
 
   // The owner may be allowed to pass through a folder such as /home, but not to list it.
-  listed = io.list_names(on_disk(spelled(folder))) catch io.Error { reason: :denied, .. } {
-    log_names
-  }
-
-  listed
+  listed = io.list_names(path) catch io.Error { reason: :denied, .. } { log_names }
+  logs = listed
     .filter(name => is_log(name))
     .map(name => spelled(folder + [name]))
-    .filter(path => io.exists(on_disk(path)))
+    .filter(log => io.exists(on_disk(log)))
+  is_seen = not logs.is_empty() and io.stat(path) is some(stat) and @listed.has(id_of(stat))
+  if is_seen { [] } else { logs }
 }
 
 fn Walker.add_sighting(edit self, id: FileId, take sighting: Sighting) {
