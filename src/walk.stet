@@ -41,11 +41,8 @@ fn Root.way(self, pwd: Text?) -> Text {
 
 // PWD may be left over from another folder, even one that's gone or locked.
 fn leads_here(path: Str) -> Bool {
-  io.is_same_file(on_disk(path), ".") catch io.Error {
-    reason: :missing | :not_folder | :denied | :invalid,
-    ..,
-  } {
-    false
+  io.is_same_file(on_disk(path), ".") catch e {
+    if e.reason is :missing | :not_folder | :denied | :invalid { false } else { fail e }
   }
 }
 
@@ -401,11 +398,13 @@ fn Walker.unseen_logs(self, folder: [Text]) -> List<Text> {
   path = on_disk(spelled(folder))
 
   // The owner may be allowed to pass through a folder such as /home, but not to list it.
-  listed = io.list_names(path) catch io.Error { reason: :denied, .. } { log_names }
-  logs = listed
+  entries = io.list_names(path) catch io.Error { reason: :denied, .. } { log_names }
+  logs = entries
     .filter(name => is_log(name))
     .map(name => spelled(folder + [name]))
     .filter(log => io.exists(on_disk(log)))
+
+  // The walk has already dealt with those in a folder that it visited.
   is_seen = not logs.is_empty() and io.stat(path) is some(stat) and @listed.has(id_of(stat))
   if is_seen { [] } else { logs }
 }

@@ -144,7 +144,6 @@ proof fn same_consent(
   require facts.is_on(fact, topic)
   claim filing.is_undisputed(paths, fact, topic)
 
-  prove every path in raw { filing.allows(path.name, fact, topic) }
   prove every path in raw {
     filing.allows(path.folder, fact, topic) or filing.is_loan(path, paths, topic)
   } by {
@@ -217,10 +216,6 @@ proof fn homes_say_no_more(
   claim every fact: Fact {
     if homes.states(fact, :date) { evidence.states(fact, :date) }
   }
-
-  prove every said in homes.firm {
-    any other in evidence.firm { other.reading == said.reading }
-  }
 }
 
 proof fn given_by_homes(
@@ -233,8 +228,6 @@ proof fn given_by_homes(
   require homes.is_from_homes(raw, dated, loans), homes.gives(:date(stamp), :date)
   require homes.states(:date(stamp), :date)
   claim filing.is_own_date(raw, stamp)
-
-  prove homes.is_named(:date) == any path in dated { facts.speaks_of(path.name, :date) }
 }
 
 proof fn same_statement(
