@@ -1,17 +1,17 @@
 # Notes
 
 ## Open questions
-- **Should a symbolic link's name add a time to a light?** For now it does, as it gives a light
-  whatever else it lacks. So a light from the day of a change is taken to be on the side that its
-  link is named for, and gets that side's flats. Only a flat's own date is kept from its links.
+- **Should a light's date be guarded as a flat's is?** For now it isn't. A symbolic link's name may
+  add a time to a light, or redate one in a dot folder, and a hard linked light loses the date of a
+  skipped folder. The light then gets the flats of the date that it's left with.
 - **Does a flat have a time if one hard link's name gives it, and another's gives only the date?**
   For now the first that the survey comes to decides, unless the flat has a skipped path.
 
 ## Rules that must always hold
 1. A frame adds its exposure only once, however many paths lead to it.
 2. My flats are never matched across a logged change to the equipment, whatever I skip or name a
-   symbolic link. No flat is used on a date or at a time that only a borrower gave it. README.md gives
-   the limits.
+   symbolic link. No flat is used on a date or at a time that only a borrower gave it. README.md
+   gives the limits.
 3. A file whose name contradicts its folder is never used, and I'm shown both readings. The only
    exception is a loan, as below.
 4. Every set that's chosen is within my tolerances, and I'm never told that one is missing when I
@@ -28,8 +28,7 @@
    rules.
 10. A frame that's reached only through skipped folders adds no hours and joins no set.
 11. Without `--skip`, or when it matches nothing, the report is what it would be without its rules.
-12. A time followed by PM, with only spaces or punctuation between, is never read as the morning. In
-    a log, it makes a bad line.
+12. A time followed by PM, with only spaces or punctuation between, is never read as the morning.
 
 ## Other rules
 Reading
@@ -40,6 +39,7 @@ Reading
 - A change that's logged with no time may have been at any time that day, so it puts the day in
   doubt. Only a line's first date and time count, so a change that took days needs a line for each
   end.
+- A log's time that's followed by AM or PM makes a bad line.
 - On each topic the nearest folder wins. A folder of darks doesn't inherit a filter or a target, and
   one of flats doesn't inherit an exposure, a temperature, a gain, an offset or a target. One of
   several kinds, such as lights+darks, inherits whatever any of them would.
@@ -89,9 +89,9 @@ Links
   or its exposure from there.
 - A dark or a flat never takes its date from a borrower, or from above a linked folder. The dark is
   left undated, and the flat is set aside. A light may take its date from either.
-- A date or a time in a symbolic link's own name doesn't date a flat, since a borrower may have named
-  the link for its own night. One that contradicts the flat's own sets it aside. It does date a dark
-  or a light.
+- A date or a time in a symbolic link's own name doesn't date a flat, since a borrower may have
+  named the link for its own night. One that contradicts the flat's own sets it aside. It does date
+  a dark or a light.
 - A frame can be lent to another night only if a name or a folder on one of its paths rules out a
   light, which lights+darks doesn't. A bias frame or a flat dark that's lent is just left out.
 - If two paths to a frame disagree, it's set aside with both readings. But a light that's shared by

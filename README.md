@@ -1,8 +1,8 @@
 # Darks for Every Night
 
-`darks` surveys an astrophotographer's folders on Linux. It pairs each night's pictures (lights) with
-dark and flat frames, totals the usable hours for each target, and ranks the sets that still need
-shooting. It reads only names, folders and your equipment log, and changes nothing.
+`darks` surveys an astrophotographer's folders on Linux. It pairs each night's pictures (lights)
+with dark and flat frames, totals the usable hours for each target, and ranks the sets that still
+need shooting. It reads only names, folders and your equipment log, and changes nothing.
 
 Build it with `stet release -o out/darks`. To try it on a small collection of empty files:
 
@@ -120,8 +120,8 @@ supply what it leaves out.
 | the offset | `offset50` |
 | the binning | `Bin2`, `Bin2x2`, or in a file's name, `2x2` |
 
-AM and PM count after any spaces or punctuation, and after a fraction of a second, as in `09-30 (PM)`
-or `09-30-15.123_PM`.
+AM and PM count after any spaces or punctuation, and after a fraction of a second, as in
+`09-30 (PM)` or `09-30-15.123_PM`.
 
 A filter that isn't in [src/vocabulary.stet](src/vocabulary.stet) reads as "no filter", so name it
 with `--filter NAME`. Bias frames, flat darks, and whatever is marked `master`, `process`,
@@ -135,9 +135,9 @@ hyphen, underscore or dot in it matches any one of those. It then counts as a ca
 shown as you first wrote it. One that's empty or already means something, such as Ha or M31, changes
 nothing.
 
-"Dark" followed by "sky", "skies", "site" or "sites" states no kind, and is read as a common name, as
-Dark Shark is. **Other place names, such as Dark Hollow, still state a kind** unless you give them
-to `--target`.
+"Dark" followed by "sky", "skies", "site" or "sites" states no kind, and is read as a common name,
+as Dark Shark is. **Other place names, such as Dark Hollow, still state a kind** unless you give
+them to `--target`.
 
 Every name that you write in a relative path is read, after any last `..`, so
 `darks astro/M31/Ha/2026-10-20` knows the target and the filter. In an absolute path only the last
@@ -182,10 +182,11 @@ across a change. [REVIEWS.md](REVIEWS.md) has such cases. Each later step is pro
 that the command passes one's answer to the next, and prints it, is only tested.
 
 These are proved. A "frame" here is one that isn't marked as processed or rejected.
-- **Skipping.** The survey never enters a folder through a name to skip, unless it's a FOLDER that
-  you gave. No frame is skipped for its own name, and no subfolder of another name is. This is
-  proved for one entry of a folder at a time. Only tested: that skipped frames add no hours, that
-  other links are still followed, and the count of skipped folders.
+- **Skipping.** No frame is found through a name to skip, unless it's a FOLDER that you gave. No
+  frame is skipped for its own name, and no subfolder of another name is. A log that's an ordinary
+  file is found in a skipped folder as in any other. This is proved for one entry of a folder at a
+  time. Only tested: that skipped frames add no hours, that other links are still followed, that
+  skipped paths date a flat, and the count of skipped folders.
 - **Counting once.** Two paths are one file just when they have the same disk and inode. A file
   becomes at most one frame, and pairing neither loses nor adds exposure.
 - **Contradictions.** A frame whose name contradicts its folder is set aside with both readings, and
@@ -194,13 +195,13 @@ These are proved. A "frame" here is one that isn't marked as processed or reject
 - **Folders.** A folder inherits all that its frames are paired by from those above it, except where
   its own name gives a value. What it doesn't inherit is only tested.
 - **A frame's values.** A frame is paired by the kind, exposure, temperature, filter, date and
-  settings that its name or a link's name gives, or else its folders, but for a flat's date, as below. None of its names says
-  otherwise, nor any folder but a borrower's or one above a link. That a dark takes its folder's
-  date, rather than none, is only tested.
-- **Borrowed dates.** A flat is used only on a date that its name or its folders give where it really
-  lives, and has a time only if it's given that time there. That a symbolic link can't pick one of
-  several such dates is only tested. A dark is never dated just by a folder that borrows it by a
-  symbolic link.
+  settings that its name or a link's name gives, or else its folders. A flat's date is the
+  exception, as below. None of its names says otherwise, nor any folder but a borrower's or one
+  above a link. That a dark takes its folder's date, rather than none, is only tested.
+- **Borrowed dates.** A flat is used only on a date that its name or its folders give where it
+  really lives, and has a time only if it's given that time there. That a symbolic link can't pick
+  one of several such dates is only tested. A dark is never dated just by a folder that borrows it
+  by a symbolic link.
 - **Targets.** A light counts for a catalog number from its name, or else its folders. Only tested:
   common names, and which of several targets gets a shared light.
 - **Keeping good frames.** A light, dark or flat is kept if its names and its own folders state all
@@ -228,9 +229,14 @@ Tested against slow models:
 - The whole tool runs on drawn trees of folders, hard links and symbolic links. Its counts and hours
   have to match what was shot, and one more path to a fully labeled frame never adds to the hours.
 - On drawn trees with `--skip`, a frame is found just if some path to it isn't skipped, each skipped
-  folder counts once, and names that match no folder change nothing that's found.
+  folder counts once, and names that match no folder change nothing that's found. The same logs are
+  read as without `--skip`, and a surveyed flat has the same date, though it may lose its time.
+- On drawn chains of links, the logs that are read are just those in and above the frame's folder
+  and each link's. A dated flat is read the same in a dot folder, whatever its links are called.
+- With drawn times and punctuation, AM and PM count in a name, and a PM is refused in a log. A dark
+  sky or site is read as any other place is.
 - On drawn layouts, a borrowed flat keeps its date whichever other folders are named, and a frame is
-  read the same in a hidden store, by a link on the command line, or however much of its relative
+  read the same in an undated store, by a link on the command line, or however much of its relative
   path is given. A `--target` is read as a catalog number would be, and a light's line about darks
   is the one that it would get by itself.
 - On drawn collections, shooting the list from the top gains what each set promised, and what's left

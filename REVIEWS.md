@@ -1,5 +1,8 @@
 # Reviews
 
+Bugs 1 to 4, 8 and 9 have been fixed. Logs in skipped folders now count, and a flat's skipped paths
+date it.
+
 ## 2027-01-07, at 8c0becd
 I read the code and the claims, and ran the built program on real folders. I tried capture programs'
 names, ordinary words that look like labels, renamed and hidden links, nested FOLDERs, odd NAMEs for
