@@ -1346,6 +1346,99 @@ test "skipping a flat's first night doesn't leave it with its borrower's date" w
   })
 }
 
+fn twelve(prefix: Str) -> List<Text> {
+  List.filled_by(12, index => "{prefix}{(index + 1).zero_pad(2)}.fits")
+}
+
+fn shoot_twelve(prefix: Str) {
+  for path in twelve(prefix) { write_file("astro/{path}", "") }
+}
+
+fn log_cleaning_with_twelve_darks() {
+  write_file("astro/equipment.log", "2026-10-12 15:00 cleaned\n")
+  shoot_twelve("darks/300s_-10C/")
+}
+
+fn summary_with_cleaning(found: Str) -> Text {
+  """
+    Found {found}
+    The equipment has 1 change logged, most recently on 2026-10-12 15:00 (cleaned).
+    A set of darks is 10 or more, of the same exposure, within 2C, of any date.
+    A set of flats is 10 or more, of the same filter and equipment, of any date.
+    """
+}
+
+// Makes twelve frames for each prefix. They're annexed under the folder `hash`, if there is one.
+fn fill_repository(top: Str, prefixes: [Str], hash: Str?) {
+  for number, path in prefixes.flat_map(prefix => twelve(prefix)) {
+    key = "SHA256E-s5000--6287aad{number}.fits"
+    object = ".git/annex/objects/{hash else "Xk"}/9P/{key}/{key}"
+    write_file("{top}/{object}", "")
+    if hash is none {
+      write_file("{top}/{path}", "")
+    } else {
+      symlink(place("{top}/{path}"), system.any_path("../".repeat(path.count("/")) + object))
+    }
+  }
+}
+
+test "a repository that's named for its first night doesn't redate its flats" with scenarios {
+  with_tool(() => {
+    log_cleaning_with_twelve_darks()
+    hash: Str? = each(none, "Xk", "pP", "M3")
+    flats = each("2026-10-20/flats/Ha_", "2026-10-20/flats/Ha_2026-10-20_")
+    prefixes = ["2026-10-03/Light_Ha_300s_-10C_", "2026-10-20/Light_Ha_300s_-10C_", flats]
+    fill_repository("astro/M31_2026-10-03", prefixes, hash)
+    expect whole_report("astro").replace("/here/", "") == """
+      {summary_with_cleaning("24 lights, 12 darks and 12 flats.")}
+
+      TARGETS
+      target  usable    shot  usable by filter
+      M31     1.00 h  2.00 h  Ha 1.00 h
+
+      TO SHOOT
+      Nothing.
+
+      BEYOND RESCUE
+      1.00 h  flats, Ha: the equipment changed on 2026-10-12 15:00 (cleaned)
+
+      NIGHTS
+      2026-10-03 M31, Ha, 12 x 300s at -10C: 1.00 h, not usable
+        darks: 12 x 300s at -10C with no date, in astro/darks/300s_-10C
+        flats: missing
+      2026-10-20 M31, Ha, 12 x 300s at -10C: 1.00 h, usable
+        darks: 12 x 300s at -10C with no date, in astro/darks/300s_-10C
+        flats: 12 from 2026-10-20, in astro/M31_2026-10-03/2026-10-20/flats
+
+      """
+  })
+}
+
+test "the flats in a repository of one night keep their times" with scenarios {
+  with_tool(() => {
+    log_cleaning_with_twelve_darks()
+    hash: Str? = each(none, "Xk", "pP", "M3")
+    prefixes = ["Light_Ha_300s_-10C_2026-10-12_22-", "flats/Ha_2026-10-12_18-"]
+    fill_repository("astro/M31/2026-10-12", prefixes, hash)
+    expect whole_report("astro").replace("/here/", "") == """
+      {summary_with_cleaning("12 lights, 12 darks and 12 flats.")}
+
+      TARGETS
+      target  usable    shot  usable by filter
+      M31     1.00 h  1.00 h  Ha 1.00 h
+
+      TO SHOOT
+      Nothing.
+
+      NIGHTS
+      2026-10-12 M31, Ha, 12 x 300s at -10C: 1.00 h, usable
+        darks: 12 x 300s at -10C with no date, in astro/darks/300s_-10C
+        flats: 12 from 2026-10-12, in astro/M31/2026-10-12/flats
+
+      """
+  })
+}
+
 // What follows draws a tree of folders and links, and compares its survey with what was shot.
 
 type FrameKind = light | dark | flat
