@@ -465,6 +465,98 @@ test "a store's date says nothing of a light or a dark" {
   expect verdicts(["astro"]) == [expected]
 }
 
+table Object | folder: Str | key: Str {
+  plain      | "Xk/9P"     | "SHA256E-s5000--6287aad4.fits"
+  processed  | "pP/9P"     | "SHA256E-s5000--6287aad4.fits"
+  labeled    | "M3/S2"     | "SHA256E-s5000--6287aad4.fits"
+  dated      | "Xk/9P"     | "WORM-s5000--Flat_2026-10-12.fits"
+  mistyped   | "Xk/9P"     | "WORM-s5000--2026-09-31.fits"
+}
+
+// Where .git really is, from its repository.
+table Git   | path: Str {
+  in_place  | ".git"
+  submodule | "../.git/modules/1"
+  elsewhere | "../../../disk/2026-10-12"
+}
+
+// A link with no alias has the frame's name.
+data Entry { folder: Filing, alias: Alias? }
+type Entries = List<Entry> where it.size <= 2
+
+fn Entry.path(self, top: Str, number: Int, name: Str) -> Text {
+  own: Text = if @alias is some(alias) { "{alias.stem}.fits" } else { name }
+  "{top}/{number}/{@folder.folder()}/{own}"
+}
+
+// With no `frame`, the links are named for the key.
+data Annexed {
+  above: Filing,
+  git: Git,
+  object: Object,
+  frame: Frame?,
+  home: Entry,
+  more_homes: Entries,
+  hard_links: Entries,
+  borrowers: Entries,
+}
+
+fn Annexed.lay_out(self, top: Str, is_annexed: Bool) {
+  repository = "{top}/astro/{@above.folder()}"
+  object = "annex/objects/{@object.folder}/{@object.key}/{@object.key}"
+  touch("{repository}/notes")
+  touch("{repository}/{@git.path}/{object}")
+  if @git is not :in_place { symlink("{repository}/.git", @git.path) }
+
+  kept = on_disk("{repository}/.git/{object}")
+  name: Text = if @frame is some(frame) { "{frame.stem}.fits" } else { @object.key }
+  for number, home in [@home] + @more_homes {
+    path = home.path(repository, number, name)
+    if is_annexed {
+      symlink(path, "../../../.git/{object}")
+    } else {
+      file_details.make_hard_link(kept, folder_for(path))
+    }
+  }
+
+  // A real path comes before a link, so these are higher up, where the walk meets them first too.
+  for number, link in @hard_links {
+    file_details.make_hard_link(kept, folder_for(link.path("{top}/astro", number, name)))
+  }
+
+  for number, link in @borrowers {
+    symlink(link.path("{top}/astro/new", number, name), @home.path(repository, 0, name))
+  }
+}
+
+test "an annexed frame is what an ordinary file in its links' places would be" (annexed: Annexed) {
+  annexed.lay_out("/here/0", is_annexed: false)
+  annexed.lay_out("/here/1", is_annexed: true)
+  repository = "astro/{annexed.above.folder()}"
+  for folder in ["astro", "astro/new", repository, "{repository}/0"] {
+    if not io.exists(on_disk("0/{folder}")) { continue }
+    for top in ["", "/here/"] {
+      expect verdicts(["{top}1/{folder}"]) == verdicts(["{top}0/{folder}"])
+      expect not walked(["{top}1/{folder}"])[0].contains("annex")
+    }
+  }
+}
+
+test "an annex gives no date to a flat that no link leads straight to" {
+  touch("astro/2026-10-03/.git/annex/2026-10-04/Ha/1.fits")
+  symlink("astro/flats", "2026-10-03/.git/annex/2026-10-04/Ha")
+  expect verdicts(["astro"]) == ["set aside"]
+  symlink("astro/new/2026-10-20/2.fits", "/here/astro/2026-10-03/.git/annex/2026-10-04/Ha/1.fits")
+  expect verdicts(["astro"]) == ["flat - 2026-10-20"]
+}
+
+test "a store with a name that's only like git-annex's still dates a flat" {
+  store = each(".git", ".annex", ".store/annex", ".git/1/annex", "annex/.git", ".git/annex2")
+  touch("astro/2026-10-03/{store}/1.fits/1.fits")
+  symlink("astro/2026-10-20/Flat.fits", "../2026-10-03/{store}/1.fits/1.fits")
+  expect verdicts(["astro"]) == ["flat - 2026-10-03"]
+}
+
 test "a log is found in every folder that holds a frame or a link to it, however deep" {
   touch("disk/2026/M31/raw/a.fits")
   touch("usb/library/flats/b.fits")
