@@ -77,9 +77,12 @@ Links
 - Links are followed to any disk, except to a folder that holds the link or is already on its path.
 - A frame is also read at each real path outside the survey that a link leads to, from where that
   parts from the survey's, or from the first name in a relative path. One that's only kept in a
-  hidden store under another name, as by git-annex, lives at each link that leads straight to it.
-  But a flat whose real name or folders give a date, even an impossible one, is read at that real
-  path like any other, also when the date is in a folder above the store.
+  hidden store under another name lives at each link that leads straight to it. But outside
+  .git/annex, a flat whose real name or folders give a date, even an impossible one, is read at that
+  real path like any other, also when the date is in a folder above the store.
+- A frame in .git/annex lives at each link that leads straight to it, even one that's named for its
+  key, and even if it has a hard link elsewhere or .git is itself a link. If I survey or link to one
+  of the store's own folders, the names below that are read like any others.
 - The folders above a linked folder only fill gaps, and contradict nothing. So does the target of a
   folder that borrows a frame by a symbolic link.
 - A project's settings fill the gaps in frames that it borrows. So darks of no stated gain that are

@@ -149,9 +149,11 @@ one, so an undated flat is set aside. A hard link still dates a flat, since it c
 the original, so don't hard link undated flats into a later night.
 
 If a flat's real name or folders give a date, even in a dot folder, no symbolic link changes it or
-adds a time. **A hidden store that gives no date is the limit.** As git-annex needs, a file that's
-kept there under another name is dated by the links that lead straight to it, so don't link one
-from there into a later night.
+adds a time. **A hidden store that gives no date is the limit.** A file that's kept there under
+another name is dated by the links that lead straight to it, so don't link one from there into a
+later night. **A store in `.git/annex` gives no date, whatever the folders above it are called,**
+and its own folders label nothing. Its lights, darks and flats are read as ordinary files would be
+in the places of those links.
 
 ## Camera, gain, offset and binning
 

@@ -449,7 +449,8 @@ fn Walker.skipped_flat_paths(self, id: FileId, take homes: List<Sighting>) -> Li
   skipped_flats.paths(id, @found.files[id] + homes, walked + all_homes)
 }
 
-// A frame in a hidden store lives at its links, unless it's a flat that the store dates.
+// A frame in a hidden store lives at its links, unless it's a flat that the store dates. An annex
+// dates nothing.
 fn Walker.outside_homes(self, sightings: [Sighting]) -> List<RealPath> {
   as_flat = @unseen_homes(sightings, is_flat: true)
   if not as_flat.any(real => @is_hidden_away(real)) { return as_flat }
@@ -472,21 +473,42 @@ fn Walker.unseen_homes(self, sightings: [Sighting], is_flat: Bool) -> List<RealP
   if seen >= most { return [] }
 
   var homes = sightings.filter(each => not each.is_link).map(each => real_names(each.path))
-  var store_links = Set<RealPath>()
+  var store_links = Set<RealPath>(), annex_links = Set<RealPath>()
   for sighting in sightings {
     if not sighting.is_link or homes.size >= most { continue }
     real = real_names(sighting.path)
-    match @link_into_store(sighting.path, real) {
-      some(at) if not (is_flat and is_dated(@outside_home(real))) => _ = store_links.add(at)
-      else => _ = homes.push_unique(real)
+    if link_into_annex(sighting.path, real) is some(at) {
+      annex_links.add(at)
+    } else if is_in_annex(spelled(real)) {
+      store_links.add(real)  // It's only a home if the frame has no other.
+    } else if @link_into_store(sighting.path, real) is some(at)
+        and not (is_flat and is_dated(@outside_home(real))) {
+      store_links.add(at)
+    } else {
+      homes.push_unique(real)
     }
   }
 
+  // A link into an annex stands for an ordinary file, so it's a home even beside a hard link.
+  homes += annex_links.keys()
   if homes.is_empty() { store_links.keys() } else { homes.split_off(seen) }
 }
 
-// A store such as git-annex's hides a frame under another name, and leaves a link where the owner
-// filed it. Returns that link, if `path` leads to `real` by one.
+// The link that git-annex left where the owner filed a frame, if `path` leads to `real` by one.
+fn link_into_annex(path: Str, real: [Text]) -> RealPath? {
+  if is_in_annex(spelled(real)) { return last_link(path) }
+
+  // If .git is itself a link, as in a submodule, only the frame's link names the annex. Few links
+  // need reading for that, since each annexed file is in a folder of the same name.
+  if real.get(real.size - 2) != real.last() { return none }
+  link = try last_link(path)
+  if is_in_annex(link_target(spelled(link))) { link } else { none }
+}
+
+fn is_in_annex(path: Str) -> Bool { "/{path}".contains("/.git/annex/") }
+
+// A store hides a frame under another name, and leaves a link where the owner filed it. Returns
+// that link, if `path` leads to `real` by one.
 fn Walker.link_into_store(self, path: Str, real: [Text]) -> RealPath? {
   if not @is_hidden_away(real) { return none }
   link = try last_link(path)
@@ -527,9 +549,11 @@ fn count_hard_links(path: Str) -> Int {
 }
 
 fn Walker.outside_home(self, real: [Text]) -> Sighting {
+  path = spelled(real)
+  if is_in_annex(path) { return Sighting { path, name: [], folder: [] } }
   name = real[real.size - 1]
   Sighting {
-    path: spelled(real),
+    path,
     name: names.read_name(names.frame_stem(name) else name, @own_words),
     folder: @scope.read_folders(real[..real.size - 1], @own_words),
   }
