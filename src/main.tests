@@ -1439,6 +1439,105 @@ test "the flats in a repository of one night keep their times" with scenarios {
   })
 }
 
+// Shoots twelve lights in old/2026-10-03, and hard links them into `folder`.
+fn lend_old_lights(folder: Str) {
+  for name in twelve("Light_Ha_300s_-10C_") {
+    home = "astro/old/2026-10-03/{name}"
+    write_file(home, "")
+    file_details.make_hard_link(place(home), place("astro/{folder}/{name}"))
+  }
+}
+
+test "skipping a light's first night doesn't leave it with its borrower's date" with scenarios {
+  with_tool(() => {
+    log_cleaning_with_twelve_darks()
+    shoot_twelve("M31/2026-10-20/flats/Ha_")
+    lend_old_lights("M31/2026-10-20")
+    set_aside = section("astro", "SET ASIDE")
+    expect set_aside.count("two readings of the date") == 12
+    expect whole_report("astro --skip old") == """
+      {summary_with_cleaning("0 lights, 12 darks and 12 flats. Set aside 12 files. Skipped 1 folder.")}
+
+      TO SHOOT
+      Nothing.
+
+      SET ASIDE
+      {set_aside}
+
+      """
+  })
+}
+
+test "a hard linked light has the date of its skipped folder" with scenarios {
+  with_tool(() => {
+    log_cleaning_with_twelve_darks()
+    shoot_twelve("M31/2026-10-20/flats/Ha_")
+    lend_old_lights("M31/best")
+    expect whole_report("astro --skip old") == """
+      {summary_with_cleaning("12 lights, 12 darks and 12 flats. Skipped 1 folder.")}
+
+      TARGETS
+      target  usable    shot  usable by filter
+      M31     0.00 h  1.00 h  Ha 0.00 h
+
+      TO SHOOT
+      Nothing.
+
+      BEYOND RESCUE
+      1.00 h  flats, Ha: the equipment changed on 2026-10-12 15:00 (cleaned)
+
+      NIGHTS
+      2026-10-03 M31, Ha, 12 x 300s at -10C: 1.00 h, not usable
+        darks: 12 x 300s at -10C with no date, in astro/darks/300s_-10C
+        flats: missing
+
+      """
+  })
+}
+
+test "a skipped copy doesn't dispute a light's date" with scenarios {
+  with_tool(() => {
+    log_cleaning_with_twelve_darks()
+    shoot_twelve("old/2026-10-03/Light_Ha_300s_-10C_")
+    shoot_twelve("M31/2026-10-20/Light_Ha_300s_-10C_")
+    shoot_twelve("M31/2026-10-20/flats/Ha_")
+    expect whole_report("astro --skip old") == """
+      {summary_with_cleaning("12 lights, 12 darks and 12 flats. Skipped 1 folder.")}
+
+      TARGETS
+      target  usable    shot  usable by filter
+      M31     1.00 h  1.00 h  Ha 1.00 h
+
+      TO SHOOT
+      Nothing.
+
+      NIGHTS
+      2026-10-20 M31, Ha, 12 x 300s at -10C: 1.00 h, usable
+        darks: 12 x 300s at -10C with no date, in astro/darks/300s_-10C
+        flats: 12 from 2026-10-20, in astro/M31/2026-10-20/flats
+
+      """
+  })
+}
+
+test "a skipped copy doesn't give a light a date" with scenarios {
+  with_tool(() => {
+    log_cleaning_with_twelve_darks()
+    for folder in ["old/2026-10-03", "M31/best"] { shoot_lights("astro/{folder}", ["01", "02"]) }
+    expect whole_report("astro --skip old") == """
+      {summary_with_cleaning("0 lights, 12 darks and 0 flats. Set aside 2 files. Skipped 1 folder.")}
+
+      TO SHOOT
+      Nothing.
+
+      SET ASIDE
+      astro/M31/best/Light_Ha_300s_-10C_01.fits: no date in its name or its folders
+      astro/M31/best/Light_Ha_300s_-10C_02.fits: no date in its name or its folders
+
+      """
+  })
+}
+
 // What follows draws a tree of folders and links, and compares its survey with what was shot.
 
 type FrameKind = light | dark | flat
