@@ -233,17 +233,19 @@ test "a survey needs folders" {
   expect walk(["astro/a.fits"], OwnWords()) fails io.Error { reason: :not_folder, .. }
 }
 
-// What each file is taken for. Where it lives, and why it's set aside, are left out.
+// What a file is taken for. Where it lives, and why it's set aside, are left out.
+fn verdict_text(id: FileId, sightings: [Sighting]) -> Text {
+  match identify.identify(id, sightings) {
+    :light(light) => "light {light.target} {light.filter else "-"} {light.taken}"
+    :dark(dark) => "dark {dark.night().map(night => "{night}") else "undated"}"
+    :flat(flat) => "flat {flat.filter else "-"} {flat.taken}"
+    :left_out => "left out"
+    :set_aside(_) => "set aside"
+  }
+}
+
 fn verdicts(folders: [Text], skip: [Text] = []) -> List<Text> {
-  walk(folders, OwnWords(), skip).files
-    .map((id, sightings) => match identify.identify(id, sightings) {
-      :light(light) => "light {light.target} {light.filter else "-"} {light.taken}"
-      :dark(dark) => "dark {dark.night().map(night => "{night}") else "undated"}"
-      :flat(flat) => "flat {flat.filter else "-"} {flat.taken}"
-      :left_out => "left out"
-      :set_aside(_) => "set aside"
-    })
-    .sorted()
+  walk(folders, OwnWords(), skip).files.map((id, paths) => verdict_text(id, paths)).sorted()
 }
 
 table Named  | folder: Str {
@@ -779,7 +781,7 @@ test "skipping a name with no time doesn't give the flat another name's time" {
   expect verdicts(["astro"], ["old"]) == ["flat - 2026-10-12"]
 }
 
-test "a skipped hard link gives a flat nothing but a date, and gives other frames nothing" {
+test "a skipped hard link gives a light or a flat nothing but a date, and gives a dark nothing" {
   (surveyed, skipped, expected) = each(
     ("Flat", "2026-10-03/OIII/Bin2/1", "flat - 2026-10-03"),
     ("Flat_Ha_20261003", "OIII/darks/1", "flat Ha 2026-10-03"),
@@ -787,7 +789,16 @@ test "a skipped hard link gives a flat nothing but a date, and gives other frame
     ("2026-10-20/Flat", "2026-09-31/1", "set aside"),
     ("M33/Flat_M31_20261003", "M33/Flat_M31_20261003", "set aside"),
     ("process/Flat", "2026-10-03/Flat", "left out"),
-    ("2026-10-20/M31_1s_0C", "2026-10-03/1", "light M31 - 2026-10-20"),
+    ("2026-10-20/Flat", "90000s/1", "flat - 2026-10-20"),
+    ("2026-10-20/M31_1s_0C", "2026-10-03/1", "set aside"),
+    ("2026-10-20/M31_1s_0C", "2026-09-31/1", "set aside"),
+    ("2026-10-20/M31_1s_0C", "90000s/1", "light M31 - 2026-10-20"),
+    ("2026-10-20/M31_1s_0C", "rejected/2026-10-03/1", "light M31 - 2026-10-20"),
+    ("Light_1s_0C", "M33/2026-10-03/OIII/M33_2s_5C", "light (no target) - 2026-10-03"),
+    ("M31/1s_0C", "2026-10-03/darks/1", "light M31 - 2026-10-03"),
+    ("M31/1s", "2026-10-03/1s_0C", "set aside"),
+    ("M33/M31_1s_0C_20261003", "M31/M31_1s_0C_20261003", "set aside"),
+    ("process/M31_1s_0C", "2026-10-03/M31_1s_0C", "left out"),
     ("Dark_1s_0C", "2026-10-03/1", "dark undated"),
   )
 
@@ -797,6 +808,118 @@ test "a skipped hard link gives a flat nothing but a date, and gives other frame
     folder_for("astro/old/{skipped}.fits"),
   )
   expect verdicts(["astro"], ["old"]) == [expected]
+}
+
+table When | text: Str {
+  undated  | "raw"
+  early    | "2026-10-03"
+  late     | "2026-10-20"
+  evening  | "2026-10-03_22-00"
+  later    | "2026-10-03_23-00"
+  mistyped | "2026-09-31"
+  rejected | "rejected"
+}
+
+type Link = hard_link | symlink | far_link | annex_link
+
+// The folders above and below the name to skip, and the file's name. Most are left without a date,
+// so that not every frame is in dispute.
+data Dates { above: When??, below: When??, name: When? }
+
+// A skipped path that `has_labels` disagrees with the rest on all but the date.
+data DatedPath { link: Link, dates: Dates, is_skipped: Bool, has_labels: Bool }
+type DatedPaths = List<DatedPath> where it.size <= 4
+
+fn text_of(when: When??) -> Str {
+  if when is some(some(chosen)) { chosen.text } else { "raw" }
+}
+
+// Makes each path to one frame, under `top`. A symbolic link leads to the latest real path.
+fn link_all(top: Str, stem: Str, paths: [DatedPath]) {
+  kept = "{top}/astro/.git/annex/1.fits"
+  touch(kept)
+  var real: Text? = none
+  for number, new in paths {
+    labels = if new.is_skipped and new.has_labels { "M33_OIII_2s_5C" } else { "raw" }
+    above = "{top}/astro/{number}/{text_of(new.dates.above)}"
+    turn = "{above}/{if new.is_skipped { "old" } else { "new" }}"
+    below = "{labels}/{text_of(new.dates.below)}"
+    rest = "{below}/{stem}_{new.dates.name?.text else "raw"}.fits"
+    path = "{turn}/{rest}"
+    match (new.link, copy real) {
+      (:symlink, some(target)) => symlink(path, target)
+      (:annex_link, _) => {
+        symlink(path, kept)
+        real = path
+      }
+      (:far_link, _) => {
+        far = "{top}/disk/{number}/{rest.cut('/').1 else panic("it has folders")}"
+        file_details.make_hard_link(on_disk(kept), folder_for(far))
+        symlink(path, far)
+        real = far
+      }
+      else => {
+        file_details.make_hard_link(on_disk(kept), folder_for(path))
+        real = path
+      }
+    }
+  }
+}
+
+table Undated | stem: Str {
+  light       | "Light_M31_Ha_1s_0C"
+  implied     | "M31_Ha_1s_0C"
+  flat        | "Flat_Ha"
+}
+
+test "a surveyed light or flat gets just its date from its skipped paths" (
+  frame: Undated,
+  first: DatedPath,
+  others: DatedPaths,
+) {
+  var paths = [first] + others
+
+  // A frame that a symbolic link brings in from a skipped folder is read there in full.
+  is_brought_in = paths.any(new => not new.is_skipped and new.link is :symlink)
+  for edit new in paths { new.has_labels = new.has_labels and not is_brought_in }
+  link_all("/here/0", frame.stem, paths.map(new => DatedPath { ..new, has_labels: false }))
+  link_all("/here/1", frame.stem, paths)
+  found = verdicts(["/here/1/astro"], ["old"])
+  expect found.is_empty() == paths.all(new => new.is_skipped)
+  if found.is_empty() { return }
+
+  // A dark gets nothing from its skipped paths, so it shows whether the rest are all rejected.
+  link_all("/here/2", "Dark_1s_0C", paths)
+  expect (found == ["left out"]) == (verdicts(["/here/2/astro"], ["old"]) == ["left out"])
+  if found == ["left out"] { return }
+
+  // With nothing skipped, the order of the walk decides among names that differ on the time.
+  whole = walk(["/here/0/astro"], OwnWords()).files
+  (id, sightings) = (whole.keys()[0], whole.values()[0])
+  expected = verdict_text(id, sightings)
+  in_other_orders = sightings.map(leader => verdict_text(id, [leader] + sightings))
+  is_more_careful = found[0] == "set aside" or expected.starts_with("{found[0]} ")
+  expect found == [expected]
+    or (paths.any(new => new.is_skipped) and is_more_careful and in_other_orders.has(found[0]))
+}
+
+test "a name with no time doesn't hide two skipped times that disagree" {
+  stem = each("M31_1s_0C", "Flat")
+  surveyed = "astro/raw/{stem}_2026-10-12.fits"
+  touch(surveyed)
+  for time in ["14-00", "22-00"] {
+    skipped = "astro/old/{stem}_2026-10-12_{time}.fits"
+    file_details.make_hard_link(on_disk(surveyed), folder_for(skipped))
+  }
+
+  expect verdicts(["astro"], each([], ["old"])) == ["set aside"]
+}
+
+test "a skipped link disputes a date even if it also has another filter" {
+  home = "/here/astro/2026-10-20/{each("M31_Ha_1s_0C", "Flat_Ha")}.fits"
+  touch(home)
+  symlink("astro/old/OIII/Ha_2026-10-03.fits", home)
+  expect verdicts(["astro"], ["old"]) == ["set aside"]
 }
 
 // What follows draws a tree of folders and links, and works out what skipping "backup" leaves.
