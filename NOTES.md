@@ -1,11 +1,7 @@
 # Notes
 
 ## Open questions
-- **Should a light's date be guarded as a flat's is?** For now it isn't. A symbolic link's name may
-  add a time to a light, or redate one in a dot folder, and a hard linked light loses the date of a
-  skipped folder. The light then gets the flats of the date that it's left with.
-- **Does a flat have a time if one hard link's name gives it, and another's gives only the date?**
-  For now the first that the survey comes to decides, unless the flat has a skipped path.
+None.
 
 ## Rules that must always hold
 1. A frame adds its exposure only once, however many paths lead to it.
@@ -29,6 +25,10 @@
 10. A frame that's reached only through skipped folders adds no hours and joins no set.
 11. Without `--skip`, or when it matches nothing, the report is what it would be without its rules.
 12. A time followed by PM, with only spaces or punctuation between, is never read as the morning.
+13. A date in the name of a folder above .git/annex counts just as it would if the frames were
+    ordinary files in their links' places.
+14. Skipping a folder never puts a surveyed light or flat on the other side of a logged change, and
+    never brings into use one whose paths disagree on its date.
 
 ## Other rules
 Reading
@@ -117,9 +117,12 @@ Skipping
   as skipped.
 - A frame that a symbolic link brings in from a skipped folder is also read where it really lives,
   as one outside the survey is. One that's hard linked is read only at the paths that aren't
-  skipped. If those say that it's a flat, the skipped ones give its date too, and nothing else. One
+  skipped. If those say that it's a light or a flat, the skipped ones give its date too, even an
+  impossible one, and nothing else. So they don't excuse a light that's misfiled by its target. One
   that's marked as processed or rejected gives no date, skipped or not.
-- A flat with a skipped path has no time if one of its real names gives a date with none.
+- A light or a flat with a skipped path has no time if one of its real names gives a date with none,
+  and is set aside if another name contradicts a real name's time. For a light whose real names give
+  no date, its symbolic links' names count as real here.
 - A folder whose name begins with a dot is never counted as skipped.
 
 Pairing

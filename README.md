@@ -79,7 +79,8 @@ names, at any depth. They aren't found, paired, set aside or counted as left out
   survey.
 - A frame that's also linked into a folder that isn't skipped is still surveyed, even by a link of
   another name to the skipped folder itself. With only a hard link, it loses what the skipped
-  folders say of it, except that a flat is dated by all its paths, skipped or not.
+  folders say of it, except that a light or a flat is dated by all its paths, skipped or not. If they
+  disagree on its date, it's set aside with both readings. A copy is another frame.
 - A FOLDER that you give is surveyed even if NAME is in its path. Folders below it can still be
   skipped.
 - If any were skipped, the report's first line ends as in `Skipped 2 folders.` A folder counts once,
@@ -154,6 +155,12 @@ another name is dated by the links that lead straight to it, so don't link one f
 later night. **A store in `.git/annex` gives no date, whatever the folders above it are called,**
 and its own folders label nothing. Its lights, darks and flats are read as ordinary files would be
 in the places of those links.
+
+Links have two more limits:
+- **A symbolic link may date a light or give it a time,** so a wrongly named link to a light can give
+  it the wrong flats.
+- With nothing skipped, if one hard link's name has a time and another's only the date, **the first
+  that the survey comes to decides** whether the frame has that time.
 
 ## Camera, gain, offset and binning
 

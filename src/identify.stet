@@ -118,12 +118,15 @@ pub fn identify(id: FileId, sightings: [Sighting]) -> Verdict {
   verdict
 }
 
-// Whether the paths take the file for a flat, even if it's then set aside for something else.
-pub fn is_flat(sightings: [Sighting]) -> Bool {
+// What the paths take the file for, even if it's then set aside for something else.
+pub fn kind_of(sightings: [Sighting]) -> facts.Kind? {
   raw = sightings.filter(sighting => not sighting.is_processed())
-  if raw.all(sighting => sighting.is_link) { return false }
-  kind = Evidence.of(raw, Loans.of(raw)).settle(:kind) catch _ { return false }
-  kind is some(:kind(:flat))
+  if raw.all(sighting => sighting.is_link) { return none }
+  Evidence.of(raw, Loans.of(raw)).kind() catch _ { return none }
+}
+
+pub fn has_home(sightings: [Sighting]) -> Bool {
+  sightings.any(sighting => not sighting.is_processed() and sighting.is_home())
 }
 
 pub spec fn is_about(verdict: Verdict, id: FileId) -> Bool {
@@ -135,7 +138,7 @@ pub spec fn is_about(verdict: Verdict, id: FileId) -> Bool {
   }
 }
 
-fn Sighting.is_processed(self) -> Bool {
+pub fn Sighting.is_processed(self) -> Bool {
   @name.has(:processed) or @folder.has(:processed) or @hints.has(:processed)
 }
 
@@ -327,16 +330,10 @@ fn describe(id: FileId, evidence: Evidence, raw: [Sighting], loans: Loans) -> Ve
 
   refuse_impossible(evidence.firm)
 
-  target = evidence.target()
-  kind = match evidence.settle(:kind) {
-    some(:kind(kind)) => kind
-    else => if target is none { fail Problem.unstated(:kind) } else { :light }
-  }
-
-  match kind {
+  match evidence.kind() {
     :light => :light(Light {
       id,
-      target: target else "(no target)",
+      target: evidence.target() else "(no target)",
       filter: evidence.filter(),
       exposure: evidence.exposure(),
       temperature: evidence.temperature(),
@@ -358,6 +355,13 @@ fn describe(id: FileId, evidence: Evidence, raw: [Sighting], loans: Loans) -> Ve
       settings: evidence.flat_settings(),
     })
     :bias | :flat_dark => :left_out
+  }
+}
+
+fn Evidence.kind(self) -> facts.Kind {
+  match @settle(:kind) {
+    some(:kind(kind)) => kind
+    else => if @target() is none { fail Problem.unstated(:kind) } else { :light }
   }
 }
 

@@ -9,7 +9,7 @@ import ./frames { FileId }
 import ./identify { Sighting }
 import ./names { OwnWords }
 import ./scope { Descent, RealPath, Scope }
-import ./skipped_flats
+import ./skipped_dates
 import ./ways { Ways }
 
 pub data Found {
@@ -99,7 +99,7 @@ type Walker {
   found: Found = Found {},
   waiting: Deque<Place> = Deque(),
   waiting_skipped: Deque<Place> = Deque(),
-  skipped_paths: Map<FileId, List<Sighting>> = Map(),  // to what may be surveyed flats
+  skipped_paths: Map<FileId, List<Sighting>> = Map(),  // to surveyed frames
   real_folders: Set<FileId> = Set(),
   listed: Set<FileId> = Set(),  // the folders that have been visited, by any path
   ways: Ways = Ways(),
@@ -206,7 +206,7 @@ fn Walker.walk_root(edit self, root: Root) {
   }
 }
 
-// Skipped folders may hold logs, and paths that date a flat. They come last, as a path that isn't
+// Skipped folders may hold logs, and paths that date a frame. They come last, as a path that isn't
 // skipped may lead there too.
 fn Walker.walk_skipped(edit self) {
   while @waiting_skipped.pop_front() is some(place) {
@@ -283,7 +283,7 @@ fn Walker.visit_entry(edit self, place: Place, entry: io.Entry) {
   is_first_visit = not @listed.has(place.id)
   if stat.kind is :file and stem is some(name) {
     if is_first_visit { @ways.add_frame(place.id, path, is_link, place.is_link) }
-    if place.is_skipped and not @may_be_surveyed_flat(id) { return }
+    if place.is_skipped and not @found.files.has(id) { return }
     sighting = Sighting {
       path,
       name: names.read_name(name, @own_words),
@@ -313,13 +313,6 @@ fn Walker.visit_entry(edit self, place: Place, entry: io.Entry) {
     if not inner.is_link and @root_readings.get(id) is some(reading) { inner.reading = reading }
     if is_skipped { @waiting_skipped.push_back(inner) } else { @waiting.push_back(inner) }
   }
-}
-
-// This spares reading every name in a backup. A link may lead to a path that says "flat".
-fn Walker.may_be_surveyed_flat(self, id: FileId) -> Bool {
-  @found.files.get(id) is some(sightings) and sightings.any(each => {
-    each.is_link or each.name.has(:kind(:flat)) or each.folder.has(:kind(:flat))
-  })
 }
 
 // `entry` is a folder or a link to one. A link has its own id, so it's skipped wherever it leads.
@@ -427,26 +420,33 @@ fn Walker.add_other_paths(edit self) {
 }
 
 // A frame that a link leads to is also read where it really lives, if the survey didn't get there.
-// A flat is also dated by its skipped paths.
+// A light or a flat is also dated by its skipped paths.
 fn Walker.add_other_paths_to(edit self, id: FileId) {
   homes = @outside_homes(@found.files[id]).map(real => @outside_home(real))
-  if @skipped_paths.has(id) and identify.is_flat(@found.files[id] + homes) {
-    @found.files[id] = @skipped_flat_paths(id, homes)
+  if @skipped_paths.has(id)
+      and identify.kind_of(@found.files[id] + homes) is some(kind)
+      and kind is :light | :flat {
+    @found.files[id] = @with_skipped_dates(id, kind, homes)
   } else {
     for home in take homes { @add_sighting(id, home) }
   }
 }
 
-fn Walker.skipped_flat_paths(self, id: FileId, take homes: List<Sighting>) -> List<Sighting> {
+fn Walker.with_skipped_dates(
+  self,
+  id: FileId,
+  kind: facts.Kind,
+  take homes: List<Sighting>,
+) -> List<Sighting> {
   walked = @found.files[id] + @skipped_paths[id]
-  all_homes = @unseen_homes(walked, is_flat: true).map(real => @outside_home(real))
+  all_homes = @unseen_homes(walked, is_flat: kind is :flat).map(real => @outside_home(real))
 
-  // A link into a store stops being a home if the flat turns out to have a real one.
+  // A link into a store stops dating a flat that turns out to have a real home.
   for edit home in homes {
-    home.is_link = not all_homes.has(home) and is_symlink(home.path)
+    home.is_link = kind is :flat and not all_homes.has(home) and is_symlink(home.path)
   }
 
-  skipped_flats.paths(id, @found.files[id] + homes, walked + all_homes)
+  skipped_dates.paths(id, kind, @found.files[id] + homes, walked + all_homes)
 }
 
 // A frame in a hidden store lives at its links, unless it's a flat that the store dates. An annex
@@ -458,7 +458,7 @@ fn Walker.outside_homes(self, sightings: [Sighting]) -> List<RealPath> {
 
   // Either its link or its real path may be the one that says what it is.
   is_flat = [as_flat, as_other].any(homes => {
-    identify.is_flat(sightings + homes.map(real => @outside_home(real)))
+    identify.kind_of(sightings + homes.map(real => @outside_home(real))) is some(:flat)
   })
 
   if is_flat { as_flat } else { as_other }

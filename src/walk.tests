@@ -788,6 +788,7 @@ test "a skipped hard link gives a light or a flat nothing but a date, and gives 
     ("2026-10-20/Flat", "rejected/2026-10-03/1", "flat - 2026-10-20"),
     ("2026-10-20/Flat", "2026-09-31/1", "set aside"),
     ("M33/Flat_M31_20261003", "M33/Flat_M31_20261003", "set aside"),
+    ("2026-10-20/Flat_20261003", "OIII/Flat_Ha", "set aside"),
     ("process/Flat", "2026-10-03/Flat", "left out"),
     ("2026-10-20/Flat", "90000s/1", "flat - 2026-10-20"),
     ("2026-10-20/M31_1s_0C", "2026-10-03/1", "set aside"),
@@ -892,6 +893,12 @@ test "a surveyed light or flat gets just its date from its skipped paths" (
   link_all("/here/2", "Dark_1s_0C", paths)
   expect (found == ["left out"]) == (verdicts(["/here/2/astro"], ["old"]) == ["left out"])
   if found == ["left out"] { return }
+
+  // A path whose labels contradict each other is no home, skipped or not.
+  if not identify.has_home(walk(["/here/1/astro"], OwnWords()).files.values()[0]) {
+    expect found == ["set aside"]
+    return
+  }
 
   // With nothing skipped, the order of the walk decides among names that differ on the time.
   whole = walk(["/here/0/astro"], OwnWords()).files

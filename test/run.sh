@@ -34,14 +34,15 @@ expect_exit 0 "$PROGRAM" astro astro/mosaic
 ls -lRAi --full-time astro disk | diff before -
 expect_text out 'Found 2 lights, 1 dark and 0 flats.'
 
-# Both names lead to one folder. A hard link brings a light in from it, but only a symbolic link
-# brings the date of its folder too.
+# Both names lead to one folder. A hard link brings a light in from it with its date, but only a
+# symbolic link brings its target too.
 expect_exit 0 "$PROGRAM" astro --skip m31 --skip more
-expect_text out 'Found 0 lights, 0 darks and 0 flats. Set aside 1 file. Skipped 1 folder.'
-expect_text out 'astro/mosaic/Light_Ha_300s_-10C_1.fits: no date'
+expect_text out 'Found 1 light, 0 darks and 0 flats. Skipped 1 folder.'
+expect_text out '2026-10-03 Mosaic, Ha, 1 x 300s'
 ln -s "$PWD/$night/Light_Ha_300s_-10C_1.fits" astro/1.fits
 expect_exit 0 "$PROGRAM" astro --skip m31 --skip more
 expect_text out 'Found 1 light, 0 darks and 0 flats. Skipped 1 folder.'
+expect_text out '2026-10-03 M31, Ha, 1 x 300s'
 rm astro/1.fits
 
 rm -r disk
