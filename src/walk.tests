@@ -929,6 +929,20 @@ test "a skipped link disputes a date even if it also has another filter" {
   expect verdicts(["astro"], ["old"]) == ["set aside"]
 }
 
+test "a skipped link to a light's folder dates the light, or disputes its date" {
+  (folder, link, expected) = each(
+    ("2026-10-20", "old/2026-10-03", "set aside"),
+    ("best", "old/2026-10-03", "light M31 - 2026-10-03"),
+    ("best", "old/2026-10-03/raw", "light M31 - 2026-10-03"),
+    ("best", "2026-10-03/old", "light M31 - 2026-10-03"),
+    ("2026-10-20", "2026-10-03/old", "light M31 - 2026-10-20"),
+  )
+
+  touch("astro/M31/{folder}/{each("", "raw/")}1s_0C.fits")
+  symlink("astro/{link}", "/here/astro/M31/{folder}")
+  expect verdicts(["astro"], each([], ["old"])) == [expected]
+}
+
 // What follows draws a tree of folders and links, and works out what skipping "backup" leaves.
 
 table Naming | text: Str  | is_skipped: Bool {
