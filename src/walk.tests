@@ -821,7 +821,8 @@ table When | text: Str {
   rejected | "rejected"
 }
 
-type Link = hard_link | symlink | far_link | annex_link
+// A `folder_link` leads to the frame's folder, and an `upper_link` to the one above that.
+type Link = hard_link | symlink | far_link | annex_link | folder_link | upper_link
 
 // The folders above and below the name to skip, and the file's name. Most are left without a date,
 // so that not every frame is in dispute.
@@ -849,6 +850,8 @@ fn link_all(top: Str, stem: Str, paths: [DatedPath]) {
     path = "{turn}/{rest}"
     match (new.link, copy real) {
       (:symlink, some(target)) => symlink(path, target)
+      (:folder_link, some(target)) => symlink("{turn}/{below}", target.cut_last('/').0)
+      (:upper_link, some(target)) => symlink(turn, "{target.cut_last('/').0}/..")
       (:annex_link, _) => {
         symlink(path, kept)
         real = path
@@ -881,7 +884,10 @@ test "a surveyed light or flat gets just its date from its skipped paths" (
   var paths = [first] + others
 
   // A frame that a symbolic link brings in from a skipped folder is read there in full.
-  is_brought_in = paths.any(new => not new.is_skipped and new.link is :symlink)
+  is_brought_in = paths.any(new => {
+    not new.is_skipped and new.link is :symlink | :folder_link | :upper_link
+  })
+
   for edit new in paths { new.has_labels = new.has_labels and not is_brought_in }
   link_all("/here/0", frame.stem, paths.map(new => DatedPath { ..new, has_labels: false }))
   link_all("/here/1", frame.stem, paths)
@@ -941,6 +947,18 @@ test "a skipped link to a light's folder dates the light, or disputes its date" 
   touch("astro/M31/{folder}/{each("", "raw/")}1s_0C.fits")
   symlink("astro/{link}", "/here/astro/M31/{folder}")
   expect verdicts(["astro"], each([], ["old"])) == [expected]
+}
+
+test "a long chain of skipped links adds no trouble, and repeats none" {
+  for night in 0..45 {
+    touch("astro/{night}/M31_1s_0C.fits")
+    file_details.make_hard_link("astro/{night}/M31_1s_0C.fits", folder_for("disk/{night}.fits"))
+    if night > 0 { symlink("astro/{night}/old", "../{night - 1}") }
+  }
+
+  symlink("astro/0/usb", "/mnt/unplugged")
+  found = walk(["astro"], OwnWords(), ["old"])
+  expect found.files.size == 45 and found.unreadable == ["astro/0/usb: the link leads nowhere"]
 }
 
 // What follows draws a tree of folders and links, and works out what skipping "backup" leaves.
