@@ -172,7 +172,7 @@ fn Loans.of(sightings: [Sighting]) -> Loans {
 }
 
 // The folder lights+darks doesn't.
-fn names_calibration(reading: [Fact]) -> Bool {
+pub fn names_calibration(reading: [Fact]) -> Bool {
   mentions(reading, :kind) and not reading.has(:kind(:light))
 }
 

@@ -7,6 +7,7 @@ import ./equipment { Change }
 import ./facts { Reading }
 import ./frames { FileId }
 import ./identify { Sighting }
+import ./listings { Listing, Subfolder }
 import ./names { OwnWords }
 import ./scope { Descent, RealPath, Scope }
 import ./skipped_dates
@@ -91,6 +92,12 @@ fn Place.read_down(edit self, own: Reading, is_link: Bool) {
   }
 }
 
+fn Place.path_to(self, name: Str) -> Text { "{@path.trim_suffix("/")}/{name}" }
+
+fn Place.sighting(self, take path: Text, take name: Reading, is_link: Bool) -> Sighting {
+  Sighting { path, name, folder: @reading, is_link: is_link or @is_link, hints: @hints }
+}
+
 type Walker {
   scope: Scope,
   own_words: OwnWords,
@@ -100,6 +107,8 @@ type Walker {
   waiting: Deque<Place> = Deque(),
   waiting_skipped: Deque<Place> = Deque(),
   skipped_paths: Map<FileId, List<Sighting>> = Map(),  // to surveyed frames
+  listings: Map<FileId, Listing> = Map(),              // kept only if there are names to skip
+  reread_paths: Map<FileId, List<Sighting>> = Map(),   // the skipped paths that come from those
   real_folders: Set<FileId> = Set(),
   listed: Set<FileId> = Set(),  // the folders that have been visited, by any path
   ways: Ways = Ways(),
@@ -209,9 +218,37 @@ fn Walker.walk_root(edit self, root: Root) {
 // Skipped folders may hold logs, and paths that date a frame. They come last, as a path that isn't
 // skipped may lead there too.
 fn Walker.walk_skipped(edit self) {
+  var relinked = Deque<Place>()
   while @waiting_skipped.pop_front() is some(place) {
-    is_new = if place.is_link { not @listed.has(place.id) } else { @real_folders.add(place.id) }
-    if is_new { @visit(place) }
+    if place.is_link and @listed.has(place.id) {
+      relinked.push_back(place)
+    } else if place.is_link or @real_folders.add(place.id) {
+      @visit(place)
+    }
+  }
+
+  @reread(relinked)
+}
+
+// A link to a folder that has been listed leads to no new log or home, but may date a light. Its
+// paths are never given to the kernel, since they may have more links than that would follow.
+fn Walker.reread(edit self, take waiting: Deque<Place>) {
+  var reached = Set<FileId>()
+  while waiting.pop_front() is some(place) {
+    if not @linked_folders.add((place.id, place.reading, place.hints)) { continue }
+    listing = @listings.get(place.id) else continue
+
+    // Every frame gets one such path, since having any decides which of its names comes first.
+    is_first = reached.add(place.id)
+    for frame in listing.frames {
+      if not (is_first or frame.heeds(place.reading)) { continue }
+      sighting = place.sighting(place.path_to(frame.name), @read_file(frame.name), is_link: true)
+      @reread_paths.get_or_insert(frame.id, []).push(sighting)
+    }
+
+    for folder in listing.folders {
+      if not place.ancestors.has(folder.id) { waiting.push_back(@place_below(place, folder)) }
+    }
   }
 }
 
@@ -281,15 +318,14 @@ fn Walker.visit_entry(edit self, place: Place, entry: io.Entry) {
   stat = reached else return
   id = id_of(stat)
   is_first_visit = not @listed.has(place.id)
+  is_recorded = is_first_visit and not @names_to_skip.is_empty()
   if stat.kind is :file and stem is some(name) {
     if is_first_visit { @ways.add_frame(place.id, path, is_link, place.is_link) }
     if place.is_skipped and not @found.files.has(id) { return }
-    sighting = Sighting {
-      path,
-      name: names.read_name(name, @own_words),
-      folder: place.reading,
-      is_link: is_link or place.is_link,
-      hints: place.hints,
+    sighting = place.sighting(path, names.read_name(name, @own_words), is_link)
+    if is_recorded {
+      frame = listings.Frame.of(entry.name, id, sighting)
+      @listings.get_or_insert(place.id, Listing {}).frames.push(frame)
     }
 
     if place.is_skipped {
@@ -305,14 +341,34 @@ fn Walker.visit_entry(edit self, place: Place, entry: io.Entry) {
       @ways.add_folder(place.id, id, if is_link { path } else { none })
     }
 
-    if place.ancestors.has(id) { return }
-    var inner = Place { ..place, path, id, is_skipped, ancestors: place.ancestors + [place.id] }
-    inner.read_down(names.read_folder(entry.name, @own_words), is_link)
+    folder = Subfolder { name: entry.name, id, is_link }
+    if is_recorded {
+      @listings.get_or_insert(place.id, Listing {}).folders.push(folder)
+    }
 
-    // A folder that's given too may have been given by a path with more names.
-    if not inner.is_link and @root_readings.get(id) is some(reading) { inner.reading = reading }
+    if place.ancestors.has(id) { return }
+    inner = Place { ..@place_below(place, folder), is_skipped }
     if is_skipped { @waiting_skipped.push_back(inner) } else { @waiting.push_back(inner) }
   }
+}
+
+fn Walker.place_below(self, place: Place, folder: Subfolder) -> Place {
+  claim result.id == folder.id
+
+  path = place.path_to(folder.name)
+  var inner = Place { ..place, path, id: folder.id, ancestors: place.ancestors + [place.id] }
+  inner.read_down(names.read_folder(folder.name, @own_words), folder.is_link)
+
+  // A folder that's given too may have been given by a path with more names.
+  if not inner.is_link and @root_readings.get(folder.id) is some(reading) {
+    inner.reading = reading
+  }
+
+  inner
+}
+
+fn Walker.read_file(self, name: Str) -> Reading {
+  names.read_name(names.frame_stem(name) else name, @own_words)
 }
 
 // `entry` is a folder or a link to one. A link has its own id, so it's skipped wherever it leads.
@@ -423,7 +479,7 @@ fn Walker.add_other_paths(edit self) {
 // A light or a flat is also dated by its skipped paths.
 fn Walker.add_other_paths_to(edit self, id: FileId) {
   homes = @outside_homes(@found.files[id]).map(real => @outside_home(real))
-  if @skipped_paths.has(id)
+  if (@skipped_paths.has(id) or @reread_paths.has(id))
       and identify.kind_of(@found.files[id] + homes) is some(kind)
       and kind is :light | :flat {
     @found.files[id] = @with_skipped_dates(id, kind, homes)
@@ -438,7 +494,7 @@ fn Walker.with_skipped_dates(
   kind: facts.Kind,
   take homes: List<Sighting>,
 ) -> List<Sighting> {
-  walked = @found.files[id] + @skipped_paths[id]
+  walked = @found.files[id] + (@skipped_paths.get(id) else [])
   all_homes = @unseen_homes(walked, is_flat: kind is :flat).map(real => @outside_home(real))
 
   // A link into a store stops dating a flat that turns out to have a real home.
@@ -446,7 +502,8 @@ fn Walker.with_skipped_dates(
     home.is_link = kind is :flat and not all_homes.has(home) and is_symlink(home.path)
   }
 
-  skipped_dates.paths(id, kind, @found.files[id] + homes, walked + all_homes)
+  all = walked + (@reread_paths.get(id) else []) + all_homes
+  skipped_dates.paths(id, kind, @found.files[id] + homes, all)
 }
 
 // A frame in a hidden store lives at its links, unless it's a flat that the store dates. An annex
@@ -551,10 +608,9 @@ fn count_hard_links(path: Str) -> Int {
 fn Walker.outside_home(self, real: [Text]) -> Sighting {
   path = spelled(real)
   if is_in_annex(path) { return Sighting { path, name: [], folder: [] } }
-  name = real[real.size - 1]
   Sighting {
     path,
-    name: names.read_name(names.frame_stem(name) else name, @own_words),
+    name: @read_file(real[real.size - 1]),
     folder: @scope.read_folders(real[..real.size - 1], @own_words),
   }
 }
