@@ -938,6 +938,7 @@ test "a skipped link disputes a date even if it also has another filter" {
 test "a skipped link to a light's folder dates the light, or disputes its date" {
   (folder, link, expected) = each(
     ("2026-10-20", "old/2026-10-03", "set aside"),
+    ("2026-10-20", "old/2026-09-31", "set aside"),
     ("best", "old/2026-10-03", "light M31 - 2026-10-03"),
     ("best", "old/2026-10-03/raw", "light M31 - 2026-10-03"),
     ("best", "2026-10-03/old", "light M31 - 2026-10-03"),
@@ -945,7 +946,9 @@ test "a skipped link to a light's folder dates the light, or disputes its date" 
   )
 
   touch("astro/M31/{folder}/{each("", "raw/")}1s_0C.fits")
-  symlink("astro/{link}", "/here/astro/M31/{folder}")
+  links: List<Text> = each([link], ["1/old", link])
+  for at in links { symlink("astro/{at}", "/here/astro/M31/{folder}") }
+
   expect verdicts(["astro"], each([], ["old"])) == [expected]
 }
 
