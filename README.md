@@ -79,8 +79,8 @@ names, at any depth. They aren't found, paired, set aside or counted as left out
   survey.
 - A frame that's also linked into a folder that isn't skipped is still surveyed, even by a link of
   another name to the skipped folder itself. With only a hard link, it loses what the skipped
-  folders say of it, except that a light or a flat is dated by all its paths, skipped or not. If they
-  disagree on its date, it's set aside with both readings. A copy is another frame.
+  folders say of it, except that a light or a flat is dated by all its paths, skipped or not. If
+  they disagree on its date, it's set aside with both readings. A copy is another frame.
 - A FOLDER that you give is surveyed even if NAME is in its path. Folders below it can still be
   skipped.
 - If any were skipped, the report's first line ends as in `Skipped 2 folders.` A folder counts once,
@@ -157,8 +157,8 @@ and its own folders label nothing. Its lights, darks and flats are read as ordin
 in the places of those links.
 
 Links have two more limits:
-- **A symbolic link may date a light or give it a time,** so a wrongly named link to a light can give
-  it the wrong flats.
+- **A symbolic link may date a light or give it a time,** so a wrongly named link to a light can
+  give it the wrong flats.
 - With nothing skipped, if one hard link's name has a time and another's only the date, **the first
   that the survey comes to decides** whether the frame has that time.
 
@@ -195,7 +195,7 @@ These are proved. A "frame" here is one that isn't marked as processed or reject
   frame is skipped for its own name, and no subfolder of another name is. A log that's an ordinary
   file is found in a skipped folder as in any other. This is proved for one entry of a folder at a
   time. Only tested: that skipped frames add no hours, that other links are still followed, that
-  skipped paths date a flat, and the count of skipped folders.
+  skipped paths date a light or a flat, and the count of skipped folders.
 - **Counting once.** Two paths are one file just when they have the same disk and inode. A file
   becomes at most one frame, and pairing neither loses nor adds exposure.
 - **Contradictions.** A frame whose name contradicts its folder is set aside with both readings, and
@@ -239,7 +239,9 @@ Tested against slow models:
   have to match what was shot, and one more path to a fully labeled frame never adds to the hours.
 - On drawn trees with `--skip`, a frame is found just if some path to it isn't skipped, each skipped
   folder counts once, and names that match no folder change nothing that's found. The same logs are
-  read as without `--skip`, and a surveyed flat has the same date, though it may lose its time.
+  read as without `--skip`. A surveyed light or flat has the same date, though if its names differ
+  on the time, it may lose that or be set aside.
+- On drawn git-annex repositories, a frame is read as ordinary files in its links' places would be.
 - On drawn chains of links, the logs that are read are just those in and above the frame's folder
   and each link's. A dated flat is read the same in a dot folder, whatever its links are called.
 - With drawn times and punctuation, AM and PM count in a name, and a PM is refused in a log. A dark
