@@ -81,8 +81,9 @@ Links
   .git/annex, a flat whose real name or folders give a date, even an impossible one, is read at that
   real path like any other, also when the date is in a folder above the store.
 - A frame in .git/annex lives at each link that leads straight to it, even one that's named for its
-  key, and even if it has a hard link elsewhere or .git is itself a link. If I survey or link to one
-  of the store's own folders, the names below that are read like any others.
+  key, and even if .git is itself a link. It also lives at any hard link outside the store, which
+  comes first. If I survey or link to one of the store's own folders, the names below that are read
+  like any others.
 - The folders above a linked folder only fill gaps, and contradict nothing. So does the target of a
   folder that borrows a frame by a symbolic link.
 - A project's settings fill the gaps in frames that it borrows. So darks of no stated gain that are

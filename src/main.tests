@@ -1455,8 +1455,9 @@ test "skipping a light's first night doesn't leave it with its borrower's date" 
     lend_old_lights("M31/2026-10-20")
     set_aside = section("astro", "SET ASIDE")
     expect set_aside.count("two readings of the date") == 12
+    found = "0 lights, 12 darks and 12 flats. Set aside 12 files. Skipped 1 folder."
     expect whole_report("astro --skip old") == """
-      {summary_with_cleaning("0 lights, 12 darks and 12 flats. Set aside 12 files. Skipped 1 folder.")}
+      {summary_with_cleaning(found)}
 
       TO SHOOT
       Nothing.
@@ -1524,8 +1525,9 @@ test "a skipped copy doesn't give a light a date" with scenarios {
   with_tool(() => {
     log_cleaning_with_twelve_darks()
     for folder in ["old/2026-10-03", "M31/best"] { shoot_lights("astro/{folder}", ["01", "02"]) }
+    found = "0 lights, 12 darks and 0 flats. Set aside 2 files. Skipped 1 folder."
     expect whole_report("astro --skip old") == """
-      {summary_with_cleaning("0 lights, 12 darks and 0 flats. Set aside 2 files. Skipped 1 folder.")}
+      {summary_with_cleaning(found)}
 
       TO SHOOT
       Nothing.
