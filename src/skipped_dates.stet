@@ -19,6 +19,16 @@ pub fn paths(id: FileId, kind: Kind, surveyed: [Sighting], all: [Sighting]) -> L
   most_careful_order(id, kind, surveyed + skipped.map(path => dating_only(path, kind)), all)
 }
 
+// Whether a hard link only repeats the date of the frame's one home, as most of a backup's do.
+pub fn is_repeat(skipped: Sighting, surveyed: [Sighting]) -> Bool {
+  surveyed is [home]
+    and not skipped.is_link
+    and named_dates(skipped) == named_dates(home)
+    and skipped.folder.all(fact => fact is not :date(_) or home.folder.has(fact))
+    and not (skipped.name.any(is_mistyped_date) or skipped.folder.any(is_mistyped_date))
+    and identify.has_home(surveyed)
+}
+
 fn dating_only(path: Sighting, kind: Kind) -> Sighting {
   Sighting {
     path: path.path,

@@ -328,10 +328,10 @@ fn Walker.visit_entry(edit self, place: Place, entry: io.Entry) {
       @listings.get_or_insert(place.id, Listing {}).frames.push(frame)
     }
 
-    if place.is_skipped {
-      @skipped_paths.get_or_insert(id, []).push(sighting)
-    } else {
+    if not place.is_skipped {
       @add_sighting(id, sighting)
+    } else if not skipped_dates.is_repeat(sighting, @found.files[id]) {
+      @skipped_paths.get_or_insert(id, []).push(sighting)
     }
   } else if stat.kind is :folder {
     is_skipped = place.is_skipped or @skips(entry)

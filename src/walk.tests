@@ -793,6 +793,8 @@ test "a skipped hard link gives a light or a flat nothing but a date, and gives 
     ("2026-10-20/Flat", "90000s/1", "flat - 2026-10-20"),
     ("2026-10-20/M31_1s_0C", "2026-10-03/1", "set aside"),
     ("2026-10-20/M31_1s_0C", "2026-09-31/1", "set aside"),
+    ("2026-10-20/M31_1s_0C", "2026-09-31", "set aside"),
+    ("2026-10-20/M31_1s_0C", "2026-10-20_22-00", "light M31 - 2026-10-20 22:00"),
     ("2026-10-20/M31_1s_0C", "90000s/1", "light M31 - 2026-10-20"),
     ("2026-10-20/M31_1s_0C", "rejected/2026-10-03/1", "light M31 - 2026-10-20"),
     ("Light_1s_0C", "M33/2026-10-03/OIII/M33_2s_5C", "light (no target) - 2026-10-03"),
