@@ -1,13 +1,17 @@
 # Notes
 
-## Open questions
-None.
-
 ## Rules that must always hold
-1. A frame adds its exposure only once, however many paths lead to it.
-2. My flats are never matched across a logged change to the equipment, whatever I skip or name a
-   symbolic link. No flat is used on a date or at a time that only a borrower gave it. README.md
-   gives the limits.
+1. A frame adds its exposure only once, however many paths lead to it. One that's reached only
+   through skipped folders adds no hours and joins no set.
+2. My flats are never matched across a logged change to the equipment, within the limits that
+   README.md gives. In particular:
+   - No flat is used on a date or at a time that only a borrower gave it, whatever I name a
+     symbolic link.
+   - Skipping a folder never puts a surveyed light or flat on the other side of a change, and never
+     brings into use one whose paths disagree on its date.
+   - A date in the name of a folder above .git/annex counts just as it would if the frames were
+     ordinary files in their links' places.
+   - A time followed by PM, with only spaces or punctuation between, is never read as the morning.
 3. A file whose name contradicts its folder is never used, and I'm shown both readings. The only
    exception is a loan, as below.
 4. Every set that's chosen is within my tolerances, and I'm never told that one is missing when I
@@ -20,15 +24,6 @@ None.
 8. No light is paired with a frame that states a different value of a setting that matters, and no
    set mixes values. Camera, gain, offset and binning matter for darks, and camera and binning for
    flats.
-9. A survey that reads none of those four settings gives the report that it would without their
-   rules.
-10. A frame that's reached only through skipped folders adds no hours and joins no set.
-11. Without `--skip`, or when it matches nothing, the report is what it would be without its rules.
-12. A time followed by PM, with only spaces or punctuation between, is never read as the morning.
-13. A date in the name of a folder above .git/annex counts just as it would if the frames were
-    ordinary files in their links' places.
-14. Skipping a folder never puts a surveyed light or flat on the other side of a logged change, and
-    never brings into use one whose paths disagree on its date.
 
 ## Other rules
 Reading
