@@ -3,4 +3,4 @@ stet 55 sha384:26ddffcae810c9e652173bd82c143449b901fbec22662ef3d37be99e9c436ea6b
 // The owner's links may lead to any disk, so the survey may read anywhere. It may change nothing.
 limits src/main.stet
   may read anything
-  only src/walk may use system.any_path
+  only src/disk may use system.any_path

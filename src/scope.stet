@@ -1,9 +1,7 @@
 // Which names on a real path are about the frames. Those above the survey, such as /home/r, aren't.
+import ./disk { RealPath }
 import ./facts { Reading }
 import ./names { OwnWords }
-
-// The names on a path from the top of the file system, with no link among its folders.
-pub type RealPath = List<Text>
 
 // A surveyed folder, and the one that the survey comes down to it from. That's the first that the
 // owner names in a relative path, and otherwise the folder itself.

@@ -1,15 +1,14 @@
 // Walks the owner's folders, through symbolic links too, and gathers the paths to each frame.
-import file_details
 import io
-import system
 import ./collection { Sightings }
+import ./disk { RealPath, id_of, is_hidden, is_symlink, link_target, real_names, spelled }
 import ./equipment { Change }
 import ./facts { Reading }
 import ./frames { FileId }
 import ./identify { Sighting }
 import ./listings { Listing, Subfolder }
 import ./names { OwnWords }
-import ./scope { Descent, RealPath, Scope }
+import ./scope { Descent, Scope }
 import ./skipped_dates
 import ./ways { Ways }
 
@@ -25,9 +24,8 @@ data Root { given: Text, real: RealPath, id: FileId }
 
 fn Root.of(given: Str) -> Root {
   real = real_names(given)
-  path = on_disk(given)
-  stat = io.stat(path) else fail io.error(path, :missing)
-  if stat.kind is not :folder { fail io.error(path, :not_folder) }
+  stat = disk.stat(given) else fail disk.error(given, :missing)
+  if stat.kind is not :folder { fail disk.error(given, :not_folder) }
   Root { given, real, id: id_of(stat) }
 }
 
@@ -42,7 +40,7 @@ fn Root.way(self, pwd: Text?) -> Text {
 
 // PWD may be left over from another folder, even one that's gone or locked.
 fn leads_here(path: Str) -> Bool {
-  io.is_same_file(on_disk(path), ".") catch e {
+  disk.is_current_folder(path) catch e {
     if e.reason is :missing | :not_folder | :denied | :invalid { false } else { fail e }
   }
 }
@@ -148,43 +146,15 @@ pub fn walk(
 pub fn read_logs(paths: [Text]) -> List<Change> {
   var changes = Set<Change>()
   for path in paths {
-    changes.extend(equipment.parse_log(path, io.read(on_disk(path)).utf8_lossy()))
+    changes.extend(equipment.parse_log(path, disk.read(path).utf8_lossy()))
   }
 
   changes.keys().sorted_by(change => change.logged.calendar_span().first)
 }
 
-// The owner's links may lead to any disk. Every path comes from a given folder, a listing or a
-// link.
-fn on_disk(path: Str) -> Path { system.any_path(path) }
-
-fn real_names(path: Str) -> RealPath {
-  io.real_path(on_disk(path)).split('/').filter(name => name != "").map(name => "{name}")
-}
-
-fn spelled(real: [Text]) -> Text { "/" + real.join("/") }
-
-fn id_of(stat: io.Stat) -> FileId { FileId { device: stat.device, inode: stat.inode } }
-
-// Each disk numbers its own inodes, so an inode alone doesn't identify a file.
-pub proof fn ids_tell_files_apart(a: io.Stat, b: io.Stat) {
-  claim (id_of(a) == id_of(b)) == (a.device == b.device and a.inode == b.inode)
-}
-
-// This also covers the ._ files that a Mac leaves beside each frame, and the desktop's trash.
-fn is_hidden(name: Str) -> Bool { name.starts_with(".") }
-
 const log_names: List<Text> = ["equipment.log", "equipment.txt"]
 
 fn is_log(name: Str) -> Bool { log_names.any(log => log.equals_no_case_ascii(name)) }
-
-fn is_symlink(path: Str) -> Bool {
-  file_details.metadata(on_disk(path), follow: false)?.kind is some(:link)
-}
-
-fn link_target(link: Str) -> Text {
-  system.decode_file_name(file_details.link_target(on_disk(link)))
-}
 
 fn Walker.walk_root(edit self, root: Root) {
   real = Place { path: root.given, id: root.id, reading: @root_readings[root.id] }
@@ -253,7 +223,7 @@ fn Walker.reread(edit self, take waiting: Deque<Place>) {
 }
 
 fn Walker.visit(edit self, place: Place) {
-  entries = io.list(on_disk(place.path)) catch e {
+  entries = disk.list(place.path) catch e {
     @found.unreadable.push(e.unquoted())
     return
   }
@@ -336,7 +306,7 @@ fn Walker.visit_entry(edit self, place: Place, entry: io.Entry) {
   } else if stat.kind is :folder {
     is_skipped = place.is_skipped or @skips(entry)
     if is_skipped and not place.is_skipped and not @is_given(id) { @found.skipped.add(id) }
-    if is_link and io.is_within(on_disk(place.path), on_disk(path)) { return }
+    if is_link and disk.is_within(place.path, path) { return }
     if is_first_visit {
       @ways.add_folder(place.id, id, if is_link { path } else { none })
     }
@@ -382,7 +352,7 @@ fn Walker.is_given(self, folder: FileId) -> Bool { @root_readings.has(folder) }
 // What a symbolic link leads to. If that can't be found, this records why, unless it's just gone
 // and isn't needed.
 fn Walker.follow(edit self, link: Str, is_needed: Bool = true) -> io.Stat? {
-  stat = io.stat(on_disk(link)) catch e {
+  stat = disk.stat(link) catch e {
     @found.unreadable.push(e.unquoted())
     return none
   }
@@ -406,7 +376,7 @@ fn Walker.add_log(edit self, path: Str, stat: io.Stat?) {
 fn Walker.add_logs_on_way(edit self, path: Str) {
   {
     if @here is none and not path.starts_with("/") { @here = real_names(".") }
-    @add_logs_over(@trace(@here else [], path, max_links_in_a_row))
+    @add_logs_over(@trace(@here else [], path, disk.max_links_in_a_row))
   } catch e {
     @found.unreadable.push(e.unquoted())
   }
@@ -422,7 +392,7 @@ fn Walker.trace(edit self, start: [Text], path: Str, links_left: Int) -> RealPat
 
     // Only real folders are searched, so those needn't be looked up again.
     if @searched_for_logs.has(real) or not is_symlink(spelled(real)) { continue }
-    if links_left == 0 { fail io.error(on_disk(spelled(real)), :invalid) }
+    if links_left == 0 { fail disk.error(spelled(real), :invalid) }
     @add_logs_over(real)
     real = @trace(real[..real.size - 1], link_target(spelled(real)), links_left - 1)
   }
@@ -444,17 +414,17 @@ fn Walker.add_logs_over(edit self, real: [Text]) {
 }
 
 fn Walker.unseen_logs(self, folder: [Text]) -> List<Text> {
-  path = on_disk(spelled(folder))
+  path = spelled(folder)
 
   // The owner may be allowed to pass through a folder such as /home, but not to list it.
-  entries = io.list_names(path) catch io.Error { reason: :denied, .. } { log_names }
+  entries = disk.list_names(path) catch io.Error { reason: :denied, .. } { log_names }
   logs = entries
     .filter(name => is_log(name))
     .map(name => spelled(folder + [name]))
-    .filter(log => io.exists(on_disk(log)))
+    .filter(log => disk.exists(log))
 
   // The walk has already dealt with those in a folder that it visited.
-  is_seen = not logs.is_empty() and io.stat(path) is some(stat) and @listed.has(id_of(stat))
+  is_seen = not logs.is_empty() and disk.stat(path) is some(stat) and @listed.has(id_of(stat))
   if is_seen { [] } else { logs }
 }
 
@@ -526,7 +496,7 @@ fn Walker.outside_homes(self, sightings: [Sighting]) -> List<RealPath> {
 fn Walker.unseen_homes(self, sightings: [Sighting], is_flat: Bool) -> List<RealPath> {
   link = sightings.first_where(sighting => sighting.is_link) else return []
   seen = sightings.count(sighting => not sighting.is_link)
-  most = if sightings.size == 1 { 1 } else { count_hard_links(link.path) }
+  most = if sightings.size == 1 { 1 } else { disk.count_hard_links(link.path) }
   if seen >= most { return [] }
 
   var homes = sightings.filter(each => not each.is_link).map(each => real_names(each.path))
@@ -553,12 +523,12 @@ fn Walker.unseen_homes(self, sightings: [Sighting], is_flat: Bool) -> List<RealP
 
 // The link that git-annex left where the owner filed a frame, if `path` leads to `real` by one.
 fn link_into_annex(path: Str, real: [Text]) -> RealPath? {
-  if is_in_annex(spelled(real)) { return last_link(path) }
+  if is_in_annex(spelled(real)) { return disk.last_link(path) }
 
   // If .git is itself a link, as in a submodule, only the frame's link names the annex. Few links
   // need reading for that, since each annexed file is in a folder of the same name.
   if real.get(real.size - 2) != real.last() { return none }
-  link = try last_link(path)
+  link = try disk.last_link(path)
   if is_in_annex(link_target(spelled(link))) { link } else { none }
 }
 
@@ -568,7 +538,7 @@ fn is_in_annex(path: Str) -> Bool { "/{path}".contains("/.git/annex/") }
 // that link, if `path` leads to `real` by one.
 fn Walker.link_into_store(self, path: Str, real: [Text]) -> RealPath? {
   if not @is_hidden_away(real) { return none }
-  link = try last_link(path)
+  link = try disk.last_link(path)
   if link.last() == real.last() { none } else { link }
 }
 
@@ -579,30 +549,6 @@ fn Walker.is_hidden_away(self, real: [Text]) -> Bool {
 // A mistyped date counts too, or a link would get to replace it.
 fn is_dated(home: Sighting) -> Bool {
   (home.name + home.folder).any(fact => fact is :date(_) | :impossible(_))
-}
-
-const max_links_in_a_row = 40  // This is Linux's limit.
-
-// Where the last in a chain of links to a file is, or none if `start` names the file itself.
-fn last_link(start: Str) -> RealPath? {
-  var path: Text = start, last: RealPath? = none
-  for _ in 0..max_links_in_a_row {
-    if not is_symlink(path) { break }
-    (parent, some(name)) = path.cut_last('/') else panic("it's in a folder")
-    folder = real_names("{parent}/")
-    last = folder + [name]
-    target = link_target(path)
-    path = if target.starts_with("/") { target } else { "{spelled(folder)}/{target}" }
-  }
-
-  last
-}
-
-// Some network disks report no links at all.
-fn count_hard_links(path: Str) -> Int {
-  file =
-    file_details.metadata(on_disk(path), follow: true) else fail io.error(on_disk(path), :missing)
-  max(file.links, 1)
 }
 
 fn Walker.outside_home(self, real: [Text]) -> Sighting {

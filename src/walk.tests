@@ -4,6 +4,8 @@ import system { FakeDisk }
 
 with Fs, Disk, FileInfo, FileControl = FakeDisk.new()
 
+fn on_disk(path: Str) -> Path { system.any_path(path) }
+
 fn folder_for(path: Str) -> Path {
   io.make_folders(on_disk(path.cut_last('/').0))
   on_disk(path)
