@@ -8,7 +8,8 @@ import ./frames { FileId }
 import ./identify { Sighting }
 import ./listings { Listing, Subfolder }
 import ./names { OwnWords }
-import ./scope { Descent, Scope }
+import ./places { Labeler, Place }
+import ./roots { Root }
 import ./skipped_dates
 import ./ways { Ways }
 
@@ -19,88 +20,10 @@ pub data Found {
   skipped: Set<FileId> = Set(),      // the folders that were passed over for their names
 }
 
-// A folder that the command line names, and its path with every link resolved.
-data Root { given: Text, real: RealPath, id: FileId }
-
-fn Root.of(given: Str) -> Root {
-  real = real_names(given)
-  stat = disk.stat(given) else fail disk.error(given, :missing)
-  if stat.kind is not :folder { fail disk.error(given, :not_folder) }
-  Root { given, real, id: id_of(stat) }
-}
-
-fn Root.is_absolute(self) -> Bool { @given.starts_with("/") }
-
-// The path that the owner took to this folder. The shell keeps its links in `pwd`, but the kernel
-// doesn't go back through them for a "..".
-fn Root.way(self, pwd: Text?) -> Text {
-  if @is_absolute() or @given.split('/').has("..") { return @given }
-  if pwd is some(path) and leads_here(path) { "{path}/{@given}" } else { @given }
-}
-
-// PWD may be left over from another folder, even one that's gone or locked.
-fn leads_here(path: Str) -> Bool {
-  disk.is_current_folder(path) catch e {
-    if e.reason is :missing | :not_folder | :denied | :invalid { false } else { fail e }
-  }
-}
-
-// A name in a given path, and that path as far as the name.
-data Written { name: Text, path: Text }
-
-// The names to read are those after any last "..", and of an absolute path, just the last.
-fn Root.written(self) -> List<Written> {
-  parts = @given.split('/').list()
-  var written = List<Written>()
-  for at, name in parts {
-    if name is "" | "." { continue }
-    if name == ".." or @is_absolute() { written.clear() }
-    if name != ".." { written.push(Written { name, path: parts[..=at].join("/") }) }
-  }
-
-  written
-}
-
-fn Root.descent(self) -> Descent {
-  start = if @written().first() is some(first) { real_names(first.path) } else { @real }
-  Descent { start, folder: @real }
-}
-
-// A folder by one of its paths, and what that path says of the files in it.
-data Place {
-  path: Text,
-  id: FileId,
-  reading: Reading,
-  hints: Reading = [],
-  is_link: Bool = false,
-  is_skipped: Bool = false,  // it's in a skipped folder, or is one
-  ancestors: List<FileId> = [],
-}
-
-// Reads the name of the next folder down.
-fn Place.read_down(edit self, own: Reading, is_link: Bool) {
-  if is_link {
-    // M31/Ha/flats may link to the flats of every filter, so what's above a link is only a hint.
-    @hints = facts.inherited(@hints + @reading, own)
-    @reading = own
-    @is_link = true
-  } else {
-    @hints = facts.inherited(@hints, own)
-    @reading = facts.inherit(@reading, own)
-  }
-}
-
-fn Place.path_to(self, name: Str) -> Text { "{@path.trim_suffix("/")}/{name}" }
-
-fn Place.sighting(self, take path: Text, take name: Reading, is_link: Bool) -> Sighting {
-  Sighting { path, name, folder: @reading, is_link: is_link or @is_link, hints: @hints }
-}
-
 type Walker {
-  scope: Scope,
-  own_words: OwnWords,
+  labeler: Labeler,
   names_to_skip: List<Text>,
-  root_readings: Map<FileId, Reading>,
+  given: Set<FileId>,
   found: Found = Found {},
   waiting: Deque<Place> = Deque(),
   waiting_skipped: Deque<Place> = Deque(),
@@ -126,10 +49,9 @@ pub fn walk(
   pwd: Text? = none,
 ) -> Found {
   // Outer folders go first, so that one inside another is read with the names above it.
-  roots = folders.map(given => Root.of(given)).sorted_by(root => root.real)
-  scope = Scope.of(roots.map(root => root.descent()))
-  root_readings = Map.of(roots, root => (root.id, scope.read_folders(root.real, own_words)))
-  var walker = Walker { scope, own_words, names_to_skip, root_readings }
+  roots = folders.map(folder => Root.of(folder)).sorted_by(root => root.real)
+  given = Set.of(roots.map(root => root.id))
+  var walker = Walker { labeler: Labeler.of(roots, own_words), names_to_skip, given }
   for root in roots {
     // A collection's log also holds for a survey of one part of it.
     walker.add_logs_on_way(root.way(pwd))
@@ -157,23 +79,7 @@ const log_names: List<Text> = ["equipment.log", "equipment.txt"]
 fn is_log(name: Str) -> Bool { log_names.any(log => log.equals_no_case_ascii(name)) }
 
 fn Walker.walk_root(edit self, root: Root) {
-  real = Place { path: root.given, id: root.id, reading: @root_readings[root.id] }
-  var given = Place { ..real, reading: [] }
-  for step in root.written() {
-    given.read_down(names.read_folder(step.name, @own_words), is_symlink(step.path))
-  }
-
-  // A folder that's given through a link is read both ways, unless its real path says it all. One
-  // that's marked as processed says nothing of the links inside it.
-  says_more = (given.hints + given.reading).any(fact => not real.reading.has(fact))
-    or (real.reading.has(:processed) and not root.is_absolute())
-  if given.is_link and says_more {
-    @waiting.push_back(given)
-    @waiting.push_back(Place { ..real, path: spelled(root.real) })
-  } else {
-    @waiting.push_back(real)
-  }
-
+  for place in @labeler.places_of(root) { @waiting.push_back(place) }
   while @waiting.pop_front() is some(place) {
     is_new = if place.is_link {
       @linked_folders.add((place.id, place.reading, place.hints))
@@ -212,12 +118,14 @@ fn Walker.reread(edit self, take waiting: Deque<Place>) {
     is_first = reached.add(place.id)
     for frame in listing.frames {
       if not (is_first or frame.heeds(place.reading)) { continue }
-      sighting = place.sighting(place.path_to(frame.name), @read_file(frame.name), is_link: true)
+      sighting = @labeler.sighting(place, frame.name, is_link: true)
       @reread_paths.get_or_insert(frame.id, []).push(sighting)
     }
 
     for folder in listing.folders {
-      if not place.ancestors.has(folder.id) { waiting.push_back(@place_below(place, folder)) }
+      if not place.ancestors.has(folder.id) {
+        waiting.push_back(@labeler.place_below(place, folder))
+      }
     }
   }
 }
@@ -240,9 +148,7 @@ fn Walker.visit_entry(edit self, place: Place, entry: io.Entry) {
   spec is_named = any name in (old @names_to_skip) { name.equals_no_case_ascii(entry.name) }
 
   // The survey never goes on through a name to skip, unless that's a folder that was given.
-  claim if is_named and not @root_readings.has(id_of(entry.stat)) {
-    identical(@waiting, old @waiting)
-  }
+  claim if is_named and not @given.has(id_of(entry.stat)) { identical(@waiting, old @waiting) }
 
   // What's skipped stays so, and no frame is found there.
   claim if place.is_skipped {
@@ -289,10 +195,10 @@ fn Walker.visit_entry(edit self, place: Place, entry: io.Entry) {
   id = id_of(stat)
   is_first_visit = not @listed.has(place.id)
   is_recorded = is_first_visit and not @names_to_skip.is_empty()
-  if stat.kind is :file and stem is some(name) {
+  if stat.kind is :file and stem is not none {
     if is_first_visit { @ways.add_frame(place.id, path, is_link, place.is_link) }
     if place.is_skipped and not @found.files.has(id) { return }
-    sighting = place.sighting(path, names.read_name(name, @own_words), is_link)
+    sighting = @labeler.sighting(place, entry.name, is_link)
     if is_recorded {
       frame = listings.Frame.of(entry.name, id, sighting)
       @listings.get_or_insert(place.id, Listing {}).frames.push(frame)
@@ -305,7 +211,7 @@ fn Walker.visit_entry(edit self, place: Place, entry: io.Entry) {
     }
   } else if stat.kind is :folder {
     is_skipped = place.is_skipped or @skips(entry)
-    if is_skipped and not place.is_skipped and not @is_given(id) { @found.skipped.add(id) }
+    if is_skipped and not place.is_skipped and not @given.has(id) { @found.skipped.add(id) }
     if is_link and disk.is_within(place.path, path) { return }
     if is_first_visit {
       @ways.add_folder(place.id, id, if is_link { path } else { none })
@@ -317,37 +223,16 @@ fn Walker.visit_entry(edit self, place: Place, entry: io.Entry) {
     }
 
     if place.ancestors.has(id) { return }
-    inner = Place { ..@place_below(place, folder), is_skipped }
+    inner = Place { ..@labeler.place_below(place, folder), is_skipped }
     if is_skipped { @waiting_skipped.push_back(inner) } else { @waiting.push_back(inner) }
   }
-}
-
-fn Walker.place_below(self, place: Place, folder: Subfolder) -> Place {
-  claim result.id == folder.id
-
-  path = place.path_to(folder.name)
-  var inner = Place { ..place, path, id: folder.id, ancestors: place.ancestors + [place.id] }
-  inner.read_down(names.read_folder(folder.name, @own_words), folder.is_link)
-
-  // A folder that's given too may have been given by a path with more names.
-  if not inner.is_link and @root_readings.get(folder.id) is some(reading) {
-    inner.reading = reading
-  }
-
-  inner
-}
-
-fn Walker.read_file(self, name: Str) -> Reading {
-  names.read_name(names.frame_stem(name) else name, @own_words)
 }
 
 // `entry` is a folder or a link to one. A link has its own id, so it's skipped wherever it leads.
 fn Walker.skips(self, entry: io.Entry) -> Bool {
   @names_to_skip.any(name => name.equals_no_case_ascii(entry.name))
-    and not @is_given(id_of(entry.stat))
+    and not @given.has(id_of(entry.stat))
 }
-
-fn Walker.is_given(self, folder: FileId) -> Bool { @root_readings.has(folder) }
 
 // What a symbolic link leads to. If that can't be found, this records why, unless it's just gone
 // and isn't needed.
@@ -543,7 +428,7 @@ fn Walker.link_into_store(self, path: Str, real: [Text]) -> RealPath? {
 }
 
 fn Walker.is_hidden_away(self, real: [Text]) -> Bool {
-  @scope.own_names(real).any(name => is_hidden(name))
+  @labeler.scope.own_names(real).any(name => is_hidden(name))
 }
 
 // A mistyped date counts too, or a link would get to replace it.
@@ -554,9 +439,5 @@ fn is_dated(home: Sighting) -> Bool {
 fn Walker.outside_home(self, real: [Text]) -> Sighting {
   path = spelled(real)
   if is_in_annex(path) { return Sighting { path, name: [], folder: [] } }
-  Sighting {
-    path,
-    name: @read_file(real[real.size - 1]),
-    folder: @scope.read_folders(real[..real.size - 1], @own_words),
-  }
+  @labeler.sighting_at(real)
 }
