@@ -51,6 +51,18 @@ pub fn link_target(link: Str) -> Text {
   system.decode_file_name(file_details.link_target(on_disk(link)))
 }
 
+// What a symbolic link leads to. If that can't be found, this records why, unless it's just gone
+// and isn't needed.
+pub fn follow(link: Str, edit unreadable: List<Text>, is_needed: Bool = true) -> io.Stat? {
+  target = stat(link) catch e {
+    unreadable.push(e.unquoted())
+    return none
+  }
+
+  if target is none and is_needed { unreadable.push("{link}: the link leads nowhere") }
+  target
+}
+
 pub const max_links_in_a_row = 40  // This is Linux's limit.
 
 // Where the last in a chain of links to a file is, or none if `start` names the file itself.

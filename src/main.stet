@@ -8,6 +8,7 @@ import system
 import zone
 import ./collection { Collection }
 import ./equipment
+import ./logs
 import ./losses
 import ./matching { Library, Tolerances }
 import ./missing { Tonight }
@@ -66,7 +67,7 @@ fn survey(options: Options) -> u8 {
   own_words = OwnWords(options.filter, options.target, options.camera)
   folders = options.folders.map(folder => "{folder.text()}")
   found = walk.walk(folders, own_words, options.skip, Env.get("PWD").map(path => "{path}"))
-  changes = walk.read_logs(found.logs.values() + options.log.map(log => "{log.text()}"))
+  changes = logs.read(found.logs.values() + options.log.map(log => "{log.text()}"))
   collection = Collection.of(found.files)
   tolerances = options.tolerances()
   library = Library.of(collection.darks, collection.flats, changes)

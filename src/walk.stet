@@ -2,11 +2,11 @@
 import io
 import ./collection { Sightings }
 import ./disk { RealPath, id_of, is_hidden, is_symlink, link_target, real_names, spelled }
-import ./equipment { Change }
 import ./facts { Reading }
 import ./frames { FileId }
 import ./identify { Sighting }
 import ./listings { Listing, Subfolder }
+import ./logs { Logs, is_log }
 import ./names { OwnWords }
 import ./places { Labeler, Place }
 import ./roots { Root }
@@ -33,8 +33,7 @@ type Walker {
   real_folders: Set<FileId> = Set(),
   listed: Set<FileId> = Set(),  // the folders that have been visited, by any path
   ways: Ways = Ways(),
-  here: RealPath? = none,  // the current folder, once a relative path needs it
-  searched_for_logs: Set<RealPath> = Set(),
+  logs: Logs = Logs(),
 
   // Links can give a folder exponentially many paths, but only a few ways to be read.
   linked_folders: Set<(FileId, Reading, Reading)> = Set(),
@@ -54,29 +53,16 @@ pub fn walk(
   var walker = Walker { labeler: Labeler.of(roots, own_words), names_to_skip, given }
   for root in roots {
     // A collection's log also holds for a survey of one part of it.
-    walker.add_logs_on_way(root.way(pwd))
+    walker.logs.search_way(root.way(pwd), edit walker.found.unreadable)
     walker.walk_root(root)
   }
 
   walker.walk_skipped()
-  for path in walker.ways.to_frames() { walker.add_logs_on_way(path) }
+  for path in walker.ways.to_frames() { walker.logs.search_way(path, edit walker.found.unreadable) }
   walker.add_other_paths()
+  walker.found.logs = walker.logs.paths
   walker.found
 }
-
-// The changes in all of the logs, earliest first. A change that's in several logs is listed once.
-pub fn read_logs(paths: [Text]) -> List<Change> {
-  var changes = Set<Change>()
-  for path in paths {
-    changes.extend(equipment.parse_log(path, disk.read(path).utf8_lossy()))
-  }
-
-  changes.keys().sorted_by(change => change.logged.calendar_span().first)
-}
-
-const log_names: List<Text> = ["equipment.log", "equipment.txt"]
-
-fn is_log(name: Str) -> Bool { log_names.any(log => log.equals_no_case_ascii(name)) }
 
 fn Walker.walk_root(edit self, root: Root) {
   for place in @labeler.places_of(root) { @waiting.push_back(place) }
@@ -142,6 +128,7 @@ fn Walker.visit(edit self, place: Place) {
   }
 
   _ = @listed.add(place.id)
+  @logs.mark_walked(place.id)
 }
 
 fn Walker.visit_entry(edit self, place: Place, entry: io.Entry) {
@@ -177,7 +164,7 @@ fn Walker.visit_entry(edit self, place: Place, entry: io.Entry) {
   }
 
   // Skipped or not, each log is found, and each subfolder is searched for more.
-  claim if entry.stat.kind is :file and is_log(entry.name) { @found.logs.has(id_of(entry.stat)) }
+  claim if entry.stat.kind is :file and is_log(entry.name) { @logs.paths.has(id_of(entry.stat)) }
   claim if is_subfolder {
     @waiting.size + @waiting_skipped.size == old @waiting.size + old @waiting_skipped.size + 1
   }
@@ -188,8 +175,8 @@ fn Walker.visit_entry(edit self, place: Place, entry: io.Entry) {
 
   // A skipped frame isn't missed, but any other broken link might have led to a log.
   is_needed = not place.is_skipped or stem is none
-  reached = if is_link { @follow(path, is_needed) } else { entry.stat }
-  if is_log(entry.name) { @add_log(path, reached) }
+  reached = if is_link { disk.follow(path, edit @found.unreadable, is_needed) } else { entry.stat }
+  if is_log(entry.name) { @logs.add(path, reached, edit @found.unreadable) }
 
   stat = reached else return
   id = id_of(stat)
@@ -232,85 +219,6 @@ fn Walker.visit_entry(edit self, place: Place, entry: io.Entry) {
 fn Walker.skips(self, entry: io.Entry) -> Bool {
   @names_to_skip.any(name => name.equals_no_case_ascii(entry.name))
     and not @given.has(id_of(entry.stat))
-}
-
-// What a symbolic link leads to. If that can't be found, this records why, unless it's just gone
-// and isn't needed.
-fn Walker.follow(edit self, link: Str, is_needed: Bool = true) -> io.Stat? {
-  stat = disk.stat(link) catch e {
-    @found.unreadable.push(e.unquoted())
-    return none
-  }
-
-  if stat is none and is_needed { @found.unreadable.push("{link}: the link leads nowhere") }
-  stat
-}
-
-// `stat` is none for a link that can't be followed. That's kept, so that reading it stops the
-// survey.
-fn Walker.add_log(edit self, path: Str, stat: io.Stat?) {
-  match stat?.kind {
-    none | some(:file) => _ = @found.logs.get_or_insert(stat.map(id_of), path)
-    some(:folder) => {}
-    // Reading a pipe might never end.
-    else => @found.unreadable.push("{path}: not an ordinary file")
-  }
-}
-
-// Looks above where `path` leads, and in and above the folder of each symbolic link on the way.
-fn Walker.add_logs_on_way(edit self, path: Str) {
-  {
-    if @here is none and not path.starts_with("/") { @here = real_names(".") }
-    @add_logs_over(@trace(@here else [], path, disk.max_links_in_a_row))
-  } catch e {
-    @found.unreadable.push(e.unquoted())
-  }
-}
-
-// Follows `path` from `start` as the kernel does, and looks for logs at each link.
-fn Walker.trace(edit self, start: [Text], path: Str, links_left: Int) -> RealPath {
-  var real: RealPath = if path.starts_with("/") { [] } else { start }
-  for name in path.split('/') {
-    if name == ".." { _ = real.pop() }
-    if name is "" | "." | ".." { continue }
-    real.push(name)
-
-    // Only real folders are searched, so those needn't be looked up again.
-    if @searched_for_logs.has(real) or not is_symlink(spelled(real)) { continue }
-    if links_left == 0 { fail disk.error(spelled(real), :invalid) }
-    @add_logs_over(real)
-    real = @trace(real[..real.size - 1], link_target(spelled(real)), links_left - 1)
-  }
-
-  real
-}
-
-// Looks in each folder that holds `real`, however far up.
-fn Walker.add_logs_over(edit self, real: [Text]) {
-  for depth in reverse 0..real.size {
-    if not @searched_for_logs.add(real[..depth]) { return }
-    logs = @unseen_logs(real[..depth]) catch e {
-      @found.unreadable.push(e.unquoted())
-      continue
-    }
-
-    for path in logs { @add_log(path, @follow(path)) }
-  }
-}
-
-fn Walker.unseen_logs(self, folder: [Text]) -> List<Text> {
-  path = spelled(folder)
-
-  // The owner may be allowed to pass through a folder such as /home, but not to list it.
-  entries = disk.list_names(path) catch io.Error { reason: :denied, .. } { log_names }
-  logs = entries
-    .filter(name => is_log(name))
-    .map(name => spelled(folder + [name]))
-    .filter(log => disk.exists(log))
-
-  // The walk has already dealt with those in a folder that it visited.
-  is_seen = not logs.is_empty() and disk.stat(path) is some(stat) and @listed.has(id_of(stat))
-  if is_seen { [] } else { logs }
 }
 
 fn Walker.add_sighting(edit self, id: FileId, take sighting: Sighting) {

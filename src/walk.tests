@@ -573,7 +573,7 @@ test "a log is found in every folder that holds a frame or a link to it, however
 
   found = walk([each("home/astro/M31", "/here/home/astro/M31/raw/")], OwnWords())
   expect found.unreadable.is_empty()
-  expect read_logs(found.logs.values()).map(change => "{change.logged}") == ["2026-10-12"]
+  expect logs.read(found.logs.values()).map(change => "{change.logged}") == ["2026-10-12"]
 }
 
 // A link to the first names of the path so far, which gives the frame a new path.
