@@ -1,9 +1,10 @@
 // Walks the owner's folders, through symbolic links too, and gathers the paths to each frame.
 import io
 import ./collection { Sightings }
-import ./disk { RealPath, id_of, is_hidden, is_symlink, link_target, real_names, spelled }
+import ./disk { id_of, is_hidden, is_symlink }
 import ./facts { Reading }
 import ./frames { FileId }
+import ./homes { Homes }
 import ./identify { Sighting }
 import ./listings { Listing, Subfolder }
 import ./logs { Logs, is_log }
@@ -241,7 +242,7 @@ fn Walker.add_other_paths(edit self) {
 // A frame that a link leads to is also read where it really lives, if the survey didn't get there.
 // A light or a flat is also dated by its skipped paths.
 fn Walker.add_other_paths_to(edit self, id: FileId) {
-  homes = @outside_homes(@found.files[id]).map(real => @outside_home(real))
+  homes = Homes.of(@found.files[id], @labeler).read(@found.files[id], @labeler)
   if (@skipped_paths.has(id) or @reread_paths.has(id))
       and identify.kind_of(@found.files[id] + homes) is some(kind)
       and kind is :light | :flat {
@@ -258,7 +259,7 @@ fn Walker.with_skipped_dates(
   take homes: List<Sighting>,
 ) -> List<Sighting> {
   walked = @found.files[id] + (@skipped_paths.get(id) else [])
-  all_homes = @unseen_homes(walked, is_flat: kind is :flat).map(real => @outside_home(real))
+  all_homes = Homes.of(walked, @labeler).read_as(kind, @labeler)
 
   // A link into a store stops dating a flat that turns out to have a real home.
   for edit home in homes {
@@ -267,85 +268,4 @@ fn Walker.with_skipped_dates(
 
   all = walked + (@reread_paths.get(id) else []) + all_homes
   skipped_dates.paths(id, kind, @found.files[id] + homes, all)
-}
-
-// A frame in a hidden store lives at its links, unless it's a flat that the store dates. An annex
-// dates nothing.
-fn Walker.outside_homes(self, sightings: [Sighting]) -> List<RealPath> {
-  as_flat = @unseen_homes(sightings, is_flat: true)
-  if not as_flat.any(real => @is_hidden_away(real)) { return as_flat }
-  as_other = @unseen_homes(sightings, is_flat: false)
-
-  // Either its link or its real path may be the one that says what it is.
-  is_flat = [as_flat, as_other].any(homes => {
-    identify.kind_of(sightings + homes.map(real => @outside_home(real))) is some(:flat)
-  })
-
-  if is_flat { as_flat } else { as_other }
-}
-
-// The real paths that a file's links lead to, other than those that it was seen at. Resolving a
-// link is slow, so this stops once all of the file's hard links are known.
-fn Walker.unseen_homes(self, sightings: [Sighting], is_flat: Bool) -> List<RealPath> {
-  link = sightings.first_where(sighting => sighting.is_link) else return []
-  seen = sightings.count(sighting => not sighting.is_link)
-  most = if sightings.size == 1 { 1 } else { disk.count_hard_links(link.path) }
-  if seen >= most { return [] }
-
-  var homes = sightings.filter(each => not each.is_link).map(each => real_names(each.path))
-  var store_links = Set<RealPath>(), annex_links = Set<RealPath>()
-  for sighting in sightings {
-    if not sighting.is_link or homes.size >= most { continue }
-    real = real_names(sighting.path)
-    if link_into_annex(sighting.path, real) is some(at) {
-      annex_links.add(at)
-    } else if is_in_annex(spelled(real)) {
-      store_links.add(real)  // It's only a home if the frame has no other.
-    } else if @link_into_store(sighting.path, real) is some(at)
-        and not (is_flat and is_dated(@outside_home(real))) {
-      store_links.add(at)
-    } else {
-      homes.push_unique(real)
-    }
-  }
-
-  // A link into an annex stands for an ordinary file, so it's a home even beside a hard link.
-  homes += annex_links.keys()
-  if homes.is_empty() { store_links.keys() } else { homes.split_off(seen) }
-}
-
-// The link that git-annex left where the owner filed a frame, if `path` leads to `real` by one.
-fn link_into_annex(path: Str, real: [Text]) -> RealPath? {
-  if is_in_annex(spelled(real)) { return disk.last_link(path) }
-
-  // If .git is itself a link, as in a submodule, only the frame's link names the annex. Few links
-  // need reading for that, since each annexed file is in a folder of the same name.
-  if real.get(real.size - 2) != real.last() { return none }
-  link = try disk.last_link(path)
-  if is_in_annex(link_target(spelled(link))) { link } else { none }
-}
-
-fn is_in_annex(path: Str) -> Bool { "/{path}".contains("/.git/annex/") }
-
-// A store hides a frame under another name, and leaves a link where the owner filed it. Returns
-// that link, if `path` leads to `real` by one.
-fn Walker.link_into_store(self, path: Str, real: [Text]) -> RealPath? {
-  if not @is_hidden_away(real) { return none }
-  link = try disk.last_link(path)
-  if link.last() == real.last() { none } else { link }
-}
-
-fn Walker.is_hidden_away(self, real: [Text]) -> Bool {
-  @labeler.scope.own_names(real).any(name => is_hidden(name))
-}
-
-// A mistyped date counts too, or a link would get to replace it.
-fn is_dated(home: Sighting) -> Bool {
-  (home.name + home.folder).any(fact => fact is :date(_) | :impossible(_))
-}
-
-fn Walker.outside_home(self, real: [Text]) -> Sighting {
-  path = spelled(real)
-  if is_in_annex(path) { return Sighting { path, name: [], folder: [] } }
-  @labeler.sighting_at(real)
 }

@@ -372,7 +372,7 @@ test "a frame is read the same however much of its path is given" (
 
   for folder in folders {
     // The links in a given folder are also read where that folder really is.
-    whole = verdicts(["astro", real_names(folder)[1..].join("/")])
+    whole = verdicts(["astro", disk.real_names(folder)[1..].join("/")])
     for given in [folder, "./{folder}//.", "astro/../{folder}"] {
       expect verdicts([given]) == whole
     }
@@ -602,8 +602,8 @@ test "the logs are just those in and above the frame's folder and each link's on
   for log in expected { touch(log) }
 
   // The first link to the folder may keep the walk from going down the second.
-  folder = spelled(way[..way.size - 1])
-  links: List<Text> = each([], [spelled(way)], [folder], ["/here/0/in", folder])
+  folder = disk.spelled(way[..way.size - 1])
+  links: List<Text> = each([], [disk.spelled(way)], [folder], ["/here/0/in", folder])
   for number, target in links { symlink("astro/{number}.fits", target) }
   touch("astro/notes")
 

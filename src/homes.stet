@@ -1,0 +1,65 @@
+// Finds where a frame lives, when a walk came there only by symbolic links.
+import ./disk { RealPath }
+import ./facts { Kind }
+import ./identify { Sighting }
+import ./places { Labeler }
+import ./stores { Home }
+
+// The homes that a frame's links lead to, other than those that the walk saw. The two lists differ
+// only if a store dates the frame.
+pub type Homes { if_flat: List<RealPath> = [], otherwise: List<RealPath> = [] }
+
+// Following a link is slow, so this stops once all of the file's hard links are known.
+pub fn Homes.of(paths: [Sighting], labeler: Labeler) -> Homes {
+  link = paths.first_where(each => each.is_link) else return Homes {}
+  most = if paths.size == 1 { 1 } else { disk.count_hard_links(link.path) }
+  unknown = most - paths.count(each => not each.is_link)
+  if unknown <= 0 { return Homes {} }
+
+  walked = paths.filter(each => not each.is_link).map(each => disk.real_names(each.path))
+  var if_flat = Tally { unknown }, otherwise = Tally { unknown }
+  for each in paths {
+    if not each.is_link or otherwise.unknown == 0 { continue }
+    lead = stores.follow(each.path, labeler)
+    if_flat.add(lead.flat_home else lead.home, walked)
+    otherwise.add(lead.home, walked)
+  }
+
+  Homes { if_flat: if_flat.homes(walked), otherwise: otherwise.homes(walked) }
+}
+
+pub fn Homes.read_as(self, kind: Kind, labeler: Labeler) -> List<Sighting> {
+  homes = if kind is :flat { @if_flat } else { @otherwise }
+  homes.map(real => stores.read_home(real, labeler))
+}
+
+// For a frame whose kind isn't known yet. Either its links or its homes may be the ones that say.
+pub fn Homes.read(self, paths: [Sighting], labeler: Labeler) -> List<Sighting> {
+  as_flat = @read_as(:flat, labeler)
+  if @if_flat == @otherwise { return as_flat }
+  as_light = @read_as(:light, labeler)
+  is_flat = [as_flat, as_light].any(homes => identify.kind_of(paths + homes) is some(:flat))
+  if is_flat { as_flat } else { as_light }
+}
+
+// The new homes so far, by their standing, and how many hard links are still to be found.
+data Tally {
+  unknown: Int,
+  hard_links: Set<RealPath> = Set(),
+  stand_ins: Set<RealPath> = Set(),
+  last_resorts: Set<RealPath> = Set(),
+}
+
+fn Tally.add(edit self, home: Home, walked: [RealPath]) {
+  if @unknown == 0 { return }
+  match home.standing {
+    :hard_link => if not walked.has(home.path) and @hard_links.add(home.path) { @unknown -= 1 }
+    :stand_in => _ = @stand_ins.add(home.path)
+    :last_resort => _ = @last_resorts.add(home.path)
+  }
+}
+
+fn Tally.homes(self, walked: [RealPath]) -> List<RealPath> {
+  homes = @hard_links.keys() + @stand_ins.keys()
+  if homes.is_empty() and walked.is_empty() { @last_resorts.keys() } else { homes }
+}
