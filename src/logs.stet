@@ -3,6 +3,9 @@ import io
 import ./disk { RealPath, id_of, is_symlink, link_target, real_names, spelled }
 import ./equipment { Change }
 import ./frames { FileId }
+import ./listings { Listing }
+import ./places { Place }
+import ./ways { Ways }
 
 const log_names: List<Text> = ["equipment.log", "equipment.txt"]
 
@@ -12,13 +15,17 @@ pub fn is_log(name: Str) -> Bool { log_names.any(log => log.equals_no_case_ascii
 pub type Logs {
   pub readonly paths: Map<FileId?, Text> = Map(),  // to each log, or to a broken link to one
   walked: Set<FileId> = Set(),                     // the folders that a walk has listed
+  ways: Ways = Ways(),                             // the links in those
   searched: Set<RealPath> = Set(),                 // the folders that were searched from below
   here: RealPath? = none,                          // the current folder, once a path needs it
 }
 
 pub fn Logs.new() -> Logs { Logs {} }
 
-pub fn Logs.mark_walked(edit self, folder: FileId) { _ = @walked.add(folder) }
+// Records a folder that a walk has listed, and the ways that lead on from it.
+pub fn Logs.add_listing(edit self, place: Place, listing: Listing) {
+  if @walked.add(place.id) { @ways.add(place, listing) }
+}
 
 // `stat` is none for a link that can't be followed. That's kept, so that reading it stops the
 // survey.
@@ -29,6 +36,11 @@ pub fn Logs.add(edit self, path: Str, stat: io.Stat?, edit unreadable: List<Text
     // Reading a pipe might never end.
     else => unreadable.push("{path}: not an ordinary file")
   }
+}
+
+// Call this once every folder has been listed.
+pub fn Logs.search_ways_to_frames(edit self, edit unreadable: List<Text>) {
+  for path in @ways.to_frames() { @search_way(path, edit unreadable) }
 }
 
 // Looks above where `path` leads, and in and above the folder of each symbolic link on the way.

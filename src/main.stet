@@ -16,8 +16,8 @@ import ./names { OwnWords }
 import ./nights
 import ./pairing
 import ./report
+import ./search
 import ./stamps { Stamp }
-import ./walk
 
 // Pairs each night's pictures with darks and flats, and says which sets still need shooting.
 data Options {
@@ -66,7 +66,7 @@ fn local_now() -> Stamp {
 fn survey(options: Options) -> u8 {
   own_words = OwnWords(options.filter, options.target, options.camera)
   folders = options.folders.map(folder => "{folder.text()}")
-  found = walk.walk(folders, own_words, options.skip, Env.get("PWD").map(path => "{path}"))
+  found = search.find_all(folders, options.skip, own_words, Env.get("PWD").map(path => "{path}"))
   changes = logs.read(found.logs.values() + options.log.map(log => "{log.text()}"))
   collection = Collection.of(found.files)
   tolerances = options.tolerances()

@@ -3,7 +3,7 @@ import ./disk { spelled }
 import ./facts { Reading }
 import ./frames { FileId }
 import ./identify { Sighting }
-import ./listings { Subfolder }
+import ./listings { Entry }
 import ./names { OwnWords }
 import ./roots { Root }
 import ./scope { Scope }
@@ -15,7 +15,6 @@ pub data Place {
   reading: Reading,
   hints: Reading = [],
   is_link: Bool = false,
-  is_skipped: Bool = false,  // it's in a skipped folder, or is one
   ancestors: List<FileId> = [],
 }
 
@@ -33,6 +32,10 @@ fn Place.read_down(edit self, own: Reading, is_link: Bool) {
 }
 
 pub fn Place.path_to(self, name: Str) -> Text { "{@path.trim_suffix("/")}/{name}" }
+
+pub spec fn is_among(folder: FileId, places: Deque<Place>) -> Bool {
+  any at in 0..places.size { places[at].id == folder }
+}
 
 // Reads the names on the paths of one survey.
 pub type Labeler { pub readonly scope: Scope, words: OwnWords, root_readings: Map<FileId, Reading> }
@@ -59,8 +62,8 @@ pub fn Labeler.places_of(self, root: Root) -> List<Place> {
   [real]
 }
 
-pub fn Labeler.place_below(self, place: Place, folder: Subfolder) -> Place {
-  claim result.id == folder.id
+pub fn Labeler.place_below(self, place: Place, folder: Entry) -> Place {
+  claim result.id == folder.id and result.path == place.path_to(folder.name)
 
   path = place.path_to(folder.name)
   var inner = Place { ..place, path, id: folder.id, ancestors: place.ancestors + [place.id] }
@@ -74,12 +77,12 @@ pub fn Labeler.place_below(self, place: Place, folder: Subfolder) -> Place {
   inner
 }
 
-pub fn Labeler.sighting(self, place: Place, name: Str, is_link: Bool) -> Sighting {
+pub fn Labeler.sighting(self, place: Place, frame: Entry) -> Sighting {
   Sighting {
-    path: place.path_to(name),
-    name: @read_file(name),
+    path: place.path_to(frame.name),
+    name: @read_file(frame.name),
     folder: place.reading,
-    is_link: is_link or place.is_link,
+    is_link: frame.is_link or place.is_link,
     hints: place.hints,
   }
 }

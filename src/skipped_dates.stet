@@ -1,11 +1,35 @@
 // Dates a surveyed light or flat by its skipped paths too, which say nothing else of it.
+import ./disk
 import ./facts { Fact, Kind, Reading }
 import ./frames { FileId }
+import ./homes { Homes }
 import ./identify { Sighting, Verdict }
+import ./places { Labeler }
+import ./skipped_paths { SkippedPaths }
 import ./stamps
 
-// The paths to judge a frame by. `all` are those that it would have with nothing skipped.
-pub fn paths(id: FileId, kind: Kind, surveyed: [Sighting], all: [Sighting]) -> List<Sighting> {
+// The paths to judge a frame by, given those that the walk found and the homes that they lead to.
+pub fn paths(
+  id: FileId,
+  kind: Kind,
+  walked: [Sighting],
+  take homes: List<Sighting>,
+  skipped: SkippedPaths,
+  labeler: Labeler,
+) -> List<Sighting> {
+  listed = walked + skipped.listed
+  all_homes = Homes.of(listed, labeler).read_as(kind, labeler)
+
+  // A link into a store stops dating a flat that turns out to have a real home.
+  for edit home in homes {
+    home.is_link = kind is :flat and not all_homes.has(home) and disk.is_symlink(home.path)
+  }
+
+  with_dates(id, kind, walked + homes, all: listed + skipped.reread + all_homes)
+}
+
+// `all` are the paths that the frame would have with nothing skipped.
+fn with_dates(id: FileId, kind: Kind, surveyed: [Sighting], all: [Sighting]) -> List<Sighting> {
   // A dispute over its date is shown with the whole of each reading.
   if identify.identify(id, all) is :set_aside(:contradiction(:date, _, _) | :ambiguous(:date, _)) {
     return all
@@ -17,16 +41,6 @@ pub fn paths(id: FileId, kind: Kind, surveyed: [Sighting], all: [Sighting]) -> L
   known = Set.of(surveyed)
   skipped = all.filter(path => not known.has(path))
   most_careful_order(id, kind, surveyed + skipped.map(path => dating_only(path, kind)), all)
-}
-
-// Whether a hard link only repeats the date of the frame's one home, as most of a backup's do.
-pub fn is_repeat(skipped: Sighting, surveyed: [Sighting]) -> Bool {
-  surveyed is [home]
-    and not skipped.is_link
-    and named_dates(skipped) == named_dates(home)
-    and skipped.folder.all(fact => fact is not :date(_) or home.folder.has(fact))
-    and not (skipped.name.any(is_mistyped_date) or skipped.folder.any(is_mistyped_date))
-    and identify.has_home(surveyed)
 }
 
 fn dating_only(path: Sighting, kind: Kind) -> Sighting {
@@ -44,7 +58,7 @@ fn is_kept(fact: Fact, kind: Kind) -> Bool {
   fact is :date(_) | :processed or is_mistyped_date(fact) or (fact is :target(_) and kind is :flat)
 }
 
-fn is_mistyped_date(fact: Fact) -> Bool {
+pub fn is_mistyped_date(fact: Fact) -> Bool {
   fact is :impossible(text) and stamps.scan(text, 0) is some(found) and found.stamp is none
 }
 
@@ -72,7 +86,7 @@ fn most_careful_order(
   best
 }
 
-fn named_dates(path: Sighting) -> Reading { path.name.filter(fact => fact is :date(_)) }
+pub fn named_dates(path: Sighting) -> Reading { path.name.filter(fact => fact is :date(_)) }
 
 // Whether the frame is used, and whether it has a time.
 fn certainty(verdict: Verdict) -> (Bool, Bool) {

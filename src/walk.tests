@@ -1,6 +1,11 @@
 import file_details
 import io
 import system { FakeDisk }
+import ./disk { id_of }
+import ./identify { Sighting }
+import ./logs
+import ./names { OwnWords }
+import ./search { find_all }
 
 with Fs, Disk, FileInfo, FileControl = FakeDisk.new()
 
@@ -17,7 +22,7 @@ fn symlink(at: Str, target: Str) { file_details.make_symlink(on_disk(target), fo
 
 // A line for each file, with each of its paths and what that path's folders say.
 fn walked(folders: List<Text>, skip: [Text] = []) -> List<Text> {
-  walk(folders, OwnWords(), skip).files
+  find_all(folders, skip).files
     .values()
     .map(
       sightings => sightings
@@ -76,7 +81,7 @@ test "frames on two disks are two frames, even with the same inode" {
   symlink("astro/b.fits", "usb/a.fits")
   with Fs, FileInfo = OneInode {} {
     expect walked(["astro"]) == ["astro/a.fits ()", "astro/b.fits () = astro/usb/a.fits (Usb)"]
-    expect walk(["astro"], OwnWords()).files.keys().map(id => id.inode) == [1_000_000, 1_000_000]
+    expect find_all(["astro"]).files.keys().map(id => id.inode) == [1_000_000, 1_000_000]
   }
 }
 
@@ -84,13 +89,13 @@ test "the folders above a linked folder are hints" {
   touch("astro/raw/a.fits")
   symlink("astro/Ha/flats", "../raw")
   expect walked(["astro"]) == ["astro/raw/a.fits () = astro/Ha/flats/a.fits (flat)"]
-  expect walk(["astro"], OwnWords()).files.values()[0][1].hints == [:filter("Ha")]
+  expect find_all(["astro"]).files.values()[0][1].hints == [:filter("Ha")]
 }
 
 test "a folder is read again by each link that says something new of it" {
   touch("astro/raw/a.fits")
   for at in ["Ha/1", "Ha/2", "Ha/flats", "OIII/1"] { symlink("astro/{at}", "../raw") }
-  expect walk(["astro"], OwnWords()).files.values()[0].map(sighting => sighting.path)
+  expect find_all(["astro"]).files.values()[0].map(sighting => sighting.path)
     == ["astro/raw/a.fits", "astro/Ha/1/a.fits", "astro/Ha/flats/a.fits", "astro/OIII/1/a.fits"]
 }
 
@@ -98,14 +103,13 @@ test "hints pass through a second link" {
   touch("raw/a.fits")
   symlink("library/flats", "../raw")
   symlink("astro/Ha/1", "../../library")
-  expect walk(["astro"], OwnWords()).files.values()[0][0].hints == [:filter("Ha")]
+  expect find_all(["astro"]).files.values()[0][0].hints == [:filter("Ha")]
 }
 
 test "a nearer folder replaces a hint, so a library isn't read again for each night" {
   touch("astro/library/2026-09-01/a.fits")
   for night in ["2026-10-03", "2026-10-04"] { symlink("astro/{night}/flats", "../library") }
-  expect walk(["astro"], OwnWords()).files.values()[0].map(sighting => sighting.hints.size)
-    == [0, 0]
+  expect find_all(["astro"]).files.values()[0].map(sighting => sighting.hints.size) == [0, 0]
 }
 
 test "a frame outside the survey is read where it lives, but not above the survey" {
@@ -143,7 +147,7 @@ test "it's read once at each real path that a link leads to" {
 test "a hidden store that links lead into says nothing" {
   touch("astro/.git/annex/B/60s.fits")
   symlink("astro/Ha/a.fits", "../.git/annex/B/60s.fits")
-  expect walk(["astro"], OwnWords()).files.values()[0][1..]
+  expect find_all(["astro"]).files.values()[0][1..]
     == [Sighting { path: "/here/astro/Ha/a.fits", name: [], folder: [:filter("Ha")] }]
 }
 
@@ -169,7 +173,7 @@ test "nor is a link to a folder that's already on its path" {
 test "the owner's filters are read in every folder and name" {
   touch("archive/NBZ/NBZ.fits")
   for at in ["astro/NBZ", "old/NBZ"] { symlink("{at}/NBZ.fits", "../../archive/NBZ/NBZ.fits") }
-  sightings = walk(["astro", "old/NBZ"], OwnWords(["NBZ"])).files.values()[0]
+  sightings = find_all(["astro", "old/NBZ"], words: OwnWords(["NBZ"])).files.values()[0]
   expect sightings.count(each => each.name + each.folder == [:filter("NBZ"), :filter("NBZ")]) == 3
 }
 
@@ -180,7 +184,7 @@ test "a maze of links ends" {
   }
 
   symlink("astro/30/1", "../0")
-  found = walk(["astro"], OwnWords())
+  found = find_all(["astro"])
   expect found.files.size == 1 and found.unreadable.is_empty()
 }
 
@@ -195,7 +199,7 @@ test "what can't be read is reported, and the rest is walked" {
   symlink("astro/gone", "/mnt/unplugged")
   symlink("astro/self", "self")
   file_details.chmod("astro/locked", 0)
-  found = walk(["astro"], OwnWords())
+  found = find_all(["astro"])
   expect found.files.size == 1
   expect found.unreadable.map(line => "{line.cut(':').0}")
     == ["astro/gone", "astro/self", "astro/locked"]
@@ -213,14 +217,14 @@ test "whichever call to the disk fails, the walk says so or misses nothing" {
 
   // The disk counts down to its failure, which tells how many calls a walk makes.
   Fs.failing_calls = [1000]
-  whole = walk(["astro"], OwnWords(), skip)
+  whole = find_all(["astro"], skip)
   calls = 1000 - Fs.failing_calls[0]
   expect whole.files.size == (if skip.is_empty() { 2 } else { 1 })
     and whole.logs.size == 1
     and calls > 8
 
   Fs.failing_calls = [each(0..calls)]
-  found = walk(["astro"], OwnWords(), skip) catch e {
+  found = find_all(["astro"], skip) catch e {
     expect e.unquoted().starts_with("astro: ")
     return
   }
@@ -231,8 +235,8 @@ test "whichever call to the disk fails, the walk says so or misses nothing" {
 
 test "a survey needs folders" {
   touch("astro/a.fits")
-  expect walk(["nothing"], OwnWords()) fails io.Error { reason: :missing, .. }
-  expect walk(["astro/a.fits"], OwnWords()) fails io.Error { reason: :not_folder, .. }
+  expect find_all(["nothing"]) fails io.Error { reason: :missing, .. }
+  expect find_all(["astro/a.fits"]) fails io.Error { reason: :not_folder, .. }
 }
 
 // What a file is taken for. Where it lives, and why it's set aside, are left out.
@@ -247,7 +251,7 @@ fn verdict_text(id: FileId, sightings: [Sighting]) -> Text {
 }
 
 fn verdicts(folders: [Text], skip: [Text] = []) -> List<Text> {
-  walk(folders, OwnWords(), skip).files.map((id, paths) => verdict_text(id, paths)).sorted()
+  find_all(folders, skip).files.map((id, paths) => verdict_text(id, paths)).sorted()
 }
 
 table Named  | folder: Str {
@@ -485,10 +489,10 @@ table Git   | path: Str {
 }
 
 // A link with no alias has the frame's name.
-data Entry { folder: Filing, alias: Alias? }
-type Entries = List<Entry> where it.size <= 2
+data FiledLink { folder: Filing, alias: Alias? }
+type FiledLinks = List<FiledLink> where it.size <= 2
 
-fn Entry.path(self, top: Str, number: Int, name: Str) -> Text {
+fn FiledLink.path(self, top: Str, number: Int, name: Str) -> Text {
   own: Text = if @alias is some(alias) { "{alias.stem}.fits" } else { name }
   "{top}/{number}/{@folder.folder()}/{own}"
 }
@@ -499,10 +503,10 @@ data Annexed {
   git: Git,
   object: Object,
   frame: Frame?,
-  home: Entry,
-  more_homes: Entries,
-  hard_links: Entries,
-  borrowers: Entries,
+  home: FiledLink,
+  more_homes: FiledLinks,
+  hard_links: FiledLinks,
+  borrowers: FiledLinks,
 }
 
 fn Annexed.lay_out(self, top: Str, is_annexed: Bool) {
@@ -571,7 +575,7 @@ test "a log is found in every folder that holds a frame or a link to it, however
   io.save(on_disk("{folder}/{each("equipment.log", "Equipment.TXT")}"), "2026-10-12")
   io.save(folder_for("usb/other/equipment.log"), "2026-10-13")
 
-  found = walk([each("home/astro/M31", "/here/home/astro/M31/raw/")], OwnWords())
+  found = find_all([each("home/astro/M31", "/here/home/astro/M31/raw/")])
   expect found.unreadable.is_empty()
   expect logs.read(found.logs.values()).map(change => "{change.logged}") == ["2026-10-12"]
 }
@@ -607,7 +611,7 @@ test "the logs are just those in and above the frame's folder and each link's on
   for number, target in links { symlink("astro/{number}.fits", target) }
   touch("astro/notes")
 
-  found = walk(if links.is_empty() { [folder] } else { ["astro"] }, OwnWords())
+  found = find_all(if links.is_empty() { [folder] } else { ["astro"] })
   expect found.files.size == 1 and found.unreadable.is_empty()
   expect ids_of(found.logs.values()) == ids_of(expected)
 }
@@ -617,7 +621,7 @@ test "links that lead to no frame bring in no log" {
   touch("software/2/notes")
   symlink("software/current", "2")
   symlink("astro/software", "../software/current")
-  expect walk(["astro"], OwnWords()).logs.is_empty()
+  expect find_all(["astro"]).logs.is_empty()
 }
 
 test "a folder above that can't be listed is no trouble, and its log is still found" {
@@ -625,13 +629,11 @@ test "a folder above that can't be listed is no trouble, and its log is still fo
   touch("home/equipment.log")
   file_details.chmod("home", 0o111)
   expect io.list_names("home") fails io.Error { reason: :denied, .. }
-  found = walk(["home/r/astro"], OwnWords())
+  found = find_all(["home/r/astro"])
   expect found.unreadable.is_empty() and found.logs.values() == ["/here/home/equipment.log"]
 }
 
-fn count_skipped(folders: [Text], skip: [Text]) -> Int {
-  walk(folders, OwnWords(), skip).skipped.size
-}
+fn count_skipped(folders: [Text], skip: [Text]) -> Int { find_all(folders, skip).skipped.size }
 
 test "a folder is skipped by its whole name, ignoring only the case of A to Z" {
   touch("astro/raw/Météo 2/a.fits")
@@ -645,7 +647,7 @@ test "a folder is skipped by its whole name, ignoring only the case of A to Z" {
     ("a.fits", 0),
   )
 
-  found = walk(["astro"], OwnWords(), ["other", name])
+  found = find_all(["astro"], ["other", name])
   expect found.skipped.size == skipped and found.files.size == 1 - skipped
 }
 
@@ -663,20 +665,20 @@ test "a skipped folder counts once, and those inside it or hidden don't count" {
   touch("astro/.trash/a.fits")
   symlink("astro/Ha", "raw")
   symlink("astro/cloudy", "raw/backup")
-  found = walk(["astro", "astro/raw"], OwnWords(), ["backup", "BACKUP", "cloudy", ".trash"])
+  found = find_all(["astro", "astro/raw"], ["backup", "BACKUP", "cloudy", ".trash"])
   expect found.skipped.size == 1 and found.files.is_empty()
 }
 
 test "a given folder isn't skipped, even if it's inside another" {
   touch("astro/old/a.fits")
   folders: List<Text> = [each("astro", "astro/old"), each("astro/old/", "/here/astro/old")]
-  expect walk(folders, OwnWords(), ["astro", "old"]) == walk(folders, OwnWords())
+  expect find_all(folders, ["astro", "old"]) == find_all(folders)
 }
 
 test "nor is one that's given by a link" {
   touch("raw/a.fits")
   symlink("astro/old", "../raw")
-  found = walk(["astro", "astro/old"], OwnWords(), ["old", "raw"])
+  found = find_all(["astro", "astro/old"], ["old", "raw"])
   expect found.files.size == 1 and found.skipped.is_empty()
 }
 
@@ -705,7 +707,7 @@ test "whatever may hide a log in a skipped folder is trouble, but a lost frame t
   touch("astro/2/backup/a.fits")
   file_details.chmod("astro/2/backup", 0)
   symlink("astro/3/backup", "/mnt/unplugged")
-  found = walk(["astro"], OwnWords(), ["backup"])
+  found = find_all(["astro"], ["backup"])
   expect found.logs.values() == ["astro/1/backup/equipment.log"]
   expect found.unreadable == [
     "astro/3/backup: the link leads nowhere",
@@ -718,11 +720,11 @@ test "whatever may hide a log in a skipped folder is trouble, but a lost frame t
 test "a skipped folder's log is read, whatever is brought in from below it" {
   touch("astro/backup/equipment.log")
   touch("astro/backup/flats/a.fits")
-  expect walk(["astro"], OwnWords(), ["backup"]).logs.size == 1
-  expect walk(["astro", "astro/backup/flats"], OwnWords(), ["backup"]).logs.size == 1
+  expect find_all(["astro"], ["backup"]).logs.size == 1
+  expect find_all(["astro", "astro/backup/flats"], ["backup"]).logs.size == 1
 
   symlink("astro/a.fits", "backup/flats/a.fits")
-  expect walk(["astro"], OwnWords(), ["backup"]).logs.size == 1
+  expect find_all(["astro"], ["backup"]).logs.size == 1
 }
 
 table Dating | text: Str {
@@ -905,13 +907,13 @@ test "a surveyed light or flat gets just its date from its skipped paths" (
   if found == ["left out"] { return }
 
   // A path whose labels contradict each other is no home, skipped or not.
-  if not identify.has_home(walk(["/here/1/astro"], OwnWords()).files.values()[0]) {
+  if not identify.has_home(find_all(["/here/1/astro"]).files.values()[0]) {
     expect found == ["set aside"]
     return
   }
 
   // With nothing skipped, the order of the walk decides among names that differ on the time.
-  whole = walk(["/here/0/astro"], OwnWords()).files
+  whole = find_all(["/here/0/astro"]).files
   (id, sightings) = (whole.keys()[0], whole.values()[0])
   expected = verdict_text(id, sightings)
   in_other_orders = sightings.map(leader => verdict_text(id, [leader] + sightings))
@@ -964,7 +966,7 @@ test "a long chain of skipped links adds no trouble, and repeats none" {
   }
 
   symlink("astro/0/usb", "/mnt/unplugged")
-  found = walk(["astro"], OwnWords(), ["old"])
+  found = find_all(["astro"], ["old"])
   expect found.files.size == 45 and found.unreadable == ["astro/0/usb: the link leads nowhere"]
 }
 
@@ -1058,13 +1060,12 @@ test "a frame is found just if some path to it isn't skipped" (growths: Growths)
     way.is_skipped and surveyed.has(way.inside) and not tree.given.has(way.to)
   })
 
-  found = walk(tree.given, OwnWords(), ["backup"])
+  found = find_all(tree.given, ["backup"])
   expect Set.of(found.files.keys()) == ids_of(homes.map(home => "{home}/own.fits"))
   expect found.files.all((_, sightings) => sightings.any(sighting => not sighting.is_link))
   expect found.skipped == ids_of(skipped.map(way => way.to))
   expect found.unreadable.is_empty()
-  expect walk(tree.given, OwnWords(), ["back", "own.fits", "0.fits"])
-    == walk(tree.given, OwnWords())
+  expect find_all(tree.given, ["back", "own.fits", "0.fits"]) == find_all(tree.given)
 }
 
 test "skipping changes nothing about which logs are read" (growths: Growths, top: Pick) {
@@ -1073,6 +1074,6 @@ test "skipping changes nothing about which logs are read" (growths: Growths, top
 
   // From a folder further down, links also lead out of the survey.
   given = [tree.folders[top % tree.folders.size]] + tree.given[1..]
-  expect Set.of(walk(given, OwnWords(), each(["backup"], ["raw"])).logs.keys())
-    == Set.of(walk(given, OwnWords()).logs.keys())
+  expect Set.of(find_all(given, each(["backup"], ["raw"])).logs.keys())
+    == Set.of(find_all(given).logs.keys())
 }

@@ -1,5 +1,7 @@
 // Which of the symbolic links that a walk meets are on the way to a frame.
 import ./frames { FileId }
+import ./listings { Listing }
+import ./places { Place }
 
 // A subfolder of `from`, or a link there to a folder.
 data WayIn { from: FileId, link: Text? }
@@ -12,14 +14,18 @@ pub type Ways {
 
 pub fn Ways.new() -> Ways { Ways { into: Map(), frame_folders: Set(), frame_links: [] } }
 
-pub fn Ways.add_folder(edit self, from: FileId, to: FileId, take link: Text?) {
-  @into.get_or_insert(to, []).push(WayIn { from, link })
-}
+pub fn Ways.add(edit self, place: Place, listing: Listing) {
+  for folder in listing.folders {
+    link: Text? = if folder.is_link { place.path_to(folder.name) } else { none }
+    @into.get_or_insert(folder.id, []).push(WayIn { from: place.id, link })
+  }
 
-// The frames of a linked folder all have the same way, so the first stands for the rest.
-pub fn Ways.add_frame(edit self, folder: FileId, path: Str, is_link: Bool, is_folder_linked: Bool) {
-  is_first = @frame_folders.add(folder)
-  if is_link or (is_first and is_folder_linked) { @frame_links.push(path) }
+  if not listing.frames.is_empty() { @frame_folders.add(place.id) }
+
+  // The frames of a linked folder all have the same way, so the first stands for the rest.
+  for at, frame in listing.frames {
+    if frame.is_link or (at == 0 and place.is_link) { @frame_links.push(place.path_to(frame.name)) }
+  }
 }
 
 // Each linked path to a frame, and each link to a folder from which some frame can be reached.
