@@ -14,7 +14,7 @@ pub spec fn is_raw(path: Sighting) -> Bool {
 
 // The file really lives at a path that isn't marked as processed or rejected.
 pub spec fn is_raw_file(paths: [Sighting]) -> Bool {
-  any path in paths { is_raw(path) and not path.is_link }
+  any path in paths { is_raw(path) and path.is_home }
 }
 
 pub spec fn name_contradicts_folder(path: Sighting, topic: Topic) -> Bool {
@@ -22,8 +22,8 @@ pub spec fn name_contradicts_folder(path: Sighting, topic: Topic) -> Bool {
     and are_at_odds(path.name, path.folder, topic)
 }
 
-pub spec fn is_home(path: Sighting) -> Bool {
-  not path.is_link and every topic: Topic { not name_contradicts_folder(path, topic) }
+pub spec fn is_rightly_filed(path: Sighting) -> Bool {
+  path.is_home and every topic: Topic { not name_contradicts_folder(path, topic) }
 }
 
 pub spec fn rules_out_light(reading: [Fact]) -> Bool {
@@ -36,7 +36,7 @@ pub spec fn may_be_lent(paths: [Sighting], topic: Topic) -> Bool {
     is_raw(path) and (rules_out_light(path.name) or rules_out_light(path.folder))
   }
 
-  (any path in paths { is_raw(path) and is_home(path) })
+  (any path in paths { is_raw(path) and is_rightly_filed(path) })
     and (topic is :target or (topic is :date and is_no_light))
 }
 
@@ -107,7 +107,7 @@ pub spec fn has_default(verdict: Verdict, topic: Topic) -> Bool {
 
 // On this topic, the path's folder describes a project that borrows the file.
 pub spec fn is_loan(path: Sighting, paths: [Sighting], topic: Topic) -> Bool {
-  may_be_lent(paths, topic) and (path.is_link or name_contradicts_folder(path, topic))
+  may_be_lent(paths, topic) and (not path.is_home or name_contradicts_folder(path, topic))
 }
 
 pub spec fn allows(reading: [Fact], fact: Fact, topic: Topic) -> Bool {
@@ -173,9 +173,7 @@ pub spec fn is_known(paths: [Sighting], topic: Topic) -> Bool {
 
 // The file really lives at this path, and its name or its folder there gives a date.
 pub spec fn has_own_date(path: Sighting) -> Bool {
-  is_raw(path)
-    and not path.is_link
-    and (speaks_of(path.name, :date) or speaks_of(path.folder, :date))
+  is_raw(path) and path.is_home and (speaks_of(path.name, :date) or speaks_of(path.folder, :date))
 }
 
 // The reading that a path takes its date from.

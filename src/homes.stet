@@ -11,15 +11,15 @@ pub type Homes { if_flat: List<RealPath> = [], otherwise: List<RealPath> = [] }
 
 // Following a link is slow, so this stops once all of the file's hard links are known.
 pub fn Homes.of(paths: [Sighting], labeler: Labeler) -> Homes {
-  link = paths.first_where(each => each.is_link) else return Homes {}
+  link = paths.first_where(each => not each.is_home) else return Homes {}
   most = if paths.size == 1 { 1 } else { disk.count_hard_links(link.path) }
-  unknown = most - paths.count(each => not each.is_link)
+  unknown = most - paths.count(each => each.is_home)
   if unknown <= 0 { return Homes {} }
 
-  walked = paths.filter(each => not each.is_link).map(each => disk.real_names(each.path))
+  walked = paths.filter(each => each.is_home).map(each => disk.real_names(each.path))
   var if_flat = Tally { unknown }, otherwise = Tally { unknown }
   for each in paths {
-    if not each.is_link or otherwise.unknown == 0 { continue }
+    if each.is_home or otherwise.unknown == 0 { continue }
     lead = stores.follow(each.path, labeler)
     if_flat.add(lead.flat_home else lead.home, walked)
     otherwise.add(lead.home, walked)
@@ -40,6 +40,13 @@ pub fn Homes.read(self, paths: [Sighting], labeler: Labeler) -> List<Sighting> {
   as_light = @read_as(:light, labeler)
   is_flat = [as_flat, as_light].any(homes => identify.kind_of(paths + homes) is some(:flat))
   if is_flat { as_flat } else { as_light }
+}
+
+// A link into a store is no longer a flat's home once more of its paths have shown a real one.
+pub fn demote_links(edit homes: List<Sighting>, all_homes: [Sighting]) {
+  for edit home in homes {
+    if not all_homes.has(home) and disk.is_symlink(home.path) { home.is_home = false }
+  }
 }
 
 // The new homes so far, by their standing, and how many hard links are still to be found.

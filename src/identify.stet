@@ -12,8 +12,14 @@ pub data Sighting {
   path: Text,
   name: Reading,
   folder: Reading,
-  is_link: Bool = false,  // there's a symbolic link on the way
-  hints: Reading = [],    // what the folders above a linked folder say, which only fills gaps
+  hints: Reading = [],  // what the folders above a linked folder say, which only fills gaps
+
+  // The file lives here. Either there's no symbolic link on the way, or this is the link that a
+  // store left in the file's place.
+  is_home: Bool = true,
+
+  // Though it's no home, its name is heard along with theirs, before those of the other links.
+  goes_first: Bool = false,
 }
 
 pub type Source = name | folder
@@ -97,7 +103,7 @@ pub fn identify(id: FileId, sightings: [Sighting]) -> Verdict {
 
   // Stacking programs link raw frames into their working folders, and those links say nothing.
   raw = sightings.filter(sighting => not sighting.is_processed())
-  if raw.all(sighting => sighting.is_link) { return :left_out }
+  if not raw.any(sighting => sighting.is_home) { return :left_out }
 
   loans = Loans.of(raw)
   prove every topic: Topic {
@@ -121,12 +127,13 @@ pub fn identify(id: FileId, sightings: [Sighting]) -> Verdict {
 // What the paths take the file for, even if it's then set aside for something else.
 pub fn kind_of(sightings: [Sighting]) -> facts.Kind? {
   raw = sightings.filter(sighting => not sighting.is_processed())
-  if raw.all(sighting => sighting.is_link) { return none }
+  if not raw.any(sighting => sighting.is_home) { return none }
   Evidence.of(raw, Loans.of(raw)).kind() catch _ { return none }
 }
 
-pub fn has_home(sightings: [Sighting]) -> Bool {
-  sightings.any(sighting => not sighting.is_processed() and sighting.is_home())
+// The file has a home whose folder agrees with its name.
+pub fn is_rightly_filed(sightings: [Sighting]) -> Bool {
+  sightings.any(sighting => not sighting.is_processed() and sighting.is_rightly_filed())
 }
 
 pub spec fn is_about(verdict: Verdict, id: FileId) -> Bool {
@@ -143,15 +150,15 @@ pub fn Sighting.is_processed(self) -> Bool {
 }
 
 // The file really lives at this path, and its name and its folder agree there.
-fn Sighting.is_home(self) -> Bool {
-  claim result == filing.is_home(self)
+fn Sighting.is_rightly_filed(self) -> Bool {
+  claim result == filing.is_rightly_filed(self)
 
-  not @is_link and not compared_topics.any(topic => contradict(@name, @folder, topic))
+  @is_home and not compared_topics.any(topic => contradict(@name, @folder, topic))
 }
 
 // A symbolic link tells when a dark or a flat was used, and not when it was shot.
 fn Sighting.has_own_date(self) -> Bool {
-  not @is_link and (mentions(@name, :date) or mentions(@folder, :date))
+  @is_home and (mentions(@name, :date) or mentions(@folder, :date))
 }
 
 fn has_own_date(sightings: [Sighting]) -> Bool {
@@ -160,11 +167,11 @@ fn has_own_date(sightings: [Sighting]) -> Bool {
 
 // What decides whether a project may borrow the file. It's the same on every path, since a
 // borrower's folder needn't say what kind of frame it holds.
-data Loans { has_home: Bool, is_calibration: Bool }
+data Loans { is_rightly_filed: Bool, is_calibration: Bool }
 
 fn Loans.of(sightings: [Sighting]) -> Loans {
   Loans {
-    has_home: sightings.any(sighting => sighting.is_home()),
+    is_rightly_filed: sightings.any(sighting => sighting.is_rightly_filed()),
     is_calibration: sightings.any(sighting => {
       names_calibration(sighting.name) or names_calibration(sighting.folder)
     }),
@@ -179,7 +186,7 @@ pub fn names_calibration(reading: [Fact]) -> Bool {
 // A project may borrow a light of another target, or a dark or a flat of another night. Its folder
 // then describes the project, and not the frame.
 fn Loans.may_borrow(self, topic: Topic) -> Bool {
-  @has_home and (topic is :target or (topic is :date and @is_calibration))
+  @is_rightly_filed and (topic is :target or (topic is :date and @is_calibration))
 }
 
 fn Sighting.statement(self, source: Source) -> Statement {
@@ -207,7 +214,7 @@ fn find_misfiling(sightings: [Sighting], loans: Loans) -> Problem? {
 }
 
 fn Sighting.is_loan(self, topic: Topic, loans: Loans) -> Bool {
-  loans.may_borrow(topic) and (@is_link or contradict(@name, @folder, topic))
+  loans.may_borrow(topic) and (not @is_home or contradict(@name, @folder, topic))
 }
 
 // What the folder says of the frame itself.
@@ -231,7 +238,7 @@ type Evidence { firm: List<Statement>, weak: List<Statement> }
 fn Evidence.of(sightings: [Sighting], loans: Loans) -> Evidence {
   claim result.is_from(sightings, loans)
 
-  ordered = sightings.sorted_by(sighting => sighting.is_link)
+  ordered = sightings.sorted_by(sighting => not (sighting.is_home or sighting.goes_first))
   Evidence {
     firm: ordered.map(each => each.statement(:name)) + ordered.map(each => each.own(loans)),
     weak: ordered.map(each => each.borrowed(loans)),

@@ -12,7 +12,7 @@ fn at(path: Str) -> Sighting {
   Sighting { path, name: names.read_name(parts[parts.size - 1], OwnWords()), folder }
 }
 
-fn link(path: Str) -> Sighting { Sighting { ..at(path), is_link: true } }
+fn link(path: Str) -> Sighting { Sighting { ..at(path), is_home: false } }
 
 fn verdict(sightings: [Sighting]) -> Text {
   match identify(id, sightings) {

@@ -120,7 +120,7 @@ fn unchecked_text(set: Settings, wanted: Settings) -> Text {
 fn folders_text(ids: [FileId], files: Map<FileId, Sightings>) -> Text {
   var folders = Set<Text>()
   for id in ids {
-    home = files[id].first_where(sighting => not sighting.is_link) else panic("a frame has a home")
+    home = files[id].first_where(sighting => sighting.is_home) else panic("a frame has a home")
     _ = folders.add(home.path.cut_last('/').0)
   }
 

@@ -14,7 +14,7 @@ pub data Place {
   id: FileId,
   reading: Reading,
   hints: Reading = [],
-  is_link: Bool = false,
+  is_link: Bool = false,  // there's a symbolic link on the way
   ancestors: List<FileId> = [],
 }
 
@@ -82,8 +82,8 @@ pub fn Labeler.sighting(self, place: Place, frame: Entry) -> Sighting {
     path: place.path_to(frame.name),
     name: @read_file(frame.name),
     folder: place.reading,
-    is_link: frame.is_link or place.is_link,
     hints: place.hints,
+    is_home: not (frame.is_link or place.is_link),
   }
 }
 

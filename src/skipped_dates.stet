@@ -1,8 +1,7 @@
 // Dates a surveyed light or flat by its skipped paths too, which say nothing else of it.
-import ./disk
 import ./facts { Fact, Kind, Reading }
 import ./frames { FileId }
-import ./homes { Homes }
+import ./homes { Homes, demote_links }
 import ./identify { Sighting, Verdict }
 import ./places { Labeler }
 import ./skipped_paths { SkippedPaths }
@@ -19,12 +18,7 @@ pub fn paths(
 ) -> List<Sighting> {
   listed = walked + skipped.listed
   all_homes = Homes.of(listed, labeler).read_as(kind, labeler)
-
-  // A link into a store stops dating a flat that turns out to have a real home.
-  for edit home in homes {
-    home.is_link = kind is :flat and not all_homes.has(home) and disk.is_symlink(home.path)
-  }
-
+  if kind is :flat { demote_links(edit homes, all_homes) }
   with_dates(id, kind, walked + homes, all: listed + skipped.reread + all_homes)
 }
 
@@ -36,7 +30,7 @@ fn with_dates(id: FileId, kind: Kind, surveyed: [Sighting], all: [Sighting]) -> 
   }
 
   // A skipped home would excuse a light that's misfiled by its target.
-  if kind is :light and not identify.has_home(surveyed) { return surveyed }
+  if kind is :light and not identify.is_rightly_filed(surveyed) { return surveyed }
 
   known = Set.of(surveyed)
   skipped = all.filter(path => not known.has(path))
@@ -48,7 +42,7 @@ fn dating_only(path: Sighting, kind: Kind) -> Sighting {
     path: path.path,
     name: path.name.filter(fact => is_kept(fact, kind)),
     folder: path.folder.filter(fact => is_kept(fact, kind)),
-    is_link: path.is_link,
+    is_home: path.is_home,
     hints: path.hints.filter(fact => is_kept(fact, kind)),
   }
 }
@@ -74,10 +68,10 @@ fn most_careful_order(
   if named.all(path => named_dates(path) == named_dates(named[0])) { return dated }
 
   // A link's name only decides for a light, and only if no real name does.
-  links_decide = kind is :light and named.all(path => path.is_link)
+  links_decide = kind is :light and not named.any(path => path.is_home)
   var best = copy dated
-  for _, alike in named.filter(path => links_decide or not path.is_link).group_by(named_dates) {
-    order = [Sighting { ..dating_only(alike[0], kind), is_link: false }] + dated
+  for _, alike in named.filter(path => links_decide or path.is_home).group_by(named_dates) {
+    order = [Sighting { ..dating_only(alike[0], kind), goes_first: true }] + dated
     if certainty(identify.identify(id, order)) < certainty(identify.identify(id, best)) {
       best = order
     }

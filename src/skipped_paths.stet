@@ -90,11 +90,11 @@ fn add_folders(place: Place, folders: [Entry], labeler: Labeler, edit waiting: D
 // Whether a hard link only repeats the date of the frame's one home, as most of a backup's do.
 fn is_repeat(skipped: Sighting, surveyed: [Sighting]) -> Bool {
   surveyed is [home]
-    and not skipped.is_link
+    and skipped.is_home
     and named_dates(skipped) == named_dates(home)
     and skipped.folder.all(fact => fact is not :date(_) or home.folder.has(fact))
     and not (skipped.name.any(is_mistyped_date) or skipped.folder.any(is_mistyped_date))
-    and identify.has_home(surveyed)
+    and identify.is_rightly_filed(surveyed)
 }
 
 // What a frame's first path in a folder said.

@@ -230,7 +230,7 @@ test "whichever call to the disk fails, the walk says so or misses nothing" {
   }
 
   expect found == whole or found.unreadable.size == 1
-  expect found.files.all((_, sightings) => sightings.any(sighting => not sighting.is_link))
+  expect found.files.all((_, sightings) => sightings.any(sighting => sighting.is_home))
 }
 
 test "a survey needs folders" {
@@ -907,7 +907,7 @@ test "a surveyed light or flat gets just its date from its skipped paths" (
   if found == ["left out"] { return }
 
   // A path whose labels contradict each other is no home, skipped or not.
-  if not identify.has_home(find_all(["/here/1/astro"]).files.values()[0]) {
+  if not identify.is_rightly_filed(find_all(["/here/1/astro"]).files.values()[0]) {
     expect found == ["set aside"]
     return
   }
@@ -932,6 +932,15 @@ test "a name with no time doesn't hide two skipped times that disagree" {
   }
 
   expect verdicts(["astro"], each([], ["old"])) == ["set aside"]
+}
+
+test "a link's name with no time is tried first, even if a stored light's home has a time" {
+  touch("astro/.store/1.fits")
+  symlink("astro/1/M31_1s_0C_2026-10-12_22-00.fits", "../.store/1.fits")
+  symlink("astro/2/2026-10-12.fits", "../1/M31_1s_0C_2026-10-12_22-00.fits")
+  expect verdicts(["astro"], ["old"]) == ["light M31 - 2026-10-12 22:00"]
+  file_details.make_hard_link("astro/.store/1.fits", folder_for("astro/old/1.fits"))
+  expect verdicts(["astro"], ["old"]) == ["light M31 - 2026-10-12"]
 }
 
 test "a skipped link disputes a date even if it also has another filter" {
@@ -1062,7 +1071,7 @@ test "a frame is found just if some path to it isn't skipped" (growths: Growths)
 
   found = find_all(tree.given, ["backup"])
   expect Set.of(found.files.keys()) == ids_of(homes.map(home => "{home}/own.fits"))
-  expect found.files.all((_, sightings) => sightings.any(sighting => not sighting.is_link))
+  expect found.files.all((_, sightings) => sightings.any(sighting => sighting.is_home))
   expect found.skipped == ids_of(skipped.map(way => way.to))
   expect found.unreadable.is_empty()
   expect find_all(tree.given, ["back", "own.fits", "0.fits"]) == find_all(tree.given)
