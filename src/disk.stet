@@ -38,7 +38,12 @@ pub proof fn ids_tell_files_apart(a: io.Stat, b: io.Stat) {
 pub type RealPath = List<Text>
 
 pub fn real_names(path: Str) -> RealPath {
-  io.real_path(on_disk(path)).split('/').filter(name => name != "").map(name => "{name}")
+  var real = RealPath()
+  for name in io.real_path(on_disk(path)).split('/') {
+    if name != "" { real.push(name) }
+  }
+
+  real
 }
 
 pub fn spelled(real: [Text]) -> Text { "/" + real.join("/") }

@@ -30,9 +30,13 @@ fn is_new_name(name: Str, known: OwnWords) -> Bool {
 // A file's name without its extension, or none if it isn't a camera's frame.
 pub fn frame_stem(name: Str) -> Str? {
   (stem, last) = name.cut_last('.')
-  extension = (try last).lower_ascii()
-  if extension == "fz" or extension == "gz" { return frame_stem(stem) }
-  if frame_extensions.has(extension) { stem } else { none }
+  extension = try last
+  if frame_extensions.any(known => known.equals_no_case_ascii(extension)) { return stem }
+  if ["fz", "gz"].any(packed => packed.equals_no_case_ascii(extension)) {
+    frame_stem(stem)
+  } else {
+    none
+  }
 }
 
 // A time in a folder's name is when the session began, so only the date is kept.
