@@ -4,9 +4,24 @@ import server/scenarios { CommandResult, run_command, start_command, write_file 
 
 fn with_tool(scene: fn()) { scenarios.run(main, autostart: false, scene) }
 
-// Makes `count` numbered frames whose paths begin with astro/ and then `prefix`.
-fn shoot(count: Int, prefix: Str) {
-  for number in 1..=count { write_file("astro/{prefix}_{number.zero_pad(4)}.fits", "") }
+fn numbered(count: Int, prefix: Str) -> List<Text> {
+  List.filled_by(count, index => "{prefix}_{(index + 1).zero_pad(4)}.fits")
+}
+
+// Makes `count` numbered frames in `top`, whose paths from there begin with `prefix`.
+fn shoot(count: Int, prefix: Str, top: Str = "astro") {
+  for path in numbered(count, prefix) { write_file("{top}/{path}", "") }
+}
+
+fn log_cleaning(folder: Str = "astro") {
+  write_file("{folder}/equipment.log", "2026-10-12 15:00 cleaned\n")
+}
+
+// Hard links each file in one of astro's folders into another.
+fn hard_link_all(home: Str, folder: Str) {
+  for name in io.list_names(place("astro/{home}")) {
+    file_details.make_hard_link(place("astro/{home}/{name}"), place("astro/{folder}/{name}"))
+  }
 }
 
 fn symlink(at: Path, target: Path) { file_details.make_symlink(target, at) }
@@ -17,7 +32,27 @@ fn whole_report(arguments: Str) -> Text {
   result.stdout
 }
 
-// The lines under a heading of the report.
+// The whole report of a survey that needs only two frames for a set.
+fn report_with_pairs(arguments: Str) -> Text {
+  whole_report("{arguments} --min-darks 2 --min-flats 2")
+}
+
+const no_change = "No change to the equipment is logged."
+
+const one_cleaning =
+  "The equipment has 1 change logged, most recently on 2026-10-12 15:00 (cleaned)."
+
+// The first four lines of a report, where a set takes `fewest` frames.
+fn heading(found: Str, logged: Str = no_change, fewest: Int = 2) -> Text {
+  """
+    Found {found}
+    {logged}
+    A set of darks is {fewest} or more, of the same exposure, within 2C, of any date.
+    A set of flats is {fewest} or more, of the same filter and equipment, of any date.
+    """
+}
+
+// The lines under one of the report's titles.
 fn section(arguments: Str, title: Str) -> Text {
   (_, some(rest)) = whole_report(arguments).cut_text("\n{title}\n") else return ""
   rest.cut_text("\n\n").0.trim_end()
@@ -449,7 +484,7 @@ test "undated flats don't cross a change by being lent to a later night" with sc
     shoot(12, "M31/2026-10-20/Light_Ha_300s_-10C")
     shoot(10, "darks/300s_-10C/")
     shoot(10, "library/flats/Ha")
-    write_file("astro/equipment.log", "2026-10-12 15:00 cleaned")
+    log_cleaning()
     for name in each(io.list_names("astro/library/flats").map(file => "/{file}"), [""]) {
       symlink(place("astro/M31/2026-10-20/flats{name}"), place("astro/library/flats{name}"))
     }
@@ -643,11 +678,8 @@ test "each night shows its settings, and those that couldn't be checked" with sc
     shoot(2, "darks/old/360s_-10C")
     shoot(2, "gain100/darks/360s_-11C")
     shoot(2, "gain100/darks/offset10/360s_-10C")
-    expect whole_report("astro --min-darks 2 --min-flats 2") == """
-      Found 5 lights, 6 darks and 2 flats.
-      No change to the equipment is logged.
-      A set of darks is 2 or more, of the same exposure, within 2C, of any date.
-      A set of flats is 2 or more, of the same filter and equipment, of any date.
+    expect report_with_pairs("astro") == """
+      {heading("5 lights, 6 darks and 2 flats.")}
 
       TARGETS
       target  usable    shot  usable by filter
@@ -682,11 +714,8 @@ test "a file whose setting is in doubt is set aside with its readings" with scen
     shoot(2, "M31/2026-10-03/gain100/Light_Ha_360s_-10C")
     shoot(2, "M31/2026-10-03/gain100/flats/Ha_gain0")
     shoot(2, "darks/gain0+gain100/360s_-10C_gain100")
-    expect whole_report("astro --camera 2600MM --camera 533MC --min-darks 2 --min-flats 2") == """
-      Found 2 lights, 2 darks and 2 flats. Set aside 4 files.
-      No change to the equipment is logged.
-      A set of darks is 2 or more, of the same exposure, within 2C, of any date.
-      A set of flats is 2 or more, of the same filter and equipment, of any date.
+    expect report_with_pairs("astro --camera 2600MM --camera 533MC") == """
+      {heading("2 lights, 2 darks and 2 flats. Set aside 4 files.")}
 
       TARGETS
       target  usable    shot  usable by filter
@@ -737,11 +766,8 @@ test "darks of another camera, gain or binning are of no use" with scenarios {
     shoot(2, "Dark/Dark_300.0s_Bin1_2600MM_gain0_20260902-220100_-10.0C")
     shoot(2, "Dark/Dark_300.0s_Bin2_2600MM_gain100_20260903-220100_-10.0C")
     shoot(2, "Flat/Flat_1.0s_Bin1_2600MM_Ha_gain0_20261004-060100_-10.0C")
-    expect whole_report("astro --camera 2600MM --camera 533MC --min-darks 2 --min-flats 2") == """
-      Found 12 lights, 6 darks and 2 flats.
-      No change to the equipment is logged.
-      A set of darks is 2 or more, of the same exposure, within 2C, of any date.
-      A set of flats is 2 or more, of the same filter and equipment, of any date.
+    expect report_with_pairs("astro --camera 2600MM --camera 533MC") == """
+      {heading("12 lights, 6 darks and 2 flats.")}
 
       TARGETS
       target  usable    shot  usable by filter
@@ -766,10 +792,7 @@ test "two gains make one set of flats, but not of darks" with scenarios {
     for gain in [0, 100] { shoot(5, "M31/2026-10-03/flats/Ha_gain{gain}") }
     for gain in [56, 100] { shoot(6, "darks/360s_-10C_gain{gain}") }
     expect whole_report("astro") == """
-      Found 2 lights, 12 darks and 10 flats.
-      No change to the equipment is logged.
-      A set of darks is 10 or more, of the same exposure, within 2C, of any date.
-      A set of flats is 10 or more, of the same filter and equipment, of any date.
+      {heading("2 lights, 12 darks and 10 flats.", fewest: 10)}
 
       TARGETS
       target  usable    shot  usable by filter
@@ -795,11 +818,8 @@ test "darks at one gain are also promised to lights of no stated gain" with scen
     }
 
     shoot(2, "M31/2026-10-03/flats/Ha")
-    expect whole_report("astro --min-darks 2 --min-flats 2") == """
-      Found 13 lights, 0 darks and 2 flats.
-      No change to the equipment is logged.
-      A set of darks is 2 or more, of the same exposure, within 2C, of any date.
-      A set of flats is 2 or more, of the same filter and equipment, of any date.
+    expect report_with_pairs("astro") == """
+      {heading("13 lights, 0 darks and 2 flats.")}
 
       TARGETS
       target  usable    shot  usable by filter
@@ -841,11 +861,8 @@ test "a mosaic's size isn't its binning" with scenarios {
 
     for filter in ["Lum", "Red"] { shoot(2, "flats/2026-10-03/{filter}_Bin1x1") }
     for binning in ["Bin1", "Bin2x2"] { shoot(2, "darks/{binning}/360s_-10C") }
-    expect whole_report("astro --min-darks 2 --min-flats 2") == """
-      Found 7 lights, 4 darks and 4 flats.
-      No change to the equipment is logged.
-      A set of darks is 2 or more, of the same exposure, within 2C, of any date.
-      A set of flats is 2 or more, of the same filter and equipment, of any date.
+    expect report_with_pairs("astro") == """
+      {heading("7 lights, 4 darks and 4 flats.")}
 
       TARGETS
       target  usable    shot  usable by filter
@@ -873,13 +890,8 @@ test "a camera's folder isn't taken for a target" with scenarios {
     shoot(2, "Andromeda/poseidon/2026-10-03/flats/Ha")
     shoot(2, "Andromeda/poseidon/darks/360s_5C")
     shoot(2, "Andromeda/CANON_6D/2026-10-04/Light_Ha_360s_5C_ISO_800")
-    expect whole_report(
-      "astro --camera Poseidon --camera 'Canon 6D' --camera Ha --min-darks 2 --min-flats 2"
-    ) == """
-      Found 5 lights, 2 darks and 2 flats.
-      No change to the equipment is logged.
-      A set of darks is 2 or more, of the same exposure, within 2C, of any date.
-      A set of flats is 2 or more, of the same filter and equipment, of any date.
+    expect report_with_pairs("astro --camera Poseidon --camera 'Canon 6D' --camera Ha") == """
+      {heading("5 lights, 2 darks and 2 flats.")}
 
       TARGETS
       target     usable    shot  usable by filter
@@ -902,28 +914,17 @@ test "a camera's folder isn't taken for a target" with scenarios {
   })
 }
 
-// An hour on M31 with its flats, under `top`, and its darks in a folder below that.
-fn shoot_an_hour(top: Str, darks: Str = "darks") {
-  for number in 1..=12 {
-    name = "{number.zero_pad(2)}.fits"
-    write_file("{top}/M31/2026-10-03/Light_Ha_300s_-10C_{name}", "")
-    if number <= 2 {
-      write_file("{top}/M31/2026-10-03/flats/Ha_{name}", "")
-      write_file("{top}/{darks}/300s_-10C/{name}", "")
-    }
-  }
+// An hour on M31, with a pair of darks, and a pair of flats from 2026-10-03.
+fn shoot_an_hour(top: Str = "astro", night: Str = "2026-10-03", darks: Str = "darks") {
+  shoot(12, "M31/{night}/Light_Ha_300s_-10C", top)
+  shoot(2, "M31/2026-10-03/flats/Ha", top)
+  shoot(2, "{darks}/300s_-10C/", top)
 }
 
-fn shoot_lights(folder: Str, endings: [Str]) {
-  for ending in endings { write_file("{folder}/Light_Ha_300s_-10C_{ending}.fits", "") }
-}
-
-fn report_of_an_hour(top: Str, first_line_end: Str) -> Text {
+// The report of what `shoot_an_hour` makes.
+fn report_of_an_hour(first_line_end: Str = "", top: Str = "astro") -> Text {
   """
-    Found 12 lights, 2 darks and 2 flats.{first_line_end}
-    No change to the equipment is logged.
-    A set of darks is 2 or more, of the same exposure, within 2C, of any date.
-    A set of flats is 2 or more, of the same filter and equipment, of any date.
+    {heading("12 lights, 2 darks and 2 flats.{first_line_end}")}
 
     TARGETS
     target  usable    shot  usable by filter
@@ -942,25 +943,22 @@ fn report_of_an_hour(top: Str, first_line_end: Str) -> Text {
 
 test "a skipped backup adds no hours" with scenarios {
   with_tool(() => {
-    shoot_an_hour("astro")
+    shoot_an_hour()
     shoot_an_hour("astro/backup")
-    expect whole_report("astro --skip backup --min-darks 2 --min-flats 2")
-      == report_of_an_hour("astro", " Skipped 1 folder.")
+    expect report_with_pairs("astro --skip backup") == report_of_an_hour(" Skipped 1 folder.")
   })
 }
 
 test "each folder with the whole name is skipped, in any case" with scenarios {
   with_tool(() => {
-    shoot_an_hour("astro")
-    shoot_lights("astro/M31/2026-10-03/cloudy", ["13", "14", "15"])
-    shoot_lights("astro/M31/2026-10-04", ["01", "02", "03", "06_cloudy"])
-    shoot_lights("astro/M31/2026-10-04/less cloudy", ["04", "05"])
-    shoot_lights("astro/M31/2026-10-04/CLOUDY", ["07", "08", "09"])
-    expect whole_report("astro --skip cloudy --min-darks 2 --min-flats 2") == """
-      Found 18 lights, 2 darks and 2 flats. Skipped 2 folders.
-      No change to the equipment is logged.
-      A set of darks is 2 or more, of the same exposure, within 2C, of any date.
-      A set of flats is 2 or more, of the same filter and equipment, of any date.
+    shoot_an_hour()
+    shoot(3, "M31/2026-10-03/cloudy/Light_Ha_300s_-10C")
+    shoot(3, "M31/2026-10-04/Light_Ha_300s_-10C")
+    shoot(1, "M31/2026-10-04/Light_Ha_300s_-10C_cloudy")
+    shoot(2, "M31/2026-10-04/less cloudy/Light_Ha_300s_-10C")
+    shoot(3, "M31/2026-10-04/CLOUDY/Light_Ha_300s_-10C")
+    expect report_with_pairs("astro --skip cloudy") == """
+      {heading("18 lights, 2 darks and 2 flats. Skipped 2 folders.")}
 
       TARGETS
       target  usable    shot  usable by filter
@@ -983,12 +981,9 @@ test "each folder with the whole name is skipped, in any case" with scenarios {
 
 test "skipped darks make no set" with scenarios {
   with_tool(() => {
-    shoot_an_hour("astro", darks: "darks/leaky cap")
-    expect whole_report("astro --skip 'Leaky Cap' --min-darks 2 --min-flats 2") == """
-      Found 12 lights, 0 darks and 2 flats. Skipped 1 folder.
-      No change to the equipment is logged.
-      A set of darks is 2 or more, of the same exposure, within 2C, of any date.
-      A set of flats is 2 or more, of the same filter and equipment, of any date.
+    shoot_an_hour(darks: "darks/leaky cap")
+    expect report_with_pairs("astro --skip 'Leaky Cap'") == """
+      {heading("12 lights, 0 darks and 2 flats. Skipped 1 folder.")}
 
       TARGETS
       target  usable    shot  usable by filter
@@ -1009,38 +1004,37 @@ test "skipped darks make no set" with scenarios {
 
 test "nothing inside a skipped folder is set aside, left out or counted" with scenarios {
   with_tool(() => {
-    shoot_an_hour("astro")
-    shoot_lights("astro/backup/M31/2026-10-03/cloudy", ["13", "14"])
+    shoot_an_hour()
+    shoot(2, "backup/M31/2026-10-03/cloudy/Light_Ha_300s_-10C")
     write_file("astro/bias/01.fits", "")
     write_file("astro/backup/bias/01.fits", "")
     write_file("astro/M31/2026-10-03/focus/Light_Ha_3s_01.fits", "")
     skips = "--skip backup --skip cloudy --skip focus --skip BACKUP"
     counts = " Left out 1 file (bias, flat dark, processed or rejected). Skipped 2 folders."
-    expect whole_report("astro {skips} --min-darks 2 --min-flats 2")
-      == report_of_an_hour("astro", counts)
+    expect report_with_pairs("astro {skips}") == report_of_an_hour(counts)
   })
 }
 
 test "a given folder is surveyed, though one of its name below it is skipped" with scenarios {
   with_tool(() => {
     shoot_an_hour("backup")
-    shoot_lights("backup/M31/backup/2026-10-03", ["01", "02", "03"])
-    expect whole_report("backup --skip backup --min-darks 2 --min-flats 2")
-      == report_of_an_hour("backup", " Skipped 1 folder.")
+    shoot(3, "M31/backup/2026-10-03/Light_Ha_300s_-10C", top: "backup")
+    expect report_with_pairs("backup --skip backup")
+      == report_of_an_hour(" Skipped 1 folder.", top: "backup")
   })
 }
 
 test "a name to skip that matches no folder changes nothing" with scenarios {
   with_tool(() => {
-    shoot_an_hour("astro")
-    expect whole_report("astro --skip dark --skip 'M3*' --skip 01.fits --min-darks 2 --min-flats 2")
-      == report_of_an_hour("astro", "")
+    shoot_an_hour()
+    expect report_with_pairs("astro --skip dark --skip 'M3*' --skip Ha_0001.fits")
+      == report_of_an_hour()
   })
 }
 
 test "there's no survey if a name to skip is empty or has a slash" with scenarios {
   with_tool(() => {
-    shoot_lights("astro/backup/M31/2026-10-03", ["01"])
+    shoot(1, "backup/M31/2026-10-03/Light_Ha_300s_-10C")
     for name in ["astro/backup", "''", "backup/", "backup --skip /"] {
       result = run_command("astro --skip {name}")
       expect result.exit_code == 2 and result.stdout == "" and result.stderr.contains("--skip")
@@ -1052,17 +1046,12 @@ test "there's no survey if a name to skip is empty or has a slash" with scenario
 
 test "an incomplete survey still counts skipped folders on its first line" with scenarios {
   with_tool(() => {
-    shoot_lights("astro/backup", ["01"])
+    shoot(1, "backup/Light_Ha_300s_-10C")
     symlink("astro/usb", "unplugged")
     result = run_command("astro --skip backup")
     expect result.exit_code == 1
     expect result.stdout.lines()[0] == "Found 0 lights, 0 darks and 0 flats. Skipped 1 folder."
   })
-}
-
-// The whole report of a survey that needs only two frames for a set.
-fn report_with_pairs(arguments: Str) -> Text {
-  whole_report("{arguments} --min-darks 2 --min-flats 2")
 }
 
 test "pictures from a dark sky park aren't darks" with scenarios {
@@ -1071,10 +1060,7 @@ test "pictures from a dark sky park aren't darks" with scenarios {
     shoot(12, "M31/2026-10-20/M31_Ha_300s_-10C")
     shoot(2, "M31/2026-10-20/flats/Ha")
     expect report_with_pairs("astro") == """
-      Found 18 lights, 0 darks and 2 flats.
-      No change to the equipment is logged.
-      A set of darks is 2 or more, of the same exposure, within 2C, of any date.
-      A set of flats is 2 or more, of the same filter and equipment, of any date.
+      {heading("18 lights, 0 darks and 2 flats.")}
 
       TARGETS
       target  usable    shot  usable by filter
@@ -1103,7 +1089,7 @@ test "lights under Dark Skies don't contradict it" with scenarios {
     shoot(12, "Dark Skies/M31/2026-10-03/Light_Ha_300s_-10C")
     shoot(2, "Dark Skies/M31/2026-10-03/flats/Ha")
     expect report_with_pairs("astro")
-      == report_of_an_hour("astro", "").replace("astro/M31", "astro/Dark Skies/M31")
+      == report_of_an_hour().replace("astro/M31", "astro/Dark Skies/M31")
   })
 }
 
@@ -1113,7 +1099,7 @@ test "a dark site may be in a light's name, and may hold darks" with scenarios {
     shoot(2, "dark_site/darks/300s_-10C/")
     shoot(12, "M31/2026-10-03/DARK-SITE_Ha_300s_-10C")
     expect report_with_pairs("astro")
-      == report_of_an_hour("astro", "")
+      == report_of_an_hour()
         .replace("astro/darks", "astro/dark_site/darks")
         .replace("M31/2026-10-03/flats", "flats/2026-10-03")
   })
@@ -1122,10 +1108,7 @@ test "a dark site may be in a light's name, and may hold darks" with scenarios {
 // The report of an hour on M31 that has darks, but no flats from after the cleaning.
 fn report_after_cleaning(found: Str, night: Str) -> Text {
   """
-    Found {found}
-    The equipment has 1 change logged, most recently on 2026-10-12 15:00 (cleaned).
-    A set of darks is 2 or more, of the same exposure, within 2C, of any date.
-    A set of flats is 2 or more, of the same filter and equipment, of any date.
+    {heading(found, one_cleaning)}
 
     TARGETS
     target  usable    shot  usable by filter
@@ -1143,15 +1126,10 @@ fn report_after_cleaning(found: Str, night: Str) -> Text {
     """
 }
 
-// Logs a cleaning in `folder`, and shoots the darks that suit the lights around it.
-fn log_cleaning(folder: Str = "astro") {
-  write_file("{folder}/equipment.log", "2026-10-12 15:00 cleaned\n")
-  shoot(2, "darks/300s_-10C/")
-}
-
 test "PM counts after a fraction of a second" with scenarios {
   with_tool(() => {
     log_cleaning()
+    shoot(2, "darks/300s_-10C/")
     shoot(2, "flats/2026-10-03/Ha")
     shoot(12, "M31/Light_Ha_300s_-10C_2026-10-12_09-30-15.123_PM")
     expect report_with_pairs("astro")
@@ -1162,15 +1140,13 @@ test "PM counts after a fraction of a second" with scenarios {
 test "PM counts in brackets, and AM after a fraction" with scenarios {
   with_tool(() => {
     log_cleaning()
+    shoot(2, "darks/300s_-10C/")
     shoot(2, "flats/2026-10-03/Ha")
     shoot(2, "flats/Ha_2026-10-12_06-10 (PM)")
     shoot(6, "M31/Light_Ha_300s_-10C_2026-10-12_09-30 (PM)")
     shoot(6, "M31/Light_Ha_300s_-10C_2026-10-13_12-30-15.123_AM")
     expect report_with_pairs("astro") == """
-      Found 12 lights, 2 darks and 4 flats.
-      The equipment has 1 change logged, most recently on 2026-10-12 15:00 (cleaned).
-      A set of darks is 2 or more, of the same exposure, within 2C, of any date.
-      A set of flats is 2 or more, of the same filter and equipment, of any date.
+      {heading("12 lights, 2 darks and 4 flats.", one_cleaning)}
 
       TARGETS
       target  usable    shot  usable by filter
@@ -1198,6 +1174,7 @@ fn lend_renamed(home: Str, prefix: Str) {
 test "a time in a link's name doesn't put a flat after the cleaning" with scenarios {
   with_tool(() => {
     log_cleaning()
+    shoot(2, "darks/300s_-10C/")
     shoot(12, "M31/2026-10-12/Light_Ha_300s_-10C_2026-10-12_22-01")
     shoot(12, "library/2026-10-12/flats/Ha")
     expected = report_after_cleaning("12 lights, 2 darks and 12 flats.", "2026-10-12")
@@ -1210,6 +1187,7 @@ test "a time in a link's name doesn't put a flat after the cleaning" with scenar
 test "a renamed link doesn't redate a flat that's in a dot folder" with scenarios {
   with_tool(() => {
     log_cleaning()
+    shoot(2, "darks/300s_-10C/")
     shoot(12, "M31/2026-10-20/Light_Ha_300s_-10C")
     shoot(12, ".archive/2026-10-03/flats/Flat_Ha_2026-10-03")
     lend_renamed(".archive/2026-10-03/flats", "M31/2026-10-20/flats/Ha")
@@ -1218,28 +1196,16 @@ test "a renamed link doesn't redate a flat that's in a dot folder" with scenario
   })
 }
 
-// An hour in `folder` whose flats are from before the cleaning, with its own darks.
-fn shoot_across_cleaning(folder: Str) {
-  for number in 1..=12 {
-    for name in ["darks/300s_-10C", "2026-10-20/Light_M31_Ha_300s_-10C", "2026-10-03/flats/Ha"] {
-      write_file("{folder}/{name}_{number}.fits", "")
-    }
-  }
-}
-
 fn expect_cleaning_heeded(arguments: Str) {
-  expect whole_report(arguments).lines()[..2] == [
-    "Found 12 lights, 12 darks and 12 flats.",
-    "The equipment has 1 change logged, most recently on 2026-10-12 15:00 (cleaned).",
-  ]
-  expect section(arguments, "TARGETS").lines()[1..] == ["M31     0.00 h  1.00 h  Ha 0.00 h"]
-  expect section(arguments, "TO SHOOT").lines()[1..] == ["1.  flats, Ha   1.00 h"]
+  // Where the darks are said to be depends on the way to them.
+  expected = report_after_cleaning("12 lights, 2 darks and 2 flats.", "2026-10-20")
+  expect report_with_pairs(arguments).cut_text("NIGHTS").0 == expected.cut_text("NIGHTS").0
 }
 
 test "the log above a linked folder is read through a second link" with scenarios {
   with_tool(() => {
-    shoot_across_cleaning("disk/M31")
-    write_file("astro/equipment.log", "2026-10-12 15:00 cleaned")
+    shoot_an_hour("disk", night: "2026-10-20", darks: "M31/darks")
+    log_cleaning()
     symlink("astro/M31", "../disk/M31")
     symlink("current", "astro/M31")
     symlink(place("projects/M31"), "../astro/M31")
@@ -1250,8 +1216,8 @@ test "the log above a linked folder is read through a second link" with scenario
 // The simulated tool always runs in /here.
 test "and from inside that folder" with scenarios {
   with_tool(() => {
-    shoot_across_cleaning("M31")
-    write_file("/tmp/astro/equipment.log", "2026-10-12 15:00 cleaned")
+    shoot_an_hour(".", night: "2026-10-20", darks: "M31/darks")
+    log_cleaning("/tmp/astro")
     symlink("/tmp/astro/M31", "/here")
     expect_cleaning_heeded("PWD=/tmp/astro/M31 {each(".", "M31", "./M31/")}")
   })
@@ -1259,8 +1225,8 @@ test "and from inside that folder" with scenarios {
 
 test "PWD counts only if it leads here, for a relative path with no .. in it" with scenarios {
   with_tool(() => {
-    shoot_across_cleaning("M31")
-    write_file("/tmp/astro/equipment.log", "2026-10-12 15:00 cleaned")
+    shoot_an_hour(".", night: "2026-10-20", darks: "M31/darks")
+    log_cleaning("/tmp/astro")
     symlink("/tmp/astro/M31", "/here")
     symlink("/tmp/astro/M33", "/here/M31")
     symlink("/tmp/astro/loop", "loop")
@@ -1275,7 +1241,7 @@ test "PWD counts only if it leads here, for a relative path with no .. in it" wi
 
 test "the names in PWD label no frame" with scenarios {
   with_tool(() => {
-    shoot_across_cleaning("M31")
+    shoot_an_hour(".", night: "2026-10-20", darks: "M31/darks")
     symlink("/tmp/OIII_2026-01-01_rejected", "/here")
     expect run_command("PWD=/tmp/OIII_2026-01-01_rejected .") == run_command(".")
   })
@@ -1284,6 +1250,7 @@ test "the names in PWD label no frame" with scenarios {
 test "a log in a skipped folder still keeps flats from crossing the cleaning" with scenarios {
   with_tool(() => {
     log_cleaning("astro/old")
+    shoot(2, "darks/300s_-10C/")
     shoot(12, "M31/2026-10-20/Light_Ha_300s_-10C")
     shoot(2, "flats/2026-10-03/Ha")
     expect report_with_pairs("astro --skip old")
@@ -1330,13 +1297,11 @@ test "a skipped folder that can't be read makes the survey incomplete" with scen
 test "skipping a flat's first night doesn't leave it with its borrower's date" with scenarios {
   with_tool(() => {
     log_cleaning()
+    shoot(2, "darks/300s_-10C/")
     shoot(12, "M31/2026-10-20/Light_Ha_300s_-10C")
     old_flats = each("old/2026-10-03/flats", "old/2026-10-03/Ha/flats")
     shoot(12, "{old_flats}/Ha")
-    for name in io.list_names(place("astro/{old_flats}")) {
-      loan = place("astro/M31/2026-10-20/flats/{name}")
-      file_details.make_hard_link(place("astro/{old_flats}/{name}"), loan)
-    }
+    hard_link_all(old_flats, "M31/2026-10-20/flats")
 
     found = "12 lights, 2 darks and 0 flats. Set aside 12 files. Skipped 1 folder."
     set_aside = section("astro", "SET ASIDE")
@@ -1346,31 +1311,9 @@ test "skipping a flat's first night doesn't leave it with its borrower's date" w
   })
 }
 
-fn twelve(prefix: Str) -> List<Text> {
-  List.filled_by(12, index => "{prefix}{(index + 1).zero_pad(2)}.fits")
-}
-
-fn shoot_twelve(prefix: Str) {
-  for path in twelve(prefix) { write_file("astro/{path}", "") }
-}
-
-fn log_cleaning_with_twelve_darks() {
-  write_file("astro/equipment.log", "2026-10-12 15:00 cleaned\n")
-  shoot_twelve("darks/300s_-10C/")
-}
-
-fn summary_with_cleaning(found: Str) -> Text {
-  """
-    Found {found}
-    The equipment has 1 change logged, most recently on 2026-10-12 15:00 (cleaned).
-    A set of darks is 10 or more, of the same exposure, within 2C, of any date.
-    A set of flats is 10 or more, of the same filter and equipment, of any date.
-    """
-}
-
-// Makes twelve frames for each prefix. They're annexed under the folder `hash`, if there is one.
-fn fill_repository(top: Str, prefixes: [Str], hash: Str?) {
-  for number, path in prefixes.flat_map(prefix => twelve(prefix)) {
+// Makes a frame at each path. They're annexed under the folder `hash`, if there is one.
+fn fill_repository(top: Str, paths: [Text], hash: Str?) {
+  for number, path in paths {
     key = "SHA256E-s5000--6287aad{number}.fits"
     object = ".git/annex/objects/{hash else "Xk"}/9P/{key}/{key}"
     write_file("{top}/{object}", "")
@@ -1384,13 +1327,14 @@ fn fill_repository(top: Str, prefixes: [Str], hash: Str?) {
 
 test "a repository that's named for its first night doesn't redate its flats" with scenarios {
   with_tool(() => {
-    log_cleaning_with_twelve_darks()
+    log_cleaning()
+    shoot(12, "darks/300s_-10C/")
     hash: Str? = each(none, "Xk", "pP", "M3")
-    flats = each("2026-10-20/flats/Ha_", "2026-10-20/flats/Ha_2026-10-20_")
-    prefixes = ["2026-10-03/Light_Ha_300s_-10C_", "2026-10-20/Light_Ha_300s_-10C_", flats]
-    fill_repository("astro/M31_2026-10-03", prefixes, hash)
+    flats = each("2026-10-20/flats/Ha", "2026-10-20/flats/Ha_2026-10-20")
+    prefixes = ["2026-10-03/Light_Ha_300s_-10C", "2026-10-20/Light_Ha_300s_-10C", flats]
+    fill_repository("astro/M31_2026-10-03", prefixes.flat_map(prefix => numbered(12, prefix)), hash)
     expect whole_report("astro").replace("/here/", "") == """
-      {summary_with_cleaning("24 lights, 12 darks and 12 flats.")}
+      {heading("24 lights, 12 darks and 12 flats.", one_cleaning, fewest: 10)}
 
       TARGETS
       target  usable    shot  usable by filter
@@ -1416,12 +1360,15 @@ test "a repository that's named for its first night doesn't redate its flats" wi
 
 test "the flats in a repository of one night keep their times" with scenarios {
   with_tool(() => {
-    log_cleaning_with_twelve_darks()
+    log_cleaning()
+    shoot(12, "darks/300s_-10C/")
     hash: Str? = each(none, "Xk", "pP", "M3")
     prefixes = ["Light_Ha_300s_-10C_2026-10-12_22-", "flats/Ha_2026-10-12_18-"]
-    fill_repository("astro/M31/2026-10-12", prefixes, hash)
+    minutes = List.filled_by(12, index => (index + 1).zero_pad(2))
+    paths = prefixes.flat_map(prefix => minutes.map(minute => "{prefix}{minute}.fits"))
+    fill_repository("astro/M31/2026-10-12", paths, hash)
     expect whole_report("astro").replace("/here/", "") == """
-      {summary_with_cleaning("12 lights, 12 darks and 12 flats.")}
+      {heading("12 lights, 12 darks and 12 flats.", one_cleaning, fewest: 10)}
 
       TARGETS
       target  usable    shot  usable by filter
@@ -1439,25 +1386,18 @@ test "the flats in a repository of one night keep their times" with scenarios {
   })
 }
 
-// Shoots twelve lights in old/2026-10-03, and hard links them into `folder`.
-fn lend_old_lights(folder: Str) {
-  for name in twelve("Light_Ha_300s_-10C_") {
-    home = "astro/old/2026-10-03/{name}"
-    write_file(home, "")
-    file_details.make_hard_link(place(home), place("astro/{folder}/{name}"))
-  }
-}
-
 test "skipping a light's first night doesn't leave it with its borrower's date" with scenarios {
   with_tool(() => {
-    log_cleaning_with_twelve_darks()
-    shoot_twelve("M31/2026-10-20/flats/Ha_")
-    lend_old_lights("M31/2026-10-20")
+    log_cleaning()
+    shoot(12, "darks/300s_-10C/")
+    shoot(12, "M31/2026-10-20/flats/Ha")
+    shoot(12, "old/2026-10-03/Light_Ha_300s_-10C")
+    hard_link_all("old/2026-10-03", "M31/2026-10-20")
     set_aside = section("astro", "SET ASIDE")
     expect set_aside.count("two readings of the date") == 12
     found = "0 lights, 12 darks and 12 flats. Set aside 12 files. Skipped 1 folder."
     expect whole_report("astro --skip old") == """
-      {summary_with_cleaning(found)}
+      {heading(found, one_cleaning, fewest: 10)}
 
       TO SHOOT
       Nothing.
@@ -1471,11 +1411,13 @@ test "skipping a light's first night doesn't leave it with its borrower's date" 
 
 test "a hard linked light has the date of its skipped folder" with scenarios {
   with_tool(() => {
-    log_cleaning_with_twelve_darks()
-    shoot_twelve("M31/2026-10-20/flats/Ha_")
-    lend_old_lights("M31/best")
+    log_cleaning()
+    shoot(12, "darks/300s_-10C/")
+    shoot(12, "M31/2026-10-20/flats/Ha")
+    shoot(12, "old/2026-10-03/Light_Ha_300s_-10C")
+    hard_link_all("old/2026-10-03", "M31/best")
     expect whole_report("astro --skip old") == """
-      {summary_with_cleaning("12 lights, 12 darks and 12 flats. Skipped 1 folder.")}
+      {heading("12 lights, 12 darks and 12 flats. Skipped 1 folder.", one_cleaning, fewest: 10)}
 
       TARGETS
       target  usable    shot  usable by filter
@@ -1498,12 +1440,13 @@ test "a hard linked light has the date of its skipped folder" with scenarios {
 
 test "a skipped copy doesn't dispute a light's date" with scenarios {
   with_tool(() => {
-    log_cleaning_with_twelve_darks()
-    shoot_twelve("old/2026-10-03/Light_Ha_300s_-10C_")
-    shoot_twelve("M31/2026-10-20/Light_Ha_300s_-10C_")
-    shoot_twelve("M31/2026-10-20/flats/Ha_")
+    log_cleaning()
+    shoot(12, "darks/300s_-10C/")
+    shoot(12, "old/2026-10-03/Light_Ha_300s_-10C")
+    shoot(12, "M31/2026-10-20/Light_Ha_300s_-10C")
+    shoot(12, "M31/2026-10-20/flats/Ha")
     expect whole_report("astro --skip old") == """
-      {summary_with_cleaning("12 lights, 12 darks and 12 flats. Skipped 1 folder.")}
+      {heading("12 lights, 12 darks and 12 flats. Skipped 1 folder.", one_cleaning, fewest: 10)}
 
       TARGETS
       target  usable    shot  usable by filter
@@ -1523,18 +1466,19 @@ test "a skipped copy doesn't dispute a light's date" with scenarios {
 
 test "a skipped copy doesn't give a light a date" with scenarios {
   with_tool(() => {
-    log_cleaning_with_twelve_darks()
-    for folder in ["old/2026-10-03", "M31/best"] { shoot_lights("astro/{folder}", ["01", "02"]) }
+    log_cleaning()
+    shoot(12, "darks/300s_-10C/")
+    for folder in ["old/2026-10-03", "M31/best"] { shoot(2, "{folder}/Light_Ha_300s_-10C") }
     found = "0 lights, 12 darks and 0 flats. Set aside 2 files. Skipped 1 folder."
     expect whole_report("astro --skip old") == """
-      {summary_with_cleaning(found)}
+      {heading(found, one_cleaning, fewest: 10)}
 
       TO SHOOT
       Nothing.
 
       SET ASIDE
-      astro/M31/best/Light_Ha_300s_-10C_01.fits: no date in its name or its folders
-      astro/M31/best/Light_Ha_300s_-10C_02.fits: no date in its name or its folders
+      astro/M31/best/Light_Ha_300s_-10C_0001.fits: no date in its name or its folders
+      astro/M31/best/Light_Ha_300s_-10C_0002.fits: no date in its name or its folders
 
       """
   })
