@@ -1,61 +1,20 @@
-// These tests run the real main on a simulated machine.
+// These tests run the real main on a simulated machine. Those in scenes/ do too, a file to a topic.
 import file_details
+import io
+import system
 import server/scenarios { CommandResult, run_command, start_command, write_file }
-
-fn with_tool(scene: fn()) { scenarios.run(main, autostart: false, scene) }
-
-fn numbered(count: Int, prefix: Str) -> List<Text> {
-  List.filled_by(count, index => "{prefix}_{(index + 1).zero_pad(4)}.fits")
+import ./scenes/helpers {
+  heading, log_cleaning, numbered, one_cleaning, place, report_after_cleaning, report_of_an_hour,
+  report_with_pairs, section, shoot, shoot_an_hour, shoot_autumn, symlink, whole_report,
 }
 
-// Makes `count` numbered frames in `top`, whose paths from there begin with `prefix`.
-fn shoot(count: Int, prefix: Str, top: Str = "astro") {
-  for path in numbered(count, prefix) { write_file("{top}/{path}", "") }
-}
-
-fn log_cleaning(folder: Str = "astro") {
-  write_file("{folder}/equipment.log", "2026-10-12 15:00 cleaned\n")
-}
+pub fn with_tool(scene: fn()) { scenarios.run(main, autostart: false, scene) }
 
 // Hard links each file in one of astro's folders into another.
 fn hard_link_all(home: Str, folder: Str) {
   for name in io.list_names(place("astro/{home}")) {
     file_details.make_hard_link(place("astro/{home}/{name}"), place("astro/{folder}/{name}"))
   }
-}
-
-fn symlink(at: Path, target: Path) { file_details.make_symlink(target, at) }
-
-fn whole_report(arguments: Str) -> Text {
-  result = run_command(arguments)
-  expect result.exit_code == 0 and result.stderr == ""
-  result.stdout
-}
-
-// The whole report of a survey that needs only two frames for a set.
-fn report_with_pairs(arguments: Str) -> Text {
-  whole_report("{arguments} --min-darks 2 --min-flats 2")
-}
-
-const no_change = "No change to the equipment is logged."
-
-const one_cleaning =
-  "The equipment has 1 change logged, most recently on 2026-10-12 15:00 (cleaned)."
-
-// The first four lines of a report, where a set takes `fewest` frames.
-fn heading(found: Str, logged: Str = no_change, fewest: Int = 2) -> Text {
-  """
-    Found {found}
-    {logged}
-    A set of darks is {fewest} or more, of the same exposure, within 2C, of any date.
-    A set of flats is {fewest} or more, of the same filter and equipment, of any date.
-    """
-}
-
-// The lines under one of the report's titles.
-fn section(arguments: Str, title: Str) -> Text {
-  (_, some(rest)) = whole_report(arguments).cut_text("\n{title}\n") else return ""
-  rest.cut_text("\n\n").0.trim_end()
 }
 
 test "the frames are counted by kind" with scenarios {
@@ -133,47 +92,6 @@ test "a reader that goes away ends the tool with 141" with scenarios {
   })
 }
 
-test "every equipment log is read" with scenarios {
-  with_tool(() => {
-    shoot(1, "flats/2026-10-03")
-    expect run_command("astro").stdout.contains("No change to the equipment is logged.")
-    write_file("astro/rig/Equipment.txt", "2026-10-12 dust\n2026-09-01\n")
-    write_file("more", "2026-09-01\n2026-09-02")
-    expect run_command("astro --log more").stdout
-      .contains("The equipment has 3 changes logged, most recently on 2026-10-12 (dust).")
-
-    write_file("astro/equipment.log", "2026-09-03")
-    write_file("astro/flats/equipment.log", "2026-09-04")
-    write_file("last", "2026-09-05")
-    expect run_command("astro --log more --log last").stdout.contains("has 6 changes logged")
-  })
-}
-
-test "there's no survey with a log that can't be read" with scenarios {
-  with_tool(() => {
-    write_file("astro/equipment.log", "2026-10-12\nyesterday")
-    expect run_command("astro") == CommandResult {
-      exit_code: 2,
-      stderr: "darks: astro/equipment.log: line 2 should begin like 2026-10-12 or "
-        + "2026-10-12 21:30, on a 24-hour clock\n",
-    }
-
-    write_file("astro/equipment.log", "")
-    expect run_command("astro --log x")
-      == CommandResult { exit_code: 2, stderr: "darks: x: no such file or folder\n" }
-  })
-}
-
-// Two targets over three nights. Only M31's Ha has both darks and flats.
-fn shoot_autumn() {
-  shoot(24, "M31/2026-10-03/Light_Ha_300s_-10C")
-  shoot(12, "M31/2026-10-03/Light_OIII_300s_-10C")
-  shoot(10, "M31/2026-10-03/flats/Ha")
-  shoot(6, "M31/2026-10-20/Light_Ha_300s_-10C")
-  shoot(18, "M33/2026-10-21/Light_Ha_600s_-10C")
-  shoot(10, "library/darks/2026-09-01/300s_-11C")
-}
-
 test "usable hours are totaled for each target" with scenarios {
   with_tool(() => {
     shoot_autumn()
@@ -224,47 +142,6 @@ test "a tolerance that makes no sense is refused" with scenarios {
     shoot_autumn()
     option = each("--degrees=-1", "--exposure-percent 101", "--flat-days=-1", "--min-darks 0")
     expect run_command("astro {option}").exit_code == 2
-  })
-}
-
-test "a logged change keeps flats from the later nights" with scenarios {
-  with_tool(() => {
-    shoot_autumn()
-    write_file("astro/equipment.log", "2026-10-12 cleaned the sensor\n")
-    expect section("astro", "TARGETS").contains("M31     2.00 h  3.50 h")
-  })
-}
-
-test "a log that's reached by a link keeps them away too" with scenarios {
-  with_tool(() => {
-    shoot_autumn()
-    write_file("rig/equipment.log", "2026-10-12 cleaned the sensor\n")
-    write_file("diary", "2026-10-12 cleaned the sensor\n")
-    match each(0..4) {
-      0 => symlink("astro/equipment.log", "../rig/equipment.log")
-      1 => symlink("astro/M33/Equipment.txt", "../../diary")
-      2 => symlink("astro/M33/rig", "../../rig")
-      else => file_details.make_hard_link("diary", "astro/equipment.log")
-    }
-
-    expect section("astro", "TARGETS").contains("M31     2.00 h  3.50 h")
-  })
-}
-
-test "there's no survey if a link to a log can't be followed" with scenarios {
-  with_tool(() => {
-    shoot_autumn()
-    write_file("locked/diary", "2026-10-12")
-    file_details.chmod("locked", 0)
-    (target, reason) = each(
-      ("nowhere", "no such file or folder"),
-      ("equipment.log", "the path or the operation is invalid"),
-      ("../locked/diary", "access is denied"),
-    )
-
-    symlink("astro/equipment.log", system.any_path(target))
-    expect run_command("astro")
-      == CommandResult { exit_code: 2, stderr: "darks: astro/equipment.log: {reason}\n" }
   })
 }
 
@@ -446,14 +323,6 @@ test "frames that git-annex keeps are filed where their links are" with scenario
       == "Found 0 lights, 0 darks and 1 flat. Set aside 1 file. "
         + "Left out 1 file (bias, flat dark, processed or rejected)."
     expect section("astro", "SET ASIDE").contains("two readings of the target")
-  })
-}
-
-test "a survey of one target heeds the collection's log" with scenarios {
-  with_tool(() => {
-    shoot_autumn()
-    write_file("astro/equipment.log", "2026-10-12 cleaned the sensor\n")
-    expect section("astro/M31 astro/library", "TARGETS").contains("M31     2.00 h  3.50 h")
   })
 }
 
@@ -914,33 +783,6 @@ test "a camera's folder isn't taken for a target" with scenarios {
   })
 }
 
-// An hour on M31, with a pair of darks, and a pair of flats from 2026-10-03.
-fn shoot_an_hour(top: Str = "astro", night: Str = "2026-10-03", darks: Str = "darks") {
-  shoot(12, "M31/{night}/Light_Ha_300s_-10C", top)
-  shoot(2, "M31/2026-10-03/flats/Ha", top)
-  shoot(2, "{darks}/300s_-10C/", top)
-}
-
-// The report of what `shoot_an_hour` makes.
-fn report_of_an_hour(first_line_end: Str = "", top: Str = "astro") -> Text {
-  """
-    {heading("12 lights, 2 darks and 2 flats.{first_line_end}")}
-
-    TARGETS
-    target  usable    shot  usable by filter
-    M31     1.00 h  1.00 h  Ha 1.00 h
-
-    TO SHOOT
-    Nothing.
-
-    NIGHTS
-    2026-10-03 M31, Ha, 12 x 300s at -10C: 1.00 h, usable
-      darks: 2 x 300s at -10C with no date, in {top}/darks/300s_-10C
-      flats: 2 from 2026-10-03, in {top}/M31/2026-10-03/flats
-
-    """
-}
-
 test "a skipped backup adds no hours" with scenarios {
   with_tool(() => {
     shoot_an_hour()
@@ -1105,27 +947,6 @@ test "a dark site may be in a light's name, and may hold darks" with scenarios {
   })
 }
 
-// The report of an hour on M31 that has darks, but no flats from after the cleaning.
-fn report_after_cleaning(found: Str, night: Str) -> Text {
-  """
-    {heading(found, one_cleaning)}
-
-    TARGETS
-    target  usable    shot  usable by filter
-    M31     0.00 h  1.00 h  Ha 0.00 h
-
-    TO SHOOT
-        set        rescues  and with another set
-    1.  flats, Ha   1.00 h
-
-    NIGHTS
-    {night} M31, Ha, 12 x 300s at -10C: 1.00 h, not usable
-      darks: 2 x 300s at -10C with no date, in astro/darks/300s_-10C
-      flats: missing
-
-    """
-}
-
 test "PM counts after a fraction of a second" with scenarios {
   with_tool(() => {
     log_cleaning()
@@ -1193,93 +1014,6 @@ test "a renamed link doesn't redate a flat that's in a dot folder" with scenario
     lend_renamed(".archive/2026-10-03/flats", "M31/2026-10-20/flats/Ha")
     expect report_with_pairs("astro")
       == report_after_cleaning("12 lights, 2 darks and 12 flats.", "2026-10-20")
-  })
-}
-
-fn expect_cleaning_heeded(arguments: Str) {
-  // Where the darks are said to be depends on the way to them.
-  expected = report_after_cleaning("12 lights, 2 darks and 2 flats.", "2026-10-20")
-  expect report_with_pairs(arguments).cut_text("NIGHTS").0 == expected.cut_text("NIGHTS").0
-}
-
-test "the log above a linked folder is read through a second link" with scenarios {
-  with_tool(() => {
-    shoot_an_hour("disk", night: "2026-10-20", darks: "M31/darks")
-    log_cleaning()
-    symlink("astro/M31", "../disk/M31")
-    symlink("current", "astro/M31")
-    symlink(place("projects/M31"), "../astro/M31")
-    expect_cleaning_heeded(each("astro/M31", "current", "projects"))
-  })
-}
-
-// The simulated tool always runs in /here.
-test "and from inside that folder" with scenarios {
-  with_tool(() => {
-    shoot_an_hour(".", night: "2026-10-20", darks: "M31/darks")
-    log_cleaning("/tmp/astro")
-    symlink("/tmp/astro/M31", "/here")
-    expect_cleaning_heeded("PWD=/tmp/astro/M31 {each(".", "M31", "./M31/")}")
-  })
-}
-
-test "PWD counts only if it leads here, for a relative path with no .. in it" with scenarios {
-  with_tool(() => {
-    shoot_an_hour(".", night: "2026-10-20", darks: "M31/darks")
-    log_cleaning("/tmp/astro")
-    symlink("/tmp/astro/M31", "/here")
-    symlink("/tmp/astro/M33", "/here/M31")
-    symlink("/tmp/astro/loop", "loop")
-    stale =
-      each("", "/tmp/astro", "/tmp/astro/M33", "/tmp/astro/loop", "/tmp/astro/equipment.log/x")
-    expect run_command("PWD={stale} M31") == run_command("M31")
-    for folder in ["/here/M31", "../here/M31", "M31/darks/.."] {
-      expect run_command("PWD=/tmp/astro/M31 {folder}") == run_command(folder)
-    }
-  })
-}
-
-test "the names in PWD label no frame" with scenarios {
-  with_tool(() => {
-    shoot_an_hour(".", night: "2026-10-20", darks: "M31/darks")
-    symlink("/tmp/OIII_2026-01-01_rejected", "/here")
-    expect run_command("PWD=/tmp/OIII_2026-01-01_rejected .") == run_command(".")
-  })
-}
-
-test "a log in a skipped folder still keeps flats from crossing the cleaning" with scenarios {
-  with_tool(() => {
-    log_cleaning("astro/old")
-    shoot(2, "darks/300s_-10C/")
-    shoot(12, "M31/2026-10-20/Light_Ha_300s_-10C")
-    shoot(2, "flats/2026-10-03/Ha")
-    expect report_with_pairs("astro --skip old")
-      == report_after_cleaning("12 lights, 2 darks and 2 flats. Skipped 1 folder.", "2026-10-20")
-  })
-}
-
-test "a log counts at any depth in a skipped folder, though its frames don't" with scenarios {
-  with_tool(() => {
-    shoot(2, "darks/300s_-10C/")
-    shoot(12, "M31/2026-10-20/Light_Ha_300s_-10C")
-    shoot(2, "flats/2026-10-03/Ha")
-    shoot(2, "old/2026-10-20/flats/Ha")
-    shoot(2, "old/M31/2026-10-21/Light_Ha_300s_-10C")
-    reducer = "2026-09-01 12:00 new reducer\n"
-    write_file("astro/equipment.log", reducer)
-    write_file("astro/old/2026/old/equipment.txt", "{reducer}2026-10-12 15:00 cleaned\n")
-    expect report_with_pairs("astro --skip old")
-      == report_after_cleaning("12 lights, 2 darks and 2 flats. Skipped 1 folder.", "2026-10-20")
-        .replace("1 change", "2 changes")
-  })
-}
-
-test "there's no survey with a bad log in a skipped folder" with scenarios {
-  with_tool(() => {
-    shoot(2, "flats/2026-10-03/Ha")
-    write_file("astro/old/equipment.log", "cleaned last Monday\n")
-    result = run_command("astro --skip old")
-    expect result.exit_code == 2 and result == run_command("astro")
   })
 }
 
@@ -1481,187 +1215,5 @@ test "a skipped copy doesn't give a light a date" with scenarios {
       astro/M31/best/Light_Ha_300s_-10C_0002.fits: no date in its name or its folders
 
       """
-  })
-}
-
-// What follows draws a tree of folders and links, and compares its survey with what was shot.
-
-type FrameKind = light | dark | flat
-type Labels = in_name | in_folders | in_both | at_odds
-
-data Shot {
-  kind: FrameKind,
-  is_late: Bool,
-  is_oxygen: Bool,
-  is_long: Bool,
-  labels: Labels,
-  is_outside: Bool,
-}
-
-table Project | folder: Str {
-  plain       | "astro/best"
-  target      | "astro/M33"
-  night       | "astro/M33/2026-10-20"
-  filter      | "astro/best/OIII"
-  stacking    | "astro/process/60s"
-}
-
-type Route = hard_link | symlink | folder_link | argument
-type Pick = Int where 0 <= it < 60
-
-// `file` picks a frame, `path` one of the paths that it has so far, and `depth` a folder on that.
-data NewPath { route: Route, project: Project, file: Pick, path: Pick, depth: Pick }
-
-type Shots = List<Shot> where it.size <= 6
-type NewPaths = List<NewPath> where it.size <= 8
-
-data Filed { shot: Shot, stem: Text, home: Text, paths: List<Text>, is_set_aside: Bool }
-
-data Tree {
-  files: List<Filed> = [],
-  has_change: Bool,
-  arguments: Text = "astro",
-  is_stacking_linked: Bool = false,
-}
-
-// In hundredths of an hour.
-data Hours { usable: Int, shot: Int }
-
-// Makes the folders for a path, and spells it in full, so that a link to it works from anywhere.
-fn place(path: Str) -> Path {
-  io.make_folders(system.any_path(path.cut_last('/').0))
-  system.any_path(io.real_path(".") + "/" + path)
-}
-
-fn Tree.shoot(edit self, shot: Shot) {
-  var words: List<Text> = ["M31", if shot.is_late { "2026-10-20" } else { "2026-10-03" }]
-  words += [shot.kind.name, if shot.is_long { "7200s_-10C" } else { "3600s_-10C" }]
-  if shot.kind is not :dark {
-    words.push(if shot.is_oxygen { "OIII" } else { "Ha" })
-  }
-
-  folder: Text = match shot.labels {
-    :in_name => "raw"
-    :in_folders | :in_both => words.join("/")
-    :at_odds => "raw/-20C"
-  }
-
-  stem = "{if shot.labels is :in_folders { "img" } else { words.join("_") }}_{@files.size}"
-  home = "{if shot.is_outside { "archive" } else { "astro" }}/{folder}/{stem}.fits"
-  write_file(home, "")
-  var paths: List<Text> = [home]
-  if shot.is_outside {
-    paths.push("astro/old/{stem}.fits")
-    symlink(place(paths[1]), place(home))
-  }
-
-  @files.push(Filed { shot, stem, home, paths, is_set_aside: shot.labels is :at_odds })
-}
-
-// Whether the notes set the frame aside, once it's linked into that project's folder.
-fn Shot.is_contradicted(self, new: NewPath) -> Bool {
-  match (new.project, @kind) {
-    (:filter, :light | :flat) => not @is_oxygen
-    (:night, :light) => not @is_late
-    (:night, :flat) => not @is_late and @labels is :in_folders and new.route is :hard_link
-    else => false
-  }
-}
-
-fn Tree.add_path(edit self, new: NewPath, number: Int) {
-  edit file = @files[new.file % @files.size]
-  known = file.paths[new.path % file.paths.size]
-  parts = known.split('/').list()
-  folder = parts[..1 + new.depth % (parts.size - 1)].join("/")
-  path = "{new.project.folder}/{file.stem}_{number}.fits"
-  match new.route {
-    :hard_link => file_details.make_hard_link(place(file.home), place(path))
-    :symlink => symlink(place(path), place(known))
-    :folder_link => symlink(place("{new.project.folder}/{number}"), place(folder))
-    :argument => @arguments = "{folder} {@arguments}"
-  }
-
-  if new.route is :hard_link | :symlink {
-    file.paths.push(path)
-    if file.shot.is_contradicted(new) { file.is_set_aside = true }
-  }
-
-  // By a link with a plain name, the stacking folder isn't marked, and so its 60s counts.
-  if new.route is :folder_link and folder == "astro/process" and new.project is not :stacking {
-    @is_stacking_linked = true
-  }
-
-  for edit other in @files {
-    has_exposure = other.shot.kind is not :flat or other.shot.labels is not :in_folders
-    is_stacked = other.paths.any(each => each.starts_with("astro/process/"))
-    if @is_stacking_linked and is_stacked and has_exposure { other.is_set_aside = true }
-  }
-}
-
-fn Tree.hours(self) -> Hours {
-  kept = @files.filter(file => not file.is_set_aside).map(file => file.shot)
-  var hours = Hours { usable: 0, shot: 0 }
-  for light in kept.filter(shot => shot.kind is :light) {
-    has_dark = kept.any(dark => dark.kind is :dark and dark.is_long == light.is_long)
-    has_flat = kept.any(flat => {
-      flat.kind is :flat
-        and flat.is_oxygen == light.is_oxygen
-        and (flat.is_late == light.is_late or not @has_change)
-    })
-
-    time = if light.is_long { 200 } else { 100 }
-    hours.shot += time
-    if has_dark and has_flat { hours.usable += time }
-  }
-
-  hours
-}
-
-// Runs the tool, checks its counts of files, and adds up its hours for all the targets.
-fn Tree.surveyed(self) -> Hours {
-  result = run_command("{@arguments} --min-darks 1 --min-flats 1")
-  expect result.exit_code == 0 and result.stderr == ""
-
-  var counts = FrameKind.all.map(
-    kind => @files.count(file => file.shot.kind == kind and not file.is_set_aside)
-  )
-  if counts.sum() < @files.size { counts.push(@files.size - counts.sum()) }
-  expect result.stdout.lines()[0].words().filter_map(word => word.to_int()) == counts
-
-  var hours = Hours { usable: 0, shot: 0 }
-  for line in result.stdout.lines() {
-    if line.words().list() is ["M31" | "M33", usable, "h", shot, "h", ..] {
-      hours.usable += usable.replace(".", "").to_int() else panic("it's a number")
-      hours.shot += shot.replace(".", "").to_int() else panic("it's a number")
-    }
-  }
-
-  hours
-}
-
-test "one more path to a frame never adds to the hours" (
-  first: Shot,
-  shots: Shots,
-  has_change: Bool,
-  new_paths: NewPaths,
-) with scenarios {
-  with_tool(() => {
-    var tree = Tree { has_change }
-
-    // One frame of each kind with the same settings, so that most trees have usable hours.
-    for kind in FrameKind.all { tree.shoot(Shot { ..first, kind }) }
-    for shot in shots { tree.shoot(shot) }
-    write_file("rig/diary", if has_change { "2026-10-12" } else { "" })
-    symlink(place("astro/equipment.log"), place("rig/diary"))
-
-    var before = tree.surveyed()
-    expect before == tree.hours()
-    for number, new in new_paths {
-      tree.add_path(new, number)
-      after = tree.surveyed()
-      expect after.shot <= before.shot and after.usable <= before.usable
-      expect after == tree.hours()
-      before = after
-    }
   })
 }
