@@ -1,21 +1,11 @@
 // These tests run the real main on a simulated machine. Those in scenes/ do too, a file to a topic.
-import file_details
-import io
-import system
 import server/scenarios { CommandResult, run_command, start_command, write_file }
 import ./scenes/helpers {
-  heading, log_cleaning, numbered, one_cleaning, place, report_after_cleaning, report_of_an_hour,
-  report_with_pairs, section, shoot, shoot_an_hour, shoot_autumn, symlink, whole_report,
+  heading, log_cleaning, one_cleaning, report_after_cleaning, report_of_an_hour, report_with_pairs,
+  section, shoot, shoot_autumn, symlink, whole_report,
 }
 
 pub fn with_tool(scene: fn()) { scenarios.run(main, autostart: false, scene) }
-
-// Hard links each file in one of astro's folders into another.
-fn hard_link_all(home: Str, folder: Str) {
-  for name in io.list_names(place("astro/{home}")) {
-    file_details.make_hard_link(place("astro/{home}/{name}"), place("astro/{folder}/{name}"))
-  }
-}
 
 test "the frames are counted by kind" with scenarios {
   with_tool(() => {
@@ -38,18 +28,6 @@ test "a file that's set aside is shown with both readings, or with what it lacks
         its name says    light, OIII, 300s, -10C
         its folder says  M31, 2026-10-03, Ha
       astro/M31/2026-10-03/Ha/line\u{fffd}break_300s_0001.fits: no temperature in its name or its folders
-      """
-  })
-}
-
-test "a reading that comes from another path says which" with scenarios {
-  with_tool(() => {
-    shoot(1, "Ha/Flat_20261003")
-    symlink("astro/OIII", "Ha")
-    expect section("astro", "SET ASIDE") == """
-      astro/Ha/Flat_20261003_0001.fits: two readings of the filter
-        its folder says  Ha
-        its folder says  OIII (as astro/OIII/Flat_20261003_0001.fits)
       """
   })
 }
@@ -279,64 +257,6 @@ test "a light named for 9:30 PM is from after that afternoon's change" with scen
   })
 }
 
-test "a stacking folder's link to a night says nothing of its frames" with scenarios {
-  with_tool(() => {
-    shoot(1, "M31/2026-10-03/Flat")
-    symlink(place("astro/process/lights"), "../M31/2026-10-03")
-    expect run_command("astro").stdout.lines()[0] == "Found 0 lights, 0 darks and 1 flat."
-  })
-}
-
-test "naming one more folder doesn't carry a borrowed flat across a change" with scenarios {
-  with_tool(() => {
-    shoot(10, "M31/2026-10-03/flats/Ha")
-    shoot(1, "M31/2026-10-03/bias/1ms")
-    shoot(1, "M31/2026-10-20/Light_Ha_3600s_-10C")
-    symlink("astro/M31/2026-10-20/flats", "../2026-10-03/flats")
-    write_file("diary", "2026-10-12")
-    other = each("", "astro/M31/2026-10-03/flats", "astro/M31/2026-10-03/bias")
-    expect section("--log diary astro/M31/2026-10-20 {other}", "NIGHTS").ends_with("flats: missing")
-  })
-}
-
-test "a surveyed folder's name is read even if it's a link" with scenarios {
-  with_tool(() => {
-    write_file("raw/Flat_OIII_20261003.fits", "")
-    symlink(place("astro/Ha"), "../raw")
-    expect section(each("astro", "astro/Ha"), "SET ASIDE") == """
-      astro/Ha/Flat_OIII_20261003.fits: two readings of the filter
-        its name says    flat, OIII, 2026-10-03
-        its folder says  Ha
-      """
-  })
-}
-
-test "frames that git-annex keeps are filed where their links are" with scenarios {
-  with_tool(() => {
-    for key, path in ["M33/M31_60s_0C_20261003", "rejected/Dark_60s_0C", "2026-10-03/flats/1"] {
-      write_file("astro/.git/annex/{key}.fits", "")
-      symlink(place("astro/{path}.fits"), place("astro/.git/annex/{key}.fits"))
-    }
-
-    symlink(place("astro/2026-10-20/flats"), "../2026-10-03/flats")
-    expect run_command("astro").stdout.lines()[0]
-      == "Found 0 lights, 0 darks and 1 flat. Set aside 1 file. "
-        + "Left out 1 file (bias, flat dark, processed or rejected)."
-    expect section("astro", "SET ASIDE").contains("two readings of the target")
-  })
-}
-
-test "lending undated darks neither splits their set nor makes them recent" with scenarios {
-  with_tool(() => {
-    shoot(1, "M31/2026-10-03/Light_60s_0C")
-    shoot(10, "library/Dark_60s_0C")
-    symlink("astro/M31/2026-10-03/dark.fits", "../../library/Dark_60s_0C_0001.fits")
-    expect section("astro", "NIGHTS").contains("darks: 10 x 60s at 0C with no date")
-    symlink("astro/M31/2026-10-03/darks", "../../library")
-    expect section("astro --dark-days 1", "NIGHTS").contains("darks: missing")
-  })
-}
-
 test "the best darks may be those of a light that's itself beyond rescue" with scenarios {
   with_tool(() => {
     shoot(1, "M31/2026-10-03/3600s_-10C")
@@ -345,24 +265,6 @@ test "the best darks may be those of a light that's itself beyond rescue" with s
     write_file("astro/equipment.log", "2026-10-12")
     expect section("astro", "TO SHOOT").lines()[1..]
       == ["1.  darks, 3600s at -10C   2.00 h", "2.  darks, 5400s at 0C     1.50 h"]
-  })
-}
-
-test "undated flats don't cross a change by being lent to a later night" with scenarios {
-  with_tool(() => {
-    shoot(12, "M31/2026-10-20/Light_Ha_300s_-10C")
-    shoot(10, "darks/300s_-10C/")
-    shoot(10, "library/flats/Ha")
-    log_cleaning()
-    for name in each(io.list_names("astro/library/flats").map(file => "/{file}"), [""]) {
-      symlink(place("astro/M31/2026-10-20/flats{name}"), place("astro/library/flats{name}"))
-    }
-
-    expect run_command("astro").stdout.lines()[0]
-      == "Found 12 lights, 10 darks and 0 flats. Set aside 10 files."
-    expect section("astro", "SET ASIDE").count(": no date in its name or its folders") == 10
-    expect section("astro", "TARGETS").lines()[1..] == ["M31     0.00 h  1.00 h  Ha 0.00 h"]
-    expect section("astro", "TO SHOOT").lines()[1..] == ["1.  flats, Ha   1.00 h"]
   })
 }
 
@@ -783,119 +685,6 @@ test "a camera's folder isn't taken for a target" with scenarios {
   })
 }
 
-test "a skipped backup adds no hours" with scenarios {
-  with_tool(() => {
-    shoot_an_hour()
-    shoot_an_hour("astro/backup")
-    expect report_with_pairs("astro --skip backup") == report_of_an_hour(" Skipped 1 folder.")
-  })
-}
-
-test "each folder with the whole name is skipped, in any case" with scenarios {
-  with_tool(() => {
-    shoot_an_hour()
-    shoot(3, "M31/2026-10-03/cloudy/Light_Ha_300s_-10C")
-    shoot(3, "M31/2026-10-04/Light_Ha_300s_-10C")
-    shoot(1, "M31/2026-10-04/Light_Ha_300s_-10C_cloudy")
-    shoot(2, "M31/2026-10-04/less cloudy/Light_Ha_300s_-10C")
-    shoot(3, "M31/2026-10-04/CLOUDY/Light_Ha_300s_-10C")
-    expect report_with_pairs("astro --skip cloudy") == """
-      {heading("18 lights, 2 darks and 2 flats. Skipped 2 folders.")}
-
-      TARGETS
-      target  usable    shot  usable by filter
-      M31     1.50 h  1.50 h  Ha 1.50 h
-
-      TO SHOOT
-      Nothing.
-
-      NIGHTS
-      2026-10-03 M31, Ha, 12 x 300s at -10C: 1.00 h, usable
-        darks: 2 x 300s at -10C with no date, in astro/darks/300s_-10C
-        flats: 2 from 2026-10-03, in astro/M31/2026-10-03/flats
-      2026-10-04 M31, Ha, 6 x 300s at -10C: 0.50 h, usable
-        darks: 2 x 300s at -10C with no date, in astro/darks/300s_-10C
-        flats: 2 from 2026-10-03, in astro/M31/2026-10-03/flats
-
-      """
-  })
-}
-
-test "skipped darks make no set" with scenarios {
-  with_tool(() => {
-    shoot_an_hour(darks: "darks/leaky cap")
-    expect report_with_pairs("astro --skip 'Leaky Cap'") == """
-      {heading("12 lights, 0 darks and 2 flats. Skipped 1 folder.")}
-
-      TARGETS
-      target  usable    shot  usable by filter
-      M31     0.00 h  1.00 h  Ha 0.00 h
-
-      TO SHOOT
-          set                  rescues  and with another set
-      1.  darks, 300s at -10C   1.00 h
-
-      NIGHTS
-      2026-10-03 M31, Ha, 12 x 300s at -10C: 1.00 h, not usable
-        darks: missing
-        flats: 2 from 2026-10-03, in astro/M31/2026-10-03/flats
-
-      """
-  })
-}
-
-test "nothing inside a skipped folder is set aside, left out or counted" with scenarios {
-  with_tool(() => {
-    shoot_an_hour()
-    shoot(2, "backup/M31/2026-10-03/cloudy/Light_Ha_300s_-10C")
-    write_file("astro/bias/01.fits", "")
-    write_file("astro/backup/bias/01.fits", "")
-    write_file("astro/M31/2026-10-03/focus/Light_Ha_3s_01.fits", "")
-    skips = "--skip backup --skip cloudy --skip focus --skip BACKUP"
-    counts = " Left out 1 file (bias, flat dark, processed or rejected). Skipped 2 folders."
-    expect report_with_pairs("astro {skips}") == report_of_an_hour(counts)
-  })
-}
-
-test "a given folder is surveyed, though one of its name below it is skipped" with scenarios {
-  with_tool(() => {
-    shoot_an_hour("backup")
-    shoot(3, "M31/backup/2026-10-03/Light_Ha_300s_-10C", top: "backup")
-    expect report_with_pairs("backup --skip backup")
-      == report_of_an_hour(" Skipped 1 folder.", top: "backup")
-  })
-}
-
-test "a name to skip that matches no folder changes nothing" with scenarios {
-  with_tool(() => {
-    shoot_an_hour()
-    expect report_with_pairs("astro --skip dark --skip 'M3*' --skip Ha_0001.fits")
-      == report_of_an_hour()
-  })
-}
-
-test "there's no survey if a name to skip is empty or has a slash" with scenarios {
-  with_tool(() => {
-    shoot(1, "backup/M31/2026-10-03/Light_Ha_300s_-10C")
-    for name in ["astro/backup", "''", "backup/", "backup --skip /"] {
-      result = run_command("astro --skip {name}")
-      expect result.exit_code == 2 and result.stdout == "" and result.stderr.contains("--skip")
-    }
-
-    expect run_command("--help").stdout.contains("--skip NAME")
-  })
-}
-
-test "an incomplete survey still counts skipped folders on its first line" with scenarios {
-  with_tool(() => {
-    shoot(1, "backup/Light_Ha_300s_-10C")
-    symlink("astro/usb", "unplugged")
-    result = run_command("astro --skip backup")
-    expect result.exit_code == 1
-    expect result.stdout.lines()[0] == "Found 0 lights, 0 darks and 0 flats. Skipped 1 folder."
-  })
-}
-
 test "pictures from a dark sky park aren't darks" with scenarios {
   with_tool(() => {
     shoot(6, "Dark Sky Park/M33/2026-10-03/M33_Ha_300s_-10C")
@@ -980,239 +769,6 @@ test "PM counts in brackets, and AM after a fraction" with scenarios {
       2026-10-12 M31, Ha, 12 x 300s at -10C: 1.00 h, usable
         darks: 2 x 300s at -10C with no date, in astro/darks/300s_-10C
         flats: 2 from 2026-10-12, in astro/flats
-
-      """
-  })
-}
-
-// Links each file in one folder into another, under a name that begins with `prefix`.
-fn lend_renamed(home: Str, prefix: Str) {
-  for number, name in io.list_names(system.any_path("astro/{home}")) {
-    symlink(place("astro/{prefix}_{number}.fits"), place("astro/{home}/{name}"))
-  }
-}
-
-test "a time in a link's name doesn't put a flat after the cleaning" with scenarios {
-  with_tool(() => {
-    log_cleaning()
-    shoot(2, "darks/300s_-10C/")
-    shoot(12, "M31/2026-10-12/Light_Ha_300s_-10C_2026-10-12_22-01")
-    shoot(12, "library/2026-10-12/flats/Ha")
-    expected = report_after_cleaning("12 lights, 2 darks and 12 flats.", "2026-10-12")
-    expect report_with_pairs("astro") == expected
-    lend_renamed("library/2026-10-12/flats", "M31/2026-10-12/flats/2026-10-12_22-00_Ha")
-    expect report_with_pairs("astro") == expected
-  })
-}
-
-test "a renamed link doesn't redate a flat that's in a dot folder" with scenarios {
-  with_tool(() => {
-    log_cleaning()
-    shoot(2, "darks/300s_-10C/")
-    shoot(12, "M31/2026-10-20/Light_Ha_300s_-10C")
-    shoot(12, ".archive/2026-10-03/flats/Flat_Ha_2026-10-03")
-    lend_renamed(".archive/2026-10-03/flats", "M31/2026-10-20/flats/Ha")
-    expect report_with_pairs("astro")
-      == report_after_cleaning("12 lights, 2 darks and 12 flats.", "2026-10-20")
-  })
-}
-
-test "a skipped folder that can't be read makes the survey incomplete" with scenarios {
-  with_tool(() => {
-    shoot(1, "old/2026/Flat")
-    locked = "astro/old{each("", "/2026")}"
-    file_details.chmod(system.any_path(locked), 0)
-    result = run_command("astro --skip old")
-    expect result.exit_code == 1
-    expect result.stdout.ends_with("\nCOULD NOT BE READ\n{locked}: access is denied\n")
-  })
-}
-
-test "skipping a flat's first night doesn't leave it with its borrower's date" with scenarios {
-  with_tool(() => {
-    log_cleaning()
-    shoot(2, "darks/300s_-10C/")
-    shoot(12, "M31/2026-10-20/Light_Ha_300s_-10C")
-    old_flats = each("old/2026-10-03/flats", "old/2026-10-03/Ha/flats")
-    shoot(12, "{old_flats}/Ha")
-    hard_link_all(old_flats, "M31/2026-10-20/flats")
-
-    found = "12 lights, 2 darks and 0 flats. Set aside 12 files. Skipped 1 folder."
-    set_aside = section("astro", "SET ASIDE")
-    expect set_aside.count("two readings of the date") == 12
-    expect report_with_pairs("astro --skip old")
-      == "{report_after_cleaning(found, "2026-10-20")}\nSET ASIDE\n{set_aside}\n"
-  })
-}
-
-// Makes a frame at each path. They're annexed under the folder `hash`, if there is one.
-fn fill_repository(top: Str, paths: [Text], hash: Str?) {
-  for number, path in paths {
-    key = "SHA256E-s5000--6287aad{number}.fits"
-    object = ".git/annex/objects/{hash else "Xk"}/9P/{key}/{key}"
-    write_file("{top}/{object}", "")
-    if hash is none {
-      write_file("{top}/{path}", "")
-    } else {
-      symlink(place("{top}/{path}"), system.any_path("../".repeat(path.count("/")) + object))
-    }
-  }
-}
-
-test "a repository that's named for its first night doesn't redate its flats" with scenarios {
-  with_tool(() => {
-    log_cleaning()
-    shoot(12, "darks/300s_-10C/")
-    hash: Str? = each(none, "Xk", "pP", "M3")
-    flats = each("2026-10-20/flats/Ha", "2026-10-20/flats/Ha_2026-10-20")
-    prefixes = ["2026-10-03/Light_Ha_300s_-10C", "2026-10-20/Light_Ha_300s_-10C", flats]
-    fill_repository("astro/M31_2026-10-03", prefixes.flat_map(prefix => numbered(12, prefix)), hash)
-    expect whole_report("astro").replace("/here/", "") == """
-      {heading("24 lights, 12 darks and 12 flats.", one_cleaning, fewest: 10)}
-
-      TARGETS
-      target  usable    shot  usable by filter
-      M31     1.00 h  2.00 h  Ha 1.00 h
-
-      TO SHOOT
-      Nothing.
-
-      BEYOND RESCUE
-      1.00 h  flats, Ha: the equipment changed on 2026-10-12 15:00 (cleaned)
-
-      NIGHTS
-      2026-10-03 M31, Ha, 12 x 300s at -10C: 1.00 h, not usable
-        darks: 12 x 300s at -10C with no date, in astro/darks/300s_-10C
-        flats: missing
-      2026-10-20 M31, Ha, 12 x 300s at -10C: 1.00 h, usable
-        darks: 12 x 300s at -10C with no date, in astro/darks/300s_-10C
-        flats: 12 from 2026-10-20, in astro/M31_2026-10-03/2026-10-20/flats
-
-      """
-  })
-}
-
-test "the flats in a repository of one night keep their times" with scenarios {
-  with_tool(() => {
-    log_cleaning()
-    shoot(12, "darks/300s_-10C/")
-    hash: Str? = each(none, "Xk", "pP", "M3")
-    prefixes = ["Light_Ha_300s_-10C_2026-10-12_22-", "flats/Ha_2026-10-12_18-"]
-    minutes = List.filled_by(12, index => (index + 1).zero_pad(2))
-    paths = prefixes.flat_map(prefix => minutes.map(minute => "{prefix}{minute}.fits"))
-    fill_repository("astro/M31/2026-10-12", paths, hash)
-    expect whole_report("astro").replace("/here/", "") == """
-      {heading("12 lights, 12 darks and 12 flats.", one_cleaning, fewest: 10)}
-
-      TARGETS
-      target  usable    shot  usable by filter
-      M31     1.00 h  1.00 h  Ha 1.00 h
-
-      TO SHOOT
-      Nothing.
-
-      NIGHTS
-      2026-10-12 M31, Ha, 12 x 300s at -10C: 1.00 h, usable
-        darks: 12 x 300s at -10C with no date, in astro/darks/300s_-10C
-        flats: 12 from 2026-10-12, in astro/M31/2026-10-12/flats
-
-      """
-  })
-}
-
-test "skipping a light's first night doesn't leave it with its borrower's date" with scenarios {
-  with_tool(() => {
-    log_cleaning()
-    shoot(12, "darks/300s_-10C/")
-    shoot(12, "M31/2026-10-20/flats/Ha")
-    shoot(12, "old/2026-10-03/Light_Ha_300s_-10C")
-    hard_link_all("old/2026-10-03", "M31/2026-10-20")
-    set_aside = section("astro", "SET ASIDE")
-    expect set_aside.count("two readings of the date") == 12
-    found = "0 lights, 12 darks and 12 flats. Set aside 12 files. Skipped 1 folder."
-    expect whole_report("astro --skip old") == """
-      {heading(found, one_cleaning, fewest: 10)}
-
-      TO SHOOT
-      Nothing.
-
-      SET ASIDE
-      {set_aside}
-
-      """
-  })
-}
-
-test "a hard linked light has the date of its skipped folder" with scenarios {
-  with_tool(() => {
-    log_cleaning()
-    shoot(12, "darks/300s_-10C/")
-    shoot(12, "M31/2026-10-20/flats/Ha")
-    shoot(12, "old/2026-10-03/Light_Ha_300s_-10C")
-    hard_link_all("old/2026-10-03", "M31/best")
-    expect whole_report("astro --skip old") == """
-      {heading("12 lights, 12 darks and 12 flats. Skipped 1 folder.", one_cleaning, fewest: 10)}
-
-      TARGETS
-      target  usable    shot  usable by filter
-      M31     0.00 h  1.00 h  Ha 0.00 h
-
-      TO SHOOT
-      Nothing.
-
-      BEYOND RESCUE
-      1.00 h  flats, Ha: the equipment changed on 2026-10-12 15:00 (cleaned)
-
-      NIGHTS
-      2026-10-03 M31, Ha, 12 x 300s at -10C: 1.00 h, not usable
-        darks: 12 x 300s at -10C with no date, in astro/darks/300s_-10C
-        flats: missing
-
-      """
-  })
-}
-
-test "a skipped copy doesn't dispute a light's date" with scenarios {
-  with_tool(() => {
-    log_cleaning()
-    shoot(12, "darks/300s_-10C/")
-    shoot(12, "old/2026-10-03/Light_Ha_300s_-10C")
-    shoot(12, "M31/2026-10-20/Light_Ha_300s_-10C")
-    shoot(12, "M31/2026-10-20/flats/Ha")
-    expect whole_report("astro --skip old") == """
-      {heading("12 lights, 12 darks and 12 flats. Skipped 1 folder.", one_cleaning, fewest: 10)}
-
-      TARGETS
-      target  usable    shot  usable by filter
-      M31     1.00 h  1.00 h  Ha 1.00 h
-
-      TO SHOOT
-      Nothing.
-
-      NIGHTS
-      2026-10-20 M31, Ha, 12 x 300s at -10C: 1.00 h, usable
-        darks: 12 x 300s at -10C with no date, in astro/darks/300s_-10C
-        flats: 12 from 2026-10-20, in astro/M31/2026-10-20/flats
-
-      """
-  })
-}
-
-test "a skipped copy doesn't give a light a date" with scenarios {
-  with_tool(() => {
-    log_cleaning()
-    shoot(12, "darks/300s_-10C/")
-    for folder in ["old/2026-10-03", "M31/best"] { shoot(2, "{folder}/Light_Ha_300s_-10C") }
-    found = "0 lights, 12 darks and 0 flats. Set aside 2 files. Skipped 1 folder."
-    expect whole_report("astro --skip old") == """
-      {heading(found, one_cleaning, fewest: 10)}
-
-      TO SHOOT
-      Nothing.
-
-      SET ASIDE
-      astro/M31/best/Light_Ha_300s_-10C_0001.fits: no date in its name or its folders
-      astro/M31/best/Light_Ha_300s_-10C_0002.fits: no date in its name or its folders
 
       """
   })
