@@ -1,9 +1,6 @@
 // These tests run the real main on a simulated machine. Those in scenes/ do too, a file to a topic.
 import server/scenarios { CommandResult, run_command, start_command, write_file }
-import ./scenes/helpers {
-  heading, log_cleaning, one_cleaning, report_after_cleaning, report_of_an_hour, report_with_pairs,
-  section, shoot, shoot_autumn, symlink, whole_report,
-}
+import ./scenes/helpers { section, shoot, shoot_autumn, symlink }
 
 pub fn with_tool(scene: fn()) { scenarios.run(main, autostart: false, scene) }
 
@@ -16,27 +13,6 @@ test "the frames are counted by kind" with scenarios {
     expect run_command("astro").stdout.lines()[0]
       == "Found 3 lights, 2 darks and 1 flat. "
         + "Left out 1 file (bias, flat dark, processed or rejected)."
-  })
-}
-
-test "a file that's set aside is shown with both readings, or with what it lacks" with scenarios {
-  with_tool(() => {
-    shoot(1, "M31/2026-10-03/Ha/Light_OIII_300s_-10C")
-    shoot(1, "M31/2026-10-03/Ha/line\nbreak_300s")
-    expect section("astro", "SET ASIDE") == """
-      astro/M31/2026-10-03/Ha/Light_OIII_300s_-10C_0001.fits: two readings of the filter
-        its name says    light, OIII, 300s, -10C
-        its folder says  M31, 2026-10-03, Ha
-      astro/M31/2026-10-03/Ha/line\u{fffd}break_300s_0001.fits: no temperature in its name or its folders
-      """
-  })
-}
-
-test "the owner can name a filter" with scenarios {
-  with_tool(() => {
-    shoot(1, "2026-10-03/Ha/Flat_NBZ")
-    expect section("astro", "SET ASIDE") == ""
-    expect section("astro --filter NBZ", "SET ASIDE").contains("flat, NBZ")
   })
 }
 
@@ -244,19 +220,6 @@ test "hours that no new set can rescue are shown with the reason" with scenarios
   })
 }
 
-test "a light named for 9:30 PM is from after that afternoon's change" with scenarios {
-  with_tool(() => {
-    shoot(1, "M31/Light_3600s_-10C_2026-10-03_09-30-00_PM")
-    shoot(10, "flats/2026-10-01")
-    write_file("astro/equipment.log", "2026-10-03 15:00")
-    expect section("astro", "NIGHTS") == """
-      2026-10-03 M31, no filter, 1 x 3600s at -10C: 1.00 h, not usable
-        darks: missing
-        flats: missing
-      """
-  })
-}
-
 test "the best darks may be those of a light that's itself beyond rescue" with scenarios {
   with_tool(() => {
     shoot(1, "M31/2026-10-03/3600s_-10C")
@@ -319,22 +282,6 @@ test "darks shot across noon make one set, if each is recent enough" with scenar
   })
 }
 
-test "naming deep folders doesn't hide their filters" with scenarios {
-  with_tool(() => {
-    shoot(6, "M31/Ha/2026-10-20/Light_300s_-10C")
-    shoot(10, "M31/Ha/2026-10-20/darks/300s_-10C")
-    shoot(10, "flats/OIII/2026-10-20/Flat")
-    shoot(1, "M31/Ha/2026-10-21/Light_300s_-10C")
-    folders = "astro/M31/Ha/2026-10-20 astro/flats/OIII/2026-10-20"
-    expect section(folders, "NIGHTS") == """
-      2026-10-20 M31, Ha, 6 x 300s at -10C: 0.50 h, not usable
-        darks: 10 x 300s at -10C from 2026-10-20, in astro/M31/Ha/2026-10-20/darks
-        flats: missing
-      """
-    expect section(folders, "TO SHOOT").lines()[1..] == ["1.  flats, Ha   0.50 h"]
-  })
-}
-
 test "too few darks are only shown for the lights that they suit" with scenarios {
   with_tool(() => {
     shoot(6, "M31/2026-10-20/Light_Ha_300s_-10C")
@@ -378,398 +325,5 @@ test "a light's line about darks doesn't depend on the other lights" (
     for number in 0..lights.size { alone += dark_lines("astro/darks astro/{number}") }
     expect dark_lines("astro").sorted() == alone.sorted()
     expect section("astro --min-darks 3", "NIGHTS").count("  darks:") == Set.of(alone).size
-  })
-}
-
-test "the owner can name targets" with scenarios {
-  with_tool(() => {
-    shoot(3, "Maffei 1/2026-10-20/Light_L_360s_-10C")
-    shoot(2, "2026-10-20/Light_maffei_2_L_360s_-10C")
-    shoot(1, "Sextans-B/2026-10-20/Light_L_360s_-10C")
-    shoot(1, "Maffei 1/2026-10-20/Light_Maffei_2_L_360s_-10C")
-    shoot(10, "darks/360s_-10C/")
-    shoot(10, "2026-10-20/flats/L")
-    arguments = "astro --target 'Maffei 1' --target 'Maffei 2' --target 'Sextans B'"
-    expect section(arguments, "TARGETS") == """
-      target     usable    shot  usable by filter
-      Maffei 1   0.30 h  0.30 h  L 0.30 h
-      Maffei 2   0.20 h  0.20 h  L 0.20 h
-      Sextans B  0.10 h  0.10 h  L 0.10 h
-      """
-    expect section(arguments, "SET ASIDE") == """
-      astro/Maffei 1/2026-10-20/Light_Maffei_2_L_360s_-10C_0001.fits: two readings of the target
-        its name says    light, Maffei 2, L, 360s, -10C
-        its folder says  Maffei 1, 2026-10-20
-      """
-    expect run_command("astro --target '' --target L --target M31") == run_command("astro")
-  })
-}
-
-table Neighbor | text: Str {
-  nothing      | "raw"
-  filter       | "H"
-  catalog      | "M"
-  number       | "12"
-  hour         | "20261020_22"
-}
-
-// Each of these has a word that means something else, alone or with one of those neighbors.
-table OddTarget | text: Str {
-  alpha         | "Alpha Centauri"
-  tucanae       | "47 Tuc"
-  quasar        | "3C 273"
-  sextans       | "Sextans B"
-  tower         | "Dark Tower"
-  group         | "M81 Group"
-  minor         | "Min 2-9"
-}
-
-test "a named target is read as a catalog number would be in its place" (
-  target: OddTarget,
-  before: Neighbor,
-  after: Neighbor,
-) with scenarios {
-  with_tool(() => {
-    spelled = target.text.upper_ascii().replace(" ", each(" ", "-", "_", "."))
-    for number, name in [spelled[..], "NGC891"] {
-      shoot(1, "{number}/{before.text}_{name}_{after.text}/20261020/1s_0C")
-      shoot(1, "{number}/20261020/1s_0C_{before.text}_{name}_{after.text}")
-    }
-
-    expect section("astro/0 --target '{target.text}'", "NIGHTS")
-      == section("astro/1", "NIGHTS").replace("NGC 891", target.text)
-  })
-}
-
-test "each night shows its settings, and those that couldn't be checked" with scenarios {
-  with_tool(() => {
-    shoot(3, "M31/2026-10-03/Gain_100 offset50/Light_Ha_360s_-10C")
-    shoot(2, "M31/2026-10-03/Light_Ha_360s_-10C_GAIN0200_bin-1")
-    shoot(2, "M31/2026-10-03/flats/Ha")
-    shoot(2, "darks/old/360s_-10C")
-    shoot(2, "gain100/darks/360s_-11C")
-    shoot(2, "gain100/darks/offset10/360s_-10C")
-    expect report_with_pairs("astro") == """
-      {heading("5 lights, 6 darks and 2 flats.")}
-
-      TARGETS
-      target  usable    shot  usable by filter
-      M31     0.50 h  0.50 h  Ha 0.50 h
-
-      TO SHOOT
-      Nothing.
-
-      NIGHTS
-      2026-10-03 M31, Ha, 3 x 360s at -10C (gain 100, offset 50): 0.30 h, usable
-        darks: 2 x 360s at -11C (gain 100) with no date, in astro/gain100/darks; unchecked: offset
-        flats: 2 from 2026-10-03, in astro/M31/2026-10-03/flats
-      2026-10-03 M31, Ha, 2 x 360s at -10C (gain 200, bin 1): 0.20 h, usable
-        darks: 2 x 360s at -10C with no date, in astro/darks/old; unchecked: gain, binning
-        flats: 2 from 2026-10-03, in astro/M31/2026-10-03/flats; unchecked: binning
-
-      """
-  })
-}
-
-test "a file whose setting is in doubt is set aside with its readings" with scenarios {
-  with_tool(() => {
-    for path in [
-      "M31/2026-10-03/gain100/Light_Ha_360s_-10C_gain0_03",
-      "darks/gain0+gain100/360s_-10C_03",
-      "darks/2600MM/360s_-10C_533mc_01",
-      "darks/bin1/360s_-10C_2x2_01",
-    ] {
-      write_file("astro/{path}.fits", "")
-    }
-
-    shoot(2, "M31/2026-10-03/gain100/Light_Ha_360s_-10C")
-    shoot(2, "M31/2026-10-03/gain100/flats/Ha_gain0")
-    shoot(2, "darks/gain0+gain100/360s_-10C_gain100")
-    expect report_with_pairs("astro --camera 2600MM --camera 533MC") == """
-      {heading("2 lights, 2 darks and 2 flats. Set aside 4 files.")}
-
-      TARGETS
-      target  usable    shot  usable by filter
-      M31     0.20 h  0.20 h  Ha 0.20 h
-
-      TO SHOOT
-      Nothing.
-
-      NIGHTS
-      2026-10-03 M31, Ha, 2 x 360s at -10C (gain 100): 0.20 h, usable
-        darks: 2 x 360s at -10C (gain 100) with no date, in astro/darks/gain0+gain100
-        flats: 2 from 2026-10-03, in astro/M31/2026-10-03/gain100/flats
-
-      SET ASIDE
-      astro/M31/2026-10-03/gain100/Light_Ha_360s_-10C_gain0_03.fits: two readings of the gain
-        its name says    light, Ha, 360s, -10C, gain 0
-        its folder says  M31, 2026-10-03, gain 100
-      astro/darks/2600MM/360s_-10C_533mc_01.fits: two readings of the camera
-        its name says    360s, -10C, 533MC
-        its folder says  dark, 2600MM
-      astro/darks/bin1/360s_-10C_2x2_01.fits: two readings of the binning
-        its name says    360s, -10C, bin 2
-        its folder says  dark, bin 1
-      astro/darks/gain0+gain100/360s_-10C_03.fits: more than one gain
-        its folder says  dark, gain 0, gain 100
-
-      """
-  })
-}
-
-test "too few shows what's unchecked, and a camera's name can't break a line" with scenarios {
-  with_tool(() => {
-    shoot(1, "2026-10-03/M31_3600s_0C")
-    for kind in ["Dark", "Flat"] { shoot(1, "2026-10-03/{kind}_3600s_0C_2x2_offset5_iso8_a\nb") }
-    expect section("astro --camera 'a\nb'", "NIGHTS").lines()[1..] == [
-      "  darks: too few, only 1 x 3600s at 0C (a\u{fffd}b, ISO 8, offset 5, bin 2) "
-        + "from 2026-10-03, in astro/2026-10-03; unchecked: camera, gain, offset, binning",
-      "  flats: too few, only 1 (a\u{fffd}b, bin 2) "
-        + "from 2026-10-03, in astro/2026-10-03; unchecked: camera, binning",
-    ]
-  })
-}
-
-test "darks of another camera, gain or binning are of no use" with scenarios {
-  with_tool(() => {
-    shoot(12, "Light/M31/Light_M31_300.0s_Bin1_2600MM_Ha_gain100_20261003-220100_-10.0C")
-    shoot(2, "Dark/Dark_300.0s_Bin1_533MC_gain100_20260901-220100_-10.0C")
-    shoot(2, "Dark/Dark_300.0s_Bin1_2600MM_gain0_20260902-220100_-10.0C")
-    shoot(2, "Dark/Dark_300.0s_Bin2_2600MM_gain100_20260903-220100_-10.0C")
-    shoot(2, "Flat/Flat_1.0s_Bin1_2600MM_Ha_gain0_20261004-060100_-10.0C")
-    expect report_with_pairs("astro --camera 2600MM --camera 533MC") == """
-      {heading("12 lights, 6 darks and 2 flats.")}
-
-      TARGETS
-      target  usable    shot  usable by filter
-      M31     0.00 h  1.00 h  Ha 0.00 h
-
-      TO SHOOT
-          set                                            rescues  and with another set
-      1.  darks, 300s at -10C (2600MM, gain 100, bin 1)   1.00 h
-
-      NIGHTS
-      2026-10-03 M31, Ha, 12 x 300s at -10C (2600MM, gain 100, bin 1): 1.00 h, not usable
-        darks: missing
-        flats: 2 (2600MM, bin 1) from 2026-10-03, in astro/Flat
-
-      """
-  })
-}
-
-test "two gains make one set of flats, but not of darks" with scenarios {
-  with_tool(() => {
-    shoot(2, "M31/2026-10-03/Light_Ha_high_gain_360s_-10C")
-    for gain in [0, 100] { shoot(5, "M31/2026-10-03/flats/Ha_gain{gain}") }
-    for gain in [56, 100] { shoot(6, "darks/360s_-10C_gain{gain}") }
-    expect whole_report("astro") == """
-      {heading("2 lights, 12 darks and 10 flats.", fewest: 10)}
-
-      TARGETS
-      target  usable    shot  usable by filter
-      M31     0.00 h  0.20 h  Ha 0.00 h
-
-      TO SHOOT
-          set                  rescues  and with another set
-      1.  darks, 360s at -10C   0.20 h
-
-      NIGHTS
-      2026-10-03 M31, Ha, 2 x 360s at -10C: 0.20 h, not usable
-        darks: too few, only 6 x 360s at -10C (gain 100) with no date, in astro/darks; unchecked: gain
-        flats: 10 from 2026-10-03, in astro/M31/2026-10-03/flats
-
-      """
-  })
-}
-
-test "darks at one gain are also promised to lights of no stated gain" with scenarios {
-  with_tool(() => {
-    for (count, gain) in [(4, "_gain100"), (3, "_gain0"), (5, ""), (1, "_iso100")] {
-      shoot(count, "M31/2026-10-03/Light_Ha_360s_-10C{gain}")
-    }
-
-    shoot(2, "M31/2026-10-03/flats/Ha")
-    expect report_with_pairs("astro") == """
-      {heading("13 lights, 0 darks and 2 flats.")}
-
-      TARGETS
-      target  usable    shot  usable by filter
-      M31     0.00 h  1.30 h  Ha 0.00 h
-
-      TO SHOOT
-          set                             rescues  and with another set
-      1.  darks, 360s at -10C (gain 100)   0.90 h
-      2.  darks, 360s at -10C (gain 0)     0.30 h
-      3.  darks, 360s at -10C (ISO 100)    0.10 h
-
-      NIGHTS
-      2026-10-03 M31, Ha, 5 x 360s at -10C: 0.50 h, not usable
-        darks: missing
-        flats: 2 from 2026-10-03, in astro/M31/2026-10-03/flats
-      2026-10-03 M31, Ha, 1 x 360s at -10C (ISO 100): 0.10 h, not usable
-        darks: missing
-        flats: 2 from 2026-10-03, in astro/M31/2026-10-03/flats
-      2026-10-03 M31, Ha, 3 x 360s at -10C (gain 0): 0.30 h, not usable
-        darks: missing
-        flats: 2 from 2026-10-03, in astro/M31/2026-10-03/flats
-      2026-10-03 M31, Ha, 4 x 360s at -10C (gain 100): 0.40 h, not usable
-        darks: missing
-        flats: 2 from 2026-10-03, in astro/M31/2026-10-03/flats
-
-      """
-  })
-}
-
-test "a mosaic's size isn't its binning" with scenarios {
-  with_tool(() => {
-    for (count, name) in [
-      (4, "360sec_1x1_Lum"),
-      (2, "360sec_2x2_Red"),
-      (1, "3x3_360sec_Bin2_Red"),
-    ] {
-      shoot(count, "M31 3x3 mosaic/2026-10-03/M31_{name}_-10C")
-    }
-
-    for filter in ["Lum", "Red"] { shoot(2, "flats/2026-10-03/{filter}_Bin1x1") }
-    for binning in ["Bin1", "Bin2x2"] { shoot(2, "darks/{binning}/360s_-10C") }
-    expect report_with_pairs("astro") == """
-      {heading("7 lights, 4 darks and 4 flats.")}
-
-      TARGETS
-      target  usable    shot  usable by filter
-      M31     0.40 h  0.70 h  L 0.40 h, R 0.00 h
-
-      TO SHOOT
-          set               rescues  and with another set
-      1.  flats, R (bin 2)   0.30 h
-
-      NIGHTS
-      2026-10-03 M31, L, 4 x 360s at -10C (bin 1): 0.40 h, usable
-        darks: 2 x 360s at -10C (bin 1) with no date, in astro/darks/Bin1
-        flats: 2 (bin 1) from 2026-10-03, in astro/flats/2026-10-03
-      2026-10-03 M31, R, 3 x 360s at -10C (bin 2): 0.30 h, not usable
-        darks: 2 x 360s at -10C (bin 2) with no date, in astro/darks/Bin2x2
-        flats: missing
-
-      """
-  })
-}
-
-test "a camera's folder isn't taken for a target" with scenarios {
-  with_tool(() => {
-    shoot(3, "Andromeda/poseidon/2026-10-03/Light_Ha_360s_5C")
-    shoot(2, "Andromeda/poseidon/2026-10-03/flats/Ha")
-    shoot(2, "Andromeda/poseidon/darks/360s_5C")
-    shoot(2, "Andromeda/CANON_6D/2026-10-04/Light_Ha_360s_5C_ISO_800")
-    expect report_with_pairs("astro --camera Poseidon --camera 'Canon 6D' --camera Ha") == """
-      {heading("5 lights, 2 darks and 2 flats.")}
-
-      TARGETS
-      target     usable    shot  usable by filter
-      Andromeda  0.30 h  0.50 h  Ha 0.30 h
-
-      TO SHOOT
-          set                                    rescues  and with another set
-      1.  darks, 360s at 5C (Canon 6D, ISO 800)   0.00 h  0.20 h more
-      2.  flats, Ha (Canon 6D)                    0.00 h  0.20 h more
-
-      NIGHTS
-      2026-10-03 Andromeda, Ha, 3 x 360s at 5C (Poseidon): 0.30 h, usable
-        darks: 2 x 360s at 5C (Poseidon) with no date, in astro/Andromeda/poseidon/darks
-        flats: 2 (Poseidon) from 2026-10-03, in astro/Andromeda/poseidon/2026-10-03/flats
-      2026-10-04 Andromeda, Ha, 2 x 360s at 5C (Canon 6D, ISO 800): 0.20 h, not usable
-        darks: missing
-        flats: missing
-
-      """
-  })
-}
-
-test "pictures from a dark sky park aren't darks" with scenarios {
-  with_tool(() => {
-    shoot(6, "Dark Sky Park/M33/2026-10-03/M33_Ha_300s_-10C")
-    shoot(12, "M31/2026-10-20/M31_Ha_300s_-10C")
-    shoot(2, "M31/2026-10-20/flats/Ha")
-    expect report_with_pairs("astro") == """
-      {heading("18 lights, 0 darks and 2 flats.")}
-
-      TARGETS
-      target  usable    shot  usable by filter
-      M31     0.00 h  1.00 h  Ha 0.00 h
-      M33     0.00 h  0.50 h  Ha 0.00 h
-
-      TO SHOOT
-          set                  rescues  and with another set
-      1.  darks, 300s at -10C   1.50 h
-
-      NIGHTS
-      2026-10-03 M33, Ha, 6 x 300s at -10C: 0.50 h, not usable
-        darks: missing
-        flats: 2 from 2026-10-20, in astro/M31/2026-10-20/flats
-      2026-10-20 M31, Ha, 12 x 300s at -10C: 1.00 h, not usable
-        darks: missing
-        flats: 2 from 2026-10-20, in astro/M31/2026-10-20/flats
-
-      """
-  })
-}
-
-test "lights under Dark Skies don't contradict it" with scenarios {
-  with_tool(() => {
-    shoot(2, "darks/300s_-10C/")
-    shoot(12, "Dark Skies/M31/2026-10-03/Light_Ha_300s_-10C")
-    shoot(2, "Dark Skies/M31/2026-10-03/flats/Ha")
-    expect report_with_pairs("astro")
-      == report_of_an_hour().replace("astro/M31", "astro/Dark Skies/M31")
-  })
-}
-
-test "a dark site may be in a light's name, and may hold darks" with scenarios {
-  with_tool(() => {
-    shoot(2, "flats/2026-10-03/Ha")
-    shoot(2, "dark_site/darks/300s_-10C/")
-    shoot(12, "M31/2026-10-03/DARK-SITE_Ha_300s_-10C")
-    expect report_with_pairs("astro")
-      == report_of_an_hour()
-        .replace("astro/darks", "astro/dark_site/darks")
-        .replace("M31/2026-10-03/flats", "flats/2026-10-03")
-  })
-}
-
-test "PM counts after a fraction of a second" with scenarios {
-  with_tool(() => {
-    log_cleaning()
-    shoot(2, "darks/300s_-10C/")
-    shoot(2, "flats/2026-10-03/Ha")
-    shoot(12, "M31/Light_Ha_300s_-10C_2026-10-12_09-30-15.123_PM")
-    expect report_with_pairs("astro")
-      == report_after_cleaning("12 lights, 2 darks and 2 flats.", "2026-10-12")
-  })
-}
-
-test "PM counts in brackets, and AM after a fraction" with scenarios {
-  with_tool(() => {
-    log_cleaning()
-    shoot(2, "darks/300s_-10C/")
-    shoot(2, "flats/2026-10-03/Ha")
-    shoot(2, "flats/Ha_2026-10-12_06-10 (PM)")
-    shoot(6, "M31/Light_Ha_300s_-10C_2026-10-12_09-30 (PM)")
-    shoot(6, "M31/Light_Ha_300s_-10C_2026-10-13_12-30-15.123_AM")
-    expect report_with_pairs("astro") == """
-      {heading("12 lights, 2 darks and 4 flats.", one_cleaning)}
-
-      TARGETS
-      target  usable    shot  usable by filter
-      M31     1.00 h  1.00 h  Ha 1.00 h
-
-      TO SHOOT
-      Nothing.
-
-      NIGHTS
-      2026-10-12 M31, Ha, 12 x 300s at -10C: 1.00 h, usable
-        darks: 2 x 300s at -10C with no date, in astro/darks/300s_-10C
-        flats: 2 from 2026-10-12, in astro/flats
-
-      """
   })
 }
