@@ -4,8 +4,8 @@ import system
 import server/scenarios { CommandResult, run_command, write_file }
 import ../main { with_tool }
 import ./helpers {
-  log_cleaning, place, report_after_cleaning, report_with_pairs, section, shoot, shoot_an_hour,
-  shoot_autumn, symlink,
+  heading, log_cleaning, place, report_after_cleaning, report_with_pairs, section, shoot,
+  shoot_an_hour, shoot_autumn, symlink,
 }
 
 test "a logged change keeps flats from the later nights" with scenarios {
@@ -13,6 +13,37 @@ test "a logged change keeps flats from the later nights" with scenarios {
     shoot_autumn()
     write_file("astro/equipment.log", "2026-10-12 cleaned the sensor\n")
     expect section("astro", "TARGETS").contains("M31     2.00 h  3.50 h")
+  })
+}
+
+test "a change with no time puts the night before it in doubt" with scenarios {
+  with_tool(() => {
+    shoot_an_hour(night: "2026-10-10")
+    shoot(12, "M31/2026-10-11/Light_Ha_300s_-10C")
+    write_file("astro/equipment.log", "2026-10-12 cleaned\n")
+    logged = "The equipment has 1 change logged, most recently on 2026-10-12 (cleaned)."
+    expect report_with_pairs("astro") == """
+      {heading("24 lights, 2 darks and 2 flats.", logged)}
+
+      TARGETS
+      target  usable    shot  usable by filter
+      M31     1.00 h  2.00 h  Ha 1.00 h
+
+      TO SHOOT
+      Nothing.
+
+      BEYOND RESCUE
+      1.00 h  flats, Ha: the lights may be from either side of 2026-10-12 (cleaned)
+
+      NIGHTS
+      2026-10-10 M31, Ha, 12 x 300s at -10C: 1.00 h, usable
+        darks: 2 x 300s at -10C with no date, in astro/darks/300s_-10C
+        flats: 2 from 2026-10-03, in astro/M31/2026-10-03/flats
+      2026-10-11 M31, Ha, 12 x 300s at -10C: 1.00 h, not usable
+        darks: 2 x 300s at -10C with no date, in astro/darks/300s_-10C
+        flats: none, as the equipment changed around then
+
+      """
   })
 }
 
@@ -29,6 +60,36 @@ test "every equipment log is read" with scenarios {
     write_file("astro/flats/equipment.log", "2026-09-04")
     write_file("last", "2026-09-05")
     expect run_command("astro --log more --log last").stdout.contains("has 6 changes logged")
+  })
+}
+
+test "a log that's given by --log counts along with the collection's" with scenarios {
+  with_tool(() => {
+    shoot_an_hour()
+    shoot(12, "M31/2026-10-20/Light_Ha_300s_-10C")
+    write_file("astro/equipment.log", "2026-09-01 10:00 new camera\n")
+    write_file("notes/changes.txt", "# the refractor\n2026-10-12 15:00 cleaned\n")
+    logged = "The equipment has 2 changes logged, most recently on 2026-10-12 15:00 (cleaned)."
+    expect report_with_pairs("astro --log notes/changes.txt") == """
+      {heading("24 lights, 2 darks and 2 flats.", logged)}
+
+      TARGETS
+      target  usable    shot  usable by filter
+      M31     1.00 h  2.00 h  Ha 1.00 h
+
+      TO SHOOT
+          set        rescues  and with another set
+      1.  flats, Ha   1.00 h
+
+      NIGHTS
+      2026-10-03 M31, Ha, 12 x 300s at -10C: 1.00 h, usable
+        darks: 2 x 300s at -10C with no date, in astro/darks/300s_-10C
+        flats: 2 from 2026-10-03, in astro/M31/2026-10-03/flats
+      2026-10-20 M31, Ha, 12 x 300s at -10C: 1.00 h, not usable
+        darks: 2 x 300s at -10C with no date, in astro/darks/300s_-10C
+        flats: missing
+
+      """
   })
 }
 
@@ -146,6 +207,14 @@ test "there's no survey with a log that can't be read" with scenarios {
     write_file("astro/equipment.log", "")
     expect run_command("astro --log x")
       == CommandResult { exit_code: 2, stderr: "darks: x: no such file or folder\n" }
+  })
+}
+
+test "there's no survey if a log that's given by --log is missing" with scenarios {
+  with_tool(() => {
+    shoot_an_hour()
+    expect run_command("astro --log notes/gone.txt")
+      == CommandResult { exit_code: 2, stderr: "darks: notes/gone.txt: no such file or folder\n" }
   })
 }
 

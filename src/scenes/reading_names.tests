@@ -3,7 +3,7 @@ import server/scenarios { run_command, write_file }
 import ../main { with_tool }
 import ./helpers {
   heading, log_cleaning, one_cleaning, report_after_cleaning, report_of_an_hour, report_with_pairs,
-  section, shoot,
+  section, shoot, shoot_an_hour,
 }
 
 test "a file that's set aside is shown with both readings, or with what it lacks" with scenarios {
@@ -15,6 +15,39 @@ test "a file that's set aside is shown with both readings, or with what it lacks
         its name says    light, OIII, 300s, -10C
         its folder says  M31, 2026-10-03, Ha
       astro/M31/2026-10-03/Ha/line\u{fffd}break_300s_0001.fits: no temperature in its name or its folders
+      """
+  })
+}
+
+test "a file with no kind, no temperature or an impossible date is set aside" with scenarios {
+  with_tool(() => {
+    shoot_an_hour()
+    write_file("astro/M33/Light_Ha_300s_-10C_2026-02-30.fits", "")
+    write_file("astro/M42/2026-10-03/Light_Ha_300s_01.fits", "")
+    write_file("astro/300s_-10C_01.fits", "")
+    write_file("astro/bias/01.fits", "")
+    found = "12 lights, 2 darks and 2 flats. Set aside 3 files. "
+      + "Left out 1 file (bias, flat dark, processed or rejected)."
+    expect report_with_pairs("astro") == """
+      {heading(found)}
+
+      TARGETS
+      target  usable    shot  usable by filter
+      M31     1.00 h  1.00 h  Ha 1.00 h
+
+      TO SHOOT
+      Nothing.
+
+      NIGHTS
+      2026-10-03 M31, Ha, 12 x 300s at -10C: 1.00 h, usable
+        darks: 2 x 300s at -10C with no date, in astro/darks/300s_-10C
+        flats: 2 from 2026-10-03, in astro/M31/2026-10-03/flats
+
+      SET ASIDE
+      astro/300s_-10C_01.fits: nothing says whether it's a light, a dark or a flat
+      astro/M33/Light_Ha_300s_-10C_2026-02-30.fits: 2026-02-30 isn't a possible date or exposure
+      astro/M42/2026-10-03/Light_Ha_300s_01.fits: no temperature in its name or its folders
+
       """
   })
 }
@@ -40,6 +73,35 @@ test "the owner can name a filter" with scenarios {
     shoot(1, "2026-10-03/Ha/Flat_NBZ")
     expect section("astro", "SET ASIDE") == ""
     expect section("astro --filter NBZ", "SET ASIDE").contains("flat, NBZ")
+  })
+}
+
+test "two filters that the owner names are kept apart" with scenarios {
+  with_tool(() => {
+    shoot(2, "darks/300s_-10C/")
+    shoot(2, "M31/2026-10-03/flats/Methane")
+    shoot(12, "M31/2026-10-03/Light_Methane_300s_-10C")
+    shoot(12, "M31/2026-10-03/Light_Sodium_300s_-10C")
+    expect report_with_pairs("astro --filter Methane --filter Sodium") == """
+      {heading("24 lights, 2 darks and 2 flats.")}
+
+      TARGETS
+      target  usable    shot  usable by filter
+      M31     1.00 h  2.00 h  Methane 1.00 h, Sodium 0.00 h
+
+      TO SHOOT
+          set            rescues  and with another set
+      1.  flats, Sodium   1.00 h
+
+      NIGHTS
+      2026-10-03 M31, Methane, 12 x 300s at -10C: 1.00 h, usable
+        darks: 2 x 300s at -10C with no date, in astro/darks/300s_-10C
+        flats: 2 from 2026-10-03, in astro/M31/2026-10-03/flats
+      2026-10-03 M31, Sodium, 12 x 300s at -10C: 1.00 h, not usable
+        darks: 2 x 300s at -10C with no date, in astro/darks/300s_-10C
+        flats: missing
+
+      """
   })
 }
 

@@ -1,7 +1,7 @@
 // The options that say which sets suit.
 import server/scenarios { run_command }
 import ../main { with_tool }
-import ./helpers { section, shoot, shoot_autumn }
+import ./helpers { report_with_pairs, section, shoot, shoot_an_hour, shoot_autumn }
 
 test "each option sets its own tolerance" with scenarios {
   with_tool(() => {
@@ -27,6 +27,103 @@ test "each tolerance changes what's usable" with scenarios {
   with_tool(() => {
     shoot_autumn()
     expect section("astro {options}", "TARGETS").contains(line)
+  })
+}
+
+test "--degrees takes a fraction, and includes its limit" with scenarios {
+  with_tool(() => {
+    shoot(2, "darks/300s_-10C/")
+    shoot(2, "M31/2026-10-03/flats/Ha")
+    shoot(12, "M31/2026-10-03/Light_Ha_300s_-10.5C")
+    shoot(12, "M31/2026-10-04/Light_Ha_300s_-9C")
+    expect report_with_pairs("astro --degrees 0.5") == """
+      Found 24 lights, 2 darks and 2 flats.
+      No change to the equipment is logged.
+      A set of darks is 2 or more, of the same exposure, within 0.5C, of any date.
+      A set of flats is 2 or more, of the same filter and equipment, of any date.
+
+      TARGETS
+      target  usable    shot  usable by filter
+      M31     1.00 h  2.00 h  Ha 1.00 h
+
+      TO SHOOT
+          set                 rescues  and with another set
+      1.  darks, 300s at -9C   1.00 h
+
+      NIGHTS
+      2026-10-03 M31, Ha, 12 x 300s at -10.5C: 1.00 h, usable
+        darks: 2 x 300s at -10C with no date, in astro/darks/300s_-10C
+        flats: 2 from 2026-10-03, in astro/M31/2026-10-03/flats
+      2026-10-04 M31, Ha, 12 x 300s at -9C: 1.00 h, not usable
+        darks: missing
+        flats: 2 from 2026-10-03, in astro/M31/2026-10-03/flats
+
+      """
+  })
+}
+
+test "--exposure-percent is of the light's exposure, and includes its limit" with scenarios {
+  with_tool(() => {
+    shoot(2, "darks/330s_-10C/")
+    shoot(2, "darks/133s_-10C/")
+    shoot(2, "M31/2026-10-03/flats/Ha")
+    shoot(12, "M31/2026-10-03/Light_Ha_300s_-10C")
+    shoot(15, "M31/2026-10-04/Light_Ha_120s_-10C")
+    expect report_with_pairs("astro --exposure-percent 10") == """
+      Found 27 lights, 4 darks and 2 flats.
+      No change to the equipment is logged.
+      A set of darks is 2 or more, within 10% of the exposure, within 2C, of any date.
+      A set of flats is 2 or more, of the same filter and equipment, of any date.
+
+      TARGETS
+      target  usable    shot  usable by filter
+      M31     1.00 h  1.50 h  Ha 1.00 h
+
+      TO SHOOT
+          set                  rescues  and with another set
+      1.  darks, 120s at -10C   0.50 h
+
+      NIGHTS
+      2026-10-03 M31, Ha, 12 x 300s at -10C: 1.00 h, usable
+        darks: 2 x 330s at -10C with no date, in astro/darks/330s_-10C
+        flats: 2 from 2026-10-03, in astro/M31/2026-10-03/flats
+      2026-10-04 M31, Ha, 15 x 120s at -10C: 0.50 h, not usable
+        darks: missing
+        flats: 2 from 2026-10-03, in astro/M31/2026-10-03/flats
+
+      """
+  })
+}
+
+test "--flat-days includes its limit, and old lights past it are beyond rescue" with scenarios {
+  with_tool(() => {
+    shoot_an_hour(night: "2026-10-05")
+    shoot(12, "M31/2026-10-06/Light_Ha_300s_-10C")
+    expect report_with_pairs("astro --flat-days 2") == """
+      Found 24 lights, 2 darks and 2 flats.
+      No change to the equipment is logged.
+      A set of darks is 2 or more, of the same exposure, within 2C, of any date.
+      A set of flats is 2 or more, of the same filter and equipment, within 2 days.
+
+      TARGETS
+      target  usable    shot  usable by filter
+      M31     1.00 h  2.00 h  Ha 1.00 h
+
+      TO SHOOT
+      Nothing.
+
+      BEYOND RESCUE
+      1.00 h  flats, Ha: tonight is beyond --flat-days
+
+      NIGHTS
+      2026-10-05 M31, Ha, 12 x 300s at -10C: 1.00 h, usable
+        darks: 2 x 300s at -10C with no date, in astro/darks/300s_-10C
+        flats: 2 from 2026-10-03, in astro/M31/2026-10-03/flats
+      2026-10-06 M31, Ha, 12 x 300s at -10C: 1.00 h, not usable
+        darks: 2 x 300s at -10C with no date, in astro/darks/300s_-10C
+        flats: missing
+
+      """
   })
 }
 
