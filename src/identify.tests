@@ -27,6 +27,11 @@ fn verdict(sightings: [Sighting]) -> Text {
   }
 }
 
+// The same, without the reason that a file is set aside.
+pub fn brief_verdict(sightings: [Sighting]) -> Text {
+  if identify(id, sightings) is :set_aside(_) { "set aside" } else { verdict(sightings) }
+}
+
 test "the name and the folders complete each other" {
   expect verdict([at("M31/2026-10-03/Ha/-10C/300s_001")]) == "light M31 Ha 2026-10-03"
   expect verdict([at("Andromeda/2026-10-03/Light_300s_-10C_20261004-021500")])

@@ -212,15 +212,17 @@ fn Sky.worth(self, set: NewSet, list: [NewSet], place: Int) -> (Int, Int, Int) {
 fn expect_list_is_right(sky: Sky) {
   rescues = Tonight.of(now, sky.changes, sky.tolerances).rank(sky.pairings())
   list = rescues.map(rescue => rescue.set)
+  own_sets = Set.of(sky.lights.flat_map(light => sky.own_sets(light)))
   expect rescues.map(rescue => (-rescue.alone, -rescue.with_another)).is_sorted()
   for place, rescue in rescues {
     worth = sky.worth(rescue.set, list, place)
     expect rescue.alone + rescue.with_another > 0
     expect (rescue.alone, rescue.with_another) == (worth.0, worth.1)
-    for other in Set.of(sky.lights.flat_map(light => sky.own_sets(light))) {
-      expect sky.worth(other, list, place) <= worth
-    }
+    for other in own_sets { expect sky.worth(other, list, place) <= worth }
   }
+
+  // The list doesn't stop early, even if it's empty.
+  for other in own_sets { expect sky.worth(other, list, list.size) == (0, 0, 0) }
 
   // Hours that need both kinds are shown once under each.
   promised = rescues.sum(rescue => rescue.alone) + rescues.sum(rescue => rescue.with_another) / 2
@@ -254,14 +256,6 @@ test "so it is for an uncooled camera, whose sets overlap" (lights: UncooledNigh
   expect_list_is_right(sky)
 }
 
-test "no set at a light's own settings beats the first on the list" (
-  shots: List<Shot>,
-  changes: List<When>,
-  limits: Limits,
-) {
-  expect_first_is_best(shots, changes, limits)
-}
-
 test "nor does one whose own light can't be rescued, as a long search once found" {
   light = Shot {
     kind: 0,
@@ -286,17 +280,7 @@ test "nor does one whose own light can't be rescued, as a long search once found
     is_pair: false,
   }
 
-  expect_first_is_best(shots, [], limits)
-}
-
-fn expect_first_is_best(shots: [Shot], changes: [When], limits: Limits) {
-  sky = Sky.of(shots, changes, limits)
-  best = Tonight.of(now, sky.changes, sky.tolerances).rank(sky.pairings()).first()?.alone else 0
-  for light in sky.lights {
-    for set in sky.own_sets(light) {
-      expect sky.after_shooting([set]).usable() <= sky.usable() + best
-    }
-  }
+  expect_list_is_right(Sky.of(shots, [], limits))
 }
 
 test "once the list is shot, all that's left is beyond rescue" (

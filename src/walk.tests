@@ -2,7 +2,7 @@ import file_details
 import io
 import system { FakeDisk }
 import ./disk { id_of }
-import ./identify { Sighting }
+import ./identify { Sighting, brief_verdict }
 import ./logs
 import ./names { OwnWords }
 import ./search { find_all }
@@ -239,19 +239,8 @@ test "a survey needs folders" {
   expect find_all(["astro/a.fits"]) fails io.Error { reason: :not_folder, .. }
 }
 
-// What a file is taken for. Where it lives, and why it's set aside, are left out.
-fn verdict_text(id: FileId, sightings: [Sighting]) -> Text {
-  match identify.identify(id, sightings) {
-    :light(light) => "light {light.target} {light.filter else "-"} {light.taken}"
-    :dark(dark) => "dark {dark.night().map(night => "{night}") else "undated"}"
-    :flat(flat) => "flat {flat.filter else "-"} {flat.taken}"
-    :left_out => "left out"
-    :set_aside(_) => "set aside"
-  }
-}
-
 fn verdicts(folders: [Text], skip: [Text] = []) -> List<Text> {
-  find_all(folders, skip).files.map((id, paths) => verdict_text(id, paths)).sorted()
+  find_all(folders, skip).files.map((_, paths) => brief_verdict(paths)).sorted()
 }
 
 table Named  | folder: Str {
@@ -468,7 +457,8 @@ test "a dated flat is the same flat in a dot folder, whatever its links are call
 
 test "a store's date says nothing of a light or a dark" {
   touch("astro/.store/2026-10-03/1.fits")
-  (stem, expected) = each(("M31_1s_0C", "light M31 - 2026-10-20"), ("Dark_1s_0C", "dark 20746"))
+  (stem, expected) =
+    each(("M31_1s_0C", "light M31 - 2026-10-20"), ("Dark_1s_0C", "dark 2026-10-20"))
   symlink("astro/2026-10-20/{stem}.fits", "../.store/2026-10-03/1.fits")
   expect verdicts(["astro"]) == [expected]
 }
@@ -913,10 +903,9 @@ test "a surveyed light or flat gets just its date from its skipped paths" (
   }
 
   // With nothing skipped, the order of the walk decides among names that differ on the time.
-  whole = find_all(["/here/0/astro"]).files
-  (id, sightings) = (whole.keys()[0], whole.values()[0])
-  expected = verdict_text(id, sightings)
-  in_other_orders = sightings.map(leader => verdict_text(id, [leader] + sightings))
+  sightings = find_all(["/here/0/astro"]).files.values()[0]
+  expected = brief_verdict(sightings)
+  in_other_orders = sightings.map(leader => brief_verdict([leader] + sightings))
   is_more_careful = found[0] == "set aside" or expected.starts_with("{found[0]} ")
   expect found == [expected]
     or (paths.any(new => new.is_skipped) and is_more_careful and in_other_orders.has(found[0]))
