@@ -12,7 +12,11 @@ test "a sensor may drift one degree from its folder's temperature" {
   expect contradict([:temperature(each(-11.01, -8.99, 10))], folder, :temperature)
 }
 
-test "it doesn't matter which reading comes first" (a: Reading, b: Reading, topic: Topic) {
+test "whether two readings contradict doesn't depend on their order" (
+  a: Reading,
+  b: Reading,
+  topic: Topic,
+) {
   expect contradict(a, b, topic) == contradict(b, a, topic)
   expect not contradict(a, a, topic)
 }

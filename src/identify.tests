@@ -114,7 +114,7 @@ test "a light isn't lent to another night, by any kind of link" {
   expect verdict([at("2026-09-01/{name}"), each(link(path), at(path))]) == "date: name or folder"
 }
 
-test "nor is a light whose date is only in its folders" {
+test "a light that's dated only by its folders isn't lent to another night" {
   name = each("Light_300s_0C", "M31_300s_0C")
   expect verdict([at("2026-09-01/{name}"), link("2026-10-03/{name}")]) == "date: folder or folder"
 }
@@ -127,7 +127,7 @@ test "a dark or a flat is lent even if only its home says what it is" {
   expect verdict([loan, at("bias/{name}")]) == "left out"
 }
 
-test "paths that disagree with each other" {
+test "paths that disagree set a flat aside, and leave a dark undated" {
   expect verdict([at("Ha/flat_20260901"), at("OIII/flat_20260901")]) == "filter: folder or folder"
   expect verdict([at("2026-09-01/flat"), at("2026-10-03/flat")]) == "date: folder or folder"
   expect verdict([at("2026-09-01/dark_1s_0C"), at("2026-10-03/dark_1s_0C")]) == "dark undated"

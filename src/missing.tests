@@ -163,7 +163,11 @@ test "the usable hours are the model's" (shots: List<Shot>, changes: List<When>,
 
 type FewTimes = List<When> where it.size <= 4
 
-test "so they are with a few darks around noon" (when: When, darks: FewTimes, limits: Limits) {
+test "the usable hours are the model's with a few darks around noon" (
+  when: When,
+  darks: FewTimes,
+  limits: Limits,
+) {
   light = Shot { kind: 0, when, is_filtered: false, is_long: false, warmth: 0 }
   flat = Shot { ..light, kind: 2 }
   shots = darks.map(time => Shot { ..light, kind: 1, when: time }) + [light, flat, flat]
@@ -241,7 +245,10 @@ type Warmth = Int where 0 <= it <= 8
 data Uncooled { warmth: Warmth, has_flats: Bool, is_long: Bool }
 type UncooledNight = List<Uncooled> where it.size <= 10
 
-test "so it is for an uncooled camera, whose sets overlap" (lights: UncooledNight, limits: Limits) {
+test "an uncooled camera's overlapping sets are each the best one left" (
+  lights: UncooledNight,
+  limits: Limits,
+) {
   when = When { day: 4, hour: :evening }
   flat = Shot { kind: 2, when, is_filtered: true, is_long: false, warmth: 0 }
   shots = lights.map(light => {
@@ -256,7 +263,7 @@ test "so it is for an uncooled camera, whose sets overlap" (lights: UncooledNigh
   expect_list_is_right(sky)
 }
 
-test "nor does one whose own light can't be rescued, as a long search once found" {
+test "the best set may be made to the values of a light that can't be rescued" {
   light = Shot {
     kind: 0,
     when: When { day: 0, hour: :unknown },

@@ -4,7 +4,7 @@ import ./marks { Marks }
 
 fn said(name: Str) -> Text { read_name(name, OwnWords()).map(fact => "{fact}").join("|") }
 
-test "the names that capture programs write" {
+test "the names that capture programs write are read" {
   expect said("Light_M31_300.0s_Bin1_Ha_gain100_20261003-221530_-10.0C_0001")
     == "light|M31|300s|bin 1|Ha|gain 100|2026-10-03 22:15|-10C"
   expect said("2026-10-03_22-15-30_OIII_-9.80_300.00s_0001") == "2026-10-03 22:15|OIII|-9.8C|300s"
@@ -15,7 +15,7 @@ test "the names that capture programs write" {
   expect said("Flat_850.0ms_Bin1_S_20261004-070102") == "flat|0.85s|bin 1|SII|2026-10-04 07:01"
 }
 
-test "exposures and temperatures" {
+test "an exposure or a temperature is read in each usual form" {
   expect said(each("300s", "5min", "20x300s", "exp300s", "EXPOSURE-300.00s", "300 sec"))
     .starts_with("300s")
   expect said(each("-10C", "-10°C", "temp-10degC", "-10.0c")) == "-10C"
@@ -74,7 +74,7 @@ test "a dark sky or a dark site is read as any other place would be" (
   expect said(name) == expected and said(name.upper_ascii()) == expected
 }
 
-test "dark before any other word is still a kind" {
+test "dark is still a kind before a word other than sky or site" {
   name = "Dark {each("Hollow", "Skyline", "Sité", "300s Site")}"
   expect read_name(name, OwnWords()).has(:kind(:dark))
   expect read_name("Dark Hollow", OwnWords([], ["Dark Hollow"])) == [:target("Dark Hollow")]
@@ -167,7 +167,7 @@ test "a frame's number may run into a PM, but an AM5 is a mount" {
   expect said("2026-10-12_12-30_AM5") == "2026-10-12 12:30"
 }
 
-test "no other word is an AM or a PM, and looking for one loses no fact" {
+test "a word that only looks like AM or PM isn't one, and looking for one loses no fact" {
   expect said("2026-10-12_12-30 ({each("Amas", "Amélie", "AM5")})").starts_with("2026-10-12 12:30")
   expect said("2026-10-12_09-30_P.M31") == "2026-10-12 09:30|M31"
   expect said("2026-10-12_{each("09-30", "09h30m")}_30s_PM") == "2026-10-12 09:30|30s"
@@ -246,7 +246,7 @@ test "a setting is a word and a number" {
   expect said("ISO{gap}999999-10C") == "ISO 999999|-10C"
 }
 
-test "nothing else states a setting" {
+test "what only looks like a setting states none" {
   for name in [
     "gain", "gain__100", "gain=100", "gain1000000", "gain0000100", "gain100a", "again100", "800iso",
     "gain100offset50", "Bin1x2", "Bin2x", "Bin2x2x2", "offset5x5",
@@ -294,7 +294,7 @@ test "a camera is matched and shown as a target is, but isn't one" {
   expect read_with([], ["2600MM"], "ASI2600MM").is_empty()
 }
 
-test "a name that's given as both is a target, and otherwise the longer wins" {
+test "of a target and a camera, the longer name wins, and the target wins a tie" {
   expect read_with(["Ares 1"], [each("Ares 1", "ARES-1")], "ares_1") == [:target("Ares 1")]
   expect read_with(["Ares"], ["Ares M"], "Ares_M_Ares") == [:camera("Ares M"), :target("Ares")]
 }

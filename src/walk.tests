@@ -127,7 +127,7 @@ test "a folder above any of the surveyed ones isn't taken for a filter" {
     == ["/here/r/astro/a.fits () = /here/r/flats/a.fits (flat)"]
 }
 
-test "it's read there even if it has a hard link in the survey" {
+test "a frame is read where its link leads, even if it has a hard link in the survey" {
   touch("OIII/a.fits")
   symlink("astro/a.fits", "../OIII/a.fits")
   file_details.make_hard_link("OIII/a.fits", "astro/b.fits")
@@ -136,7 +136,7 @@ test "it's read there even if it has a hard link in the survey" {
     == ["astro/a.fits () = astro/b.fits () = astro/c.fits () = /here/OIII/a.fits (OIII)"]
 }
 
-test "it's read once at each real path that a link leads to" {
+test "a frame is read once at each real path that a link leads to" {
   touch("Ha/a.fits")
   file_details.make_hard_link("Ha/a.fits", folder_for("OIII/a.fits"))
   for number, home in ["Ha", "Ha", "OIII"] { symlink("astro/{number}.fits", "../{home}/a.fits") }
@@ -163,7 +163,7 @@ test "links back up aren't followed" {
   expect walked(["astro"]) == ["astro/raw/a.fits ()"]
 }
 
-test "nor is a link to a folder that's already on its path" {
+test "a link to a folder that's already on its path isn't followed" {
   touch("astro/1/a.fits")
   symlink("astro/1/2", "../2")
   symlink("astro/2/Ha", "../1")
@@ -665,7 +665,7 @@ test "a given folder isn't skipped, even if it's inside another" {
   expect find_all(folders, ["astro", "old"]) == find_all(folders)
 }
 
-test "nor is one that's given by a link" {
+test "a folder that's given by a link isn't skipped" {
   touch("raw/a.fits")
   symlink("astro/old", "../raw")
   found = find_all(["astro", "astro/old"], ["old", "raw"])

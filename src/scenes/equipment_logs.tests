@@ -93,7 +93,7 @@ test "a log that's given by --log counts along with the collection's" with scena
   })
 }
 
-test "a log that's reached by a link keeps them away too" with scenarios {
+test "a log that's reached by a link keeps flats from the later nights" with scenarios {
   with_tool(() => {
     shoot_autumn()
     write_file("rig/equipment.log", "2026-10-12 cleaned the sensor\n")
@@ -135,7 +135,7 @@ test "the log above a linked folder is read through a second link" with scenario
 }
 
 // The simulated tool always runs in /here.
-test "and from inside that folder" with scenarios {
+test "the log above a linked folder is read from inside that folder" with scenarios {
   with_tool(() => {
     shoot_an_hour(".", night: "2026-10-20", darks: "M31/darks")
     log_cleaning("/tmp/astro")
