@@ -717,57 +717,6 @@ test "a skipped folder's log is read, whatever is brought in from below it" {
   expect find_all(["astro"], ["backup"]).logs.size == 1
 }
 
-table Dating | text: Str {
-  undated    | "raw"
-  early      | "2026-10-03"
-  late       | "2026-10-20"
-  timed      | "2026-10-03_22-00"
-}
-
-// By `far_link`, the path is a symbolic link to a hard link outside the survey.
-type Route = hard_link | symlink | far_link | store_link
-data FlatPath { route: Route, is_skipped: Bool, folder: Dating, name: Dating }
-type FlatPaths = List<FlatPath> where it.size <= 3
-
-test "a surveyed flat has the same date, whichever of its other paths are skipped" (
-  first: FlatPath,
-  others: FlatPaths,
-  store: Dating,
-) {
-  top = each("astro", ".astro")
-  stored = "/here/{top}/.store/{store.text}/1.fits"
-  touch(stored)
-
-  // A symbolic link leads to the latest real path.
-  var real = copy stored
-  for number, new in [FlatPath { ..first, is_skipped: each(false, true) }] + others {
-    rest = "{number}/{new.folder.text}/Flat_{new.name.text}.fits"
-    path = "/here/{top}/{if new.is_skipped { "old" } else { "new" }}/{rest}"
-    if new.route is :hard_link | :far_link {
-      real = if new.route is :hard_link { path } else { "/here/disk/{rest}" }
-      file_details.make_hard_link(on_disk(stored), folder_for(real))
-    }
-
-    if new.route is not :hard_link {
-      symlink(path, if new.route is :store_link { stored } else { real })
-    }
-  }
-
-  found = verdicts([top], ["old"])
-  var expected = if io.exists(on_disk("{top}/new")) { verdicts([top]) } else { [] }
-
-  // With nothing skipped, the order of the walk decides between a bare date and a time.
-  has_bare_name = ([first] + others).any(new => {
-    new.name is :early and (new.route is :hard_link | :far_link or store is :undated)
-  })
-
-  if found == ["flat - 2026-10-03"] and has_bare_name {
-    expected = expected.map(verdict => "{verdict.trim_suffix(" 22:00")}")
-  }
-
-  expect found == expected
-}
-
 test "skipping a name with no time doesn't give the flat another name's time" {
   touch("astro/old/Flat_2026-10-12.fits")
   timed = "astro/{each("new", "raw")}/Flat_2026-10-12_22-00.fits"
@@ -817,8 +766,9 @@ table When | text: Str {
   rejected | "rejected"
 }
 
-// A `folder_link` leads to the frame's folder, and an `upper_link` to the one above that.
-type Link = hard_link | symlink | far_link | annex_link | folder_link | upper_link
+// A `far_link` leads to a new hard link outside the survey, a `folder_link` to the frame's folder,
+// and an `upper_link` to the one above that.
+type Link = hard_link | symlink | far_link | store_link | folder_link | upper_link
 
 // The folders above and below the name to skip, and the file's name. Most are left without a date,
 // so that not every frame is in dispute.
@@ -832,14 +782,15 @@ fn text_of(when: When??) -> Str {
   if when is some(some(chosen)) { chosen.text } else { "raw" }
 }
 
-// Makes each path to one frame, under `top`. A symbolic link leads to the latest real path.
-fn link_all(top: Str, stem: Str, paths: [DatedPath]) {
-  kept = "{top}/astro/.git/annex/1.fits"
+// Keeps a frame in a store in the folder `top`, and makes each path to it. A symbolic link leads to
+// the latest place where it was filed.
+fn link_all(top: Str, stem: Str, paths: [DatedPath], store: Str = ".git/annex") {
+  kept = "{top}/{store}/1.fits"
   touch(kept)
   var real: Text? = none
   for number, new in paths {
     labels = if new.is_skipped and new.has_labels { "M33_OIII_2s_5C" } else { "raw" }
-    above = "{top}/astro/{number}/{text_of(new.dates.above)}"
+    above = "{top}/{number}/{text_of(new.dates.above)}"
     turn = "{above}/{if new.is_skipped { "old" } else { "new" }}"
     below = "{labels}/{text_of(new.dates.below)}"
     rest = "{below}/{stem}_{new.dates.name?.text else "raw"}.fits"
@@ -848,12 +799,12 @@ fn link_all(top: Str, stem: Str, paths: [DatedPath]) {
       (:symlink, some(target)) => symlink(path, target)
       (:folder_link, some(target)) => symlink("{turn}/{below}", target.cut_last('/').0)
       (:upper_link, some(target)) => symlink(turn, "{target.cut_last('/').0}/..")
-      (:annex_link, _) => {
+      (:store_link, _) => {
         symlink(path, kept)
         real = path
       }
       (:far_link, _) => {
-        far = "{top}/disk/{number}/{rest.cut('/').1 else panic("it has folders")}"
+        far = "{top.cut_last('/').0}/disk/{number}/{rest.cut('/').1 else panic("it has folders")}"
         file_details.make_hard_link(on_disk(kept), folder_for(far))
         symlink(path, far)
         real = far
@@ -885,14 +836,14 @@ test "a surveyed light or flat gets just its date from its skipped paths" (
   })
 
   for edit new in paths { new.has_labels = new.has_labels and not is_brought_in }
-  link_all("/here/0", frame.stem, paths.map(new => DatedPath { ..new, has_labels: false }))
-  link_all("/here/1", frame.stem, paths)
+  link_all("/here/0/astro", frame.stem, paths.map(new => DatedPath { ..new, has_labels: false }))
+  link_all("/here/1/astro", frame.stem, paths)
   found = verdicts(["/here/1/astro"], ["old"])
   expect found.is_empty() == paths.all(new => new.is_skipped)
   if found.is_empty() { return }
 
   // A dark gets nothing from its skipped paths, so it shows whether the rest are all rejected.
-  link_all("/here/2", "Dark_1s_0C", paths)
+  link_all("/here/2/astro", "Dark_1s_0C", paths)
   expect (found == ["left out"]) == (verdicts(["/here/2/astro"], ["old"]) == ["left out"])
   if found == ["left out"] { return }
 
@@ -909,6 +860,58 @@ test "a surveyed light or flat gets just its date from its skipped paths" (
   is_more_careful = found[0] == "set aside" or expected.starts_with("{found[0]} ")
   expect found == [expected]
     or (paths.any(new => new.is_skipped) and is_more_careful and in_other_orders.has(found[0]))
+}
+
+// Leaves out a second time and a rejected path, with which skipping may cost a frame its use.
+fn When.plain(self) -> When {
+  match self {
+    :later => :evening
+    :rejected => :undated
+    else => self
+  }
+}
+
+fn DatedPath.plain(self) -> DatedPath {
+  dates = Dates {
+    above: @dates.above.map(when => when?.plain()),
+    below: @dates.below.map(when => when?.plain()),
+    name: @dates.name?.plain(),
+  }
+
+  DatedPath { ..self, dates, has_labels: false }
+}
+
+test "a flat in a hidden store has the same date, whichever of its other paths are skipped" (
+  first: DatedPath,
+  others: DatedPaths,
+  store: When,
+) {
+  top = each("astro", ".astro")
+  paths = ([DatedPath { ..first, is_skipped: each(false, true) }] + others).map(new => new.plain())
+  link_all("/here/{top}", "Flat", paths, store: ".store/{store.plain().text}")
+
+  found = verdicts([top], ["old"])
+  var expected = if paths.any(new => not new.is_skipped) { verdicts([top]) } else { [] }
+
+  // With nothing skipped, the order of the walk decides between a bare date and a time.
+  has_bare_name = paths.any(new => {
+    new.dates.name is some(:early)
+      and (new.link is :hard_link | :far_link or store.plain() is :undated)
+  })
+
+  if found == ["flat - 2026-10-03"] and has_bare_name {
+    expected = expected.map(verdict => "{verdict.trim_suffix(" 22:00")}")
+  }
+
+  expect found == expected
+}
+
+test "a link into a store doesn't date a flat that has a skipped hard link" {
+  touch("astro/.store/1.fits")
+  symlink("astro/2026-10-20/Flat.fits", "../.store/1.fits")
+  expect verdicts(["astro"]) == ["flat - 2026-10-20"]
+  file_details.make_hard_link("astro/.store/1.fits", folder_for("astro/old/Flat.fits"))
+  expect verdicts(["astro"], each([], ["old"])) == ["set aside"]
 }
 
 test "a name with no time doesn't hide two skipped times that disagree" {
