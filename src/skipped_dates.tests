@@ -226,19 +226,22 @@ fn DatedPath.plain(self) -> DatedPath {
 test "a flat in a hidden store has the same date, whichever of its other paths are skipped" (
   first: DatedPath,
   others: DatedPaths,
-  store: When,
+  store_date: When?,
 ) {
   top = each("astro", ".astro")
-  paths = ([DatedPath { ..first, is_skipped: each(false, true) }] + others).map(new => new.plain())
-  link_all("/here/{top}", "Flat", paths, store: ".store/{store.plain().text}")
+
+  // A link straight into an undated store is the hardest case, so it comes up more often.
+  store = store_date?.plain() else When.undated
+  leader = DatedPath { ..first, link: each(first.link, :store_link), is_skipped: each(false, true) }
+  paths = ([leader] + others).map(new => new.plain())
+  link_all("/here/{top}", "Flat", paths, store: ".store/{store.text}")
 
   found = verdicts([top], ["old"])
   var expected = if paths.any(new => not new.is_skipped) { verdicts([top]) } else { [] }
 
   // With nothing skipped, the order of the walk decides between a bare date and a time.
   has_bare_name = paths.any(new => {
-    new.dates.name is some(:early)
-      and (new.link is :hard_link | :far_link or store.plain() is :undated)
+    new.dates.name is some(:early) and (new.link is :hard_link | :far_link or store is :undated)
   })
 
   if found == ["flat - 2026-10-03"] and has_bare_name {
