@@ -11,21 +11,33 @@ import ./stamps { Stamp }
 
 pub type NewSet = darks(Exposure, Temperature, Settings) | flats(Filter, Settings)
 
-fn NewSet.is_darks(self) -> Bool { self is :darks(_, _, _) }
+type SetKind = darks | flats
+
+fn NewSet.kind(self) -> SetKind {
+  if self is :darks(_, _, _) { :darks } else { :flats }
+}
+
+// The claims use this, so that a slip in `kind` can't change them.
+spec fn kind_of(set: NewSet) -> SetKind {
+  match set {
+    :darks(_, _, _) => :darks
+    :flats(_, _) => :flats
+  }
+}
 
 // What a set is worth. It counts only lights that no set of its kind above it on the list serves.
 pub data Rescue {
   set: NewSet,
-  alone: Microseconds,           // what this set would make usable by itself
-  with_another: Microseconds,    // what it would add along with a new set of the other kind
-  at_own_setting: Microseconds,  // how much of those two was shot at just this setting
-  batches: Int,                  // how many it serves, since lights of 0s add no time
+  alone: Microseconds,         // what this set would make usable by itself
+  with_another: Microseconds,  // what it would add along with a new set of the other kind
+  as_own_set: Microseconds,    // how much of those two is of lights whose own set this is
+  batches: Int,                // how many it serves, since lights of 0s add no time
 }
 
 fn Rescue.subtract(edit self, taken: Rescue) {
   @alone -= taken.alone
   @with_another -= taken.with_another
-  @at_own_setting -= taken.at_own_setting
+  @as_own_set -= taken.as_own_set
   @batches -= taken.batches
 }
 
@@ -102,12 +114,12 @@ fn Tonight.can_rescue(self, lights: Pairing) -> Bool {
 
 // This runs for every set and every batch.
 inline fn Tonight.would_help(self, set: NewSet, lights: Pairing) -> Bool {
-  is_lacking = if set.is_darks() { lights.darks.is_empty() } else { lights.flats.is_empty() }
+  is_lacking = if set.kind() is :darks { lights.darks.is_empty() } else { lights.flats.is_empty() }
   is_lacking and @would_suit(set, lights.batch) and @can_rescue(lights)
 }
 
 // The exposure of these lights, if they aren't usable now and would be with `set`.
-spec fn Tonight.gain(self, set: NewSet, each: Pairing) -> Int {
+spec fn Tonight.rescued_alone(self, set: NewSet, each: Pairing) -> Int {
   has_darks = each.darks.size > 0 or (set is :darks(_, _, _) and @would_suit(set, each.batch))
   has_flats = each.flats.size > 0 or (set is :flats(_, _) and @would_suit(set, each.batch))
   if has_darks and has_flats and not each.is_usable() {
@@ -118,7 +130,7 @@ spec fn Tonight.gain(self, set: NewSet, each: Pairing) -> Int {
 }
 
 // Their exposure, if they lack both kinds, would get one from `set`, and can get the other.
-spec fn Tonight.joint_gain(self, set: NewSet, each: Pairing) -> Int {
+spec fn Tonight.rescued_with_another(self, set: NewSet, each: Pairing) -> Int {
   if each.darks.size == 0
       and each.flats.size == 0
       and @would_suit(set, each.batch)
@@ -129,14 +141,14 @@ spec fn Tonight.joint_gain(self, set: NewSet, each: Pairing) -> Int {
   }
 }
 
-type Measure = alone | with_another | at_own_setting | batches
+type Measure = alone | with_another | as_own_set | batches
 
 spec fn Tonight.share(self, measure: Measure, set: NewSet, each: Pairing) -> Int {
   match measure {
-    :alone => @gain(set, each)
-    :with_another => @joint_gain(set, each)
-    :at_own_setting => if @is_own(set, each.batch) {
-      @gain(set, each) + @joint_gain(set, each)
+    :alone => @rescued_alone(set, each)
+    :with_another => @rescued_with_another(set, each)
+    :as_own_set => if @is_own(set, each.batch) {
+      @rescued_alone(set, each) + @rescued_with_another(set, each)
     } else {
       0
     }
@@ -144,9 +156,9 @@ spec fn Tonight.share(self, measure: Measure, set: NewSet, each: Pairing) -> Int
   }
 }
 
-spec fn Tonight.is_served(self, list: [Rescue], batch: Batch, is_darks: Bool) -> Bool {
+spec fn Tonight.is_served(self, list: [Rescue], batch: Batch, kind: SetKind) -> Bool {
   any rescue in list {
-    (rescue.set is :darks(_, _, _)) == is_darks and @would_suit(rescue.set, batch)
+    kind_of(rescue.set) == kind and @would_suit(rescue.set, batch)
   }
 }
 
@@ -159,18 +171,14 @@ spec fn Tonight.tally(
   pairings: [Pairing],
 ) -> Int {
   pairings.sum(each => {
-    if @is_served(above, each.batch, set is :darks(_, _, _)) {
-      0
-    } else {
-      @share(measure, set, each)
-    }
+    if @is_served(above, each.batch, kind_of(set)) { 0 } else { @share(measure, set, each) }
   })
 }
 
 spec fn Tonight.is_exact(self, rescue: Rescue, above: [Rescue], pairings: [Pairing]) -> Bool {
   rescue.alone == @tally(:alone, rescue.set, above, pairings)
     and rescue.with_another == @tally(:with_another, rescue.set, above, pairings)
-    and rescue.at_own_setting == @tally(:at_own_setting, rescue.set, above, pairings)
+    and rescue.as_own_set == @tally(:as_own_set, rescue.set, above, pairings)
     and rescue.batches == @tally(:batches, rescue.set, above, pairings)
 }
 
@@ -185,7 +193,7 @@ spec fn Tonight.beats(
   with_another = @tally(:with_another, set, above, pairings)
   if alone != rescue.alone { return alone > rescue.alone }
   if with_another != rescue.with_another { return with_another > rescue.with_another }
-  @tally(:at_own_setting, set, above, pairings) > rescue.at_own_setting
+  @tally(:as_own_set, set, above, pairings) > rescue.as_own_set
 }
 
 spec fn Tonight.is_best(self, rescue: Rescue, above: [Rescue], pairings: [Pairing]) -> Bool {
@@ -197,19 +205,19 @@ spec fn Tonight.is_best(self, rescue: Rescue, above: [Rescue], pairings: [Pairin
 }
 
 // The time in both columns of the list's sets of one kind.
-spec fn promised(list: [Rescue], is_darks: Bool) -> Int {
+spec fn promised(list: [Rescue], kind: SetKind) -> Int {
   list.sum(rescue => {
-    if (rescue.set is :darks(_, _, _)) == is_darks { rescue.alone + rescue.with_another } else { 0 }
+    if kind_of(rescue.set) == kind { rescue.alone + rescue.with_another } else { 0 }
   })
 }
 
 // The exposure of these lights, if they lack that kind and can be rescued.
-spec fn Tonight.at_stake(self, each: Pairing, is_darks: Bool) -> Int {
-  is_lacking = if is_darks { each.darks.size == 0 } else { each.flats.size == 0 }
+spec fn Tonight.at_stake(self, each: Pairing, kind: SetKind) -> Int {
+  is_lacking = if kind is :darks { each.darks.size == 0 } else { each.flats.size == 0 }
   if is_lacking and @is_in_reach(each) { pairing.exposure_of(each.lights) } else { 0 }
 }
 
-// What the lights lack could be made up tonight, by sets with their own settings.
+// What the lights lack could be made up tonight, by sets with just their values.
 spec fn Tonight.is_in_reach(self, each: Pairing) -> Bool {
   batch = each.batch
   (each.darks.size > 0
@@ -221,16 +229,15 @@ spec fn Tonight.is_in_reach(self, each: Pairing) -> Bool {
 // If the lights can be rescued, these sets have all that they lack.
 spec fn Tonight.are_enough(self, sets: [NewSet], each: Pairing) -> Bool {
   not @is_in_reach(each)
-    or ((each.darks.size > 0 or @offers(sets, each.batch, is_darks: true))
-      and (each.flats.size > 0 or @offers(sets, each.batch, is_darks: false)))
+    or ((each.darks.size > 0 or @offers(sets, each.batch, :darks))
+      and (each.flats.size > 0 or @offers(sets, each.batch, :flats)))
 }
 
-spec fn Tonight.offers(self, sets: [NewSet], batch: Batch, is_darks: Bool) -> Bool {
-  any set in sets {
-    (set is :darks(_, _, _)) == is_darks and @would_suit(set, batch)
-  }
+spec fn Tonight.offers(self, sets: [NewSet], batch: Batch, kind: SetKind) -> Bool {
+  any set in sets { kind_of(set) == kind and @would_suit(set, batch) }
 }
 
+// A light's own sets are the two that are made to its values.
 spec fn Tonight.is_own(self, set: NewSet, batch: Batch) -> Bool {
   set == :flats(batch.session.filter, batch.session.settings)
     or set == :darks(batch.exposure, @cooler_setting(batch.temperature), batch.settings)
@@ -239,7 +246,7 @@ spec fn Tonight.is_own(self, set: NewSet, batch: Batch) -> Bool {
 fn Tonight.rescue(self, set: NewSet, pairings: [Pairing]) -> Rescue {
   claim result.set == set and @is_exact(result, [], pairings)
 
-  var alone = 0, with_another = 0, at_own_setting = 0, batches = 0
+  var alone = 0, with_another = 0, as_own_set = 0, batches = 0
   for lights in pairings {
     if not @would_help(set, lights) { continue }
     time = lights.time()
@@ -249,19 +256,19 @@ fn Tonight.rescue(self, set: NewSet, pairings: [Pairing]) -> Rescue {
       alone += time
     }
 
-    own = if set.is_darks() { @own_darks(lights.batch) } else { own_flats(lights.batch) }
-    if set == own { at_own_setting += time }
+    own = if set.kind() is :darks { @own_darks(lights.batch) } else { own_flats(lights.batch) }
+    if set == own { as_own_set += time }
     batches += 1
   }
 
-  Rescue { set, alone, with_another, at_own_setting, batches }
+  Rescue { set, alone, with_another, as_own_set, batches }
 }
 
 // Builds the list from the top. Each set is the best for the lights that those above it leave.
 pub fn Tonight.rank(self, pairings: [Pairing]) -> List<Rescue> {
   claim every i in 0..result.size { @is_exact(result[i], result[..i], pairings) }
 
-  // No set at any light's own settings would do better in that place, or gain anything at the end.
+  // No light's own set would do better in that place, or gain anything at the end.
   claim every i in 0..result.size { @is_best(result[i], result[..i], pairings) }
   claim every each in pairings {
     every set: NewSet {
@@ -280,13 +287,13 @@ pub fn Tonight.rank(self, pairings: [Pairing]) -> List<Rescue> {
   claim every each in pairings { @are_enough(result.map(rescue => rescue.set), each) }
 
   // The sets of one kind promise every hour that's waiting for that kind, and none twice.
-  claim every is_darks: Bool {
-    promised(result, is_darks) == pairings.sum(each => @at_stake(each, is_darks))
+  claim every kind: SetKind {
+    promised(result, kind) == pairings.sum(each => @at_stake(each, kind))
   }
 
   sets = @candidates(pairings)
   var offers = sets.map(set => @rescue(set, pairings))
-  var list = List<Rescue>(), served = Set<(Batch, Bool)>()
+  var list = List<Rescue>(), served = Set<(Batch, SetKind)>()
   loop {
     // Each offer holds what its set would be worth next on the list.
     invariant @are_current(offers, sets, list, pairings)
@@ -302,7 +309,7 @@ pub fn Tonight.rank(self, pairings: [Pairing]) -> List<Rescue> {
     spec recorded = served
 
     taken = @serve(best.set, pairings, edit served)
-    @deduct(taken, best.set.is_darks(), edit offers)
+    @deduct(taken, best.set.kind(), edit offers)
     proof record_is_kept(self, best, recorded, served, list, pairings)
     proof offers_stay_current(self, best, earlier, offers, sets, recorded, taken, list, pairings)
     list.push(best)
@@ -323,45 +330,44 @@ fn best_offer(offers: [Rescue]) -> Rescue? {
   }
 
   best = try offers.max_by(offer => {
-    (offer.batches > 0, offer.alone, offer.with_another, offer.at_own_setting)
+    (offer.batches > 0, offer.alone, offer.with_another, offer.as_own_set)
   })
 
   if best.batches > 0 { best } else { none }
 }
 
-// Records which batches get darks (true) or flats (false) from the set, and returns the new ones.
+// Records which batches get their darks or their flats from the set, and returns the new ones.
 fn Tonight.serve(
   self,
   set: NewSet,
   pairings: [Pairing],
-  edit served: Set<(Batch, Bool)>,
+  edit served: Set<(Batch, SetKind)>,
 ) -> List<Pairing> {
   claim result == @newly_served(set, pairings, old served)
   claim @is_updated(old served, served, set, pairings)
 
   taken = pairings.filter(lights => {
-    @would_help(set, lights) and not served.has((lights.batch, set.is_darks()))
+    @would_help(set, lights) and not served.has((lights.batch, set.kind()))
   })
 
   for at, lights in taken {
-    invariant every key: (Batch, Bool) {
+    invariant every key: (Batch, SetKind) {
       served.has(key)
-        == ((old served).has(key)
-          or any each in taken[..at] { key == (each.batch, set.is_darks()) })
+        == ((old served).has(key) or any each in taken[..at] { key == (each.batch, set.kind()) })
     }
 
-    _ = served.add((lights.batch, set.is_darks()))
+    _ = served.add((lights.batch, set.kind()))
   }
 
   taken
 }
 
 // Subtracting the lights that a set has taken is much quicker than adding up the rest again.
-fn Tonight.deduct(self, taken: [Pairing], is_darks: Bool, edit offers: List<Rescue>) {
-  claim @are_deducted(old offers, offers, taken, is_darks)
+fn Tonight.deduct(self, taken: [Pairing], kind: SetKind, edit offers: List<Rescue>) {
+  claim @are_deducted(old offers, offers, taken, kind)
 
   for edit offer in offers {
-    if offer.set.is_darks() == is_darks { offer.subtract(@rescue(offer.set, taken)) }
+    if offer.set.kind() == kind { offer.subtract(@rescue(offer.set, taken)) }
   }
 }
 

@@ -204,7 +204,7 @@ fn Sky.rescued_by(self, set: NewSet) -> List<Light> {
 }
 
 // What the set gains once those of its kind in `list[..place]` are shot: by itself, with the list's
-// sets of the other kind, and for lights whose own setting it is.
+// sets of the other kind, and for lights whose own set it is.
 fn Sky.worth(self, set: NewSet, list: [NewSet], place: Int) -> (Int, Int, Int) {
   sky = @after_shooting(list[..place].filter(other => other.is_like(set)))
   alone = sky.rescued_by(set).sum(light => light.exposure.units)

@@ -4,7 +4,7 @@ part of missing
 spec fn is_better(a: Rescue, b: Rescue) -> Bool {
   if a.alone != b.alone { return a.alone > b.alone }
   if a.with_another != b.with_another { return a.with_another > b.with_another }
-  a.at_own_setting > b.at_own_setting
+  a.as_own_set > b.as_own_set
 }
 
 spec fn Tonight.are_candidates(self, sets: [NewSet], pairings: [Pairing]) -> Bool {
@@ -26,20 +26,20 @@ spec fn Tonight.are_current(
   }
 }
 
-spec fn Tonight.is_waiting(self, each: Pairing, is_darks: Bool) -> Bool {
-  @is_in_reach(each) and if is_darks { each.darks.size == 0 } else { each.flats.size == 0 }
+spec fn Tonight.is_waiting(self, each: Pairing, kind: SetKind) -> Bool {
+  @is_in_reach(each) and if kind is :darks { each.darks.size == 0 } else { each.flats.size == 0 }
 }
 
 spec fn Tonight.is_record(
   self,
-  served: Set<(Batch, Bool)>,
+  served: Set<(Batch, SetKind)>,
   list: [Rescue],
   pairings: [Pairing],
 ) -> Bool {
   every each in pairings {
-    every is_darks: Bool {
-      not @is_waiting(each, is_darks)
-        or served.has((each.batch, is_darks)) == @is_served(list, each.batch, is_darks)
+    every kind: SetKind {
+      not @is_waiting(each, kind)
+        or served.has((each.batch, kind)) == @is_served(list, each.batch, kind)
     }
   }
 }
@@ -48,24 +48,24 @@ spec fn Tonight.newly_served(
   self,
   set: NewSet,
   pairings: [Pairing],
-  served: Set<(Batch, Bool)>,
+  served: Set<(Batch, SetKind)>,
 ) -> [Pairing] {
-  pairings.filter(each => @would_help(set, each) and not served.has((each.batch, set.is_darks())))
+  pairings.filter(each => @would_help(set, each) and not served.has((each.batch, set.kind())))
 }
 
 spec fn Tonight.is_updated(
   self,
-  before: Set<(Batch, Bool)>,
-  after: Set<(Batch, Bool)>,
+  before: Set<(Batch, SetKind)>,
+  after: Set<(Batch, SetKind)>,
   set: NewSet,
   pairings: [Pairing],
 ) -> Bool {
   every each in pairings {
-    every is_darks: Bool {
-      not @is_waiting(each, is_darks)
-        or after.has((each.batch, is_darks))
-          == (before.has((each.batch, is_darks))
-            or (set.is_darks() == is_darks and @would_suit(set, each.batch)))
+    every kind: SetKind {
+      not @is_waiting(each, kind)
+        or after.has((each.batch, kind))
+          == (before.has((each.batch, kind))
+            or (set.kind() == kind and @would_suit(set, each.batch)))
     }
   }
 }
@@ -74,8 +74,7 @@ spec fn Tonight.is_deducted(self, before: Rescue, after: Rescue, taken: [Pairing
   after.set == before.set
     and after.alone == before.alone - @tally(:alone, before.set, [], taken)
     and after.with_another == before.with_another - @tally(:with_another, before.set, [], taken)
-    and after.at_own_setting
-      == before.at_own_setting - @tally(:at_own_setting, before.set, [], taken)
+    and after.as_own_set == before.as_own_set - @tally(:as_own_set, before.set, [], taken)
     and after.batches == before.batches - @tally(:batches, before.set, [], taken)
 }
 
@@ -84,10 +83,10 @@ spec fn Tonight.are_deducted(
   before: [Rescue],
   after: [Rescue],
   taken: [Pairing],
-  is_darks: Bool,
+  kind: SetKind,
 ) -> Bool {
   after.size == before.size and every i in 0..before.size {
-    if before[i].set.is_darks() == is_darks {
+    if before[i].set.kind() == kind {
       @is_deducted(before[i], after[i], taken)
     } else {
       after[i] == before[i]
@@ -95,12 +94,8 @@ spec fn Tonight.are_deducted(
   }
 }
 
-spec fn Tonight.served_time(self, list: [Rescue], pairings: [Pairing], is_darks: Bool) -> Int {
-  pairings.sum(each => if @is_served(list, each.batch, is_darks) {
-    @at_stake(each, is_darks)
-  } else {
-    0
-  })
+spec fn Tonight.served_time(self, list: [Rescue], pairings: [Pairing], kind: SetKind) -> Int {
+  pairings.sum(each => if @is_served(list, each.batch, kind) { @at_stake(each, kind) } else { 0 })
 }
 
 spec fn is_in_order(a: Rescue, b: Rescue) -> Bool {
@@ -111,16 +106,14 @@ spec fn is_in_order(a: Rescue, b: Rescue) -> Bool {
 spec fn Tonight.is_ranked(self, list: [Rescue], pairings: [Pairing]) -> Bool {
   (every i in 0..list.size { @is_exact(list[i], list[..i], pairings) })
     and (every i in 0..list.size { @is_best(list[i], list[..i], pairings) })
-    and every is_darks: Bool {
-      promised(list, is_darks) == @served_time(list, pairings, is_darks)
-    }
+    and every kind: SetKind { promised(list, kind) == @served_time(list, pairings, kind) }
 }
 
 proof fn tally_bounds(tonight: Tonight, set: NewSet, list: [Rescue], pairings: [Pairing]) {
   claim every measure: Measure { tonight.tally(measure, set, list, pairings) >= 0 }
   claim if tonight.tally(:batches, set, list, pairings) <= 0 {
     (every each in pairings {
-      not tonight.would_help(set, each) or tonight.is_served(list, each.batch, set.is_darks())
+      not tonight.would_help(set, each) or tonight.is_served(list, each.batch, set.kind())
     }) and every measure: Measure { tonight.tally(measure, set, list, pairings) == 0 }
   }
 }
@@ -154,8 +147,8 @@ proof fn one_more_is_ranked(tonight: Tonight, best: Rescue, list: [Rescue], pair
   require tonight.is_exact(best, list, pairings), tonight.is_best(best, list, pairings)
   claim tonight.is_ranked(list + [best], pairings)
 
-  served_time_grows(tonight, best, list, pairings, true)   // for darks
-  served_time_grows(tonight, best, list, pairings, false)  // for flats
+  served_time_grows(tonight, best, list, pairings, :darks)
+  served_time_grows(tonight, best, list, pairings, :flats)
 }
 
 proof fn served_by_one_more(
@@ -163,11 +156,11 @@ proof fn served_by_one_more(
   best: Rescue,
   list: [Rescue],
   batch: Batch,
-  is_darks: Bool,
+  kind: SetKind,
 ) {
-  claim tonight.is_served(list + [best], batch, is_darks)
-    == (tonight.is_served(list, batch, is_darks)
-      or (best.set.is_darks() == is_darks and tonight.would_suit(best.set, batch)))
+  claim tonight.is_served(list + [best], batch, kind)
+    == (tonight.is_served(list, batch, kind)
+      or (best.set.kind() == kind and tonight.would_suit(best.set, batch)))
 }
 
 proof fn served_time_grows(
@@ -175,11 +168,11 @@ proof fn served_time_grows(
   best: Rescue,
   list: [Rescue],
   pairings: [Pairing],
-  is_darks: Bool,
+  kind: SetKind,
 ) {
-  claim tonight.served_time(list + [best], pairings, is_darks)
-    == tonight.served_time(list, pairings, is_darks)
-      + if best.set.is_darks() == is_darks {
+  claim tonight.served_time(list + [best], pairings, kind)
+    == tonight.served_time(list, pairings, kind)
+      + if best.set.kind() == kind {
         tonight.tally(:alone, best.set, list, pairings)
           + tonight.tally(:with_another, best.set, list, pairings)
       } else {
@@ -187,15 +180,15 @@ proof fn served_time_grows(
       }
 
   if pairings.last() is some(last) {
-    served_time_grows(tonight, best, list, pairings[..pairings.size - 1], is_darks)
+    served_time_grows(tonight, best, list, pairings[..pairings.size - 1], kind)
   }
 }
 
 proof fn record_is_kept(
   tonight: Tonight,
   best: Rescue,
-  before: Set<(Batch, Bool)>,
-  after: Set<(Batch, Bool)>,
+  before: Set<(Batch, SetKind)>,
+  after: Set<(Batch, SetKind)>,
   list: [Rescue],
   pairings: [Pairing],
 ) {
@@ -209,14 +202,14 @@ proof fn tally_shrinks(
   measure: Measure,
   set: NewSet,
   best: Rescue,
-  served: Set<(Batch, Bool)>,
+  served: Set<(Batch, SetKind)>,
   list: [Rescue],
   pairings: [Pairing],
 ) {
   require tonight.is_record(served, list, pairings)
   claim tonight.tally(measure, set, list + [best], pairings)
     == tonight.tally(measure, set, list, pairings)
-      - if set.is_darks() == best.set.is_darks() {
+      - if set.kind() == best.set.kind() {
         tonight.tally(measure, set, [], tonight.newly_served(best.set, pairings, served))
       } else {
         0
@@ -224,7 +217,7 @@ proof fn tally_shrinks(
 
   if pairings.last() is some(last) {
     tally_shrinks(tonight, measure, set, best, served, list, pairings[..pairings.size - 1])
-    served_by_one_more(tonight, best, list, last.batch, set.is_darks())
+    served_by_one_more(tonight, best, list, last.batch, set.kind())
   }
 }
 
@@ -234,7 +227,7 @@ proof fn offers_stay_current(
   before: [Rescue],
   after: [Rescue],
   sets: [NewSet],
-  served: Set<(Batch, Bool)>,
+  served: Set<(Batch, SetKind)>,
   taken: [Pairing],
   list: [Rescue],
   pairings: [Pairing],
@@ -242,7 +235,7 @@ proof fn offers_stay_current(
   require tonight.are_current(before, sets, list, pairings),
     tonight.is_record(served, list, pairings)
   require taken == tonight.newly_served(best.set, pairings, served)
-  require tonight.are_deducted(before, after, taken, best.set.is_darks())
+  require tonight.are_deducted(before, after, taken, best.set.kind())
   claim tonight.are_current(after, sets, list + [best], pairings)
   claim every i in 0..after.size { is_in_order(before[i], after[i]) }
 
@@ -251,7 +244,7 @@ proof fn offers_stay_current(
   } by {
     tally_shrinks(tonight, :alone, sets[i], best, served, list, pairings)
     tally_shrinks(tonight, :with_another, sets[i], best, served, list, pairings)
-    tally_shrinks(tonight, :at_own_setting, sets[i], best, served, list, pairings)
+    tally_shrinks(tonight, :as_own_set, sets[i], best, served, list, pairings)
     tally_shrinks(tonight, :batches, sets[i], best, served, list, pairings)
     tally_bounds(tonight, sets[i], [], taken)
   }
@@ -268,23 +261,21 @@ proof fn nothing_is_left(
   require every offer in offers { offer.batches <= 0 }
   claim every set in sets { tonight.tally(:alone, set, list, pairings) == 0 }
   claim every each in pairings { tonight.are_enough(list.map(rescue => rescue.set), each) }
-  claim every is_darks: Bool {
-    tonight.served_time(list, pairings, is_darks)
-      == pairings.sum(each => tonight.at_stake(each, is_darks))
+  claim every kind: SetKind {
+    tonight.served_time(list, pairings, kind) == pairings.sum(each => tonight.at_stake(each, kind))
   }
 
   prove every i in 0..sets.size {
     tonight.tally(:alone, sets[i], list, pairings) == 0 and every each in pairings {
-      not tonight.would_help(sets[i], each)
-        or tonight.is_served(list, each.batch, sets[i].is_darks())
+      not tonight.would_help(sets[i], each) or tonight.is_served(list, each.batch, sets[i].kind())
     }
   } by {
     tally_bounds(tonight, sets[i], list, pairings)
   }
 
   prove every each in pairings {
-    every is_darks: Bool {
-      not tonight.is_waiting(each, is_darks) or tonight.is_served(list, each.batch, is_darks)
+    every kind: SetKind {
+      not tonight.is_waiting(each, kind) or tonight.is_served(list, each.batch, kind)
     }
   }
 }
