@@ -1,6 +1,7 @@
 // The log of changes to the equipment, which divides time into setups.
 import time
 import ./stamps { Span, Stamp }
+import ./characters
 
 pub data Change { logged: Stamp, note: Text }
 
@@ -88,7 +89,7 @@ fn parse_change(line: Str) -> Change? {
 fn begins_with_am_or_pm(note: Str) -> Bool {
   var spaced = ""
   for found in note.lower_ascii().chars {
-    spaced.push_char(if stamps.is_gap(found) { ' ' } else { found })
+    spaced.push_char(if characters.is_gap(found) { ' ' } else { found })
   }
 
   spaced.words().list() is ["am" | "pm", ..] | ["a" | "p", "m", ..]

@@ -41,17 +41,20 @@ pub fn Session.of_flat(flat: Flat, changes: [Change]) -> Session {
   Session.of(flat.filter, flat.taken, flat.settings, changes)
 }
 
-// One night's darks that are alike in exposure and settings. An uncooled camera warms and cools as
-// it shoots them, so each light takes those that are near its own temperature.
-pub data DarkRun { exposure: Exposure, night: Night?, settings: Settings }
+// A night has the number of the calendar day that it begins on.
+pub type NightOrDay = Night
+
+// One night's or one day's darks that are alike in exposure and settings. An uncooled camera warms
+// and cools as it shoots them, so each light takes those that are near its own temperature.
+pub data DarkRun { exposure: Exposure, date: NightOrDay?, settings: Settings }
 
 fn DarkRun.of(dark: Dark) -> DarkRun {
-  DarkRun { exposure: dark.exposure, night: dark.night(), settings: dark.settings }
+  DarkRun { exposure: dark.exposure, date: dark.night(), settings: dark.settings }
 }
 
 // A calendar day's run is ranked as if that day were its night.
 fn DarkRun.of_day(dark: Dark) -> DarkRun {
-  DarkRun { exposure: dark.exposure, night: dark.taken?.day, settings: dark.settings }
+  DarkRun { exposure: dark.exposure, date: dark.taken?.day, settings: dark.settings }
 }
 
 fn is_timed(dark: Dark) -> Bool { dark.taken is some(stamp) and stamp.minute is not none }
@@ -69,11 +72,11 @@ pub type Library {
   pub readonly changes: List<Change>,
 }
   claim every run, darks in @darks {
-    every dark in darks { is_like(dark, run) and dark.night() == run.night }
+    every dark in darks { is_like(dark, run) and dark.night() == run.date }
   }
   claim every run, darks in @darks_by_day {
     every dark in darks {
-      is_like(dark, run) and run.night is some(day) and is_timed_on(dark, day)
+      is_like(dark, run) and run.date is some(day) and is_timed_on(dark, day)
     }
   }
   claim every session, flats in @flats {
@@ -116,7 +119,7 @@ fn is_recent(shot: Night?, night: Night, limit: Days?) -> Bool {
 
 pub fn Tolerances.allow_run(self, run: DarkRun, need: DarkNeed) -> Bool {
   (run.exposure.units - need.exposure.units).abs() * 100 <= need.exposure.units * @exposure_percent
-    and is_recent(run.night, need.night, @dark_days)
+    and is_recent(run.date, need.night, @dark_days)
     and run.settings.agree_with(need.settings)
 }
 
@@ -204,7 +207,7 @@ pub fn Library.choose_darks(self, need: DarkNeed, tolerances: Tolerances) -> Lis
 // A day's run may also hold darks of the night before.
 spec fn may_hold(run: DarkRun, dark: Dark) -> Bool {
   is_like(dark, run)
-    and (dark.night() == run.night or (run.night is some(day) and is_timed_on(dark, day)))
+    and (dark.night() == run.date or (run.date is some(day) and is_timed_on(dark, day)))
 }
 
 // Rules out most runs without a look at their darks.
@@ -212,9 +215,9 @@ fn Tolerances.may_allow_part(self, run: DarkRun, need: DarkNeed) -> Bool {
   claim result or every dark: Dark { not (may_hold(run, dark) and dark_suits(dark, need, self)) }
 
   @allow_run(run, need)
-    or (run.night is some(day)
+    or (run.date is some(day)
       and day > need.night
-      and @allow_run(DarkRun { ..run, night: day - 1 }, need))
+      and @allow_run(DarkRun { ..run, date: day - 1 }, need))
 }
 
 fn Tolerances.allow_dark(self, dark: Dark, need: DarkNeed) -> Bool {
@@ -279,7 +282,7 @@ data DarkRank {
   degrees_gap: Int,
   is_undated: Bool,
   days_gap: Int,
-  night: Int,
+  date: Int,
   settings_text: Text,
 }
 
@@ -291,14 +294,14 @@ fn DarkRank.of(run: DarkRun, darks: [Dark], need: DarkNeed) -> DarkRank {
     widest = max(widest, (dark.temperature.units - need.temperature.units).abs())
   }
 
-  night = run.night else need.night
+  date = run.date else need.night
   DarkRank {
     settings_gap: run.settings.count_unstated(need.settings),
     exposure_gap: (run.exposure.units - need.exposure.units).abs(),
     degrees_gap: widest / 100,
-    is_undated: run.night is none,
-    days_gap: (night - need.night).abs(),
-    night,
+    is_undated: run.date is none,
+    days_gap: (date - need.night).abs(),
+    date,
     settings_text: run.settings.suffix(),
   }
 }

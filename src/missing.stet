@@ -55,7 +55,7 @@ inline fn Tonight.would_suit(self, set: NewSet, batch: Batch) -> Bool {
   match set {
     :darks(exposure, temperature, settings) => {
       @tolerances.allow_temperature(temperature, batch.temperature)
-        and @tolerances.allow_run(DarkRun { exposure, night, settings }, batch.dark_need())
+        and @tolerances.allow_run(DarkRun { exposure, date: night, settings }, batch.dark_need())
         and settings.cover(batch.settings)
     }
     :flats(filter, settings) => {

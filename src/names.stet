@@ -1,7 +1,8 @@
 // Reads the facts in the name of one file or folder. Case and order don't matter.
+import ./characters { digit, is_letter_at, is_one_of, is_word_byte, is_word_end, skip_gap }
 import ./facts { Degrees, Exposure, Fact, Level, Reading, Seconds, Temperature }
 import ./own_names { OwnName }
-import ./stamps { Stamp, digit, is_one_of, is_word_byte, is_word_end }
+import ./stamps { Stamp }
 import ./vocabulary { Catalog, separators }
 
 const frame_extensions: [Str; 12] = [
@@ -323,11 +324,9 @@ fn scan_words(text: Str, at: Int) -> (Token, Int) {
 // Reads a place such as Dark Sky, which may run into a number.
 fn scan_dark_place(text: Str, at: Int) -> (Text, Int)? {
   if not has_word_at(text, at, "dark") { return none }
-  start = stamps.skip_gap(text, at + "dark".size)
+  start = skip_gap(text, at + "dark".size)
   end = text.skip(start, letter)
-  if not vocabulary.is_dark_place(text[start..end]) or stamps.is_letter_at(text, end) {
-    return none
-  }
+  if not vocabulary.is_dark_place(text[start..end]) or is_letter_at(text, end) { return none }
 
   ("dark {text[start..end]}", end)
 }

@@ -1,7 +1,7 @@
 // Finds the targets and cameras that the owner has named, in the name of one file or folder.
 import unicode
+import ./characters { is_word_end }
 import ./facts { Fact }
-import ./stamps { is_word_end }
 import ./vocabulary { separators }
 
 // `text` is as the owner wrote it.

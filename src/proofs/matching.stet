@@ -23,7 +23,7 @@ pub proof fn no_darks_are_overlooked(
   }
 
   runs_hold_all(darks, need, tolerances, exposure, settings, date)
-  spec run = DarkRun { exposure, night: date, settings }
+  spec run = DarkRun { exposure, date, settings }
   prove (Library.of(darks, flats, changes).darks.get(run) else [])
     == darks.filter(dark => DarkRun.of(dark) == run)
   prove (Library.of(darks, flats, changes).darks_by_day.get(run) else [])
@@ -38,7 +38,7 @@ proof fn runs_hold_all(
   settings: Settings,
   date: Night,
 ) {
-  spec run = DarkRun { exposure, night: date, settings }
+  spec run = DarkRun { exposure, date, settings }
   spec suitable = darks.filter(
     dark => dark.exposure == exposure
       and dark.settings == settings
