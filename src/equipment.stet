@@ -15,8 +15,8 @@ pub spec fn may_separate(change: Change, a: Span, b: Span) -> Bool {
 }
 
 pub fn Change.overlaps(self, span: Span) -> Bool {
-  own = @logged.calendar_span()
-  own.first <= span.last and own.last >= span.first
+  made = @logged.calendar_span()
+  made.first <= span.last and made.last >= span.first
 }
 
 // Returns none if a change may have been made during `span`. The log may be in any order.

@@ -117,40 +117,40 @@ pub fn contradict(a: [Fact], b: [Fact], topic: Topic) -> Bool {
     and not a.any(fact => fact.topic() == topic and b.any(other => fact.agrees_with(other)))
 }
 
-// The reading of a folder whose own name says `own`, inside folders that say `outer`. On each topic
+// The reading of a folder whose name says `inner`, inside folders that say `outer`. On each topic
 // the nearest folder wins.
-pub fn inherit(outer: [Fact], own: [Fact]) -> Reading {
-  claim every fact in own { result.has(fact) }
-  claim every fact in result { own.has(fact) or outer.has(fact) }
+pub fn inherit(outer: [Fact], inner: [Fact]) -> Reading {
+  claim every fact in inner { result.has(fact) }
+  claim every fact in result { inner.has(fact) or outer.has(fact) }
 
   // No frame that may be in the folder loses a fact that it's paired or totaled by.
   claim every fact in outer {
     every kind: Kind {
       every topic: Topic {
-        if may_hold(own, kind) and is_on(fact, topic) and matters_to(kind, topic) {
-          result.has(fact) or speaks_of(own, topic)
+        if may_hold(inner, kind) and is_on(fact, topic) and matters_to(kind, topic) {
+          result.has(fact) or speaks_of(inner, topic)
         }
       }
     }
   }
 
-  inherited(outer, own) + own
+  inherited(outer, inner) + inner
 }
 
 // The part of `outer` that still applies inside such a folder.
-pub fn inherited(outer: [Fact], own: [Fact]) -> Reading {
-  outer.filter(fact => is_inherited(fact.topic(), own))
+pub fn inherited(outer: [Fact], inner: [Fact]) -> Reading {
+  outer.filter(fact => is_inherited(fact.topic(), inner))
 }
 
 // In M31/Ha/300s/flats, the filter is the flats' too, but the target and the exposure aren't. A
 // folder of several kinds inherits whatever any of them would.
-fn is_inherited(topic: Topic, own: [Fact]) -> Bool {
+fn is_inherited(topic: Topic, inner: [Fact]) -> Bool {
   if topic is :processed { return true }
-  if mentions(own, topic) { return false }
-  not mentions(own, :kind)
-    or own.has(:kind(:light))
-    or (own.has(:kind(:dark)) and topic is not :filter | :target | :title)
-    or (own.has(:kind(:flat))
+  if mentions(inner, topic) { return false }
+  not mentions(inner, :kind)
+    or inner.has(:kind(:light))
+    or (inner.has(:kind(:dark)) and topic is not :filter | :target | :title)
+    or (inner.has(:kind(:flat))
       and topic is not :exposure | :temperature | :gain | :offset | :target | :title)
 }
 

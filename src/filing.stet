@@ -151,7 +151,7 @@ pub spec fn is_read_rightly(verdict: Verdict, paths: [Sighting], topic: Topic) -
   if is_unmentioned(paths, topic) { return has_default(verdict, topic) }
   if topic is :date and has_default(verdict, topic) { return not is_named(paths, topic) }
   if topic is :date and verdict is :flat(flat) {
-    return is_own_date(paths, flat.taken) and is_undisputed(paths, :date(flat.taken), :date)
+    return is_home_date(paths, flat.taken) and is_undisputed(paths, :date(flat.taken), :date)
   }
 
   any fact: Fact {
@@ -172,7 +172,7 @@ pub spec fn is_known(paths: [Sighting], topic: Topic) -> Bool {
 }
 
 // The file really lives at this path, and its name or its folder there gives a date.
-pub spec fn has_own_date(path: Sighting) -> Bool {
+pub spec fn is_dated_at_home(path: Sighting) -> Bool {
   is_raw(path) and path.is_home and (speaks_of(path.name, :date) or speaks_of(path.folder, :date))
 }
 
@@ -183,11 +183,11 @@ pub spec fn dating(path: Sighting) -> [Fact] {
 
 // The stamp is in a name where the file really lives. If those give no date, it's in a folder
 // there.
-pub spec fn is_own_date(paths: [Sighting], stamp: Stamp) -> Bool {
-  if (any path in paths { has_own_date(path) and speaks_of(path.name, :date) }) {
-    any path in paths { has_own_date(path) and path.name.has(:date(stamp)) }
+pub spec fn is_home_date(paths: [Sighting], stamp: Stamp) -> Bool {
+  if (any path in paths { is_dated_at_home(path) and speaks_of(path.name, :date) }) {
+    any path in paths { is_dated_at_home(path) and path.name.has(:date(stamp)) }
   } else {
-    any path in paths { has_own_date(path) and path.folder.has(:date(stamp)) }
+    any path in paths { is_dated_at_home(path) and path.folder.has(:date(stamp)) }
   }
 }
 
@@ -214,7 +214,7 @@ pub spec fn is_sound(paths: [Sighting], kind: Kind) -> Bool {
   is_raw_file(paths)
     and (is_stated(paths, :kind(kind), :kind) or is_implied)
     and not is_known(paths, :impossible)
-    and (kind is not :flat or any path in paths { has_own_date(path) })
+    and (kind is not :flat or any path in paths { is_dated_at_home(path) })
     and (every topic: Topic { not is_misfiled(paths, topic) })
     and (every topic: Topic {
       not (topic is :kind | :exposure | :temperature | :filter | :date or is_setting(topic))

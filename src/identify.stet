@@ -86,12 +86,12 @@ pub fn identify(id: FileId, sightings: [Sighting]) -> Verdict {
   // lives, and no dark is dated by just the folders of symbolic links.
   claim if result is :flat(flat) {
     any path in sightings {
-      filing.has_own_date(path) and filing.dating(path).has(:date(flat.taken))
+      filing.is_dated_at_home(path) and filing.dating(path).has(:date(flat.taken))
     }
   }
 
   claim if result is :dark(dark) and dark.taken is not none {
-    filing.is_named(sightings, :date) or any path in sightings { filing.has_own_date(path) }
+    filing.is_named(sightings, :date) or any path in sightings { filing.is_dated_at_home(path) }
   }
 
   // Whatever counts as a loan, no light is used that's filed under another night.
@@ -114,7 +114,7 @@ pub fn identify(id: FileId, sightings: [Sighting]) -> Verdict {
   prove every topic: Topic { not filing.is_misfiled(sightings, topic) }
 
   evidence = Evidence.of(raw, loans)
-  prove has_own_date(raw) == any path in sightings { filing.has_own_date(path) }
+  prove is_dated_at_home(raw) == any path in sightings { filing.is_dated_at_home(path) }
 
   verdict = describe(id, evidence, raw, loans) catch problem { :set_aside(problem) }
   proof evidence_is_faithful(evidence, sightings, raw, loans, verdict)
@@ -157,12 +157,12 @@ fn Sighting.is_rightly_filed(self) -> Bool {
 }
 
 // A symbolic link tells when a dark or a flat was used, and not when it was shot.
-fn Sighting.has_own_date(self) -> Bool {
+fn Sighting.is_dated_at_home(self) -> Bool {
   @is_home and (mentions(@name, :date) or mentions(@folder, :date))
 }
 
-fn has_own_date(sightings: [Sighting]) -> Bool {
-  sightings.any(sighting => sighting.has_own_date())
+fn is_dated_at_home(sightings: [Sighting]) -> Bool {
+  sightings.any(sighting => sighting.is_dated_at_home())
 }
 
 // What decides whether a project may borrow the file. It's the same on every path, since a
@@ -218,7 +218,7 @@ fn Sighting.is_loan(self, topic: Topic, loans: Loans) -> Bool {
 }
 
 // What the folder says of the frame itself.
-fn Sighting.own(self, loans: Loans) -> Statement {
+fn Sighting.unborrowed(self, loans: Loans) -> Statement {
   reading = @folder.filter(fact => not @is_loan(fact.topic(), loans))
   Statement { path: @path, source: :folder, reading }
 }
@@ -240,7 +240,7 @@ fn Evidence.of(sightings: [Sighting], loans: Loans) -> Evidence {
 
   ordered = sightings.sorted_by(sighting => not (sighting.is_home or sighting.goes_first))
   Evidence {
-    firm: ordered.map(each => each.statement(:name)) + ordered.map(each => each.own(loans)),
+    firm: ordered.map(each => each.statement(:name)) + ordered.map(each => each.unborrowed(loans)),
     weak: ordered.map(each => each.borrowed(loans)),
   }
 }
@@ -320,7 +320,7 @@ fn describe(id: FileId, evidence: Evidence, raw: [Sighting], loans: Loans) -> Ve
   }
 
   claim every kind: facts.Kind {
-    if evidence.is_sound(kind) and (kind is not :flat or has_own_date(raw)) {
+    if evidence.is_sound(kind) and (kind is not :flat or is_dated_at_home(raw)) {
       succeeds and filing.is_taken_for(result, kind)
     }
   }
@@ -330,10 +330,10 @@ fn describe(id: FileId, evidence: Evidence, raw: [Sighting], loans: Loans) -> Ve
   }
 
   claim if succeeds and result is :dark(dark) and dark.taken is not none {
-    evidence.is_known(:date) and (has_own_date(raw) or evidence.is_named(:date))
+    evidence.is_known(:date) and (is_dated_at_home(raw) or evidence.is_named(:date))
   }
 
-  claim if succeeds and result is :flat(flat) { filing.is_own_date(raw, flat.taken) }
+  claim if succeeds and result is :flat(flat) { filing.is_home_date(raw, flat.taken) }
 
   refuse_impossible(evidence.firm)
 
@@ -351,10 +351,10 @@ fn describe(id: FileId, evidence: Evidence, raw: [Sighting], loans: Loans) -> Ve
       id,
       exposure: evidence.exposure(),
       temperature: evidence.temperature(),
-      taken: evidence.dark_taken(has_own_date(raw)),
+      taken: evidence.dark_taken(is_dated_at_home(raw)),
       settings: evidence.settings(),
     })
-    :flat if not has_own_date(raw) => fail Problem.unstated(:date)
+    :flat if not is_dated_at_home(raw) => fail Problem.unstated(:date)
     :flat => :flat(Flat {
       id,
       filter: evidence.filter(),
@@ -409,15 +409,15 @@ fn Evidence.taken(self) -> stamps.Stamp {
 // A link may be named for the night that borrows a flat, so it can only dispute the flat's date.
 fn Evidence.flat_taken(self, raw: [Sighting], loans: Loans) -> stamps.Stamp {
   proved require @is_from(raw, loans), every path in raw { filing.is_raw(path) }
-  proved require any path in raw { filing.has_own_date(path) }
+  proved require any path in raw { filing.is_dated_at_home(path) }
   claim @is_known(:date)
   claim if succeeds {
-    filing.is_own_date(raw, result) and @allows(:date(result), :date)
+    filing.is_home_date(raw, result) and @allows(:date(result), :date)
   }
 
   claim if @is_clear(:date) and not @is_known(:impossible) { succeeds }
 
-  dated = raw.filter(sighting => sighting.has_own_date())
+  dated = raw.filter(sighting => sighting.is_dated_at_home())
   homes = Evidence.of(dated, loans)
   proof homes_give_a_date(homes, raw, dated, loans)
   proof homes_say_no_more(self, homes, raw, dated, loans)
@@ -425,9 +425,14 @@ fn Evidence.flat_taken(self, raw: [Sighting], loans: Loans) -> stamps.Stamp {
   proof given_by_homes(homes, raw, dated, loans, stamp)
   other =
     @firm.first_where(said => contradict([:date(stamp)], said.reading, :date)) else return stamp
-  own = homes.firm.first_where(said => said.reading.has(:date(stamp)))
-    else panic("it gave the date")
-  (a, b) = if other.source is :name and own.source is :folder { (other, own) } else { (own, other) }
+  home =
+    homes.firm.first_where(said => said.reading.has(:date(stamp))) else panic("it gave the date")
+  (a, b) = if other.source is :name and home.source is :folder {
+    (other, home)
+  } else {
+    (home, other)
+  }
+
   fail Problem.contradiction(:date, a, b)
 }
 
@@ -455,16 +460,16 @@ fn Evidence.binning(self) -> facts.Level? {
 
 // A dark with no date in its name may be in the folders of several nights, or only lent to one.
 // It's still of use, as a dark of unknown age.
-fn Evidence.dark_taken(self, is_dated_at_home: Bool) -> stamps.Stamp? {
+fn Evidence.dark_taken(self, has_home_date: Bool) -> stamps.Stamp? {
   proved require not @is_known(:impossible)
   claim if @is_clear(:date) or @is_silent(:date) { succeeds }
   claim if succeeds and result is none { not @is_named(:date) }
   claim if succeeds and result is some(stamp) {
-    @is_known(:date) and (is_dated_at_home or @is_named(:date)) and @supports(:date(stamp), :date)
+    @is_known(:date) and (has_home_date or @is_named(:date)) and @supports(:date(stamp), :date)
   }
 
   is_dated = @firm.any(said => {
-    mentions(said.reading, :date) and (is_dated_at_home or said.source is :name)
+    mentions(said.reading, :date) and (has_home_date or said.source is :name)
   })
 
   if not is_dated { return none }

@@ -1,4 +1,4 @@
-import ./names { OwnWords }
+import ./names { CustomWords }
 
 const id = FileId { device: 1, inode: 1 }
 
@@ -6,10 +6,10 @@ fn at(path: Str) -> Sighting {
   parts = path.split('/').list()
   var folder = Reading()
   for part in parts[..parts.size - 1] {
-    folder = facts.inherit(folder, names.read_folder(part, OwnWords()))
+    folder = facts.inherit(folder, names.read_folder(part, CustomWords()))
   }
 
-  Sighting { path, name: names.read_name(parts[parts.size - 1], OwnWords()), folder }
+  Sighting { path, name: names.read_name(parts[parts.size - 1], CustomWords()), folder }
 }
 
 fn link(path: Str) -> Sighting { Sighting { ..at(path), is_home: false } }
@@ -134,14 +134,18 @@ test "paths that disagree set a flat aside, and leave a dark undated" {
 }
 
 test "hints fill gaps, and contradict nothing" {
-  through = Sighting { ..link("flats/1"), hints: names.read_folder("Ha 2026-10-03", OwnWords()) }
+  through = Sighting { ..link("flats/1"), hints: names.read_folder("Ha 2026-10-03", CustomWords()) }
   expect verdict([through, at("2026-09-01/1")]) == "flat Ha 2026-09-01"
   expect verdict([through, at("raw/1")]) == "no date"
   expect verdict([through, at("OIII/2026-09-01/1")]) == "flat OIII 2026-09-01"
 }
 
 test "a mistyped date above a link costs only the frames that would take their date from it" {
-  through = Sighting { ..link("1"), hints: names.read_folder("2026-09-01 2026-09-31", OwnWords()) }
+  through = Sighting {
+    ..link("1"),
+    hints: names.read_folder("2026-09-01 2026-09-31", CustomWords()),
+  }
+
   expect verdict([through, at("flats/2026-08-01/1")]) == "flat - 2026-08-01"
   expect verdict([through, at("darks/1s_0C/1")]) == "dark undated"
   expect verdict([through, at("flats/1")]) == "no date"

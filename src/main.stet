@@ -12,7 +12,7 @@ import ./logs
 import ./losses
 import ./matching { Library, Tolerances }
 import ./missing { Tonight }
-import ./names { OwnWords }
+import ./names { CustomWords }
 import ./nights
 import ./pairing
 import ./report
@@ -64,9 +64,9 @@ fn local_now() -> Stamp {
 }
 
 fn survey(options: Options) -> u8 {
-  own_words = OwnWords(options.filter, options.target, options.camera)
+  custom_words = CustomWords(options.filter, options.target, options.camera)
   folders = options.folders.map(folder => "{folder.text()}")
-  found = search.find_all(folders, options.skip, own_words, Env.get("PWD").map(path => "{path}"))
+  found = search.find_all(folders, options.skip, custom_words, Env.get("PWD").map(path => "{path}"))
   changes = logs.read(found.logs.values() + options.log.map(log => "{log.text()}"))
   collection = Collection.of(found.files)
   tolerances = options.tolerances()

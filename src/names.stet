@@ -1,7 +1,7 @@
 // Reads the facts in the name of one file or folder. Case and order don't matter.
 import ./characters { digit, is_letter_at, is_one_of, is_word_byte, is_word_end, skip_gap }
 import ./facts { Degrees, Exposure, Fact, Level, Reading, Seconds, Temperature }
-import ./own_names { OwnName }
+import ./custom_names { CustomName }
 import ./stamps { Stamp }
 import ./vocabulary { Catalog, separators }
 
@@ -10,18 +10,22 @@ const frame_extensions: [Str; 12] = [
 ]
 
 // The owner's filters, targets and cameras that the vocabulary lacks.
-pub type OwnWords { filters: List<Text>, names: List<OwnName> }
+pub type CustomWords { filters: List<Text>, names: List<CustomName> }
 
-pub fn OwnWords.new(filters: [Text] = [], targets: [Text] = [], cameras: [Text] = []) -> OwnWords {
+pub fn CustomWords.new(
+  filters: [Text] = [],
+  targets: [Text] = [],
+  cameras: [Text] = [],
+) -> CustomWords {
   // Targets come first, so that a name that's given as both is a target.
-  names = targets.map(text => OwnName { text, meaning: :target(text) })
-    + cameras.map(text => OwnName { text, meaning: :camera(text) })
-  known = OwnWords { filters, names: [] }
-  OwnWords { filters, names: names.filter(name => is_new_name(name.text, known)) }
+  names = targets.map(text => CustomName { text, meaning: :target(text) })
+    + cameras.map(text => CustomName { text, meaning: :camera(text) })
+  known = CustomWords { filters, names: [] }
+  CustomWords { filters, names: names.filter(name => is_new_name(name.text, known)) }
 }
 
 // The name has words, and as a whole they don't already mean something, as Ha and M 31 do.
-fn is_new_name(name: Str, known: OwnWords) -> Bool {
+fn is_new_name(name: Str, known: CustomWords) -> Bool {
   text = name.lower_ascii()
   start = text.bytes.find_where(is_word_byte) else return false
   (token, end) = scan_token(text, start, known)
@@ -41,15 +45,15 @@ pub fn frame_stem(name: Str) -> Str? {
 }
 
 // A time in a folder's name is when the session began, so only the date is kept.
-pub fn read_folder(name: Str, own_words: OwnWords) -> Reading {
-  reading_of(scan_tokens(name, own_words)).map(fact => {
+pub fn read_folder(name: Str, custom_words: CustomWords) -> Reading {
+  reading_of(scan_tokens(name, custom_words)).map(fact => {
     if fact is :date(stamp) { :date(Stamp { day: stamp.day }) } else { fact }
   })
 }
 
 // A bare 2x2 may describe a mosaic, so it's a binning only in a file's name that gives no other.
-pub fn read_name(name: Str, own_words: OwnWords) -> Reading {
-  var tokens = scan_tokens(name, own_words)
+pub fn read_name(name: Str, custom_words: CustomWords) -> Reading {
+  var tokens = scan_tokens(name, custom_words)
   if tokens.find_where(token => token is :square(_)) is some(at)
       and tokens[at] is :square(side)
       and not tokens.any(token => token is :fact(:binning(_)))
@@ -62,9 +66,9 @@ pub fn read_name(name: Str, own_words: OwnWords) -> Reading {
 
 type Token = fact(Fact) | title_words(Text) | square(Level) | noise
 
-fn scan_tokens(name: Str, own_words: OwnWords) -> List<Token> {
+fn scan_tokens(name: Str, custom_words: CustomWords) -> List<Token> {
   text = name.lower_ascii()
-  mentions = own_names.find_all(text, own_words.names)
+  mentions = custom_names.find_all(text, custom_words.names)
   var tokens = List<Token>(), at = 0
   while at < text.size {
     if not is_word_byte(text[at]) {
@@ -75,8 +79,8 @@ fn scan_tokens(name: Str, own_words: OwnWords) -> List<Token> {
     // No token may run into a target's name, as H_Alpha would in H_Alpha_Centauri.
     (token, end) = match mentions.first_where(mention => mention.end > at) {
       some(next) if next.start <= at => (Token.fact(next.name.meaning), next.end)
-      some(next) => scan_token(text[..next.start], at, own_words)
-      none => scan_token(text, at, own_words)
+      some(next) => scan_token(text[..next.start], at, custom_words)
+      none => scan_token(text, at, custom_words)
     }
 
     tokens.push(token)
@@ -118,8 +122,8 @@ fn capitalized(words: Str) -> Text {
     .join(" ")
 }
 
-fn scan_token(text: Str, at: Int, own_words: OwnWords) -> (Token, Int) {
-  (fact, end) = scan_own_filter(text, at, own_words)
+fn scan_token(text: Str, at: Int, custom_words: CustomWords) -> (Token, Int) {
+  (fact, end) = scan_custom_filter(text, at, custom_words)
     else scan_date(text, at)
     else scan_quantity(text, at)
     else scan_catalog_number(text, at)
@@ -132,9 +136,9 @@ fn has_word_at(text: [u8], at: Int, word: [u8]) -> Bool {
   text.slice(at, at + word.size) == word and is_word_end(text, at + word.size)
 }
 
-fn scan_own_filter(text: Str, at: Int, own_words: OwnWords) -> (Fact, Int)? {
+fn scan_custom_filter(text: Str, at: Int, custom_words: CustomWords) -> (Fact, Int)? {
   found =
-    own_words.filters.filter(name => name.size > 0 and has_word_at(text, at, name.lower_ascii()))
+    custom_words.filters.filter(name => name.size > 0 and has_word_at(text, at, name.lower_ascii()))
   longest = try found.max_by(name => name.size)
   (vocabulary.meaning(longest.lower_ascii()) else :filter(longest), at + longest.size)
 }

@@ -2,7 +2,9 @@ import random
 import ./facts { Degrees, Exposure, Temperature }
 import ./marks { Marks }
 
-fn said(name: Str) -> Text { read_name(name, OwnWords()).map(fact => "{fact}").join("|") }
+fn said(name: Str) -> Text {
+  read_name(name, CustomWords()).map(fact => "{fact}").join("|")
+}
 
 test "the names that capture programs write are read" {
   expect said("Light_M31_300.0s_Bin1_Ha_gain100_20261003-221530_-10.0C_0001")
@@ -28,8 +30,9 @@ test "filters have one name, however they're spelled" {
   expect said(each("L-eXtreme", "LeXtreme")) == "L-eXtreme"
   expect said("Light_001_S") == "light|SII"
   expect said("Ha+O3") == "Ha|OIII"
-  expect read_name("flat_alp-t_1", OwnWords(["ALP", "ALP-T"])) == [:kind(:flat), :filter("ALP-T")]
-  expect read_name("HA", OwnWords(["ha"])) == [:filter("Ha")]
+  expect read_name("flat_alp-t_1", CustomWords(["ALP", "ALP-T"]))
+    == [:kind(:flat), :filter("ALP-T")]
+  expect read_name("HA", CustomWords(["ha"])) == [:filter("Ha")]
 }
 
 test "a model's number says nothing, and nor does G100" {
@@ -76,17 +79,17 @@ test "a dark sky or a dark site is read as any other place would be" (
 
 test "dark is still a kind before a word other than sky or site" {
   name = "Dark {each("Hollow", "Skyline", "Sité", "300s Site")}"
-  expect read_name(name, OwnWords()).has(:kind(:dark))
-  expect read_name("Dark Hollow", OwnWords([], ["Dark Hollow"])) == [:target("Dark Hollow")]
+  expect read_name(name, CustomWords()).has(:kind(:dark))
+  expect read_name("Dark Hollow", CustomWords([], ["Dark Hollow"])) == [:target("Dark Hollow")]
 }
 
 test "an impossible date or exposure is kept, so that it can be shown" {
   name = each("2026-02-30", "86401s", "99999999999999999999999s")
-  expect read_name(name, OwnWords()) == [:impossible(name)]
+  expect read_name(name, CustomWords()) == [:impossible(name)]
 }
 
 test "a folder's time is dropped" {
-  expect read_folder("2026-10-03_21-00-00", OwnWords()) == read_name("2026-10-03", OwnWords())
+  expect read_folder("2026-10-03_21-00-00", CustomWords()) == read_name("2026-10-03", CustomWords())
 }
 
 test "only a camera's files are frames" {
@@ -96,7 +99,7 @@ test "only a camera's files are frames" {
 
 test "what's printed reads back" (exposure: Exposure, temperature: Temperature) {
   name = "{facts.exposure_text(exposure)}_{facts.degrees_text(temperature)}"
-  expect read_name(name, OwnWords()) == [:exposure(exposure), :temperature(temperature)]
+  expect read_name(name, CustomWords()) == [:exposure(exposure), :temperature(temperature)]
 }
 
 table Piece | text: Str {
@@ -118,11 +121,11 @@ table Piece | text: Str {
 test "any name can be read" (
   pieces: List<Piece>,
   rest: Text,
-  own_filters: List<Text>,
-  own_targets: List<List<Piece>>,
+  custom_filters: List<Text>,
+  custom_targets: List<List<Piece>>,
 ) {
-  own_words = OwnWords(own_filters, own_targets.map(target => spell(target)) + [rest])
-  _ = read_name(spell(pieces) + rest, each(OwnWords(own_filters), own_words))
+  custom_words = CustomWords(custom_filters, custom_targets.map(target => spell(target)) + [rest])
+  _ = read_name(spell(pieces) + rest, each(CustomWords(custom_filters), custom_words))
 }
 
 fn spell(pieces: [Piece]) -> Text { pieces.map(piece => piece.text).join("") }
@@ -193,27 +196,27 @@ test "a name says what its parts say, in any order" (
   var rng = random.new(seed)
   for _ in 0..10 {
     rng.shuffle(edit parts)
-    expect read_name(parts.join("_"), OwnWords())
-      == parts.flat_map(part => read_name(part, OwnWords()))
+    expect read_name(parts.join("_"), CustomWords())
+      == parts.flat_map(part => read_name(part, CustomWords()))
   }
 }
 
 test "a kind of frame is known with or without a gap between its words" {
   kind = each("Light", "Dark", "Flat", "Bias", "DarkFlat", "FlatDark", "FlatField", "SkyFlat")
   plural = if kind == "Bias" { "Biases" } else { "{kind}s" }
-  expect read_name(kind, OwnWords()) is [:kind(_)]
+  expect read_name(kind, CustomWords()) is [:kind(_)]
   for gap in ["", "_"] {
     for name in [plural, "{kind}{gap}Frame", "{kind}{gap}Frames", "{kind}{gap}Library"] {
       expect said(name) == said(kind)
       for master in ["Master{gap}{name}", "{name}{gap}Master"] {
-        expect read_name(master, OwnWords()).has(:processed)
+        expect read_name(master, CustomWords()).has(:processed)
       }
     }
   }
 }
 
-fn said_with(own_targets: List<Text>, name: Str) -> Text {
-  read_name(name, OwnWords([], own_targets)).map(fact => "{fact}").join("|")
+fn said_with(custom_targets: List<Text>, name: Str) -> Text {
+  read_name(name, CustomWords([], custom_targets)).map(fact => "{fact}").join("|")
 }
 
 test "a named target is matched as whole words in any case, and shown as first written" {
@@ -223,7 +226,7 @@ test "a named target is matched as whole words in any case, and shown as first w
   expect said_with(["Maffei 1"], "XMaffei 1") == "Xmaffei"
   expect said_with(["Œil 2"], "œIL_2_Ha") == "Œil 2|Ha"
   expect said_with(["Maffei 1", "Maffei 2"], "Maffei 2+Maffei 1-10C") == "Maffei 2|Maffei 1|-10C"
-  expect read_name("andromeda", OwnWords([], ["Andromeda"])) == [:target("Andromeda")]
+  expect read_name("andromeda", CustomWords([], ["Andromeda"])) == [:target("Andromeda")]
 }
 
 test "the longest target is matched first, wherever it begins" {
@@ -235,7 +238,7 @@ test "a target that's empty or already means something changes nothing" {
   target =
     each("", " ", "ha", "H-alpha", "m31", "M 31", "Light", "300s", "-10C", "2026-10-03", "nbz")
   name = "Light_M31_M_31_Ha_H_alpha_NBZ_300s_-10C___2026-10-03"
-  expect read_name(name, OwnWords(["NBZ"], [target])) == read_name(name, OwnWords(["NBZ"]))
+  expect read_name(name, CustomWords(["NBZ"], [target])) == read_name(name, CustomWords(["NBZ"]))
 }
 
 test "a setting is a word and a number" {
@@ -268,8 +271,8 @@ test "a bare 2x2 is a binning only in a file's name that gives no other" {
   expect said(each("0x0", "5x5", "2x3", "2x22", "3x3_1x1")) == ""
   expect said("Red2x2") == "R|bin 2"
   expect said("2x2_min") == "120s"
-  expect read_folder("M31 3x3", OwnWords()) == [:target("M31")]
-  expect read_folder("Bin3x3", OwnWords()) == [:binning(3)]
+  expect read_folder("M31 3x3", CustomWords()) == [:target("M31")]
+  expect read_folder("Bin3x3", CustomWords()) == [:binning(3)]
 }
 
 test "a common name is read after a setting, and ends at one" {
@@ -280,11 +283,11 @@ test "a common name is read after a setting, and ends at one" {
 
 test "a printed setting reads back" (gain: facts.Gain, offset: Level, binning: Level) {
   reading: Reading = [:gain(gain), :offset(offset), :binning(binning)]
-  expect read_name(reading.map(fact => "{fact}").join(", "), OwnWords()) == reading
+  expect read_name(reading.map(fact => "{fact}").join(", "), CustomWords()) == reading
 }
 
-fn read_with(own_targets: List<Text>, cameras: List<Text>, name: Str) -> Reading {
-  read_name(name, OwnWords([], own_targets, cameras))
+fn read_with(custom_targets: List<Text>, cameras: List<Text>, name: Str) -> Reading {
+  read_name(name, CustomWords([], custom_targets, cameras))
 }
 
 test "a camera is matched and shown as a target is, but isn't one" {

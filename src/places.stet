@@ -4,7 +4,7 @@ import ./facts { Reading }
 import ./frames { FileId }
 import ./identify { Sighting }
 import ./listings { Entry }
-import ./names { OwnWords }
+import ./names { CustomWords }
 import ./roots { Root }
 import ./scope { Scope }
 
@@ -19,15 +19,15 @@ pub data Place {
 }
 
 // Reads the name of the next folder down.
-fn Place.read_down(edit self, own: Reading, is_link: Bool) {
+fn Place.read_down(edit self, inner: Reading, is_link: Bool) {
   if is_link {
     // M31/Ha/flats may link to the flats of every filter, so what's above a link is only a hint.
-    @hints = facts.inherited(@hints + @reading, own)
-    @reading = own
+    @hints = facts.inherited(@hints + @reading, inner)
+    @reading = inner
     @is_link = true
   } else {
-    @hints = facts.inherited(@hints, own)
-    @reading = facts.inherit(@reading, own)
+    @hints = facts.inherited(@hints, inner)
+    @reading = facts.inherit(@reading, inner)
   }
 }
 
@@ -38,9 +38,13 @@ pub spec fn is_among(folder: FileId, places: Deque<Place>) -> Bool {
 }
 
 // Reads the names on the paths of one survey.
-pub type Labeler { pub readonly scope: Scope, words: OwnWords, root_readings: Map<FileId, Reading> }
+pub type Labeler {
+  pub readonly scope: Scope,
+  words: CustomWords,
+  root_readings: Map<FileId, Reading>,
+}
 
-pub fn Labeler.of(roots: [Root], words: OwnWords) -> Labeler {
+pub fn Labeler.of(roots: [Root], words: CustomWords) -> Labeler {
   scope = Scope.of(roots.map(root => root.descent()))
   root_readings = Map.of(roots, root => (root.id, scope.read_folders(root.real, words)))
   Labeler { scope, words, root_readings }

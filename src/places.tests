@@ -28,7 +28,7 @@ test "a nearer folder replaces a hint, so a library isn't read again for each ni
 test "the owner's filters are read in every folder and name" {
   touch("archive/NBZ/NBZ.fits")
   for at in ["astro/NBZ", "old/NBZ"] { symlink("{at}/NBZ.fits", "../../archive/NBZ/NBZ.fits") }
-  sightings = find_all(["astro", "old/NBZ"], words: OwnWords(["NBZ"])).files.values()[0]
+  sightings = find_all(["astro", "old/NBZ"], words: CustomWords(["NBZ"])).files.values()[0]
   expect sightings.count(each => each.name + each.folder == [:filter("NBZ"), :filter("NBZ")]) == 3
 }
 

@@ -1,7 +1,7 @@
 // Which names on a real path are about the frames. Those above the survey, such as /home/r, aren't.
 import ./disk { RealPath }
 import ./facts { Reading }
-import ./names { OwnWords }
+import ./names { CustomWords }
 
 // A surveyed folder, and the one that the survey comes down to it from. That's the first that the
 // owner names in a relative path, and otherwise the folder itself.
@@ -30,21 +30,21 @@ fn outermost(folders: [RealPath]) -> List<RealPath> {
 }
 
 // The end of a path, from where it parts from the surveyed folders.
-pub fn Scope.own_names(self, real: [Text]) -> List<Text> {
+pub fn Scope.names_past_parting(self, real: [Text]) -> List<Text> {
   real[count_above(@tops, real).any_top..]
 }
 
 // What the path to a folder says of the files in it.
-pub fn Scope.read_folders(self, real: [Text], own_words: OwnWords) -> Reading {
+pub fn Scope.read_folders(self, real: [Text], custom_words: CustomWords) -> Reading {
   above = count_above(@tops, real)
   first_read = min(above.any_top, @count_above_start(real))
   var reading = Reading()
   for at in min(above.every_top, first_read)..real.size {
-    var own = names.read_folder(real[at], own_words)
+    var inner = names.read_folder(real[at], custom_words)
 
     // A flat in one surveyed folder needs its own date to be lent to a night in another.
-    if at < first_read { own.retain(fact => fact is :date(_) | :impossible(_)) }
-    reading = facts.inherit(reading, own)
+    if at < first_read { inner.retain(fact => fact is :date(_) | :impossible(_)) }
+    reading = facts.inherit(reading, inner)
   }
 
   reading
@@ -52,11 +52,11 @@ pub fn Scope.read_folders(self, real: [Text], own_words: OwnWords) -> Reading {
 
 // A surveyed folder isn't read from higher up just because the path to another one starts there.
 fn Scope.count_above_start(self, real: [Text]) -> Int {
-  own = @descents.filter_map(descent => {
+  counts = @descents.filter_map(descent => {
     if holds(descent.folder, real) { count_shared(descent.start, real) } else { none }
   })
 
-  max(count_above(@starts, real).any_top, own.min() else 0)
+  max(count_above(@starts, real).any_top, counts.min() else 0)
 }
 
 // How many of a path's first names are above every one of some folders, and how many are above any.

@@ -3,7 +3,7 @@ import ./collection { Sightings }
 import ./frames { FileId }
 import ./homes { Homes }
 import ./listings { Lister }
-import ./names { OwnWords }
+import ./names { CustomWords }
 import ./places { Labeler }
 import ./roots { Root }
 import ./skipped_dates
@@ -23,7 +23,7 @@ pub data Found {
 pub fn find_all(
   folders: [Text],
   names_to_skip: [Text] = [],
-  words: OwnWords = OwnWords(),
+  words: CustomWords = CustomWords(),
   pwd: Text? = none,
 ) -> Found {
   // Outer folders go first, so that one inside another is read with the names above it.

@@ -29,7 +29,7 @@ pub fn follow(path: Str, labeler: Labeler) -> Lead {
 }
 
 fn link_into_store(path: Str, real: [Text], labeler: Labeler) -> RealPath? {
-  if not labeler.scope.own_names(real).any(name => disk.is_hidden(name)) { return none }
+  if not labeler.scope.names_past_parting(real).any(name => disk.is_hidden(name)) { return none }
   link = try disk.last_link(path)
   if link.last() == real.last() { none } else { link }
 }

@@ -160,7 +160,7 @@ proof fn explained_is_right(
   topic: Topic,
 ) {
   require evidence.is_gathered(paths, raw, loans), evidence.explains(verdict, topic)
-  require if verdict is :flat(flat) { filing.is_own_date(paths, flat.taken) }
+  require if verdict is :flat(flat) { filing.is_home_date(paths, flat.taken) }
   claim filing.is_read_rightly(verdict, paths, topic)
 
   same_topics(evidence, paths, raw, loans, topic)
@@ -186,9 +186,9 @@ proof fn light_is_not_lent(verdict: Verdict, paths: [Sighting]) {
 
 // The evidence of just the real paths that give a date.
 spec fn Evidence.is_from_homes(self, raw: [Sighting], dated: [Sighting], loans: Loans) -> Bool {
-  (every path in raw { not filing.has_own_date(path) or dated.has(path) })
-    and (every path in dated { filing.has_own_date(path) and raw.has(path) })
-    and (any path in raw { filing.has_own_date(path) })
+  (every path in raw { not filing.is_dated_at_home(path) or dated.has(path) })
+    and (every path in dated { filing.is_dated_at_home(path) and raw.has(path) })
+    and (any path in raw { filing.is_dated_at_home(path) })
     and @is_from(dated, loans)
 }
 
@@ -227,7 +227,7 @@ proof fn given_by_homes(
 ) {
   require homes.is_from_homes(raw, dated, loans), homes.gives(:date(stamp), :date)
   require homes.states(:date(stamp), :date)
-  claim filing.is_own_date(raw, stamp)
+  claim filing.is_home_date(raw, stamp)
 }
 
 proof fn same_statement(
@@ -296,7 +296,7 @@ proof fn evidence_is_faithful(
   verdict: Verdict,
 ) {
   require evidence.is_gathered(paths, raw, loans)
-  require if verdict is :flat(flat) { filing.is_own_date(paths, flat.taken) }
+  require if verdict is :flat(flat) { filing.is_home_date(paths, flat.taken) }
 
   claim every topic: Topic {
     if evidence.explains(verdict, topic) { filing.is_read_rightly(verdict, paths, topic) }

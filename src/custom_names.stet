@@ -5,14 +5,14 @@ import ./facts { Fact }
 import ./vocabulary { separators }
 
 // `text` is as the owner wrote it.
-pub data OwnName { text: Text, meaning: Fact }
+pub data CustomName { text: Text, meaning: Fact }
 
 // `start` and `end` are where the name is in the text.
-pub data Mention { name: OwnName, start: Int, end: Int }
+pub data Mention { name: CustomName, start: Int, end: Int }
 
 // Returns the mentions in order. Of two that overlap, the longer is kept, then the earlier in the
 // text, and then the first in `names`.
-pub fn find_all(text: Str, names: [OwnName]) -> List<Mention> {
+pub fn find_all(text: Str, names: [CustomName]) -> List<Mention> {
   var found = List<Mention>()
   for name in names {
     for start in 0..text.size {
