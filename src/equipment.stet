@@ -1,7 +1,7 @@
 // The log of changes to the equipment, which divides time into setups.
 import time
-import ./stamps { Span, Stamp }
 import ./characters
+import ./stamps { Span, Stamp }
 
 pub data Change { logged: Stamp, note: Text }
 

@@ -1,4 +1,4 @@
-// Finds where a frame lives, when a walk came there only by symbolic links.
+// Finds where a frame lives, which is called its home, if a walk only came there by symbolic links.
 import ./disk { RealPath }
 import ./facts { Kind }
 import ./identify { Sighting }

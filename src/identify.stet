@@ -18,7 +18,7 @@ pub data Sighting {
   // store left in the file's place.
   is_home: Bool = true,
 
-  // Though it's no home, its name is heard along with theirs, before those of the other links.
+  // Its name is weighed along with the homes' names, before any link's, even if it's no home.
   goes_first: Bool = false,
 }
 

@@ -2,6 +2,7 @@
 import ./collection { Sightings }
 import ./frames { FileId }
 import ./homes { Homes }
+import ./identify
 import ./listings { Lister }
 import ./names { CustomWords }
 import ./places { Labeler }
@@ -9,7 +10,6 @@ import ./roots { Root }
 import ./skipped_dates
 import ./skipped_paths { SkippedPaths }
 import ./walk { Walk }
-import ./identify
 
 pub data Found {
   files: Map<FileId, Sightings>,
