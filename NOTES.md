@@ -5,15 +5,15 @@
    through skipped folders adds no hours and joins no set.
 2. My flats are never matched across a logged change to the equipment, within the limits that
    README.md gives. In particular:
-   - No flat is used on a date or at a time that only a borrower gave it, whatever I name a
-     symbolic link.
+   - No flat is used on a date or at a time that only a borrower gave it, whatever I name a symbolic
+     link.
    - Skipping a folder never puts a surveyed light or flat on the other side of a change, and never
      brings into use one whose paths disagree on its date.
    - A date in the name of a folder above .git/annex counts just as it would if the frames were
      ordinary files in their links' places.
    - A time followed by PM, with only spaces or punctuation between, is never read as the morning.
 3. A file whose name contradicts its folder is never used, and I'm shown both readings. The only
-   exception is a loan, as below.
+   exception is a loan, which README.md describes under "Contradictions".
 4. Every set that's chosen is within my tolerances, and I'm never told that one is missing when I
    have one that suits. Darks are never missing when one night or one day has enough that suit and
    are alike in exposure and settings.
@@ -27,20 +27,18 @@
 
 ## Other rules
 Reading
-- A night runs from noon to noon, and is named for its evening. A name's time after midnight agrees
-  with a folder of that night or of that calendar day.
+- A night is named for its evening. A name's time after midnight agrees with a folder of that night
+  or of that calendar day.
 - A frame with a date and no time may be from that day's midnight until the next day's noon. If a
   change falls in there, it's in doubt, and isn't paired as a flat or with one.
-- A change that's logged with no time may have been at any time that day, so it puts the day in
-  doubt. Only a line's first date and time count, so a change that took days needs a line for each
-  end.
+- Only a log line's first date and time count, so a change that took days needs a line for each end.
 - A log's time that's followed by AM or PM makes a bad line.
 - On each topic the nearest folder wins. A folder of darks doesn't inherit a filter or a target, and
   one of flats doesn't inherit an exposure, a temperature, a gain, an offset or a target. One of
   several kinds, such as lights+darks, inherits whatever any of them would.
-- Every name in a relative path, after any last `..`, is read as if the survey had come down through
-  it, links included. A surveyed folder's own name is always read, and its link's if it's given by
-  one. If several are given, dates are also read from where their paths part.
+- The names in a given path are read as if the survey had come down through them, links included. A
+  folder that's given by a link is read by its real name too. If several folders are given, dates
+  are also read from where their paths part.
 - A name's temperature may be up to 1C from its folder's. A hyphen just before one is a minus sign.
 - A number with a unit is never part of a time, so 22-15-30.5s is 30.5s at 22:15. One with no unit
   just after a date is, so 2026-10-03_10.00 is ten o'clock and not 10C.
@@ -49,8 +47,8 @@ Reading
   with several, or with an impossible date or an exposure over 24 hours, is set aside.
 - A light needs an exposure, a temperature and a date, a dark the first two, and a flat a date.
   Without them it's set aside. A frame of no stated kind is a light if it has a target.
-- A catalog number beats a common name as the target. Common names contradict nothing, and
-  Andromeda is totaled apart from M31.
+- A catalog number beats a common name as the target. Common names contradict nothing, and Andromeda
+  is totaled apart from M31.
 - Any spaces or punctuation may come between "dark" and "sky" or "site", and a number may follow, as
   in Dark - Site2. Flat_Dark_Site is a flat.
 - A `--target` or a `--camera` is matched before its words are read as anything else. Of two that
@@ -59,16 +57,13 @@ Reading
 - A setting's number ends its word, so gain100offset50 states nothing. Its six digits include any
   leading zeros. Bin1x2 states nothing. A bare 2x2 may follow a known word, as in Red2x2. Two
   different bare binnings in a name, as in M31_3x3_1x1, give none, though a folder may give one.
-- Settings are supplied and contradicted as an exposure is, but no frame needs one. So a flat is set
-  aside if its name's gain contradicts its folder's, but not for being left with several gains.
+- A flat is set aside if its name's gain contradicts its folder's, but not for being left with
+  several gains.
 - Names that begin with a dot, and files that aren't frames, are passed over in silence.
 - A folder that can't be read only makes the survey incomplete, though it may hold a log. A bad log
   stops the survey, even if it's above the folders.
 
 Links
-- A project may borrow a dark or a flat of another night, or a light of another target, if the frame
-  also really lives in a folder that doesn't contradict its name.
-- A copy is another frame.
 - Links are followed to any disk, except to a folder that holds the link or is already on its path.
 - A frame is also read at each real path outside the survey that a link leads to, from where that
   parts from the survey's, or from the first name in a relative path. One that's only kept in a
@@ -88,9 +83,8 @@ Links
   or its exposure from there.
 - A dark or a flat never takes its date from a borrower, or from above a linked folder. The dark is
   left undated, and the flat is set aside. A light may take its date from either.
-- A date or a time in a symbolic link's own name doesn't date a flat, since a borrower may have
-  named the link for its own night. One that contradicts the flat's own sets it aside. It does date
-  a dark or a light.
+- A date or a time in a symbolic link's own name does date a dark, and sets aside a flat whose own
+  it contradicts.
 - A frame can be lent to another night only if a name or a folder on one of its paths rules out a
   light, which lights+darks doesn't. A bias frame or a flat dark that's lent is just left out.
 - If two paths to a frame disagree, it's set aside with both readings. But a light that's shared by
@@ -100,8 +94,7 @@ Links
   that's a pipe or a device only makes the survey incomplete.
 - A frame is left out if all its real paths are marked as processed or rejected. A link from inside
   such a folder says nothing of the frames that it leads to.
-- One more path can bring a frame into use, by stating what it lacked or by giving it a home. It
-  still counts once.
+- One more path can bring a frame into use, by stating what it lacked or by giving it a home.
 
 Skipping
 - A FOLDER that I give is never counted as skipped, even if it's inside another that I give. A
@@ -109,13 +102,12 @@ Skipping
 - Skipping a symbolic link closes only that path, and counts the folder that it leads to. A link
   that can't be followed is still reported, whatever its name. So is one inside a skipped folder,
   since it might have led to a log, unless it has a frame's name and leads nowhere.
-- A link of another name brings back a skipped folder's frames, though that folder is still counted
-  as skipped.
+- A folder is still counted as skipped if a link of another name brings back its frames.
 - A frame that a symbolic link brings in from a skipped folder is also read where it really lives,
-  as one outside the survey is. One that's hard linked is read only at the paths that aren't
-  skipped. If those say that it's a light or a flat, the skipped ones give its date too, even an
-  impossible one, and nothing else. So they don't excuse a light that's misfiled by its target. One
-  that's marked as processed or rejected gives no date, skipped or not.
+  as one outside the survey is. For a hard linked one, the paths that aren't skipped say whether
+  it's a light or a flat. The skipped ones may then give it even an impossible date, but they don't
+  excuse a light that's misfiled by its target. One that's marked as processed or rejected gives no
+  date, skipped or not.
 - A light or a flat with a skipped path has no time if one of its real names gives a date with none,
   and is set aside if another name contradicts a real name's time. For a light whose real names give
   no date, its symbolic links' names count as real here.
@@ -124,21 +116,17 @@ Skipping
 Pairing
 - A set of darks has one exposure and one night, and holds that night's darks that are near enough
   to the light's temperature. Undated darks count as one night, and fail any `--dark-days`.
-- If no night's set suits a light, darks of one exposure whose names give times on one calendar day
-  may make its set. Each has to pass `--dark-days` by its own night. The set is shown as from that
-  day, and is compared with other days' as if that were its night. "Too few" shows one night's
-  darks.
-- The set that states the most of a light's settings is chosen, for "too few" too. Then darks go by
-  the nearest exposure, temperature in whole degrees and night, and flats by the nearest night. The
-  earlier night wins a tie, and then the settings' text, by its bytes with the brackets, none first.
+- Each dark in a calendar day's set has to pass `--dark-days` by its own night. The set is shown as
+  from that day, and is compared with other days' as if that were its night. "Too few" shows one
+  night's darks.
+- The frames shown as "too few" are chosen as a set is. Of sets that state as many of a light's
+  settings, darks go by the nearest exposure, temperature in whole degrees and night, and flats by
+  the nearest night. The earlier night wins a tie, and then the settings' text, by its bytes with
+  the brackets, none first.
 - Frames with no filter are paired only with each other.
-- Every change applies to every camera's flats, and to no darks.
-- Darks are suggested only at a light's own temperature, to the nearest degree if the tolerance
-  allows, and with that same light's exposure and settings. "The best" in rule 6 is the best of
-  those.
-- Sets that rescue the same hours are listed by their hours "with another set", most first. If those
-  tie too, the set that's the lights' own for more of its hours comes first. Darks at gain 100
-  aren't the own set of lights of no stated gain.
+- "The best" in rule 6 is the best of the lights' own sets, each of which has all of one light's
+  values. No other set is suggested. In breaking a tie, darks at gain 100 aren't the own set of
+  lights of no stated gain.
 - A set is asked for only if shooting it now, by the local clock, would be within the tolerances. It
   isn't listed if sets above it are promised to all its lights.
 - Lights that differ only in temperature share an entry under NIGHTS, unless their sets or their
