@@ -33,8 +33,11 @@ fn Place.read_down(edit self, inner: Reading, is_link: Bool) {
 
 pub fn Place.path_to(self, name: Str) -> Text { "{@path.trim_suffix("/")}/{name}" }
 
-pub spec fn is_among(folder: FileId, places: Deque<Place>) -> Bool {
-  any at in 0..places.size { places[at].id == folder }
+// One of `places` is this folder, by its path from `above`.
+pub spec fn is_among(folder: Entry, above: Place, places: Deque<Place>) -> Bool {
+  any at in 0..places.size {
+    places[at].id == folder.id and places[at].path == above.path_to(folder.name)
+  }
 }
 
 // Reads the names on the paths of one survey.

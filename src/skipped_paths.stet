@@ -73,12 +73,12 @@ fn reread(
 fn add_folders(place: Place, folders: [Entry], labeler: Labeler, edit waiting: Deque<Place>) {
   // Each subfolder of a skipped folder is searched too.
   claim every folder in folders {
-    place.ancestors.has(folder.id) or is_among(folder.id, waiting)
+    place.ancestors.has(folder.id) or is_among(folder, place, waiting)
   }
 
   for at, folder in folders {
     invariant every each in folders[..at] {
-      place.ancestors.has(each.id) or is_among(each.id, waiting)
+      place.ancestors.has(each.id) or is_among(each, place, waiting)
     }
 
     if not place.ancestors.has(folder.id) { waiting.push_back(labeler.place_below(place, folder)) }

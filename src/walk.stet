@@ -63,6 +63,10 @@ fn Walk.add_folders(
 
   // It goes into each subfolder of another name, and the rest are kept to be searched for logs.
   claim every folder in folders { @is_queued(folder, place, waiting) }
+  claim waiting.size + @stopped_at.size
+    == old waiting.size
+      + old @stopped_at.size
+      + folders.count(each => not place.ancestors.has(each.id))
 
   for at, folder in folders {
     invariant every each in folders[..at] { @is_queued(each, place, waiting) }
@@ -101,6 +105,6 @@ spec fn is_named(folder: Entry, names: [Text]) -> Bool {
 
 spec fn Walk.is_queued(self, folder: Entry, place: Place, waiting: Deque<Place>) -> Bool {
   place.ancestors.has(folder.id)
-    or is_among(folder.id, waiting)
-    or (is_named(folder, @names_to_skip) and is_among(folder.id, @stopped_at))
+    or is_among(folder, place, waiting)
+    or (is_named(folder, @names_to_skip) and is_among(folder, place, @stopped_at))
 }
