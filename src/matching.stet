@@ -239,6 +239,7 @@ fn best_darks(runs: DarkRuns, need: DarkNeed, tolerances: Tolerances) -> List<Da
 
   var best = List<Dark>(), best_rank: DarkRank? = none
   for run, darks in runs {
+    // The best set so far never mixes two runs.
     invariant is_from_one(runs, best)
     invariant best.is_empty() == (best_rank is none)
     invariant if best.is_empty() {
@@ -248,9 +249,11 @@ fn best_darks(runs: DarkRuns, need: DarkNeed, tolerances: Tolerances) -> List<Da
       }
     }
 
-    // These two steps keep the proof quick.
+    // This step keeps the proof quick.
     prove darks.count(dark => dark_suits(dark, need, tolerances))
       == darks.count(dark => tolerances.allow_dark(dark, need))
+
+    // So does this one: a run that is ruled out has no dark that suits.
     prove tolerances.may_allow_part(run, need)
       or darks.count(dark => dark_suits(dark, need, tolerances)) == 0
 

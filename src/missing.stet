@@ -300,6 +300,8 @@ pub fn Tonight.rank(self, pairings: [Pairing]) -> List<Rescue> {
 
     // `served` has just the batches that the list so far suits.
     invariant @is_record(served, list, pairings)
+
+    // The list so far is right, and no offer would go above its last set.
     invariant @is_ranked(list, pairings)
     invariant list.is_empty() or every offer in offers { is_in_order(list[list.size - 1], offer) }
 
@@ -310,7 +312,6 @@ pub fn Tonight.rank(self, pairings: [Pairing]) -> List<Rescue> {
 
     taken = @serve(best.set, pairings, edit served)
     @deduct(taken, best.set.kind(), edit offers)
-    proof record_is_kept(self, best, recorded, served, list, pairings)
     proof offers_stay_current(self, best, earlier, offers, sets, recorded, taken, list, pairings)
     list.push(best)
   }

@@ -148,7 +148,7 @@ proof fn one_more_is_ranked(tonight: Tonight, best: Rescue, list: [Rescue], pair
   claim tonight.is_ranked(list + [best], pairings)
 
   served_time_grows(tonight, best, list, pairings, :darks)
-  served_time_grows(tonight, best, list, pairings, :flats)
+  served_time_grows(tonight, best, list, pairings, :flats)  // Each kind has its own total.
 }
 
 proof fn served_by_one_more(
@@ -182,19 +182,6 @@ proof fn served_time_grows(
   if pairings.last() is some(last) {
     served_time_grows(tonight, best, list, pairings[..pairings.size - 1], kind)
   }
-}
-
-proof fn record_is_kept(
-  tonight: Tonight,
-  best: Rescue,
-  before: Set<(Batch, SetKind)>,
-  after: Set<(Batch, SetKind)>,
-  list: [Rescue],
-  pairings: [Pairing],
-) {
-  require tonight.is_record(before, list, pairings),
-    tonight.is_updated(before, after, best.set, pairings)
-  claim tonight.is_record(after, list + [best], pairings)
 }
 
 proof fn tally_shrinks(
